@@ -1,0 +1,48 @@
+# Notes
+
+## Open questions
+The brief doesn't settle these. Each says what the app does for now.
+
+1. **What if a listener answers only some questions in a round?** They're counted question by question: an answer counts if the same person answered the same question in the other round too.
+2. **What about someone who missed the talks?** The app takes no attendance. If they answer in both rounds, they count as a listener.
+3. **Does the meeting open at its planned time?** No. Meetings start late, so the day and time are only a plan, and a head opens the meeting and closes the second round by hand.
+4. **May students see each other's results?** No. Each sees only their own, and heads see everyone's. A presenter gets counts and no names, though in a small group they may be able to guess.
+5. **Does "everyone answers" include the head?** No, since heads can read the key.
+
+## Rules that must always hold
+
+### Who may do what
+- A **visitor** can sign in, and nothing else. People join only by a head's invitation.
+- A **student** sees every meeting but a draft, and answers its questions while a round is open. Once the second round has closed, they see the key, their own gains as a listener, and the result of each part that they presented.
+- A **head** invites people, writes meetings, assigns their parts, moves them from stage to stage, and sees the key. Once the second round has closed, they see everyone's results.
+
+### Meetings
+- Only a head can change a meeting or its key.
+- A meeting goes through its stages in order, and never goes back: draft, first round, talks, second round, closed.
+- Once the meeting has opened, its questions can't change and it can't be deleted.
+- Once the second round has closed, nobody can change who presented a part.
+
+### Answers
+- My first answers lock when the meeting opens, and my second answers lock when the second round closes.
+- Nobody else can answer for me, or change what I answered.
+- Nobody who could read a meeting's key answers its questions.
+- My answer never counts for a wording that I didn't see.
+
+### Results
+- No student sees the key or any result before the second round closes.
+- A presenter's result counts only listeners who answered in both rounds.
+- A presenter's own answers never count toward their result.
+- No student is shown another student's answers by name, or another presenter's result.
+
+## Other rules that a user would notice
+- A question has two to six choices, of which one is right. Students can also answer "I don't know", which counts as a wrong answer.
+- Each answer is saved as it's picked, and can be changed until its round ends. The second round starts blank.
+- A presenter may answer the questions on their own part. Those answers don't count toward their gains as a listener either.
+- A meeting can't be published or opened until it has a part, and each part has a presenter and a question.
+- A head can still add, reword and remove questions during the first round. Rewording a question or its choices discards the answers to it, and students answer it again.
+- A head can correct the key or its explanation at any time, even after closing. Results follow the key as it is now.
+- A part can be given to another student until the second round closes. One student may present several parts.
+- Heads see who has answered while a round is open, but no results, so a meeting's screen is safe to project. The key is on a screen of its own.
+- A head who is made a student sits out every meeting that wasn't closed by then.
+- Someone whose account is disabled can't sign in. Their answers and talks still count.
+- A meeting's day and time are those of the lab's own clock, with no time zone.
