@@ -1,0 +1,25 @@
+// A meeting, as it's saved. Every student may see all of this once it has been published, so the
+// key and the answers are kept elsewhere.
+import time
+
+// A form shows the message that follows each `where`.
+pub type Title = Text
+  where not it.is_blank() and it.char_count() <= 200, "Enter a title of up to 200 characters."
+
+pub type Line = Text where it.char_count() <= 200, "Keep this to 200 characters."
+
+pub type Link = Text
+  where (it.starts_with("https://") or it.starts_with("http://")) and it.size <= 500,
+    "Enter a link that starts with https://, of up to 500 characters."
+
+// The day and time are only a plan, on the lab's own clock. Nothing happens when they pass.
+pub data Details {
+  title: Title,
+  citation: Line,
+  link: Link?,
+  day: time.Date,
+  starts: time.TimeOfDay,
+  place: Line,
+}
+
+pub data Meeting { details: Details }

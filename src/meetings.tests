@@ -1,0 +1,33 @@
+import test_tabs { css }
+import time
+import server/scenarios { anonymous }
+import ./account { joined, signed_in }
+import ./main { play }
+
+pub fn details_of(title: meeting.Title, day: Str = "2027-03-04") -> Details {
+  Details {
+    title,
+    citation: "",
+    link: none,
+    day: time.Date.parse(day) else panic("that's no date"),
+    starts: time.TimeOfDay.of(16, 0, 0) else panic("that's a time"),
+    place: "",
+  }
+}
+
+test "meetings are listed by their day, and not as they were added" with scenarios, test_tabs {
+  play(() => {
+    head = signed_in("admin")
+    _ = head.send(Server.meetings.add(details_of("Pinning", day: "2027-03-11")))
+    _ = head.send(Server.meetings.add(details_of("Vortices", day: "2027-03-04")))
+    expect head.open_tab("/").texts(css("li h2")) == ["Vortices", "Pinning"]
+  })
+}
+
+test "only a head can add a meeting, and a visitor can't list them" with scenarios {
+  play(() => {
+    expect joined("ann").send(Server.meetings.add(details_of("Mine"))) fails e
+      and e.kind is :forbidden
+    expect anonymous().send(Server.meetings.list()) fails e and e.kind is :signed_out
+  })
+}
