@@ -17,7 +17,7 @@ pub fn details_of(title: meeting.Title, day: Str = "2027-03-04") -> Details {
 
 test "meetings are listed by their day, and not as they were added" with scenarios, test_tabs {
   play(() => {
-    head = signed_in("admin")
+    head = signed_in("head")
     _ = head.send(Server.meetings.add(details_of("Pinning", day: "2027-03-11")))
     _ = head.send(Server.meetings.add(details_of("Vortices", day: "2027-03-04")))
     expect head.open_tab("/").texts(css("li h2")) == ["Vortices", "Pinning"]

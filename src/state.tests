@@ -6,7 +6,7 @@ import ./meetings { details_of }
 fn is_allowed(user_id: Str, make_edit: fn(edit State)) -> Bool {
   var before = State {}
   before.meetings.insert("m", Meeting { details: details_of("Vortices") })
-  role = if user_id == "head" { Role.admin } else { Role.member }
+  role = if user_id == "head" { Role.head } else { Role.student }
   var after = copy before, tx = saved_state.fake_tx(user_id, Moment.epoch(), role.rank())
   make_edit(edit after)
   saved_state.run_rules(before, after, edit tx)

@@ -1,14 +1,13 @@
 // The first screen, which lists the meetings.
 import locale
 import ../../src/meetings
-import ./layout { Layout }
+import ./layout { Shell }
 
-view HomeScreen() at "/" in Layout {
+view HomeScreen() at "/" in Shell {
   live listings = await Server.meetings.list()
 
   <header>
     <h1>"Meetings"</h1>
-    <button on.click={Server.sign_out("/")}>"Sign out"</button>
   </header>
   <ul class="list">
     for listing in @listings {
