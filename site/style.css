@@ -8,8 +8,9 @@
 }
 
 .brand { font-family: var(--font-heading); font-size: 1.125rem }
-.brand svg { color: var(--primary-text) }
 .me, .named { display: inline-flex; align-items: center; gap: 0.5rem; color: inherit; text-decoration: none }
+.named .avatar { width: 1.6rem; height: 1.6rem; font-size: 0.65rem }
+.field-row { display: grid; grid-template-columns: 1fr 1fr; gap: 1rem }
 .columns { align-items: start }
 
 /* Signing in */

@@ -12,7 +12,7 @@ test "each route keeps users apart" with scenarios {
   access_test.run(play, set_up_users, [
     :shared("/_calls/account/join"),
     :shared("/_calls/reset/*"),
-    :shared("/_calls/meetings/list"),
+    :shared("/_calls/meetings/*"),
   ])
 }
 
@@ -40,7 +40,7 @@ fn set_up_users(name: Str) -> Customer {
   Customer {
     people: [user],
     staff: [copy head],
-    staff_only: ["/_calls/people/*", "/_calls/meetings/add"],
+    staff_only: ["/_calls/people/*", "/_calls/planning/*"],
     refused: [(signed_out, "/_calls/account/me")],
     leavers: [(leaver, head.new_call(Server.people.set_disabled(leaver_id, true)))],
   }

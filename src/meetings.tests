@@ -1,8 +1,9 @@
 import test_tabs { css }
 import time
 import server/scenarios { anonymous }
-import ./account { joined, signed_in }
+import ./account { signed_in }
 import ./main { play }
+import ./planning
 
 pub fn details_of(title: meeting.Title, day: Str = "2027-03-04") -> Details {
   Details {
@@ -18,16 +19,14 @@ pub fn details_of(title: meeting.Title, day: Str = "2027-03-04") -> Details {
 test "meetings are listed by their day, and not as they were added" with scenarios, test_tabs {
   play(() => {
     head = signed_in("head")
-    _ = head.send(Server.meetings.add(details_of("Pinning", day: "2027-03-11")))
-    _ = head.send(Server.meetings.add(details_of("Vortices", day: "2027-03-04")))
-    expect head.open_tab("/").texts(css("li h2")) == ["Vortices", "Pinning"]
+    _ = head.send(Server.planning.add(details_of("Pinning", day: "2027-03-11")))
+    _ = head.send(Server.planning.add(details_of("Vortices", day: "2027-03-04")))
+    expect head.open_tab("/").texts(css("li h3")) == ["Vortices", "Pinning"]
   })
 }
 
-test "only a head can add a meeting, and a visitor can't list them" with scenarios {
+test "a visitor can't list the meetings" with scenarios {
   play(() => {
-    expect joined("ann").send(Server.meetings.add(details_of("Mine"))) fails e
-      and e.kind is :forbidden
     expect anonymous().send(Server.meetings.list()) fails e and e.kind is :signed_out
   })
 }

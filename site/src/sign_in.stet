@@ -15,7 +15,7 @@ pub view Welcome() {
       <ol>
         <li>"Read the paper, and answer a few questions on each part."</li>
         <li>"Present your part, and listen to the others."</li>
-        <li>"Answer again, and see whose minds you changed."</li>
+        <li>"Answer again, and see how many minds you changed."</li>
       </ol>
     </div>
     <SignInForm/>

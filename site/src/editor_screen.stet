@@ -1,0 +1,46 @@
+// Where a head writes a meeting.
+import calls
+import icons { Icon }
+import router
+import widgets/dialog
+import ../../src/meetings { Agenda }
+import ../../src/planning { Summary }
+import ./details_forms { DetailsDialog }
+import ./layout { Shell }
+import ./paper_heading { PaperHeading }
+
+view EditorScreen(id: Text) at "/meetings/{id}/edit" in Shell {
+  live agenda = await Server.meetings.agenda(id)
+  var is_editing_details = false
+
+  <title>"Editing {@agenda.details.title}"</title>
+  <PaperHeading details={@agenda.details}>
+    <DeleteButton agenda={@agenda}/>
+    <button on.click={@is_editing_details = true}><Icon name={icons.pencil}/>"Edit details"</button>
+  </PaperHeading>
+  if @is_editing_details {
+    <DetailsDialog id={id} details={@agenda.details} on.close={@is_editing_details = false}/>
+  }
+}
+
+view DeleteButton(agenda: Agenda) {
+  live decision = calls.deciding_on(Summary { id: agenda.id, title: agenda.details.title })
+
+  <button
+    class="ghost"
+    on.click={
+      detail = "Its parts, its questions and any answers go with it."
+      if await dialog.confirm(
+        "Delete this meeting?",
+        detail: detail,
+        accept: "Delete",
+        is_destructive: true,
+      ) {
+        await Server.planning.delete(@decision.seen)
+        router.replace("/")
+      }
+    }
+  >
+    "Delete meeting"
+  </button>
+}
