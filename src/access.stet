@@ -1,8 +1,10 @@
 // Who may see and do what. Queries and mutations get their rows from these functions, and don't
 // test the user themselves. An export that only a head may use says so by taking `Staff`.
 import calls
-import server/backend { Staff, User }
+import server/backend { Staff, Tx, User }
+import server/members { Member }
 import ./meeting { Meeting }
+import ./roles
 import ./state { State }
 
 const no_such_meeting = "There's no such meeting. It may have been deleted."
@@ -19,4 +21,17 @@ pub fn meeting(db: State, _user: User, id: Str) -> Meeting {
 // Any head may run any meeting.
 pub fn meeting_to_run(db: State, _head: Staff, id: Str) -> Meeting {
   db.meetings.get(id) else fail calls.not_found(no_such_meeting)
+}
+
+// ## Presenters
+
+// Someone who has been invited counts, so a head can plan a meeting before they've signed in.
+pub fn is_current_student(member: Member) -> Bool {
+  roles.with_rank(member.role) is :student and not member.disabled
+}
+
+pub fn check_may_present(tx: Tx, presenter_id: Text?) {
+  id = presenter_id else return
+  if tx.members.get(id) is some(member) and is_current_student(member) { return }
+  fail calls.invalid("Only a student who is in the lab can present a part.")
 }

@@ -1,5 +1,6 @@
 // A meeting, as it's saved. Every student may see all of this once it has been published, so the
 // key and the answers are kept elsewhere.
+import calls
 import time
 
 // A form shows the message that follows each `where`.
@@ -22,4 +23,14 @@ pub data Details {
   place: Line,
 }
 
-pub data Meeting { details: Details }
+pub data Outline { title: Title, pages: Line, presenter_id: Text? }
+pub data Part { key id: Text, outline: Outline }
+
+// The parts are in the order of the talks.
+pub data Meeting { details: Details, parts: List<Part> = [] }
+
+pub fn Part.is_presented_by(self, user_id: Str) -> Bool { @outline.presenter_id == user_id }
+
+pub fn Meeting.place_of_part(self, id: Str) -> Size {
+  @parts.find_where(part => part.id == id) else fail calls.not_found("That part has been removed.")
+}

@@ -1,7 +1,8 @@
 // What the whole lab may read about its meetings.
 import server/backend { User }
 import ./access
-import ./meeting { Details }
+import ./account
+import ./meeting { Details, Part }
 import ./state { State }
 
 pub data Listing { key id: Text, details: Details }
@@ -12,8 +13,18 @@ export query list(user: User, db: State) -> List<Listing> {
   listings.sorted_by(listing => (listing.details.day, listing.details.starts))
 }
 
-pub data Agenda { id: Text, details: Details }
+// `presenter` is a name.
+pub data Talk { part: Part, presenter: Text?, is_mine: Bool }
+
+pub data Agenda { id: Text, details: Details, talks: List<Talk> }
 
 export query agenda(user: User, db: State, id: Text) -> Agenda {
-  Agenda { id, details: access.meeting(db, user, id).details }
+  saved = access.meeting(db, user, id)
+  talks = saved.parts.map(part => Talk {
+    part,
+    presenter: part.outline.presenter_id.map(presenter_id => account.name_of(db, presenter_id)),
+    is_mine: part.is_presented_by(user.id),
+  })
+
+  Agenda { id, details: saved.details, talks }
 }

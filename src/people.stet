@@ -3,10 +3,12 @@
 //
 // Nothing here sets a password or an address, since whoever can do that can sign in as anyone, and
 // read what's private to them. People choose their own passwords, by a link that's mailed to them.
+import calls
 import fields
 import server/backend { After, Staff, Tx }
 import server/members
 import server/password_reset
+import ./access
 import ./account
 import ./account { UserName }
 import ./account_mail
@@ -35,6 +37,7 @@ pub data Person {
   role: Role,
   status: Status,
   may_change: Bool,
+  may_present: Bool,
 }
 
 pub Person is fields.Fields
@@ -51,6 +54,7 @@ export query list(staff: Staff) -> List<Person> {
     role: roles.with_rank(member.role),
     status: status_of(member),
     may_change: member.id != staff.id,
+    may_present: access.is_current_student(member),
   })
 }
 
@@ -74,6 +78,14 @@ Invitation is backend.Change {
 
 // Removes someone who hasn't accepted, which ends their link and frees their address.
 export mutation withdraw(staff: Staff, edit db: State, edit tx: Tx, id: Text) {
+  for planned in db.meetings.all().values() {
+    if planned.parts.any(part => part.is_presented_by(id)) {
+      fail calls.invalid(
+        "They have a part of “{planned.details.title}”. Give it to someone else, or disable their account."
+      )
+    }
+  }
+
   members.withdraw_invitation(edit tx, id, members.as_staff(staff), database)
   db.names.remove(id)
 }

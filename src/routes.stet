@@ -5,6 +5,7 @@ import ./account
 import ./account_mail
 import ./meetings
 import ./people
+import ./parts
 import ./planning
 import ./reset
 import ./state { database }
@@ -20,6 +21,7 @@ pub fn config() -> http.Config {
 pub fn add(edit router: backend.Router) {
   account.add_routes(edit router)
   meetings.add_routes(edit router)
+  parts.add_routes(edit router)
   people.add_routes(edit router)
   planning.add_routes(edit router)
   reset.add_routes(edit router)

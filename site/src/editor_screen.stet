@@ -8,9 +8,12 @@ import ../../src/planning { Summary }
 import ./details_forms { DetailsDialog }
 import ./layout { Shell }
 import ./paper_heading { PaperHeading }
+import ./part_editor { PartList }
+import ../../src/people
 
 view EditorScreen(id: Text) at "/meetings/{id}/edit" in Shell {
   live agenda = await Server.meetings.agenda(id)
+  live people = await Server.people.list()
   var is_editing_details = false
 
   <title>"Editing {@agenda.details.title}"</title>
@@ -18,6 +21,7 @@ view EditorScreen(id: Text) at "/meetings/{id}/edit" in Shell {
     <DeleteButton agenda={@agenda}/>
     <button on.click={@is_editing_details = true}><Icon name={icons.pencil}/>"Edit details"</button>
   </PaperHeading>
+  <PartList agenda={@agenda} people={@people}/>
   if @is_editing_details {
     <DetailsDialog id={id} details={@agenda.details} on.close={@is_editing_details = false}/>
   }
