@@ -5,6 +5,7 @@
 
 :root {
   --font-heading: "Iowan Old Style", Charter, "Source Serif Pro", Georgia, "Liberation Serif", serif;
+  --right: light-dark(#0b7a63, #4fd1b0);
 }
 
 .brand { font-family: var(--font-heading); font-size: 1.125rem }
@@ -12,6 +13,30 @@
 .named .avatar { width: 1.6rem; height: 1.6rem; font-size: 0.65rem }
 .field-row { display: grid; grid-template-columns: 1fr 1fr; gap: 1rem }
 .columns { align-items: start }
+
+/* A meeting's screens have a narrow column beside the questions. */
+.with-aside { display: grid; gap: 2rem 3rem; grid-template-columns: minmax(0, 1fr); align-items: start }
+@media (min-width: 56rem) {
+  .with-aside { grid-template-columns: 20rem minmax(0, 1fr) }
+  .with-aside > aside { position: sticky; top: 4.5rem; max-height: calc(100dvh - 5rem); overflow-y: auto }
+}
+.sections { display: grid; gap: 2.5rem; grid-template-columns: minmax(0, 1fr) }
+.part-title { font-family: var(--font-heading); font-size: 1.4rem; overflow-wrap: anywhere }
+button.add { border-style: dashed; background: none; box-shadow: none }
+
+/* Questions */
+.question { display: grid; gap: 0.75rem; grid-template-columns: minmax(0, 1fr); overflow-wrap: anywhere }
+.question > header { display: flex; align-items: start; gap: 0.25rem }
+.prompt { flex: 1; font-size: 1rem; font-weight: 600; line-height: 1.45; white-space: pre-line }
+.choices { display: grid; gap: 0.4rem; margin: 0; padding: 0; list-style: none }
+.choices li { display: flex; align-items: center; gap: 0.6rem }
+.right { color: var(--right); font-weight: 600 }
+.letter {
+  display: inline-grid; flex: none; place-items: center; width: 1.6rem; height: 1.6rem;
+  border-radius: 50%; background: var(--muted); color: var(--muted-foreground); font-size: 0.75rem; font-weight: 600;
+}
+.right .letter { background: var(--right); color: var(--card) }
+.why { padding-left: 0.75rem; border-left: 2px solid var(--border); color: var(--muted-foreground); white-space: pre-line }
 
 /* Signing in */
 .welcome {

@@ -3,7 +3,9 @@
 import calls
 import server/backend { Staff, Tx, User }
 import server/members { Member }
+import server/private_rows
 import ./meeting { Meeting }
+import ../share/question { Key }
 import ./roles
 import ./state { State }
 
@@ -21,6 +23,19 @@ pub fn meeting(db: State, _user: User, id: Str) -> Meeting {
 // Any head may run any meeting.
 pub fn meeting_to_run(db: State, _head: Staff, id: Str) -> Meeting {
   db.meetings.get(id) else fail calls.not_found(no_such_meeting)
+}
+
+// ## The key
+
+pub fn key(db: State, user: User, meeting_id: Str) -> Key {
+  claim if succeeds { user.role >= roles.Role.head.rank() }
+
+  if roles.with_rank(user.role) is not :head {
+    fail calls.forbidden("Only a head can read the key.")
+  }
+
+  stored = db.keys.get(meeting_id) else return Key {}
+  stored.read(private_rows.read_as(meeting_id)) else panic("a key is saved under its owner")
 }
 
 // ## Presenters

@@ -40,7 +40,9 @@ fn set_up_users(name: Str) -> Customer {
   Customer {
     people: [user],
     staff: [copy head],
-    staff_only: ["/_calls/people/*", "/_calls/planning/*", "/_calls/parts/*"],
+    staff_only: [
+      "/_calls/people/*", "/_calls/planning/*", "/_calls/parts/*", "/_calls/questions/*",
+    ],
     refused: [(signed_out, "/_calls/account/me")],
     leavers: [(leaver, head.new_call(Server.people.set_disabled(leaver_id, true)))],
   }

@@ -2,6 +2,7 @@
 // key and the answers are kept elsewhere.
 import calls
 import time
+import ../share/question { Question }
 
 // A form shows the message that follows each `where`.
 pub type Title = Text
@@ -27,10 +28,19 @@ pub data Outline { title: Title, pages: Line, presenter_id: Text? }
 pub data Part { key id: Text, outline: Outline }
 
 // The parts are in the order of the talks.
-pub data Meeting { details: Details, parts: List<Part> = [] }
+pub data Meeting { details: Details, parts: List<Part> = [], questions: List<Question> = [] }
 
 pub fn Part.is_presented_by(self, user_id: Str) -> Bool { @outline.presenter_id == user_id }
 
 pub fn Meeting.place_of_part(self, id: Str) -> Size {
   @parts.find_where(part => part.id == id) else fail calls.not_found("That part has been removed.")
+}
+
+pub fn Meeting.place_of_question(self, id: Str) -> Size {
+  @questions.find_where(question => question.id == id)
+    else fail calls.not_found("That question has been removed.")
+}
+
+pub fn Meeting.questions_on(self, part: Part) -> List<Question> {
+  @questions.filter(question => question.part_id == part.id)
 }

@@ -3,6 +3,7 @@ import server/backend { User }
 import ./access
 import ./account
 import ./meeting { Details, Part }
+import ../share/question { Question }
 import ./state { State }
 
 pub data Listing { key id: Text, details: Details }
@@ -14,7 +15,7 @@ export query list(user: User, db: State) -> List<Listing> {
 }
 
 // `presenter` is a name.
-pub data Talk { part: Part, presenter: Text?, is_mine: Bool }
+pub data Talk { part: Part, presenter: Text?, is_mine: Bool, questions: List<Question> }
 
 pub data Agenda { id: Text, details: Details, talks: List<Talk> }
 
@@ -24,6 +25,7 @@ export query agenda(user: User, db: State, id: Text) -> Agenda {
     part,
     presenter: part.outline.presenter_id.map(presenter_id => account.name_of(db, presenter_id)),
     is_mine: part.is_presented_by(user.id),
+    questions: saved.questions_on(part),
   })
 
   Agenda { id, details: saved.details, talks }

@@ -3,6 +3,7 @@ import calls { Edit, Seen }
 import server/backend { Staff, Tx }
 import ./access
 import ./meeting { Outline, Part }
+import ./questions
 import ./state { State }
 
 export mutation add(
@@ -51,6 +52,12 @@ export mutation move(head: Staff, edit db: State, meeting_id: Text, id: Text, be
 
 export mutation remove(head: Staff, edit db: State, meeting_id: Text, seen: Seen<Part>) {
   var saved = access.meeting_to_run(db, head, meeting_id)
-  seen.check_unchanged(saved.parts.remove(saved.place_of_part(seen.value.id)))
+  removed = saved.parts.remove(saved.place_of_part(seen.value.id))
+  seen.check_unchanged(removed)
+  for question in saved.questions_on(removed) {
+    questions.set_solution(edit db, head, meeting_id, question.id, none)
+  }
+
+  saved.questions.retain(question => question.part_id != removed.id)
   db.meetings.put(meeting_id, saved)
 }

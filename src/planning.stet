@@ -31,4 +31,5 @@ export mutation delete(head: Staff, edit db: State, seen: Seen<Summary>) {
   saved = access.meeting_to_run(db, head, id)
   seen.check_unchanged(Summary { id, title: saved.details.title })
   db.meetings.remove(id)
+  db.keys.remove(id)
 }

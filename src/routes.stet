@@ -5,6 +5,7 @@ import ./account
 import ./account_mail
 import ./meetings
 import ./people
+import ./questions
 import ./parts
 import ./planning
 import ./reset
@@ -24,6 +25,7 @@ pub fn add(edit router: backend.Router) {
   parts.add_routes(edit router)
   people.add_routes(edit router)
   planning.add_routes(edit router)
+  questions.add_routes(edit router)
   reset.add_routes(edit router)
   backend.add_sign_out(edit router, database)
   router.background(() => account_mail.send_codes(database))

@@ -1,9 +1,11 @@
 // What the server saves. Rows are held in memory, and each change is synced to a log on disk before
 // the reply is sent.
 import server/members
+import server/private_rows { Private }
 import server/saved_state
 import server/store
 import ./meeting { Meeting }
+import ../share/question { Key }
 import ./roles { Role }
 
 pub type UserName = Text
@@ -13,6 +15,9 @@ pub type State {
   // By user id. Show these to others, and not email addresses.
   pub names: store.Table<Text, UserName> = store.Table(),
   pub meetings: store.Table<Text, Meeting> = store.Table(),  // by id
+
+  // By meeting id, which is also the row's owner. Only access.key can look inside one.
+  pub keys: store.Table<Text, Private<Key>> = store.Table(),
 }
 
 pub State is store.Tables
@@ -36,14 +41,15 @@ pub State is saved_state.Stored {
   // This runs after every change, whichever mutation made it. If a rule is broken, nothing is
   // saved.
   fn rules(before: State, after: State, edit tx: saved_state.Tx) {
-    State { names, meetings } = after
+    State { names, meetings, keys } = after
     is_head = tx.role >= Role.head.rank()
 
     only_own_name = names.all_changes(before.names, (member_id, _, _) => member_id == tx.user_id)
     tx.guard_rule("only a head can set someone else's name", only_own_name or is_head)
 
     only_heads = meetings.all_changes(before.meetings, (_, _, _) => is_head)
-    kept_only_heads = tx.keeps_rule("only a head can change a meeting", only_heads)
+      and keys.all_changes(before.keys, (_, _, _) => is_head)
+    kept_only_heads = tx.keeps_rule("only a head can change a meeting or its key", only_heads)
     proved require kept_only_heads
   }
 }

@@ -18,9 +18,11 @@ test "only a head can set someone else's name" {
   expect not is_allowed("bo", db => db.names.put("ann", "Ann"))
 }
 
-test "only a head can change a meeting" {
+test "only a head can change a meeting or its key" {
   (id, renamed) = (each("m", "new"), Meeting { details: details_of("Pinning") })
   expect is_allowed("head", db => db.meetings.put(id, renamed))
   expect not is_allowed("ann", db => db.meetings.put(id, renamed))
   expect not is_allowed("ann", db => db.meetings.remove("m"))
+  expect is_allowed("head", db => db.keys.put(id, Private(id, Key {})))
+  expect not is_allowed("ann", db => db.keys.put(id, Private(id, Key {})))
 }

@@ -9,11 +9,14 @@ import ./details_forms { DetailsDialog }
 import ./layout { Shell }
 import ./paper_heading { PaperHeading }
 import ./part_editor { PartList }
+import ./question_editor { PartQuestions }
 import ../../src/people
+import ../../src/questions
 
 view EditorScreen(id: Text) at "/meetings/{id}/edit" in Shell {
   live agenda = await Server.meetings.agenda(id)
   live people = await Server.people.list()
+  live questions = await Server.questions.list(id)
   var is_editing_details = false
 
   <title>"Editing {@agenda.details.title}"</title>
@@ -21,7 +24,14 @@ view EditorScreen(id: Text) at "/meetings/{id}/edit" in Shell {
     <DeleteButton agenda={@agenda}/>
     <button on.click={@is_editing_details = true}><Icon name={icons.pencil}/>"Edit details"</button>
   </PaperHeading>
-  <PartList agenda={@agenda} people={@people}/>
+  <div class="with-aside">
+    <aside><PartList agenda={@agenda} people={@people}/></aside>
+    <div class="sections">
+      for talk in @agenda.talks key talk.part.id {
+        <PartQuestions agenda={@agenda} talk={talk} questions={@questions}/>
+      }
+    </div>
+  </div>
   if @is_editing_details {
     <DetailsDialog id={id} details={@agenda.details} on.close={@is_editing_details = false}/>
   }

@@ -12,7 +12,10 @@ import ./part_forms { NewPartDialog, PartDialog }
 pub view PartList(agenda: Agenda, people: List<Person>) {
   live talks = {
     var shown = copy agenda.talks
-    for call in Server.parts.move.pending { move_before(edit shown, call.args.id, call.args.before) }
+    for call in Server.parts.move.pending {
+      move_before(edit shown, call.args.id, call.args.before)
+    }
+
     shown
   }
 

@@ -1,0 +1,71 @@
+// The editor's questions on one part, with their key.
+import calls
+import icons { Icon }
+import widgets/dialog
+import ../../src/meetings { Agenda, Talk }
+import ../../src/questions { Written }
+import ./choices { MarkedChoices }
+import ./question_forms { NewQuestionForm, QuestionForm }
+
+pub view PartQuestions(agenda: Agenda, talk: Talk, questions: List<Written>) {
+  live outline = talk.part.outline
+  var is_adding = false
+
+  <div class="stack">
+    <hgroup>
+      <h2 class="part-title">{@outline.title}</h2>
+      if not @outline.pages.is_blank() { <p>{@outline.pages}</p> }
+    </hgroup>
+    for written in questions if written.part_id == talk.part.id {
+      <QuestionCard agenda={agenda} written={written}/>
+    }
+    if @is_adding {
+      <NewQuestionForm meeting_id={agenda.id} part_id={talk.part.id} on.close={@is_adding = false}/>
+    } else {
+      <button
+        class="add"
+        aria-label="Add a question on {@outline.title}"
+        on.click={@is_adding = true}
+      >
+        <Icon name={icons.plus}/>
+        "Add a question"
+      </button>
+    }
+  </div>
+}
+
+view QuestionCard(agenda: Agenda, written: Written) {
+  live prompt = written.entry.wording.prompt
+  live decision = calls.deciding_on(written)
+  var is_editing = false
+
+  action remove() {
+    skip if running
+
+    if await dialog.confirm(
+      "Remove this question?",
+      detail: @prompt,
+      accept: "Remove",
+      is_destructive: true,
+    ) {
+      await Server.questions.remove(agenda.id, @decision.seen)
+    }
+  }
+
+  if @is_editing {
+    <QuestionForm meeting_id={agenda.id} written={written} on.close={@is_editing = false}/>
+  } else {
+    <article class="card question">
+      <header>
+        <h3 class="prompt">{@prompt}</h3>
+        <button class="ghost icon" aria-label="Edit {@prompt}" on.click={@is_editing = true}>
+          <Icon name={icons.pencil}/>
+        </button>
+        <button class="ghost icon" aria-label="Remove {@prompt}" on.click={remove()}>
+          <Icon name={icons.trash_2}/>
+        </button>
+      </header>
+      <MarkedChoices wording={written.entry.wording} solution={written.entry.solution}/>
+    </article>
+  }
+}
