@@ -11,14 +11,21 @@ import ./state { State }
 
 const no_such_meeting = "There's no such meeting. It may have been deleted."
 
+fn is_head(user: User) -> Bool { roles.with_rank(user.role) is :head }
+
 // ## Meetings
 
 // The meetings that this user may see, with their ids.
-pub fn meetings(db: State, _user: User) -> List<(Text, Meeting)> { db.meetings.all().to_list() }
-
-pub fn meeting(db: State, _user: User, id: Str) -> Meeting {
-  db.meetings.get(id) else fail calls.not_found(no_such_meeting)
+pub fn meetings(db: State, user: User) -> List<(Text, Meeting)> {
+  db.meetings.all().to_list().filter(((_, saved)) => may_see(user, saved))
 }
+
+pub fn meeting(db: State, user: User, id: Str) -> Meeting {
+  if db.meetings.get(id) is some(saved) and may_see(user, saved) { return saved }
+  fail calls.not_found(no_such_meeting)
+}
+
+fn may_see(user: User, saved: Meeting) -> Bool { saved.stage is not :draft or is_head(user) }
 
 // Any head may run any meeting.
 pub fn meeting_to_run(db: State, _head: Staff, id: Str) -> Meeting {
@@ -30,9 +37,7 @@ pub fn meeting_to_run(db: State, _head: Staff, id: Str) -> Meeting {
 pub fn key(db: State, user: User, meeting_id: Str) -> Key {
   claim if succeeds { user.role >= roles.Role.head.rank() }
 
-  if roles.with_rank(user.role) is not :head {
-    fail calls.forbidden("Only a head can read the key.")
-  }
+  if not is_head(user) { fail calls.forbidden("Only a head can read the key.") }
 
   stored = db.keys.get(meeting_id) else return Key {}
   stored.read(private_rows.read_as(meeting_id)) else panic("a key is saved under its owner")

@@ -2,6 +2,7 @@
 // key and the answers are kept elsewhere.
 import calls
 import time
+import ../share/stage { Stage }
 import ../share/question { Question }
 
 // A form shows the message that follows each `where`.
@@ -28,7 +29,12 @@ pub data Outline { title: Title, pages: Line, presenter_id: Text? }
 pub data Part { key id: Text, outline: Outline }
 
 // The parts are in the order of the talks.
-pub data Meeting { details: Details, parts: List<Part> = [], questions: List<Question> = [] }
+pub data Meeting {
+  details: Details,
+  stage: Stage = :draft,
+  parts: List<Part> = [],
+  questions: List<Question> = [],
+}
 
 pub fn Part.is_presented_by(self, user_id: Str) -> Bool { @outline.presenter_id == user_id }
 
@@ -43,4 +49,31 @@ pub fn Meeting.place_of_question(self, id: Str) -> Size {
 
 pub fn Meeting.questions_on(self, part: Part) -> List<Question> {
   @questions.filter(question => question.part_id == part.id)
+}
+
+// What a head still has to do before the meeting can move on, as sentences.
+pub fn Meeting.gaps(self) -> List<Text> {
+  if @parts.is_empty() { return ["Add a part."] }
+
+  var gaps = List<Text>()
+  for part in @parts {
+    title = part.outline.title
+    if part.outline.presenter_id is none { gaps.push("Choose a presenter for “{title}”.") }
+    if @questions_on(part).is_empty() { gaps.push("Write a question on “{title}”.") }
+  }
+
+  gaps
+}
+
+// `consequence` finishes the refusal's sentence.
+pub fn Meeting.check_not_opened(self, consequence: Str) {
+  if @stage.has_opened() {
+    fail calls.invalid("The meeting has opened, so {consequence}.")
+  }
+}
+
+pub fn Meeting.check_not_closed(self) {
+  if @stage is :closed {
+    fail calls.invalid("The meeting has closed, so its parts can't change.")
+  }
 }

@@ -14,6 +14,7 @@ export mutation add(
   outline: Outline,
 ) -> Text {
   var saved = access.meeting_to_run(db, head, meeting_id)
+  saved.check_not_opened("no part can be added")
   access.check_may_present(tx, outline.presenter_id)
   id = tx.new_id()
   saved.parts.push(Part { id, outline })
@@ -30,8 +31,10 @@ export mutation change(
   change: Edit<Outline>,
 ) -> Outline {
   var saved = access.meeting_to_run(db, head, meeting_id)
+  saved.check_not_closed()
   at = saved.place_of_part(id)
   outline = change.over(saved.parts[at].outline)
+  if outline.presenter_id is none { saved.check_not_opened("each part needs a presenter") }
   if outline.presenter_id != saved.parts[at].outline.presenter_id {
     access.check_may_present(tx, outline.presenter_id)
   }
@@ -44,6 +47,7 @@ export mutation change(
 // Puts a part just before the one whose id is `before`, or else last.
 export mutation move(head: Staff, edit db: State, meeting_id: Text, id: Text, before: Text?) {
   var saved = access.meeting_to_run(db, head, meeting_id)
+  saved.check_not_closed()
   moved = saved.parts.remove(saved.place_of_part(id))
   at = if before is some(next_id) { saved.place_of_part(next_id) } else { saved.parts.size }
   saved.parts.insert(at, moved)
@@ -52,6 +56,7 @@ export mutation move(head: Staff, edit db: State, meeting_id: Text, id: Text, be
 
 export mutation remove(head: Staff, edit db: State, meeting_id: Text, seen: Seen<Part>) {
   var saved = access.meeting_to_run(db, head, meeting_id)
+  saved.check_not_opened("no part can be removed")
   removed = saved.parts.remove(saved.place_of_part(seen.value.id))
   seen.check_unchanged(removed)
   for question in saved.questions_on(removed) {

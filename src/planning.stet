@@ -1,6 +1,7 @@
 // What a head does to a whole meeting.
 import calls { Edit, Seen }
 import server/backend { Staff, Tx }
+import ../share/stage { Stage }
 import ./access
 import ./meeting { Details, Meeting }
 import ./state { State }
@@ -23,13 +24,30 @@ export mutation set_details(
   saved.details
 }
 
+// The page names the stage that it wants, so a second press or a second head can't skip one.
+export mutation move_to(head: Staff, edit db: State, id: Text, stage: Stage) {
+  var saved = access.meeting_to_run(db, head, id)
+  if saved.stage == stage { return }
+  if saved.stage.next() != stage {
+    fail calls.invalid(
+      "The meeting is at “{saved.stage.label}”, and can only go on to its next stage."
+    )
+  }
+
+  gaps = saved.gaps()
+  if not gaps.is_empty() { fail calls.invalid(gaps.join(" ")) }
+  saved.stage = stage
+  db.meetings.put(id, saved)
+}
+
 // What a head knew of a meeting when they chose to delete it.
-pub data Summary { id: Text, title: Text }
+pub data Summary { id: Text, title: Text, stage: Stage }
 
 export mutation delete(head: Staff, edit db: State, seen: Seen<Summary>) {
   id = seen.value.id
   saved = access.meeting_to_run(db, head, id)
-  seen.check_unchanged(Summary { id, title: saved.details.title })
+  saved.check_not_opened("it can't be deleted")
+  seen.check_unchanged(Summary { id, title: saved.details.title, stage: saved.stage })
   db.meetings.remove(id)
   db.keys.remove(id)
 }

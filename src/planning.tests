@@ -1,8 +1,13 @@
+import tasks
 import test_tabs { css }
-import server/scenarios
+import server/scenarios { becomes_true }
 import ./account { joined, signed_in }
+import ./helpers { Lab }
 import ./main { play }
 import ./meetings { details_of }
+import ./parts { outline_of }
+import ./people { invited }
+import ./questions { entry_of }
 
 test "a head starts a meeting, mends its link, moves it and deletes it" with scenarios, test_tabs {
   play(() => {
@@ -37,8 +42,11 @@ test "a head's screen that's out of date doesn't undo another's edit" with scena
     _ = head.send(Server.planning.set_details(id, Edit.of(first, details_of("Pinning"))))
     late = Server.planning.set_details(id, Edit.of(first, details_of("Flux")))
     expect head.send(late) fails e and e.code == "changed_elsewhere"
-    expect head.send(Server.planning.delete(Seen.of(Summary { id, title: "Vortices" }))) fails e
-      and e.code == "changed_elsewhere"
+    expect head.send(Server.planning.delete(Seen.of(Summary {
+      id,
+      title: "Vortices",
+      stage: :draft,
+    }))) fails e and e.code == "changed_elsewhere"
   })
 }
 
@@ -47,10 +55,114 @@ test "a student can't add, edit or delete a meeting" with test_tabs, scenarios {
     (ann, details) = (joined("ann"), details_of("Vortices"))
     id = signed_in("head").send(Server.planning.add(details))
     renaming = Server.planning.set_details(id, Edit.of(details, details_of("Mine")))
-    deleting = Server.planning.delete(Seen.of(Summary { id, title: "Vortices" }))
+    deleting = Server.planning.delete(Seen.of(Summary { id, title: "Vortices", stage: :draft }))
     expect ann.send(Server.planning.add(details)) fails e and e.kind is :forbidden
     expect ann.send(renaming) fails e and e.kind is :forbidden
     expect ann.send(deleting) fails e and e.kind is :forbidden
     expect not ann.open_tab("/").is_visible("New meeting")
+  })
+}
+
+// ## Stages
+
+test "a head takes a meeting through its stages, and a student's screen follows"
+    with scenarios, test_tabs {
+  play(() => {
+    lab = Lab(:draft)
+    (office, desk) = (lab.head.open_tab("{lab.address}/edit"), lab.ann.open_tab("/"))
+    expect not desk.is_visible("Vortices")
+    office.click("Publish")
+    office.click("Yes, go on")
+    expect becomes_true(15s, () => desk.is_visible("Vortices"))
+    desk.click("Vortices")
+    office.click("Go to the meeting")
+
+    steps: [(Str, Str)] = [
+      ("Open the meeting", "Talks"),
+      ("Start the second round", "Second round"),
+      ("Close and show results", "Results"),
+    ]
+    for (button, stage) in steps {
+      expect not desk.is_visible(button)
+      office.click(button)
+      office.click("Yes, go on")
+      expect becomes_true(15s, () => desk.has_text(css("[aria-current=step]"), stage))
+    }
+  })
+}
+
+test "a student can't see a draft, or move a meeting on" with scenarios {
+  play(() => {
+    lab = Lab(:draft)
+    expect lab.ann.send(Server.meetings.list()).is_empty()
+    expect lab.ann.send(Server.meetings.agenda(lab.id)) fails e and e.kind is :not_found
+    lab.move_on_to(:second_round)
+    expect lab.ann.send(Server.planning.move_to(lab.id, :closed)) fails e and e.kind is :forbidden
+  })
+}
+
+test "a stage is never skipped or gone back to, even by two heads at once" with scenarios {
+  play(() => {
+    (lab, (other, _)) = (Lab(:first_round), invited("di", :head))
+    expect lab.head.send(Server.planning.move_to(lab.id, :second_round)) fails e
+      and e.kind is :invalid
+    heads = [copy lab.head, other]
+    opening = Server.planning.move_to(lab.id, :talks)
+    expect tasks.map_index(2, i => heads[i].post_call(opening).status()) == [200, 200]
+    expect lab.stage() is :talks
+    expect lab.head.send(Server.planning.move_to(lab.id, :first_round)) fails e
+      and e.kind is :invalid
+  })
+}
+
+test "a meeting isn't published or opened while a part lacks a presenter or a question"
+    with scenarios, test_tabs {
+  play(() => {
+    lab = Lab(each(Stage.draft, Stage.first_round))
+    _ = lab.head.send(Server.parts.add(lab.id, outline_of("Data", none)))
+    gaps = "Choose a presenter for “Data”. Write a question on “Data”."
+    expect lab.move_on_to(:talks) fails e and e.message == gaps
+    expect lab.head.open_tab(lab.address).is_visible("Still to do: {gaps}")
+
+    empty = lab.head.send(Server.planning.add(details_of("Pinning")))
+    expect lab.head.send(Server.planning.move_to(empty, :first_round)) fails e
+      and e.message == "Add a part."
+  })
+}
+
+test "once a meeting has opened, its questions stay and so does it" with scenarios {
+  play(() => {
+    lab = Lab(each(Stage.talks, Stage.second_round, Stage.closed))
+    (head, id) = (lab.head, lab.id)
+    written = head.send(Server.questions.list(id))[0]
+    part = head.send(Server.meetings.agenda(id)).talks[0].part
+    rewording = Edit.of(written.entry, entry_of("Q9", 1))
+    summary = Summary { id, title: "Vortices", stage: lab.stage() }
+    replies = [
+      head.post_call(Server.questions.add(id, lab.theory, entry_of("Q4", 1))),
+      head.post_call(Server.questions.change(id, written.id, rewording)),
+      head.post_call(Server.questions.remove(id, Seen.of(written))),
+      head.post_call(Server.parts.add(id, outline_of("Data", lab.cy_id))),
+      head.post_call(Server.parts.remove(id, Seen.of(part))),
+      head.post_call(Server.planning.delete(Seen.of(summary))),
+    ]
+
+    for reply in replies { expect reply.contains("The meeting has opened") }
+  })
+}
+
+test "a part can go to a stand-in until the meeting closes, but not to nobody" with scenarios {
+  play(() => {
+    lab = Lab(:second_round)
+    (anns, cys) = (outline_of("Theory", lab.ann_id), outline_of("Theory", lab.cy_id))
+    unassigning = Server.parts.change(lab.id, lab.theory, Edit.of(anns, outline_of("Theory", none)))
+    expect lab.head.send(unassigning) fails e and e.message.contains("needs a presenter")
+    _ = lab.head.send(Server.parts.change(lab.id, lab.theory, Edit.of(anns, cys)))
+
+    lab.move_on_to(:closed)
+    expect lab.head.send(Server.parts.change(lab.id, lab.theory, Edit.of(cys, anns))) fails e
+      and e.message.contains("has closed")
+    expect lab.head.send(Server.parts.move(lab.id, lab.theory, none)) fails e
+      and e.message.contains("has closed")
   })
 }

@@ -32,6 +32,7 @@ export mutation add(
   entry: Entry,
 ) -> Text {
   var saved = access.meeting_to_run(db, head, meeting_id)
+  saved.check_not_opened("no question can be added")
   _ = saved.place_of_part(part_id)
   id = tx.new_id()
   saved.questions.push(Question { id, part_id, wording: entry.wording })
@@ -55,6 +56,7 @@ export mutation change(
   // A correction to the key leaves the meeting's row alone, so students can't tell that it was
   // made.
   if entry.wording != saved.questions[at].wording {
+    saved.check_not_opened("only the right answer and its explanation can change")
     saved.questions[at].wording = entry.wording
     saved.questions[at].version += 1
     db.meetings.put(meeting_id, saved)
@@ -66,6 +68,7 @@ export mutation change(
 
 export mutation remove(head: Staff, edit db: State, meeting_id: Text, seen: Seen<Written>) {
   var saved = access.meeting_to_run(db, head, meeting_id)
+  saved.check_not_opened("no question can be removed")
   removed = saved.questions.remove(saved.place_of_question(seen.value.id))
   seen.check_unchanged(written(removed, access.key(db, User.of_staff(head), meeting_id)))
   db.meetings.put(meeting_id, saved)

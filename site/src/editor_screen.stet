@@ -3,6 +3,7 @@ import calls
 import icons { Icon }
 import router
 import widgets/dialog
+import ../../share/stage { Stage }
 import ../../src/meetings { Agenda }
 import ../../src/planning { Summary }
 import ./details_forms { DetailsDialog }
@@ -10,6 +11,7 @@ import ./layout { Shell }
 import ./paper_heading { PaperHeading }
 import ./part_editor { PartList }
 import ./question_editor { PartQuestions }
+import ./stage_controls { Gaps, NextStageButton }
 import ../../src/people
 import ../../src/questions
 
@@ -21,9 +23,16 @@ view EditorScreen(id: Text) at "/meetings/{id}/edit" in Shell {
 
   <title>"Editing {@agenda.details.title}"</title>
   <PaperHeading details={@agenda.details}>
-    <DeleteButton agenda={@agenda}/>
+    if not @agenda.stage.has_opened() { <DeleteButton agenda={@agenda}/> }
     <button on.click={@is_editing_details = true}><Icon name={icons.pencil}/>"Edit details"</button>
+    if @agenda.stage is :draft {
+      <NextStageButton agenda={@agenda}/>
+    } else {
+      <a class="button primary" href="/meetings/{id}">"Go to the meeting"</a>
+    }
   </PaperHeading>
+  <p class="muted">{what_may_change(@agenda.stage)}</p>
+  if not @agenda.talks.is_empty() { <Gaps agenda={@agenda}/> }
   <div class="with-aside">
     <aside><PartList agenda={@agenda} people={@people}/></aside>
     <div class="sections">
@@ -37,8 +46,16 @@ view EditorScreen(id: Text) at "/meetings/{id}/edit" in Shell {
   }
 }
 
+table what_may_change(stage: Stage) -> Str {
+  :draft                  => "This is a draft. Students can't see it until it's published."
+  :first_round            => "Students are answering. If you reword a question or its choices, they'll have to answer it again."
+  :talks or :second_round => "The questions are fixed. You can still correct the key, or give a part to a stand-in."
+  :closed                 => "The results are out. If you correct the key, they'll follow it."
+}
+
 view DeleteButton(agenda: Agenda) {
-  live decision = calls.deciding_on(Summary { id: agenda.id, title: agenda.details.title })
+  live decision =
+    calls.deciding_on(Summary { id: agenda.id, title: agenda.details.title, stage: agenda.stage })
 
   <button
     class="ghost"

@@ -4,6 +4,7 @@ import ../../src/meetings
 import ./details_forms { NewMeetingDialog }
 import ./layout { Shell }
 import ./paper_heading { when }
+import ./stage_controls { StageBadge }
 import ../../src/account
 
 view HomeScreen() at "/" in Shell {
@@ -22,8 +23,9 @@ view HomeScreen() at "/" in Shell {
   <ul class="list">
     for listing in @listings {
       <li>
-        <h3><a href="/meetings/{listing.id}/edit">{listing.details.title}</a></h3>
+        <h3><a href="/meetings/{listing.id}">{listing.details.title}</a></h3>
         {when(listing.details)}
+        <StageBadge stage={listing.stage}/>
       </li>
     }
   </ul>

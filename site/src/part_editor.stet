@@ -26,18 +26,30 @@ pub view PartList(agenda: Agenda, people: List<Person>) {
     if agenda.talks.is_empty() {
       <p class="empty">"Divide the paper into parts, and give each to a student."</p>
     }
-    <Sortable
-      items={@talks}
-      id={talk => talk.part.id}
-      name={talk => talk.part.outline.title}
-      label="Parts"
-      by_handle_only
-      class="parts"
-      on.move={Server.parts.move(agenda.id, value.id, value.before)}
-    >
-      view row(talk) { <PartRow agenda={agenda} talk={talk} people={people}/> }
-    </Sortable>
-    <button on.click={@is_adding = true}><Icon name={icons.plus}/>"Add a part"</button>
+    if agenda.stage is :closed {
+      <ul class="list">
+        for talk in agenda.talks key talk.part.id {
+          <li><PartRow agenda={agenda} talk={talk} people={people}/></li>
+        }
+      </ul>
+    } else {
+      <Sortable
+        items={@talks}
+        id={talk => talk.part.id}
+        name={talk => talk.part.outline.title}
+        label="Parts"
+        by_handle_only
+        class="parts"
+        on.move={Server.parts.move(agenda.id, value.id, value.before)}
+      >
+        view row(talk) { <PartRow agenda={agenda} talk={talk} people={people}/> }
+      </Sortable>
+    }
+    if not agenda.stage.has_opened() {
+      <button class="add" on.click={@is_adding = true}>
+        <Icon name={icons.plus}/>"Add a part"
+      </button>
+    }
   </div>
   if @is_adding {
     <NewPartDialog meeting_id={agenda.id} people={people} on.close={@is_adding = false}/>
@@ -64,25 +76,29 @@ view PartRow(agenda: Agenda, talk: Talk, people: List<Person>) {
         <span class="status warning">"No presenter yet"</span>
       }
     </div>
-    <button class="ghost icon" aria-label="Edit {@title}" on.click={@is_editing = true}>
-      <Icon name={icons.pencil}/>
-    </button>
-    <button
-      class="ghost icon"
-      aria-label="Remove {@title}"
-      on.click={
-        if await dialog.confirm(
-          "Remove “{@title}”?",
-          detail: "Its questions go with it.",
-          accept: "Remove",
-          is_destructive: true,
-        ) {
-          await Server.parts.remove(agenda.id, @decision.seen)
+    if agenda.stage is not :closed {
+      <button class="ghost icon" aria-label="Edit {@title}" on.click={@is_editing = true}>
+        <Icon name={icons.pencil}/>
+      </button>
+    }
+    if not agenda.stage.has_opened() {
+      <button
+        class="ghost icon"
+        aria-label="Remove {@title}"
+        on.click={
+          if await dialog.confirm(
+            "Remove “{@title}”?",
+            detail: "Its questions go with it.",
+            accept: "Remove",
+            is_destructive: true,
+          ) {
+            await Server.parts.remove(agenda.id, @decision.seen)
+          }
         }
-      }
-    >
-      <Icon name={icons.trash_2}/>
-    </button>
+      >
+        <Icon name={icons.trash_2}/>
+      </button>
+    }
   </div>
   if @is_editing {
     <PartDialog

@@ -21,7 +21,7 @@ pub view PartQuestions(agenda: Agenda, talk: Talk, questions: List<Written>) {
     }
     if @is_adding {
       <NewQuestionForm meeting_id={agenda.id} part_id={talk.part.id} on.close={@is_adding = false}/>
-    } else {
+    } else if not agenda.stage.has_opened() {
       <button
         class="add"
         aria-label="Add a question on {@outline.title}"
@@ -53,7 +53,12 @@ view QuestionCard(agenda: Agenda, written: Written) {
   }
 
   if @is_editing {
-    <QuestionForm meeting_id={agenda.id} written={written} on.close={@is_editing = false}/>
+    <QuestionForm
+      meeting_id={agenda.id}
+      written={written}
+      is_fixed={agenda.stage.has_opened()}
+      on.close={@is_editing = false}
+    />
   } else {
     <article class="card question">
       <header>
@@ -61,9 +66,11 @@ view QuestionCard(agenda: Agenda, written: Written) {
         <button class="ghost icon" aria-label="Edit {@prompt}" on.click={@is_editing = true}>
           <Icon name={icons.pencil}/>
         </button>
-        <button class="ghost icon" aria-label="Remove {@prompt}" on.click={remove()}>
-          <Icon name={icons.trash_2}/>
-        </button>
+        if not agenda.stage.has_opened() {
+          <button class="ghost icon" aria-label="Remove {@prompt}" on.click={remove()}>
+            <Icon name={icons.trash_2}/>
+          </button>
+        }
       </header>
       <MarkedChoices wording={written.entry.wording} solution={written.entry.solution}/>
     </article>

@@ -25,7 +25,7 @@ pub view NewQuestionForm(meeting_id: Text, part_id: Text, on.close) {
   </form>
 }
 
-pub view QuestionForm(meeting_id: Text, written: Written, on.close) {
+pub view QuestionForm(meeting_id: Text, written: Written, is_fixed: Bool, on.close) {
   var draft = Draft.of(written.entry)
 
   <form
@@ -38,17 +38,24 @@ pub view QuestionForm(meeting_id: Text, written: Written, on.close) {
       on.close()
     }
   >
-    <EntryFields entry={edit @draft}/>
+    <EntryFields entry={edit @draft} is_fixed={is_fixed}/>
     <FormButtons save="Save" on.cancel={on.close()}/>
   </form>
 }
 
-view EntryFields(edit entry: Draft<Entry>) {
+// Once the wording is fixed, only the key can be edited.
+view EntryFields(edit entry: Draft<Entry>, is_fixed: Bool = false) {
   live choice_count = @entry.wording.choices.size
 
   <div>
     <label>
-      "Question" <textarea value={edit @entry.wording.prompt} required autofocus></textarea>
+      "Question"
+      <textarea
+        value={edit @entry.wording.prompt}
+        readonly={is_fixed}
+        required
+        autofocus
+      ></textarea>
     </label>
   </div>
   <fieldset>
@@ -65,6 +72,7 @@ view EntryFields(edit entry: Draft<Entry>) {
           <input
             aria-label="Choice {letter(i)}"
             placeholder="Choice {letter(i)}"
+            readonly={is_fixed}
             value={edit @entry.wording.choices[i].text}
           />
         </div>
@@ -72,7 +80,7 @@ view EntryFields(edit entry: Draft<Entry>) {
           type="button"
           class="ghost icon"
           aria-label="Remove choice {letter(i)}"
-          disabled={@choice_count <= 2}
+          disabled={is_fixed or @choice_count <= 2}
           on.click={_ = @entry.wording.choices.remove(i)}
         >
           <Icon name={icons.x}/>
@@ -83,7 +91,7 @@ view EntryFields(edit entry: Draft<Entry>) {
       <button
         type="button"
         class="small"
-        disabled={@choice_count >= 6}
+        disabled={is_fixed or @choice_count >= 6}
         on.click={@entry.wording.choices.add().id.set(Random.below(1 << 50))}
       >
         "Add a choice"

@@ -1,0 +1,51 @@
+// A small lab with one meeting, which most scenes start from.
+import server/scenarios { TestClient }
+import ../share/stage { Stage }
+import ./account { signed_in }
+import ./meetings { details_of }
+import ./parts { outline_of }
+import ./people { invited }
+import ./planning
+import ./questions { entry_of }
+
+// Ann presents Theory, which has the questions Q1 and Q2, and Bo presents Method, which has Q3. The
+// right choice has its question's number.
+pub data Lab {
+  head: TestClient,
+  ann: TestClient,
+  bo: TestClient,
+  cy: TestClient,
+  ann_id: Text,
+  cy_id: Text,
+  id: Text,
+  address: Text,
+  theory: Text,
+  method: Text,
+  question_ids: List<Text>,
+}
+
+pub fn Lab.new(stage: Stage) -> Lab {
+  head = signed_in("head")
+  ((ann, ann_id), (bo, bo_id), (cy, cy_id)) = (invited("ann"), invited("bo"), invited("cy"))
+  id = head.send(Server.planning.add(details_of("Vortices")))
+  theory = head.send(Server.parts.add(id, outline_of("Theory", ann_id)))
+  method = head.send(Server.parts.add(id, outline_of("Method", bo_id)))
+  question_ids: List<Text> = [
+    head.send(Server.questions.add(id, theory, entry_of("Q1", 1))),
+    head.send(Server.questions.add(id, theory, entry_of("Q2", 2))),
+    head.send(Server.questions.add(id, method, entry_of("Q3", 3))),
+  ]
+
+  address: Text = "/meetings/{id}"
+  lab = Lab { head, ann, bo, cy, ann_id, cy_id, id, address, theory, method, question_ids }
+  lab.move_on_to(stage)
+  lab
+}
+
+pub fn Lab.stage(self) -> Stage { @head.send(Server.meetings.agenda(@id)).stage }
+
+pub fn Lab.move_on_to(self, last: Stage) {
+  for stage in Stage.all[Int(@stage()) + 1..Int(last) + 1] {
+    @head.send(Server.planning.move_to(@id, stage))
+  }
+}
