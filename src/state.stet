@@ -51,5 +51,50 @@ pub State is saved_state.Stored {
       and keys.all_changes(before.keys, (_, _, _) => is_head)
     kept_only_heads = tx.keeps_rule("only a head can change a meeting or its key", only_heads)
     proved require kept_only_heads
+
+    in_order = meetings.all_changes(before.meetings, (_, was, now) => is_in_order(was, now))
+    kept_in_order = tx.keeps_rule("a meeting goes through its stages in order", in_order)
+    proved require kept_in_order
+
+    stays_fixed = meetings.all_changes(before.meetings, (_, was, now) => keeps_history(was, now))
+    kept_fixed =
+      tx.keeps_rule("opening fixes the questions, and closing the presenters", stays_fixed)
+    proved require kept_fixed
+
+    is_versioned =
+      meetings.all_changes(before.meetings, (_, was, now) => numbers_wordings(was, now))
+    tx.guard_rule("a reworded question gets a new version", is_versioned)
   }
+}
+
+// In each of these, `was` is none for a meeting that's being added, and `now` for one that's being
+// deleted.
+
+fn is_in_order(was: Meeting?, now: Meeting?) -> Bool {
+  match (was?.stage, now?.stage) {
+    (none, some(:draft))
+      | (some(:draft), some(:first_round))
+      | (some(:first_round), some(:talks))
+      | (some(:talks), some(:second_round))
+      | (some(:second_round), some(:closed))
+      | (some(:draft | :first_round), none) => true
+    (old_stage, new_stage) => old_stage == new_stage
+  }
+}
+
+fn keeps_history(was: Meeting?, now: Meeting?) -> Bool {
+  (some(earlier), some(later)) = (was, now) else return true
+  match earlier.stage {
+    :draft | :first_round => true
+    :talks | :second_round => later.questions == earlier.questions
+    :closed => later.questions == earlier.questions and later.parts == earlier.parts
+  }
+}
+
+fn numbers_wordings(was: Meeting?, now: Meeting?) -> Bool {
+  (some(earlier), some(later)) = (was, now) else return true
+  later.questions.all(question => {
+    previous = earlier.questions.first_where(it => it.id == question.id) else return true
+    question == previous or question.version > previous.version
+  })
 }

@@ -1,11 +1,26 @@
 // These tests break each rule in `State.rules` on purpose. The mutations never do, so nothing else
 // would notice if a rule were weakened or removed.
+import ../share/question { Question }
+import ../share/stage { Stage }
+import ./meeting { Part }
 import ./meetings { details_of }
+import ./parts { outline_of }
+import ./questions { entry_of }
 
-// Returns whether the rules let `user_id` make this edit. The head's id is "head".
-fn is_allowed(user_id: Str, make_edit: fn(edit State)) -> Bool {
+fn meeting_at(stage: Stage) -> Meeting {
+  Meeting {
+    details: details_of("Vortices"),
+    stage,
+    parts: [Part { id: "p", outline: outline_of("Theory", "ann") }],
+    questions: [Question { id: "q", part_id: "p", wording: entry_of("Why?", 1).wording }],
+  }
+}
+
+// Returns whether the rules let `user_id` make this edit while the meeting "m" is at `stage`. The
+// head's id is "head".
+fn is_allowed(user_id: Str, stage: Stage = :draft, make_edit: fn(edit State)) -> Bool {
   var before = State {}
-  before.meetings.insert("m", Meeting { details: details_of("Vortices") })
+  before.meetings.insert("m", meeting_at(stage))
   role = if user_id == "head" { Role.head } else { Role.student }
   var after = copy before, tx = saved_state.fake_tx(user_id, Moment.epoch(), role.rank())
   make_edit(edit after)
@@ -25,4 +40,30 @@ test "only a head can change a meeting or its key" {
   expect not is_allowed("ann", db => db.meetings.remove("m"))
   expect is_allowed("head", db => db.keys.put(id, Private(id, Key {})))
   expect not is_allowed("ann", db => db.keys.put(id, Private(id, Key {})))
+}
+
+test "a meeting goes through its stages in order" {
+  (from, to) = (Stage.all[each(0..5)], Stage.all[each(0..5)])
+  expect is_allowed("head", from, db => db.meetings.put("m", meeting_at(to)))
+    == (Int(to) - Int(from) is 0 | 1)
+  expect is_allowed("head", db => db.meetings.put("new", meeting_at(to))) == (to is :draft)
+  expect is_allowed("head", from, db => db.meetings.remove("m")) == (Int(from) < Int(Stage.talks))
+}
+
+test "opening fixes the questions, and closing the presenters" {
+  stage = Stage.all[each(0..5)]
+  var emptied = meeting_at(stage), reassigned = meeting_at(stage)
+  emptied.questions.clear()
+  reassigned.parts[0].outline.presenter_id = "bo"
+  expect is_allowed("head", stage, db => db.meetings.put("m", emptied))
+    == (stage is :draft | :first_round)
+  expect is_allowed("head", stage, db => db.meetings.put("m", reassigned)) == (stage is not :closed)
+}
+
+test "a reworded question gets a new version" {
+  var reworded = meeting_at(:first_round)
+  reworded.questions[0].wording.prompt = "Why not?"
+  expect not is_allowed("head", :first_round, db => db.meetings.put("m", reworded))
+  reworded.questions[0].version = 2
+  expect is_allowed("head", :first_round, db => db.meetings.put("m", reworded))
 }
