@@ -17,3 +17,12 @@ pub table Stage.next(self) -> Stage? {
 }
 
 pub fn Stage.has_opened(self) -> Bool { self is :talks | :second_round | :closed }
+
+pub type Round = first | second
+
+// The round that can be answered at this stage.
+pub table Stage.open_round(self) -> Round? {
+  :first_round  => :first
+  :second_round => :second
+  else          => none
+}

@@ -4,6 +4,8 @@ import calls
 import server/backend { Staff, Tx, User }
 import server/members { Member }
 import server/private_rows
+import ./sheet { Sheet }
+import ../share/stage { Round }
 import ./meeting { Meeting }
 import ../share/question { Key }
 import ./roles
@@ -30,6 +32,21 @@ fn may_see(user: User, saved: Meeting) -> Bool { saved.stage is not :draft or is
 // Any head may run any meeting.
 pub fn meeting_to_run(db: State, _head: Staff, id: Str) -> Meeting {
   db.meetings.get(id) else fail calls.not_found(no_such_meeting)
+}
+
+pub fn meeting_to_answer(db: State, user: User, id: Str) -> Meeting {
+  if is_head(user) {
+    fail calls.forbidden("A head can read the key, so doesn't answer.")
+  }
+
+  meeting(db, user, id)
+}
+
+// ## Answers
+
+pub fn own_sheet(db: State, user: User, meeting_id: Str, round: Round) -> Sheet {
+  stored = db.sheets(round).get((meeting_id, user.id)) else return Sheet {}
+  stored.read(private_rows.read_as(user.id)) else panic("a sheet is saved under its owner")
 }
 
 // ## The key

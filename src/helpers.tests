@@ -1,7 +1,10 @@
 // A small lab with one meeting, which most scenes start from.
+import calls { Edit }
 import server/scenarios { TestClient }
-import ../share/stage { Stage }
+import ./sheet { Pick }
+import ../share/stage { Round, Stage }
 import ./account { signed_in }
+import ./answers { Slot }
 import ./meetings { details_of }
 import ./parts { outline_of }
 import ./people { invited }
@@ -48,4 +51,23 @@ pub fn Lab.move_on_to(self, last: Stage) {
   for stage in Stage.all[Int(@stage()) + 1..Int(last) + 1] {
     @head.send(Server.planning.move_to(@id, stage))
   }
+}
+
+// `number` is the question's, from 1.
+pub fn Lab.slot(self, round: Round, number: Int) -> Slot {
+  Slot { meeting_id: @id, round, question_id: @question_ids[number - 1], version: 1 }
+}
+
+// `picks` has a character for each question: a choice's number, ? for "I don't know", or - to skip.
+pub fn Lab.answer(self, student: TestClient, round: Round, picks: Str) {
+  for i, character in picks.bytes {
+    if character == '-' { continue }
+    pick: Pick = if character.to_digit(10) is some(id) { :choice(id) } else { :unsure }
+    student.send(Server.answers.pick(@slot(round, i + 1), pick))
+  }
+}
+
+pub fn Lab.change_question(self, number: Int, entry: questions.Entry) {
+  written = @head.send(Server.questions.list(@id))[number - 1]
+  _ = @head.send(Server.questions.change(@id, written.id, Edit.of(written.entry, entry)))
 }

@@ -17,8 +17,8 @@ import ./people
 import ./routes
 import ./state { database }
 
-// Only this can look inside a saved key, and it has a claim about whom it does that for.
-claim never uses private_rows.read_as except [access.key]
+// Only these can look inside a saved key or a sheet of answers.
+claim never uses private_rows.read_as except [access.key, access.own_sheet]
 
 fn main() {
   system.private_file_modes()  // so that this machine's other users can't read what it saves

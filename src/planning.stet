@@ -50,4 +50,5 @@ export mutation delete(head: Staff, edit db: State, seen: Seen<Summary>) {
   seen.check_unchanged(Summary { id, title: saved.details.title, stage: saved.stage })
   db.meetings.remove(id)
   db.keys.remove(id)
+  _ = db.first_answers.remove_range(:under(id))
 }

@@ -5,6 +5,7 @@ import ./account
 import ./account_mail
 import ./meetings
 import ./people
+import ./answers
 import ./questions
 import ./parts
 import ./planning
@@ -21,6 +22,7 @@ pub fn config() -> http.Config {
 // A file's add_routes serves its queries and mutations.
 pub fn add(edit router: backend.Router) {
   account.add_routes(edit router)
+  answers.add_routes(edit router)
   meetings.add_routes(edit router)
   parts.add_routes(edit router)
   people.add_routes(edit router)

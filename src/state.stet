@@ -4,12 +4,16 @@ import server/members
 import server/private_rows { Private }
 import server/saved_state
 import server/store
+import ./sheet { Sheet }
+import ../share/stage { Round, Stage }
 import ./meeting { Meeting }
 import ../share/question { Key }
 import ./roles { Role }
 
 pub type UserName = Text
   where not it.is_blank() and it.char_count() <= 100, "Enter a name of up to 100 characters."
+
+pub type Sheets = store.Table<(Text, Text), Private<Sheet>>
 
 pub type State {
   // By user id. Show these to others, and not email addresses.
@@ -18,6 +22,10 @@ pub type State {
 
   // By meeting id, which is also the row's owner. Only access.key can look inside one.
   pub keys: store.Table<Text, Private<Key>> = store.Table(),
+
+  // By meeting id and student id. The student is the row's owner.
+  pub first_answers: Sheets = store.Table(),
+  pub second_answers: Sheets = store.Table(),
 }
 
 pub State is store.Tables
@@ -41,7 +49,7 @@ pub State is saved_state.Stored {
   // This runs after every change, whichever mutation made it. If a rule is broken, nothing is
   // saved.
   fn rules(before: State, after: State, edit tx: saved_state.Tx) {
-    State { names, meetings, keys } = after
+    State { names, meetings, keys, first_answers, second_answers } = after
     is_head = tx.role >= Role.head.rank()
 
     only_own_name = names.all_changes(before.names, (member_id, _, _) => member_id == tx.user_id)
@@ -64,7 +72,37 @@ pub State is saved_state.Stored {
     is_versioned =
       meetings.all_changes(before.meetings, (_, was, now) => numbers_wordings(was, now))
     tx.guard_rule("a reworded question gets a new version", is_versioned)
+
+    // The only other change to a sheet is that it goes with its meeting.
+    first_in_time = first_answers.all_changes(before.first_answers, (key, _, sheet) => {
+      if sheet is none { not meetings.has(key.0) } else { before.stage_of(key.0) == :first_round }
+    })
+
+    kept_first = tx.keeps_rule("first answers lock when the meeting opens", first_in_time)
+    proved require kept_first
+
+    second_in_time = second_answers.all_changes(before.second_answers, (key, _, sheet) => {
+      sheet is not none and before.stage_of(key.0) == :second_round
+    })
+
+    kept_second = tx.keeps_rule("second answers are given during the second round", second_in_time)
+    proved require kept_second
+
+    only_own = are_own(before.first_answers, first_answers, tx)
+      and are_own(before.second_answers, second_answers, tx)
+    kept_only_own = tx.keeps_rule("only a student answers, and only for themselves", only_own)
+    proved require kept_only_own
   }
+}
+
+fn State.stage_of(self, meeting_id: Str) -> Stage? { @meetings.get(meeting_id)?.stage }
+
+// Whether each sheet that was added or edited is the caller's, and the caller is a student.
+fn are_own(before: Sheets, after: Sheets, tx: saved_state.Tx) -> Bool {
+  after.all_changes(before, (key, _, sheet) => {
+    saved = sheet else return true
+    key.1 == tx.user_id and saved.owner == tx.user_id and tx.role < Role.head.rank()
+  })
 }
 
 // In each of these, `was` is none for a meeting that's being added, and `now` for one that's being
@@ -97,4 +135,8 @@ fn numbers_wordings(was: Meeting?, now: Meeting?) -> Bool {
     previous = earlier.questions.first_where(it => it.id == question.id) else return true
     question == previous or question.version > previous.version
   })
+}
+
+pub fn State.sheets(self, round: Round) -> read Sheets {
+  if round is :first { @first_answers } else { @second_answers }
 }

@@ -21,6 +21,8 @@ fn meeting_at(stage: Stage) -> Meeting {
 fn is_allowed(user_id: Str, stage: Stage = :draft, make_edit: fn(edit State)) -> Bool {
   var before = State {}
   before.meetings.insert("m", meeting_at(stage))
+  before.first_answers.insert(("m", "cy"), sheet_of("cy"))
+  before.second_answers.insert(("m", "cy"), sheet_of("cy"))
   role = if user_id == "head" { Role.head } else { Role.student }
   var after = copy before, tx = saved_state.fake_tx(user_id, Moment.epoch(), role.rank())
   make_edit(edit after)
@@ -66,4 +68,36 @@ test "a reworded question gets a new version" {
   expect not is_allowed("head", :first_round, db => db.meetings.put("m", reworded))
   reworded.questions[0].version = 2
   expect is_allowed("head", :first_round, db => db.meetings.put("m", reworded))
+}
+
+fn sheet_of(owner: Str) -> Private<Sheet> { Private(owner, Sheet {}) }
+
+test "each round's answers change only while it's open" {
+  stage = Stage.all[each(0..5)]
+  key: (Text, Text) = ("m", "ann")
+  expect is_allowed("ann", stage, db => db.first_answers.put(key, sheet_of("ann")))
+    == (stage is :first_round)
+  expect is_allowed("ann", stage, db => db.second_answers.put(key, sheet_of("ann")))
+    == (stage is :second_round)
+}
+
+test "a sheet is only removed along with its meeting" {
+  (stage, user_id) = (Stage.all[each(0..5)], each("cy", "head"))
+  expect not is_allowed(user_id, stage, db => db.first_answers.remove(("m", "cy")))
+  expect not is_allowed(user_id, stage, db => db.second_answers.remove(("m", "cy")))
+}
+
+test "only a student answers, and only for themselves" {
+  (user_id, id, owner) =
+    each(("bo", "ann", "ann"), ("bo", "ann", "bo"), ("bo", "bo", "ann"), ("head", "head", "head"))
+  expect not is_allowed(
+    user_id,
+    :first_round,
+    db => db.first_answers.put(("m", id), sheet_of(owner)),
+  )
+  expect not is_allowed(
+    user_id,
+    :second_round,
+    db => db.second_answers.put(("m", id), sheet_of(owner)),
+  )
 }

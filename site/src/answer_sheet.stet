@@ -1,0 +1,122 @@
+// A student's screen from the first round to the second. Each answer is saved as it's picked.
+import icons { Icon }
+import ../../share/question { Question }
+import ../../share/stage { Round, Stage }
+import ../../src/answers { MyAnswers, Picks, Slot }
+import ../../src/meetings { Agenda }
+import ../../src/sheet { Pick }
+import ./choices { letter }
+import ./talks { RunningOrder, TalkHeading }
+
+pub view AnswerSheet(agenda: Agenda, answers: MyAnswers) {
+  // The first answers stay on show during the talks, and are put away for the second round.
+  live round = agenda.stage.open_round() else Round.first
+  live picks = if @round is :first { answers.first } else { answers.second }
+  live is_locked = agenda.stage.open_round() is none
+
+  <div class="with-aside">
+    <aside class="stack">
+      <SheetStatus agenda={agenda} picks={@picks}/>
+      <RunningOrder agenda={agenda}/>
+    </aside>
+    <div class="sections" key={@round}>
+      for talk in agenda.talks if not talk.questions.is_empty() key talk.part.id {
+        <div class="stack">
+          <TalkHeading talk={talk}/>
+          if talk.is_mine {
+            <p class="muted">
+              "This is your part, so your answers here don't count toward any result."
+            </p>
+          }
+          for question in talk.questions {
+            slot = Slot {
+              meeting_id: agenda.id,
+              round: @round,
+              question_id: question.id,
+              version: question.version,
+            }
+            <QuestionField question={question} slot={slot} picks={@picks} is_locked={@is_locked}/>
+          }
+        </div>
+      }
+      <p class="muted" aria-hidden="true">{progress_text(agenda, @picks)}</p>
+    </div>
+  </div>
+}
+
+table guidance(stage: Stage) -> (Str, Str) {
+  :talks        => ("Time to listen", "Your first answers are locked. You'll answer again after the talks.")
+  :second_round => ("Answer again", "Only questions that you answer in both rounds count. You can change your answers until the round closes.")
+  else          => ("Answer before the meeting", "Nobody expects you to know it all yet. You can change your answers until the meeting opens.")
+}
+
+// This counts only what the server has saved.
+fn progress_text(agenda: Agenda, picks: Picks) -> Text {
+  questions = agenda.talks.flat_map(talk => talk.questions)
+  "{picks.by_question.size} of {questions.size.with_noun("answer", "answers")} saved"
+}
+
+view SheetStatus(agenda: Agenda, picks: Picks) {
+  live questions = agenda.talks.flat_map(talk => talk.questions)
+  live answered = picks.by_question.size
+  live is_saving = not Server.answers.pick.pending.is_empty()
+
+  <div class="card stack sheet-status">
+    <h2>
+      if agenda.stage is :talks { <Icon name={icons.lock}/> }
+      {guidance(agenda.stage).0}
+    </h2>
+    <p class="muted">{guidance(agenda.stage).1}</p>
+    <progress
+      aria-label="Questions answered"
+      value={@answered}
+      max={max(1, @questions.size)}
+    ></progress>
+    <p role="status" class.right={@answered == @questions.size and not @is_saving}>
+      if @is_saving { "Saving…" } else { {progress_text(agenda, picks)} }
+    </p>
+  </div>
+}
+
+view QuestionField(question: Question, slot: Slot, picks: Picks, is_locked: Bool) {
+  // A pick shows at once, and goes back if the server refuses it.
+  live picked = Server.answers.pick.pending_for(slot)?.pick else picks.by_question.get(question.id)
+  live was_reworded = @picked is none and picks.reworded.has(question.id)
+
+  <div class="card question" role="radiogroup" aria-label={question.wording.prompt}>
+    <h3 class="prompt">{question.wording.prompt}</h3>
+    if @was_reworded and not is_locked {
+      <p class="status warning">"This has been reworded since you answered it."</p>
+    }
+    <div class="options">
+      for i, choice in question.wording.choices {
+        <Option
+          slot={slot}
+          pick={:choice(choice.id)}
+          picked={@picked}
+          mark={letter(i)}
+          disabled={is_locked}
+        >
+          {choice.text}
+        </Option>
+      }
+      <Option slot={slot} pick={:unsure} picked={@picked} mark="?" disabled={is_locked}>
+        "I don't know"
+      </Option>
+    </div>
+  </div>
+}
+
+view Option(slot: Slot, pick: Pick, picked: Pick?, mark: Str, disabled: Bool, children: view()) {
+  <label class="option" class.unsure={pick is :unsure}>
+    <input
+      type="radio"
+      name="answer-{slot.question_id}"
+      checked={picked == pick}
+      disabled={disabled}
+      on.change={Server.answers.pick(slot, pick)}
+    />
+    <span class="letter" aria-hidden="true">{mark}</span>
+    <span>children()</span>
+  </label>
+}

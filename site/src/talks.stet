@@ -1,0 +1,32 @@
+// How a meeting's parts and their presenters are shown.
+import ../../src/meetings { Agenda, Talk }
+import ./layout { Named }
+
+pub view RunningOrder(agenda: Agenda) {
+  <ol class="list running-order" aria-label="Talks">
+    for i, talk in agenda.talks key talk.part.id {
+      <li>
+        <span class="muted number">"{i + 1}"</span>
+        <div><strong>{talk.part.outline.title}</strong><small>{presenter_text(talk)}</small></div>
+      </li>
+    }
+  </ol>
+}
+
+fn presenter_text(talk: Talk) -> Text {
+  if talk.is_mine { "You" } else { talk.presenter else "No presenter yet" }
+}
+
+pub view TalkHeading(talk: Talk) {
+  <div class="row">
+    <hgroup>
+      <h2 class="part-title">{talk.part.outline.title}</h2>
+      if not talk.part.outline.pages.is_blank() { <p>{talk.part.outline.pages}</p> }
+    </hgroup>
+    if talk.is_mine {
+      <span class="badge primary end">"Your part"</span>
+    } else if talk.presenter is some(name) {
+      <span class="end"><Named name={name}/></span>
+    }
+  </div>
+}
