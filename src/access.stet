@@ -7,7 +7,7 @@ import server/private_rows
 import ./sheet { Sheet }
 import ../share/stage { Round }
 import ./meeting { Meeting }
-import ../share/question { Key }
+import ../share/question { Key, Question }
 import ./roles
 import ./state { State }
 
@@ -47,6 +47,20 @@ pub fn meeting_to_answer(db: State, user: User, id: Str) -> Meeting {
 pub fn own_sheet(db: State, user: User, meeting_id: Str, round: Round) -> Sheet {
   stored = db.sheets(round).get((meeting_id, user.id)) else return Sheet {}
   stored.read(private_rows.read_as(user.id)) else panic("a sheet is saved under its owner")
+}
+
+// A head may see how many of `questions` a student has answered, but not how.
+pub fn count_answered(
+  db: State,
+  _head: Staff,
+  meeting_id: Str,
+  round: Round,
+  student_id: Str,
+  questions: [Question],
+) -> Size {
+  stored = db.sheets(round).get((meeting_id, student_id)) else return 0
+  stored.read(private_rows.read_as(student_id))?.count_answered(questions)
+    else panic("a sheet is saved under its owner")
 }
 
 // ## The key

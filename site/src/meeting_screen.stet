@@ -5,8 +5,8 @@ import ../../src/meetings
 import ./answer_sheet { AnswerSheet }
 import ./layout { Shell }
 import ./paper_heading { PaperHeading }
-import ./stage_controls { Gaps, NextStageButton, StageSteps }
-import ./talks { RunningOrder }
+import ./roster_panel { RosterPanel }
+import ./stage_controls { StageSteps }
 import ../../src/answers
 
 view MeetingScreen(id: Text) at "/meetings/{id}" in Shell {
@@ -20,13 +20,11 @@ view MeetingScreen(id: Text) at "/meetings/{id}" in Shell {
       <a class="button" href="/meetings/{id}/edit">
         <Icon name={icons.key_round}/>"Questions and key"
       </a>
-      <NextStageButton agenda={@agenda}/>
     }
   </PaperHeading>
   <StageSteps stage={@agenda.stage}/>
   if @me.role is :head {
-    <Gaps agenda={@agenda}/>
-    <RunningOrder agenda={@agenda}/>
+    <RosterPanel agenda={@agenda}/>
   } else if @agenda.stage is not :closed {
     <AnswerSheet agenda={@agenda} answers={@my_answers}/>
   }

@@ -1,5 +1,6 @@
 // Where a meeting has got to, and the head's button that moves it on.
 import icons { Icon }
+import locale
 import widgets/dialog
 import ../../share/stage { Stage }
 import ../../src/meetings { Agenda }
@@ -33,13 +34,15 @@ table wording_for(next: Stage) -> (Str, Str) {
   :closed                => ("Close and show results", "Second answers will lock, and students will see the key and their results.")
 }
 
-pub view NextStageButton(agenda: Agenda) {
+// `unfinished` names the students who are still answering.
+pub view NextStageButton(agenda: Agenda, unfinished: List<Text> = []) {
   // `next` is what the button said when it was pressed, so that two heads can't skip a stage.
   action move_to(next: Stage) {
     skip if running
 
     (verb, consequence) = wording_for(next)
-    detail = "{consequence} This can't be undone."
+    var detail = "{consequence} This can't be undone."
+    if not unfinished.is_empty() { detail += " Still answering: {locale.list(unfinished)}." }
     if await dialog.confirm("{verb}?", detail: detail, accept: "Yes, go on", decline: "Not yet") {
       await Server.planning.move_to(agenda.id, next)
     }

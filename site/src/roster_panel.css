@@ -1,0 +1,3 @@
+.answered { display: inline-flex; align-items: center; gap: 0.75rem; white-space: nowrap }
+.answered progress { width: 7rem }
+.finished strong { font-family: var(--font-heading); font-size: 2.25rem; line-height: 1 }

@@ -1,0 +1,91 @@
+// A head's screen until the results are out. It shows no key and no answers, so it can be
+// projected.
+import extra/data_table
+import ../../share/stage { Round, Stage }
+import ../../src/meetings { Agenda }
+import ../../src/roster { Progress }
+import ./layout { Named }
+import ./stage_controls { Gaps, NextStageButton }
+import ./talks { RunningOrder }
+
+pub view RosterPanel(agenda: Agenda) {
+  live roster = Server.roster.progress(agenda.id)
+  live columns = [
+    data_table.column("name", "Student"),
+    data_table.column("first", "First round"),
+    data_table.column("second", "Second round"),
+  ]
+  live table = data_table.table(@roster, row => row.id, @columns, default_sort: "name")
+
+  <Gaps agenda={agenda}/>
+  <div class="with-aside">
+    <aside class="stack">
+      if @roster is some(students) { <NextStep agenda={agenda} students={students}/> }
+      <RunningOrder agenda={agenda}/>
+    </aside>
+    <div class="stack">
+      <hgroup>
+        <h2>"Who has answered"</h2>
+        <p>"Questions on a student's own part are left out."</p>
+      </hgroup>
+      <data_table.Table
+        table={@table}
+        label="Who has answered"
+        cards={false}
+        empty="Invite your students on the People screen."
+      >
+        view cell(row, field) {
+          match field {
+            "name" => <Named name={row.name}/>
+            "first" => <Answered count={row.first} asked={row.asked}/>
+            else => if agenda.stage is :second_round {
+              <Answered count={row.second} asked={row.asked}/>
+            } else {
+              <span class="muted">"Not yet"</span>
+            }
+          }
+        }
+      </data_table.Table>
+      if @table.page_count > 1 { <data_table.Footer table={@table}/> }
+    </div>
+  </div>
+}
+
+view Answered(count: Int, asked: Int) {
+  <span class="answered" class.right={count == asked}>
+    <progress aria-hidden="true" class="wide-only" value={count} max={max(1, asked)}></progress>
+    "{count} of {asked}"
+  </span>
+}
+
+table guidance(stage: Stage) -> Str {
+  :draft       => "Students can't see this meeting until it's published."
+  :first_round => "Open the meeting when everyone is in the room."
+  :talks       => "First answers are locked. Start the second round after the last talk."
+  else         => "Close the round when everyone has answered."
+}
+
+view NextStep(agenda: Agenda, students: List<Progress>) {
+  live round = agenda.stage.open_round()
+  live unfinished = if @round is some(open) { names_of_unfinished(students, open) } else { [] }
+
+  <div class="card stack">
+    if @round is not none {
+      <p class="finished">
+        <strong>"{students.size - @unfinished.size} of {students.size}"</strong>
+        " have finished"
+      </p>
+    }
+    <p class="muted">{guidance(agenda.stage)}</p>
+    <NextStageButton agenda={agenda} unfinished={@unfinished}/>
+  </div>
+}
+
+fn names_of_unfinished(students: [Progress], round: Round) -> List<Text> {
+  students
+    .filter(
+      student => (if round is :first { student.first } else { student.second }) < student.asked
+    )
+    .map(student => student.name)
+    .sorted()
+}

@@ -1,0 +1,35 @@
+import test_tabs { css }
+import server/scenarios { becomes_true }
+import ./helpers { Lab }
+import ./main { play }
+import ./people { invited }
+
+with scenarios, test_tabs
+
+test "a head watches the answers come in, and is told who hasn't finished" {
+  play(() => {
+    (lab, (_, gone_id)) = (Lab(:first_round), invited("gone"))
+    lab.head.send(Server.people.set_disabled(gone_id, true))
+    tab = lab.head.open_tab(lab.address)
+    lab.answer(lab.ann, :first, "--?")
+    lab.answer(lab.bo, :first, "1-3")
+    expect becomes_true(15s, () => tab.texts(css(".answered")) == ["1 of 1", "1 of 2", "0 of 3"])
+    expect tab.is_visible("1 of 3 have finished")
+    tab.click("Open the meeting")
+    expect tab.has_text(css("dialog"), "Still answering: bo and cy.")
+    tab.click("Not yet")
+
+    lab.move_on_to(:second_round)
+    lab.answer(lab.bo, :second, "12-")
+    lab.answer(lab.cy, :second, "123")
+    expect becomes_true(15s, () => tab.is_visible("2 of 3 have finished"))
+    expect tab.texts(css("td:last-child .answered")) == ["0 of 1", "2 of 2", "3 of 3"]
+  })
+}
+
+test "a student can't see who has answered" {
+  play(() => {
+    lab = Lab(:first_round)
+    expect lab.ann.send(Server.roster.progress(lab.id)) fails e and e.kind is :forbidden
+  })
+}
