@@ -1,0 +1,114 @@
+// Which answers count, and what they add up to. Every figure that the app shows comes from here.
+import ../share/question { Key, Question }
+import ../share/tally { Change, Tally }
+import ./meeting { Meeting, Part }
+import ./sheet { Pick, Sheet }
+
+// All that one student answered at one meeting.
+pub data Student { id: Text, first: Sheet, second: Sheet }
+
+// One listener's answers to one question.
+pub data Pair { first: Pick, second: Pick }
+
+// Returns none if the student presented this part, or didn't answer the question in both rounds.
+pub fn counted_pair(student: Student, part: Part, question: Question) -> Pair? {
+  if part.is_presented_by(student.id) { return none }
+  Pair {
+    first: try student.first.pick_for(question),
+    second: try student.second.pick_for(question),
+  }
+}
+
+pub fn change_on(student: Student, part: Part, question: Question, key: Key) -> Change? {
+  claim every change: Change {
+    (result == change) == shows(student, part, question, key, change)
+  }
+
+  pair = try counted_pair(student, part, question)
+  right = Pick.choice(key.solution_to(question).choice_id)
+  match (pair.first == right, pair.second == right) {
+    (false, true) => :gained
+    (true, false) => :lost
+    (true, true) => :stayed_right
+    (false, false) => :stayed_wrong
+  }
+}
+
+pub fn question_tally(students: [Student], part: Part, question: Question, key: Key) -> Tally {
+  claim every change: Change {
+    result.count(change) == students.count(student => shows(student, part, question, key, change))
+  }
+
+  Tally.of(students.map(student => change_on(student, part, question, key)))
+}
+
+// A presenter's result. `questions` are those on their part.
+pub fn part_tally(students: [Student], part: Part, questions: [Question], key: Key) -> Tally {
+  claim every change: Change {
+    result.count(change) == questions.sum(
+      question => students.count(student => shows(student, part, question, key, change))
+    )
+  }
+
+  Tally.sum(questions.map(question => question_tally(students, part, question, key)))
+}
+
+// A listener's gains on one part, which are empty if it's their own.
+pub fn gains_on(student: Student, part: Part, questions: [Question], key: Key) -> Tally {
+  claim every change: Change {
+    result.count(change) == questions.count(question => shows(student, part, question, key, change))
+  }
+
+  Tally.of(questions.map(question => change_on(student, part, question, key)))
+}
+
+pub fn listener_tally(student: Student, meeting: Meeting, key: Key) -> Tally {
+  Tally.sum(meeting.parts.map(part => gains_on(student, part, meeting.questions_on(part), key)))
+}
+
+// How many students have an answer that counts toward this part's result.
+pub fn count_listeners(students: [Student], part: Part, questions: [Question]) -> Size {
+  students.count(
+    student => questions.any(question => counted_pair(student, part, question) is not none)
+  )
+}
+
+// ## The rules, for the prover
+
+// The brief's rule: this student is a listener who answered in both rounds, and made this change.
+spec fn shows(student: Student, part: Part, question: Question, key: Key, change: Change) -> Bool {
+  part.outline.presenter_id != student.id
+    and student.first.pick_for(question) is some(first)
+    and student.second.pick_for(question) is some(second)
+    and key.solutions.get(question.id) is some(solution)
+    and (first is :choice(id) and id == solution.choice_id) == (change is :lost | :stayed_right)
+    and (second is :choice(id) and id == solution.choice_id) == (change is :gained | :stayed_right)
+}
+
+// A presenter can't raise their result by answering, and someone who missed a round can't move it
+// either way. The result is just what it would be if their sheets had never been handed in.
+pub proof fn only_listeners_matter(
+  students: [Student],
+  part: Part,
+  questions: [Question],
+  key: Key,
+) {
+  spec others = students.filter(student => {
+    part.outline.presenter_id != student.id
+      and not student.first.answers.is_empty()
+      and not student.second.answers.is_empty()
+  })
+
+  claim if part_tally(students, part, questions, key) returns with_everyone {
+    if part_tally(others, part, questions, key) returns without {
+      every change: Change { with_everyone.count(change) == without.count(change) }
+    }
+  }
+
+  prove every change: Change {
+    every question in questions {
+      students.count(student => shows(student, part, question, key, change))
+        == others.count(student => shows(student, part, question, key, change))
+    }
+  }
+}
