@@ -6,6 +6,7 @@
 :root {
   --font-heading: "Iowan Old Style", Charter, "Source Serif Pro", Georgia, "Liberation Serif", serif;
   --right: light-dark(#0b7a63, #4fd1b0);
+  --wrong: light-dark(#b8431a, #ff9466);
 }
 
 .brand { font-family: var(--font-heading); font-size: 1.125rem }
@@ -29,7 +30,8 @@ button.add { border-style: dashed; background: none; box-shadow: none }
 .question > header { display: flex; align-items: start; gap: 0.25rem }
 .prompt { flex: 1; font-size: 1rem; font-weight: 600; line-height: 1.45; white-space: pre-line }
 .choices { display: grid; gap: 0.4rem; margin: 0; padding: 0; list-style: none }
-.choices li { display: flex; align-items: center; gap: 0.6rem }
+.choices li, .choice { display: flex; align-items: center; gap: 0.6rem }
+.choices .badge, .choice svg { flex: none }
 .right { color: var(--right); font-weight: 600 }
 .letter {
   display: inline-grid; flex: none; place-items: center; width: 1.6rem; height: 1.6rem;

@@ -4,6 +4,7 @@ import calls
 import server/backend { Staff, Tx, User }
 import server/members { Member }
 import server/private_rows
+import ./scoring { Student }
 import ./sheet { Sheet }
 import ../share/stage { Round }
 import ./meeting { Meeting }
@@ -42,7 +43,25 @@ pub fn meeting_to_answer(db: State, user: User, id: Str) -> Meeting {
   meeting(db, user, id)
 }
 
+// Nobody sees a result before this, not even a head, whose screen may be on the projector.
+pub fn closed_meeting(db: State, user: User, id: Str) -> Meeting {
+  saved = meeting(db, user, id)
+  if saved.stage is not :closed {
+    fail calls.forbidden("Results come out when the second round closes.")
+  }
+
+  saved
+}
+
 // ## Answers
+
+pub fn own_answers(db: State, user: User, meeting_id: Str) -> Student {
+  Student {
+    id: user.id,
+    first: own_sheet(db, user, meeting_id, :first),
+    second: own_sheet(db, user, meeting_id, :second),
+  }
+}
 
 pub fn own_sheet(db: State, user: User, meeting_id: Str, round: Round) -> Sheet {
   stored = db.sheets(round).get((meeting_id, user.id)) else return Sheet {}
@@ -66,10 +85,11 @@ pub fn count_answered(
 // ## The key
 
 pub fn key(db: State, user: User, meeting_id: Str) -> Key {
-  claim if succeeds { user.role >= roles.Role.head.rank() }
+  claim if succeeds {
+    user.role >= roles.Role.head.rank() or db.meetings.row(meeting_id)?.stage == :closed
+  }
 
-  if not is_head(user) { fail calls.forbidden("Only a head can read the key.") }
-
+  if not is_head(user) { _ = closed_meeting(db, user, meeting_id) }
   stored = db.keys.get(meeting_id) else return Key {}
   stored.read(private_rows.read_as(meeting_id)) else panic("a key is saved under its owner")
 }

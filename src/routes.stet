@@ -5,6 +5,7 @@ import ./account
 import ./account_mail
 import ./meetings
 import ./people
+import ./results
 import ./roster
 import ./answers
 import ./questions
@@ -30,6 +31,7 @@ pub fn add(edit router: backend.Router) {
   planning.add_routes(edit router)
   questions.add_routes(edit router)
   reset.add_routes(edit router)
+  results.add_routes(edit router)
   roster.add_routes(edit router)
   backend.add_sign_out(edit router, database)
   router.background(() => account_mail.send_codes(database))

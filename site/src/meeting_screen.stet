@@ -1,9 +1,11 @@
 // One meeting, which shows each person what they can do at its present stage.
 import icons { Icon }
 import ../../src/account
-import ../../src/meetings
+import ../../src/meetings { Agenda }
+import ../../src/results
 import ./answer_sheet { AnswerSheet }
 import ./layout { Shell }
+import ./listener_results { ListenerResults }
 import ./paper_heading { PaperHeading }
 import ./roster_panel { RosterPanel }
 import ./stage_controls { StageSteps }
@@ -27,5 +29,13 @@ view MeetingScreen(id: Text) at "/meetings/{id}" in Shell {
     <RosterPanel agenda={@agenda}/>
   } else if @agenda.stage is not :closed {
     <AnswerSheet agenda={@agenda} answers={@my_answers}/>
+  } else {
+    <StudentResults agenda={@agenda}/>
   }
+}
+
+view StudentResults(agenda: Agenda) {
+  live results = Server.results.mine(agenda.id)
+
+  if @results is some(mine) { <ListenerResults agenda={agenda} results={mine}/> }
 }

@@ -3,8 +3,8 @@ import calls
 import icons { Icon }
 import widgets/dialog
 import ../../src/meetings { Agenda, Talk }
-import ../../src/questions { Written }
-import ./choices { MarkedChoices }
+import ../../src/questions { Entry, Written }
+import ./choices { ChoiceLabel, Why }
 import ./question_forms { NewQuestionForm, QuestionForm }
 
 pub view PartQuestions(agenda: Agenda, talk: Talk, questions: List<Written>) {
@@ -72,7 +72,13 @@ view QuestionCard(agenda: Agenda, written: Written) {
           </button>
         }
       </header>
-      <MarkedChoices wording={written.entry.wording} solution={written.entry.solution}/>
+      Entry { wording, solution } = written.entry
+      <ul class="choices">
+        for choice in wording.choices {
+          <li><ChoiceLabel wording={wording} solution={solution} pick={:choice(choice.id)}/></li>
+        }
+      </ul>
+      <Why solution={solution}/>
     </article>
   }
 }
