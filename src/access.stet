@@ -64,8 +64,27 @@ pub fn own_answers(db: State, user: User, meeting_id: Str) -> Student {
 }
 
 pub fn own_sheet(db: State, user: User, meeting_id: Str, round: Round) -> Sheet {
-  stored = db.sheets(round).get((meeting_id, user.id)) else return Sheet {}
-  stored.read(private_rows.read_as(user.id)) else panic("a sheet is saved under its owner")
+  sheet_of(db, user.id, meeting_id, round)
+}
+
+// The answers of everyone who gave any, to work out results from. They aren't for sending to a
+// page.
+pub fn everyones_answers(db: State, user: User, meeting_id: Str) -> List<Student> {
+  claim if succeeds { db.meetings.row(meeting_id)?.stage == :closed }
+
+  _ = closed_meeting(db, user, meeting_id)
+  var ids = Set<Text>()
+  for round in Round.all {
+    for key in db.sheets(round).all().under(meeting_id).keys() { ids.add(key.1) }
+  }
+
+  var students = List<Student>()
+  for id in ids {
+    first = sheet_of(db, id, meeting_id, :first)
+    students.push(Student { id, first, second: sheet_of(db, id, meeting_id, :second) })
+  }
+
+  students
 }
 
 // A head may see how many of `questions` a student has answered, but not how.
@@ -77,9 +96,12 @@ pub fn count_answered(
   student_id: Str,
   questions: [Question],
 ) -> Size {
-  stored = db.sheets(round).get((meeting_id, student_id)) else return 0
-  stored.read(private_rows.read_as(student_id))?.count_answered(questions)
-    else panic("a sheet is saved under its owner")
+  sheet_of(db, student_id, meeting_id, round).count_answered(questions)
+}
+
+fn sheet_of(db: State, student_id: Str, meeting_id: Str, round: Round) -> Sheet {
+  stored = db.sheets(round).get((meeting_id, student_id)) else return Sheet {}
+  stored.read(private_rows.read_as(student_id)) else panic("a sheet is saved under its owner")
 }
 
 // ## The key

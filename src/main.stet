@@ -18,7 +18,12 @@ import ./routes
 import ./state { database }
 
 // Only these can look inside a saved key or a sheet of answers.
-claim never uses private_rows.read_as except [access.key, access.own_sheet, access.count_answered]
+claim never uses private_rows.read_as except [
+  access.key,
+  access.own_sheet,
+  access.count_answered,
+  access.everyones_answers,
+]
 
 fn main() {
   system.private_file_modes()  // so that this machine's other users can't read what it saves

@@ -5,6 +5,7 @@ import ../share/question { Key, Question, Solution }
 import ../share/tally { Change, Tally }
 import ./access
 import ./meeting { Part }
+import ./reports { PartReport }
 import ./scoring { Student }
 import ./sheet { Pick }
 import ./state { State }
@@ -18,17 +19,21 @@ pub data Reviewed {
   change: Change?,
 }
 
-pub data MyResults { gains: Tally, review: List<Reviewed> }
+pub data MyResults { gains: Tally, review: List<Reviewed>, presented: List<PartReport> }
 
 export query mine(user: User, db: State, meeting_id: Text) -> MyResults {
   saved = access.closed_meeting(db, user, meeting_id)
   key = access.key(db, user, meeting_id)
   me = access.own_answers(db, user, meeting_id)
+  students = access.everyones_answers(db, user, meeting_id)
   MyResults {
     gains: scoring.listener_tally(me, saved, key),
     review: saved.parts.flat_map(part => {
       saved.questions_on(part).map(question => reviewed(me, part, question, key))
     }),
+    presented: saved.parts
+      .filter(part => part.is_presented_by(user.id))
+      .map(part => reports.on_part(saved, part, students, key)),
   }
 }
 

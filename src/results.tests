@@ -36,7 +36,7 @@ pub fn played_lab() -> Lab {
 
 // The score, the two ends of the drawing, and the counts of gained, lost, stayed right and stayed
 // wrong.
-fn tally_card(tab: BrowserTab) -> Text {
+pub fn tally_card(tab: BrowserTab) -> Text {
   tab.texts(css(".tally .score, .tally figcaption strong, .tally dd")).join(", ")
 }
 

@@ -1,14 +1,13 @@
 // One meeting, which shows each person what they can do at its present stage.
 import icons { Icon }
 import ../../src/account
-import ../../src/meetings { Agenda }
-import ../../src/results
+import ../../src/meetings
 import ./answer_sheet { AnswerSheet }
 import ./layout { Shell }
-import ./listener_results { ListenerResults }
 import ./paper_heading { PaperHeading }
 import ./roster_panel { RosterPanel }
 import ./stage_controls { StageSteps }
+import ./student_results { StudentResults }
 import ../../src/answers
 
 view MeetingScreen(id: Text) at "/meetings/{id}" in Shell {
@@ -32,10 +31,4 @@ view MeetingScreen(id: Text) at "/meetings/{id}" in Shell {
   } else {
     <StudentResults agenda={@agenda}/>
   }
-}
-
-view StudentResults(agenda: Agenda) {
-  live results = Server.results.mine(agenda.id)
-
-  if @results is some(mine) { <ListenerResults agenda={agenda} results={mine}/> }
 }

@@ -17,6 +17,16 @@ pub view ChangeBadge(change: Change) {
   <span class="change badge {change.name}">{change.label}</span>
 }
 
+pub view ChangeCounts(tally: Tally) {
+  <div class="row" style.gap="0.4rem">
+    for change in Change.all if tally.count(change) > 0 {
+      <span class="change badge {change.name}">
+        "{tally.count(change)} {change.label.lower_ascii()}"
+      </span>
+    }
+  </div>
+}
+
 // The score, the drawing and the four counts. `tally` mustn't be empty.
 pub view TallyCard(title: Str, tally: Tally) {
   <div class="card stack tally">

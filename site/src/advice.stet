@@ -1,0 +1,46 @@
+// What a presenter should explain better: the questions that listeners left with wrong.
+import icons { Icon }
+import locale
+import ../../src/reports { PartReport, QuestionReport }
+import ./choices { describe }
+
+pub view Advice(report: PartReport) {
+  // A talk that took a right answer away misled someone, which is worse than not reaching them.
+  live weak = report.questions
+    .filter(it => wrong_after(it) > 0)
+    .sorted_by(it => (-it.tally.lost, -wrong_after(it)))
+
+  if @weak.is_empty() {
+    <p class="alert success">"Every answer that counts was right after this talk."</p>
+  } else {
+    <div class="advice">
+      <h3><Icon name={icons.lightbulb}/>"What to explain better"</h3>
+      <ol>
+        for it in @weak key it.question.id {
+          <li><strong>{it.question.wording.prompt}</strong><p>{diagnosis(it)}</p></li>
+        }
+      </ol>
+    </div>
+  }
+}
+
+fn wrong_after(report: QuestionReport) -> Int { report.tally.lost + report.tally.stayed_wrong }
+
+fn diagnosis(report: QuestionReport) -> Text {
+  var text = "{wrong_after(report)} of {report.tally.total()} had it wrong afterward"
+  if report.tally.lost > 0 {
+    text += ", including {report.tally.lost} who had it right before"
+  }
+
+  wrong = report.votes.filter(votes => votes.pick != :choice(report.solution.choice_id))
+  most = wrong.map(votes => votes.after).max() else 0
+  commonest = wrong
+    .filter(votes => votes.after == most)
+    .map(votes => "“{describe(report.question.wording, votes.pick).1}”")
+
+  if commonest.size == 1 {
+    "{text}. The commonest wrong answer was {commonest[0]}."
+  } else {
+    "{text}. The commonest wrong answers were {locale.list(commonest)}."
+  }
+}

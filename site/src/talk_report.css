@@ -1,0 +1,7 @@
+.votes { display: grid; gap: 0.4rem }
+.votes > div { display: grid; grid-template-columns: minmax(0, 1fr) 17% 17%; align-items: center; gap: 1rem }
+.votes small { color: var(--muted-foreground); white-space: nowrap }
+.bar { display: flex; align-items: center; gap: 0.5rem }
+.track { flex: 1; height: 0.6rem; overflow: hidden; border-radius: 3px; background: var(--muted) }
+.track > span { display: block; height: 100%; background: var(--muted-foreground) }
+.is-key .track > span { background: var(--right) }

@@ -1,0 +1,64 @@
+// How one talk went, for its presenter or a head.
+import ../../src/meetings { Talk }
+import ../../src/reports { PartReport, QuestionReport }
+import ./advice { Advice }
+import ./choices { ChoiceLabel, Why }
+import ./talks { TalkHeading }
+import ./tally_views { ChangeCounts, TallyCard }
+
+pub view TalkReport(talk: Talk, report: PartReport) {
+  if report.listeners == 0 {
+    <div class="stack">
+      <TalkHeading talk={talk}/>
+      <p class="empty">
+        "This talk has no result, since no listener answered its questions in both rounds."
+      </p>
+    </div>
+  } else {
+    <div class="with-aside">
+      <aside class="stack">
+        <TallyCard
+          title={if talk.is_mine { "Your result as a presenter" } else { "The presenter's result" }}
+          tally={report.tally}
+        />
+        <small class="muted">
+          "From {report.listeners.with_noun("listener", "listeners")} who answered in both rounds. The presenter's own answers are left out."
+        </small>
+      </aside>
+      <div class="stack">
+        <TalkHeading talk={talk}/>
+        <Advice report={report}/>
+        for it in report.questions key it.question.id { <QuestionVotes report={it}/> }
+      </div>
+    </div>
+  }
+}
+
+view QuestionVotes(report: QuestionReport) {
+  <article class="card question">
+    <h3 class="prompt">{report.question.wording.prompt}</h3>
+    <ChangeCounts tally={report.tally}/>
+    <div class="votes">
+      <div aria-hidden="true"><span></span><small>"Before"</small><small>"After"</small></div>
+      for i, votes in report.votes key i {
+        <div class.is-key={votes.pick == :choice(report.solution.choice_id)}>
+          <ChoiceLabel
+            wording={report.question.wording}
+            solution={report.solution}
+            pick={votes.pick}
+          />
+          <Bar count={votes.before} total={report.tally.total()} when="before"/>
+          <Bar count={votes.after} total={report.tally.total()} when="after"/>
+        </div>
+      }
+    </div>
+    <Why solution={report.solution}/>
+  </article>
+}
+
+view Bar(count: Int, total: Int, when: Str) {
+  <span class="bar" role="img" aria-label="{count} {when}">
+    <span class="track"><span style.width="{100 * count / max(1, total)}%"></span></span>
+    <span class="number" class.muted={count == 0}>"{count}"</span>
+  </span>
+}
