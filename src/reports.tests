@@ -57,8 +57,7 @@ test "a student is sent the result of their own parts, and of no other" {
     expect bos.map(report => (report.part_id, report.tally))
       == [(lab.method, Tally { gained: 1, stayed_right: 1 })]
     expect lab.cy.send(Server.results.mine(lab.id)).presented.is_empty()
-    expect lab.bo.open_tab(lab.address)
-      .is_visible("Every answer that counts was right after this talk.")
+    expect lab.bo.open_tab(lab.address).is_visible("Every answer that counts was right afterward.")
   })
 }
 

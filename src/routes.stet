@@ -5,6 +5,7 @@ import ./account
 import ./account_mail
 import ./meetings
 import ./people
+import ./overview
 import ./results
 import ./roster
 import ./answers
@@ -26,6 +27,7 @@ pub fn add(edit router: backend.Router) {
   account.add_routes(edit router)
   answers.add_routes(edit router)
   meetings.add_routes(edit router)
+  overview.add_routes(edit router)
   parts.add_routes(edit router)
   people.add_routes(edit router)
   planning.add_routes(edit router)

@@ -1,20 +1,19 @@
 // What a presenter should explain better: the questions that listeners left with wrong.
 import icons { Icon }
 import locale
-import ../../src/reports { PartReport, QuestionReport }
+import ../../src/reports { QuestionReport }
 import ./choices { describe }
 
-pub view Advice(report: PartReport) {
+pub view Advice(title: Str, questions: [QuestionReport]) {
   // A talk that took a right answer away misled someone, which is worse than not reaching them.
-  live weak = report.questions
-    .filter(it => wrong_after(it) > 0)
-    .sorted_by(it => (-it.tally.lost, -wrong_after(it)))
+  live weak =
+    questions.filter(it => wrong_after(it) > 0).sorted_by(it => (-it.tally.lost, -wrong_after(it)))
 
   if @weak.is_empty() {
-    <p class="alert success">"Every answer that counts was right after this talk."</p>
+    <p class="alert success">"Every answer that counts was right afterward."</p>
   } else {
     <div class="advice">
-      <h3><Icon name={icons.lightbulb}/>"What to explain better"</h3>
+      <h3><Icon name={icons.lightbulb}/>{title}</h3>
       <ol>
         for it in @weak key it.question.id {
           <li><strong>{it.question.wording.prompt}</strong><p>{diagnosis(it)}</p></li>

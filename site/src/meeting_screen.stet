@@ -3,6 +3,7 @@ import icons { Icon }
 import ../../src/account
 import ../../src/meetings
 import ./answer_sheet { AnswerSheet }
+import ./head_results { HeadResults }
 import ./layout { Shell }
 import ./paper_heading { PaperHeading }
 import ./roster_panel { RosterPanel }
@@ -24,11 +25,10 @@ view MeetingScreen(id: Text) at "/meetings/{id}" in Shell {
     }
   </PaperHeading>
   <StageSteps stage={@agenda.stage}/>
-  if @me.role is :head {
-    <RosterPanel agenda={@agenda}/>
-  } else if @agenda.stage is not :closed {
-    <AnswerSheet agenda={@agenda} answers={@my_answers}/>
-  } else {
-    <StudentResults agenda={@agenda}/>
+  match (@me.role, @agenda.stage) {
+    (:head, :closed) => <HeadResults agenda={@agenda}/>
+    (:head, _) => <RosterPanel agenda={@agenda}/>
+    (:student, :closed) => <StudentResults agenda={@agenda}/>
+    (:student, _) => <AnswerSheet agenda={@agenda} answers={@my_answers}/>
   }
 }

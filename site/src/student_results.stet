@@ -3,7 +3,7 @@ import widgets/tabs
 import ../../src/meetings { Agenda }
 import ../../src/results
 import ./listener_results { ListenerResults }
-import ./talk_report { TalkReport }
+import ./talk_report { TalkReports }
 
 table Side  | label: Str {
   presenter | "As a presenter"
@@ -32,10 +32,7 @@ pub view StudentResults(agenda: Agenda) {
       if @side is :listener {
         <ListenerResults agenda={agenda} results={mine}/>
       } else {
-        for report in mine.presented {
-          talk = agenda.talks.first_where(it => it.part.id == report.part_id) else continue
-          <TalkReport talk={talk} report={report}/>
-        }
+        <TalkReports agenda={agenda} reports={mine.presented}/>
       }
     </tabs.Panel>
   }

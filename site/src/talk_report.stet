@@ -1,12 +1,22 @@
 // How one talk went, for its presenter or a head.
-import ../../src/meetings { Talk }
+import ../../src/meetings { Agenda, Talk }
 import ../../src/reports { PartReport, QuestionReport }
 import ./advice { Advice }
 import ./choices { ChoiceLabel, Why }
 import ./talks { TalkHeading }
 import ./tally_views { ChangeCounts, TallyCard }
 
-pub view TalkReport(talk: Talk, report: PartReport) {
+pub fn talk_of(agenda: Agenda, report: PartReport) -> Talk? {
+  agenda.talks.first_where(talk => talk.part.id == report.part_id)
+}
+
+pub view TalkReports(agenda: Agenda, reports: [PartReport]) {
+  for report in reports {
+    if talk_of(agenda, report) is some(talk) { <TalkReport talk={talk} report={report}/> }
+  }
+}
+
+view TalkReport(talk: Talk, report: PartReport) {
   if report.listeners == 0 {
     <div class="stack">
       <TalkHeading talk={talk}/>
@@ -27,7 +37,7 @@ pub view TalkReport(talk: Talk, report: PartReport) {
       </aside>
       <div class="stack">
         <TalkHeading talk={talk}/>
-        <Advice report={report}/>
+        <Advice title="What to explain better" questions={report.questions}/>
         for it in report.questions key it.question.id { <QuestionVotes report={it}/> }
       </div>
     </div>

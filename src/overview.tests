@@ -1,0 +1,50 @@
+// The figures here are worked out from the answers that are listed in results.tests.
+import test_tabs { BrowserTab, css }
+import server/scenarios
+import ./helpers { Lab }
+import ./main { play }
+import ./results { played_lab, tally_card }
+
+with scenarios, test_tabs
+
+// Each row of the table that's shown, with " | " between its cells.
+pub fn table_rows(tab: BrowserTab) -> List<Text> {
+  cells = tab.texts(css("tbody .named > :last-child, tbody td:not(:has(.named))"))
+  cells.chunks(tab.count(css("thead th"))).map(row => row.join(" | "))
+}
+
+test "a head sees the whole room's result, and then each presenter's and listener's" {
+  play(() => {
+    lab = played_lab()
+    tab = lab.head.open_tab(lab.address)
+    expect tally_card(tab) == "+38, 3 of 8 right, 6 of 8 right, 4, 1, 2, 1"
+    expect tab.texts(css(".advice strong")) == ["Q2"] and tab.count(css("main .named")) == 0
+
+    tab.click("Presenters")
+    expect table_rows(tab) == [
+      "bo | Method | 2 | 50% | 100% | 1 | 0 | +50",
+      "ann | Theory | 6 | 33% | 67% | 3 | 1 | +33",
+    ]
+    expect tab.texts(css(".tally .score")) == ["+33", "+50"]
+
+    tab.click("Listeners")
+    expect table_rows(tab) == [
+      "ann | 1 | 0% | 100% | 1 | 0 | +100",
+      "bo | 2 | 50% | 50% | 1 | 1 | 0",
+      "cy | 2 | 0% | 50% | 1 | 0 | +50",
+      "di | 3 | 67% | 100% | 1 | 0 | +33",
+      "early | 0 | – | – | 0 | 0 | –",
+      "late | 0 | – | – | 0 | 0 | –",
+    ]
+  })
+}
+
+test "the overview is only for a head, once the meeting has closed, and may be empty" {
+  play(() => {
+    lab = Lab(:second_round)
+    expect lab.head.send(Server.overview.of_meeting(lab.id)) fails e and e.kind is :forbidden
+    lab.move_on_to(:closed)
+    expect lab.ann.send(Server.overview.of_meeting(lab.id)) fails e and e.kind is :forbidden
+    expect lab.head.open_tab(lab.address).screen().contains("There are no results")
+  })
+}
