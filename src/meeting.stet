@@ -47,6 +47,10 @@ pub fn Meeting.place_of_question(self, id: Str) -> Size {
     else fail calls.not_found("That question has been removed.")
 }
 
+pub fn Meeting.parts_of(self, presenter_id: Str) -> List<Part> {
+  @parts.filter(part => part.is_presented_by(presenter_id))
+}
+
 pub fn Meeting.questions_on(self, part: Part) -> List<Question> {
   @questions.filter(question => question.part_id == part.id)
 }

@@ -3,17 +3,38 @@ import server/backend { User }
 import ../share/stage { Stage }
 import ./access
 import ./account
-import ./meeting { Details, Part }
+import ./meeting { Details, Meeting, Part }
 import ../share/question { Question }
 import ./state { State }
 
-pub data Listing { key id: Text, details: Details, stage: Stage }
+pub data Listing {
+  key id: Text,
+  details: Details,
+  stage: Stage,
+  parts: Size,
+  questions: Size,
+  my_parts: List<Text>,  // their titles
+  answered: Size?,       // by this user, in the round that's open to them
+}
 
 // The earliest meeting comes first.
 export query list(user: User, db: State) -> List<Listing> {
-  listings = access.meetings(db, user)
-    .map(((id, saved)) => Listing { id, details: saved.details, stage: saved.stage })
+  listings = access.meetings(db, user).map(((id, saved)) => listing_of(db, user, id, saved))
   listings.sorted_by(listing => (listing.details.day, listing.details.starts))
+}
+
+fn listing_of(db: State, user: User, id: Str, saved: Meeting) -> Listing {
+  Listing {
+    id,
+    details: saved.details,
+    stage: saved.stage,
+    parts: saved.parts.size,
+    questions: saved.questions.size,
+    my_parts: saved.parts_of(user.id).map(part => part.outline.title),
+    answered: saved.stage.open_round().map(round => {
+      access.own_sheet(db, user, id, round).count_answered(saved.questions)
+    }),
+  }
 }
 
 // `presenter` is a name.

@@ -1,7 +1,8 @@
 import test_tabs { css }
 import time
-import server/scenarios { anonymous }
+import server/scenarios { anonymous, becomes_true }
 import ./account { signed_in }
+import ./helpers { Lab }
 import ./main { play }
 import ./planning
 
@@ -21,12 +22,38 @@ test "meetings are listed by their day, and not as they were added" with scenari
     head = signed_in("head")
     _ = head.send(Server.planning.add(details_of("Pinning", day: "2027-03-11")))
     _ = head.send(Server.planning.add(details_of("Vortices", day: "2027-03-04")))
-    expect head.open_tab("/").texts(css("li h3")) == ["Vortices", "Pinning"]
+    expect head.open_tab("/").texts(css(".coming h3")) == ["Vortices", "Pinning"]
   })
 }
 
 test "a visitor can't list the meetings" with scenarios {
   play(() => {
     expect anonymous().send(Server.meetings.list()) fails e and e.kind is :signed_out
+  })
+}
+
+test "the first screen tells a student what's left to answer, and what they present"
+    with scenarios, test_tabs {
+  play(() => {
+    lab = Lab(:first_round)
+    lab.answer(lab.ann, :first, "1-3")
+    tab = lab.ann.open_tab("/")
+    expect tab.texts(css(".to-do, .mine")) == ["You've answered 2 of 3", "You present Theory"]
+    expect tab.is_visible("Answer the questions")
+      and not lab.cy.open_tab("/").screen().contains("You present")
+    expect lab.head.open_tab("/").texts(css(".to-do")) == ["2 parts, 3 questions"]
+
+    lab.move_on_to(:talks)
+    expect becomes_true(15s, () => tab.is_visible("You have nothing to answer for now"))
+    lab.move_on_to(:second_round)
+    expect becomes_true(15s, () => tab.is_visible("You've answered 0 of 3"))
+    lab.answer(lab.ann, :second, "123")
+    expect becomes_true(15s, () => not tab.is_visible("Answer the questions"))
+    lab.move_on_to(:closed)
+    expect becomes_true(
+      15s,
+      () => tab.texts(css(".past small")) == ["Mar 4, 2027 · You presented Theory"],
+    )
+    expect tab.screen().contains("Nothing is planned.")
   })
 }

@@ -79,7 +79,7 @@ Invitation is backend.Change {
 // Removes someone who hasn't accepted, which ends their link and frees their address.
 export mutation withdraw(staff: Staff, edit db: State, edit tx: Tx, id: Text) {
   for planned in db.meetings.all().values() {
-    if planned.parts.any(part => part.is_presented_by(id)) {
+    if not planned.parts_of(id).is_empty() {
       fail calls.invalid(
         "They have a part of “{planned.details.title}”. Give it to someone else, or disable their account."
       )

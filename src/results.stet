@@ -31,9 +31,7 @@ export query mine(user: User, db: State, meeting_id: Text) -> MyResults {
     review: saved.parts.flat_map(part => {
       saved.questions_on(part).map(question => reviewed(me, part, question, key))
     }),
-    presented: saved.parts
-      .filter(part => part.is_presented_by(user.id))
-      .map(part => reports.on_part(saved, part, students, key)),
+    presented: saved.parts_of(user.id).map(part => reports.on_part(saved, part, students, key)),
   }
 }
 

@@ -1,33 +1,111 @@
-// The first screen, which lists the meetings.
+// The first screen: what each person has to do for the coming meetings, and then the past ones.
 import icons { Icon }
-import ../../src/meetings
+import locale
+import ../../src/account
+import ../../src/meetings { Listing }
 import ./details_forms { NewMeetingDialog }
 import ./layout { Shell }
 import ./paper_heading { when }
 import ./stage_controls { StageBadge }
-import ../../src/account
 
 view HomeScreen() at "/" in Shell {
   live me = await Server.account.me()
   live listings = await Server.meetings.list()
+  live is_head = @me.role is :head
+  live coming = @listings.filter(listing => listing.stage is not :closed)
+  live past = @listings.filter(listing => listing.stage is :closed).reversed()
   var is_adding = false
 
   <header>
     <h1>"Meetings"</h1>
-    if @me.role is :head {
+    if @is_head {
       <button class="primary" on.click={@is_adding = true}>
         <Icon name={icons.plus}/>"New meeting"
       </button>
     }
   </header>
-  <ul class="list">
-    for listing in @listings {
-      <li>
-        <h3><a href="/meetings/{listing.id}">{listing.details.title}</a></h3>
-        {when(listing.details)}
-        <StageBadge stage={listing.stage}/>
-      </li>
-    }
-  </ul>
+  if @coming.is_empty() {
+    <p class="empty">
+      if @is_head {
+        "Nothing is planned. Invite your students on the People screen, and start a meeting with a paper that's worth the trouble."
+      } else {
+        "Nothing is planned. The next paper will be here once it's published."
+      }
+    </p>
+  }
+  for listing in @coming { <ComingMeeting listing={listing} is_head={@is_head}/> }
+  if not @past.is_empty() {
+    <section>
+      <h2>"Past meetings"</h2>
+      <ul class="list past">
+        for listing in @past { <PastMeeting listing={listing}/> }
+      </ul>
+    </section>
+  }
   if @is_adding { <NewMeetingDialog on.close={@is_adding = false}/> }
+}
+
+view ComingMeeting(listing: Listing, is_head: Bool) {
+  live details = listing.details
+  live address: Href = if listing.stage is :draft {
+    "/meetings/{listing.id}/edit"
+  } else {
+    "/meetings/{listing.id}"
+  }
+
+  live is_due = not is_head and listing.answered is some(count) and count < listing.questions
+
+  <article class="card coming" class.due={@is_due}>
+    <div class="leaf" aria-hidden="true">
+      <small>{locale.month_name(@details.day.month, short: true)}</small>
+      "{@details.day.day}"
+    </div>
+    <div class="about">
+      <h3><a href={@address}>{@details.title}</a></h3>
+      <p class="muted">
+        {when(@details)} if not @details.place.is_blank() { " · {@details.place}" }
+      </p>
+      <div class="row">
+        <StageBadge stage={listing.stage}/>
+        <span class="to-do">
+          {if is_head { size_text(listing) } else { to_do(listing) }}
+        </span>
+      </div>
+      if not listing.my_parts.is_empty() {
+        <p class="mine">
+          <Icon name={icons.presentation}/>"You present {locale.list(listing.my_parts)}"
+        </p>
+      }
+    </div>
+    <a class="button" class.primary={@is_due} href={@address}>
+      if @is_due {
+        "Answer the questions"
+      } else if listing.stage is :draft {
+        "Keep writing"
+      } else {
+        "Open"
+      }
+    </a>
+  </article>
+}
+
+fn size_text(listing: Listing) -> Text {
+  "{listing.parts.with_noun("part", "parts")}, {listing.questions.with_noun("question", "questions")}"
+}
+
+fn to_do(listing: Listing) -> Text {
+  answered = listing.answered else return "You have nothing to answer for now"
+  "You've answered {answered} of {listing.questions}"
+}
+
+view PastMeeting(listing: Listing) {
+  <li>
+    <div>
+      <a href="/meetings/{listing.id}">{listing.details.title}</a>
+      <small>
+        {locale.date(listing.details.day)}
+        if not listing.my_parts.is_empty() { " · You presented {locale.list(listing.my_parts)}" }
+      </small>
+    </div>
+  </li>
 }
