@@ -40,6 +40,10 @@ button.add { border-style: dashed; background: none; box-shadow: none }
 .right .letter { background: var(--right); color: var(--card) }
 .why { padding-left: 0.75rem; border-left: 2px solid var(--border); color: var(--muted-foreground); white-space: pre-line }
 
+/* Results */
+.headline { color: var(--muted-foreground) }
+.headline .score { font-family: var(--font-heading); font-size: 2.75rem; line-height: 1 }
+
 /* Signing in */
 .welcome {
   display: flex; flex-wrap: wrap; align-items: center; align-content: center; justify-content: center;

@@ -53,6 +53,10 @@ pub fn closed_meeting(db: State, user: User, id: Str) -> Meeting {
   saved
 }
 
+pub fn closed_meetings(db: State, user: User) -> List<(Text, Meeting)> {
+  meetings(db, user).filter(((_, saved)) => saved.stage is :closed)
+}
+
 // ## Answers
 
 pub fn own_answers(db: State, user: User, meeting_id: Str) -> Student {

@@ -42,7 +42,7 @@ fn set_up_users(name: Str) -> Customer {
     staff: [copy head],
     staff_only: [
       "/_calls/people/*", "/_calls/planning/*", "/_calls/parts/*", "/_calls/questions/*",
-      "/_calls/roster/*", "/_calls/overview/*",
+      "/_calls/roster/*", "/_calls/history/of_lab", "/_calls/overview/*",
     ],
     refused: [(signed_out, "/_calls/account/me")],
     leavers: [(leaver, head.new_call(Server.people.set_disabled(leaver_id, true)))],

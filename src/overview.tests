@@ -8,9 +8,9 @@ import ./results { played_lab, tally_card }
 with scenarios, test_tabs
 
 // Each row of the table that's shown, with " | " between its cells.
-pub fn table_rows(tab: BrowserTab) -> List<Text> {
-  cells = tab.texts(css("tbody .named > :last-child, tbody td:not(:has(.named))"))
-  cells.chunks(tab.count(css("thead th"))).map(row => row.join(" | "))
+pub fn table_rows(tab: BrowserTab, within: Str = "main") -> List<Text> {
+  cells = tab.texts(css("{within} tbody :is(.named > :last-child, td:not(:has(.named)))"))
+  cells.chunks(tab.count(css("{within} thead th"))).map(row => row.join(" | "))
 }
 
 test "a head sees the whole room's result, and then each presenter's and listener's" {

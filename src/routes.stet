@@ -5,6 +5,7 @@ import ./account
 import ./account_mail
 import ./meetings
 import ./people
+import ./history
 import ./overview
 import ./results
 import ./roster
@@ -26,6 +27,7 @@ pub fn config() -> http.Config {
 pub fn add(edit router: backend.Router) {
   account.add_routes(edit router)
   answers.add_routes(edit router)
+  history.add_routes(edit router)
   meetings.add_routes(edit router)
   overview.add_routes(edit router)
   parts.add_routes(edit router)

@@ -7,6 +7,7 @@ import ./editor_screen
 import ./home_screen
 import ./meeting_screen
 import ./people_screen
+import ./progress_screens
 import ./reset_screens
 import ./sign_in { Welcome }
 

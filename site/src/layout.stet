@@ -39,6 +39,13 @@ pub view Shell(children: view()) in Layout {
           <Icon name={icons.book_open}/>
           "Meetings"
         </a>
+        <a
+          href={if @me.role is :head { "/lab" } else { "/progress" }}
+          aria-current={current_if(["lab", "progress"])}
+        >
+          <Icon name={icons.trending_up}/>
+          "Progress"
+        </a>
         if @me.role is :head {
           <a href="/people" aria-current={current_if(["people"])}>
             <Icon name={icons.users}/>

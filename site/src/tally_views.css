@@ -10,8 +10,6 @@
 .badge.gained, .badge.lost { background: color-mix(in srgb, var(--tone) 14%, var(--card)); color: var(--tone) }
 
 .tally { --gap: 0.75rem }
-.headline { color: var(--muted-foreground) }
-.headline .score { font-family: var(--font-heading); font-size: 2.75rem; line-height: 1 }
 
 .flow-chart { display: grid; gap: 0.4rem; max-width: 26rem; margin: 0 }
 figcaption { display: flex; justify-content: space-between; color: var(--foreground) }
@@ -27,3 +25,11 @@ path { fill: var(--tone); fill-opacity: 0.8 }
 .counts > div::before { content: ""; width: 0.75rem; height: 0.75rem; border-radius: 3px; background: var(--tone) }
 .counts dt { flex: 1; margin: 0; font-weight: 400 }
 .counts dd { margin: 0; font-weight: 650; font-variant-numeric: tabular-nums }
+
+.rise { display: grid; grid-column: 1 / -1; grid-template-columns: minmax(0, 1fr) 6rem; align-items: center; gap: 1rem; padding-left: 6px }
+.rise svg { width: 100%; overflow: visible }
+.rise small { text-align: end; white-space: nowrap }
+.rise line { stroke: var(--border); stroke-width: 2 }
+.rise .moved { stroke: currentColor; stroke-width: 3 }
+.rise circle { fill: currentColor }
+.rise .before { fill: var(--card); stroke: currentColor; stroke-width: 2 }

@@ -100,3 +100,19 @@ fn ribbon_tops(tally: Tally, change: Change) -> (F64, F64) {
     }
   }
 }
+
+// The share of right answers before, as a ring, and after, as a dot, on a line from 0 to 100%.
+pub view Rise(tally: Tally) {
+  before = tally.percent(tally.right_before()) else return
+  after = tally.percent(tally.right_after()) else return
+
+  <div class="rise" class.up={after > before} class.down={after < before}>
+    <svg height="14" aria-hidden="true">
+      <line x1="0" x2="100%" y1="7" y2="7"/>
+      <line class="moved" x1="{before}%" x2="{after}%" y1="7" y2="7"/>
+      <circle class="before" cx="{before}%" cy="7" r="4.5"/>
+      <circle cx="{after}%" cy="7" r="6"/>
+    </svg>
+    <small class="muted">"{before}% → {after}%"</small>
+  </div>
+}

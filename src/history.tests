@@ -1,0 +1,76 @@
+// The figures here begin from the answers that are listed in results.tests.
+import test_tabs { css }
+import server/scenarios
+import ./helpers { Lab }
+import ./main { play }
+import ./meetings { details_of }
+import ./overview { table_rows }
+import ./parts { outline_of }
+import ./questions { entry_of }
+import ./results { played_lab }
+import ./planning
+
+with scenarios, test_tabs
+
+// Adds a later meeting, at which Ann presents both parts, and takes it to its second round. Cy
+// loses one right answer and keeps another.
+fn play_another(lab: Lab) -> Lab {
+  head = lab.head
+  id = head.send(Server.planning.add(details_of("Pinning", day: "2027-03-11")))
+  question_ids = ["Defects", "Creep"].map(title => {
+    part_id = head.send(Server.parts.add(id, outline_of(title, lab.ann_id)))
+    head.send(Server.questions.add(id, part_id, entry_of("Why?", 1)))
+  })
+
+  later = Lab { ..lab, id, question_ids }
+  later.move_on_to(:first_round)
+  later.answer(lab.cy, :first, "11")
+  later.move_on_to(:second_round)
+  later.answer(lab.cy, :second, "21")
+  later
+}
+
+const figures = ":is(.headline, li a, li .score, .rise small)"
+
+test "a student's progress adds up the closed meetings, latest first" {
+  play(() => {
+    lab = played_lab()
+    later = play_another(lab)
+    tab = lab.ann.open_tab("/")
+    tab.click("Progress")
+    expect tab.texts(css("[aria-label$=presenter] {figures}"))
+      == ["+33 percentage points, over 6 answers", "Vortices", "+33", "33% → 67%"]
+
+    later.move_on_to(:closed)
+    tab.reload()
+    expect tab.texts(css("[aria-label$=presenter] {figures}")).join("; ")
+      == "+13 percentage points, over 8 answers; Pinning; −50; 100% → 50%; Vortices; +33; 33% → 67%"
+    expect tab.texts(css("[aria-label$=listener] {figures}"))
+      == ["+100 percentage points, over 1 answer", "Vortices", "+100", "0% → 100%"]
+    expect tab.attribute(css("[aria-label$=presenter] li:first-child .rise line.moved"), "x1")
+      == "100%"
+    expect tab.attribute(css("[aria-label$=presenter] li:first-child .rise line.moved"), "x2")
+      == "50%"
+    expect lab.cy.open_tab("/progress").is_visible("Your first talk's result will be here.")
+  })
+}
+
+test "a head sees every student's totals, and a student doesn't" {
+  play(() => {
+    lab = played_lab()
+    play_another(lab).move_on_to(:closed)
+    tab = lab.head.open_tab("/")
+    tab.click("Progress")
+    expect table_rows(tab, within: "[aria-label=Presenters]") == [
+      "ann | 3 talks | 8 | 50% | 63% | 3 | 2 | +13",
+      "bo | 1 talk | 2 | 50% | 100% | 1 | 0 | +50",
+    ]
+    expect table_rows(tab, within: "[aria-label=Listeners]") == [
+      "ann | 1 meeting | 1 | 0% | 100% | 1 | 0 | +100",
+      "bo | 1 meeting | 2 | 50% | 50% | 1 | 1 | 0",
+      "cy | 2 meetings | 4 | 50% | 50% | 1 | 1 | 0",
+      "di | 1 meeting | 3 | 67% | 100% | 1 | 0 | +33",
+    ]
+    expect lab.ann.send(Server.history.of_lab()) fails e and e.kind is :forbidden
+  })
+}
