@@ -13,22 +13,26 @@
 .me, .named { display: inline-flex; align-items: center; gap: 0.5rem; color: inherit; text-decoration: none }
 .named .avatar { width: 1.6rem; height: 1.6rem; font-size: 0.65rem }
 .field-row { display: grid; grid-template-columns: 1fr 1fr; gap: 1rem }
+main > .alert { max-width: none; margin-bottom: 1.25rem }
 .columns { align-items: start }
 
 /* A meeting's screens have a narrow column beside the questions. */
 .with-aside { display: grid; gap: 2rem 3rem; grid-template-columns: minmax(0, 1fr); align-items: start }
+.with-aside > aside { padding: 3px; margin: -3px } /* so that scrolling it clips no focus ring */
 @media (min-width: 56rem) {
   .with-aside { grid-template-columns: 20rem minmax(0, 1fr) }
   .with-aside > aside { position: sticky; top: 4.5rem; max-height: calc(100dvh - 5rem); overflow-y: auto }
 }
 .sections { display: grid; gap: 2.5rem; grid-template-columns: minmax(0, 1fr) }
 .part-title { font-family: var(--font-heading); font-size: 1.4rem; overflow-wrap: anywhere }
-button.add { border-style: dashed; background: none; box-shadow: none }
+button.add { width: 100%; border: 1px dashed var(--input); background: none; color: var(--primary-text) }
+button.add:hover { background: var(--muted) }
 
 /* Questions */
 .question { display: grid; gap: 0.75rem; grid-template-columns: minmax(0, 1fr); overflow-wrap: anywhere }
-.question > header { display: flex; align-items: start; gap: 0.25rem }
-.prompt { flex: 1; font-size: 1rem; font-weight: 600; line-height: 1.45; white-space: pre-line }
+.question-top { display: flex; align-items: start; gap: 0.25rem 0.5rem }
+.question-top > button { margin-block: -0.25rem }
+.prompt { flex: 1; font-size: 1rem; font-weight: 600; line-height: 1.45; white-space: pre-line; text-wrap: pretty }
 .choices { display: grid; gap: 0.4rem; margin: 0; padding: 0; list-style: none }
 .choices li, .choice { display: flex; align-items: center; gap: 0.6rem }
 .choices .badge, .choice svg { flex: none }
@@ -38,7 +42,7 @@ button.add { border-style: dashed; background: none; box-shadow: none }
   border-radius: 50%; background: var(--muted); color: var(--muted-foreground); font-size: 0.75rem; font-weight: 600;
 }
 .right .letter { background: var(--right); color: var(--card) }
-.why { padding-left: 0.75rem; border-left: 2px solid var(--border); color: var(--muted-foreground); white-space: pre-line }
+.why { max-width: none; padding-left: 0.75rem; border-left: 2px solid var(--border); color: var(--muted-foreground); white-space: pre-line }
 
 /* Results */
 .headline { color: var(--muted-foreground) }

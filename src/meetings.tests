@@ -38,7 +38,7 @@ test "the first screen tells a student what's left to answer, and what they pres
     lab = Lab(:first_round)
     lab.answer(lab.ann, :first, "1-3")
     tab = lab.ann.open_tab("/")
-    expect tab.texts(css(".to-do, .mine")) == ["You've answered 2 of 3", "You present Theory"]
+    expect tab.texts(css(".to-do, .mine")) == ["You've answered 2 of 3", "You present “Theory”"]
     expect tab.is_visible("Answer the questions")
       and not lab.cy.open_tab("/").screen().contains("You present")
     expect lab.head.open_tab("/").texts(css(".to-do")) == ["2 parts, 3 questions"]
@@ -52,7 +52,7 @@ test "the first screen tells a student what's left to answer, and what they pres
     lab.move_on_to(:closed)
     expect becomes_true(
       15s,
-      () => tab.texts(css(".past small")) == ["Mar 4, 2027 · You presented Theory"],
+      () => tab.texts(css(".past small")) == ["Mar 4, 2027 · You presented “Theory”"],
     )
     expect tab.screen().contains("Nothing is planned.")
   })

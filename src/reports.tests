@@ -5,6 +5,7 @@ import server/scenarios
 import ./helpers { Lab }
 import ./main { play }
 import ./parts { outline_of }
+import ./people { invited }
 import ./results { played_lab, tally_card }
 
 with scenarios, test_tabs
@@ -24,7 +25,7 @@ test "a presenter sees what became of their listeners' answers, and what to expl
       == "13" + "10" + "00" + "10" + "10" + "11" + "02" + "10"
     expect tab.texts(css(".advice li > *")) == [
       "Q2",
-      "2 of 3 had it wrong afterward, including 1 who had it right before. The commonest wrong answer was “Three”.",
+      "2 of 3 had it wrong afterward, including 1 who had it right before. They answered “Three”.",
     ]
 
     tab.click("As a listener")
@@ -90,18 +91,23 @@ test "a stand-in's answers stop counting, and the first presenter's start to" {
   })
 }
 
-test "a question that misled someone is advised on first, and tied wrong answers are both named" {
+test "a question that misled someone is advised on first, with the commonest wrong answers" {
   play(() => {
     lab = Lab(:first_round)
     lab.answer(lab.bo, :first, "?2-")
     lab.answer(lab.cy, :first, "?2-")
+    (di, _) = invited("di")
+    lab.answer(di, :first, "?--")
     lab.move_on_to(:second_round)
     lab.answer(lab.bo, :second, "21-")
-    lab.answer(lab.cy, :second, "?2-")
+    lab.answer(lab.cy, :second, "?3-")
+    lab.answer(di, :second, "2--")
     lab.move_on_to(:closed)
     tab = lab.ann.open_tab(lab.address)
     expect tab.texts(css(".advice strong")) == ["Q2", "Q1"]
-    expect tab.texts(css(".advice p"))[1]
-      == "2 of 2 had it wrong afterward. The commonest wrong answers were “Two” and “I don't know”."
+    expect tab.texts(css(".advice p")) == [
+      "2 of 2 had it wrong afterward, including 2 who had it right before. The commonest wrong answers were “One” and “Three”.",
+      "3 of 3 had it wrong afterward. The commonest wrong answer was “Two”.",
+    ]
   })
 }

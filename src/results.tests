@@ -45,7 +45,7 @@ test "a listener sees their own gains, and their answers beside the key" {
     lab = played_lab()
     tab = lab.cy.open_tab(lab.address)
     expect tally_card(tab) == "+50, 0 of 2 right, 1 of 2 right, 1, 0, 0, 1"
-    expect tab.texts(css(".question > header > :last-child"))
+    expect tab.texts(css(".question-top > :last-child"))
       == ["Wrong → right", "Stayed wrong", "Not counted: skipped a round"]
     expect tab.texts(css(".right .letter")) == ["A", "B", "C"]
     expect tab.texts(css(".choices li:has(.badge) :is(.letter, .badge)")).join(" ")

@@ -37,7 +37,9 @@ fn diagnosis(report: QuestionReport) -> Text {
     .filter(votes => votes.after == most)
     .map(votes => "“{describe(report.question.wording, votes.pick).1}”")
 
-  if commonest.size == 1 {
+  if most == wrong_after(report) {
+    "{text}. They answered {commonest[0]}."
+  } else if commonest.size == 1 {
     "{text}. The commonest wrong answer was {commonest[0]}."
   } else {
     "{text}. The commonest wrong answers were {locale.list(commonest)}."

@@ -17,7 +17,7 @@ pub view AnswerSheet(agenda: Agenda, answers: MyAnswers) {
   <div class="with-aside">
     <aside class="stack">
       <SheetStatus agenda={agenda} picks={@picks}/>
-      <RunningOrder agenda={agenda}/>
+      <div class="wide-only"><RunningOrder agenda={agenda}/></div>
     </aside>
     <div class="sections" key={@round}>
       for talk in agenda.talks if not talk.questions.is_empty() key talk.part.id {

@@ -31,7 +31,7 @@ view EditorScreen(id: Text) at "/meetings/{id}/edit" in Shell {
       <a class="button primary" href="/meetings/{id}">"Go to the meeting"</a>
     }
   </PaperHeading>
-  <p class="muted">{what_may_change(@agenda.stage)}</p>
+  <p class="alert">{what_may_change(@agenda.stage)}</p>
   if not @agenda.talks.is_empty() { <Gaps agenda={@agenda}/> }
   <div class="with-aside">
     <aside><PartList agenda={@agenda} people={@people}/></aside>

@@ -3,6 +3,7 @@
 .about { display: grid; flex: 1 1 13rem; gap: 0.45rem; min-width: 0 }
 .about h3, .past a { font-family: var(--font-heading); font-weight: 700; overflow-wrap: anywhere }
 .about h3 { font-size: 1.35rem; line-height: 1.2 }
+.later { margin-top: 1.25rem }
 .past a { font-size: 1.1rem }
 h3 a, .past a { color: inherit; text-decoration: none }
 h3 a:hover, .past a:hover { color: var(--primary-text); text-decoration: underline }

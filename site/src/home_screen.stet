@@ -35,12 +35,12 @@ view HomeScreen() at "/" in Shell {
   }
   for listing in @coming { <ComingMeeting listing={listing} is_head={@is_head}/> }
   if not @past.is_empty() {
-    <section>
-      <h2>"Past meetings"</h2>
+    <div class="stack">
+      <h2 class="later">"Past meetings"</h2>
       <ul class="list past">
         for listing in @past { <PastMeeting listing={listing}/> }
       </ul>
-    </section>
+    </div>
   }
   if @is_adding { <NewMeetingDialog on.close={@is_adding = false}/> }
 }
@@ -55,7 +55,7 @@ view ComingMeeting(listing: Listing, is_head: Bool) {
 
   live is_due = not is_head and listing.answered is some(count) and count < listing.questions
 
-  <article class="card coming" class.due={@is_due}>
+  <div class="card coming" class.due={@is_due}>
     <div class="leaf" aria-hidden="true">
       <small>{locale.month_name(@details.day.month, short: true)}</small>
       "{@details.day.day}"
@@ -73,7 +73,7 @@ view ComingMeeting(listing: Listing, is_head: Bool) {
       </div>
       if not listing.my_parts.is_empty() {
         <p class="mine">
-          <Icon name={icons.presentation}/>"You present {locale.list(listing.my_parts)}"
+          <Icon name={icons.presentation}/>"You present {my_parts_text(listing)}"
         </p>
       }
     </div>
@@ -86,7 +86,11 @@ view ComingMeeting(listing: Listing, is_head: Bool) {
         "Open"
       }
     </a>
-  </article>
+  </div>
+}
+
+fn my_parts_text(listing: Listing) -> Text {
+  locale.list(listing.my_parts.map(title => "“{title}”"))
 }
 
 fn size_text(listing: Listing) -> Text {
@@ -104,7 +108,7 @@ view PastMeeting(listing: Listing) {
       <a href="/meetings/{listing.id}">{listing.details.title}</a>
       <small>
         {locale.date(listing.details.day)}
-        if not listing.my_parts.is_empty() { " · You presented {locale.list(listing.my_parts)}" }
+        if not listing.my_parts.is_empty() { " · You presented {my_parts_text(listing)}" }
       </small>
     </div>
   </li>

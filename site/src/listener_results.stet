@@ -33,8 +33,8 @@ pub view ListenerResults(agenda: Agenda, results: MyResults) {
 }
 
 view ReviewedQuestion(reviewed: Reviewed, is_own_part: Bool) {
-  <article class="card question">
-    <header>
+  <div class="card question">
+    <div class="question-top">
       <h3 class="prompt">{reviewed.question.wording.prompt}</h3>
       if reviewed.change is some(change) {
         <ChangeBadge change={change}/>
@@ -43,7 +43,7 @@ view ReviewedQuestion(reviewed: Reviewed, is_own_part: Bool) {
           if is_own_part { "Not counted: your part" } else { "Not counted: skipped a round" }
         </small>
       }
-    </header>
+    </div>
     <ul class="choices">
       for choice in reviewed.question.wording.choices {
         <li>
@@ -67,7 +67,7 @@ view ReviewedQuestion(reviewed: Reviewed, is_own_part: Bool) {
       }
     </ul>
     <Why solution={reviewed.solution}/>
-  </article>
+  </div>
 }
 
 view PickMarks(reviewed: Reviewed, pick: Pick) {

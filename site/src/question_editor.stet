@@ -60,8 +60,8 @@ view QuestionCard(agenda: Agenda, written: Written) {
       on.close={@is_editing = false}
     />
   } else {
-    <article class="card question">
-      <header>
+    <div class="card question">
+      <div class="question-top">
         <h3 class="prompt">{@prompt}</h3>
         <button class="ghost icon" aria-label="Edit {@prompt}" on.click={@is_editing = true}>
           <Icon name={icons.pencil}/>
@@ -71,7 +71,7 @@ view QuestionCard(agenda: Agenda, written: Written) {
             <Icon name={icons.trash_2}/>
           </button>
         }
-      </header>
+      </div>
       Entry { wording, solution } = written.entry
       <ul class="choices">
         for choice in wording.choices {
@@ -79,6 +79,6 @@ view QuestionCard(agenda: Agenda, written: Written) {
         }
       </ul>
       <Why solution={solution}/>
-    </article>
+    </div>
   }
 }

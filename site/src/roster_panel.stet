@@ -12,8 +12,8 @@ pub view RosterPanel(agenda: Agenda) {
   live roster = Server.roster.progress(agenda.id)
   live columns = [
     data_table.column("name", "Student"),
-    data_table.column("first", "First round"),
-    data_table.column("second", "Second round"),
+    data_table.column("first", "Round 1"),
+    data_table.column("second", "Round 2", hidden: agenda.stage is not :second_round),
   ]
   live table = data_table.table(@roster, row => row.id, @columns, default_sort: "name")
 
@@ -38,11 +38,7 @@ pub view RosterPanel(agenda: Agenda) {
           match field {
             "name" => <Named name={row.name}/>
             "first" => <Answered count={row.first} asked={row.asked}/>
-            else => if agenda.stage is :second_round {
-              <Answered count={row.second} asked={row.asked}/>
-            } else {
-              <span class="muted">"Not yet"</span>
-            }
+            else => <Answered count={row.second} asked={row.asked}/>
           }
         }
       </data_table.Table>

@@ -1,4 +1,4 @@
-.steps { display: flex; gap: 0.75rem; margin: 0; padding: 0; list-style: none; color: var(--muted-foreground) }
+.steps { display: flex; gap: 0.75rem; margin: 0 0 1.75rem; padding: 0; list-style: none; color: var(--muted-foreground) }
 .steps li { display: flex; align-items: center; gap: 0.5rem; white-space: nowrap }
 .steps li:not(:last-child) { flex: 1 }
 .steps li:not(:last-child)::after { content: ""; flex: 1; height: 2px; background: var(--border) }

@@ -17,35 +17,34 @@ pub view TalkReports(agenda: Agenda, reports: [PartReport]) {
 }
 
 view TalkReport(talk: Talk, report: PartReport) {
-  if report.listeners == 0 {
-    <div class="stack">
-      <TalkHeading talk={talk}/>
+  live title = if talk.is_mine { "Your result as a presenter" } else { "The presenter's result" }
+
+  <div class="stack">
+    <TalkHeading talk={talk}/>
+    if report.listeners == 0 {
       <p class="empty">
         "This talk has no result, since no listener answered its questions in both rounds."
       </p>
-    </div>
-  } else {
-    <div class="with-aside">
-      <aside class="stack">
-        <TallyCard
-          title={if talk.is_mine { "Your result as a presenter" } else { "The presenter's result" }}
-          tally={report.tally}
-        />
-        <small class="muted">
-          "From {report.listeners.with_noun("listener", "listeners")} who answered in both rounds. The presenter's own answers are left out."
-        </small>
-      </aside>
-      <div class="stack">
-        <TalkHeading talk={talk}/>
-        <Advice title="What to explain better" questions={report.questions}/>
-        for it in report.questions key it.question.id { <QuestionVotes report={it}/> }
+    } else {
+      <div class="with-aside">
+        <aside class="stack">
+          <TallyCard title={@title} tally={report.tally}/>
+          <small class="muted">
+            "From {report.listeners.with_noun("listener", "listeners")} who answered in both rounds. "
+            "The presenter's own answers are left out."
+          </small>
+        </aside>
+        <div class="stack">
+          <Advice title="What to explain better" questions={report.questions}/>
+          for it in report.questions key it.question.id { <QuestionVotes report={it}/> }
+        </div>
       </div>
-    </div>
-  }
+    }
+  </div>
 }
 
 view QuestionVotes(report: QuestionReport) {
-  <article class="card question">
+  <div class="card question">
     <h3 class="prompt">{report.question.wording.prompt}</h3>
     <ChangeCounts tally={report.tally}/>
     <div class="votes">
@@ -63,7 +62,7 @@ view QuestionVotes(report: QuestionReport) {
       }
     </div>
     <Why solution={report.solution}/>
-  </article>
+  </div>
 }
 
 view Bar(count: Int, total: Int, when: Str) {

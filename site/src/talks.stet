@@ -18,15 +18,15 @@ fn presenter_text(talk: Talk) -> Text {
 }
 
 pub view TalkHeading(talk: Talk) {
-  <div class="row">
+  <div class="row" style.justify-content="space-between">
     <hgroup>
       <h2 class="part-title">{talk.part.outline.title}</h2>
       if not talk.part.outline.pages.is_blank() { <p>{talk.part.outline.pages}</p> }
     </hgroup>
     if talk.is_mine {
-      <span class="badge primary end">"Your part"</span>
+      <span class="badge primary">"Your part"</span>
     } else if talk.presenter is some(name) {
-      <span class="end"><Named name={name}/></span>
+      <Named name={name}/>
     }
   </div>
 }
