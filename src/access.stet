@@ -35,12 +35,20 @@ pub fn meeting_to_run(db: State, _head: Staff, id: Str) -> Meeting {
   db.meetings.get(id) else fail calls.not_found(no_such_meeting)
 }
 
-pub fn meeting_to_answer(db: State, user: User, id: Str) -> Meeting {
-  if is_head(user) {
-    fail calls.forbidden("A head can read the key, so doesn't answer.")
+// Returns why this user may not answer, or none if they may while a round is open.
+pub fn answering_refusal(user: User, saved: Meeting) -> Str? {
+  if is_head(user) { return "A head can read the key, so doesn't answer." }
+  if saved.sitting_out.has(user.id) {
+    return "You could read this meeting's key as a head, so you're sitting it out."
   }
 
-  meeting(db, user, id)
+  none
+}
+
+pub fn meeting_to_answer(db: State, user: User, id: Str) -> Meeting {
+  saved = meeting(db, user, id)
+  if answering_refusal(user, saved) is some(reason) { fail calls.forbidden(reason) }
+  saved
 }
 
 // Nobody sees a result before this, not even a head, whose screen may be on the projector.

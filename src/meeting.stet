@@ -34,6 +34,7 @@ pub data Meeting {
   stage: Stage = :draft,
   parts: List<Part> = [],
   questions: List<Question> = [],
+  sitting_out: List<Text> = [],  // the ids of students who could read the key as heads
 }
 
 pub fn Part.is_presented_by(self, user_id: Str) -> Bool { @outline.presenter_id == user_id }

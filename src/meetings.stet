@@ -24,6 +24,12 @@ export query list(user: User, db: State) -> List<Listing> {
 }
 
 fn listing_of(db: State, user: User, id: Str, saved: Meeting) -> Listing {
+  round = if access.answering_refusal(user, saved) is none {
+    saved.stage.open_round()
+  } else {
+    none
+  }
+
   Listing {
     id,
     details: saved.details,
@@ -31,8 +37,8 @@ fn listing_of(db: State, user: User, id: Str, saved: Meeting) -> Listing {
     parts: saved.parts.size,
     questions: saved.questions.size,
     my_parts: saved.parts_of(user.id).map(part => part.outline.title),
-    answered: saved.stage.open_round().map(round => {
-      access.own_sheet(db, user, id, round).count_answered(saved.questions)
+    answered: round.map(open => {
+      access.own_sheet(db, user, id, open).count_answered(saved.questions)
     }),
   }
 }
@@ -40,7 +46,14 @@ fn listing_of(db: State, user: User, id: Str, saved: Meeting) -> Listing {
 // `presenter` is a name.
 pub data Talk { part: Part, presenter: Text?, is_mine: Bool, questions: List<Question> }
 
-pub data Agenda { id: Text, details: Details, stage: Stage, talks: List<Talk>, gaps: List<Text> }
+pub data Agenda {
+  id: Text,
+  details: Details,
+  stage: Stage,
+  talks: List<Talk>,
+  gaps: List<Text>,
+  why_no_answers: Text?,
+}
 
 export query agenda(user: User, db: State, id: Text) -> Agenda {
   saved = access.meeting(db, user, id)
@@ -51,5 +64,12 @@ export query agenda(user: User, db: State, id: Text) -> Agenda {
     questions: saved.questions_on(part),
   })
 
-  Agenda { id, details: saved.details, stage: saved.stage, talks, gaps: saved.gaps() }
+  Agenda {
+    id,
+    details: saved.details,
+    stage: saved.stage,
+    talks,
+    gaps: saved.gaps(),
+    why_no_answers: access.answering_refusal(user, saved).map(reason => Text(reason)),
+  }
 }

@@ -90,8 +90,20 @@ export mutation withdraw(staff: Staff, edit db: State, edit tx: Tx, id: Text) {
   db.names.remove(id)
 }
 
-export mutation set_role(staff: Staff, edit _db: State, edit tx: Tx, id: Text, role: Role) {
+export mutation set_role(staff: Staff, edit db: State, edit tx: Tx, id: Text, role: Role) {
+  was_head = tx.members.get(id) is some(member) and roles.with_rank(member.role) is :head
+  if was_head and role is :student { sit_out_open_meetings(edit db, id) }
   members.set_role(edit tx, id, role.rank(), members.as_staff(staff), database)
+}
+
+// They may have read these meetings' keys, so their answers would say nothing about the talks.
+fn sit_out_open_meetings(edit db: State, user_id: Str) {
+  for id in db.meetings.all().keys() {
+    var saved = db.meetings.get(id) else continue
+    if saved.stage is :closed or saved.sitting_out.has(user_id) { continue }
+    saved.sitting_out.push(user_id)
+    db.meetings.put(id, saved)
+  }
 }
 
 // For someone who has left. They're signed out and can't sign in, and their rows stay.

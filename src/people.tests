@@ -1,10 +1,12 @@
 import test_tabs { css }
 import server/scenarios { TestClient, anonymous, checkpoint }
 import ./account { mailed_code, signed_in }
+import ./helpers { Lab }
 import ./main { play }
 import ./people
 import ./reset
 import ./roles { Role }
+import ./roster
 
 // Returns someone whom the head has invited, and their account's id.
 pub fn invited(name: Str, role: Role = :student) -> (TestClient, Text) {
@@ -58,5 +60,25 @@ test "a head can disable another, even the first, but not themselves" with scena
     ann.send(Server.people.set_disabled(id_of(ann, "head"), true))
     expect first.send(Server.people.list()) fails e and e.kind is :signed_out
     expect ann.send(Server.people.set_disabled(ann_id, true)) fails e and e.kind is :forbidden
+  })
+}
+
+test "a student who has been a head sits out the meeting whose key they could read"
+    with scenarios, test_tabs {
+  play(() => {
+    lab = Lab(:first_round)
+    lab.answer(lab.cy, :first, "???")
+    lab.head.send(Server.people.set_role(lab.cy_id, :head))
+    expect lab.head.send(Server.people.invite("cy", "cy@example.com", :student)) fails _
+    lab.head.send(Server.people.set_role(lab.cy_id, :student))
+    lab.head.send(Server.people.set_role(lab.ann_id, :student))  // She already is one.
+
+    lab.move_on_to(:second_round)
+    lab.answer(lab.ann, :second, "123")
+    expect lab.answer(lab.cy, :second, "123") fails e and e.kind is :forbidden
+    expect lab.cy.open_tab(lab.address).screen().contains("so you're sitting it out.")
+    expect lab.cy.open_tab("/").is_visible("You have nothing to answer for now")
+    expect lab.head.send(Server.roster.progress(lab.id)).map(row => row.name).sorted()
+      == ["ann", "bo"]
   })
 }

@@ -13,7 +13,10 @@ pub Progress is fields.Fields
 export query progress(head: Staff, meeting_id: Text) -> List<Progress> {
   db = database.state()
   saved = access.meeting_to_run(db, head, meeting_id)
-  students = database.members().list().items.filter(access.is_current_student)
+  students = database.members().list().items.filter(member => {
+    access.is_current_student(member) and not saved.sitting_out.has(member.id)
+  })
+
   students.map(student => {
     asked = saved.parts
       .filter(part => not part.is_presented_by(student.id))

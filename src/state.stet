@@ -92,6 +92,12 @@ pub State is saved_state.Stored {
       and are_own(before.second_answers, second_answers, tx)
     kept_only_own = tx.keeps_rule("only a student answers, and only for themselves", only_own)
     proved require kept_only_own
+
+    none_sitting_out = are_taking_part(before, before.first_answers, first_answers)
+      and are_taking_part(before, before.second_answers, second_answers)
+    kept_sitting_out =
+      tx.keeps_rule("a student who is sitting out doesn't answer", none_sitting_out)
+    proved require kept_sitting_out
   }
 }
 
@@ -102,6 +108,12 @@ fn are_own(before: Sheets, after: Sheets, tx: saved_state.Tx) -> Bool {
   after.all_changes(before, (key, _, sheet) => {
     saved = sheet else return true
     key.1 == tx.user_id and saved.owner == tx.user_id and tx.role < Role.head.rank()
+  })
+}
+
+fn are_taking_part(state: State, before: Sheets, after: Sheets) -> Bool {
+  after.all_changes(before, (key, _, sheet) => {
+    sheet is none or state.meetings.get(key.0)?.sitting_out.has(key.1) == false
   })
 }
 

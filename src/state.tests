@@ -13,6 +13,7 @@ fn meeting_at(stage: Stage) -> Meeting {
     stage,
     parts: [Part { id: "p", outline: outline_of("Theory", "ann") }],
     questions: [Question { id: "q", part_id: "p", wording: entry_of("Why?", 1).wording }],
+    sitting_out: ["di"],
   }
 }
 
@@ -99,5 +100,14 @@ test "only a student answers, and only for themselves" {
     user_id,
     :second_round,
     db => db.second_answers.put(("m", id), sheet_of(owner)),
+  )
+}
+
+test "a student who is sitting out doesn't answer" {
+  expect not is_allowed("di", :first_round, db => db.first_answers.put(("m", "di"), sheet_of("di")))
+  expect not is_allowed(
+    "di",
+    :second_round,
+    db => db.second_answers.put(("m", "di"), sheet_of("di")),
   )
 }

@@ -9,6 +9,7 @@ import ./paper_heading { PaperHeading }
 import ./roster_panel { RosterPanel }
 import ./stage_controls { StageSteps }
 import ./student_results { StudentResults }
+import ./talks { RunningOrder }
 import ../../src/answers
 
 view MeetingScreen(id: Text) at "/meetings/{id}" in Shell {
@@ -29,6 +30,11 @@ view MeetingScreen(id: Text) at "/meetings/{id}" in Shell {
     (:head, :closed) => <HeadResults agenda={@agenda}/>
     (:head, _) => <RosterPanel agenda={@agenda}/>
     (:student, :closed) => <StudentResults agenda={@agenda}/>
-    (:student, _) => <AnswerSheet agenda={@agenda} answers={@my_answers}/>
+    (:student, _) => if @agenda.why_no_answers is some(reason) {
+      <p class="alert">{reason}</p>
+      <RunningOrder agenda={@agenda}/>
+    } else {
+      <AnswerSheet agenda={@agenda} answers={@my_answers}/>
+    }
   }
 }
