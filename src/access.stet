@@ -4,12 +4,13 @@ import calls
 import server/backend { Staff, Tx, User }
 import server/members { Member }
 import server/private_rows
+import ../share/question { Key, Question }
+import ../share/stage { Round }
+import ./finished { Finished }
+import ./meeting { Meeting }
+import ./roles
 import ./scoring { Student }
 import ./sheet { Sheet }
-import ../share/stage { Round }
-import ./meeting { Meeting }
-import ../share/question { Key, Question }
-import ./roles
 import ./state { State }
 
 const no_such_meeting = "There's no such meeting. It may have been deleted."
@@ -51,52 +52,10 @@ pub fn meeting_to_answer(db: State, user: User, id: Str) -> Meeting {
   saved
 }
 
-// Nobody sees a result before this, not even a head, whose screen may be on the projector.
-pub fn closed_meeting(db: State, user: User, id: Str) -> Meeting {
-  saved = meeting(db, user, id)
-  if saved.stage is not :closed {
-    fail calls.forbidden("Results come out when the second round closes.")
-  }
-
-  saved
-}
-
-pub fn closed_meetings(db: State, user: User) -> List<(Text, Meeting)> {
-  meetings(db, user).filter(((_, saved)) => saved.stage is :closed)
-}
-
 // ## Answers
-
-pub fn own_answers(db: State, user: User, meeting_id: Str) -> Student {
-  Student {
-    id: user.id,
-    first: own_sheet(db, user, meeting_id, :first),
-    second: own_sheet(db, user, meeting_id, :second),
-  }
-}
 
 pub fn own_sheet(db: State, user: User, meeting_id: Str, round: Round) -> Sheet {
   sheet_of(db, user.id, meeting_id, round)
-}
-
-// The answers of everyone who gave any, to work out results from. They aren't for sending to a
-// page.
-pub fn everyones_answers(db: State, user: User, meeting_id: Str) -> List<Student> {
-  claim if succeeds { db.meetings.row(meeting_id)?.stage == :closed }
-
-  _ = closed_meeting(db, user, meeting_id)
-  var ids = Set<Text>()
-  for round in Round.all {
-    for key in db.sheets(round).all().under(meeting_id).keys() { ids.add(key.1) }
-  }
-
-  var students = List<Student>()
-  for id in ids {
-    first = sheet_of(db, id, meeting_id, :first)
-    students.push(Student { id, first, second: sheet_of(db, id, meeting_id, :second) })
-  }
-
-  students
 }
 
 // A head may see how many of `questions` a student has answered, but not how.
@@ -118,14 +77,43 @@ fn sheet_of(db: State, student_id: Str, meeting_id: Str, round: Round) -> Sheet 
 
 // ## The key
 
-pub fn key(db: State, user: User, meeting_id: Str) -> Key {
-  claim if succeeds {
-    user.role >= roles.Role.head.rank() or db.meetings.row(meeting_id)?.stage == :closed
-  }
+pub fn key(db: State, _head: Staff, meeting_id: Str) -> Key { key_of(db, meeting_id) }
 
-  if not is_head(user) { _ = closed_meeting(db, user, meeting_id) }
+fn key_of(db: State, meeting_id: Str) -> Key {
   stored = db.keys.get(meeting_id) else return Key {}
   stored.read(private_rows.read_as(meeting_id)) else panic("a key is saved under its owner")
+}
+
+// ## Results
+// Nobody sees a result before the meeting closes, not even a head, whose screen may be projected.
+
+// This is a student's only way to a key, and anyone's only way to what others answered.
+pub fn if_finished(db: State, id: Str) -> Finished? {
+  claim (result is not none) == (db.meetings.row(id)?.stage == :closed)
+
+  saved = try db.meetings.get(id)
+  if saved.stage is not :closed { return none }
+  Finished { id, meeting: saved, key: key_of(db, id), students: everyones_answers(db, id) }
+}
+
+pub fn finished(db: State, user: User, id: Str) -> Finished {
+  _ = meeting(db, user, id)
+  if_finished(db, id) else fail calls.forbidden("Results come out when the second round closes.")
+}
+
+pub fn all_finished(db: State) -> List<Finished> {
+  db.meetings.all().keys().map(id => if_finished(db, id)).filter_map(found => found)
+}
+
+fn everyones_answers(db: State, meeting_id: Str) -> List<Student> {
+  in_first = db.first_answers.all().under(meeting_id).keys()
+  only_in_second =
+    db.second_answers.all().under(meeting_id).keys().filter(key => not in_first.has(key))
+  (in_first + only_in_second).map(((_, id)) => Student {
+    id,
+    first: sheet_of(db, id, meeting_id, :first),
+    second: sheet_of(db, id, meeting_id, :second),
+  })
 }
 
 // ## Presenters

@@ -3,8 +3,8 @@ import server/backend { Staff, User }
 import ../share/tally { Tally }
 import ./access
 import ./account
-import ./meeting { Details, Meeting }
-import ./scoring
+import ./finished { Finished }
+import ./meeting { Details }
 import ./state { State }
 
 // `presenting` covers all the parts that the student presented, and is none if there weren't any.
@@ -12,21 +12,16 @@ pub data MeetingResult { key id: Text, details: Details, listening: Tally, prese
 
 // The latest meeting comes first.
 export query mine(user: User, db: State) -> List<MeetingResult> {
-  results = access.closed_meetings(db, user).map(((id, saved)) => result_at(db, user, id, saved))
+  results = access.all_finished(db).map(finished => result_at(finished, user.id))
   results.sorted_by(it => (it.details.day, it.details.starts)).reversed()
 }
 
-fn result_at(db: State, user: User, id: Str, saved: Meeting) -> MeetingResult {
-  key = access.key(db, user, id)
-  students = access.everyones_answers(db, user, id)
-  talks = saved.parts_of(user.id).map(part => {
-    scoring.part_tally(students, part, saved.questions_on(part), key)
-  })
-
+fn result_at(finished: Finished, user_id: Str) -> MeetingResult {
+  talks = finished.meeting.parts_of(user_id).map(part => finished.talk_tally(part))
   MeetingResult {
-    id,
-    details: saved.details,
-    listening: scoring.listener_tally(access.own_answers(db, user, id), saved, key),
+    id: finished.id,
+    details: finished.meeting.details,
+    listening: finished.gains_of(finished.student(user_id)),
     presenting: if talks.is_empty() { none } else { Tally.sum(talks) },
   }
 }
@@ -36,20 +31,16 @@ pub data Standing { id: Text, name: Text, times: Size, tally: Tally }
 
 pub data Standings { presenters: List<Standing>, listeners: List<Standing> }
 
-export query of_lab(head: Staff, db: State) -> Standings {
-  user = User.of_staff(head)
+export query of_lab(_head: Staff, db: State) -> Standings {
   var talks = Map<Text, List<Tally>>(), gains = Map<Text, List<Tally>>()
-  for (id, saved) in access.closed_meetings(db, user) {
-    key = access.key(db, user, id)
-    students = access.everyones_answers(db, user, id)
-    for part in saved.parts {
+  for finished in access.all_finished(db) {
+    for part in finished.meeting.parts {
       presenter_id = part.outline.presenter_id else continue
-      tally = scoring.part_tally(students, part, saved.questions_on(part), key)
-      talks.get_or_insert(presenter_id, []).push(tally)
+      talks.get_or_insert(presenter_id, []).push(finished.talk_tally(part))
     }
 
-    for student in students {
-      tally = scoring.listener_tally(student, saved, key)
+    for student in finished.students {
+      tally = finished.gains_of(student)
       if tally.total() > 0 { gains.get_or_insert(student.id, []).push(tally) }
     }
   }

@@ -22,7 +22,7 @@ claim never uses private_rows.read_as except [
   access.key,
   access.own_sheet,
   access.count_answered,
-  access.everyones_answers,
+  access.if_finished,
 ]
 
 fn main() {

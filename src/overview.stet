@@ -4,7 +4,6 @@ import ../share/tally { Tally }
 import ./access
 import ./account
 import ./reports { PartReport }
-import ./scoring
 import ./state { State }
 
 pub data Listener { id: Text, name: Text, gains: Tally }
@@ -13,18 +12,15 @@ pub data Listener { id: Text, name: Text, gains: Tally }
 pub data Overview { tally: Tally, reports: List<PartReport>, listeners: List<Listener> }
 
 export query of_meeting(head: Staff, db: State, meeting_id: Text) -> Overview {
-  user = User.of_staff(head)
-  saved = access.closed_meeting(db, user, meeting_id)
-  key = access.key(db, user, meeting_id)
-  students = access.everyones_answers(db, user, meeting_id)
-  by_part = saved.parts.map(part => reports.on_part(saved, part, students, key))
+  finished = access.finished(db, User.of_staff(head), meeting_id)
+  by_part = finished.meeting.parts.map(part => reports.on_part(finished, part))
   Overview {
     tally: Tally.sum(by_part.map(report => report.tally)),
     reports: by_part,
-    listeners: students.map(student => Listener {
+    listeners: finished.students.map(student => Listener {
       id: student.id,
       name: account.name_of(db, student.id),
-      gains: scoring.listener_tally(student, saved, key),
+      gains: finished.gains_of(student),
     }),
   }
 }

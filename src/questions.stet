@@ -1,6 +1,6 @@
 // Writing the questions and their key.
 import calls { Edit, Seen }
-import server/backend { Staff, Tx, User }
+import server/backend { Staff, Tx }
 import server/private_rows { Private }
 import ./access
 import ../share/question { Question, Solution, Wording }
@@ -19,7 +19,7 @@ fn written(question: Question, key: question.Key) -> Written {
 
 export query list(head: Staff, db: State, meeting_id: Text) -> List<Written> {
   saved = access.meeting_to_run(db, head, meeting_id)
-  key = access.key(db, User.of_staff(head), meeting_id)
+  key = access.key(db, head, meeting_id)
   saved.questions.map(question => written(question, key))
 }
 
@@ -50,7 +50,7 @@ export mutation change(
 ) -> Entry {
   var saved = access.meeting_to_run(db, head, meeting_id)
   at = saved.place_of_question(id)
-  key = access.key(db, User.of_staff(head), meeting_id)
+  key = access.key(db, head, meeting_id)
   entry = change.over(written(saved.questions[at], key).entry)
 
   // A correction to the key leaves the meeting's row alone, so students can't tell that it was
@@ -70,14 +70,14 @@ export mutation remove(head: Staff, edit db: State, meeting_id: Text, seen: Seen
   var saved = access.meeting_to_run(db, head, meeting_id)
   saved.check_not_opened("no question can be removed")
   removed = saved.questions.remove(saved.place_of_question(seen.value.id))
-  seen.check_unchanged(written(removed, access.key(db, User.of_staff(head), meeting_id)))
+  seen.check_unchanged(written(removed, access.key(db, head, meeting_id)))
   db.meetings.put(meeting_id, saved)
   set_solution(edit db, head, meeting_id, removed.id, none)
 }
 
 // Passing none removes the solution.
 pub fn set_solution(edit db: State, head: Staff, meeting_id: Str, id: Str, solution: Solution?) {
-  var key = access.key(db, User.of_staff(head), meeting_id)
+  var key = access.key(db, head, meeting_id)
   if solution is some(given) {
     key.solutions[id] = given
   } else {

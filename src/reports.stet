@@ -1,7 +1,8 @@
 // A presenter's result, question by question. It has counts, and no listener's name.
 import ../share/question { Key, Question, Solution }
 import ../share/tally { Tally }
-import ./meeting { Meeting, Part }
+import ./finished { Finished }
+import ./meeting { Part }
 import ./scoring { Student }
 import ./sheet { Pick }
 
@@ -17,12 +18,13 @@ pub data PartReport {
   questions: List<QuestionReport>,
 }
 
-pub fn on_part(meeting: Meeting, part: Part, students: [Student], key: Key) -> PartReport {
+pub fn on_part(finished: Finished, part: Part) -> PartReport {
+  Finished { meeting, students, key, .. } = finished
   questions = meeting.questions_on(part)
   PartReport {
     part_id: part.id,
     listeners: scoring.count_listeners(students, part, questions),
-    tally: scoring.part_tally(students, part, questions, key),
+    tally: finished.talk_tally(part),
     questions: questions.map(question => on_question(part, question, students, key)),
   }
 }

@@ -1,5 +1,4 @@
-// What a meeting comes to, once its second round has closed. Results aren't saved, but worked out
-// from the answers each time, so they follow a correction to the key.
+// What a student is shown once the second round has closed.
 import server/backend { User }
 import ../share/question { Key, Question, Solution }
 import ../share/tally { Change, Tally }
@@ -22,16 +21,14 @@ pub data Reviewed {
 pub data MyResults { gains: Tally, review: List<Reviewed>, presented: List<PartReport> }
 
 export query mine(user: User, db: State, meeting_id: Text) -> MyResults {
-  saved = access.closed_meeting(db, user, meeting_id)
-  key = access.key(db, user, meeting_id)
-  me = access.own_answers(db, user, meeting_id)
-  students = access.everyones_answers(db, user, meeting_id)
+  finished = access.finished(db, user, meeting_id)
+  (saved, me) = (finished.meeting, finished.student(user.id))
   MyResults {
-    gains: scoring.listener_tally(me, saved, key),
+    gains: finished.gains_of(me),
     review: saved.parts.flat_map(part => {
-      saved.questions_on(part).map(question => reviewed(me, part, question, key))
+      saved.questions_on(part).map(question => reviewed(me, part, question, finished.key))
     }),
-    presented: saved.parts_of(user.id).map(part => reports.on_part(saved, part, students, key)),
+    presented: saved.parts_of(user.id).map(part => reports.on_part(finished, part)),
   }
 }
 

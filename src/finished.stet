@@ -1,0 +1,23 @@
+// A meeting that has closed, with all that its results are worked out from. Results aren't saved,
+// so they follow a correction to the key.
+import ../share/question { Key }
+import ../share/tally { Tally }
+import ./meeting { Meeting, Part }
+import ./scoring { Student }
+import ./sheet { Sheet }
+
+// `students` has everyone who answered anything, so this is never sent to a page.
+pub data Finished { id: Text, meeting: Meeting, key: Key, students: List<Student> }
+
+pub fn Finished.student(self, id: Str) -> Student {
+  @students.first_where(student => student.id == id)
+    else Student { id, first: Sheet {}, second: Sheet {} }
+}
+
+pub fn Finished.talk_tally(self, part: Part) -> Tally {
+  scoring.part_tally(@students, part, @meeting.questions_on(part), @key)
+}
+
+pub fn Finished.gains_of(self, student: Student) -> Tally {
+  scoring.listener_tally(student, @meeting, @key)
+}
