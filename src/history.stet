@@ -10,10 +10,13 @@ import ./state { State }
 // `presenting` covers all the parts that the student presented, and is none if there weren't any.
 pub data MeetingResult { key id: Text, details: Details, listening: Tally, presenting: Tally? }
 
-// The latest meeting comes first.
+// The meetings at which this student presented or their answers counted, latest first.
 export query mine(user: User, db: State) -> List<MeetingResult> {
   results = access.all_finished(db).map(finished => result_at(finished, user.id))
-  results.sorted_by(it => (it.details.day, it.details.starts)).reversed()
+  results
+    .filter(it => it.presenting is not none or it.listening.total() > 0)
+    .sorted_by(it => (it.details.day, it.details.starts))
+    .reversed()
 }
 
 fn result_at(finished: Finished, user_id: Str) -> MeetingResult {
