@@ -162,6 +162,17 @@ test "when answers race the meeting's opening, just the accepted ones survive a 
   })
 }
 
+test "an answer that was accepted is kept, even if the server crashes or its disk fails" {
+  play(() => {
+    lab = Lab(:first_round)
+    lab.answer(lab.cy, :first, "1--")
+    reply = simulate(() => lab.cy.post_call(Server.answers.pick(lab.slot(:first, 2), :choice(3))))
+    picks = saved_picks(lab, lab.cy, :first)
+    expect picks[0] == :choice(1) and picks[2] is none
+    expect picks[1] == :choice(3) or (picks[1] is none and reply.end is not :status(200))
+  })
+}
+
 test "a meeting can be deleted during its first round, answers and all" {
   play(() => {
     lab = Lab(:first_round)

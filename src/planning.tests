@@ -166,3 +166,24 @@ test "a part can go to a stand-in until the meeting closes, but not to nobody" w
       and e.message.contains("has closed")
   })
 }
+
+test "the editor offers just what may still change" with scenarios, test_tabs {
+  play(() => {
+    lab = Lab(each(Stage.first_round, Stage.talks, Stage.closed))
+    tab = lab.head.open_tab("{lab.address}/edit")
+    for button in [
+      "Delete meeting",
+      "Add a part",
+      "Remove Theory",
+      "Add a question on Theory",
+      "Remove Q1",
+    ] {
+      expect tab.is_visible(button) == (lab.stage() is :first_round)
+    }
+
+    expect tab.is_visible("Edit Theory") == (lab.stage() is not :closed)
+    expect tab.is_visible("Edit Q1")
+    expect lab.ann.open_tab("{lab.address}/edit").texts(css("h1"))
+      == ["You don't have permission to do that."]
+  })
+}

@@ -23,6 +23,10 @@ test "a presenter sees what became of their listeners' answers, and what to expl
     // Before and after, for A, B, C and "I don't know" on Q1, and then on Q2.
     expect tab.texts(css(".bar .number")).join("")
       == "13" + "10" + "00" + "10" + "10" + "11" + "02" + "10"
+    expect tab.attribute(
+      css(".question:last-child .votes > :nth-child(4) .bar:last-child .track > *"),
+      "style",
+    ) == "width: 66%;"
     expect tab.texts(css(".advice li > *")) == [
       "Q2",
       "2 of 3 had it wrong afterward, including 1 who had it right before. They answered “Three”.",

@@ -16,7 +16,7 @@ test "a head watches the answers come in, and is told who hasn't finished" {
     expect becomes_true(15s, () => tab.texts(css(".answered")) == ["1 of 1", "1 of 2", "0 of 3"])
     expect tab.is_visible("1 of 3 have finished")
     tab.click("Open the meeting")
-    expect tab.has_text(css("dialog"), "Still answering: bo and cy.")
+    expect tab.has_text(css("dialog"), "Not finished: bo and cy.")
     tab.click("Not yet")
 
     lab.move_on_to(:second_round)

@@ -34,7 +34,7 @@ table wording_for(next: Stage) -> (Str, Str) {
   :closed                => ("Close and show results", "Second answers will lock, and students will see the key and their results.")
 }
 
-// `unfinished` names the students who are still answering.
+// `unfinished` names the students who haven't answered everything.
 pub view NextStageButton(agenda: Agenda, unfinished: List<Text> = []) {
   // `next` is what the button said when it was pressed, so that two heads can't skip a stage.
   action move_to(next: Stage) {
@@ -42,7 +42,7 @@ pub view NextStageButton(agenda: Agenda, unfinished: List<Text> = []) {
 
     (verb, consequence) = wording_for(next)
     var detail = "{consequence} This can't be undone."
-    if not unfinished.is_empty() { detail += " Still answering: {locale.list(unfinished)}." }
+    if not unfinished.is_empty() { detail += " Not finished: {locale.list(unfinished)}." }
     if await dialog.confirm("{verb}?", detail: detail, accept: "Yes, go on", decline: "Not yet") {
       await Server.planning.move_to(agenda.id, next)
     }
