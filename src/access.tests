@@ -10,8 +10,8 @@ import ./main { play }
 import ./meetings { details_of }
 import ./parts { outline_of }
 import ./people { invited }
-import ./questions { entry_of }
 import ./planning
+import ./questions { entry_of }
 import ./results
 
 // This fails if a user can see or change what's another's, or use what's only for heads. It finds

@@ -2,10 +2,10 @@
 import calls
 import server/backend { User }
 import server/private_rows { Private }
-import ./sheet { Answer, Pick, Sheet }
 import ../share/stage { Round }
 import ./access
 import ./meeting { Meeting }
+import ./sheet { Answer, Pick, Sheet }
 import ./state { State }
 
 // `reworded` lists the questions whose answers were discarded.

@@ -4,9 +4,9 @@ import test_tabs { BrowserTab, css }
 import server/scenarios { TestClient, becomes_true, kill, start, wait }
 import ./helpers { Lab }
 import ./main { play }
+import ./meetings
 import ./planning { Summary }
 import ./questions { entry_of }
-import ./meetings
 
 with scenarios, test_tabs
 

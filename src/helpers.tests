@@ -1,7 +1,6 @@
 // A small lab with one meeting, which most scenes start from.
 import calls { Edit }
 import server/scenarios { TestClient }
-import ./sheet { Pick }
 import ../share/stage { Round, Stage }
 import ./account { signed_in }
 import ./answers { Slot }
@@ -10,6 +9,7 @@ import ./parts { outline_of }
 import ./people { invited }
 import ./planning
 import ./questions { entry_of }
+import ./sheet { Pick }
 
 // Ann presents Theory, which has the questions Q1 and Q2, and Bo presents Method, which has Q3. The
 // right choice has its question's number.

@@ -6,9 +6,9 @@ import ./main { play }
 import ./meetings { details_of }
 import ./overview { table_rows }
 import ./parts { outline_of }
+import ./planning
 import ./questions { entry_of }
 import ./results { played_lab }
-import ./planning
 
 with scenarios, test_tabs
 

@@ -2,8 +2,8 @@
 // key and the answers are kept elsewhere.
 import calls
 import time
-import ../share/stage { Stage }
 import ../share/question { Question }
+import ../share/stage { Stage }
 
 // A form shows the message that follows each `where`.
 pub type Title = Text

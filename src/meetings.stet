@@ -1,10 +1,10 @@
 // What the whole lab may read about its meetings.
 import server/backend { User }
+import ../share/question { Question }
 import ../share/stage { Stage }
 import ./access
 import ./account
 import ./meeting { Details, Meeting, Part }
-import ../share/question { Question }
 import ./state { State }
 
 pub data Listing {

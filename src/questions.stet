@@ -2,8 +2,8 @@
 import calls { Edit, Seen }
 import server/backend { Staff, Tx }
 import server/private_rows { Private }
-import ./access
 import ../share/question { Question, Solution, Wording }
+import ./access
 import ./state { State }
 
 // What a head types for one question.

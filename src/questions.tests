@@ -1,11 +1,11 @@
 import test_tabs { css }
 import server/scenarios { TestClient }
+import ../share/question { Choice }
 import ./account { joined, signed_in }
 import ./main { play }
 import ./meetings { details_of }
 import ./parts { outline_of }
 import ./planning
-import ../share/question { Choice }
 
 // A question with the choices 1, 2 and 3, which read "One", "Two" and "Three".
 pub fn entry_of(prompt: question.Prompt, right: Int) -> Entry {

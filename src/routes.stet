@@ -3,17 +3,17 @@ import server/backend
 import server/http
 import ./account
 import ./account_mail
-import ./meetings
-import ./people
+import ./answers
 import ./history
+import ./meetings
 import ./overview
+import ./parts
+import ./people
+import ./planning
+import ./questions
+import ./reset
 import ./results
 import ./roster
-import ./answers
-import ./questions
-import ./parts
-import ./planning
-import ./reset
 import ./state { database }
 
 // To keep one user from filling the server, add `calls_per_tenant` (`stet doc OVERLOAD`).

@@ -4,11 +4,11 @@ import server/members
 import server/private_rows { Private }
 import server/saved_state
 import server/store
-import ./sheet { Sheet }
+import ../share/question { Key }
 import ../share/stage { Round, Stage }
 import ./meeting { Meeting }
-import ../share/question { Key }
 import ./roles { Role }
+import ./sheet { Sheet }
 
 pub type UserName = Text
   where not it.is_blank() and it.char_count() <= 100, "Enter a name of up to 100 characters."
@@ -20,7 +20,7 @@ pub type State {
   pub names: store.Table<Text, UserName> = store.Table(),
   pub meetings: store.Table<Text, Meeting> = store.Table(),  // by id
 
-  // By meeting id, which is also the row's owner. Only access.key can look inside one.
+  // By meeting id, which is also the row's owner. Only access.stet can look inside one.
   pub keys: store.Table<Text, Private<Key>> = store.Table(),
 
   // By meeting id and student id. The student is the row's owner.
@@ -29,6 +29,10 @@ pub type State {
 }
 
 pub State is store.Tables
+
+pub fn State.sheets(self, round: Round) -> read Sheets {
+  if round is :first { @first_answers } else { @second_answers }
+}
 
 pub const database = saved_state.Database<State>.new()
 
@@ -73,7 +77,7 @@ pub State is saved_state.Stored {
       meetings.all_changes(before.meetings, (_, was, now) => numbers_wordings(was, now))
     tx.guard_rule("a reworded question gets a new version", is_versioned)
 
-    // The only other change to a sheet is that it goes with its meeting.
+    // A sheet is only removed along with its meeting, which can't be deleted once it has opened.
     first_in_time = first_answers.all_changes(before.first_answers, (key, _, sheet) => {
       if sheet is none { not meetings.has(key.0) } else { before.stage_of(key.0) == :first_round }
     })
@@ -111,6 +115,7 @@ fn are_own(before: Sheets, after: Sheets, tx: saved_state.Tx) -> Bool {
   })
 }
 
+// Whether nobody whose sheet was added or edited is sitting that meeting out.
 fn are_taking_part(state: State, before: Sheets, after: Sheets) -> Bool {
   after.all_changes(before, (key, _, sheet) => {
     sheet is none or state.meetings.get(key.0)?.sitting_out.has(key.1) == false
@@ -147,8 +152,4 @@ fn numbers_wordings(was: Meeting?, now: Meeting?) -> Bool {
     previous = earlier.questions.first_where(it => it.id == question.id) else return true
     question == previous or question.version > previous.version
   })
-}
-
-pub fn State.sheets(self, round: Round) -> read Sheets {
-  if round is :first { @first_answers } else { @second_answers }
 }

@@ -1,10 +1,10 @@
 // The page. Each screen is a view with an address, in one of the files that's imported here.
 import calls { CallError }
 import site
-import ./layout { Layout }
 import ./account_screen
 import ./editor_screen
 import ./home_screen
+import ./layout { Layout }
 import ./meeting_screen
 import ./people_screen
 import ./progress_screens

@@ -3,8 +3,8 @@ import editing { Draft }
 import router
 import widgets/dialog
 import ../../src/meeting { Details }
-import ./layout { Field, FormButtons }
 import ../../src/planning
+import ./layout { Field, FormButtons }
 
 pub view NewMeetingDialog(on.close) {
   var draft = Draft<Details>.blank()

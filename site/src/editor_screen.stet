@@ -5,15 +5,15 @@ import router
 import widgets/dialog
 import ../../share/stage { Stage }
 import ../../src/meetings { Agenda }
+import ../../src/people
 import ../../src/planning { Summary }
+import ../../src/questions
 import ./details_forms { DetailsDialog }
 import ./layout { Shell }
 import ./paper_heading { PaperHeading }
 import ./part_editor { PartList }
 import ./question_editor { PartQuestions }
 import ./stage_controls { Gaps, NextStageButton }
-import ../../src/people
-import ../../src/questions
 
 view EditorScreen(id: Text) at "/meetings/{id}/edit" in Shell {
   live agenda = await Server.meetings.agenda(id)

@@ -1,6 +1,7 @@
 // One meeting, which shows each person what they can do at its present stage.
 import icons { Icon }
 import ../../src/account
+import ../../src/answers
 import ../../src/meetings
 import ./answer_sheet { AnswerSheet }
 import ./head_results { HeadResults }
@@ -10,7 +11,6 @@ import ./roster_panel { RosterPanel }
 import ./stage_controls { StageSteps }
 import ./student_results { StudentResults }
 import ./talks { RunningOrder }
-import ../../src/answers
 
 view MeetingScreen(id: Text) at "/meetings/{id}" in Shell {
   live me = await Server.account.me()
