@@ -36,13 +36,17 @@ The brief doesn't settle these. Each says what the app does for now.
 
 ## Other rules that a user would notice
 - A question has two to six choices, of which one is right. Students can also answer "I don't know", which counts as a wrong answer.
+- A score, or gain, is how far the share of right answers rose, in whole percentage points. If no answers count, there's no score, and not a zero. Totals over time add up the answers, and don't average the scores.
+- A presenter is advised on each question that a listener had wrong afterward, beginning with those where the most right answers were lost.
 - Each answer is saved as it's picked, and can be changed until its round ends. The second round starts blank.
 - A presenter may answer the questions on their own part. Those answers don't count toward their gains as a listener either.
 - A meeting can't be published or opened until it has a part, and each part has a presenter and a question.
 - A head can still add, reword and remove questions during the first round. Rewording a question or its choices discards the answers to it, and students answer it again.
 - A head can correct the key or its explanation at any time, even after closing. Results follow the key as it is now.
 - A part can be given to another student until the second round closes. One student may present several parts.
-- Heads see who has answered while a round is open, but no results, so a meeting's screen is safe to project. The key is on a screen of its own.
+- Heads see who has answered while a round is open, but no results, so a meeting's screen is safe to project. The key is on a screen of its own, and results open on a tab that names nobody.
+- A student has finished a round once they've answered every question on the others' parts. A head may move on without waiting.
 - A head who is made a student sits out every meeting that wasn't closed by then.
+- Only a student who is invited or active can be given a part, and an invitation can't be withdrawn from someone who has one.
 - Someone whose account is disabled can't sign in. Their answers and talks still count.
 - A meeting's day and time are those of the lab's own clock, with no time zone.
