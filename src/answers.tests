@@ -49,6 +49,15 @@ test "a student answers, listens with their answers locked, and answers again fr
   })
 }
 
+test "a student is shown who presents each part" {
+  play(() => {
+    lab = Lab(:first_round)
+    tab = lab.bo.open_tab(lab.address)
+    expect tab.texts(css(".running-order :is(strong, small)")) == ["Theory", "ann", "Method", "You"]
+    expect tab.texts(css(".sections :is(.named > :last-child, .badge)")) == ["ann", "Your part"]
+  })
+}
+
 test "a round takes answers only while it's open" {
   play(() => {
     (lab, round) = (Lab(stage.Stage.all[each(0..5)]), each(Round.first, Round.second))

@@ -14,7 +14,7 @@ with scenarios, test_tabs
 
 // Adds a later meeting, at which Ann presents both parts, and takes it to its second round. Cy
 // loses one right answer and keeps another.
-fn play_another(lab: Lab) -> Lab {
+pub fn play_another(lab: Lab) -> Lab {
   head = lab.head
   id = head.send(Server.planning.add(details_of("Pinning", day: "2027-03-11")))
   question_ids = ["Defects", "Creep"].map(title => {
@@ -47,10 +47,13 @@ test "a student's progress adds up the closed meetings, latest first" {
       == "+13 percentage points, over 8 answers; Pinning; −50; 100% → 50%; Vortices; +33; 33% → 67%"
     expect tab.texts(css("[aria-label$=listener] {figures}"))
       == ["+100 percentage points, over 1 answer", "Vortices", "+100", "0% → 100%"]
-    expect tab.attribute(css("[aria-label$=presenter] li:first-child .rise line.moved"), "x1")
-      == "100%"
-    expect tab.attribute(css("[aria-label$=presenter] li:first-child .rise line.moved"), "x2")
-      == "50%"
+    marks: [(Str, Str)] = [
+      (".moved", "x1"), (".moved", "x2"), ("circle.before", "cx"), ("circle:last-child", "cx"),
+    ]
+    expect marks.map(
+      ((mark, name)) => tab.attribute(css("[aria-label$=presenter] li:first-child {mark}"), name)
+    ) == ["100%", "50%", "100%", "50%"]
+    expect lab.ann.open_tab("/").texts(css(".past a")) == ["Pinning", "Vortices"]
     expect lab.cy.open_tab("/progress").is_visible("Your first talk's result will be here.")
   })
 }

@@ -2,6 +2,7 @@ import test_tabs { css }
 import server/scenarios { TestClient, anonymous, checkpoint }
 import ./account { mailed_code, signed_in }
 import ./helpers { Lab }
+import ./history
 import ./main { play }
 import ./people
 import ./reset
@@ -80,5 +81,15 @@ test "a student who has been a head sits out the meeting whose key they could re
     expect lab.cy.open_tab("/").is_visible("You have nothing to answer for now")
     expect lab.head.send(Server.roster.progress(lab.id)).map(row => row.name).sorted()
       == ["ann", "bo"]
+  })
+}
+
+test "a former head sits out a draft too, but not a meeting that's written later" with scenarios {
+  play(() => {
+    (lab, (di, di_id)) = (Lab(:draft), invited("di", :head))
+    lab.head.send(Server.people.set_role(di_id, :student))
+    lab.move_on_to(:first_round)
+    expect lab.answer(di, :first, "123") fails e and e.kind is :forbidden
+    history.play_another(lab).answer(di, :second, "11")
   })
 }

@@ -52,6 +52,9 @@ test "each ribbon runs from its answers' place before the talk to their place af
     for (change, start) in ribbons {
       expect (tab.attribute(css("path.{change}"), "d") else "").starts_with(start)
     }
+
+    expect tab.attribute(css(".post-right[x='0']"), "height") == "40"
+    expect tab.attribute(css(".post-right[x='272']"), "height") == "80"
   })
 }
 
