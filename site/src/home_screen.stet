@@ -83,7 +83,7 @@ view ComingMeeting(listing: Listing, is_head: Bool) {
       } else if listing.stage is :draft {
         "Keep writing"
       } else {
-        "Open"
+        "View"
       }
     </a>
   </div>
