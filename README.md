@@ -8,7 +8,7 @@ NOTES.md has the rules, and the questions that the brief left open.
 
     ADMIN_EMAIL=you@example.com ADMIN_PASSWORD='a long password' stet run --watch
 
-Open http://127.0.0.1:8081, sign in with those, and invite your students on the People screen. Until mail is set up, each invitation's link is printed in the terminal. The server also starts with no settings, but nobody can sign in until a head has been added this way. A head can make other heads, and any head can demote or disable another.
+Open http://127.0.0.1:8081, sign in with those, and invite your students on the People screen. `stet run` prints each invitation's link in the terminal, and so does a built server with SMTP=log. The server also starts with no settings, but nobody can sign in until a head has been added this way. A head can make other heads, and any head can demote or disable another.
 
     stet prove     # proves the claims
     stet test      # runs the tests, which need Node 22.15 or later, and Chromium for one of them
