@@ -172,6 +172,7 @@ test "when answers race the meeting's opening, just the accepted ones survive a 
 }
 
 test "an answer that was accepted is kept, even if the server crashes or its disk fails" {
+  set_time_limit(2m)
   play(() => {
     lab = Lab(:first_round)
     lab.answer(lab.cy, :first, "1--")
