@@ -10,6 +10,7 @@ import server/compression
 import server/config
 import server/earlier_pages
 import server/http
+import server/members
 import server/private_rows
 import server/saved_state
 import ./access
@@ -25,6 +26,9 @@ claim never uses private_rows.read_as except [
   access.count_answered,
   access.if_finished,
 ]
+
+// So no head becomes a student without sitting out the meetings whose key they could read.
+claim never uses members.set_role except [people.give_role, people.add_first_head]
 
 fn main() {
   system.private_file_modes()  // so that this machine's other users can't read what it saves

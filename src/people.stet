@@ -71,7 +71,7 @@ data Invitation { name: UserName, email: Text, role: Role }
 Invitation is backend.Change {
   fn save(self, staff: Staff, edit db: State, edit tx: Tx) {
     member = password_reset.invite(edit tx, @email, members.as_staff(staff), database)
-    members.set_role(edit tx, member.id, @role.rank(), members.as_staff(staff), database)
+    give_role(staff, edit db, edit tx, member.id, @role)
     db.names.put(member.id, @name)
   }
 }
@@ -91,19 +91,42 @@ export mutation withdraw(staff: Staff, edit db: State, edit tx: Tx, id: Text) {
 }
 
 export mutation set_role(staff: Staff, edit db: State, edit tx: Tx, id: Text, role: Role) {
-  was_head = tx.members.get(id) is some(member) and roles.with_rank(member.role) is :head
-  if was_head and role is :student { sit_out_open_meetings(edit db, id) }
+  give_role(staff, edit db, edit tx, id, role)
+}
+
+// This is the only way to change a role (see main.stet).
+pub fn give_role(staff: Staff, edit db: State, edit tx: Tx, id: Str, role: Role) {
+  spec was_head = (old tx).members.get(id) is some(member) and member.role >= Role.head.rank()
+  claim if was_head and role is :student {
+    every meeting_id: Text { cannot_answer(db, id, meeting_id) }
+  }
+
+  if role is :student {
+    if tx.members.get(id) is some(member) and roles.with_rank(member.role) is :student { return }
+    sit_out_open_meetings(edit db, id)
+  }
+
   members.set_role(edit tx, id, role.rank(), members.as_staff(staff), database)
 }
 
 // They may have read these meetings' keys, so their answers would say nothing about the talks.
 fn sit_out_open_meetings(edit db: State, user_id: Str) {
-  for id in db.meetings.all().keys() {
+  claim every id: Text { cannot_answer(db, user_id, id) }
+
+  ids = db.meetings.keys_in(:all)
+  for done, id in ids {
+    invariant every other: Text { cannot_answer(db, user_id, other) or ids[done..].has(other) }
+
     var saved = db.meetings.get(id) else continue
     if saved.stage is :closed or saved.sitting_out.has(user_id) { continue }
     saved.sitting_out.push(user_id)
     db.meetings.put(id, saved)
   }
+}
+
+spec fn cannot_answer(db: State, user_id: Str, meeting_id: Str) -> Bool {
+  saved = db.meetings.row(meeting_id) else return true
+  saved.stage is :closed or saved.sitting_out.has(user_id)
 }
 
 // For someone who has left. They're signed out and can't sign in, and their rows stay.

@@ -93,3 +93,22 @@ test "a former head sits out a draft too, but not a meeting that's written later
     history.play_another(lab).answer(di, :second, "11")
   })
 }
+
+test "an invited head who is invited again as a student sits out too" with scenarios {
+  play(() => {
+    lab = Lab(:first_round)
+    lab.head.send(Server.people.invite("di", "di@example.com", :head))
+    lab.head.send(Server.people.invite("ed", "ed@example.com", :student))
+    expect lab.answer(invited("di").0, :first, "123") fails e and e.kind is :forbidden
+    expect lab.answer(invited("ed").0, :first, "123") succeeds
+  })
+}
+
+test "nobody can be given a role unless they're a member, or give themselves one" with scenarios {
+  play(() => {
+    (head, role) = (signed_in("head"), each(Role.student, Role.head))
+    expect head.send(Server.people.set_role("nobody", role)) fails e and e.kind is :not_found
+    expect head.send(Server.people.set_role(id_of(head, "head"), role)) fails e
+      and e.kind is :forbidden
+  })
+}

@@ -102,10 +102,27 @@ pub State is saved_state.Stored {
     kept_sitting_out =
       tx.keeps_rule("a student who is sitting out doesn't answer", none_sitting_out)
     proved require kept_sitting_out
+
+    stays_out = meetings.all_changes(before.meetings, (_, was, now) => keeps_sitting_out(was, now))
+    kept_out = tx.keeps_rule("nobody stops sitting a meeting out", stays_out)
+    proved require kept_out
+
+    // This can't see the role that someone had, so don't make a student a student again. It's only
+    // guarded, since a proof doesn't know that `new_roles` starts empty. people.give_role proves
+    // it.
+    former_heads_sit_out = tx.members.new_roles().all(given => {
+      given.role >= Role.head.rank() or after.sits_out_open_meetings(given.id)
+    })
+
+    tx.guard_rule("a head who is made a student sits out the open meetings", former_heads_sit_out)
   }
 }
 
 fn State.stage_of(self, meeting_id: Str) -> Stage? { @meetings.get(meeting_id)?.stage }
+
+fn State.sits_out_open_meetings(self, user_id: Str) -> Bool {
+  @meetings.all().values().all(saved => saved.stage is :closed or saved.sitting_out.has(user_id))
+}
 
 // Whether each sheet that was added or edited is the caller's, and the caller is a student.
 fn are_own(before: Sheets, after: Sheets, tx: saved_state.Tx) -> Bool {
@@ -144,6 +161,11 @@ fn keeps_history(was: Meeting?, now: Meeting?) -> Bool {
     :talks | :second_round => later.questions == earlier.questions
     :closed => later.questions == earlier.questions and later.parts == earlier.parts
   }
+}
+
+fn keeps_sitting_out(was: Meeting?, now: Meeting?) -> Bool {
+  (some(earlier), some(later)) = (was, now) else return true
+  earlier.sitting_out.all(id => later.sitting_out.has(id))
 }
 
 fn numbers_wordings(was: Meeting?, now: Meeting?) -> Bool {

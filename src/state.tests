@@ -37,7 +37,8 @@ test "only a head can set someone else's name" {
 }
 
 test "only a head can change a meeting or its key" {
-  (id, renamed) = (each("m", "new"), Meeting { details: details_of("Pinning") })
+  (id, renamed) =
+    (each("m", "new"), Meeting { ..meeting_at(:draft), details: details_of("Pinning") })
   expect is_allowed("head", db => db.meetings.put(id, renamed))
   expect not is_allowed("ann", db => db.meetings.put(id, renamed))
   expect not is_allowed("ann", db => db.meetings.remove("m"))
@@ -110,4 +111,30 @@ test "a student who is sitting out doesn't answer" {
     :second_round,
     db => db.second_answers.put(("m", "di"), sheet_of("di")),
   )
+}
+
+test "nobody stops sitting a meeting out" {
+  stage = Stage.all[each(0..5)]
+  for (ids, keeps_di) in [(["ed", "di"], true), (["ed", "flo"], false)] {
+    changed = Meeting { ..meeting_at(stage), sitting_out: ids.map(id => Text(id)) }
+    expect is_allowed("head", stage, db => db.meetings.put("m", changed)) == keeps_di
+  }
+}
+
+test "a head who is made a student sits out the open meetings" {
+  (stage, role, sits_out) = (Stage.all[each(0..5)], Role.all[each(0..2)], each(false, true))
+  var tx = saved_state.fake_tx("head", Moment.epoch(), Role.head.rank())
+  id = copy members.add_account(edit tx, "ed@example.com", members.no_password(), database).id
+  members.set_role(edit tx, id, role.rank(), members.allowed_by_app(), database)
+
+  // Sitting out the first meeting isn't enough.
+  var db = State {}
+  db.meetings.insert("a", Meeting { ..meeting_at(:draft), sitting_out: [id] })
+  db.meetings.insert("m", Meeting {
+    ..meeting_at(stage),
+    sitting_out: if sits_out { [id] } else { [] },
+  })
+
+  saved_state.run_rules(db, db, edit tx)
+  expect (tx.broken_rule is none) == (role is :head or stage is :closed or sits_out)
 }
