@@ -58,16 +58,23 @@ pub fn Meeting.questions_on(self, part: Part) -> List<Question> {
 
 // What a head still has to do before the meeting can move on, as sentences.
 pub fn Meeting.gaps(self) -> List<Text> {
+  claim result.is_empty() == (not @parts.is_empty() and @parts.all(part => @is_ready(part)))
+
   if @parts.is_empty() { return ["Add a part."] }
 
   var gaps = List<Text>()
-  for part in @parts {
+  for done, part in @parts {
+    invariant gaps.is_empty() == @parts[..done].all(earlier => @is_ready(earlier))
     title = part.outline.title
     if part.outline.presenter_id is none { gaps.push("Choose a presenter for “{title}”.") }
     if @questions_on(part).is_empty() { gaps.push("Write a question on “{title}”.") }
   }
 
   gaps
+}
+
+spec fn Meeting.is_ready(self, part: Part) -> Bool {
+  part.outline.presenter_id is not none and @questions.any(question => question.part_id == part.id)
 }
 
 // `consequence` finishes the refusal's sentence.

@@ -6,7 +6,7 @@ import server/saved_state
 import server/store
 import ../share/question { Key }
 import ../share/stage { Round, Stage }
-import ./meeting { Meeting }
+import ./meeting { Meeting, Part }
 import ./roles { Role }
 import ./sheet { Sheet }
 
@@ -69,9 +69,15 @@ pub State is saved_state.Stored {
     proved require kept_in_order
 
     stays_fixed = meetings.all_changes(before.meetings, (_, was, now) => keeps_history(was, now))
-    kept_fixed =
-      tx.keeps_rule("opening fixes the questions, and closing the presenters", stays_fixed)
+    kept_fixed = tx.keeps_rule(
+      "opening fixes the parts and questions, and closing the presenters",
+      stays_fixed,
+    )
     proved require kept_fixed
+
+    is_ready = meetings.all_changes(before.meetings, (_, was, now) => is_ready_to_move(was, now))
+    kept_ready = tx.keeps_rule("a meeting only moves on with every part ready", is_ready)
+    proved require kept_ready
 
     is_versioned =
       meetings.all_changes(before.meetings, (_, was, now) => numbers_wordings(was, now))
@@ -158,9 +164,31 @@ fn keeps_history(was: Meeting?, now: Meeting?) -> Bool {
   (some(earlier), some(later)) = (was, now) else return true
   match earlier.stage {
     :draft | :first_round => true
-    :talks | :second_round => later.questions == earlier.questions
+    :talks | :second_round => later.questions == earlier.questions and keeps_parts(earlier, later)
     :closed => later.questions == earlier.questions and later.parts == earlier.parts
   }
+}
+
+// The talks may be reordered, renamed or given to a stand-in, but none comes, goes or is left
+// without a presenter.
+fn keeps_parts(earlier: Meeting, later: Meeting) -> Bool {
+  later.parts.size == earlier.parts.size
+    and earlier.parts.all(
+      was => later.parts.any(
+        now => now.id == was.id and (has_presenter(now) or not has_presenter(was))
+      )
+    )
+}
+
+fn has_presenter(part: Part) -> Bool { part.outline.presenter_id is not none }
+
+// This doesn't call `gaps`, or a mistake there would change the rule along with the code.
+fn is_ready_to_move(was: Meeting?, now: Meeting?) -> Bool {
+  (some(earlier), some(later)) = (was, now) else return true
+  if later.stage == earlier.stage { return true }
+  not later.parts.is_empty() and later.parts.all(part => {
+    has_presenter(part) and later.questions.any(question => question.part_id == part.id)
+  })
 }
 
 fn keeps_sitting_out(was: Meeting?, now: Meeting?) -> Bool {

@@ -11,8 +11,12 @@ fn meeting_at(stage: Stage) -> Meeting {
   Meeting {
     details: details_of("Vortices"),
     stage,
-    parts: [Part { id: "p", outline: outline_of("Theory", "ann") }],
-    questions: [Question { id: "q", part_id: "p", wording: entry_of("Why?", 1).wording }],
+    parts: ["o", "p"].map(id => Part { id, outline: outline_of("Theory", "ann") }),
+    questions: ["o", "p"].map(part_id => Question {
+      id: "on {part_id}",
+      part_id,
+      wording: entry_of("Why?", 1).wording,
+    }),
     sitting_out: ["di"],
   }
 }
@@ -54,7 +58,7 @@ test "a meeting goes through its stages in order" {
   expect is_allowed("head", from, db => db.meetings.remove("m")) == (Int(from) < Int(Stage.talks))
 }
 
-test "opening fixes the questions, and closing the presenters" {
+test "opening fixes the parts and questions, and closing the presenters" {
   stage = Stage.all[each(0..5)]
   var emptied = meeting_at(stage), reassigned = meeting_at(stage)
   emptied.questions.clear()
@@ -62,6 +66,33 @@ test "opening fixes the questions, and closing the presenters" {
   expect is_allowed("head", stage, db => db.meetings.put("m", emptied))
     == (stage is :draft | :first_round)
   expect is_allowed("head", stage, db => db.meetings.put("m", reassigned)) == (stage is not :closed)
+}
+
+test "an opened meeting doesn't gain or lose a part, or lose a presenter" {
+  stage = Stage.all[each(0..5)]
+  var changed = meeting_at(stage)
+  match each(0..4) {
+    0 => changed.parts.push(Part { id: "r", outline: outline_of("Data", "bo") })
+    1 => _ = changed.parts.pop()
+    2 => changed.parts[1].id = "r"
+    else => changed.parts[1].outline.presenter_id = none
+  }
+
+  expect is_allowed("head", stage, db => db.meetings.put("m", changed))
+    == (stage is :draft | :first_round)
+}
+
+test "a meeting only moves on with every part ready" {
+  (from, to) = each((Stage.draft, Stage.first_round), (Stage.first_round, Stage.talks))
+  var changed = meeting_at(to)
+  match each(0..3) {
+    0 => changed = Meeting { ..changed, parts: [], questions: [] }
+    1 => _ = changed.questions.pop()
+    else => changed.parts[1].outline.presenter_id = none
+  }
+
+  expect not is_allowed("head", from, db => db.meetings.put("m", changed))
+  expect is_allowed("head", from, db => db.meetings.put("m", Meeting { ..changed, stage: from }))
 }
 
 test "a reworded question gets a new version" {
