@@ -25,6 +25,7 @@ claim never uses private_rows.read_as except [
   access.own_sheet,
   access.count_answered,
   access.if_finished,
+  state.State.invariants,
 ]
 
 // So no head becomes a student without sitting out the meetings whose key they could read.

@@ -48,12 +48,59 @@ pub fn Meeting.place_of_question(self, id: Str) -> Size {
     else fail calls.not_found("That question has been removed.")
 }
 
+// Puts a part just before the one whose id is `before`, or else last.
+pub fn Meeting.move_part(edit self, id: Str, before: Text?) {
+  claim if succeeds { is_permutation(@parts, old @parts) }
+  claim identical(self, Meeting { ..old self, parts: @parts })
+  claim if succeeds and (old self).is_well_divided() { @is_well_divided() }
+
+  moved = @parts.remove(@place_of_part(id))
+  at = if before is some(next_id) { @place_of_part(next_id) } else { @parts.size }
+  @parts.insert(at, moved)
+  prove is_permutation(@parts, old @parts)
+  prove every part in @parts {
+    (old @parts).has(part)
+      and @parts.count(other => other.id == part.id)
+        == (old @parts).count(other => other.id == part.id)
+  }
+
+  prove every part in old @parts { @parts.has(part) }
+}
+
+// Returns the part, and its questions, which go with it.
+pub fn Meeting.remove_part(edit self, id: Str) -> (Part, List<Question>) {
+  claim identical(self, Meeting { ..old self, parts: @parts, questions: @questions })
+  claim if succeeds {
+    @questions == (old @questions).filter(question => question.part_id != id)
+  }
+
+  claim if succeeds and (old self).is_well_divided() {
+    @is_well_divided() and every kept in @questions {
+      every gone in result.1 { kept.id != gone.id }
+    }
+  }
+
+  part = @parts.remove(@place_of_part(id))
+  its_questions = @questions_on(part)
+  @questions.retain(question => question.part_id != id)
+  (part, its_questions)
+}
+
 pub fn Meeting.parts_of(self, presenter_id: Str) -> List<Part> {
   @parts.filter(part => part.is_presented_by(presenter_id))
 }
 
 pub fn Meeting.questions_on(self, part: Part) -> List<Question> {
   @questions.filter(question => question.part_id == part.id)
+}
+
+// Whether each question belongs to a part, and no two parts or questions have the same id.
+pub fn Meeting.is_well_divided(self) -> Bool {
+  @parts.all(part => @parts.count(other => other.id == part.id) == 1)
+    and @questions.all(question => @parts.any(part => part.id == question.part_id))
+    and every i, question in @questions {
+      every j, other in @questions { i == j or other.id != question.id }
+    }
 }
 
 // What a head still has to do before the meeting can move on, as sentences.
@@ -65,6 +112,7 @@ pub fn Meeting.gaps(self) -> List<Text> {
   var gaps = List<Text>()
   for done, part in @parts {
     invariant gaps.is_empty() == @parts[..done].all(earlier => @is_ready(earlier))
+
     title = part.outline.title
     if part.outline.presenter_id is none { gaps.push("Choose a presenter for “{title}”.") }
     if @questions_on(part).is_empty() { gaps.push("Write a question on “{title}”.") }

@@ -1,6 +1,7 @@
 // Dividing a paper into parts, and giving each to a student.
 import calls { Edit, Seen }
 import server/backend { Staff, Tx }
+import ../share/question { Question }
 import ./access
 import ./meeting { Outline, Part }
 import ./questions
@@ -17,6 +18,7 @@ export mutation add(
   saved.check_not_opened("no part can be added")
   access.check_may_present(tx, outline.presenter_id)
   id = tx.new_id()
+  if saved.parts.any(part => part.id == id) { panic("an id is never given twice") }
   saved.parts.push(Part { id, outline })
   db.meetings.put(meeting_id, saved)
   id
@@ -44,25 +46,39 @@ export mutation change(
   outline
 }
 
-// Puts a part just before the one whose id is `before`, or else last.
 export mutation move(head: Staff, edit db: State, meeting_id: Text, id: Text, before: Text?) {
   var saved = access.meeting_to_run(db, head, meeting_id)
   saved.check_not_closed()
-  moved = saved.parts.remove(saved.place_of_part(id))
-  at = if before is some(next_id) { saved.place_of_part(next_id) } else { saved.parts.size }
-  saved.parts.insert(at, moved)
+  saved.move_part(id, before)
   db.meetings.put(meeting_id, saved)
 }
 
 export mutation remove(head: Staff, edit db: State, meeting_id: Text, seen: Seen<Part>) {
   var saved = access.meeting_to_run(db, head, meeting_id)
   saved.check_not_opened("no part can be removed")
-  removed = saved.parts.remove(saved.place_of_part(seen.value.id))
-  seen.check_unchanged(removed)
-  for question in saved.questions_on(removed) {
+  (part, its_questions) = saved.remove_part(seen.value.id)
+  seen.check_unchanged(part)
+  remove_solutions(edit db, head, meeting_id, its_questions)
+  db.meetings.put(meeting_id, saved)
+}
+
+fn remove_solutions(edit db: State, head: Staff, meeting_id: Str, removed: [Question]) {
+  spec was = old db
+  claim keeps_other_solutions(was, db, meeting_id, removed)
+
+  for question in removed {
+    invariant keeps_other_solutions(was, db, meeting_id, removed)
+
     questions.set_solution(edit db, head, meeting_id, question.id, none)
   }
+}
 
-  saved.questions.retain(question => question.part_id != removed.id)
-  db.meetings.put(meeting_id, saved)
+spec fn keeps_other_solutions(was: State, db: State, meeting_id: Str, removed: [Question]) -> Bool {
+  identical(db, State { ..was, keys: db.keys })
+    and db.keys.differs_only_at(was.keys, meeting_id)
+    and (identical(db.keys, was.keys) or db.keys.row(meeting_id)?.owner == meeting_id)
+    and every id: Text {
+      removed.any(question => question.id == id)
+        or db.saved_solution(meeting_id, id) == was.saved_solution(meeting_id, id)
+    }
 }

@@ -35,6 +35,7 @@ export mutation add(
   saved.check_not_opened("no question can be added")
   _ = saved.place_of_part(part_id)
   id = tx.new_id()
+  if saved.questions.any(question => question.id == id) { panic("an id is never given twice") }
   saved.questions.push(Question { id, part_id, wording: entry.wording })
   db.meetings.put(meeting_id, saved)
   set_solution(edit db, head, meeting_id, id, entry.solution)
@@ -77,6 +78,14 @@ export mutation remove(head: Staff, edit db: State, meeting_id: Text, seen: Seen
 
 // Passing none removes the solution.
 pub fn set_solution(edit db: State, head: Staff, meeting_id: Str, id: Str, solution: Solution?) {
+  claim identical(db, State { ..old db, keys: db.keys })
+    and db.keys.differs_only_at(old db.keys, meeting_id)
+  claim db.keys.row(meeting_id)?.owner == meeting_id
+  claim every other: Text {
+    db.saved_solution(meeting_id, other)
+      == if other == id { solution } else { (old db).saved_solution(meeting_id, other) }
+  }
+
   var key = access.key(db, head, meeting_id)
   if solution is some(given) {
     key.solutions[id] = given

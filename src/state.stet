@@ -1,10 +1,13 @@
 // What the server saves. Rows are held in memory, and each change is synced to a log on disk before
 // the reply is sent.
+part validity
+
 import server/members
+import server/private_rows
 import server/private_rows { Private }
 import server/saved_state
 import server/store
-import ../share/question { Key }
+import ../share/question { Key, Question, Solution }
 import ../share/stage { Round, Stage }
 import ./meeting { Meeting, Part }
 import ./roles { Role }
@@ -121,6 +124,36 @@ pub State is saved_state.Stored {
     })
 
     tx.guard_rule("a head who is made a student sits out the open meetings", former_heads_sit_out)
+
+    // No mutation even tries to save what the guards in `invariants` would refuse.
+    if not tx.skips_proof {
+      proved require if before.is_valid() { after.is_valid() }
+    }
+  }
+
+  // What's true of the rows themselves. A new release also tests these on the rows that it finds.
+  fn invariants(before: State, after: State, edit checks: saved_state.Checks) {
+    State { meetings, keys, first_answers, second_answers, .. } = after
+
+    has_owners = keys.all_changes(before.keys, (id, _, key) => key is none or key?.owner == id)
+      and have_owners(before.first_answers, first_answers)
+      and have_owners(before.second_answers, second_answers)
+    checks.guard_rule("a key or a sheet is saved under its owner", has_owners)
+
+    in_parts = meetings.all_changes(before.meetings, (id, _, _) => after.is_well_divided(id))
+    checks.guard_rule("each question belongs to just one part", in_parts)
+
+    // This can be broken by saving either a meeting or its key.
+    is_solved = meetings.all_changes(before.meetings, (id, _, _) => after.is_solved(id))
+      and keys.all_changes(before.keys, (id, _, _) => after.is_solved(id))
+    checks.guard_rule("each question's solution is one of its choices", is_solved)
+
+    // At a start, `before` is empty. This repeats the guards above, in a way that a proof follows.
+    starts_valid = before.meetings.size() > 0 or after.has_valid_rows()
+    checks.guard_rule("the saved rows are valid", starts_valid)
+    proved require if before.is_valid() and starts_valid and checks.have_passed() {
+      after.is_valid()
+    }
   }
 }
 

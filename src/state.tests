@@ -1,8 +1,7 @@
-// These tests break each rule in `State.rules` on purpose. The mutations never do, so nothing else
-// would notice if a rule were weakened or removed.
-import ../share/question { Question }
+// These tests break each rule in `State.rules` and `State.invariants` on purpose. The mutations
+// never do, so nothing else would notice if a rule were weakened or removed. Each test names its
+// rule, since a refusal by some other rule would hide that.
 import ../share/stage { Stage }
-import ./meeting { Part }
 import ./meetings { details_of }
 import ./parts { outline_of }
 import ./questions { entry_of }
@@ -21,65 +20,115 @@ fn meeting_at(stage: Stage) -> Meeting {
   }
 }
 
-// Returns whether the rules let `user_id` make this edit while the meeting "m" is at `stage`. The
-// head's id is "head".
-fn is_allowed(user_id: Str, stage: Stage = :draft, make_edit: fn(edit State)) -> Bool {
-  var before = State {}
-  before.meetings.insert("m", meeting_at(stage))
-  before.first_answers.insert(("m", "cy"), sheet_of("cy"))
-  before.second_answers.insert(("m", "cy"), sheet_of("cy"))
+// A key for those questions, in which `right` is the second one's solution.
+fn key_of(owner: Str, right: Int? = 1) -> Private<Key> {
+  var key = Key {}
+  key.solutions["on o"] = Solution { choice_id: 1, explanation: "" }
+  if right is some(choice_id) {
+    key.solutions["on p"] = Solution { choice_id, explanation: "" }
+  }
+
+  Private(owner, key)
+}
+
+fn sheet_of(owner: Str) -> Private<Sheet> { Private(owner, Sheet {}) }
+
+fn state_at(stage: Stage) -> State {
+  var db = State {}
+  db.meetings.insert("m", meeting_at(stage))
+  db.keys.insert("m", key_of("m"))
+  db.first_answers.insert(("m", "cy"), sheet_of("cy"))
+  db.second_answers.insert(("m", "cy"), sheet_of("cy"))
+  db
+}
+
+// Returns the rule that stops `user_id` from making this edit while the meeting "m" is at `stage`,
+// or none if they may. The head's id is "head".
+fn refusal(user_id: Str, stage: Stage = :draft, make_edit: fn(edit State)) -> Text? {
+  before = state_at(stage)
   role = if user_id == "head" { Role.head } else { Role.student }
   var after = copy before, tx = saved_state.fake_tx(user_id, Moment.epoch(), role.rank())
   make_edit(edit after)
   saved_state.run_rules(before, after, edit tx)
-  tx.broken_rule is none
+  tx.broken_rule.map(rule => Text(rule.text()))
+}
+
+// The same, for a head who replaces the meeting.
+fn refusal_to_save(stage: Stage, changed: Meeting) -> Text? {
+  refusal("head", stage, db => db.meetings.put("m", changed))
+}
+
+fn unless(is_allowed: Bool, rule: Str) -> Text? {
+  if is_allowed { none } else { rule }
 }
 
 test "only a head can set someone else's name" {
-  expect is_allowed(each("ann", "head"), db => db.names.put("ann", "Ann"))
-  expect not is_allowed("bo", db => db.names.put("ann", "Ann"))
+  user_id = each("ann", "head", "bo")
+  expect refusal(user_id, db => db.names.put("ann", "Ann"))
+    == unless(user_id != "bo", "only a head can set someone else's name")
 }
 
+// ## Meetings
+
 test "only a head can change a meeting or its key" {
-  (id, renamed) =
-    (each("m", "new"), Meeting { ..meeting_at(:draft), details: details_of("Pinning") })
-  expect is_allowed("head", db => db.meetings.put(id, renamed))
-  expect not is_allowed("ann", db => db.meetings.put(id, renamed))
-  expect not is_allowed("ann", db => db.meetings.remove("m"))
-  expect is_allowed("head", db => db.keys.put(id, Private(id, Key {})))
-  expect not is_allowed("ann", db => db.keys.put(id, Private(id, Key {})))
+  user_id = each("ann", "head")
+  expected = unless(user_id == "head", "only a head can change a meeting or its key")
+  renamed = Meeting { ..meeting_at(:draft), details: details_of("Pinning") }
+  expect refusal(user_id, db => db.meetings.put("m", renamed)) == expected
+  expect refusal(user_id, db => db.meetings.put("new", Meeting { details: renamed.details }))
+    == expected
+  expect refusal(user_id, db => db.meetings.remove("m")) == expected
+  id = each("m", "new")
+  expect refusal(user_id, db => db.keys.put(id, key_of(id, right: 2))) == expected
 }
 
 test "a meeting goes through its stages in order" {
   (from, to) = (Stage.all[each(0..5)], Stage.all[each(0..5)])
-  expect is_allowed("head", from, db => db.meetings.put("m", meeting_at(to)))
-    == (Int(to) - Int(from) is 0 | 1)
-  expect is_allowed("head", db => db.meetings.put("new", meeting_at(to))) == (to is :draft)
-  expect is_allowed("head", from, db => db.meetings.remove("m")) == (Int(from) < Int(Stage.talks))
+  rule = "a meeting goes through its stages in order"
+  expect refusal_to_save(from, meeting_at(to)) == unless(Int(to) - Int(from) is 0 | 1, rule)
+  expect refusal("head", db => db.meetings.put("new", Meeting {
+    details: details_of("Pinning"),
+    stage: to,
+  })) == unless(to is :draft, rule)
+
+  expect refusal("head", from, db => db.meetings.remove("m"))
+    == unless(Int(from) < Int(Stage.talks), rule)
 }
 
-test "opening fixes the parts and questions, and closing the presenters" {
-  stage = Stage.all[each(0..5)]
-  var emptied = meeting_at(stage), reassigned = meeting_at(stage)
-  emptied.questions.clear()
-  reassigned.parts[0].outline.presenter_id = "bo"
-  expect is_allowed("head", stage, db => db.meetings.put("m", emptied))
-    == (stage is :draft | :first_round)
-  expect is_allowed("head", stage, db => db.meetings.put("m", reassigned)) == (stage is not :closed)
-}
+const fixing_rule = "opening fixes the parts and questions, and closing the presenters"
 
-test "an opened meeting doesn't gain or lose a part, or lose a presenter" {
+test "an opened meeting keeps its questions and its parts, each with a presenter" {
   stage = Stage.all[each(0..5)]
   var changed = meeting_at(stage)
-  match each(0..4) {
-    0 => changed.parts.push(Part { id: "r", outline: outline_of("Data", "bo") })
-    1 => _ = changed.parts.pop()
-    2 => changed.parts[1].id = "r"
+  match each(0..6) {
+    0 => changed.questions.clear()
+    1 => changed.questions[1].version = 2
+    2 => changed.questions[1] = Question { ..changed.questions[1], part_id: "o", version: 2 }
+    3 => changed.parts.push(Part { id: "r", outline: outline_of("Data", "bo") })
+    4 => _ = changed.remove_part("p")
     else => changed.parts[1].outline.presenter_id = none
   }
 
-  expect is_allowed("head", stage, db => db.meetings.put("m", changed))
-    == (stage is :draft | :first_round)
+  expect refusal_to_save(stage, changed) == unless(stage is :draft | :first_round, fixing_rule)
+}
+
+test "an opened meeting can't lose a part even if its questions stay" {
+  stage = each(Stage.talks, Stage.second_round, Stage.closed)
+  var changed = meeting_at(stage)
+  if each(false, true) { _ = changed.parts.pop() } else { changed.parts[1].id = "r" }
+  expect refusal_to_save(stage, changed) == fixing_rule
+}
+
+test "the presenters and the order of the talks can change until the meeting closes" {
+  stage = Stage.all[each(0..5)]
+  var changed = meeting_at(stage)
+  if each(false, true) {
+    changed.parts[0].outline.presenter_id = "bo"
+  } else {
+    changed.parts.reverse()
+  }
+
+  expect refusal_to_save(stage, changed) == unless(stage is not :closed, fixing_rule)
 }
 
 test "a meeting only moves on with every part ready" {
@@ -91,65 +140,67 @@ test "a meeting only moves on with every part ready" {
     else => changed.parts[1].outline.presenter_id = none
   }
 
-  expect not is_allowed("head", from, db => db.meetings.put("m", changed))
-  expect is_allowed("head", from, db => db.meetings.put("m", Meeting { ..changed, stage: from }))
+  expect refusal_to_save(from, changed) == "a meeting only moves on with every part ready"
+  expect refusal_to_save(from, Meeting { ..changed, stage: from }) is none
 }
 
 test "a reworded question gets a new version" {
   var reworded = meeting_at(:first_round)
   reworded.questions[0].wording.prompt = "Why not?"
-  expect not is_allowed("head", :first_round, db => db.meetings.put("m", reworded))
-  reworded.questions[0].version = 2
-  expect is_allowed("head", :first_round, db => db.meetings.put("m", reworded))
+  version = each(0, 1, 2)
+  reworded.questions[0].version = version
+  expect refusal_to_save(:first_round, reworded)
+    == unless(version == 2, "a reworded question gets a new version")
 }
 
-fn sheet_of(owner: Str) -> Private<Sheet> { Private(owner, Sheet {}) }
+// ## Answers
+
+const first_rule = "first answers lock when the meeting opens"
+const second_rule = "second answers are given during the second round"
 
 test "each round's answers change only while it's open" {
   stage = Stage.all[each(0..5)]
   key: (Text, Text) = ("m", "ann")
-  expect is_allowed("ann", stage, db => db.first_answers.put(key, sheet_of("ann")))
-    == (stage is :first_round)
-  expect is_allowed("ann", stage, db => db.second_answers.put(key, sheet_of("ann")))
-    == (stage is :second_round)
+  expect refusal("ann", stage, db => db.first_answers.put(key, sheet_of("ann")))
+    == unless(stage is :first_round, first_rule)
+  expect refusal("ann", stage, db => db.second_answers.put(key, sheet_of("ann")))
+    == unless(stage is :second_round, second_rule)
 }
 
 test "a sheet is only removed along with its meeting" {
   (stage, user_id) = (Stage.all[each(0..5)], each("cy", "head"))
-  expect not is_allowed(user_id, stage, db => db.first_answers.remove(("m", "cy")))
-  expect not is_allowed(user_id, stage, db => db.second_answers.remove(("m", "cy")))
+  expect refusal(user_id, stage, db => db.first_answers.remove(("m", "cy"))) == first_rule
+  expect refusal(user_id, stage, db => db.second_answers.remove(("m", "cy"))) == second_rule
+}
+
+// The refusals in the first round and the second, if `user_id` saves `owner`'s sheet under `id`.
+fn refusals_to_answer(user_id: Str, id: Str, owner: Str) -> List<Text?> {
+  [
+    refusal(user_id, :first_round, db => db.first_answers.put(("m", id), sheet_of(owner))),
+    refusal(user_id, :second_round, db => db.second_answers.put(("m", id), sheet_of(owner))),
+  ]
 }
 
 test "only a student answers, and only for themselves" {
   (user_id, id, owner) =
     each(("bo", "ann", "ann"), ("bo", "ann", "bo"), ("bo", "bo", "ann"), ("head", "head", "head"))
-  expect not is_allowed(
-    user_id,
-    :first_round,
-    db => db.first_answers.put(("m", id), sheet_of(owner)),
-  )
-  expect not is_allowed(
-    user_id,
-    :second_round,
-    db => db.second_answers.put(("m", id), sheet_of(owner)),
-  )
+  for rule in refusals_to_answer(user_id, id, owner) {
+    expect rule == "only a student answers, and only for themselves"
+  }
 }
 
+// ## Sitting out
+
 test "a student who is sitting out doesn't answer" {
-  expect not is_allowed("di", :first_round, db => db.first_answers.put(("m", "di"), sheet_of("di")))
-  expect not is_allowed(
-    "di",
-    :second_round,
-    db => db.second_answers.put(("m", "di"), sheet_of("di")),
-  )
+  for rule in refusals_to_answer("di", "di", "di") {
+    expect rule == "a student who is sitting out doesn't answer"
+  }
 }
 
 test "nobody stops sitting a meeting out" {
-  stage = Stage.all[each(0..5)]
-  for (ids, keeps_di) in [(["ed", "di"], true), (["ed", "flo"], false)] {
-    changed = Meeting { ..meeting_at(stage), sitting_out: ids.map(id => Text(id)) }
-    expect is_allowed("head", stage, db => db.meetings.put("m", changed)) == keeps_di
-  }
+  (stage, id) = (Stage.all[each(0..5)], each("di", "flo"))
+  expect refusal_to_save(stage, Meeting { ..meeting_at(stage), sitting_out: ["ed", id] })
+    == unless(id == "di", "nobody stops sitting a meeting out")
 }
 
 test "a head who is made a student sits out the open meetings" {
@@ -159,13 +210,59 @@ test "a head who is made a student sits out the open meetings" {
   members.set_role(edit tx, id, role.rank(), members.allowed_by_app(), database)
 
   // Sitting out the first meeting isn't enough.
-  var db = State {}
-  db.meetings.insert("a", Meeting { ..meeting_at(:draft), sitting_out: [id] })
-  db.meetings.insert("m", Meeting {
-    ..meeting_at(stage),
-    sitting_out: if sits_out { [id] } else { [] },
-  })
+  var db = state_at(stage)
+  db.meetings.insert("a", Meeting { details: details_of("Pinning"), sitting_out: [id] })
+  if sits_out {
+    db.meetings.put("m", Meeting { ..meeting_at(stage), sitting_out: [id] })
+  }
 
   saved_state.run_rules(db, db, edit tx)
-  expect (tx.broken_rule is none) == (role is :head or stage is :closed or sits_out)
+  expect tx.broken_rule.map(rule => Text(rule.text())) == unless(
+    role is :head or stage is :closed or sits_out,
+    "a head who is made a student sits out the open meetings",
+  )
+}
+
+// ## Invariants
+
+// Returns the rule that refuses a head's edit of a draft. A start has to refuse those rows too.
+fn broken_invariant(make_edit: fn(edit State)) -> Text? {
+  var rows = state_at(:draft)
+  expect rows.has_valid_rows()
+  make_edit(edit rows)
+  expect not rows.has_valid_rows()
+  refusal("head", make_edit)
+}
+
+test "a key is saved under its owner" {
+  expect broken_invariant(db => db.keys.put("m", key_of("other")))
+    == "a key or a sheet is saved under its owner"
+}
+
+test "each question belongs to just one part" {
+  var changed = meeting_at(:draft)
+  match each(0..3) {
+    0 => _ = changed.parts.pop()
+    1 => changed.parts.push(changed.parts[0])
+    else => changed.questions.push(changed.questions[0])
+  }
+
+  expect broken_invariant(db => db.meetings.put("m", changed))
+    == "each question belongs to just one part"
+}
+
+test "each question's solution is one of its choices" {
+  var added = meeting_at(:draft), reworded = meeting_at(:draft)
+  added.questions.push(Question { ..added.questions[0], id: "new" })
+  reworded.questions[1].version = 2
+  reworded.questions[1].wording.choices =
+    reworded.questions[1].wording.choices.filter(it => it.id != 1)
+  slip = each(0..5)
+  expect broken_invariant(db => match slip {
+    0 => db.meetings.put("m", added)
+    1 => db.meetings.put("m", reworded)
+    2 => db.keys.remove("m")
+    3 => db.keys.put("m", key_of("m", right: none))
+    else => db.keys.put("m", key_of("m", right: 4))
+  }) == "each question's solution is one of its choices"
 }
