@@ -60,7 +60,8 @@ pub State is saved_state.Stored {
     is_head = tx.role >= Role.head.rank()
 
     only_own_name = names.all_changes(before.names, (member_id, _, _) => member_id == tx.user_id)
-    tx.guard_rule("only a head can set someone else's name", only_own_name or is_head)
+    kept_names = tx.keeps_rule("only a head can set someone else's name", only_own_name or is_head)
+    proved require kept_names
 
     only_heads = meetings.all_changes(before.meetings, (_, _, _) => is_head)
       and keys.all_changes(before.keys, (_, _, _) => is_head)
@@ -85,6 +86,9 @@ pub State is saved_state.Stored {
     is_versioned =
       meetings.all_changes(before.meetings, (_, was, now) => numbers_wordings(was, now))
     tx.guard_rule("a reworded question gets a new version", is_versioned)
+    if not tx.skips_proof {
+      proved require if before.is_valid() { is_versioned }
+    }
 
     // A sheet is only removed along with its meeting, which can't be deleted once it has opened.
     first_in_time = first_answers.all_changes(before.first_answers, (key, _, sheet) => {

@@ -35,6 +35,17 @@ pub spec fn State.saved_solution(self, meeting_id: Str, question_id: Str) -> Sol
   key.solutions.get(question_id)
 }
 
+// A student who has answered nothing has an empty sheet.
+pub spec fn State.saved_sheet(self, meeting_id: Str, student_id: Str, round: Round) -> Sheet {
+  sheets = match round {
+    :first => @first_answers
+    :second => @second_answers
+  }
+
+  stored = sheets.row((meeting_id, student_id)) else return Sheet {}
+  stored.read(private_rows.read_as(stored.owner)) else Sheet {}
+}
+
 // ## The same, as `State.invariants` tests it
 
 fn State.has_valid_rows(self) -> Bool {
