@@ -11,7 +11,7 @@ import ./meeting { Meeting }
 import ./roles
 import ./scoring { Student }
 import ./sheet { Sheet }
-import ./state { State }
+import ./state { Sheets, State }
 
 const no_such_meeting = "There's no such meeting. It may have been deleted."
 
@@ -71,6 +71,8 @@ pub fn count_answered(
 }
 
 fn sheet_of(db: State, student_id: Str, meeting_id: Str, round: Round) -> Sheet {
+  claim identical(result, db.saved_sheet(meeting_id, student_id, round))
+
   stored = db.sheets(round).get((meeting_id, student_id)) else return Sheet {}
   stored.read(private_rows.read_as(student_id)) else panic("a sheet is saved under its owner")
 }
@@ -90,6 +92,7 @@ fn key_of(db: State, meeting_id: Str) -> Key {
 // This is a student's only way to a key, and anyone's only way to what others answered.
 pub fn if_finished(db: State, id: Str) -> Finished? {
   claim (result is not none) == (db.meetings.row(id)?.stage == :closed)
+  claim if result is some(found) { found.id == id and found.is_read_from(db) }
 
   saved = try db.meetings.get(id)
   if saved.stage is not :closed { return none }
@@ -106,14 +109,23 @@ pub fn all_finished(db: State) -> List<Finished> {
 }
 
 fn everyones_answers(db: State, meeting_id: Str) -> List<Student> {
-  in_first = db.first_answers.all().under(meeting_id).keys()
-  only_in_second =
-    db.second_answers.all().under(meeting_id).keys().filter(key => not in_first.has(key))
+  claim identical(result, db.saved_students(meeting_id))
+
+  in_first = keys_under(db.first_answers, meeting_id)
+  only_in_second = keys_under(db.second_answers, meeting_id).filter(key => not in_first.has(key))
   (in_first + only_in_second).map(((_, id)) => Student {
     id,
     first: sheet_of(db, id, meeting_id, :first),
     second: sheet_of(db, id, meeting_id, :second),
   })
+}
+
+fn keys_under(sheets: Sheets, meeting_id: Str) -> List<(Text, Text)> {
+  claim identical(result, state.keys_at(sheets, meeting_id))
+
+  keys = sheets.keys_in(:under(meeting_id))
+  proof same_members_sorted(keys, state.keys_at(sheets, meeting_id), (a, b) => a < b)
+  keys
 }
 
 // ## Presenters

@@ -5,9 +5,16 @@ import ../share/tally { Tally }
 import ./meeting { Meeting, Part }
 import ./scoring { Student }
 import ./sheet { Sheet }
+import ./state { State }
 
 // `students` has everyone who answered anything, so this is never sent to a page.
 pub data Finished { id: Text, meeting: Meeting, key: Key, students: List<Student> }
+
+pub spec fn Finished.is_read_from(self, db: State) -> Bool {
+  identical(db.meetings.row(@id), some(@meeting))
+    and identical(@key, db.saved_key(@id))
+    and identical(@students, db.saved_students(@id))
+}
 
 pub fn Finished.student(self, id: Str) -> Student {
   @students.first_where(student => student.id == id)

@@ -1,5 +1,6 @@
 // What the server saves. Rows are held in memory, and each change is synced to a log on disk before
 // the reply is sent.
+part saved_rows
 part validity
 
 import server/members
@@ -11,6 +12,7 @@ import ../share/question { Key, Question, Solution }
 import ../share/stage { Round, Stage }
 import ./meeting { Meeting, Part }
 import ./roles { Role }
+import ./scoring { Student }
 import ./sheet { Sheet }
 
 pub type UserName = Text

@@ -29,23 +29,6 @@ spec fn State.solves(self, meeting_id: Str, question: Question) -> Bool {
     and question.wording.has_choice(solution.choice_id)
 }
 
-pub spec fn State.saved_solution(self, meeting_id: Str, question_id: Str) -> Solution? {
-  stored = try @keys.row(meeting_id)
-  key = try stored.read(private_rows.read_as(stored.owner))
-  key.solutions.get(question_id)
-}
-
-// A student who has answered nothing has an empty sheet.
-pub spec fn State.saved_sheet(self, meeting_id: Str, student_id: Str, round: Round) -> Sheet {
-  sheets = match round {
-    :first => @first_answers
-    :second => @second_answers
-  }
-
-  stored = sheets.row((meeting_id, student_id)) else return Sheet {}
-  stored.read(private_rows.read_as(stored.owner)) else Sheet {}
-}
-
 // ## The same, as `State.invariants` tests it
 
 fn State.has_valid_rows(self) -> Bool {
