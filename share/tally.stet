@@ -20,6 +20,10 @@ pub fn Tally.of(changes: [Change?]) -> Tally {
 }
 
 pub fn Tally.sum(tallies: [Tally]) -> Tally {
+  claim every change: Change {
+    result.count(change) == tallies.sum(tally => tally.count(change))
+  }
+
   Tally {
     gained: tallies.sum(tally => tally.gained),
     lost: tallies.sum(tally => tally.lost),

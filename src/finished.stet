@@ -2,6 +2,7 @@
 // so they follow a correction to the key.
 import ../share/question { Key }
 import ../share/tally { Tally }
+import ./figures
 import ./meeting { Meeting, Part }
 import ./scoring { Student }
 import ./sheet { Sheet }
@@ -17,14 +18,30 @@ pub spec fn Finished.is_read_from(self, db: State) -> Bool {
 }
 
 pub fn Finished.student(self, id: Str) -> Student {
+  claim every db: State {
+    if @is_read_from(db) { identical(result, db.saved_student(@id, id)) }
+  } by {
+    state.each_student_is_there_once(db, @id, id)
+  }
+
   @students.first_where(student => student.id == id)
     else Student { id, first: Sheet {}, second: Sheet {} }
 }
 
 pub fn Finished.talk_tally(self, part: Part) -> Tally {
+  claim every db: State {
+    if @is_read_from(db) { figures.is_talk_result(result, db, @id, part) }
+  }
+
   scoring.part_tally(@students, part, @meeting.questions_on(part), @key)
 }
 
 pub fn Finished.gains_of(self, student: Student) -> Tally {
+  claim every db: State {
+    if @is_read_from(db) and identical(student, db.saved_student(@id, student.id)) {
+      figures.is_gains(result, db, @id, student.id)
+    }
+  }
+
   scoring.listener_tally(student, @meeting, @key)
 }

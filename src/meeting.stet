@@ -4,6 +4,7 @@ import calls
 import time
 import ../share/question { Question }
 import ../share/stage { Stage }
+import ./figures
 
 // A form shows the message that follows each `where`.
 pub type Title = Text
@@ -91,6 +92,8 @@ pub fn Meeting.parts_of(self, presenter_id: Str) -> List<Part> {
 }
 
 pub fn Meeting.questions_on(self, part: Part) -> List<Question> {
+  claim identical(result, figures.asked_on(self, part))
+
   @questions.filter(question => question.part_id == part.id)
 }
 

@@ -3,6 +3,7 @@ import server/backend { User }
 import ../share/question { Key, Question, Solution }
 import ../share/tally { Change, Tally }
 import ./access
+import ./figures
 import ./meeting { Part }
 import ./reports { PartReport }
 import ./scoring { Student }
@@ -21,6 +22,9 @@ pub data Reviewed {
 pub data MyResults { gains: Tally, review: List<Reviewed>, presented: List<PartReport> }
 
 export query mine(user: User, db: State, meeting_id: Text) -> MyResults {
+  claim succeeds == (db.meetings.row(meeting_id)?.stage == :closed)
+  claim if succeeds { figures.is_gains(result.gains, db, meeting_id, user.id) }
+
   finished = access.finished(db, user, meeting_id)
   (saved, me) = (finished.meeting, finished.student(user.id))
   MyResults {

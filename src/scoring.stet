@@ -1,6 +1,7 @@
 // Which answers count, and what they add up to. Every figure that the app shows comes from here.
 import ../share/question { Key, Question }
 import ../share/tally { Change, Tally }
+import ./figures
 import ./meeting { Meeting, Part }
 import ./sheet { Pick, Sheet }
 
@@ -63,7 +64,18 @@ pub fn gains_on(student: Student, part: Part, questions: [Question], key: Key) -
 }
 
 pub fn listener_tally(student: Student, meeting: Meeting, key: Key) -> Tally {
-  Tally.sum(meeting.parts.map(part => gains_on(student, part, meeting.questions_on(part), key)))
+  claim every change: Change {
+    result.count(change) == figures.of_listener(student, meeting, key, change)
+  }
+
+  by_part = meeting.parts.map(part => gains_on(student, part, meeting.questions_on(part), key))
+  prove every change: Change {
+    every i, part in meeting.parts {
+      by_part[i].count(change) == figures.of_listener_on(student, meeting, part, key, change)
+    }
+  }
+
+  Tally.sum(by_part)
 }
 
 // How many students have an answer that counts toward this part's result.
@@ -76,7 +88,13 @@ pub fn count_listeners(students: [Student], part: Part, questions: [Question]) -
 // ## The rules, for the prover
 
 // The brief's rule: this student is a listener who answered in both rounds, and made this change.
-spec fn shows(student: Student, part: Part, question: Question, key: Key, change: Change) -> Bool {
+pub spec fn shows(
+  student: Student,
+  part: Part,
+  question: Question,
+  key: Key,
+  change: Change,
+) -> Bool {
   part.outline.presenter_id != student.id
     and student.first.pick_for(question) is some(first)
     and student.second.pick_for(question) is some(second)

@@ -1,0 +1,45 @@
+// What each figure has to be, in terms of the saved rows. The queries claim that they send these.
+// Nothing here calls the code that gathers or counts the answers, so one slip can't change both.
+import ../share/question { Key, Question }
+import ../share/tally { Change, Tally }
+import ./meeting { Meeting, Part }
+import ./scoring { Student, shows }
+import ./state { State }
+
+pub spec fn asked_on(saved: Meeting, part: Part) -> [Question] {
+  saved.questions.filter(question => question.part_id == part.id)
+}
+
+// How many listeners' answers on this part made this change.
+pub spec fn of_talk(db: State, id: Str, saved: Meeting, part: Part, change: Change) -> Int {
+  asked_on(saved, part).sum(question => {
+    db.saved_students(id).count(student => shows(student, part, question, db.saved_key(id), change))
+  })
+}
+
+// How many of this student's answers as a listener made this change.
+pub spec fn of_listener(student: Student, saved: Meeting, key: Key, change: Change) -> Int {
+  saved.parts.sum(part => of_listener_on(student, saved, part, key, change))
+}
+
+pub spec fn of_listener_on(
+  student: Student,
+  saved: Meeting,
+  part: Part,
+  key: Key,
+  change: Change,
+) -> Int {
+  asked_on(saved, part).count(question => shows(student, part, question, key, change))
+}
+
+pub spec fn is_gains(tally: Tally, db: State, id: Str, student_id: Text) -> Bool {
+  db.meetings.row(id) is some(saved) and every change: Change {
+    tally.count(change)
+      == of_listener(db.saved_student(id, student_id), saved, db.saved_key(id), change)
+  }
+}
+
+pub spec fn is_talk_result(tally: Tally, db: State, id: Str, part: Part) -> Bool {
+  db.meetings.row(id) is some(saved)
+    and every change: Change { tally.count(change) == of_talk(db, id, saved, part, change) }
+}
