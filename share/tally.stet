@@ -47,7 +47,22 @@ pub fn Tally.right_after(self) -> Int { @stayed_right + @gained }
 
 // How far the share of right answers rose, in percentage points. It's none if nothing counted,
 // which isn't the same as no gain.
-pub fn Tally.score(self) -> Int? { @percent(@gained - @lost) }
+pub fn Tally.score(self) -> Int? {
+  spec answers = @gained + @lost + @stayed_right + @stayed_wrong
+  claim (result is none) == (answers == 0)
+
+  // It's within half a point of the true rise, and a gain is never shown as a loss, or a loss as a
+  // gain.
+  claim if result is some(points) {
+    2 * (points * answers - 100 * (@gained - @lost)).abs() <= answers
+  }
+
+  claim if result is some(points) {
+    -100 <= points <= 100 and (points <= 0 or @gained > @lost) and (points >= 0 or @lost > @gained)
+  }
+
+  @percent(@gained - @lost)
+}
 
 // Rounds halves away from zero, so that a loss is as large as the same gain.
 pub fn Tally.percent(self, count: Int) -> Int? {

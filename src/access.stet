@@ -105,6 +105,11 @@ pub fn finished(db: State, user: User, id: Str) -> Finished {
 }
 
 pub fn all_finished(db: State) -> List<Finished> {
+  claim every found in result { found.is_read_from(db) and found.meeting.stage is :closed }
+  claim every id: Text {
+    if db.meetings.row(id)?.stage == :closed { result.any(found => found.id == id) }
+  }
+
   db.meetings.all().keys().map(id => if_finished(db, id)).filter_map(found => found)
 }
 

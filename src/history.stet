@@ -1,10 +1,11 @@
 // Results over all the meetings that have closed.
 import server/backend { Staff, User }
-import ../share/tally { Tally }
+import ../share/tally { Change, Tally }
 import ./access
 import ./account
+import ./figures
 import ./finished { Finished }
-import ./meeting { Details }
+import ./meeting { Details, Meeting }
 import ./state { State }
 
 // `presenting` covers all the parts that the student presented, and is none if there weren't any.
@@ -12,14 +13,51 @@ pub data MeetingResult { key id: Text, details: Details, listening: Tally, prese
 
 // The meetings at which this student presented or their answers counted, latest first.
 export query mine(user: User, db: State) -> List<MeetingResult> {
+  claim succeeds and every row in result { row.is_of(db, user.id) }
+  claim every id: Text {
+    if succeeds
+        and db.meetings.row(id) is some(saved)
+        and saved.stage is :closed
+        and took_part(db, id, saved, user.id) {
+      result.any(row => row.id == id)
+    }
+  }
+
   results = access.all_finished(db).map(finished => result_at(finished, user.id))
-  results
-    .filter(it => it.presenting is not none or it.listening.total() > 0)
-    .sorted_by(it => (it.details.day, it.details.starts))
-    .reversed()
+  prove every row in results { row.is_of(db, user.id) }
+  kept = results.filter(it => it.presenting is not none or it.listening.total() > 0)
+  prove every row in kept { row.is_of(db, user.id) }
+  prove every row in results {
+    if db.meetings.row(row.id) is some(saved) and took_part(db, row.id, saved, user.id) {
+      row.presenting is not none or row.listening.total() > 0
+    }
+  }
+
+  prove every id: Text {
+    if db.meetings.row(id)?.stage == :closed { results.any(row => row.id == id) }
+  }
+
+  latest_first(kept)
+}
+
+fn latest_first(results: [MeetingResult]) -> List<MeetingResult> {
+  claim is_permutation(result, results)
+
+  results.sorted_by(it => (it.details.day, it.details.starts)).reversed()
+}
+
+spec fn took_part(db: State, id: Str, saved: Meeting, user_id: Str) -> Bool {
+  saved.parts.any(part => part.outline.presenter_id == user_id) or any change: Change {
+    figures.of_listener(db.saved_student(id, user_id), saved, db.saved_key(id), change) > 0
+  }
 }
 
 fn result_at(finished: Finished, user_id: Str) -> MeetingResult {
+  claim result.id == finished.id
+  claim every db: State {
+    if finished.is_read_from(db) and finished.meeting.stage is :closed { result.is_of(db, user_id) }
+  }
+
   talks = finished.meeting.parts_of(user_id).map(part => finished.talk_tally(part))
   MeetingResult {
     id: finished.id,
@@ -27,6 +65,20 @@ fn result_at(finished: Finished, user_id: Str) -> MeetingResult {
     listening: finished.gains_of(finished.student(user_id)),
     presenting: if talks.is_empty() { none } else { Tally.sum(talks) },
   }
+}
+
+spec fn MeetingResult.is_of(self, db: State, user_id: Str) -> Bool {
+  opaque
+  saved = db.meetings.row(@id) else return false
+  own = saved.parts.filter(part => part.outline.presenter_id == user_id)
+  saved.stage is :closed
+    and figures.is_gains(@listening, db, @id, user_id)
+    and (@presenting is none) == own.is_empty()
+    and if @presenting is some(tally) {
+      every change: Change {
+        tally.count(change) == own.sum(part => figures.of_talk(db, @id, saved, part, change))
+      }
+    }
 }
 
 // `times` counts a presenter's talks, or the meetings at which a listener's answers counted.

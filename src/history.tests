@@ -30,7 +30,7 @@ pub fn play_another(lab: Lab) -> Lab {
   later
 }
 
-const figures = ":is(.headline, li a, li .score, .rise small)"
+const shown = ":is(.headline, li a, li .score, .rise small)"
 
 test "a student's progress adds up the closed meetings, latest first" {
   play(() => {
@@ -38,14 +38,14 @@ test "a student's progress adds up the closed meetings, latest first" {
     later = play_another(lab)
     tab = lab.ann.open_tab("/")
     tab.click("Progress")
-    expect tab.texts(css("[aria-label$=presenter] {figures}"))
+    expect tab.texts(css("[aria-label$=presenter] {shown}"))
       == ["+33 percentage points, over 6 answers", "Vortices", "+33", "33% → 67%"]
 
     later.move_on_to(:closed)
     tab.reload()
-    expect tab.texts(css("[aria-label$=presenter] {figures}")).join("; ")
+    expect tab.texts(css("[aria-label$=presenter] {shown}")).join("; ")
       == "+13 percentage points, over 8 answers; Pinning; −50; 100% → 50%; Vortices; +33; 33% → 67%"
-    expect tab.texts(css("[aria-label$=listener] {figures}"))
+    expect tab.texts(css("[aria-label$=listener] {shown}"))
       == ["+100 percentage points, over 1 answer", "Vortices", "+100", "0% → 100%"]
     marks: [(Str, Str)] = [
       (".moved", "x1"), (".moved", "x2"), ("circle.before", "cx"), ("circle:last-child", "cx"),

@@ -1,8 +1,9 @@
 // Everyone's results at one meeting, for a head.
 import server/backend { Staff, User }
-import ../share/tally { Tally }
+import ../share/tally { Change, Tally }
 import ./access
 import ./account
+import ./figures
 import ./reports { PartReport }
 import ./state { State }
 
@@ -12,6 +13,27 @@ pub data Listener { id: Text, name: Text, gains: Tally }
 pub data Overview { tally: Tally, reports: List<PartReport>, listeners: List<Listener> }
 
 export query of_meeting(head: Staff, db: State, meeting_id: Text) -> Overview {
+  claim if succeeds {
+    db.meetings.row(meeting_id) is some(closed)
+      and closed.stage is :closed
+      and result.reports.size == closed.parts.size
+      and every i, part in closed.parts { result.reports[i].is_of(db, meeting_id, part) }
+  }
+
+  claim if succeeds {
+    result.listeners.map(listener => listener.id)
+        == db.saved_students(meeting_id).map(student => student.id)
+      and every listener in result.listeners {
+        figures.is_gains(listener.gains, db, meeting_id, listener.id)
+      }
+  }
+
+  claim if succeeds {
+    every change: Change {
+      result.tally.count(change) == result.reports.sum(report => report.tally.count(change))
+    }
+  }
+
   finished = access.finished(db, User.of_staff(head), meeting_id)
   by_part = finished.meeting.parts.map(part => reports.on_part(finished, part))
   Overview {

@@ -1,10 +1,12 @@
 // A presenter's result, question by question. It has counts, and no listener's name.
 import ../share/question { Key, Question, Solution }
-import ../share/tally { Tally }
+import ../share/tally { Change, Tally }
+import ./figures
 import ./finished { Finished }
 import ./meeting { Part }
-import ./scoring { Student }
+import ./scoring { Student, counts, shows }
 import ./sheet { Pick }
+import ./state { State }
 
 // How many of the listeners who count gave this answer in each round.
 pub data Votes { pick: Pick, before: Size, after: Size }
@@ -19,6 +21,10 @@ pub data PartReport {
 }
 
 pub fn on_part(finished: Finished, part: Part) -> PartReport {
+  claim every db: State {
+    if finished.is_read_from(db) { result.is_of(db, finished.id, part) }
+  }
+
   Finished { meeting, students, key, .. } = finished
   questions = meeting.questions_on(part)
   PartReport {
@@ -30,7 +36,9 @@ pub fn on_part(finished: Finished, part: Part) -> PartReport {
 }
 
 fn on_question(part: Part, question: Question, students: [Student], key: Key) -> QuestionReport {
-  pairs = students.filter_map(student => scoring.counted_pair(student, part, question))
+  claim result.is_of(part, question, students, key)
+
+  pairs = students.map(student => scoring.counted_pair(student, part, question))
   picks = question.wording.choices.map(choice => Pick.choice(choice.id)) + [Pick.unsure]
   QuestionReport {
     question,
@@ -38,8 +46,48 @@ fn on_question(part: Part, question: Question, students: [Student], key: Key) ->
     tally: scoring.question_tally(students, part, question, key),
     votes: picks.map(pick => Votes {
       pick,
-      before: pairs.count(pair => pair.first == pick),
-      after: pairs.count(pair => pair.second == pick),
+      before: pairs.count(pair => pair?.first == pick),
+      after: pairs.count(pair => pair?.second == pick),
     }),
   }
+}
+
+// ## What a report has to say
+
+pub spec fn PartReport.is_of(self, db: State, id: Str, part: Part) -> Bool {
+  saved = db.meetings.row(id) else return false
+  (asked, students) = (figures.asked_on(saved, part), db.saved_students(id))
+  @part_id == part.id
+    and figures.is_talk_result(@tally, db, id, part)
+    and @listeners
+      == students.count(student => asked.any(question => counts(student, part, question)))
+    and @questions.size == asked.size
+    and every i, question in asked {
+      @questions[i].is_of(part, question, students, db.saved_key(id))
+    }
+}
+
+spec fn QuestionReport.is_of(
+  self,
+  part: Part,
+  question: Question,
+  students: [Student],
+  key: Key,
+) -> Bool {
+  opaque
+  @question == question
+    and @solution == key.solutions.get(question.id)
+    and (every change: Change {
+      @tally.count(change) == students.count(student => shows(student, part, question, key, change))
+    })
+    and @votes.map(votes => votes.pick)
+      == question.wording.choices.map(choice => Pick.choice(choice.id)) + [Pick.unsure]
+    and every votes in @votes {
+      votes.before == students.count(
+        it => counts(it, part, question) and it.first.pick_for(question) == votes.pick
+      )
+        and votes.after == students.count(
+          it => counts(it, part, question) and it.second.pick_for(question) == votes.pick
+        )
+    }
 }

@@ -25,6 +25,22 @@ export query mine(user: User, db: State, meeting_id: Text) -> MyResults {
   claim succeeds == (db.meetings.row(meeting_id)?.stage == :closed)
   claim if succeeds { figures.is_gains(result.gains, db, meeting_id, user.id) }
 
+  // They get a report on each part that they presented, and on no other.
+  claim if succeeds and db.meetings.row(meeting_id) is some(closed) {
+    own = closed.parts.filter(part => part.outline.presenter_id == user.id)
+    result.presented.size == own.size
+      and every i, part in own { result.presented[i].is_of(db, meeting_id, part) }
+  }
+
+  // The answers that they review are their own.
+  claim if succeeds {
+    every row in result.review {
+      row.first == db.saved_sheet(meeting_id, user.id, :first).pick_for(row.question)
+        and row.second == db.saved_sheet(meeting_id, user.id, :second).pick_for(row.question)
+        and row.solution == db.saved_solution(meeting_id, row.question.id)
+    }
+  }
+
   finished = access.finished(db, user, meeting_id)
   (saved, me) = (finished.meeting, finished.student(user.id))
   MyResults {

@@ -80,6 +80,9 @@ pub fn listener_tally(student: Student, meeting: Meeting, key: Key) -> Tally {
 
 // How many students have an answer that counts toward this part's result.
 pub fn count_listeners(students: [Student], part: Part, questions: [Question]) -> Size {
+  claim result
+    == students.count(student => questions.any(question => counts(student, part, question)))
+
   students.count(
     student => questions.any(question => counted_pair(student, part, question) is not none)
   )
@@ -87,7 +90,14 @@ pub fn count_listeners(students: [Student], part: Part, questions: [Question]) -
 
 // ## The rules, for the prover
 
-// The brief's rule: this student is a listener who answered in both rounds, and made this change.
+// The brief's rule: this student is a listener who answered in both rounds.
+pub spec fn counts(student: Student, part: Part, question: Question) -> Bool {
+  part.outline.presenter_id != student.id
+    and student.first.pick_for(question) is not none
+    and student.second.pick_for(question) is not none
+}
+
+// The same, and they made this change.
 pub spec fn shows(
   student: Student,
   part: Part,
