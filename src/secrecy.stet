@@ -1,20 +1,25 @@
-// Proves that a student learns nothing about a meeting's key before it closes: swapping it for any
-// other changes nothing that they're sent. Nothing calls this code.
-import calls { CallError }
+// Proves that a student learns nothing about a meeting's key, or about others' answers, before it
+// closes: swapping one for any other changes nothing that they're sent. Nothing calls this code.
+import calls { CallError, Edit }
 import error
 import server/backend { User }
 import server/private_rows { Private }
 import ../share/question { Key }
+import ../share/stage { Round }
+import ./account { Me, UserName }
 import ./answers { MyAnswers, Slot }
 import ./history { MeetingResult }
 import ./meetings { Agenda, Listing }
 import ./results { MyResults }
 import ./roles { Role }
-import ./sheet { Pick }
-import ./state { State }
+import ./sheet { Pick, Sheet }
+import ./state { Sheets, State }
 
-// Every call about meetings that a student can make. Add a case for each new one.
+// Every call that a student can make, other than to sign in or out or to set a password. A test
+// fails until a new one has a case here.
 pub type Call =
+  | me
+  | rename(Edit<UserName>)
   | list
   | agenda(Text)
   | answers(Text)
@@ -24,6 +29,8 @@ pub type Call =
 
 // A refusal could give the key away too, so it's compared like any other reply.
 type Reply =
+  | me(Me)
+  | renamed(UserName)
   | list(List<Listing>)
   | agenda(Agenda)
   | answers(MyAnswers)
@@ -35,6 +42,13 @@ type Reply =
 
 fn reply_to(db: State, user: User, call: Call) -> Reply {
   match call {
+    :me => :me(account.me(user, db))
+    :rename(name) => {
+      var draft = copy db
+
+      // allow(lost-edit): only the reply is compared.
+      :renamed(account.rename(user, edit draft, name))
+    }
     :list => :list(meetings.list(user, db))
     :agenda(id) => :agenda(meetings.agenda(user, db, id))
     :answers(id) => :answers(answers.mine(user, db, id))
@@ -63,6 +77,8 @@ fn outcome_of(db: State, user: User, call: Call) -> Reply {
 fn is_secret(db: State, user: User, meeting_id: Str) -> Bool {
   user.role < Role.head.rank() and db.meetings.get(meeting_id)?.stage != :closed
 }
+
+// ## The key
 
 pub fn key_changes_no_reply(
   edit db: State,
@@ -94,4 +110,82 @@ pub fn key_changes_no_history(
   db.keys.put(meeting_id, other)
   after = outcome_of(db, user, :history)
   proof_only(identical(before, after))
+}
+
+// ## Others' answers
+
+// Whether someone else has answered, and how, makes no difference until that meeting closes. The
+// proof goes from any rows at all, so it also covers a sheet that wasn't there before.
+pub fn answers_change_no_reply(
+  edit db: State,
+  user: User,
+  call: Call,
+  place: (Text, Text),
+  round: Round,
+  other: Private<Sheet>,
+) -> ProofOnly<Bool> fails nothing {
+  claim result
+
+  if place.1 == user.id or not is_secret(db, user, place.0) { return proof_only(true) }
+
+  // The prover only manages one call at a time.
+  match call {
+    :me => is_unchanged(edit db, user, :me, place, round, other)
+    :rename(name) => is_unchanged(edit db, user, :rename(name), place, round, other)
+    :list => is_unchanged(edit db, user, :list, place, round, other)
+    :agenda(id) => is_unchanged(edit db, user, :agenda(id), place, round, other)
+    :answers(id) => is_unchanged(edit db, user, :answers(id), place, round, other)
+    :pick(slot, pick) => is_unchanged(edit db, user, :pick(slot, pick), place, round, other)
+    :results(id) => is_unchanged(edit db, user, :results(id), place, round, other)
+    :history => is_unchanged(edit db, user, :history, place, round, other)
+  }
+}
+
+fn is_unchanged(
+  edit db: State,
+  user: User,
+  call: Call,
+  place: (Text, Text),
+  round: Round,
+  other: Private<Sheet>,
+) -> ProofOnly<Bool> fails nothing {
+  before = outcome_of(db, user, call)
+  replace_sheet(edit db, place, round, other)
+  after = outcome_of(db, user, call)
+  proof_only(identical(before, after))
+}
+
+fn replace_sheet(edit db: State, place: (Text, Text), round: Round, other: Private<Sheet>) {
+  claim identical(db, State {
+    ..old db,
+    first_answers: db.first_answers,
+    second_answers: db.second_answers,
+  })
+
+  claim every key: (Text, Text) {
+    key == place
+      or (identical(db.first_answers.row(key), (old db).first_answers.row(key))
+        and identical(db.second_answers.row(key), (old db).second_answers.row(key)))
+  }
+
+  claim every id: Text {
+    id == place.0 or identical(db.saved_students(id), (old db).saved_students(id))
+  } by {
+    if id != place.0 {
+      same_keys(db.first_answers, (old db).first_answers, id)
+      same_keys(db.second_answers, (old db).second_answers, id)
+    }
+  }
+
+  match round {
+    :first => db.first_answers.put(place, other)
+    :second => db.second_answers.put(place, other)
+  }
+}
+
+proof fn same_keys(a: Sheets, b: Sheets, id: Text) {
+  require every key: (Text, Text) { key.0 != id or (a.row(key) is none) == (b.row(key) is none) }
+  claim identical(state.keys_at(a, id), state.keys_at(b, id))
+
+  same_members_sorted(state.keys_at(a, id), state.keys_at(b, id), (x, y) => x < y)
 }
