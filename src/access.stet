@@ -106,11 +106,20 @@ pub fn finished(db: State, user: User, id: Str) -> Finished {
 
 pub fn all_finished(db: State) -> List<Finished> {
   claim every found in result { found.is_read_from(db) and found.meeting.stage is :closed }
-  claim every id: Text {
-    if db.meetings.row(id)?.stage == :closed { result.any(found => found.id == id) }
+  claim result.map(found => found.id) == db.closed_ids()
+
+  ids = db.meetings.all().keys()
+  prove ids == db.meetings.entries().map(entry => entry.0)
+  var closed = List<Finished>()
+  for done, id in ids {
+    invariant closed.map(found => found.id)
+      == ids[..done].filter(it => db.meetings.row(it)?.stage == :closed)
+    invariant every found in closed { found.is_read_from(db) and found.meeting.stage is :closed }
+
+    if if_finished(db, id) is some(found) { closed.push(found) }
   }
 
-  db.meetings.all().keys().map(id => if_finished(db, id)).filter_map(found => found)
+  closed
 }
 
 fn everyones_answers(db: State, meeting_id: Str) -> List<Student> {

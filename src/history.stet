@@ -23,8 +23,7 @@ export query mine(user: User, db: State) -> List<MeetingResult> {
     }
   }
 
-  results = access.all_finished(db).map(finished => result_at(finished, user.id))
-  prove every row in results { row.is_of(db, user.id) }
+  results = all_results(db, user.id)
   kept = results.filter(it => it.presenting is not none or it.listening.total() > 0)
   prove every row in kept { row.is_of(db, user.id) }
   prove every row in results {
@@ -38,6 +37,13 @@ export query mine(user: User, db: State) -> List<MeetingResult> {
   }
 
   latest_first(kept)
+}
+
+pub fn all_results(db: State, user_id: Str) -> List<MeetingResult> {
+  claim result.map(row => row.id) == db.closed_ids()
+  claim every row in result { row.is_of(db, user_id) }
+
+  access.all_finished(db).map(finished => result_at(finished, user_id))
 }
 
 fn latest_first(results: [MeetingResult]) -> List<MeetingResult> {
@@ -67,11 +73,12 @@ fn result_at(finished: Finished, user_id: Str) -> MeetingResult {
   }
 }
 
-spec fn MeetingResult.is_of(self, db: State, user_id: Str) -> Bool {
+pub spec fn MeetingResult.is_of(self, db: State, user_id: Str) -> Bool {
   opaque
   saved = db.meetings.row(@id) else return false
   own = saved.parts.filter(part => part.outline.presenter_id == user_id)
   saved.stage is :closed
+    and @details == saved.details
     and figures.is_gains(@listening, db, @id, user_id)
     and (@presenting is none) == own.is_empty()
     and if @presenting is some(tally) {

@@ -67,7 +67,7 @@ pub spec fn PartReport.is_of(self, db: State, id: Str, part: Part) -> Bool {
     }
 }
 
-spec fn QuestionReport.is_of(
+pub spec fn QuestionReport.is_of(
   self,
   part: Part,
   question: Question,

@@ -4,7 +4,7 @@ import ../share/question { Key, Question, Solution }
 import ../share/tally { Change, Tally }
 import ./access
 import ./figures
-import ./meeting { Part }
+import ./meeting { Meeting, Part }
 import ./reports { PartReport }
 import ./scoring { Student }
 import ./sheet { Pick }
@@ -23,41 +23,64 @@ pub data MyResults { gains: Tally, review: List<Reviewed>, presented: List<PartR
 
 export query mine(user: User, db: State, meeting_id: Text) -> MyResults {
   claim succeeds == (db.meetings.row(meeting_id)?.stage == :closed)
-  claim if succeeds { figures.is_gains(result.gains, db, meeting_id, user.id) }
-
-  // They get a report on each part that they presented, and on no other.
-  claim if succeeds and db.meetings.row(meeting_id) is some(closed) {
-    own = closed.parts.filter(part => part.outline.presenter_id == user.id)
-    result.presented.size == own.size
-      and every i, part in own { result.presented[i].is_of(db, meeting_id, part) }
-  }
-
-  // The answers that they review are their own.
-  claim if succeeds {
-    every row in result.review {
-      row.first == db.saved_sheet(meeting_id, user.id, :first).pick_for(row.question)
-        and row.second == db.saved_sheet(meeting_id, user.id, :second).pick_for(row.question)
-        and row.solution == db.saved_solution(meeting_id, row.question.id)
-    }
-  }
+  claim if succeeds { result.is_of(db, meeting_id, user.id) }
 
   finished = access.finished(db, user, meeting_id)
   (saved, me) = (finished.meeting, finished.student(user.id))
   MyResults {
     gains: finished.gains_of(me),
-    review: saved.parts.flat_map(part => {
-      saved.questions_on(part).map(question => reviewed(me, part, question, finished.key))
-    }),
+    review: review(me, saved, finished.key),
     presented: saved.parts_of(user.id).map(part => reports.on_part(finished, part)),
   }
 }
 
+fn review(me: Student, saved: Meeting, key: Key) -> List<Reviewed> {
+  claim is_review(result, me, saved, key)
+
+  saved.parts.flat_map(part => {
+    saved.questions_on(part).map(question => reviewed(me, part, question, key))
+  })
+}
+
 fn reviewed(me: Student, part: Part, question: Question, key: Key) -> Reviewed {
+  claim identical(result, row_for(me, part, question, key))
+
   Reviewed {
     question,
     solution: key.solution_to(question),
     first: me.first.pick_for(question),
     second: me.second.pick_for(question),
     change: scoring.change_on(me, part, question, key),
+  }
+}
+
+// ## What a student's results have to say
+
+// They get their own gains and answers, and a report on each part that they presented and no other.
+pub spec fn MyResults.is_of(self, db: State, id: Str, user_id: Text) -> Bool {
+  saved = db.meetings.row(id) else return false
+  own = saved.parts.filter(part => part.outline.presenter_id == user_id)
+  figures.is_gains(@gains, db, id, user_id)
+    and is_review(@review, db.saved_student(id, user_id), saved, db.saved_key(id))
+    and @presented.size == own.size
+    and every i, part in own { @presented[i].is_of(db, id, part) }
+}
+
+spec fn is_review(rows: [Reviewed], me: Student, saved: Meeting, key: Key) -> Bool {
+  identical(
+    rows,
+    saved.parts.flat_map(
+      part => figures.asked_on(saved, part).map(question => row_for(me, part, question, key))
+    ),
+  )
+}
+
+spec fn row_for(me: Student, part: Part, question: Question, key: Key) -> Reviewed {
+  Reviewed {
+    question,
+    solution: key.solutions.get(question.id) else Solution { choice_id: 0, explanation: "" },
+    first: me.first.pick_for(question),
+    second: me.second.pick_for(question),
+    change: Change.all.first_where(change => scoring.shows(me, part, question, key, change)),
   }
 }

@@ -2,6 +2,10 @@
 // ways in access.stet, so that one slip can't change both.
 part of state
 
+pub spec fn State.closed_ids(self) -> [Text] {
+  @meetings.entries().map(entry => entry.0).filter(id => @meetings.row(id)?.stage == :closed)
+}
+
 pub spec fn State.saved_key(self, meeting_id: Str) -> Key {
   stored = @keys.row(meeting_id) else return Key {}
   stored.read(private_rows.read_as(stored.owner)) else Key {}
@@ -62,7 +66,7 @@ pub proof fn each_student_is_there_once(db: State, meeting_id: Text, id: Text) {
     == (in_first + late).count(key => key.1 == id)
 }
 
-proof fn key_is_there_once(sheets: Sheets, meeting_id: Text, id: Text) {
+pub proof fn key_is_there_once(sheets: Sheets, meeting_id: Text, id: Text) {
   spec keys = keys_at(sheets, meeting_id)
   claim keys.has((meeting_id, id)) == (sheets.row((meeting_id, id)) is not none)
   claim keys.count(key => key.1 == id) == Int(sheets.row((meeting_id, id)) is not none)

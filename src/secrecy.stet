@@ -1,17 +1,24 @@
 // Proves that a student learns nothing about a meeting's key, or about others' answers, before it
 // closes: swapping one for any other changes nothing that they're sent. Nothing calls this code.
+part private_results
+
 import calls { CallError, Edit }
 import error
 import server/backend { User }
 import server/private_rows { Private }
-import ../share/question { Key }
+import ../share/question { Key, Question }
 import ../share/stage { Round }
+import ../share/tally { Change }
 import ./account { Me, UserName }
 import ./answers { MyAnswers, Slot }
+import ./figures
 import ./history { MeetingResult }
+import ./meeting { Meeting, Part }
 import ./meetings { Agenda, Listing }
+import ./reports { PartReport, QuestionReport }
 import ./results { MyResults }
 import ./roles { Role }
+import ./scoring { Student, counts, shows }
 import ./sheet { Pick, Sheet }
 import ./state { Sheets, State }
 
@@ -114,8 +121,9 @@ pub fn key_changes_no_history(
 
 // ## Others' answers
 
-// Whether someone else has answered, and how, makes no difference until that meeting closes. The
-// proof goes from any rows at all, so it also covers a sheet that wasn't there before.
+// Whether someone else has answered, and how, makes no difference until that meeting closes. After
+// that it only shows in results, which private_results.stet covers. `place` is a meeting's id and a
+// student's, and needn't have had a sheet.
 pub fn answers_change_no_reply(
   edit db: State,
   user: User,
@@ -126,7 +134,8 @@ pub fn answers_change_no_reply(
 ) -> ProofOnly<Bool> fails nothing {
   claim result
 
-  if place.1 == user.id or not is_secret(db, user, place.0) { return proof_only(true) }
+  if place.1 == user.id or user.role >= Role.head.rank() { return proof_only(true) }
+  if call is :results(_) | :history and not is_secret(db, user, place.0) { return proof_only(true) }
 
   // The prover only manages one call at a time.
   match call {

@@ -1,0 +1,328 @@
+// Proves that a student learns nothing about another presenter's result, even once a meeting has
+// closed: someone else's answers only matter on the parts that the student presented.
+part of secrecy
+
+pub fn other_talks_change_no_result(
+  edit db: State,
+  user: User,
+  id: Text,
+  place: (Text, Text),
+  round: Round,
+  other: Private<Sheet>,
+) -> ProofOnly<Bool> fails nothing {
+  claim result
+
+  spec was = db
+  before = outcome_of(db, user, :results(id))
+  replace_sheet(edit db, place, round, other)
+  after = outcome_of(db, user, :results(id))
+  spec is_hidden = differs_on_other_talks(was, db, user.id, place)
+  prove if is_hidden and before is :results(a) and after is :results(b) { identical(a, b) } by {
+    if before is :results(x) and after is :results(y) {
+      same_results(was, db, user.id, place, id, x, y)
+    }
+  }
+
+  proof_only(not is_hidden or identical(before, after))
+}
+
+pub fn other_talks_change_no_history(
+  edit db: State,
+  user: User,
+  place: (Text, Text),
+  round: Round,
+  other: Private<Sheet>,
+) -> ProofOnly<Bool> fails nothing {
+  claim result
+
+  spec was = db
+  (before, earlier) = (outcome_of(db, user, :history), history.all_results(db, user.id))
+  replace_sheet(edit db, place, round, other)
+  (after, later) = (outcome_of(db, user, :history), history.all_results(db, user.id))
+  spec is_hidden = differs_on_other_talks(was, db, user.id, place)
+  prove earlier.size == later.size
+  prove every i in 0..earlier.size { earlier[i].id == later[i].id }
+  prove every i in 0..earlier.size {
+    if is_hidden { identical(earlier[i], later[i]) }
+  } by {
+    same_row(was, db, user.id, place, earlier[i], later[i])
+  }
+
+  prove if is_hidden { identical(earlier, later) }
+
+  proof_only(not is_hidden or identical(before, after))
+}
+
+// Whether `place` is someone else's sheet, and has the same answers in both on the parts that
+// `user_id` presents. Anything else about it may differ.
+spec fn differs_on_other_talks(was: State, db: State, user_id: Str, place: (Text, Text)) -> Bool {
+  (meeting_id, student_id) = place
+  student_id != user_id
+    and if was.meetings.row(meeting_id) is some(saved) {
+      every part in saved.parts {
+        part.outline.presenter_id != user_id or every question in figures.asked_on(saved, part) {
+          answers_alike(
+            was.saved_student(meeting_id, student_id),
+            db.saved_student(meeting_id, student_id),
+            question,
+          )
+        }
+      }
+    }
+}
+
+spec fn answers_alike(a: Student, b: Student, question: Question) -> Bool {
+  a.first.pick_for(question) == b.first.pick_for(question)
+    and a.second.pick_for(question) == b.second.pick_for(question)
+}
+
+spec fn differs_only_at(was: State, db: State, place: (Text, Text)) -> Bool {
+  identical(db, State { ..was, first_answers: db.first_answers, second_answers: db.second_answers })
+    and every key: (Text, Text) {
+      key == place
+        or (identical(db.first_answers.row(key), was.first_answers.row(key))
+          and identical(db.second_answers.row(key), was.second_answers.row(key)))
+    }
+}
+
+// A count of a meeting's students doesn't move if the one who differs is counted in both or
+// neither.
+proof fn same_count(was: State, db: State, place: (Text, Text), id: Text, f: fn(Student) -> Bool) {
+  require differs_only_at(was, db, place)
+  require f(was.saved_student(id, place.1)) == f(db.saved_student(id, place.1))
+  require every student: Student { not student.first.answers.is_empty() or not f(student) }
+  claim was.saved_students(id).count(f) == db.saved_students(id).count(f)
+
+  split_count(was, id, place.1, f)
+  split_count(db, id, place.1, f)
+  spec a = state.keys_at(was.first_answers, id).filter(key => key.1 != place.1)
+  same_other_keys(was.first_answers, db.first_answers, id, place.1)
+  sum_same(
+    a,
+    key => Int(f(was.saved_student(id, key.1))),
+    key => Int(f(db.saved_student(id, key.1))),
+  )
+}
+
+proof fn split_count(db: State, id: Text, one: Text, f: fn(Student) -> Bool) {
+  require every student: Student { not student.first.answers.is_empty() or not f(student) }
+
+  spec in_first = state.keys_at(db.first_answers, id)
+  claim db.saved_students(id).count(f)
+    == Int(f(db.saved_student(id, one)))
+      + in_first.filter(key => key.1 != one).sum(key => Int(f(db.saved_student(id, key.1))))
+
+  spec late = state.keys_at(db.second_answers, id).filter(key => not in_first.has(key))
+  prove every key in late { db.first_answers.row((id, key.1)) is none } by {
+    state.key_is_there_once(db.first_answers, id, key.1)
+  }
+
+  prove every key in late { not f(db.saved_student(id, key.1)) }
+  prove db.saved_students(id).count(f) == in_first.count(key => f(db.saved_student(id, key.1)))
+  prove db.saved_students(id).count(f) == in_first.sum(key => Int(f(db.saved_student(id, key.1))))
+  state.key_is_there_once(db.first_answers, id, one)
+  filter_sum(in_first, key => key.1 != one, key => Int(f(db.saved_student(id, key.1))))
+  spec own = in_first.filter(key => not (key.1 != one))
+  prove own.size == Int(db.first_answers.row((id, one)) is not none)
+  prove every key in own { key.1 == one }
+  prove own.sum(key => Int(f(db.saved_student(id, key.1))))
+      == Int(f(db.saved_student(id, one))) by {
+    cases own.size == 0
+  }
+}
+
+proof fn same_other_keys(was: Sheets, now: Sheets, id: Text, left_out: Text) {
+  require every key: (Text, Text) {
+    key.1 == left_out or (was.row(key) is none) == (now.row(key) is none)
+  }
+
+  spec a = state.keys_at(was, id).filter(key => key.1 != left_out)
+  spec b = state.keys_at(now, id).filter(key => key.1 != left_out)
+  claim identical(a, b)
+
+  lists_other_keys(was, id, left_out)
+  lists_other_keys(now, id, left_out)
+  prove every key in a { b.has(key) }
+  prove every key in b { a.has(key) }
+  same_members_sorted(a, b, (x, y) => x < y)
+}
+
+proof fn lists_other_keys(sheets: Sheets, id: Text, left_out: Text) {
+  spec keys = state.keys_at(sheets, id)
+  spec rest = keys.filter(key => key.1 != left_out)
+  claim rest.strictly_sorted((a, b) => a < b)
+  claim every key: (Text, Text) {
+    rest.has(key) == (key.0 == id and key.1 != left_out and sheets.row(key) is not none)
+  } by {
+    state.key_is_there_once(sheets, id, key.1)
+  }
+
+  prove keys.strictly_sorted((a, b) => a < b)
+}
+
+proof fn same_question_report(
+  was: State,
+  db: State,
+  place: (Text, Text),
+  id: Text,
+  part: Part,
+  question: Question,
+) {
+  require differs_only_at(was, db, place)
+  require answers_alike(was.saved_student(id, place.1), db.saved_student(id, place.1), question)
+
+  spec key = db.saved_key(id)
+  spec earlier = was.saved_students(id)
+  spec later = db.saved_students(id)
+  claim every change: Change {
+    earlier.count(it => shows(it, part, question, key, change))
+      == later.count(it => shows(it, part, question, key, change))
+  } by {
+    same_count(was, db, place, id, it => shows(it, part, question, key, change))
+  }
+
+  claim every a: QuestionReport {
+    every b: QuestionReport {
+      if a.is_of(part, question, earlier, key) and b.is_of(part, question, later, key) {
+        identical(a, b)
+      }
+    }
+  }
+
+  prove every pick: Pick {
+    earlier.count(it => counts(it, part, question) and it.first.pick_for(question) == pick)
+      == later.count(it => counts(it, part, question) and it.first.pick_for(question) == pick)
+  } by {
+    same_count(
+      was,
+      db,
+      place,
+      id,
+      it => counts(it, part, question) and it.first.pick_for(question) == pick,
+    )
+  }
+
+  prove every pick: Pick {
+    earlier.count(it => counts(it, part, question) and it.second.pick_for(question) == pick)
+      == later.count(it => counts(it, part, question) and it.second.pick_for(question) == pick)
+  } by {
+    same_count(
+      was,
+      db,
+      place,
+      id,
+      it => counts(it, part, question) and it.second.pick_for(question) == pick,
+    )
+  }
+}
+
+proof fn same_report(
+  was: State,
+  db: State,
+  place: (Text, Text),
+  id: Text,
+  saved: Meeting,
+  part: Part,
+) {
+  require differs_only_at(was, db, place), identical(db.meetings.row(id), some(saved))
+  require every question in figures.asked_on(saved, part) {
+    answers_alike(was.saved_student(id, place.1), db.saved_student(id, place.1), question)
+  }
+
+  claim every change: Change {
+    figures.of_talk(was, id, saved, part, change) == figures.of_talk(db, id, saved, part, change)
+  }
+
+  claim every a: PartReport {
+    every b: PartReport {
+      if a.is_of(was, id, part) and b.is_of(db, id, part) { identical(a, b) }
+    }
+  }
+
+  spec asked = figures.asked_on(saved, part)
+  spec key = db.saved_key(id)
+  prove identical(was.saved_key(id), key)
+  same_count(was, db, place, id, it => asked.any(question => counts(it, part, question)))
+  prove every question in asked {
+    every change: Change {
+      was.saved_students(id).count(it => shows(it, part, question, key, change))
+        == db.saved_students(id).count(it => shows(it, part, question, key, change))
+    }
+  } by {
+    same_question_report(was, db, place, id, part, question)
+  }
+
+  prove every question in asked {
+    every a: QuestionReport {
+      every b: QuestionReport {
+        if a.is_of(part, question, was.saved_students(id), key)
+            and b.is_of(part, question, db.saved_students(id), key) {
+          identical(a, b)
+        }
+      }
+    }
+  } by {
+    same_question_report(was, db, place, id, part, question)
+  }
+}
+
+proof fn same_results(
+  was: State,
+  db: State,
+  user_id: Text,
+  place: (Text, Text),
+  id: Text,
+  a: MyResults,
+  b: MyResults,
+) {
+  require differs_only_at(was, db, place), differs_on_other_talks(was, db, user_id, place)
+  require a.is_of(was, id, user_id), b.is_of(db, id, user_id)
+  claim identical(a, b)
+
+  saved = db.meetings.row(id) else return
+  own = saved.parts.filter(part => part.outline.presenter_id == user_id)
+  prove identical(was.saved_key(id), db.saved_key(id))
+  prove identical(was.saved_student(id, user_id), db.saved_student(id, user_id))
+  prove every change: Change { a.gains.count(change) == b.gains.count(change) }
+  prove every i, part in own { identical(a.presented[i], b.presented[i]) } by {
+    same_report(was, db, place, id, saved, part)
+  }
+
+  prove identical(a.review, b.review)
+}
+
+proof fn same_row(
+  was: State,
+  db: State,
+  user_id: Text,
+  place: (Text, Text),
+  a: MeetingResult,
+  b: MeetingResult,
+) {
+  require differs_only_at(was, db, place), differs_on_other_talks(was, db, user_id, place)
+  require a.is_of(was, user_id), b.is_of(db, user_id), a.id == b.id
+  claim identical(a, b)
+
+  id = a.id
+  saved = db.meetings.row(id) else return
+  own = saved.parts.filter(part => part.outline.presenter_id == user_id)
+  prove identical(was.saved_key(id), db.saved_key(id))
+  prove identical(was.saved_student(id, user_id), db.saved_student(id, user_id))
+  prove every change: Change { a.listening.count(change) == b.listening.count(change) }
+  prove every part in own {
+    every change: Change {
+      figures.of_talk(was, id, saved, part, change) == figures.of_talk(db, id, saved, part, change)
+    }
+  } by {
+    same_report(was, db, place, id, saved, part)
+  }
+
+  prove every change: Change {
+    own.sum(part => figures.of_talk(was, id, saved, part, change))
+      == own.sum(part => figures.of_talk(db, id, saved, part, change))
+  }
+
+  prove if a.presenting is some(x) and b.presenting is some(y) {
+    every change: Change { x.count(change) == y.count(change) }
+  }
+}
