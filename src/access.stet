@@ -55,6 +55,8 @@ pub fn meeting_to_answer(db: State, user: User, id: Str) -> Meeting {
 // ## Answers
 
 pub fn own_sheet(db: State, user: User, meeting_id: Str, round: Round) -> Sheet {
+  claim identical(result, db.saved_sheet(meeting_id, user.id, round))
+
   sheet_of(db, user.id, meeting_id, round)
 }
 

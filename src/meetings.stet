@@ -5,6 +5,7 @@ import ../share/stage { Stage }
 import ./access
 import ./account
 import ./meeting { Details, Meeting, Part }
+import ./roles { Role }
 import ./state { State }
 
 pub data Listing {
@@ -19,6 +20,8 @@ pub data Listing {
 
 // The earliest meeting comes first.
 export query list(user: User, db: State) -> List<Listing> {
+  claim succeeds and every listing in result { may_be_shown(db, user, listing.id) }
+
   listings = access.meetings(db, user).map(((id, saved)) => listing_of(db, user, id, saved))
   listings.sorted_by(listing => (listing.details.day, listing.details.starts))
 }
@@ -56,6 +59,8 @@ pub data Agenda {
 }
 
 export query agenda(user: User, db: State, id: Text) -> Agenda {
+  claim succeeds == may_be_shown(db, user, id)
+
   saved = access.meeting(db, user, id)
   talks = saved.parts.map(part => Talk {
     part,
@@ -72,4 +77,11 @@ export query agenda(user: User, db: State, id: Text) -> Agenda {
     gaps: saved.gaps(),
     why_no_answers: access.answering_refusal(user, saved).map(reason => Text(reason)),
   }
+}
+
+// A student isn't shown a draft. This doesn't ask access.stet, or a mistake there would change the
+// rule along with the code.
+spec fn may_be_shown(db: State, user: User, id: Str) -> Bool {
+  db.meetings.row(id) is some(saved)
+    and (saved.stage is not :draft or user.role >= Role.head.rank())
 }

@@ -177,6 +177,13 @@ fn replace_sheet(edit db: State, place: (Text, Text), round: Round, other: Priva
         and identical(db.second_answers.row(key), (old db).second_answers.row(key)))
   }
 
+  claim every key: (Text, Text) {
+    every at: Round {
+      key == place
+        or identical(db.saved_sheet(key.0, key.1, at), (old db).saved_sheet(key.0, key.1, at))
+    }
+  }
+
   claim every id: Text {
     id == place.0 or identical(db.saved_students(id), (old db).saved_students(id))
   } by {
