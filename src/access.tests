@@ -1,5 +1,6 @@
-import calls { Edit }
+import calls { Edit, Seen }
 import server/access_test { Customer }
+import server/request_search
 import server/scenarios { TestClient, anonymous }
 import server/two_worlds
 import ../share/stage { Stage }
@@ -9,10 +10,11 @@ import ./helpers { Lab }
 import ./main { play }
 import ./meetings { details_of }
 import ./parts { outline_of }
-import ./people { invited }
+import ./people { id_of, invited }
 import ./planning
 import ./questions { entry_of }
 import ./results
+import ./roles { Role }
 
 // This fails if a user can see or change what's another's, or use what's only for heads. It finds
 // each export by itself. What the whole lab is meant to see is listed as `:shared`.
@@ -29,7 +31,42 @@ test "each route keeps users apart" with scenarios {
   ])
 }
 
-// The test above lets a `:shared` route send anything. This one plays a scene twice, changing only
+// The proofs say nothing about a call that panics, or about the rule that's only guarded.
+test "no request breaks a rule or gets a 500" (seed: request_search.Seed) with scenarios {
+  set_time_limit(5m)
+
+  // Nobody may join, and a password is only set with a mailed code.
+  unsaved: [Str] = ["POST /_calls/account/join", "POST /_calls/reset/set_password"]
+  request_search.run(play, seed, set_up_lab, except: unsaved, requests: 300)
+}
+
+// The search replays these requests in other orders, so this makes each kind of change. It only
+// sends them as `people`, so the head has to be one of those.
+fn set_up_lab(name: Str) -> Customer {
+  ((student, student_id), (_, other_id), head) =
+    (invited(name), invited("other-{name}"), signed_in("head"))
+  _ = answered_meeting(head, student, student_id, :closed)
+  id = answered_meeting(head, student, student_id, :first_round)
+  (part, written) =
+    (head.send(Server.meetings.agenda(id)).talks[0].part, head.send(Server.questions.list(id)))
+  _ = head.send(
+    Server.parts.change(id, part.id, Edit.of(part.outline, outline_of("Data", other_id)))
+  )
+  _ = head.send(
+    Server.questions.change(id, written[0].id, Edit.of(written[0].entry, entry_of("How?", 2)))
+  )
+  extra_id = head.send(Server.questions.add(id, part.id, written[1].entry))
+  head.send(Server.questions.remove(id, Seen.of(questions.Written { ..written[1], id: extra_id })))
+  head.send(Server.parts.remove(id, Seen.of(head.send(Server.meetings.agenda(id)).talks[1].part)))
+
+  for role in [Role.head, Role.student] { head.send(Server.people.set_role(other_id, role)) }
+  head.send(Server.people.set_disabled(other_id, true))
+  head.send(Server.people.invite("gone", "gone-{name}@example.com", :student))
+  head.send(Server.people.withdraw(id_of(head, "gone-{name}")))
+  Customer { people: [head, student] }
+}
+
+// The access test lets a `:shared` route send anything. This one plays a scene twice, changing only
 // a secret, and fails if any route then sends an outsider something different.
 test "only a head can tell what a member's email address is" with scenarios {
   set_time_limit(5m)
@@ -110,13 +147,10 @@ fn set_up_users(name: Str) -> Customer {
   expect signed_out.post("/_calls/sign_out", "").status() == 204
   (leaver, leaver_id) = invited("left-{name}", :head)
 
-  // One meeting is left open for answers, and the other goes on to its results.
-  _ = answered_meeting(head, student, student_id)
-  finished = answered_meeting(head, student, student_id)
-  for stage in [Stage.talks, Stage.second_round, Stage.closed] {
-    head.send(Server.planning.move_to(finished, stage))
-  }
-
+  // One meeting is left open for each round's answers, and another goes on to its results.
+  _ = answered_meeting(head, student, student_id, :first_round)
+  _ = answered_meeting(head, student, student_id, :second_round)
+  finished = answered_meeting(head, student, student_id, :closed)
   _ = student.send(Server.results.mine(finished))
   Customer {
     people: [student],
@@ -130,13 +164,21 @@ fn set_up_users(name: Str) -> Customer {
   }
 }
 
-fn answered_meeting(head: TestClient, student: TestClient, student_id: Text) -> Text {
+fn answered_meeting(head: TestClient, student: TestClient, student_id: Text, last: Stage) -> Text {
   id = head.send(Server.planning.add(details_of("Vortices")))
-  part_id = head.send(Server.parts.add(id, outline_of("Theory", student_id)))
-  question_id = head.send(Server.questions.add(id, part_id, entry_of("Why?", 1)))
-  head.send(Server.planning.move_to(id, :first_round))
-  slot = Slot { meeting_id: id, round: :first, question_id, version: 1 }
-  student.send(Server.answers.pick(slot, :unsure))
+  part_ids = ["Theory", "Method"].map(
+    title => head.send(Server.parts.add(id, outline_of(title, student_id)))
+  )
+  question_ids =
+    part_ids.map(part_id => head.send(Server.questions.add(id, part_id, entry_of("Why?", 1))))
+  head.send(Server.parts.move(id, part_ids[1], part_ids[0]))
+  for stage in Stage.all[1..Int(last) + 1] {
+    head.send(Server.planning.move_to(id, stage))
+    round = stage.open_round() else continue
+    slot = Slot { meeting_id: id, round, question_id: question_ids[0], version: 1 }
+    student.send(Server.answers.pick(slot, :unsure))
+  }
+
   _ = student.send(Server.answers.mine(id))
   id
 }
