@@ -111,12 +111,10 @@ pub fn all_finished(db: State) -> List<Finished> {
   claim result.map(found => found.id) == db.closed_ids()
 
   ids = db.meetings.all().keys()
-  prove ids == db.meetings.entries().map(entry => entry.0)
   var closed = List<Finished>()
   for done, id in ids {
     invariant closed.map(found => found.id)
       == ids[..done].filter(it => db.meetings.row(it)?.stage == :closed)
-    invariant every found in closed { found.is_read_from(db) and found.meeting.stage is :closed }
 
     if if_finished(db, id) is some(found) { closed.push(found) }
   }

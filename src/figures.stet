@@ -32,6 +32,7 @@ pub spec fn of_listener_on(
   asked_on(saved, part).count(question => shows(student, part, question, key, change))
 }
 
+// Whether `tally` is this student's gains at the meeting `id`.
 pub spec fn is_gains(tally: Tally, db: State, id: Str, student_id: Text) -> Bool {
   db.meetings.row(id) is some(saved) and every change: Change {
     tally.count(change)
@@ -39,6 +40,7 @@ pub spec fn is_gains(tally: Tally, db: State, id: Str, student_id: Text) -> Bool
   }
 }
 
+// Whether `tally` is the result of this part's presenter.
 pub spec fn is_talk_result(tally: Tally, db: State, id: Str, part: Part) -> Bool {
   db.meetings.row(id) is some(saved)
     and every change: Change { tally.count(change) == of_talk(db, id, saved, part, change) }

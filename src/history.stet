@@ -39,6 +39,7 @@ export query mine(user: User, db: State) -> List<MeetingResult> {
   latest_first(kept)
 }
 
+// A row for every closed meeting.
 pub fn all_results(db: State, user_id: Str) -> List<MeetingResult> {
   claim result.map(row => row.id) == db.closed_ids()
   claim every row in result { row.is_of(db, user_id) }

@@ -113,9 +113,7 @@ pub fn Meeting.gaps(self) -> List<Text> {
   if @parts.is_empty() { return ["Add a part."] }
 
   var gaps = List<Text>()
-  for done, part in @parts {
-    invariant gaps.is_empty() == @parts[..done].all(earlier => @is_ready(earlier))
-
+  for part in @parts {
     title = part.outline.title
     if part.outline.presenter_id is none { gaps.push("Choose a presenter for “{title}”.") }
     if @questions_on(part).is_empty() { gaps.push("Write a question on “{title}”.") }

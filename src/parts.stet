@@ -18,6 +18,8 @@ export mutation add(
   saved.check_not_opened("no part can be added")
   access.check_may_present(tx, outline.presenter_id)
   id = tx.new_id()
+
+  // A proof doesn't know that the id is new.
   if saved.parts.any(part => part.id == id) { panic("an id is never given twice") }
   saved.parts.push(Part { id, outline })
   db.meetings.put(meeting_id, saved)
@@ -67,8 +69,6 @@ fn remove_solutions(edit db: State, head: Staff, meeting_id: Str, removed: [Ques
   claim keeps_other_solutions(was, db, meeting_id, removed)
 
   for question in removed {
-    invariant keeps_other_solutions(was, db, meeting_id, removed)
-
     questions.set_solution(edit db, head, meeting_id, question.id, none)
   }
 }

@@ -26,6 +26,7 @@ pub fn other_talks_change_no_result(
   proof_only(not is_hidden or identical(before, after))
 }
 
+// A history is made from `all_results`, so this compares those row by row.
 pub fn other_talks_change_no_history(
   edit db: State,
   user: User,
@@ -40,15 +41,11 @@ pub fn other_talks_change_no_history(
   replace_sheet(edit db, place, round, other)
   (after, later) = (outcome_of(db, user, :history), history.all_results(db, user.id))
   spec is_hidden = differs_on_other_talks(was, db, user.id, place)
-  prove earlier.size == later.size
-  prove every i in 0..earlier.size { earlier[i].id == later[i].id }
   prove every i in 0..earlier.size {
     if is_hidden { identical(earlier[i], later[i]) }
   } by {
     same_row(was, db, user.id, place, earlier[i], later[i])
   }
-
-  prove if is_hidden { identical(earlier, later) }
 
   proof_only(not is_hidden or identical(before, after))
 }
@@ -75,6 +72,9 @@ spec fn answers_alike(a: Student, b: Student, question: Question) -> Bool {
   a.first.pick_for(question) == b.first.pick_for(question)
     and a.second.pick_for(question) == b.second.pick_for(question)
 }
+
+// ## Lemmas
+// Each reply is fixed by counts of the saved answers, and these show that none of those moves.
 
 spec fn differs_only_at(was: State, db: State, place: (Text, Text)) -> Bool {
   identical(db, State { ..was, first_answers: db.first_answers, second_answers: db.second_answers })
@@ -104,6 +104,7 @@ proof fn same_count(was: State, db: State, place: (Text, Text), id: Text, f: fn(
   )
 }
 
+// Takes one student out of a count. It uses a sum, as the prover couldn't follow a filter's count.
 proof fn split_count(db: State, id: Text, one: Text, f: fn(Student) -> Bool) {
   require every student: Student { not student.first.answers.is_empty() or not f(student) }
 
@@ -142,8 +143,6 @@ proof fn same_other_keys(was: Sheets, now: Sheets, id: Text, left_out: Text) {
 
   lists_other_keys(was, id, left_out)
   lists_other_keys(now, id, left_out)
-  prove every key in a { b.has(key) }
-  prove every key in b { a.has(key) }
   same_members_sorted(a, b, (x, y) => x < y)
 }
 
@@ -281,14 +280,9 @@ proof fn same_results(
 
   saved = db.meetings.row(id) else return
   own = saved.parts.filter(part => part.outline.presenter_id == user_id)
-  prove identical(was.saved_key(id), db.saved_key(id))
-  prove identical(was.saved_student(id, user_id), db.saved_student(id, user_id))
-  prove every change: Change { a.gains.count(change) == b.gains.count(change) }
   prove every i, part in own { identical(a.presented[i], b.presented[i]) } by {
     same_report(was, db, place, id, saved, part)
   }
-
-  prove identical(a.review, b.review)
 }
 
 proof fn same_row(
@@ -306,9 +300,6 @@ proof fn same_row(
   id = a.id
   saved = db.meetings.row(id) else return
   own = saved.parts.filter(part => part.outline.presenter_id == user_id)
-  prove identical(was.saved_key(id), db.saved_key(id))
-  prove identical(was.saved_student(id, user_id), db.saved_student(id, user_id))
-  prove every change: Change { a.listening.count(change) == b.listening.count(change) }
   prove every part in own {
     every change: Change {
       figures.of_talk(was, id, saved, part, change) == figures.of_talk(db, id, saved, part, change)
@@ -320,9 +311,5 @@ proof fn same_row(
   prove every change: Change {
     own.sum(part => figures.of_talk(was, id, saved, part, change))
       == own.sum(part => figures.of_talk(db, id, saved, part, change))
-  }
-
-  prove if a.presenting is some(x) and b.presenting is some(y) {
-    every change: Change { x.count(change) == y.count(change) }
   }
 }

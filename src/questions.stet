@@ -35,6 +35,8 @@ export mutation add(
   saved.check_not_opened("no question can be added")
   _ = saved.place_of_part(part_id)
   id = tx.new_id()
+
+  // A proof doesn't know that the id is new.
   if saved.questions.any(question => question.id == id) { panic("an id is never given twice") }
   saved.questions.push(Question { id, part_id, wording: entry.wording })
   db.meetings.put(meeting_id, saved)

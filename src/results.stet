@@ -75,6 +75,7 @@ spec fn is_review(rows: [Reviewed], me: Student, saved: Meeting, key: Key) -> Bo
   )
 }
 
+// `State.is_valid` says that there's always a solution, so the empty one is never used.
 spec fn row_for(me: Student, part: Part, question: Question, key: Key) -> Reviewed {
   Reviewed {
     question,

@@ -62,8 +62,6 @@ pub proof fn each_student_is_there_once(db: State, meeting_id: Text, id: Text) {
   key_is_there_once(db.second_answers, meeting_id, id)
   prove late.count(key => key.1 == id)
     == if in_first.has((meeting_id, id)) { 0 } else { in_second.count(key => key.1 == id) }
-  prove db.saved_students(meeting_id).count(student => student.id == id)
-    == (in_first + late).count(key => key.1 == id)
 }
 
 pub proof fn key_is_there_once(sheets: Sheets, meeting_id: Text, id: Text) {
@@ -71,7 +69,5 @@ pub proof fn key_is_there_once(sheets: Sheets, meeting_id: Text, id: Text) {
   claim keys.has((meeting_id, id)) == (sheets.row((meeting_id, id)) is not none)
   claim keys.count(key => key.1 == id) == Int(sheets.row((meeting_id, id)) is not none)
 
-  prove keys.strictly_sorted((a, b) => a < b)
   prove keys.all_distinct(key => key.1)
-  prove keys.count(key => key.1 == id) <= 1
 }

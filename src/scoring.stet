@@ -68,14 +68,7 @@ pub fn listener_tally(student: Student, meeting: Meeting, key: Key) -> Tally {
     result.count(change) == figures.of_listener(student, meeting, key, change)
   }
 
-  by_part = meeting.parts.map(part => gains_on(student, part, meeting.questions_on(part), key))
-  prove every change: Change {
-    every i, part in meeting.parts {
-      by_part[i].count(change) == figures.of_listener_on(student, meeting, part, key, change)
-    }
-  }
-
-  Tally.sum(by_part)
+  Tally.sum(meeting.parts.map(part => gains_on(student, part, meeting.questions_on(part), key)))
 }
 
 // How many students have an answer that counts toward this part's result.
@@ -130,13 +123,6 @@ pub proof fn only_listeners_matter(
   claim if part_tally(students, part, questions, key) returns with_everyone {
     if part_tally(others, part, questions, key) returns without {
       every change: Change { with_everyone.count(change) == without.count(change) }
-    }
-  }
-
-  prove every change: Change {
-    every question in questions {
-      students.count(student => shows(student, part, question, key, change))
-        == others.count(student => shows(student, part, question, key, change))
     }
   }
 }

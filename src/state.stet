@@ -131,7 +131,7 @@ pub State is saved_state.Stored {
 
     tx.guard_rule("a head who is made a student sits out the open meetings", former_heads_sit_out)
 
-    // No mutation even tries to save what the guards in `invariants` would refuse.
+    // No mutation even tries to save what `invariants` would refuse.
     if not tx.skips_proof {
       proved require if before.is_valid() { after.is_valid() }
     }
