@@ -19,11 +19,13 @@ The brief doesn't settle these. Each says what the app does for now.
 ### Meetings
 - Only a head can change a meeting or its key.
 - A meeting goes through its stages in order, and never goes back: draft, first round, talks, second round, closed.
-- Once the meeting has opened, its questions can't change and it can't be deleted.
+- Once the meeting has opened, its questions can't change, it can't be deleted, and it keeps the same parts, each with a presenter.
+- Each question belongs to one part, and has a solution that's one of its choices.
 - Once the second round has closed, nobody can change who presented a part.
 
 ### Answers
 - My first answers lock when the meeting opens, and my second answers lock when the second round closes.
+- A valid pick is saved, and leaves my other answers as they were.
 - Nobody else can answer for me, or change what I answered.
 - Nobody who could read a meeting's key answers its questions.
 - My answer never counts for a wording that I didn't see.
@@ -46,7 +48,7 @@ The brief doesn't settle these. Each says what the app does for now.
 - A part can be given to another student until the second round closes. One student may present several parts.
 - Heads see who has answered while a round is open, but no results, so a meeting's screen is safe to project. The key is on a screen of its own, and results open on a tab that names nobody.
 - A student has finished a round once they've answered every question on the others' parts. A head may move on without waiting.
-- A head who is made a student sits out every meeting that wasn't closed by then.
+- A head who is made a student sits out every meeting that wasn't closed by then, for good. That includes an invited head who is invited again as a student.
 - Only a student who is invited or active can be given a part, and an invitation can't be withdrawn from someone who has one.
 - Someone whose account is disabled can't sign in. Their answers and talks still count.
 - A meeting's day and time are those of the lab's own clock, with no time zone.

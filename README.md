@@ -16,31 +16,51 @@ Open http://127.0.0.1:8081, sign in with those, and invite your students on the 
 
 ## What's proved
 
-For every mutation, including any that's added later (src/state.stet):
-- Only a head can change a meeting or its key.
-- A meeting goes through its stages in order. Once it has opened, it can't be deleted and its questions can't change. Once it has closed, nor can its parts or their presenters.
+The proofs are about the server's queries and mutations, and only about calls that return. They take Stet's store and sign-in on trust, and say nothing of timing or of the page.
+
+For every mutation, including any that's added later (src/state.stet and src/validity.stet):
+- Only a head can change a meeting, its key, or someone else's name.
+- A meeting goes through its stages in order, and only moves on if it has a part, and each part has a presenter and a question.
+- Once it has opened, it can't be deleted, its questions can't change, and it can't gain or lose a part, or leave one without a presenter. Once it has closed, its parts and presenters can't change at all.
+- Each question belongs to just one part, and has a solution that's one of its choices. A reworded question gets a new version. A new release also checks the parts and solutions in the data that it finds, and won't start if they're wrong.
 - First answers can be given or changed only during the first round, so they lock when the meeting opens. The same goes for second answers and the second round.
-- A student answers only for themselves. Neither a head nor a student who is sitting out can answer. Making a former head sit out is only tested.
+- A student answers only for themselves. Neither a head nor a student who is sitting out can answer, and nobody stops sitting a meeting out.
 
-About results (src/scoring.stet):
-- A part's four counts are exactly those of the listeners who answered each question in both rounds, at its present wording. The presenter's answers, and those of anyone who missed a round, make no difference. A listener's counts on a part follow the same rule. Gathering the answers and a part's questions, adding parts and meetings together, the percentages, the counts for each choice and the advice are only tested.
+About answering (src/answers.stet and src/people.stet):
+- A pick is accepted exactly when it's from a student who isn't sitting out, in the round that's open, for the question's present wording, and is one of its choices or "I don't know". It's then saved, and no other answer changes, theirs or anyone's. A refused pick changes nothing. A student who asks for their picks gets the saved ones.
+- A head who is made a student sits out every meeting that hasn't closed. That's proved of the one function that changes a role, and the compiler checks that there's no other, apart from adding a head at a start.
 
-About secrets (src/secrecy.stet and src/access.stet):
-- Until a meeting closes, its key makes no difference to what a student gets from any of the six calls that list or show meetings, save or show their answers, or show their results. That the other calls don't give it away is only tested.
-- The one function that hands out everyone's answers does so exactly when the meeting has closed. Three others can look inside a key or answers: a head's reading of the key, a student's reading of their own answers, and a head's count of how many were answered. That each is used for just that is only tested.
+About results (src/figures.stet says what each figure has to be):
+- A student gets a meeting's results exactly when it has closed. They're worked out from that meeting's key and saved answers, with each student who answered counted once, and the rounds the right way round.
+- A presenter gets a report on each of their parts and no other. Its four counts, for the part and for each question, are exactly those of the listeners who answered that question in both rounds, at its present wording. So are its number of listeners and its counts for each choice. The presenter's answers, and those of anyone who missed a round, don't count.
+- A listener's gains follow the same rule, and the answers that they review are their own, beside the saved key.
+- A head's overview has those same figures for every part and every student who answered, and the room's total is the sum of the parts. A student's history has every closed meeting at which they presented or their answers counted, with the right counts in each row.
+- A score is within half a point of the true rise. A gain is never scored as a loss, nor a loss as a gain, and there's no score exactly when nothing counted.
 
-The proofs take Stet's store and sign-in on trust.
+About secrets (src/secrecy.stet and src/private_results.stet). These cover all eight calls that a student can make, other than to sign in or out or to set a password, and compare refusals too:
+- Until a meeting closes, neither its key nor anyone else's answers make any difference to what a student is sent.
+- After that, someone else's answers only make a difference on the parts that the student presented. So they learn nothing of another presenter's result, beyond their own answers. A presenter's counts have no names, but in a small group they may be able to guess.
+- A student's list and agenda never show a draft (src/meetings.stet).
+
+The compiler checks that only five functions can look inside a key or a sheet of answers: those that read a closed meeting, a student's own answers, a head's key and a head's count of answers, and `State.invariants`.
+
+## What's checked as it runs
+
+- Every change that makes someone a student is refused unless they sit out the meetings that haven't closed. This backs up the proof above.
+- A new part or question never gets an id that its meeting is using. That a removed question's id never comes back rests on Stet's store.
 
 ## What's only tested
 
-- A reworded question gets a new version, which discards its answers. The version is also checked on every change.
-- A student can't see a draft, another student's answers or another presenter's result. The tests play a scene twice with a different secret, and compare all that the student is sent.
-- Everything on the page. The tests read each score, table and drawing back, and compare it with figures that were worked out by hand.
+- That those eight calls are all of a student's. A test goes through the server's routes, and fails on any other that a student can use, unless it's listed as not being about meetings. That the listed ones give nothing away, and that nothing else shows that a draft exists, is tested by playing a scene twice with a different secret.
+- That only heads can use the heads' queries, and that the heads' valid edits are accepted and saved as they were typed.
+- The lab's standings over time, the order of a history, a head's count of who has answered, and who may be given a part. Generated meetings compare the standings and the results with a plain model.
+- Everything on the page, including the advice, the shares of right answers and a student's totals over time. The tests read each score, table and drawing back, and compare it with figures that were worked out by hand.
+- That no request panics or gets a 500, by a search through generated requests.
 - Lost and late requests, screens that are out of date, answers that race the meeting's opening, and a crash or a failing disk during an answer.
 
 ## Finding your way
 
-- src/ is the server. Start with meeting.stet and state.stet for the data and its rules, access.stet for who may see what, and scoring.stet for the results. routes.stet lists the files that the page calls.
+- src/ is the server. Start with meeting.stet and state.stet for the data and its rules, access.stet for who may see what, and scoring.stet for the results. routes.stet lists the files that the page calls. figures.stet, saved_rows.stet, secrecy.stet and private_results.stet are only for proofs.
 - site/src/ is the page, which starts in app.stet. share/ has the types that both sides use.
 - The page uses Stet's look, data_table, sortable, dialog, menus, tabs, toasts, avatar and icons. The counts for each choice are a bar chart and not a data_table, since they have nothing to sort or filter. The charts are drawn by hand, as Stet has no part for them.
 
