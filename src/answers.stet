@@ -5,6 +5,7 @@ import server/private_rows { Private }
 import ../share/stage { Round }
 import ./access
 import ./meeting { Meeting }
+import ./meetings
 import ./roles { Role }
 import ./sheet { Answer, Pick, Sheet }
 import ./state { State }
@@ -15,6 +16,7 @@ pub data Picks { by_question: Map<Text, Pick> = Map(), reworded: List<Text> = []
 pub data MyAnswers { first: Picks, second: Picks }
 
 export query mine(user: User, db: State, meeting_id: Text) -> MyAnswers {
+  claim succeeds == meetings.may_be_shown(db, user, meeting_id)
   claim if succeeds {
     db.meetings.row(meeting_id) is some(asked)
       and shows_sheet(result.first, asked, db.saved_sheet(meeting_id, user.id, :first))

@@ -81,7 +81,7 @@ export query agenda(user: User, db: State, id: Text) -> Agenda {
 
 // A student isn't shown a draft. This doesn't ask access.stet, or a mistake there would change the
 // rule along with the code.
-spec fn may_be_shown(db: State, user: User, id: Str) -> Bool {
+pub spec fn may_be_shown(db: State, user: User, id: Str) -> Bool {
   db.meetings.row(id) is some(saved)
     and (saved.stage is not :draft or user.role >= Role.head.rank())
 }

@@ -13,9 +13,9 @@ pub data Listener { id: Text, name: Text, gains: Tally }
 pub data Overview { tally: Tally, reports: List<PartReport>, listeners: List<Listener> }
 
 export query of_meeting(head: Staff, db: State, meeting_id: Text) -> Overview {
+  claim succeeds == (db.meetings.row(meeting_id)?.stage == :closed)
   claim if succeeds {
     db.meetings.row(meeting_id) is some(closed)
-      and closed.stage is :closed
       and result.reports.size == closed.parts.size
       and every i, part in closed.parts { result.reports[i].is_of(db, meeting_id, part) }
   }
