@@ -112,6 +112,12 @@ pub State is saved_state.Stored {
     kept_only_own = tx.keeps_rule("only a student answers, and only for themselves", only_own)
     proved require kept_only_own
 
+    // `tx.role` is the role that the request began with, and it may have been raised since.
+    no_heads = are_of_students(before.first_answers, first_answers, tx)
+      and are_of_students(before.second_answers, second_answers, tx)
+    kept_no_heads = tx.keeps_rule("no answer is saved for someone who is a head by then", no_heads)
+    proved require kept_no_heads
+
     none_sitting_out = are_taking_part(before, before.first_answers, first_answers)
       and are_taking_part(before, before.second_answers, second_answers)
     kept_sitting_out =
@@ -174,6 +180,14 @@ fn are_own(before: Sheets, after: Sheets, tx: saved_state.Tx) -> Bool {
   after.all_changes(before, (key, _, sheet) => {
     saved = sheet else return true
     key.1 == tx.user_id and saved.owner == tx.user_id and tx.role < Role.head.rank()
+  })
+}
+
+// Whether nobody whose sheet was added or edited is a head as the change ends.
+fn are_of_students(before: Sheets, after: Sheets, tx: saved_state.Tx) -> Bool {
+  after.all_changes(before, (key, _, sheet) => {
+    member = tx.members.get(key.1) else return true
+    sheet is none or member.role < Role.head.rank()
   })
 }
 

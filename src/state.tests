@@ -189,6 +189,29 @@ test "only a student answers, and only for themselves" {
   }
 }
 
+test "no answer is saved for someone who is a head by then" {
+  (role, round) = (each(Role.student, Role.head), each(Round.first, Round.second))
+  var earlier = saved_state.fake_tx("head", Moment.epoch(), Role.head.rank())
+  id = copy members.add_account(edit earlier, "ed@example.com", members.no_password(), database).id
+  if role is :head {
+    members.set_role(edit earlier, id, role.rank(), members.allowed_by_app(), database)
+  }
+
+  // Their request began while they were a student.
+  var tx = saved_state.fake_tx(id, Moment.epoch(), Role.student.rank())
+  tx.members = earlier.members
+  before = state_at(if round is :first { :first_round } else { :second_round })
+  var after = copy before
+  match round {
+    :first => after.first_answers.put(("m", id), sheet_of(id))
+    :second => after.second_answers.put(("m", id), sheet_of(id))
+  }
+
+  saved_state.run_rules(before, after, edit tx)
+  expect tx.broken_rule.map(rule => Text(rule.text()))
+    == unless(role is :student, "no answer is saved for someone who is a head by then")
+}
+
 // ## Sitting out
 
 test "a student who is sitting out doesn't answer" {
