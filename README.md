@@ -24,7 +24,7 @@ For every mutation, including any that's added later (src/state.stet and src/val
 - Once it has opened, it can't be deleted, its questions can't change, and it can't gain or lose a part, or leave one without a presenter. Once it has closed, its parts and presenters can't change at all.
 - Each question belongs to just one part, and has a solution that's one of its choices. A reworded question gets a new version. A new release also checks the parts and solutions in the data that it finds, and won't start if they're wrong.
 - First answers can be given or changed only during the first round, so they lock when the meeting opens. The same goes for second answers and the second round.
-- A student answers only for themselves. Neither a head nor a student who is sitting out can answer, and nobody stops sitting a meeting out.
+- A student answers only for themselves. Neither a head nor a student who is sitting out can answer, even by a request that began before their role changed, and nobody stops sitting a meeting out.
 
 About answering (src/answers.stet and src/people.stet):
 - A pick is accepted exactly when it's from a student who isn't sitting out, in the round that's open, for the question's present wording, and is one of its choices or "I don't know". It's then saved, and no other answer changes, theirs or anyone's. A refused pick changes nothing. A student who asks for their picks gets the saved ones.

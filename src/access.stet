@@ -14,6 +14,7 @@ import ./sheet { Sheet }
 import ./state { Sheets, State }
 
 const no_such_meeting = "There's no such meeting. It may have been deleted."
+const heads_dont_answer = "A head can read the key, so doesn't answer."
 
 fn is_head(user: User) -> Bool { roles.with_rank(user.role) is :head }
 
@@ -38,7 +39,7 @@ pub fn meeting_to_run(db: State, _head: Staff, id: Str) -> Meeting {
 
 // Returns why this user may not answer, or none if they may while a round is open.
 pub fn answering_refusal(user: User, saved: Meeting) -> Str? {
-  if is_head(user) { return "A head can read the key, so doesn't answer." }
+  if is_head(user) { return heads_dont_answer }
   if saved.sitting_out.has(user.id) {
     return "You could read this meeting's key as a head, so you're sitting it out."
   }
@@ -46,8 +47,14 @@ pub fn answering_refusal(user: User, saved: Meeting) -> Str? {
   none
 }
 
-pub fn meeting_to_answer(db: State, user: User, id: Str) -> Meeting {
+pub fn meeting_to_answer(db: State, tx: Tx, user: User, id: Str) -> Meeting {
   saved = meeting(db, user, id)
+
+  // `user` has the role that the request began with, and its body may have come much later.
+  if tx.members.get(user.id) is some(member) and roles.with_rank(member.role) is :head {
+    fail calls.forbidden(heads_dont_answer)
+  }
+
   if answering_refusal(user, saved) is some(reason) { fail calls.forbidden(reason) }
   saved
 }

@@ -1,6 +1,6 @@
 // A student's own answers. Nothing here reads the key, so no reply can hint at it.
 import calls
-import server/backend { User }
+import server/backend { Tx, User }
 import server/private_rows { Private }
 import ../share/stage { Round }
 import ./access
@@ -63,8 +63,8 @@ fn picks_on(saved: Meeting, sheet: Sheet) -> Picks {
 // pick which arrives late isn't taken for an answer to a later one.
 pub data Slot { meeting_id: Text, round: Round, question_id: Text, version: Int }
 
-export mutation pick(user: User, edit db: State, slot: Slot, pick: Pick) {
-  claim succeeds == may_pick(old db, user, slot, pick)
+export mutation pick(user: User, edit db: State, edit tx: Tx, slot: Slot, pick: Pick) {
+  claim succeeds == may_pick(old db, old tx, user, slot, pick)
   claim if fails { identical(db, old db) }
 
   // It's saved for the wording that they saw, and no other answer changes, theirs or anyone's.
@@ -79,7 +79,7 @@ export mutation pick(user: User, edit db: State, slot: Slot, pick: Pick) {
     }
   }
 
-  check_fits(access.meeting_to_answer(db, user, slot.meeting_id), slot, pick)
+  check_fits(access.meeting_to_answer(db, tx, user, slot.meeting_id), slot, pick)
   var sheet = access.own_sheet(db, user, slot.meeting_id, slot.round)
   sheet.answers[slot.question_id] = Answer { version: slot.version, pick }
   match slot.round {
@@ -108,8 +108,9 @@ fn check_fits(saved: Meeting, slot: Slot, pick: Pick) {
 }
 
 // When a pick has to be accepted. This calls none of the code's own checks.
-spec fn may_pick(db: State, user: User, slot: Slot, pick: Pick) -> Bool {
+spec fn may_pick(db: State, tx: Tx, user: User, slot: Slot, pick: Pick) -> Bool {
   user.role < Role.head.rank()
+    and not (tx.members.get(user.id) is some(member) and member.role >= Role.head.rank())
     and db.meetings.row(slot.meeting_id) is some(saved)
     and not saved.sitting_out.has(user.id)
     and (slot.round, saved.stage) is (:first, :first_round) | (:second, :second_round)

@@ -4,6 +4,7 @@ part of secrecy
 
 pub fn other_talks_change_no_result(
   edit db: State,
+  tx: Tx,
   user: User,
   id: Text,
   place: (Text, Text),
@@ -13,9 +14,9 @@ pub fn other_talks_change_no_result(
   claim result
 
   spec was = db
-  before = outcome_of(db, user, :results(id))
+  before = outcome_of(db, tx, user, :results(id))
   replace_sheet(edit db, place, round, other)
-  after = outcome_of(db, user, :results(id))
+  after = outcome_of(db, tx, user, :results(id))
   spec is_hidden = differs_on_other_talks(was, db, user.id, place)
   prove if is_hidden and before is :results(a) and after is :results(b) { identical(a, b) } by {
     if before is :results(x) and after is :results(y) {
@@ -29,6 +30,7 @@ pub fn other_talks_change_no_result(
 // A history is made from `all_results`, so this compares those row by row.
 pub fn other_talks_change_no_history(
   edit db: State,
+  tx: Tx,
   user: User,
   place: (Text, Text),
   round: Round,
@@ -37,9 +39,9 @@ pub fn other_talks_change_no_history(
   claim result
 
   spec was = db
-  (before, earlier) = (outcome_of(db, user, :history), history.all_results(db, user.id))
+  (before, earlier) = (outcome_of(db, tx, user, :history), history.all_results(db, user.id))
   replace_sheet(edit db, place, round, other)
-  (after, later) = (outcome_of(db, user, :history), history.all_results(db, user.id))
+  (after, later) = (outcome_of(db, tx, user, :history), history.all_results(db, user.id))
   spec is_hidden = differs_on_other_talks(was, db, user.id, place)
   prove every i in 0..earlier.size {
     if is_hidden { identical(earlier[i], later[i]) }

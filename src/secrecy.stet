@@ -4,7 +4,7 @@ part private_results
 
 import calls { CallError, Edit }
 import error
-import server/backend { User }
+import server/backend { Tx, User }
 import server/private_rows { Private }
 import ../share/question { Key, Question }
 import ../share/stage { Round }
@@ -47,7 +47,7 @@ type Reply =
   | refused(CallError)
   | failed(error.Error)
 
-fn reply_to(db: State, user: User, call: Call) -> Reply {
+fn reply_to(db: State, tx: Tx, user: User, call: Call) -> Reply {
   match call {
     :me => :me(account.me(user, db))
     :rename(name) => {
@@ -60,10 +60,10 @@ fn reply_to(db: State, user: User, call: Call) -> Reply {
     :agenda(id) => :agenda(meetings.agenda(user, db, id))
     :answers(id) => :answers(answers.mine(user, db, id))
     :pick(slot, pick) => {
-      var draft = copy db
+      var draft = copy db, draft_tx = copy tx
 
       // allow(lost-edit): only the reply is compared.
-      answers.pick(user, edit draft, slot, pick)
+      answers.pick(user, edit draft, edit draft_tx, slot, pick)
       :picked
     }
     :results(id) => :results(results.mine(user, db, id))
@@ -71,8 +71,8 @@ fn reply_to(db: State, user: User, call: Call) -> Reply {
   }
 }
 
-fn outcome_of(db: State, user: User, call: Call) -> Reply {
-  reply_to(db, user, call) catch failure {
+fn outcome_of(db: State, tx: Tx, user: User, call: Call) -> Reply {
+  reply_to(db, tx, user, call) catch failure {
     match failure {
       CallError(refusal) => :refused(refusal)
       error.Error(fault) => :failed(fault)
@@ -89,6 +89,7 @@ fn is_secret(db: State, user: User, meeting_id: Str) -> Bool {
 
 pub fn key_changes_no_reply(
   edit db: State,
+  tx: Tx,
   user: User,
   call: Call,
   meeting_id: Text,
@@ -97,15 +98,16 @@ pub fn key_changes_no_reply(
   claim result
 
   if call is :history or not is_secret(db, user, meeting_id) { return proof_only(true) }
-  before = outcome_of(db, user, call)
+  before = outcome_of(db, tx, user, call)
   db.keys.put(meeting_id, other)
-  after = outcome_of(db, user, call)
+  after = outcome_of(db, tx, user, call)
   proof_only(identical(before, after))
 }
 
 // The one call that's left out above, since together they're too long a search for the prover.
 pub fn key_changes_no_history(
   edit db: State,
+  tx: Tx,
   user: User,
   meeting_id: Text,
   other: Private<Key>,
@@ -113,9 +115,9 @@ pub fn key_changes_no_history(
   claim result
 
   if not is_secret(db, user, meeting_id) { return proof_only(true) }
-  before = outcome_of(db, user, :history)
+  before = outcome_of(db, tx, user, :history)
   db.keys.put(meeting_id, other)
-  after = outcome_of(db, user, :history)
+  after = outcome_of(db, tx, user, :history)
   proof_only(identical(before, after))
 }
 
@@ -126,6 +128,7 @@ pub fn key_changes_no_history(
 // student's, and needn't have had a sheet.
 pub fn answers_change_no_reply(
   edit db: State,
+  tx: Tx,
   user: User,
   call: Call,
   place: (Text, Text),
@@ -139,28 +142,29 @@ pub fn answers_change_no_reply(
 
   // The prover only manages one call at a time.
   match call {
-    :me => is_unchanged(edit db, user, :me, place, round, other)
-    :rename(name) => is_unchanged(edit db, user, :rename(name), place, round, other)
-    :list => is_unchanged(edit db, user, :list, place, round, other)
-    :agenda(id) => is_unchanged(edit db, user, :agenda(id), place, round, other)
-    :answers(id) => is_unchanged(edit db, user, :answers(id), place, round, other)
-    :pick(slot, pick) => is_unchanged(edit db, user, :pick(slot, pick), place, round, other)
-    :results(id) => is_unchanged(edit db, user, :results(id), place, round, other)
-    :history => is_unchanged(edit db, user, :history, place, round, other)
+    :me => is_unchanged(edit db, tx, user, :me, place, round, other)
+    :rename(name) => is_unchanged(edit db, tx, user, :rename(name), place, round, other)
+    :list => is_unchanged(edit db, tx, user, :list, place, round, other)
+    :agenda(id) => is_unchanged(edit db, tx, user, :agenda(id), place, round, other)
+    :answers(id) => is_unchanged(edit db, tx, user, :answers(id), place, round, other)
+    :pick(slot, pick) => is_unchanged(edit db, tx, user, :pick(slot, pick), place, round, other)
+    :results(id) => is_unchanged(edit db, tx, user, :results(id), place, round, other)
+    :history => is_unchanged(edit db, tx, user, :history, place, round, other)
   }
 }
 
 fn is_unchanged(
   edit db: State,
+  tx: Tx,
   user: User,
   call: Call,
   place: (Text, Text),
   round: Round,
   other: Private<Sheet>,
 ) -> ProofOnly<Bool> fails nothing {
-  before = outcome_of(db, user, call)
+  before = outcome_of(db, tx, user, call)
   replace_sheet(edit db, place, round, other)
-  after = outcome_of(db, user, call)
+  after = outcome_of(db, tx, user, call)
   proof_only(identical(before, after))
 }
 
