@@ -57,3 +57,12 @@ test "the first screen tells a student what's left to answer, and what they pres
     expect tab.screen().contains("Nothing is planned.")
   })
 }
+
+test "a presenter who has answered on the others' parts isn't asked for more"
+    with scenarios, test_tabs {
+  play(() => {
+    lab = Lab(:first_round)
+    lab.answer(lab.ann, :first, "--3")
+    expect not lab.ann.open_tab("/").is_visible("Answer the questions")
+  })
+}
