@@ -1,5 +1,6 @@
 import test_tabs { css }
-import server/scenarios { becomes_true }
+import server/scenarios { TestClient, becomes_true }
+import ../share/stage { Round, Stage }
 import ./helpers { Lab }
 import ./main { play }
 import ./people { invited }
@@ -31,5 +32,31 @@ test "a student can't see who has answered" {
   play(() => {
     lab = Lab(:first_round)
     expect lab.ann.send(Server.roster.progress(lab.id)) fails e and e.kind is :forbidden
+  })
+}
+
+// Ann presents the first two questions, Bo the third, and Cy none.
+test "a student and the head are both told how many of the others' questions are answered" {
+  play(() => {
+    (stage, round) = each((Stage.first_round, Round.first), (Stage.second_round, Round.second))
+    (lab, picks) = (Lab(stage), each("---", "1--", "--3", "12-", "-23", "123"))
+    students: [(Str, TestClient, List<Int>)] = [
+      ("ann", copy lab.ann, [2]),
+      ("bo", copy lab.bo, [0, 1]),
+      ("cy", copy lab.cy, [0, 1, 2]),
+    ]
+    for (name, student, asked) in students {
+      lab.answer(student, round, picks)
+      answered = asked.count(question => picks[question] != '-')
+
+      roster = lab.head.send(Server.roster.progress(lab.id))
+      row = roster.first_where(it => it.name == name) else panic("not listed")
+      expect (if round is :first { row.first } else { row.second }, row.asked)
+        == (answered, asked.size)
+
+      tab = student.open_tab("/")
+      expect tab.has_text(css(".to-do"), "You've answered {answered} of {asked.size}")
+      expect tab.is_visible("Answer the questions") == (answered < asked.size)
+    }
   })
 }
