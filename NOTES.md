@@ -47,7 +47,7 @@ The brief doesn't settle these. Each says what the app does for now.
 - A head can correct the key or its explanation at any time, even after closing. Results follow the key as it is now.
 - A part can be given to another student until the second round closes. One student may present several parts.
 - Heads see who has answered while a round is open, but no results, so a meeting's screen is safe to project. The key is on a screen of its own, and results open on a tab that names nobody.
-- A student has finished a round once they've answered every question on the others' parts. A head may move on without waiting.
+- A student has finished a round once they've answered every question on the others' parts. Their first screen and the head's roster count just those, and their answer sheet counts every answer that's saved. A head may move on without waiting.
 - A head who is made a student sits out every meeting that wasn't closed by then, for good. That includes an invited head who is invited again as a student.
 - Only a student who is invited or active can be given a part, and an invitation can't be withdrawn from someone who has one.
 - Someone whose account is disabled can't sign in. Their answers and talks still count.

@@ -97,6 +97,11 @@ pub fn Meeting.questions_on(self, part: Part) -> List<Question> {
   @questions.filter(question => question.part_id == part.id)
 }
 
+// What a student has to answer to finish a round. Answers on their own parts don't count.
+pub fn Meeting.questions_for(self, student_id: Str) -> List<Question> {
+  @parts.filter(part => not part.is_presented_by(student_id)).flat_map(part => @questions_on(part))
+}
+
 // Whether each question belongs to a part, and no two parts or questions have the same id.
 pub fn Meeting.is_well_divided(self) -> Bool {
   @parts.all(part => @parts.count(other => other.id == part.id) == 1)

@@ -15,7 +15,8 @@ pub data Listing {
   parts: Size,
   questions: Size,
   my_parts: List<Text>,  // their titles
-  answered: Size?,       // by this user, in the round that's open to them
+  asked: Size,           // the questions on the others' parts
+  answered: Size?,       // of those, by this user, in the round that's open to them
 }
 
 // The earliest meeting comes first.
@@ -33,6 +34,7 @@ fn listing_of(db: State, user: User, id: Str, saved: Meeting) -> Listing {
     none
   }
 
+  asked = saved.questions_for(user.id)
   Listing {
     id,
     details: saved.details,
@@ -40,9 +42,8 @@ fn listing_of(db: State, user: User, id: Str, saved: Meeting) -> Listing {
     parts: saved.parts.size,
     questions: saved.questions.size,
     my_parts: saved.parts_of(user.id).map(part => part.outline.title),
-    answered: round.map(open => {
-      access.own_sheet(db, user, id, open).count_answered(saved.questions)
-    }),
+    asked: asked.size,
+    answered: round.map(open => access.own_sheet(db, user, id, open).count_answered(asked)),
   }
 }
 

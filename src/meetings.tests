@@ -3,6 +3,7 @@ import time
 import server/scenarios { anonymous, becomes_true }
 import ./account { signed_in }
 import ./helpers { Lab }
+import ./history
 import ./main { play }
 import ./planning
 
@@ -36,9 +37,10 @@ test "the first screen tells a student what's left to answer, and what they pres
     with scenarios, test_tabs {
   play(() => {
     lab = Lab(:first_round)
-    lab.answer(lab.ann, :first, "1-3")
+    lab.answer(lab.ann, :first, "12-")
     tab = lab.ann.open_tab("/")
-    expect tab.texts(css(".to-do, .mine")) == ["You've answered 2 of 3", "You present “Theory”"]
+    expect tab.texts(css(".to-do, .mine"))
+      == ["You've answered 0 of 1 on the others' parts", "You present “Theory”"]
     expect tab.is_visible("Answer the questions")
       and not lab.cy.open_tab("/").screen().contains("You present")
     expect lab.head.open_tab("/").texts(css(".to-do")) == ["2 parts, 3 questions"]
@@ -46,7 +48,7 @@ test "the first screen tells a student what's left to answer, and what they pres
     lab.move_on_to(:talks)
     expect becomes_true(15s, () => tab.is_visible("You have nothing to answer for now"))
     lab.move_on_to(:second_round)
-    expect becomes_true(15s, () => tab.is_visible("You've answered 0 of 3"))
+    expect becomes_true(15s, () => tab.is_visible("You've answered 0 of 1 on the others' parts"))
     lab.answer(lab.ann, :second, "123")
     expect becomes_true(15s, () => not tab.is_visible("Answer the questions"))
     lab.move_on_to(:closed)
@@ -63,6 +65,10 @@ test "a presenter who has answered on the others' parts isn't asked for more"
   play(() => {
     lab = Lab(:first_round)
     lab.answer(lab.ann, :first, "--3")
-    expect not lab.ann.open_tab("/").is_visible("Answer the questions")
+    _ = history.play_another(lab)  // at which she presents every part
+    tab = lab.ann.open_tab("/")
+    expect not tab.is_visible("Answer the questions")
+    expect tab.texts(css(".to-do"))
+      == ["You've answered 1 of 1 on the others' parts", "You have nothing to answer for now"]
   })
 }

@@ -18,10 +18,7 @@ export query progress(head: Staff, meeting_id: Text) -> List<Progress> {
   })
 
   students.map(student => {
-    asked = saved.parts
-      .filter(part => not part.is_presented_by(student.id))
-      .flat_map(part => saved.questions_on(part))
-
+    asked = saved.questions_for(student.id)
     Progress {
       id: student.id,
       name: account.name_of(db, student.id),

@@ -53,7 +53,7 @@ view ComingMeeting(listing: Listing, is_head: Bool) {
     "/meetings/{listing.id}"
   }
 
-  live is_due = not is_head and listing.answered is some(count) and count < listing.questions
+  live is_due = not is_head and listing.answered is some(count) and count < listing.asked
 
   <div class="card coming" class.due={@is_due}>
     <div class="leaf" aria-hidden="true">
@@ -98,8 +98,12 @@ fn size_text(listing: Listing) -> Text {
 }
 
 fn to_do(listing: Listing) -> Text {
-  answered = listing.answered else return "You have nothing to answer for now"
-  "You've answered {answered} of {listing.questions}"
+  if listing.answered is some(answered) and listing.asked > 0 {
+    on_which = if listing.my_parts.is_empty() { "" } else { " on the others' parts" }
+    return "You've answered {answered} of {listing.asked}{on_which}"
+  }
+
+  "You have nothing to answer for now"
 }
 
 view PastMeeting(listing: Listing) {
