@@ -1,10 +1,12 @@
 import test_tabs { css }
 import server/scenarios { TestClient }
 import ./account { signed_in }
+import ./helpers { Lab }
 import ./main { play }
 import ./meetings { details_of }
 import ./people { id_of, invited }
 import ./planning
+import ./questions { entry_of }
 
 pub fn outline_of(title: meeting.Title, presenter_id: Text?) -> Outline {
   Outline { title, pages: "", presenter_id }
@@ -76,5 +78,17 @@ test "an invitation isn't withdrawn from someone who has a part" with scenarios 
     (id, ann_id) = (head.send(Server.planning.add(details_of("Vortices"))), id_of(head, "ann"))
     _ = head.send(Server.parts.add(id, outline_of("Theory", ann_id)))
     expect head.send(Server.people.withdraw(ann_id)) fails e and e.message.contains("Vortices")
+  })
+}
+
+test "removing a part doesn't take a question that another head has just written"
+    with scenarios, test_tabs {
+  play(() => {
+    (lab, (other, _)) = (Lab(:draft), invited("di", :head))
+    tab = lab.head.open_tab("{lab.address}/edit")
+    tab.click("Remove Theory")
+    _ = other.send(Server.questions.add(lab.id, lab.theory, entry_of("Q4", 1)))
+    tab.click("Remove")
+    expect other.send(Server.questions.list(lab.id)).size == 4
   })
 }
