@@ -1,6 +1,6 @@
 import tasks
 import test_tabs { css }
-import server/scenarios { becomes_true }
+import server/scenarios { becomes_true, wait }
 import ./account { joined, signed_in }
 import ./helpers { Lab }
 import ./main { play }
@@ -47,6 +47,59 @@ test "a head's screen that's out of date doesn't undo another's edit" with scena
       title: "Vortices",
       stage: :draft,
     }))) fails e and e.code == "changed_elsewhere"
+  })
+}
+
+// Each of these holds the one before it.
+table Scope | button: Str      | accept: Str {
+  question  | "Remove Q1"      | "Remove"
+  part      | "Remove Theory"  | "Remove"
+  meeting   | "Delete meeting" | "Delete"
+}
+
+// Makes one of six edits as `lab.head`, and returns the smallest scope that it's in.
+fn write_something(lab: Lab, number: Int) -> Scope {
+  match number {
+    0 => lab.change_question(1, entry_of("Q1", 2))
+    1 => lab.change_question(2, entry_of("Q2", 1))
+    2 => lab.change_question(2, entry_of("Q2, reworded", 2))
+    3 => _ = lab.head.send(Server.questions.add(lab.id, lab.theory, entry_of("Q4", 1)))
+    4 => _ = lab.head.send(Server.questions.add(lab.id, lab.method, entry_of("Q4", 1)))
+    else => _ = lab.head.send(Server.parts.add(lab.id, outline_of("Data", none)))
+  }
+
+  if number == 0 { :question } else if number <= 3 { :part } else { :meeting }
+}
+
+fn has_q1(lab: Lab) -> Bool {
+  written = lab.head.send(Server.questions.list(lab.id)) catch _ { return false }
+  written.any(it => it.id == lab.question_ids[0])
+}
+
+test "a deletion is stopped once, just when it would take what another head has since written"
+    with scenarios, test_tabs {
+  set_time_limit(5m)
+  play(() => {
+    (lab, scope) = (Lab(:draft), Scope.all[each(0..3)])
+    tab = invited("di", :head).0.open_tab("{lab.address}/edit")
+    tab.click(scope.button)
+
+    // The edit comes either while the head is being asked, or while their yes is on its way.
+    is_on_its_way = each(false, true)
+    if is_on_its_way {
+      tab.set_network(:late_request(5s))
+      tab.click(scope.accept)
+    }
+
+    is_at_risk = Int(write_something(lab, each(0..6))) <= Int(scope)
+    wait(10s)
+    if not is_on_its_way { tab.click(scope.accept) }
+    expect has_q1(lab) == is_at_risk
+    if is_at_risk {
+      tab.click(scope.button)
+      tab.click(scope.accept)
+      expect not has_q1(lab)
+    }
   })
 }
 
