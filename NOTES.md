@@ -44,6 +44,7 @@ The brief doesn't settle these. Each says what the app does for now.
 - A presenter may answer the questions on their own part. Those answers don't count toward their gains as a listener either.
 - A meeting can't be published or opened until it has a part, and each part has a presenter and a question.
 - A head can still add, reword and remove questions during the first round. Rewording a question or its choices discards the answers to it, and students answer it again.
+- Deleting a question, a part or a meeting is stopped once if another head has changed a part or a question in it since it was shown. New answers don't stop it.
 - A head can correct the key or its explanation at any time, even after closing. Results follow the key as it is now.
 - A part can be given to another student until the second round closes. One student may present several parts.
 - Heads see who has answered while a round is open, but no results, so a meeting's screen is safe to project. The key is on a screen of its own, and results open on a tab that names nobody.

@@ -9,9 +9,9 @@ import ./answers { Slot }
 import ./helpers { Lab }
 import ./main { play }
 import ./meetings { details_of }
-import ./parts { outline_of }
+import ./parts { outline_of, seen_part }
 import ./people { id_of, invited }
-import ./planning
+import ./planning { seen_meeting }
 import ./questions { entry_of }
 import ./results
 import ./roles { Role }
@@ -57,7 +57,9 @@ fn set_up_lab(name: Str) -> Customer {
   )
   extra_id = head.send(Server.questions.add(id, part.id, written[1].entry))
   head.send(Server.questions.remove(id, Seen.of(questions.Written { ..written[1], id: extra_id })))
-  head.send(Server.parts.remove(id, Seen.of(head.send(Server.meetings.agenda(id)).talks[1].part)))
+  head.send(Server.parts.remove(id, seen_part(head, id, 1)))
+  unwanted_id = head.send(Server.planning.add(details_of("Pinning")))
+  head.send(Server.planning.delete(seen_meeting(head, unwanted_id)))
 
   for role in [Role.head, Role.student] { head.send(Server.people.set_role(other_id, role)) }
   head.send(Server.people.set_disabled(other_id, true))

@@ -1,11 +1,11 @@
-import calls { Edit, Seen }
+import calls { Edit }
 import tasks
 import test_tabs { BrowserTab, css }
 import server/scenarios { TestClient, becomes_true, kill, start, wait }
 import ./helpers { Lab }
 import ./main { play }
 import ./meetings
-import ./planning { Summary }
+import ./planning { seen_meeting }
 import ./questions { entry_of }
 
 with scenarios, test_tabs
@@ -187,8 +187,7 @@ test "a meeting can be deleted during its first round, answers and all" {
   play(() => {
     lab = Lab(:first_round)
     lab.answer(lab.cy, :first, "123")
-    summary = Summary { id: lab.id, title: "Vortices", stage: :first_round }
-    lab.head.send(Server.planning.delete(Seen.of(summary)))
+    lab.head.send(Server.planning.delete(seen_meeting(lab.head, lab.id)))
     expect lab.answer(lab.cy, :first, "1--") fails e and e.kind is :not_found
   })
 }

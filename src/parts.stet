@@ -4,7 +4,7 @@ import server/backend { Staff, Tx }
 import ../share/question { Question }
 import ./access
 import ./meeting { Outline, Part }
-import ./questions
+import ./questions { Written }
 import ./state { State }
 
 export mutation add(
@@ -55,11 +55,15 @@ export mutation move(head: Staff, edit db: State, meeting_id: Text, id: Text, be
   db.meetings.put(meeting_id, saved)
 }
 
-export mutation remove(head: Staff, edit db: State, meeting_id: Text, seen: Seen<Part>) {
+// What a head knew of a part when they chose to remove it, questions and all.
+pub data Contents { part: Part, written: List<Written> }
+
+export mutation remove(head: Staff, edit db: State, meeting_id: Text, seen: Seen<Contents>) {
   var saved = access.meeting_to_run(db, head, meeting_id)
   saved.check_not_opened("no part can be removed")
-  (part, its_questions) = saved.remove_part(seen.value.id)
-  seen.check_unchanged(part)
+  (part, its_questions) = saved.remove_part(seen.value.part.id)
+  written = questions.list(head, db, meeting_id).filter(it => it.part_id == part.id)
+  seen.check_unchanged(Contents { part, written })
   remove_solutions(edit db, head, meeting_id, its_questions)
   db.meetings.put(meeting_id, saved)
 }

@@ -12,6 +12,13 @@ pub fn outline_of(title: meeting.Title, presenter_id: Text?) -> Outline {
   Outline { title, pages: "", presenter_id }
 }
 
+// The part at this place, as a head's screen would show it now.
+pub fn seen_part(head: TestClient, meeting_id: Str, place: Int) -> Seen<Contents> {
+  part = copy head.send(Server.meetings.agenda(meeting_id)).talks[place].part
+  written = head.send(Server.questions.list(meeting_id)).filter(it => it.part_id == part.id)
+  Seen.of(Contents { part, written })
+}
+
 fn titles(head: TestClient, id: Str) -> List<Text> {
   head.send(Server.meetings.agenda(id)).talks.map(talk => talk.part.outline.title)
 }

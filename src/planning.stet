@@ -3,7 +3,8 @@ import calls { Edit, Seen }
 import server/backend { Staff, Tx }
 import ../share/stage { Stage }
 import ./access
-import ./meeting { Details, Meeting }
+import ./meeting { Details, Meeting, Part }
+import ./questions { Written }
 import ./state { State }
 
 export mutation add(_head: Staff, edit db: State, edit tx: Tx, details: Details) -> Text {
@@ -40,14 +41,22 @@ export mutation move_to(head: Staff, edit db: State, id: Text, stage: Stage) {
   db.meetings.put(id, saved)
 }
 
-// What a head knew of a meeting when they chose to delete it.
-pub data Summary { id: Text, title: Text, stage: Stage }
+// What a head knew of a meeting when they chose to delete it. Answers are left out, since they keep
+// coming.
+pub data Summary { id: Text, title: Text, stage: Stage, parts: List<Part>, written: List<Written> }
 
 export mutation delete(head: Staff, edit db: State, seen: Seen<Summary>) {
   id = seen.value.id
   saved = access.meeting_to_run(db, head, id)
   saved.check_not_opened("it can't be deleted")
-  seen.check_unchanged(Summary { id, title: saved.details.title, stage: saved.stage })
+  seen.check_unchanged(Summary {
+    id,
+    title: saved.details.title,
+    stage: saved.stage,
+    parts: saved.parts,
+    written: questions.list(head, db, id),
+  })
+
   db.meetings.remove(id)
   db.keys.remove(id)
   _ = db.first_answers.remove_range(:under(id))

@@ -1,13 +1,25 @@
 import tasks
 import test_tabs { css }
-import server/scenarios { becomes_true, wait }
+import server/scenarios { TestClient, becomes_true, wait }
 import ./account { joined, signed_in }
 import ./helpers { Lab }
 import ./main { play }
 import ./meetings { details_of }
-import ./parts { outline_of }
+import ./parts { outline_of, seen_part }
 import ./people { invited }
 import ./questions { entry_of }
+
+// The meeting as a head's screen would show it now.
+pub fn seen_meeting(head: TestClient, id: Text) -> Seen<Summary> {
+  agenda = head.send(Server.meetings.agenda(id))
+  Seen.of(Summary {
+    id,
+    title: agenda.details.title,
+    stage: agenda.stage,
+    parts: agenda.talks.map(talk => talk.part),
+    written: head.send(Server.questions.list(id)),
+  })
+}
 
 test "a head starts a meeting, mends its link, moves it and deletes it" with scenarios, test_tabs {
   play(() => {
@@ -39,14 +51,11 @@ test "a head's screen that's out of date doesn't undo another's edit" with scena
   play(() => {
     (head, first) = (signed_in("head"), details_of("Vortices"))
     id = head.send(Server.planning.add(first))
+    deleting = Server.planning.delete(seen_meeting(head, id))
     _ = head.send(Server.planning.set_details(id, Edit.of(first, details_of("Pinning"))))
     late = Server.planning.set_details(id, Edit.of(first, details_of("Flux")))
     expect head.send(late) fails e and e.code == "changed_elsewhere"
-    expect head.send(Server.planning.delete(Seen.of(Summary {
-      id,
-      title: "Vortices",
-      stage: :draft,
-    }))) fails e and e.code == "changed_elsewhere"
+    expect head.send(deleting) fails e and e.code == "changed_elsewhere"
   })
 }
 
@@ -108,7 +117,7 @@ test "a student can't add, edit or delete a meeting" with test_tabs, scenarios {
     (ann, details) = (joined("ann"), details_of("Vortices"))
     id = signed_in("head").send(Server.planning.add(details))
     renaming = Server.planning.set_details(id, Edit.of(details, details_of("Mine")))
-    deleting = Server.planning.delete(Seen.of(Summary { id, title: "Vortices", stage: :draft }))
+    deleting = Server.planning.delete(seen_meeting(signed_in("head"), id))
     expect ann.send(Server.planning.add(details)) fails e and e.kind is :forbidden
     expect ann.send(renaming) fails e and e.kind is :forbidden
     expect ann.send(deleting) fails e and e.kind is :forbidden
@@ -188,16 +197,14 @@ test "once a meeting has opened, its questions stay and so does it" with scenari
     lab = Lab(each(Stage.talks, Stage.second_round, Stage.closed))
     (head, id) = (lab.head, lab.id)
     written = head.send(Server.questions.list(id))[0]
-    part = head.send(Server.meetings.agenda(id)).talks[0].part
     rewording = Edit.of(written.entry, entry_of("Q9", 1))
-    summary = Summary { id, title: "Vortices", stage: lab.stage() }
     replies = [
       head.post_call(Server.questions.add(id, lab.theory, entry_of("Q4", 1))),
       head.post_call(Server.questions.change(id, written.id, rewording)),
       head.post_call(Server.questions.remove(id, Seen.of(written))),
       head.post_call(Server.parts.add(id, outline_of("Data", lab.cy_id))),
-      head.post_call(Server.parts.remove(id, Seen.of(part))),
-      head.post_call(Server.planning.delete(Seen.of(summary))),
+      head.post_call(Server.parts.remove(id, seen_part(head, id, 0))),
+      head.post_call(Server.planning.delete(seen_meeting(head, id))),
     ]
 
     for reply in replies { expect reply.contains("The meeting has opened") }

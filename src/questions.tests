@@ -4,7 +4,7 @@ import ../share/question { Choice }
 import ./account { joined, signed_in }
 import ./main { play }
 import ./meetings { details_of }
-import ./parts { outline_of }
+import ./parts { outline_of, seen_part }
 import ./planning
 
 // A question with the choices 1, 2 and 3, which read "One", "Two" and "Three".
@@ -68,7 +68,7 @@ test "a part's questions go with it, and no more can be added to it" with scenar
     method = head.send(Server.parts.add(id, outline_of("Method", none)))
     _ = head.send(Server.questions.add(id, theory, entry_of("Why?", 1)))
     kept = head.send(Server.questions.add(id, method, entry_of("How?", 2)))
-    head.send(Server.parts.remove(id, Seen.of(head.send(Server.meetings.agenda(id)).talks[0].part)))
+    head.send(Server.parts.remove(id, seen_part(head, id, 0)))
     expect head.send(Server.questions.list(id)).map(written => written.id) == [kept]
     expect head.send(Server.questions.add(id, theory, entry_of("Why?", 1))) fails e
       and e.kind is :not_found

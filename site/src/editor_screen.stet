@@ -7,7 +7,7 @@ import ../../share/stage { Stage }
 import ../../src/meetings { Agenda }
 import ../../src/people
 import ../../src/planning { Summary }
-import ../../src/questions
+import ../../src/questions { Written }
 import ./details_forms { DetailsDialog }
 import ./layout { Shell }
 import ./paper_heading { PaperHeading }
@@ -23,7 +23,7 @@ view EditorScreen(id: Text) at "/meetings/{id}/edit" in Shell {
 
   <title>"Editing {@agenda.details.title}"</title>
   <PaperHeading details={@agenda.details}>
-    if not @agenda.stage.has_opened() { <DeleteButton agenda={@agenda}/> }
+    if not @agenda.stage.has_opened() { <DeleteButton agenda={@agenda} questions={@questions}/> }
     <button on.click={@is_editing_details = true}><Icon name={icons.pencil}/>"Edit details"</button>
     if @agenda.stage is :draft {
       <NextStageButton agenda={@agenda}/>
@@ -34,7 +34,7 @@ view EditorScreen(id: Text) at "/meetings/{id}/edit" in Shell {
   <p class="alert">{what_may_change(@agenda.stage)}</p>
   if not @agenda.talks.is_empty() { <Gaps agenda={@agenda}/> }
   <div class="with-aside">
-    <aside><PartList agenda={@agenda} people={@people}/></aside>
+    <aside><PartList agenda={@agenda} people={@people} questions={@questions}/></aside>
     <div class="sections">
       for talk in @agenda.talks key talk.part.id {
         <PartQuestions agenda={@agenda} talk={talk} questions={@questions}/>
@@ -53,9 +53,14 @@ table what_may_change(stage: Stage) -> Str {
   :closed                 => "The results are out. If you correct the key, they'll follow it."
 }
 
-view DeleteButton(agenda: Agenda) {
-  live decision =
-    calls.deciding_on(Summary { id: agenda.id, title: agenda.details.title, stage: agenda.stage })
+view DeleteButton(agenda: Agenda, questions: List<Written>) {
+  live decision = calls.deciding_on(Summary {
+    id: agenda.id,
+    title: agenda.details.title,
+    stage: agenda.stage,
+    parts: agenda.talks.map(talk => talk.part),
+    written: questions,
+  })
 
   <button
     class="ghost"

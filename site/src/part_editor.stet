@@ -4,12 +4,13 @@ import icons { Icon }
 import extra/sortable { Sortable }
 import widgets/dialog
 import ../../src/meetings { Agenda, Talk }
-import ../../src/parts
+import ../../src/parts { Contents }
 import ../../src/people { Person }
+import ../../src/questions { Written }
 import ./layout { Named }
 import ./part_forms { NewPartDialog, PartDialog }
 
-pub view PartList(agenda: Agenda, people: List<Person>) {
+pub view PartList(agenda: Agenda, people: List<Person>, questions: List<Written>) {
   live talks = {
     var shown = copy agenda.talks
     for call in Server.parts.move.pending {
@@ -29,7 +30,7 @@ pub view PartList(agenda: Agenda, people: List<Person>) {
     if agenda.stage is :closed {
       <ul class="list">
         for talk in agenda.talks key talk.part.id {
-          <li><PartRow agenda={agenda} talk={talk} people={people}/></li>
+          <li><PartRow agenda={agenda} talk={talk} people={people} questions={questions}/></li>
         }
       </ul>
     } else {
@@ -42,7 +43,9 @@ pub view PartList(agenda: Agenda, people: List<Person>) {
         class="parts"
         on.move={Server.parts.move(agenda.id, value.id, value.before)}
       >
-        view row(talk) { <PartRow agenda={agenda} talk={talk} people={people}/> }
+        view row(talk) {
+          <PartRow agenda={agenda} talk={talk} people={people} questions={questions}/>
+        }
       </Sortable>
     }
     if not agenda.stage.has_opened() {
@@ -62,9 +65,10 @@ fn move_before(edit talks: List<Talk>, id: Str, before: Text?) {
   talks.insert(talks.find_where(talk => before == talk.part.id) else talks.size, moved)
 }
 
-view PartRow(agenda: Agenda, talk: Talk, people: List<Person>) {
+view PartRow(agenda: Agenda, talk: Talk, people: List<Person>, questions: List<Written>) {
   live title = talk.part.outline.title
-  live decision = calls.deciding_on(talk.part)
+  live written = questions.filter(it => it.part_id == talk.part.id)
+  live decision = calls.deciding_on(Contents { part: talk.part, written: @written })
   var is_editing = false
 
   <div class="part">
