@@ -26,6 +26,9 @@ For every mutation, including any that's added later (src/state.stet and src/val
 - First answers can be given or changed only during the first round, so they lock when the meeting opens. The same goes for second answers and the second round.
 - A student answers only for themselves. Neither a head nor a student who is sitting out can answer, even by a request that began before their role changed, and nobody stops sitting a meeting out.
 
+About writing questions (src/questions.stet):
+- When a head adds or edits a question, the solution that they typed is saved in the key, and nowhere else. What students can read gets only the wording, and no other question or solution changes. A question keeps its version, and so its answers, unless its wording has changed.
+
 About answering (src/answers.stet and src/people.stet):
 - A pick is accepted exactly when it's from a student who isn't sitting out, in the round that's open, for the question's present wording, and is one of its choices or "I don't know". It's then saved, and no other answer changes, theirs or anyone's. A refused pick changes nothing. A student who asks for their picks gets the saved ones.
 - A head who is made a student sits out every meeting that hasn't closed. That's proved of the one function that changes a role, and the compiler checks that there's no other, apart from adding a head at a start.
@@ -38,9 +41,11 @@ About results (src/figures.stet says what each figure has to be):
 - A score is within half a point of the true rise. A gain is never scored as a loss, nor a loss as a gain, and there's no score exactly when nothing counted.
 
 About secrets (src/secrecy.stet and src/private_results.stet). These cover all eight calls that a student can make, other than to sign in or out or to set a password, and compare refusals too:
-- Until a meeting closes, neither its key nor anyone else's answers make any difference to what a student is sent.
+- Until a meeting closes, neither its saved key nor anyone else's answers make any difference to what a student is sent.
 - After that, someone else's answers only make a difference on the parts that the student presented. So they learn nothing of another presenter's result, beyond their own answers. A presenter's counts have no names, but in a small group they may be able to guess.
 - A student's list and agenda never show a draft (src/meetings.stet).
+
+These don't stop a head's mutation from copying the key to where students can read it. That's ruled out only for the two that are given a solution to save.
 
 The compiler checks that only five functions can look inside a key or a sheet of answers: those that read a closed meeting, a student's own answers, a head's key and a head's count of answers, and `State.invariants`.
 
@@ -52,8 +57,8 @@ The compiler checks that only five functions can look inside a key or a sheet of
 ## What's only tested
 
 - That those eight calls are all of a student's. A test goes through the server's routes, and fails on any other that a student can use, unless it's listed as not being about meetings. That the listed ones give nothing away, and that nothing else shows that a draft exists, is tested by playing a scene twice with a different secret.
-- That only heads can use the heads' queries, and that the heads' valid edits are accepted and saved as they were typed.
-- The lab's standings over time, the order of a history, a head's count of who has answered, and who may be given a part. Generated meetings compare the standings and the results with a plain model.
+- That only heads can use the heads' queries, that their valid edits are accepted, and that those to a meeting's details and parts are saved as they were typed. That a deletion is stopped if it would take another head's new work.
+- The lab's standings over time, the order of a history, the counts of who has answered on a head's roster and a student's first screen, and who may be given a part. Generated meetings compare the standings and the results with a plain model.
 - Everything on the page, including the advice, the shares of right answers and a student's totals over time. The tests read each score, table and drawing back, and compare it with figures that were worked out by hand.
 - That no request panics or gets a 500, by a search through generated requests.
 - Lost and late requests, screens that are out of date, answers that race the meeting's opening, and a crash or a failing disk during an answer.

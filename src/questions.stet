@@ -4,6 +4,7 @@ import server/backend { Staff, Tx }
 import server/private_rows { Private }
 import ../share/question { Question, Solution, Wording }
 import ./access
+import ./meeting { Meeting }
 import ./state { State }
 
 // What a head types for one question.
@@ -31,6 +32,14 @@ export mutation add(
   part_id: Text,
   entry: Entry,
 ) -> Text {
+  spec was = old db
+  claim if succeeds and was.meetings.row(meeting_id) is some(earlier) {
+    asked = Question { id: result, part_id, wording: entry.wording, version: 1 }
+    saves_questions(was, db, meeting_id, earlier.questions + [asked])
+  }
+
+  claim if succeeds { saves_solution(was, db, meeting_id, result, entry.solution) }
+
   var saved = access.meeting_to_run(db, head, meeting_id)
   saved.check_not_opened("no question can be added")
   _ = saved.place_of_part(part_id)
@@ -51,6 +60,18 @@ export mutation change(
   id: Text,
   change: Edit<Entry>,
 ) -> Entry {
+  spec was = old db
+  claim if succeeds
+      and was.meetings.row(meeting_id) is some(earlier)
+      and earlier.is_well_divided() {
+    saves_questions(was, db, meeting_id, with_wording(earlier.questions, id, result.wording))
+  }
+
+  claim if succeeds { saves_solution(was, db, meeting_id, id, result.solution) }
+  claim every stored: Entry {
+    if succeeds and change.over(stored) returns typed { result == typed }
+  }
+
   var saved = access.meeting_to_run(db, head, meeting_id)
   at = saved.place_of_question(id)
   key = access.key(db, head, meeting_id)
@@ -96,4 +117,36 @@ pub fn set_solution(edit db: State, head: Staff, meeting_id: Str, id: Str, solut
   }
 
   db.keys.put(meeting_id, Private(meeting_id, key))
+}
+
+// ## What writing a question has to save
+// secrecy.stet proves that the saved key reaches no student. These say that a solution is saved
+// there and nowhere else, so that what students can read doesn't hint at it.
+
+spec fn saves_questions(was: State, db: State, meeting_id: Str, questions: [Question]) -> Bool {
+  identical(db, State { ..was, meetings: db.meetings, keys: db.keys })
+    and db.meetings.differs_only_at(was.meetings, meeting_id)
+    and was.meetings.row(meeting_id) is some(earlier)
+    and db.meetings.row(meeting_id) == Meeting { ..earlier, questions }
+}
+
+spec fn saves_solution(
+  was: State,
+  db: State,
+  meeting_id: Str,
+  id: Str,
+  solution: Solution,
+) -> Bool {
+  db.keys.differs_only_at(was.keys, meeting_id) and every other: Text {
+    db.saved_solution(meeting_id, other)
+      == if other == id { solution } else { was.saved_solution(meeting_id, other) }
+  }
+}
+
+// The same wording keeps its version, and so its answers.
+spec fn with_wording(questions: [Question], id: Str, wording: Wording) -> [Question] {
+  questions.map(question => {
+    if question.id != id or question.wording == wording { return question }
+    Question { ..question, wording, version: question.version + 1 }
+  })
 }
