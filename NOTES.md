@@ -1,13 +1,18 @@
 # Notes
 
 ## Open questions
-The brief doesn't settle these. Each says what the app does for now.
+The brief doesn't settle these. Each says what the app does for now. In the first four, what's allowed can do harm, so please decide those before a release.
 
-1. **What if a listener answers only some questions in a round?** They're counted question by question: an answer counts if the same person answered the same question in the other round too.
-2. **What about someone who missed the talks?** The app takes no attendance. If they answer in both rounds, they count as a listener.
-3. **Does the meeting open at its planned time?** No. Meetings start late, so the day and time are only a plan, and a head opens the meeting and closes the second round by hand.
-4. **May students see each other's results?** No. Each sees only their own, and heads see everyone's. A presenter gets counts and no names, though in a small group they may be able to guess.
-5. **Does "everyone answers" include the head?** No, since heads can read the key.
+1. **Should a result with very few listeners be withheld?** It isn't. With one listener, the presenter's counts are that person's answers, and a presenter who knows who took part can put a name to them. So can one whose listeners all answered alike. The alternative is to show the counts for each choice only above some number of listeners.
+2. **May a part change hands once its talk has been given?** Yes, until the second round closes, so that a head can record a stand-in late. The app can't tell who really spoke. If the record is wrong, the speaker's own answers count toward the talk, someone else gets its result, and that can't be mended after closing. The alternative is to fix the presenters when the second round starts, or to let a head correct them after closing.
+3. **Should students be told when a closed meeting's key is corrected?** They aren't. Their scores just change, and no screen shows the earlier key or who changed it. The alternative is a notice on the results, or a key that locks at closing.
+4. **May a student choose any name?** Yes, even another student's. Results, the roster and the list of presenters show only names, so a head could credit a score, or give a part, to the wrong person. Only the People screen shows addresses. The alternative is unique names, or names that only a head can change.
+5. **Who may be a presenter?** A former head can be given a part of a meeting whose key they could read, and so could teach to the questions. A presenter who is later disabled or made a head keeps their part, and the meeting can open like that. The alternative is to ask for another presenter in both cases.
+6. **What if a listener answers only some questions in a round?** They're counted question by question: an answer counts if the same person answered the same question in the other round too.
+7. **What about someone who missed the talks?** The app takes no attendance. If they answer in both rounds, they count as a listener.
+8. **Does the meeting open at its planned time?** No. Meetings start late, so the day and time are only a plan, and a head opens the meeting and closes the second round by hand.
+9. **May students see each other's results?** No. Each sees only their own, and heads see everyone's. A presenter gets counts and no names. If a head projects the whole room's results, students see how each weak question went, and for a meeting of one part, that's its presenter's result.
+10. **Does "everyone answers" include the head?** No, since heads can read the key.
 
 ## Rules that must always hold
 

@@ -42,7 +42,7 @@ About results (src/figures.stet says what each figure has to be):
 
 About secrets (src/secrecy.stet and src/private_results.stet). These cover all eight calls that a student can make, other than to sign in or out or to set a password, and compare refusals too:
 - Until a meeting closes, neither its saved key nor anyone else's answers make any difference to what a student is sent.
-- After that, someone else's answers only make a difference on the parts that the student presented. So they learn nothing of another presenter's result, beyond their own answers. A presenter's counts have no names, but in a small group they may be able to guess.
+- After that, someone else's answers only make a difference on the parts that the student presented. So they learn nothing of another presenter's result, beyond their own answers. A presenter's counts have no names, but with a single listener they are that person's answers.
 - A student's list and agenda never show a draft (src/meetings.stet).
 
 These don't stop a head's mutation from copying the key to where students can read it. That's ruled out only for the two that are given a solution to save.
