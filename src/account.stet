@@ -1,8 +1,10 @@
 // Joining, signing in, and a user's own account.
 import calls { Edit }
+import error
 import server/backend { Password, Session, User }
 import ../share/joining { anyone_may_join }
 import ./account_mail
+import ./names { name_key }
 import ./roles { Role }
 import ./state { database, State }
 
@@ -18,8 +20,21 @@ export query me(user: User, db: State) -> Me {
 
 export mutation rename(user: User, edit db: State, name: Edit<UserName>) -> UserName {
   new_name = name.over(own_name(db, user))
-  db.names.put(user.id, new_name)
+  set_name(edit db, user.id, new_name)
   new_name
+}
+
+const name_is_taken: Literal = "Someone in the lab already has that name."
+
+// People may keep or recapitalize their own name, even one that already clashes.
+pub fn set_name(edit db: State, user_id: Str, name: UserName) {
+  wanted = name_key(name)
+  is_own = db.names.get(user_id) is some(own) and name_key(own) == wanted
+  if not is_own and db.names.all().values().any(other => name_key(other) == wanted) {
+    fail calls.invalid(name_is_taken, field: "name")
+  }
+
+  db.names.put(user_id, name)
 }
 
 fn own_name(db: State, user: User) -> UserName {
@@ -42,7 +57,7 @@ export mutation join(
   if not anyone_may_join { fail calls.forbidden("You need an invitation to join.") }
   account_mail.check_can_send()
   backend.sign_up_with_code(edit session, email, password, code, database, (draft, user) => {
-    draft.state.names.insert(user.id, name)
+    set_name(edit draft.state, user.id, name) catch _ { fail error.bad_request("{name_is_taken}") }
   })
 }
 

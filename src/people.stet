@@ -17,7 +17,8 @@ import ./roles { Role }
 import ./state { database, State }
 
 // If the role went to whoever joined first, a stranger could take over a new server. If no head
-// can sign in, a new ADMIN_EMAIL adds another, who can then disable the old ones.
+// can sign in, a new ADMIN_EMAIL adds another, who can then disable the old ones. So this is never
+// refused for its name.
 pub fn add_first_head() {
   members.add_admin_from_env_with(
     "ADMIN_EMAIL",
@@ -72,7 +73,9 @@ Invitation is backend.Change {
   fn save(self, staff: Staff, edit db: State, edit tx: Tx) {
     member = password_reset.invite(edit tx, @email, members.as_staff(staff), database)
     give_role(staff, edit db, edit tx, member.id, @role)
-    db.names.put(member.id, @name)
+
+    // If this refuses the name, the member and their mail go with the rest of the transaction.
+    account.set_name(edit db, member.id, @name)
   }
 }
 

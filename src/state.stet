@@ -11,6 +11,7 @@ import server/store
 import ../share/question { Key, Question, Solution }
 import ../share/stage { Round, Stage }
 import ./meeting { Meeting, Part }
+import ./names { name_key }
 import ./roles { Role }
 import ./scoring { Student }
 import ./sheet { Sheet }
@@ -64,6 +65,14 @@ pub State is saved_state.Stored {
     only_own_name = names.all_changes(before.names, (member_id, _, _) => member_id == tx.user_id)
     kept_names = tx.keeps_rule("only a head can set someone else's name", only_own_name or is_head)
     proved require kept_names
+
+    none_taken = names.all_changes(before.names, (id, was, now) => {
+      // Only a head who is added at a start gives themselves their first name.
+      (was is none and id == tx.user_id and is_head) or not after.takes_a_name(id, was, now)
+    })
+
+    kept_untaken = tx.keeps_rule("nobody takes a name that someone else has", none_taken)
+    proved require kept_untaken
 
     only_heads = meetings.all_changes(before.meetings, (_, _, _) => is_head)
       and keys.all_changes(before.keys, (_, _, _) => is_head)
@@ -170,6 +179,16 @@ pub State is saved_state.Stored {
 }
 
 fn State.stage_of(self, meeting_id: Str) -> Stage? { @meetings.get(meeting_id)?.stage }
+
+// Whether this person has gone over to someone else's name. A clash that they keep doesn't count.
+fn State.takes_a_name(self, id: Str, was: UserName?, now: UserName?) -> Bool {
+  name = now else return false
+  wanted = name_key(name)
+  if was is some(earlier) and name_key(earlier) == wanted { return false }
+  @names.keys_in(:all).any(other => {
+    other != id and @names.get(other) is some(theirs) and name_key(theirs) == wanted
+  })
+}
 
 fn State.sits_out_open_meetings(self, user_id: Str) -> Bool {
   @meetings.all().values().all(saved => saved.stage is :closed or saved.sitting_out.has(user_id))

@@ -35,6 +35,8 @@ fn sheet_of(owner: Str) -> Private<Sheet> { Private(owner, Sheet {}) }
 
 fn state_at(stage: Stage) -> State {
   var db = State {}
+  db.names.insert("cy", "Cy Wu")
+  for id in ["wei", "other wei"] { db.names.insert(id, "Wei") }
   db.meetings.insert("m", meeting_at(stage))
   db.keys.insert("m", key_of("m"))
   db.first_answers.insert(("m", "cy"), sheet_of("cy"))
@@ -66,6 +68,29 @@ test "only a head can set someone else's name" {
   user_id = each("ann", "head", "bo")
   expect refusal(user_id, db => db.names.put("ann", "Ann"))
     == unless(user_id != "bo", "only a head can set someone else's name")
+}
+
+const naming_rule = "nobody takes a name that someone else has"
+
+test "nobody takes a name that someone else has" {
+  (user_id, id) = each(("wei", "wei"), ("head", "wei"), ("head", "new"), ("new", "new"))
+  expect refusal(user_id, db => db.names.put(id, " cy  WU")) == naming_rule
+  expect refusal(user_id, db => db.names.put(id, "Cy Li")) is none
+  expect refusal(user_id, db => db.names.put(id, "WEI")) == unless(id == "wei", naming_rule)
+  expect refusal("head", db => {
+    db.names.put(id, "Flo")
+    db.names.put("flo", "Flo")
+  }) == naming_rule
+}
+
+test "a head may only take someone's name as they're added" {
+  is_new = each(false, true)
+  var before = state_at(:draft), tx = saved_state.fake_tx("head", Moment.epoch(), Role.head.rank())
+  if not is_new { before.names.insert("head", "Prof. Onnes") }
+  var after = copy before
+  after.names.put("head", "Cy Wu")
+  saved_state.run_rules(before, after, edit tx)
+  expect tx.broken_rule.map(rule => Text(rule.text())) == unless(is_new, naming_rule)
 }
 
 // ## Meetings
