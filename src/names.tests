@@ -1,8 +1,9 @@
 import calls { Edit }
 import tasks
 import test_tabs { css }
-import server/scenarios { TestClient, anonymous, checkpoint, start, wait }
+import server/scenarios { TestClient, anonymous, checkpoint, start, start_build, wait }
 import ./account { UserName, joined, mailed_code, signed_in }
+import ./helpers { Lab }
 import ./main { play }
 import ./people { id_of, invited }
 import ./reset
@@ -110,5 +111,33 @@ test "a head who is added at a start isn't refused for their name" {
     start(["ADMIN_EMAIL=second@example.com"])
     expect signed_in("second").send(Server.people.list()).map(it => it.name)
       == ["Head of the lab", "Head of the lab"]
+  })
+}
+
+// Older data can have two students with one name. The only way to get that now is to add each as a
+// head at a start.
+test "names that already clash stay until they're changed, and block nothing else" {
+  play(() => {
+    rename(signed_in("head"), "Prof. Onnes")
+    for address in ["wei1", "wei2"] {
+      start(["ADMIN_EMAIL={address}@example.com"])
+      head = signed_in("head")
+      head.send(Server.people.set_role(id_of(head, address), :student))
+    }
+
+    start_build(1, [])
+    (lab, wei) = (Lab(:first_round), signed_in("wei1"))
+    lab.answer(wei, :first, "123")
+    lab.answer(signed_in("wei2"), :first, "123")
+    tab = lab.head.open_tab("{lab.address}/edit")
+    tab.click("Edit Theory")
+    expect tab.texts(css("option")).filter(text => text.contains("wei")).sorted()
+      == ["Head of the lab (wei1@example.com)", "Head of the lab (wei2@example.com)"]
+
+    lab.move_on_to(:closed)
+    rename(wei, "Head of the lab")
+    rename(wei, "HEAD of the lab")
+    rename(wei, "Wei Z")
+    expect rename(wei, "Head of the lab") fails e and e.message == taken
   })
 }

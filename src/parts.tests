@@ -35,7 +35,7 @@ test "a head adds parts, assigns one, reorders them and removes one" with scenar
     }
 
     tab.click("Edit Method")
-    expect tab.texts(css("option")) == ["Nobody yet", "ann"]
+    expect tab.texts(css("option")) == ["Nobody yet", "ann (ann@example.com)"]
     tab.type("Presenter", ann_id)
     tab.click("Save")
     expect head.send(Server.meetings.agenda(id)).talks.map(talk => talk.presenter)

@@ -58,7 +58,9 @@ view OutlineFields(edit outline: Draft<Outline>, people: List<Person>) {
       "Presenter"
       <select value={edit @outline.presenter_id}>
         <option value="">"Nobody yet"</option>
-        for person in @candidates { <option value={person.id}>{person.name}</option> }
+        for person in @candidates {
+          <option value={person.id}>"{person.name} ({person.email})"</option>
+        }
       </select>
     </label>
   </div>
