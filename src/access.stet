@@ -2,7 +2,7 @@
 // test the user themselves. An export that only a head may use says so by taking `Staff`.
 import calls
 import server/backend { Staff, Tx, User }
-import server/members { Member }
+import server/members { Member, Members }
 import server/private_rows
 import ../share/question { Key, Question }
 import ../share/stage { Round }
@@ -156,8 +156,12 @@ pub fn is_current_student(member: Member) -> Bool {
   roles.with_rank(member.role) is :student and not member.disabled
 }
 
+pub fn may_present(everyone: Members, id: Str) -> Bool {
+  everyone.get(id) is some(member) and is_current_student(member)
+}
+
 pub fn check_may_present(tx: Tx, presenter_id: Text?) {
   id = presenter_id else return
-  if tx.members.get(id) is some(member) and is_current_student(member) { return }
+  if may_present(tx.members, id) { return }
   fail calls.invalid("Only a student who is in the lab can present a part.")
 }

@@ -95,6 +95,26 @@ test "a student can't tell that there's a draft" with scenarios {
   })
 }
 
+// Signing in is left out, since Bo would try it with Ann's password, which is meant to stop
+// working.
+test "a student can't tell that a presenter has been disabled" with scenarios {
+  set_time_limit(5m)
+  two_worlds.run(
+    play,
+    worlds => {
+      lab = Lab(:first_round)
+      _ = worlds.secretly(
+        owner: lab.head,
+        outsiders: [lab.bo],
+        () => lab.head.post_call(Server.people.set_disabled(lab.ann_id, true)),
+      )
+
+      lab.answer(lab.bo, :first, "123")
+    },
+    except: ["POST /_calls/account/sign_in"],
+  )
+}
+
 test "nothing that a student reads or does gives away the key while they can still answer"
     with scenarios {
   set_time_limit(5m)

@@ -67,6 +67,13 @@ pub fn Lab.answer(self, student: TestClient, round: Round, picks: Str) {
   }
 }
 
+// `place` is the part's, from 0.
+pub fn Lab.give_part(self, place: Int, presenter_id: Text) {
+  part = @head.send(Server.meetings.agenda(@id)).talks[place].part
+  outline = outline_of(part.outline.title, presenter_id)
+  _ = @head.send(Server.parts.change(@id, part.id, Edit.of(part.outline, outline)))
+}
+
 pub fn Lab.change_question(self, number: Int, entry: questions.Entry) {
   written = @head.send(Server.questions.list(@id))[number - 1]
   _ = @head.send(Server.questions.change(@id, written.id, Edit.of(written.entry, entry)))

@@ -1,11 +1,12 @@
 // What a head does to a whole meeting.
 import calls { Edit, Seen }
 import server/backend { Staff, Tx }
+import server/members { Members }
 import ../share/stage { Stage }
 import ./access
 import ./meeting { Details, Meeting, Part }
 import ./questions { Written }
-import ./state { State }
+import ./state { database, State }
 
 export mutation add(_head: Staff, edit db: State, edit tx: Tx, details: Details) -> Text {
   id = tx.new_id()
@@ -26,7 +27,7 @@ export mutation set_details(
 }
 
 // The page names the stage that it wants, so a second press or a second head can't skip one.
-export mutation move_to(head: Staff, edit db: State, id: Text, stage: Stage) {
+export mutation move_to(head: Staff, edit db: State, edit tx: Tx, id: Text, stage: Stage) {
   var saved = access.meeting_to_run(db, head, id)
   if saved.stage == stage { return }
   if saved.stage.next() != stage {
@@ -35,10 +36,23 @@ export mutation move_to(head: Staff, edit db: State, id: Text, stage: Stage) {
     )
   }
 
-  gaps = saved.gaps()
+  gaps = saved.gaps() + presenters_to_replace(saved, tx.members)
   if not gaps.is_empty() { fail calls.invalid(gaps.join(" ")) }
   saved.stage = stage
   db.meetings.put(id, saved)
+}
+
+// An agenda has the other gaps. These aren't there, since students aren't told of them.
+export query presenter_gaps(head: Staff, id: Text) -> List<Text> {
+  presenters_to_replace(access.meeting_to_run(database.state(), head, id), database.members())
+}
+
+// A sentence for each part whose presenter keeps the meeting from being published or opened.
+fn presenters_to_replace(saved: Meeting, everyone: Members) -> List<Text> {
+  if saved.stage.has_opened() { return [] }
+  saved.parts
+    .filter(part => part.outline.presenter_id is some(id) and not access.may_present(everyone, id))
+    .map(part => "Give “{part.outline.title}” to a student who is still in the lab.")
 }
 
 // What a head knew of a meeting when they chose to delete it. Answers are left out, since they keep

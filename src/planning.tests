@@ -5,8 +5,9 @@ import ./account { joined, signed_in }
 import ./helpers { Lab }
 import ./main { play }
 import ./meetings { details_of }
+import ./overview
 import ./parts { outline_of, seen_part }
-import ./people { invited }
+import ./people { id_of, invited }
 import ./questions { entry_of }
 
 // The meeting as a head's screen would show it now.
@@ -245,5 +246,77 @@ test "the editor offers just what may still change" with scenarios, test_tabs {
     expect tab.is_visible("Edit Q1")
     expect lab.ann.open_tab("{lab.address}/edit").texts(css("h1"))
       == ["You don't have permission to do that."]
+  })
+}
+
+// ## Presenters who are no longer students
+
+const theory_gap = "Give “Theory” to a student who is still in the lab."
+
+fn disable_or_promote(lab: Lab, id: Text) {
+  if each(false, true) {
+    lab.head.send(Server.people.set_disabled(id, true))
+  } else {
+    lab.head.send(Server.people.set_role(id, :head))
+  }
+}
+
+test "a meeting isn't published or opened while a presenter is disabled or a head"
+    with scenarios, test_tabs {
+  play(() => {
+    (stage, button) = each((Stage.draft, "Publish"), (Stage.first_round, "Open the meeting"))
+    lab = Lab(stage)
+    (tab, editor) = (lab.head.open_tab(lab.address), lab.head.open_tab("{lab.address}/edit"))
+    disable_or_promote(lab, lab.ann_id)
+    expect lab.move_on_to(:talks) fails e and e.message == theory_gap
+    wait(15s)
+    expect tab.is_visible("Still to do: {theory_gap}") and tab.is_disabled(button)
+    expect editor.is_visible("Still to do: {theory_gap}") and lab.stage() == stage
+    if stage is :draft { expect editor.is_disabled(button) }
+
+    lab.give_part(0, lab.cy_id)
+    expect becomes_true(15s, () => not tab.screen().contains("Still to do"))
+    tab.click(button)
+    tab.click("Yes, go on")
+    expect lab.stage() == stage.next()
+  })
+}
+
+test "answering goes on while presenters are disabled, and it opens once they're enabled"
+    with scenarios {
+  play(() => {
+    lab = Lab(:first_round)
+    ids = [lab.ann_id, id_of(lab.head, "bo")]
+    for id in ids { lab.head.send(Server.people.set_disabled(id, true)) }
+    expect lab.move_on_to(:talks) fails e
+      and e.message == "{theory_gap} Give “Method” to a student who is still in the lab."
+    lab.answer(lab.cy, :first, "123")
+    for id in ids { lab.head.send(Server.people.set_disabled(id, false)) }
+    lab.move_on_to(:talks)
+  })
+}
+
+test "a former head may present, and so may a student who is only invited" with scenarios {
+  play(() => {
+    lab = Lab(:draft)
+    lab.head.send(Server.people.set_role(lab.ann_id, :head))
+    lab.head.send(Server.people.set_role(lab.ann_id, :student))
+    lab.head.send(Server.people.invite("di", "di@example.com", :student))
+    lab.give_part(1, id_of(lab.head, "di"))
+    expect lab.move_on_to(:talks) succeeds
+  })
+}
+
+test "a meeting that has opened goes on to its close without its presenter" with scenarios {
+  play(() => {
+    lab = Lab(:first_round)
+    lab.answer(lab.cy, :first, "2--")
+    lab.move_on_to(:talks)
+    disable_or_promote(lab, lab.ann_id)
+    expect lab.head.send(Server.planning.presenter_gaps(lab.id)).is_empty()
+    lab.move_on_to(:second_round)
+    lab.answer(lab.cy, :second, "1--")
+    lab.move_on_to(:closed)
+    expect lab.head.send(Server.overview.of_meeting(lab.id)).reports[0].tally.score() == 100
   })
 }

@@ -94,6 +94,12 @@ pub State is saved_state.Stored {
     kept_ready = tx.keeps_rule("a meeting only moves on with every part ready", is_ready)
     proved require kept_ready
 
+    by_students =
+      meetings.all_changes(before.meetings, (_, was, now) => starts_with_students(was, now, tx))
+    kept_students =
+      tx.keeps_rule("no presenter is disabled or a head at publishing or opening", by_students)
+    proved require kept_students
+
     is_versioned =
       meetings.all_changes(before.meetings, (_, was, now) => numbers_wordings(was, now))
     tx.guard_rule("a reworded question gets a new version", is_versioned)
@@ -260,6 +266,16 @@ fn is_ready_to_move(was: Meeting?, now: Meeting?) -> Bool {
   if later.stage == earlier.stage { return true }
   not later.parts.is_empty() and later.parts.all(part => {
     has_presenter(part) and later.questions.any(question => question.part_id == part.id)
+  })
+}
+
+fn starts_with_students(was: Meeting?, now: Meeting?, tx: saved_state.Tx) -> Bool {
+  (some(earlier), some(later)) = (was, now) else return true
+  if later.stage == earlier.stage or later.stage is :second_round | :closed { return true }
+  later.parts.all(part => {
+    id = part.outline.presenter_id else return true
+    member = tx.members.get(id) else return true
+    not member.disabled and member.role < Role.head.rank()
   })
 }
 

@@ -169,6 +169,28 @@ test "a meeting only moves on with every part ready" {
   expect refusal_to_save(from, Meeting { ..changed, stage: from }) is none
 }
 
+test "no presenter is disabled or a head at publishing or opening" {
+  (at, standing) = (each(0..4), each("student", "disabled", "head"))
+  var tx = saved_state.fake_tx("head", Moment.epoch(), Role.head.rank())
+  id = copy members.add_account(edit tx, "ed@example.com", members.no_password(), database).id
+  match standing {
+    "disabled" => members.disable(edit tx, id, members.allowed_by_app(), database)
+    "head" => members.set_role(edit tx, id, Role.head.rank(), members.allowed_by_app(), database)
+    else => {}
+  }
+
+  var before = state_at(Stage.all[at]), planned = meeting_at(Stage.all[at])
+  planned.parts[1].outline.presenter_id = id
+  before.meetings.put("m", planned)
+  var after = copy before
+  after.meetings.put("m", Meeting { ..planned, stage: Stage.all[at + 1] })
+  saved_state.run_rules(before, after, edit tx)
+  expect tx.broken_rule.map(rule => Text(rule.text())) == unless(
+    standing == "student" or planned.stage is :talks | :second_round,
+    "no presenter is disabled or a head at publishing or opening",
+  )
+}
+
 test "a reworded question gets a new version" {
   var reworded = meeting_at(:first_round)
   reworded.questions[0].wording.prompt = "Why not?"

@@ -19,6 +19,8 @@ view EditorScreen(id: Text) at "/meetings/{id}/edit" in Shell {
   live agenda = await Server.meetings.agenda(id)
   live people = await Server.people.list()
   live questions = await Server.questions.list(id)
+  live presenter_gaps = await Server.planning.presenter_gaps(id)
+  live gaps = @agenda.gaps + @presenter_gaps
   var is_editing_details = false
 
   <title>"Editing {@agenda.details.title}"</title>
@@ -26,13 +28,13 @@ view EditorScreen(id: Text) at "/meetings/{id}/edit" in Shell {
     if not @agenda.stage.has_opened() { <DeleteButton agenda={@agenda} questions={@questions}/> }
     <button on.click={@is_editing_details = true}><Icon name={icons.pencil}/>"Edit details"</button>
     if @agenda.stage is :draft {
-      <NextStageButton agenda={@agenda}/>
+      <NextStageButton agenda={@agenda} gaps={@gaps}/>
     } else {
       <a class="button primary" href="/meetings/{id}">"Go to the meeting"</a>
     }
   </PaperHeading>
   <p class="alert">{what_may_change(@agenda.stage)}</p>
-  if not @agenda.talks.is_empty() { <Gaps agenda={@agenda}/> }
+  if not @agenda.talks.is_empty() { <Gaps gaps={@gaps}/> }
   <div class="with-aside">
     <aside><PartList agenda={@agenda} people={@people} questions={@questions}/></aside>
     <div class="sections">

@@ -3,6 +3,7 @@
 import extra/data_table
 import ../../share/stage { Round, Stage }
 import ../../src/meetings { Agenda }
+import ../../src/planning
 import ../../src/roster { Progress }
 import ./layout { Named }
 import ./stage_controls { Gaps, NextStageButton }
@@ -10,6 +11,8 @@ import ./talks { RunningOrder }
 
 pub view RosterPanel(agenda: Agenda) {
   live roster = Server.roster.progress(agenda.id)
+  live presenter_gaps = Server.planning.presenter_gaps(agenda.id)
+  live gaps = agenda.gaps + (@presenter_gaps else [])
   live columns = [
     data_table.column("name", "Student"),
     data_table.column("first", "Round 1"),
@@ -17,10 +20,12 @@ pub view RosterPanel(agenda: Agenda) {
   ]
   live table = data_table.table(@roster, row => row.id, @columns, default_sort: "name")
 
-  <Gaps agenda={agenda}/>
+  <Gaps gaps={@gaps}/>
   <div class="with-aside">
     <aside class="stack">
-      if @roster is some(students) { <NextStep agenda={agenda} students={students}/> }
+      if @roster is some(students) {
+        <NextStep agenda={agenda} gaps={@gaps} students={students}/>
+      }
       <RunningOrder agenda={agenda}/>
     </aside>
     <div class="stack">
@@ -61,7 +66,7 @@ table guidance(stage: Stage) -> Str {
   else         => "Close the round when everyone has answered."
 }
 
-view NextStep(agenda: Agenda, students: List<Progress>) {
+view NextStep(agenda: Agenda, gaps: List<Text>, students: List<Progress>) {
   live round = agenda.stage.open_round()
   live unfinished = if @round is some(open) { names_of_unfinished(students, open) } else { [] }
 
@@ -73,7 +78,7 @@ view NextStep(agenda: Agenda, students: List<Progress>) {
       </p>
     }
     <p class="muted">{guidance(agenda.stage)}</p>
-    <NextStageButton agenda={agenda} unfinished={@unfinished}/>
+    <NextStageButton agenda={agenda} gaps={gaps} unfinished={@unfinished}/>
   </div>
 }
 

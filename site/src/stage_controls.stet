@@ -35,7 +35,7 @@ table wording_for(next: Stage) -> (Str, Str) {
 }
 
 // `unfinished` names the students who haven't answered everything.
-pub view NextStageButton(agenda: Agenda, unfinished: List<Text> = []) {
+pub view NextStageButton(agenda: Agenda, gaps: List<Text>, unfinished: List<Text> = []) {
   // `next` is what the button said when it was pressed, so that two heads can't skip a stage.
   action move_to(next: Stage) {
     skip if running
@@ -49,14 +49,14 @@ pub view NextStageButton(agenda: Agenda, unfinished: List<Text> = []) {
   }
 
   if agenda.stage.next() is some(next) {
-    <button class="primary" disabled={not agenda.gaps.is_empty()} on.click={move_to(next)}>
+    <button class="primary" disabled={not gaps.is_empty()} on.click={move_to(next)}>
       {wording_for(next).0}
     </button>
   }
 }
 
-pub view Gaps(agenda: Agenda) {
-  if not agenda.gaps.is_empty() {
-    <p class="alert warning">"Still to do: {agenda.gaps.join(" ")}"</p>
+pub view Gaps(gaps: List<Text>) {
+  if not gaps.is_empty() {
+    <p class="alert warning">"Still to do: {gaps.join(" ")}"</p>
   }
 }
