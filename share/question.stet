@@ -23,11 +23,23 @@ pub data Question { key id: Text, part_id: Text, wording: Wording, version: Int 
 
 pub data Solution { choice_id: Int, explanation: Explanation }
 
-// A meeting's key.
-pub data Key { solutions: Map<Text, Solution> = Map() }  // by question id
+// A meeting's key. Both maps are by question id.
+pub data Key {
+  solutions: Map<Text, Solution> = Map(),
+
+  // The choice that was right at closing, for each solution that has been saved since. Any other
+  // is still as it was then, so a meeting that closed before these were kept needs no upgrade.
+  at_closing: Map<Text, Int> = Map(),
+}
 
 pub fn Wording.has_choice(self, id: Int) -> Bool { @choices.any(choice => choice.id == id) }
 
 pub fn Key.solution_to(self, question: Question) -> Solution {
   @solutions.get(question.id) else panic("a question is always saved with its solution")
+}
+
+// The choice that was right at closing, or none if it still is.
+pub fn Key.corrected_from(self, question: Question) -> Int? {
+  earlier = try @at_closing.get(question.id)
+  if earlier == @solution_to(question).choice_id { none } else { earlier }
 }

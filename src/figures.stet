@@ -45,3 +45,15 @@ pub spec fn is_talk_result(tally: Tally, db: State, id: Str, part: Part) -> Bool
   db.meetings.row(id) is some(saved)
     and every change: Change { tally.count(change) == of_talk(db, id, saved, part, change) }
 }
+
+// The choice that was right at closing, if another is right now.
+pub spec fn correction(key: Key, question: Question) -> Int? {
+  then = state.right_at_closing(key, question)
+  if then == key.solutions.get(question.id)?.choice_id { none } else { then }
+}
+
+// Whether `count` of this meeting's questions have another right answer than they had at closing.
+pub spec fn is_count_corrected(count: Int, db: State, id: Str) -> Bool {
+  db.meetings.row(id) is some(saved)
+    and count == saved.questions.count(it => correction(db.saved_key(id), it) is not none)
+}

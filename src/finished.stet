@@ -45,3 +45,11 @@ pub fn Finished.gains_of(self, student: Student) -> Tally {
 
   scoring.listener_tally(student, @meeting, @key)
 }
+
+pub fn Finished.count_corrected(self) -> Size {
+  claim every db: State {
+    if @is_read_from(db) { figures.is_count_corrected(result, db, @id) }
+  }
+
+  @meeting.questions.count(question => @key.corrected_from(question) is not none)
+}

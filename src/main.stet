@@ -25,6 +25,7 @@ claim never uses private_rows.read_as except [
   access.own_sheet,
   access.count_answered,
   access.if_finished,
+  state.State.rules,
   state.State.invariants,
 ]
 

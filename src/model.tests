@@ -34,6 +34,7 @@ data Model {
   stage: Stage = :first_round,
   presenters: [Int; 2] = [0, 1],
   right: [Int; 3] = [1, 2, 3],
+  right_at_closing: [Int; 3] = [1, 2, 3],
   versions: [Int; 3] = [1, 1, 1],
   sits_out: [Bool; 3] = [false; 3],
   picks: Map<(Int, Round, Int), Pick> = Map(),  // by student, round and question
@@ -57,6 +58,10 @@ fn Model.tally(self, students: [Int], questions: [Int]) -> Tally {
   }
 
   tally
+}
+
+fn Model.mark(self, question: Int) -> Int? {
+  if @right[question] == @right_at_closing[question] { none } else { @right_at_closing[question] }
 }
 
 const all: [Int] = [0, 1, 2]
@@ -124,7 +129,14 @@ fn tally_in(standings: [Standing], student: Int) -> Tally {
 
 fn compare_results(lab: Lab, model: Model) {
   standings = lab.head.send(Server.history.of_lab())
-  expect lab.head.send(Server.overview.of_meeting(lab.id)).tally == model.tally(all, all)
+  room = lab.head.send(Server.overview.of_meeting(lab.id))
+  expect room.tally == model.tally(all, all)
+
+  marks = all.map(question => model.mark(question))
+  corrected = marks.count(mark => mark is not none)
+  expect room.reports.flat_map(report => report.questions).map(it => it.corrected_from) == marks
+  expect room.corrected == corrected
+
   for student in all {
     own_parts = [0, 1].filter(part => model.presenters[part] == student)
     talks = own_parts.map(part => model.tally(all, all.filter(question => question / 2 == part)))
@@ -133,6 +145,7 @@ fn compare_results(lab: Lab, model: Model) {
 
     results = client(lab, student).send(Server.results.mine(lab.id))
     expect results.gains == gains and results.presented.map(report => report.tally) == talks
+    expect results.review.map(it => it.corrected_from) == marks and results.corrected == corrected
     expect tally_in(standings.listeners, student) == gains
     expect tally_in(standings.presenters, student) == all_talks
   }
@@ -149,6 +162,7 @@ test "a meeting goes as a plain model says" (choices: [[Index?; 9]; 2], steps: [
     for at, stage in Stage.all[1..] {
       lab.move_on_to(stage)
       model.stage = stage
+      if stage is :closed { model.right_at_closing = model.right }
       if stage.open_round() is some(round) {
         skipped = if round is :first { 6 } else { 4 }  // Cy's first answer, and then Bo's second
         for i, choice in choices[Int(round)] {

@@ -9,8 +9,9 @@ import ./state { State }
 
 pub data Listener { id: Text, name: Text, gains: Tally }
 
-// `listeners` has everyone who answered anything, even if none of it counts.
-pub data Overview { tally: Tally, reports: List<PartReport>, listeners: List<Listener> }
+// `listeners` has everyone who answered anything, even if none of it counts. `corrected` counts the
+// questions whose right answer isn't what it was at closing.
+pub data Overview { tally: Tally, reports: List<PartReport>, listeners: List<Listener>, corrected: Size }
 
 export query of_meeting(head: Staff, db: State, meeting_id: Text) -> Overview {
   claim succeeds == (db.meetings.row(meeting_id)?.stage == :closed)
@@ -34,6 +35,8 @@ export query of_meeting(head: Staff, db: State, meeting_id: Text) -> Overview {
     }
   }
 
+  claim if succeeds { figures.is_count_corrected(result.corrected, db, meeting_id) }
+
   finished = access.finished(db, User.of_staff(head), meeting_id)
   by_part = finished.meeting.parts.map(part => reports.on_part(finished, part))
   Overview {
@@ -44,5 +47,6 @@ export query of_meeting(head: Staff, db: State, meeting_id: Text) -> Overview {
       name: account.name_of(db, student.id),
       gains: finished.gains_of(student),
     }),
+    corrected: finished.count_corrected(),
   }
 }

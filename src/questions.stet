@@ -110,6 +110,12 @@ pub fn set_solution(edit db: State, head: Staff, meeting_id: Str, id: Str, solut
   }
 
   var key = access.key(db, head, meeting_id)
+  if db.meetings.get(meeting_id)?.stage == :closed
+      and not key.at_closing.has(id)
+      and key.solutions.get(id) is some(earlier) {
+    key.at_closing[id] = earlier.choice_id
+  }
+
   if solution is some(given) {
     key.solutions[id] = given
   } else {

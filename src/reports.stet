@@ -11,7 +11,13 @@ import ./state { State }
 // How many of the listeners who count gave this answer in each round.
 pub data Votes { pick: Pick, before: Size, after: Size }
 
-pub data QuestionReport { question: Question, solution: Solution, tally: Tally, votes: List<Votes> }
+pub data QuestionReport {
+  question: Question,
+  solution: Solution,
+  corrected_from: Int?,  // the choice that was right at closing, if another is now
+  tally: Tally,
+  votes: List<Votes>,
+}
 
 pub data PartReport {
   key part_id: Text,
@@ -43,6 +49,7 @@ fn on_question(part: Part, question: Question, students: [Student], key: Key) ->
   QuestionReport {
     question,
     solution: key.solution_to(question),
+    corrected_from: key.corrected_from(question),
     tally: scoring.question_tally(students, part, question, key),
     votes: picks.map(pick => Votes {
       pick,
@@ -77,6 +84,7 @@ pub spec fn QuestionReport.is_of(
   opaque
   @question == question
     and @solution == key.solutions.get(question.id)
+    and @corrected_from == figures.correction(key, question)
     and (every change: Change {
       @tally.count(change) == students.count(student => shows(student, part, question, key, change))
     })

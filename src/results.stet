@@ -14,12 +14,19 @@ import ./state { State }
 pub data Reviewed {
   question: Question,
   solution: Solution,
+  corrected_from: Int?,  // the choice that was right at closing, if another is now
   first: Pick?,
   second: Pick?,
   change: Change?,
 }
 
-pub data MyResults { gains: Tally, review: List<Reviewed>, presented: List<PartReport> }
+// `corrected` counts the questions whose right answer isn't what it was at closing.
+pub data MyResults {
+  gains: Tally,
+  review: List<Reviewed>,
+  presented: List<PartReport>,
+  corrected: Size,
+}
 
 export query mine(user: User, db: State, meeting_id: Text) -> MyResults {
   claim succeeds == (db.meetings.row(meeting_id)?.stage == :closed)
@@ -31,6 +38,7 @@ export query mine(user: User, db: State, meeting_id: Text) -> MyResults {
     gains: finished.gains_of(me),
     review: review(me, saved, finished.key),
     presented: saved.parts_of(user.id).map(part => reports.on_part(finished, part)),
+    corrected: finished.count_corrected(),
   }
 }
 
@@ -48,6 +56,7 @@ fn reviewed(me: Student, part: Part, question: Question, key: Key) -> Reviewed {
   Reviewed {
     question,
     solution: key.solution_to(question),
+    corrected_from: key.corrected_from(question),
     first: me.first.pick_for(question),
     second: me.second.pick_for(question),
     change: scoring.change_on(me, part, question, key),
@@ -62,6 +71,7 @@ pub spec fn MyResults.is_of(self, db: State, id: Str, user_id: Text) -> Bool {
   own = saved.parts.filter(part => part.outline.presenter_id == user_id)
   figures.is_gains(@gains, db, id, user_id)
     and is_review(@review, db.saved_student(id, user_id), saved, db.saved_key(id))
+    and figures.is_count_corrected(@corrected, db, id)
     and @presented.size == own.size
     and every i, part in own { @presented[i].is_of(db, id, part) }
 }
@@ -80,6 +90,7 @@ spec fn row_for(me: Student, part: Part, question: Question, key: Key) -> Review
   Reviewed {
     question,
     solution: key.solutions.get(question.id) else Solution { choice_id: 0, explanation: "" },
+    corrected_from: figures.correction(key, question),
     first: me.first.pick_for(question),
     second: me.second.pick_for(question),
     change: Change.all.first_where(change => scoring.shows(me, part, question, key, change)),

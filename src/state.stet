@@ -107,6 +107,15 @@ pub State is saved_state.Stored {
       proved require if before.is_valid() { is_versioned }
     }
 
+    remembers = keys.all_changes(before.keys, (id, was, now) => {
+      keeps_closing_key(before.meetings.get(id), key_in(was), key_in(now))
+    })
+
+    tx.guard_rule("what was right at closing is never forgotten", remembers)
+    if not tx.skips_proof {
+      proved require if before.is_valid() { remembers }
+    }
+
     // A sheet is only removed along with its meeting, which can't be deleted once it has opened.
     first_in_time = first_answers.all_changes(before.first_answers, (key, _, sheet) => {
       if sheet is none { not meetings.has(key.0) } else { before.stage_of(key.0) == :first_round }
@@ -198,6 +207,26 @@ fn State.takes_a_name(self, id: Str, was: UserName?, now: UserName?) -> Bool {
 
 fn State.sits_out_open_meetings(self, user_id: Str) -> Bool {
   @meetings.all().values().all(saved => saved.stage is :closed or saved.sitting_out.has(user_id))
+}
+
+fn key_in(row: Private<Key>?) -> Key {
+  stored = row else return Key {}
+  stored.read(private_rows.read_as(stored.owner)) else panic("a row's owner can read it")
+}
+
+// For a closed meeting, `keeps_closing_key` sees to it that this is what its name says.
+pub fn right_at_closing(key: Key, question: Question) -> Int? {
+  if key.at_closing.get(question.id) is some(choice_id) { return choice_id }
+  key.solutions.get(question.id)?.choice_id
+}
+
+// Nothing is noted until the meeting has closed, and from then on the same choice is remembered.
+fn keeps_closing_key(meeting: Meeting?, was: Key, now: Key) -> Bool {
+  if meeting is some(saved) and saved.stage is :closed {
+    saved.questions.all(it => right_at_closing(now, it) == right_at_closing(was, it))
+  } else {
+    now.at_closing.size <= was.at_closing.size
+  }
 }
 
 // Whether each sheet that was added or edited is the caller's, and the caller is a student.

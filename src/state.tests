@@ -200,6 +200,31 @@ test "a reworded question gets a new version" {
     == unless(version == 2, "a reworded question gets a new version")
 }
 
+const closing_rule = "what was right at closing is never forgotten"
+
+// The key in which `right` is the second solution, and `noted` is what that was at closing.
+fn corrected_key(right: Int, noted: Int?) -> Private<Key> {
+  var key = key_in(key_of("m", right: right))
+  if noted is some(choice_id) { key.at_closing["on p"] = choice_id }
+  Private("m", key)
+}
+
+test "a correction notes what was right at closing, and nothing is noted before then" {
+  (stage, noted) = (Stage.all[each(0..5)], each(none, some(1), some(2), some(3)))
+  expect refusal("head", stage, db => db.keys.put("m", corrected_key(2, noted)))
+    == unless(if stage is :closed { noted == 1 } else { noted is none }, closing_rule)
+}
+
+test "a second correction keeps what the first noted" {
+  noted = each(none, some(1), some(2))
+  var before = state_at(:closed), tx = saved_state.fake_tx("head", Moment.epoch(), Role.head.rank())
+  before.keys.put("m", corrected_key(2, 1))
+  var after = copy before
+  after.keys.put("m", corrected_key(3, noted))
+  saved_state.run_rules(before, after, edit tx)
+  expect tx.broken_rule.map(rule => Text(rule.text())) == unless(noted == 1, closing_rule)
+}
+
 // ## Answers
 
 const first_rule = "first answers lock when the meeting opens"
