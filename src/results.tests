@@ -1,10 +1,14 @@
 import test_tabs { BrowserTab, css }
-import server/scenarios { becomes_true }
+import server/scenarios { becomes_true, kill, start }
 import ../share/stage { Stage }
 import ./account { signed_in }
+import ./answers
 import ./helpers { Lab }
+import ./history
 import ./main { play }
+import ./meetings
 import ./people { invited }
+import ./questions { Entry, entry_of }
 
 with scenarios, test_tabs
 
@@ -89,5 +93,89 @@ test "results follow a correction to the key" {
       15s,
       () => tally_card(desk) == "+100, 0 of 2 right, 2 of 2 right, 2, 0, 0, 0",
     )
+  })
+}
+
+// ## Being told of a correction
+
+const one_corrected =
+  "1 question was corrected after closing. These results follow the corrected key."
+
+const was_a = "Corrected after closing At closing, the right answer was A, “One”."
+const was_c = "Corrected after closing At closing, the right answer was C, “Three”."
+
+// The notice at the top, and then each question's mark.
+fn told(tab: BrowserTab) -> List<Text> { tab.texts(css("main > .alert, .correction")) }
+
+test "everyone is told what was right at closing, until the key is changed back" {
+  play(() => {
+    lab = Lab(:first_round)
+    for student in [copy lab.bo, copy lab.cy] { lab.answer(student, :first, "2--") }
+    lab.move_on_to(:second_round)
+    for student in [copy lab.bo, copy lab.cy] { lab.answer(student, :second, "1--") }
+    lab.move_on_to(:closed)
+
+    scores: [(Int, Str)] = [(1, "+100"), (2, "−100"), (3, "0"), (1, "+100"), (2, "−100")]
+    for (right, score) in scores {
+      lab.change_question(1, entry_of("Q1", right))
+      once: List<Text> = if right == 1 { [] } else { [one_corrected, was_a] }
+
+      // A talk's report has the question in its advice too.
+      twice: List<Text> = if right == 1 { [] } else { [one_corrected, was_a, was_a] }
+      (ann, bo) = (lab.ann.open_tab(lab.address), lab.bo.open_tab(lab.address))
+      (cy, head) = (lab.cy.open_tab(lab.address), lab.head.open_tab(lab.address))
+      expect ann.texts(css(".tally .score")) == [score] and told(ann) == twice
+      bo.click("As a listener")
+      expect told(bo) == once and told(cy) == once and told(head) == once
+      head.click("Presenters")
+      expect told(head) == twice
+      head.click("Listeners")
+      expect head.is_visible(one_corrected) == (right != 1)
+      for tab in [ann, bo, cy, head] { tab.close() }
+    }
+  })
+}
+
+// Closing saves nothing that it didn't before marks were kept, so this is an older meeting too.
+test "each corrected question has its own mark, which outlasts a restart" {
+  play(() => {
+    lab = Lab(:closed)
+    tab = lab.cy.open_tab(lab.address)
+    expect told(tab).is_empty()
+    lab.change_question(1, entry_of("Q1", 2))
+    expect becomes_true(15s, () => told(tab) == [one_corrected, was_a])
+    lab.change_question(3, entry_of("Q3", 2))
+    kill()
+    start([])
+    tab.reload()
+    expect told(tab) == [one_corrected.replace("1 question was", "2 questions were"), was_a, was_c]
+    expect tab.texts(css(".question:has(.correction) .prompt")) == ["Q1", "Q3"]
+  })
+}
+
+fn sent_to_cy(lab: Lab) -> List<Text> {
+  [
+    lab.cy.post_call(Server.meetings.list()),
+    lab.cy.post_call(Server.meetings.agenda(lab.id)),
+    lab.cy.post_call(Server.answers.mine(lab.id)),
+    lab.cy.post_call(Server.results.mine(lab.id)),
+    lab.cy.post_call(Server.history.mine()),
+  ].map(reply => reply.body)
+}
+
+test "a correction before closing leaves no mark, and nor does a new explanation" {
+  play(() => {
+    lab = Lab(:second_round)
+    (before, entry) = (sent_to_cy(lab), entry_of("Q1", 2))
+    lab.change_question(1, entry)
+    expect sent_to_cy(lab) == before
+
+    lab.move_on_to(:closed)
+    tab = lab.cy.open_tab(lab.address)
+    expect told(tab).is_empty()
+    solution = Solution { choice_id: 2, explanation: "See figure 3." }
+    lab.change_question(1, Entry { ..entry, solution })
+    tab.reload()
+    expect tab.is_visible("See figure 3.") and told(tab).is_empty()
   })
 }

@@ -3,6 +3,7 @@ import icons { Icon }
 import locale
 import ../../src/reports { QuestionReport }
 import ./choices { describe }
+import ./corrections { CorrectionMark }
 
 pub view Advice(title: Str, questions: [QuestionReport]) {
   // A talk that took a right answer away misled someone, which is worse than not reaching them.
@@ -16,7 +17,11 @@ pub view Advice(title: Str, questions: [QuestionReport]) {
       <h3><Icon name={icons.lightbulb}/>{title}</h3>
       <ol>
         for it in @weak key it.question.id {
-          <li><strong>{it.question.wording.prompt}</strong><p>{diagnosis(it)}</p></li>
+          <li>
+            <strong>{it.question.wording.prompt}</strong>
+            <CorrectionMark question={it.question} corrected_from={it.corrected_from}/>
+            <p>{diagnosis(it)}</p>
+          </li>
         }
       </ol>
     </div>

@@ -52,7 +52,7 @@ table what_may_change(stage: Stage) -> Str {
   :draft                  => "This is a draft. Students can't see it until it's published."
   :first_round            => "Students are answering. If you reword a question or its choices, they'll have to answer it again."
   :talks or :second_round => "The questions are fixed. You can still correct the key, or give a part to a stand-in."
-  :closed                 => "The results are out. If you correct the key, they'll follow it."
+  :closed                 => "The results are out. If you change a right answer, they'll follow it, and say that it was corrected."
 }
 
 view DeleteButton(agenda: Agenda, questions: List<Written>) {

@@ -4,6 +4,7 @@ import widgets/tabs
 import ../../src/meetings { Agenda }
 import ../../src/overview { Overview }
 import ./advice { Advice }
+import ./corrections { CorrectionNotice }
 import ./talk_report { TalkReports, talk_of }
 import ./tally_table { TallyRow, TallyTable }
 import ./tally_views { TallyCard }
@@ -20,6 +21,7 @@ pub view HeadResults(agenda: Agenda) {
 
   overview = @loaded else return
 
+  <CorrectionNotice count={overview.corrected}/>
   <tabs.Tabs
     id="subjects"
     aria-label="Results"

@@ -3,6 +3,7 @@ import ../../src/meetings { Agenda }
 import ../../src/results { MyResults, Reviewed }
 import ../../src/sheet { Pick }
 import ./choices { ChoiceLabel, Why }
+import ./corrections { CorrectionMark }
 import ./talks { TalkHeading }
 import ./tally_views { ChangeBadge, TallyCard }
 
@@ -44,6 +45,7 @@ view ReviewedQuestion(reviewed: Reviewed, is_own_part: Bool) {
         </small>
       }
     </div>
+    <CorrectionMark question={reviewed.question} corrected_from={reviewed.corrected_from}/>
     <ul class="choices">
       for choice in reviewed.question.wording.choices {
         <li>

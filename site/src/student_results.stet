@@ -2,6 +2,7 @@
 import widgets/tabs
 import ../../src/meetings { Agenda }
 import ../../src/results
+import ./corrections { CorrectionNotice }
 import ./listener_results { ListenerResults }
 import ./talk_report { TalkReports }
 
@@ -16,6 +17,7 @@ pub view StudentResults(agenda: Agenda) {
 
   mine = @results else return
 
+  <CorrectionNotice count={mine.corrected}/>
   if mine.presented.is_empty() {
     <ListenerResults agenda={agenda} results={mine}/>
   } else {

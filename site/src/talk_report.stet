@@ -3,6 +3,7 @@ import ../../src/meetings { Agenda, Talk }
 import ../../src/reports { PartReport, QuestionReport }
 import ./advice { Advice }
 import ./choices { ChoiceLabel, Why }
+import ./corrections { CorrectionMark }
 import ./talks { TalkHeading }
 import ./tally_views { ChangeCounts, TallyCard }
 
@@ -46,6 +47,7 @@ view TalkReport(talk: Talk, report: PartReport) {
 view QuestionVotes(report: QuestionReport) {
   <div class="card question">
     <h3 class="prompt">{report.question.wording.prompt}</h3>
+    <CorrectionMark question={report.question} corrected_from={report.corrected_from}/>
     <ChangeCounts tally={report.tally}/>
     <div class="votes">
       <div aria-hidden="true"><span></span><small>"Before"</small><small>"After"</small></div>
