@@ -9,7 +9,14 @@ import ./meeting { Details, Meeting }
 import ./state { State }
 
 // `presenting` covers all the parts that the student presented, and is none if there weren't any.
-pub data MeetingResult { key id: Text, details: Details, listening: Tally, presenting: Tally? }
+// `corrected` counts the questions whose right answer isn't what it was at closing.
+pub data MeetingResult {
+  key id: Text,
+  details: Details,
+  listening: Tally,
+  presenting: Tally?,
+  corrected: Size,
+}
 
 // The meetings at which this student presented or their answers counted, latest first.
 export query mine(user: User, db: State) -> List<MeetingResult> {
@@ -71,6 +78,7 @@ fn result_at(finished: Finished, user_id: Str) -> MeetingResult {
     details: finished.meeting.details,
     listening: finished.gains_of(finished.student(user_id)),
     presenting: if talks.is_empty() { none } else { Tally.sum(talks) },
+    corrected: finished.count_corrected(),
   }
 }
 
@@ -81,6 +89,7 @@ pub spec fn MeetingResult.is_of(self, db: State, user_id: Str) -> Bool {
   saved.stage is :closed
     and @details == saved.details
     and figures.is_gains(@listening, db, @id, user_id)
+    and figures.is_count_corrected(@corrected, db, @id)
     and (@presenting is none) == own.is_empty()
     and if @presenting is some(tally) {
       every change: Change {
@@ -92,11 +101,21 @@ pub spec fn MeetingResult.is_of(self, db: State, user_id: Str) -> Bool {
 // `times` counts a presenter's talks, or the meetings at which a listener's answers counted.
 pub data Standing { id: Text, name: Text, times: Size, tally: Tally }
 
-pub data Standings { presenters: List<Standing>, listeners: List<Standing> }
+// A meeting at which this many right answers aren't what they were at closing.
+pub data Corrected { key id: Text, title: Text, questions: Size }
+
+pub data Standings {
+  presenters: List<Standing>,
+  listeners: List<Standing>,
+  corrected: List<Corrected>,
+}
 
 export query of_lab(_head: Staff, db: State) -> Standings {
+  claim if succeeds { lists_corrections(result.corrected, db) }
+
+  closed = access.all_finished(db)
   var talks = Map<Text, List<Tally>>(), gains = Map<Text, List<Tally>>()
-  for finished in access.all_finished(db) {
+  for finished in closed {
     for part in finished.meeting.parts {
       presenter_id = part.outline.presenter_id else continue
       talks.get_or_insert(presenter_id, []).push(finished.talk_tally(part))
@@ -108,7 +127,24 @@ export query of_lab(_head: Staff, db: State) -> Standings {
     }
   }
 
-  Standings { presenters: standings(db, talks), listeners: standings(db, gains) }
+  Standings {
+    presenters: standings(db, talks),
+    listeners: standings(db, gains),
+    corrected: closed.map(corrections_at).filter(it => it.questions > 0),
+  }
+}
+
+fn corrections_at(finished: Finished) -> Corrected {
+  title = finished.meeting.details.title
+  Corrected { id: finished.id, title, questions: finished.count_corrected() }
+}
+
+// Whether these are just the closed meetings that have a corrected question, each with its count.
+spec fn lists_corrections(rows: [Corrected], db: State) -> Bool {
+  rows.all(row => row.questions > 0 and figures.is_count_corrected(row.questions, db, row.id))
+    and every id in db.closed_ids() {
+      figures.is_count_corrected(0, db, id) or rows.any(row => row.id == id)
+    }
 }
 
 fn standings(db: State, tallies: Map<Text, List<Tally>>) -> List<Standing> {

@@ -77,3 +77,27 @@ test "a head sees every student's totals, and a student doesn't" {
     expect lab.ann.send(Server.history.of_lab()) fails e and e.kind is :forbidden
   })
 }
+
+test "both Progress screens say which meetings were corrected, until they're changed back" {
+  play(() => {
+    lab = played_lab()
+    play_another(lab).move_on_to(:closed)
+    lab.change_question(2, entry_of("Q2", 3))
+    (desk, office) = (lab.ann.open_tab("/progress"), lab.head.open_tab("/lab"))
+    for side in ["presenter", "listener"] {
+      expect desk.texts(css("[aria-label$={side}] li:has(.warning) :is(a, .warning)"))
+        == ["Vortices", "1 question was corrected after closing"]
+    }
+
+    expect office.texts(css(".alert p")) == [
+      "These totals follow the corrected keys.",
+      "Vortices: 1 question was corrected after closing.",
+    ]
+
+    lab.change_question(2, entry_of("Q2", 2))
+    for tab in [desk, office] {
+      tab.reload()
+      expect not tab.screen().contains("corrected")
+    }
+  })
+}

@@ -2,6 +2,7 @@
 import locale
 import ../../share/tally { Tally }
 import ../../src/history { MeetingResult, Standing }
+import ./corrections { corrected_text }
 import ./layout { Shell }
 import ./tally_table { TallyRow, TallyTable }
 import ./tally_views { Rise, Score }
@@ -28,7 +29,7 @@ view MyProgress() at "/progress" in Shell {
   </div>
 }
 
-data Line { key id: Text, title: Text, day: Text, tally: Tally }
+data Line { key id: Text, title: Text, day: Text, tally: Tally, corrected: Size }
 
 fn line_for(meeting: MeetingResult, tally: Tally) -> Line {
   Line {
@@ -36,6 +37,7 @@ fn line_for(meeting: MeetingResult, tally: Tally) -> Line {
     title: meeting.details.title,
     day: locale.date(meeting.details.day),
     tally,
+    corrected: meeting.corrected,
   }
 }
 
@@ -56,6 +58,7 @@ view Timeline(title: Str, lines: List<Line>, empty: Str) {
           <li>
             <div>
               <a href="/meetings/{line.id}">{line.title}</a><small class="muted">{line.day}</small>
+              if line.corrected > 0 { <small class="warning">{corrected_text(line.corrected)}</small> }
             </div>
             <Score score={line.tally.score()}/>
             <Rise tally={line.tally}/>
@@ -76,6 +79,16 @@ view LabProgress() at "/lab" in Shell {
       "Every closed meeting, added up. A gain is how far the share of right answers rose, in percentage points."
     </p>
   </hgroup>
+  if not @standings.corrected.is_empty() {
+    <div class="alert warning">
+      <div>
+        <p>"These totals follow the corrected keys."</p>
+        for it in @standings.corrected {
+          <p><a href="/meetings/{it.id}">{it.title}</a>": {corrected_text(it.questions)}."</p>
+        }
+      </div>
+    </div>
+  }
   <h2>"As presenters"</h2>
   <TallyTable
     who="Presenter"
