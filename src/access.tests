@@ -195,7 +195,13 @@ fn answered_meeting(head: TestClient, student: TestClient, student_id: Text, las
     part_ids.map(part_id => head.send(Server.questions.add(id, part_id, entry_of("Why?", 1))))
   head.send(Server.parts.move(id, part_ids[1], part_ids[0]))
   for stage in Stage.all[1..Int(last) + 1] {
-    head.send(Server.planning.move_to(id, stage))
+    if stage is :closed {
+      checked = head.send(Server.meetings.agenda(id)).talks.map(talk => talk.part)
+      head.send(Server.planning.close(id, Seen.of(checked)))
+    } else {
+      head.send(Server.planning.move_to(id, stage))
+    }
+
     round = stage.open_round() else continue
     slot = Slot { meeting_id: id, round, question_id: question_ids[0], version: 1 }
     student.send(Server.answers.pick(slot, :unsure))

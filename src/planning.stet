@@ -42,6 +42,12 @@ export mutation move_to(head: Staff, edit db: State, edit tx: Tx, id: Text, stag
   db.meetings.put(id, saved)
 }
 
+// Closing makes the presenters final, so the page sends the parts that the head has checked.
+export mutation close(head: Staff, edit db: State, edit tx: Tx, id: Text, seen: Seen<List<Part>>) {
+  seen.check_unchanged(access.meeting_to_run(db, head, id).parts)
+  move_to(head, edit db, edit tx, id, :closed)
+}
+
 // An agenda has the other gaps. These aren't there, since students aren't told of them.
 export query presenter_gaps(head: Staff, id: Text) -> List<Text> {
   presenters_to_replace(access.meeting_to_run(database.state(), head, id), database.members())

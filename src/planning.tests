@@ -320,3 +320,51 @@ test "a meeting that has opened goes on to its close without its presenter" with
     expect lab.head.send(Server.overview.of_meeting(lab.id)).reports[0].tally.score() == 100
   })
 }
+
+// ## Checking the presenters before closing
+
+const listed = "dialog li :is(strong, small)"
+
+test "the question before closing lists each part with its presenter" with scenarios, test_tabs {
+  play(() => {
+    lab = Lab(:second_round)
+    tab = lab.head.open_tab(lab.address)
+    lab.answer(lab.ann, :second, "123")
+    lab.give_part(1, lab.cy_id)
+    wait(15s)
+    tab.click("Close and show results")
+    expect tab.texts(css(listed)) == ["Theory", "ann", "Method", "cy"]
+    expect tab.has_text(css("dialog"), "The presenters can't change afterward.")
+    expect tab.has_text(css("dialog"), "Not finished: bo and cy.")
+    tab.click("Not yet")
+    expect lab.stage() is :second_round and tab.count(css("dialog")) == 0
+
+    tab.click("Close and show results")
+    tab.click("Yes, go on")
+    expect lab.stage() is :closed and tab.count(css("dialog")) == 0
+  })
+}
+
+test "closing is stopped once if a part has changed hands since the head was asked"
+    with scenarios, test_tabs {
+  play(() => {
+    lab = Lab(:second_round)
+    tab = invited("di", :head).0.open_tab(lab.address)
+    tab.click("Close and show results")
+
+    // The change comes either while the head is being asked, or while their yes is on its way.
+    is_on_its_way = each(false, true)
+    if is_on_its_way {
+      tab.set_network(:late_request(5s))
+      tab.click("Yes, go on")
+    }
+
+    lab.give_part(1, lab.cy_id)
+    wait(15s)
+    if not is_on_its_way { tab.click("Yes, go on") }
+    expect lab.stage() is :second_round and tab.has_text(css("dialog"), "changed")
+    expect tab.texts(css(listed)) == ["Theory", "ann", "Method", "cy"]
+    tab.click("Yes, go on")
+    expect lab.stage() is :closed
+  })
+}

@@ -1,10 +1,12 @@
 // Where a meeting has got to, and the head's button that moves it on.
+import calls
 import icons { Icon }
 import locale
 import widgets/dialog
 import ../../share/stage { Stage }
 import ../../src/meetings { Agenda }
 import ../../src/planning
+import ./talks { RunningOrder }
 
 pub view StageSteps(stage: Stage) {
   <ol class="steps" aria-label="Stages">
@@ -34,25 +36,53 @@ table wording_for(next: Stage) -> (Str, Str) {
   :closed                => ("Close and show results", "Second answers will lock, and students will see the key and their results.")
 }
 
+fn warning_for(next: Stage, unfinished: [Text]) -> Text {
+  var warning = "{wording_for(next).1} This can't be undone."
+  if not unfinished.is_empty() { warning += " Not finished: {locale.list(unfinished)}." }
+  warning
+}
+
 // `unfinished` names the students who haven't answered everything.
 pub view NextStageButton(agenda: Agenda, gaps: List<Text>, unfinished: List<Text> = []) {
+  var is_closing = false
+
   // `next` is what the button said when it was pressed, so that two heads can't skip a stage.
   action move_to(next: Stage) {
     skip if running
 
-    (verb, consequence) = wording_for(next)
-    var detail = "{consequence} This can't be undone."
-    if not unfinished.is_empty() { detail += " Not finished: {locale.list(unfinished)}." }
+    (verb, detail) = (wording_for(next).0, warning_for(next, unfinished))
     if await dialog.confirm("{verb}?", detail: detail, accept: "Yes, go on", decline: "Not yet") {
       await Server.planning.move_to(agenda.id, next)
     }
   }
 
   if agenda.stage.next() is some(next) {
-    <button class="primary" disabled={not gaps.is_empty()} on.click={move_to(next)}>
+    <button class="primary" disabled={not gaps.is_empty()} on.click={if next is :closed { @is_closing = true } else { move_to(next) }}>
       {wording_for(next).0}
     </button>
   }
+  if @is_closing {
+    <ClosingDialog agenda={agenda} unfinished={unfinished} on.close={@is_closing = false}/>
+  }
+}
+
+view ClosingDialog(agenda: Agenda, unfinished: List<Text>, on.close) {
+  // The head checks the presenters here, so only a change since this opened should stop them.
+  live decision = calls.deciding_on(agenda.talks.map(talk => talk.part))
+  live title = "{wording_for(:closed).0}?"
+
+  <dialog.AlertDialog aria-label={@title} on.close={on.close()}>
+    <form on.submit={await Server.planning.close(agenda.id, @decision.seen)}>
+      <h2>{@title}</h2>
+      <p>"Check who presented each part. The presenters can't change afterward."</p>
+      <RunningOrder agenda={agenda}/>
+      <p>{warning_for(:closed, unfinished)}</p>
+      <footer>
+        <button type="button" on.click={on.close()}>"Not yet"</button>
+        <button class="primary">"Yes, go on"</button>
+      </footer>
+    </form>
+  </dialog.AlertDialog>
 }
 
 pub view Gaps(gaps: List<Text>) {
