@@ -28,6 +28,11 @@ const name_is_taken: Literal = "Someone in the lab already has that name."
 
 // People may keep or recapitalize their own name, even one that already clashes.
 pub fn set_name(edit db: State, user_id: Str, name: UserName) {
+  claim succeeds == may_have(old db, user_id, name)
+  claim if succeeds { db.names.row(user_id) == name } else { identical(db, old db) }
+  claim identical(db, State { ..old db, names: db.names })
+    and db.names.differs_only_at(old db.names, user_id)
+
   wanted = name_key(name)
   is_own = db.names.get(user_id) is some(own) and name_key(own) == wanted
   if not is_own and db.names.all().values().any(other => name_key(other) == wanted) {
@@ -35,6 +40,14 @@ pub fn set_name(edit db: State, user_id: Str, name: UserName) {
   }
 
   db.names.put(user_id, name)
+}
+
+spec fn may_have(db: State, user_id: Str, name: Str) -> Bool {
+  is_called(db, user_id, name) or every id: Text { not is_called(db, id, name) }
+}
+
+spec fn is_called(db: State, id: Str, name: Str) -> Bool {
+  db.names.row(id) is some(saved) and name_key(saved) == name_key(name)
 }
 
 fn own_name(db: State, user: User) -> UserName {

@@ -11,7 +11,12 @@ pub data Listener { id: Text, name: Text, gains: Tally }
 
 // `listeners` has everyone who answered anything, even if none of it counts. `corrected` counts the
 // questions whose right answer isn't what it was at closing.
-pub data Overview { tally: Tally, reports: List<PartReport>, listeners: List<Listener>, corrected: Size }
+pub data Overview {
+  tally: Tally,
+  reports: List<PartReport>,
+  listeners: List<Listener>,
+  corrected: Size,
+}
 
 export query of_meeting(head: Staff, db: State, meeting_id: Text) -> Overview {
   claim succeeds == (db.meetings.row(meeting_id)?.stage == :closed)

@@ -71,6 +71,9 @@ export mutation remove(head: Staff, edit db: State, meeting_id: Text, seen: Seen
 fn remove_solutions(edit db: State, head: Staff, meeting_id: Str, removed: [Question]) {
   spec was = old db
   claim keeps_other_solutions(was, db, meeting_id, removed)
+  claim if was.meetings.row(meeting_id)?.stage != :closed {
+    identical(db.saved_key(meeting_id).at_closing, was.saved_key(meeting_id).at_closing)
+  }
 
   for question in removed {
     questions.set_solution(edit db, head, meeting_id, question.id, none)

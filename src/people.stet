@@ -25,7 +25,11 @@ pub fn add_first_head() {
     "ADMIN_PASSWORD",
     database,
     Role.head.rank(),
-    (draft, head) => { draft.state.names.insert(head.id, "Head of the lab") },
+    (draft, head) => {
+      // A proof doesn't know the role that this change is made with.
+      if draft.tx.role < Role.head.rank() { panic("a head is added as a head") }
+      draft.state.names.insert(head.id, "Head of the lab")
+    },
   )
 }
 

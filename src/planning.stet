@@ -6,6 +6,7 @@ import ../share/stage { Stage }
 import ./access
 import ./meeting { Details, Meeting, Part }
 import ./questions { Written }
+import ./roles { Role }
 import ./state { database, State }
 
 export mutation add(_head: Staff, edit db: State, edit tx: Tx, details: Details) -> Text {
@@ -28,6 +29,8 @@ export mutation set_details(
 
 // The page names the stage that it wants, so a second press or a second head can't skip one.
 export mutation move_to(head: Staff, edit db: State, edit tx: Tx, id: Text, stage: Stage) {
+  claim succeeds == may_move(old db, (old tx).members, id, stage)
+
   var saved = access.meeting_to_run(db, head, id)
   if saved.stage == stage { return }
   if saved.stage.next() != stage {
@@ -40,6 +43,21 @@ export mutation move_to(head: Staff, edit db: State, edit tx: Tx, id: Text, stag
   if not gaps.is_empty() { fail calls.invalid(gaps.join(" ")) }
   saved.stage = stage
   db.meetings.put(id, saved)
+}
+
+// When a move has to be accepted. Who presents only matters until the meeting has opened.
+spec fn may_move(db: State, everyone: Members, id: Str, stage: Stage) -> Bool {
+  saved = db.meetings.row(id) else return false
+  if saved.stage == stage { return true }
+  saved.stage.next() == stage and not saved.parts.is_empty() and every part in saved.parts {
+    saved.questions.any(question => question.part_id == part.id)
+      and part.outline.presenter_id is some(presenter_id)
+      and if stage is :first_round | :talks {
+        everyone.get(presenter_id) is some(member)
+          and not member.disabled
+          and member.role < Role.head.rank()
+      }
+  }
 }
 
 // Closing makes the presenters final, so the page sends the parts that the head has checked.

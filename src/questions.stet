@@ -68,6 +68,7 @@ export mutation change(
   }
 
   claim if succeeds { saves_solution(was, db, meeting_id, id, result.solution) }
+  claim if succeeds { remembers_closing(was, db, meeting_id) }
   claim every stored: Entry {
     if succeeds and change.over(stored) returns typed { result == typed }
   }
@@ -104,6 +105,7 @@ pub fn set_solution(edit db: State, head: Staff, meeting_id: Str, id: Str, solut
   claim identical(db, State { ..old db, keys: db.keys })
     and db.keys.differs_only_at(old db.keys, meeting_id)
   claim db.keys.row(meeting_id)?.owner == meeting_id
+  claim remembers_closing(old db, db, meeting_id)
   claim every other: Text {
     db.saved_solution(meeting_id, other)
       == if other == id { solution } else { (old db).saved_solution(meeting_id, other) }
@@ -146,6 +148,19 @@ spec fn saves_solution(
   db.keys.differs_only_at(was.keys, meeting_id) and every other: Text {
     db.saved_solution(meeting_id, other)
       == if other == id { solution } else { was.saved_solution(meeting_id, other) }
+  }
+}
+
+spec fn remembers_closing(was: State, db: State, meeting_id: Str) -> Bool {
+  (earlier, later) = (was.saved_key(meeting_id), db.saved_key(meeting_id))
+  if was.meetings.row(meeting_id)?.stage != :closed {
+    return identical(later.at_closing, earlier.at_closing)
+  }
+
+  every asked: Question {
+    if state.right_at_closing(earlier, asked) is some(choice_id) {
+      state.right_at_closing(later, asked) == choice_id
+    }
   }
 }
 

@@ -58,7 +58,9 @@ view Timeline(title: Str, lines: List<Line>, empty: Str) {
           <li>
             <div>
               <a href="/meetings/{line.id}">{line.title}</a><small class="muted">{line.day}</small>
-              if line.corrected > 0 { <small class="warning">{corrected_text(line.corrected)}</small> }
+              if line.corrected > 0 {
+                <small class="warning">{corrected_text(line.corrected)}</small>
+              }
             </div>
             <Score score={line.tally.score()}/>
             <Rise tally={line.tally}/>

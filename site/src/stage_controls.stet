@@ -57,7 +57,11 @@ pub view NextStageButton(agenda: Agenda, gaps: List<Text>, unfinished: List<Text
   }
 
   if agenda.stage.next() is some(next) {
-    <button class="primary" disabled={not gaps.is_empty()} on.click={if next is :closed { @is_closing = true } else { move_to(next) }}>
+    <button
+      class="primary"
+      disabled={not gaps.is_empty()}
+      on.click={if next is :closed { @is_closing = true } else { move_to(next) }}
+    >
       {wording_for(next).0}
     </button>
   }
