@@ -2,7 +2,7 @@
 
 A web app for a lab's reading group. The head divides a paper into parts, gives each to a student, and writes a few questions on it. Everyone answers before the meeting, listens to the talks, and answers again. Listeners then see their own gains. Presenters see how many wrong answers became right, how many right ones became wrong, and what to explain better.
 
-NOTES.md has the rules, and the questions that the brief left open.
+NOTES.md has the rules. One limit is worth knowing: a result is shown however few listeners it has. With one listener, or several who all answered alike, a presenter who knows who took part can tell what they answered.
 
 ## Starting it
 
@@ -20,11 +20,17 @@ The proofs are about the server's queries and mutations, and only about calls th
 
 For every mutation, including any that's added later (src/state.stet and src/validity.stet):
 - Only a head can change a meeting, its key, or someone else's name.
-- A meeting goes through its stages in order, and only moves on if it has a part, and each part has a presenter and a question.
+- Nobody gets a name that someone else has, unless it was already theirs, or they're a head who is added at a start. Which names count as the same is only tested.
+- A meeting goes through its stages in order, and only moves on if it has a part, and each part has a presenter and a question. It isn't published or opened while a presenter is disabled or is a head.
+- However often a closed meeting's key changes, it keeps which choice was right at closing. No correction is noted before closing.
 - Once it has opened, it can't be deleted, its questions can't change, and it can't gain or lose a part, or leave one without a presenter. Once it has closed, its parts and presenters can't change at all.
 - Each question belongs to just one part, and has a solution that's one of its choices. A reworded question gets a new version. A new release also checks the parts and solutions in the data that it finds, and won't start if they're wrong.
 - First answers can be given or changed only during the first round, so they lock when the meeting opens. The same goes for second answers and the second round.
 - A student answers only for themselves. Neither a head nor a student who is sitting out can answer, even by a request that began before their role changed, and nobody stops sitting a meeting out.
+
+About names and stages (src/account.stet and src/planning.stet):
+- The function that saves a new or changed name accepts it exactly when it's that person's already, or nobody's. No other name changes.
+- A head's move to the next stage is refused only for the reasons above. So a meeting that has opened can close, whatever has become of its presenters.
 
 About writing questions (src/questions.stet):
 - When a head adds or edits a question, the solution that they typed is saved in the key, and nowhere else. What students can read gets only the wording, and no other question or solution changes. A question keeps its version, and so its answers, unless its wording has changed.
@@ -38,6 +44,7 @@ About results (src/figures.stet says what each figure has to be):
 - A presenter gets a report on each of their parts and no other. Its four counts, for the part and for each question, are exactly those of the listeners who answered that question in both rounds, at its present wording. So are its number of listeners and its counts for each choice. The presenter's answers, and those of anyone who missed a round, don't count.
 - A listener's gains follow the same rule, and the answers that they review are their own, beside the saved key.
 - A head's overview has those same figures for every part and every student who answered, and the room's total is the sum of the parts. A student's history has every closed meeting at which they presented or their answers counted, with the right counts in each row.
+- Each question in a result comes with the choice that was right at closing, exactly when another is right now. A student's results, each row of their history and a head's overview have the number of such questions, and the lab's standings list each meeting that has any. That the page shows these is only tested.
 - A score is within half a point of the true rise. A gain is never scored as a loss, nor a loss as a gain, and there's no score exactly when nothing counted.
 
 About secrets (src/secrecy.stet and src/private_results.stet). These cover all eight calls that a student can make, other than to sign in or out or to set a password, and compare refusals too:
@@ -47,27 +54,29 @@ About secrets (src/secrecy.stet and src/private_results.stet). These cover all e
 
 These don't stop a head's mutation from copying the key to where students can read it. That's ruled out only for the two that are given a solution to save.
 
-The compiler checks that only five functions can look inside a key or a sheet of answers: those that read a closed meeting, a student's own answers, a head's key and a head's count of answers, and `State.invariants`.
+The compiler checks that only six functions can look inside a key or a sheet of answers: those that read a closed meeting, a student's own answers, a head's key and a head's count of answers, and `State.rules` and `State.invariants`.
 
 ## What's checked as it runs
 
 - Every change that makes someone a student is refused unless they sit out the meetings that haven't closed. This backs up the proof above.
+- A head who is added at a start is added with a head's role, which is how the rule on names knows to let them off.
 - A new part or question never gets an id that its meeting is using. That a removed question's id never comes back rests on Stet's store.
 
 ## What's only tested
 
-- That those eight calls are all of a student's. A test goes through the server's routes, and fails on any other that a student can use, unless it's listed as not being about meetings. That the listed ones give nothing away, and that nothing else shows that a draft exists, is tested by playing a scene twice with a different secret.
-- That only heads can use the heads' queries, that their valid edits are accepted, and that those to a meeting's details and parts are saved as they were typed. That a deletion is stopped if it would take another head's new work.
+- That those eight calls are all of a student's. A test goes through the server's routes, and fails on any other that a student can use, unless it's listed as not being about meetings. That the listed ones give nothing away, and that nothing else shows that a draft exists, what someone's address is, or that a presenter has been disabled, is tested by playing a scene twice with a different secret.
+- That only heads can use the heads' queries, that their valid edits are accepted, and that those to a meeting's details and parts are saved as they were typed. That a deletion is stopped if it would take another head's new work, and a closing if a part has changed since it was listed.
+- Which names count as the same, that a refused invitation adds nobody and sends no mail, and which parts "Still to do" names.
 - The lab's standings over time, the order of a history, the counts of who has answered on a head's roster and a student's first screen, and who may be given a part. Generated meetings compare the standings and the results with a plain model.
 - Everything on the page, including the advice, the shares of right answers and a student's totals over time. The tests read each score, table and drawing back, and compare it with figures that were worked out by hand.
 - That no request panics or gets a 500, by a search through generated requests.
-- Lost and late requests, screens that are out of date, answers that race the meeting's opening, and a crash or a failing disk during an answer.
+- Lost and late requests, screens that are out of date, answers that race the meeting's opening, people who ask for one name at once, and a crash or a failing disk during an answer.
 
 ## Finding your way
 
 - src/ is the server. Start with meeting.stet and state.stet for the data and its rules, access.stet for who may see what, and scoring.stet for the results. routes.stet lists the files that the page calls. figures.stet, saved_rows.stet, secrecy.stet and private_results.stet are only for proofs.
 - site/src/ is the page, which starts in app.stet. share/ has the types that both sides use.
-- The page uses Stet's look, data_table, sortable, dialog, menus, tabs, toasts, avatar and icons. The counts for each choice are a bar chart and not a data_table, since they have nothing to sort or filter. The charts are drawn by hand, as Stet has no part for them.
+- The page uses Stet's look, data_table, sortable, dialog, menus, tabs, toasts, avatar and icons. The counts for each choice are a bar chart and not a data_table, since they have nothing to sort or filter. The question before closing is a dialog of its own, since `dialog.confirm` can't hold a list. The charts are drawn by hand, as Stet has no part for them.
 
 ## Putting it online
 Stet's pages are experimental. For a hosting service, run `stet release --verify --target x86_64-linux-gnu` and then `stet deploy docker`, which adds a Dockerfile and out/backup. Ship everything in out/, and give it these settings. `stet doc DEPLOY BACKUPS` has the rest.
