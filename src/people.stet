@@ -104,6 +104,7 @@ export mutation set_role(staff: Staff, edit db: State, edit tx: Tx, id: Text, ro
 // This is the only way to change a role (see main.stet).
 pub fn give_role(staff: Staff, edit db: State, edit tx: Tx, id: Str, role: Role) {
   spec was_head = (old tx).members.get(id) is some(member) and member.role >= Role.head.rank()
+  claim if succeeds and (old db).is_valid() { db.is_valid() }
   claim if was_head and role is :student {
     every meeting_id: Text { cannot_answer(db, id, meeting_id) }
   }
