@@ -198,10 +198,9 @@ fn answered_meeting(head: TestClient, student: TestClient, student_id: Text, las
     if stage is :closed {
       checked = head.send(Server.meetings.agenda(id)).talks.map(talk => talk.part)
       head.send(Server.planning.close(id, Seen.of(checked)))
-    } else {
-      head.send(Server.planning.move_to(id, stage))
     }
 
+    head.send(Server.planning.move_to(id, stage))
     round = stage.open_round() else continue
     slot = Slot { meeting_id: id, round, question_id: question_ids[0], version: 1 }
     student.send(Server.answers.pick(slot, :unsure))
