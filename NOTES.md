@@ -1,14 +1,14 @@
 # Notes
 
 ## Open questions
-There are none.
+- Is it all right that a projected meeting's screen can show who missed a talk? The list for marking stays shut until a head opens it. But the question before closing names those who are marked, the roster asks them for fewer answers in round 2, and "Still to do" names a part whose presenter is marked, all as the ticket asks.
 
 ## Rules that must always hold
 
 ### Who may do what
 - A **visitor** can sign in, and nothing else. People join only by a head's invitation.
-- A **student** sees every meeting but a draft, and answers its questions while a round is open. Once the second round has closed, they see the key, their own gains as a listener, and the result of each part that they presented.
-- A **head** invites people, writes meetings, assigns their parts, moves them from stage to stage, and sees the key. Once the second round has closed, they see everyone's results.
+- A **student** sees every meeting but a draft, and answers its questions while a round is open. Once the second round has closed, they see the key of the talks that were given, their own gains as a listener, and the result of each part that they presented.
+- A **head** invites people, writes meetings, assigns their parts, moves them from stage to stage, sets their marks, and sees the key. Once the second round has closed, they see everyone's results.
 
 ### People
 - Nobody can take a name that someone else has, even if two people ask for it at once. The one exception is a head who is added at the server's start.
@@ -22,6 +22,14 @@ There are none.
 - Each question belongs to one part, and has a solution that's one of its choices.
 - Once the second round has closed, nobody can change who presented a part.
 
+### Marks
+There are three: a student missed a talk, a talk wasn't given, and a question is struck.
+- Only a head can set a mark or take one back, and only once the meeting has opened.
+- Missed talks and "Not given" are final at closing. A question can be struck or restored even afterward.
+- A meeting can't close while a presenter is marked as missing their own talk, unless it wasn't given.
+- No mark erases or refuses an answer, so taking one back restores the figures.
+- No student is told who else missed a talk, the key or explanations of a talk that wasn't given, or, before closing, anything of a strike.
+
 ### Answers
 - My first answers lock when the meeting opens, and my second answers lock when the second round closes.
 - A valid pick is saved, and leaves my other answers as they were.
@@ -31,9 +39,8 @@ There are none.
 
 ### Results
 - No student sees the key or any result before the second round closes. Until then, they can't tell that the key was corrected either.
-- Nobody is shown a meeting's results under a right answer that has changed since closing without being told.
-- A presenter's result counts only listeners who answered in both rounds.
-- A presenter's own answers never count toward their result.
+- No figure of a closed meeting differs from what it was at closing without its results saying so. Nobody is shown a right answer that has changed since then without being told.
+- An answer counts exactly when its student answered that question in both rounds and neither presented nor missed the talk, the talk was given, and the question isn't struck. That goes for every score, count, piece of advice and total over time.
 - No student is shown another student's answers by name, or another presenter's result.
 
 ## Other rules that a user would notice
@@ -43,7 +50,12 @@ There are none.
 - The head's list for choosing a presenter shows each address too, since names can still look alike.
 - A question has two to six choices, of which one is right. Students can also answer "I don't know", which counts as a wrong answer.
 - A score, or gain, is how far the share of right answers rose, in whole percentage points. If no answers count, there's no score, and not a zero. Totals over time add up the answers, and don't average the scores.
-- Answers are counted question by question: one counts if the same person answered that question in the other round too. There's no attendance.
+- A head marks on the meeting's screen that a student missed one talk, or all of them in one step. Everyone unmarked is present. Any current student can be marked, and so can anyone else who presents at that meeting, answered in its first round or has been marked at it. A mark on someone whose invitation is withdrawn is no longer listed.
+- A student sees their own marks at once, on the meeting's screen and their first screen. They may still answer on a talk that they missed. Their results say "Not counted: missed this talk", and show its key.
+- Marks stay when a part changes hands. From opening on, "Still to do" names each given talk whose presenter is marked as missing it. That stops only the closing, and not the second round.
+- A talk that's marked "Not given" says so in the running order and the results, and its questions are left out of the second round's sheet and of all results. It isn't a talk on either Progress screen, or among a student's parts on their first screen. Changing its key or striking its questions isn't a correction.
+- A head strikes or restores a question on the key's screen. Striking needs a reason of 1 to 200 characters that isn't blank. Striking, rewording a reason or restoring is stopped once if another head has changed that strike since it was shown.
+- A struck question is still asked, and needed to finish a round. Results show it with its key and the student's own answers, marked "Struck" with the reason, and with no counts or advice. A talk whose questions are all struck has no score, but is still a talk.
 - A presenter is advised on each question that a listener had wrong afterward, beginning with those where the most right answers were lost.
 - Each answer is saved as it's picked, and can be changed until its round ends. The second round starts blank.
 - A presenter may answer the questions on their own part. Those answers don't count toward their gains as a listener either.
@@ -53,11 +65,13 @@ There are none.
 - Deleting a question, a part or a meeting is stopped once if another head has changed a part or a question in it since it was shown. New answers don't stop it.
 - A head can correct the key or its explanation at any time, even after closing. Results follow the key as it is now.
 - Where a right answer differs from what it was at closing, every result that shows the question marks it "Corrected after closing", and names the choice that was right then. The meeting's results say at the top how many questions were corrected, and both Progress screens say so of each such meeting.
+- A question that's struck now and wasn't at closing is marked "Struck after closing", and the reverse is "Restored after closing". Either counts among the corrected questions, and only once if its key has changed too. Putting it back as it was at closing removes that, and rewording a reason isn't a correction.
+- If strikes after closing leave a listener with no answer that counts, the meeting stays in their Progress, with no score, so that it can say it was corrected.
 - Changing a right answer back removes the mark. Changing only the explanation, or correcting the key before closing, leaves none. For a meeting that closed before corrections were recorded, the key at that upgrade counts as the key at closing.
 - A part can be given to another student until the second round closes. One student may present several parts, and a former head may present.
-- The question before "Close and show results" lists each part with its presenter, and says that these can't change afterward. If another head changes a part meanwhile, the closing is stopped once.
-- Heads see who has answered while a round is open, but no results, so a meeting's screen is safe to project. The key is on a screen of its own, and results open on a tab that names nobody. What a head projects is the head's choice.
-- A student has finished a round once they've answered every question on the others' parts. Their first screen and the head's roster count just those, and their answer sheet counts every answer that's saved. A head may move on without waiting.
+- The question before "Close and show results" lists each part with its presenter, who missed it and whether it wasn't given, and says that these can't change afterward. If another head changes a part or one of those marks meanwhile, the closing is stopped once.
+- Heads see who has answered while a round is open, but no results, so a meeting's screen is safe to project. The key and the strikes are on a screen of their own, and results open on a tab that names nobody. What a head projects is the head's choice.
+- A student has finished a round once they've answered every question on the others' parts, leaving out in the second round the talks that they missed or that weren't given. Their first screen and the head's roster count just those, and their answer sheet counts every saved answer that's on it. A head may move on without waiting.
 - A head who is made a student sits out every meeting that wasn't closed by then, for good. That includes an invited head who is invited again as a student.
 - Only a student who is invited or active can be given a part, and an invitation can't be withdrawn from someone who has one.
 - Someone whose account is disabled can't sign in. Their answers and talks still count.
