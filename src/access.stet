@@ -67,6 +67,17 @@ pub fn own_sheet(db: State, user: User, meeting_id: Str, round: Round) -> Sheet 
   sheet_of(db, user.id, meeting_id, round)
 }
 
+pub fn own_answers(db: State, user: User, meeting_id: Str) -> Student {
+  claim identical(result, db.saved_student(meeting_id, user.id))
+
+  Student {
+    id: user.id,
+    first: own_sheet(db, user, meeting_id, :first),
+    second: own_sheet(db, user, meeting_id, :second),
+    missed: own_missed(db, user, meeting_id),
+  }
+}
+
 // A head may see how many of `questions` a student has answered, but not how.
 pub fn count_answered(
   db: State,
@@ -84,6 +95,37 @@ fn sheet_of(db: State, student_id: Str, meeting_id: Str, round: Round) -> Sheet 
 
   stored = db.sheets(round).get((meeting_id, student_id)) else return Sheet {}
   stored.read(private_rows.read_as(student_id)) else panic("a sheet is saved under its owner")
+}
+
+// ## Missed talks
+// These return the ids of the parts that someone is marked as having missed.
+
+pub fn own_missed(db: State, user: User, meeting_id: Str) -> List<Text> {
+  claim identical(result, db.saved_missed(meeting_id, user.id))
+
+  missed_of(db, user.id, meeting_id)
+}
+
+pub fn missed_by(db: State, _head: Staff, meeting_id: Str, student_id: Str) -> List<Text> {
+  claim identical(result, db.saved_missed(meeting_id, student_id))
+
+  missed_of(db, student_id, meeting_id)
+}
+
+fn missed_of(db: State, student_id: Str, meeting_id: Str) -> List<Text> {
+  claim identical(result, db.saved_missed(meeting_id, student_id))
+
+  stored = db.absences.get((meeting_id, student_id)) else return []
+  stored.read(private_rows.read_as(student_id))?.part_ids
+    else panic("an absence is saved under its student")
+}
+
+// Someone who has since left or been made a head may still have answers that count, or a talk.
+pub fn may_be_marked(db: State, meeting_id: Str, saved: Meeting, member: Member) -> Bool {
+  is_current_student(member)
+    or saved.parts.any(part => part.is_presented_by(member.id))
+    or db.first_answers.has((meeting_id, member.id))
+    or db.absences.has((meeting_id, member.id))
 }
 
 // ## The key
@@ -138,6 +180,7 @@ fn everyones_answers(db: State, meeting_id: Str) -> List<Student> {
     id,
     first: sheet_of(db, id, meeting_id, :first),
     second: sheet_of(db, id, meeting_id, :second),
+    missed: missed_of(db, id, meeting_id),
   })
 }
 

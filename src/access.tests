@@ -6,6 +6,7 @@ import server/two_worlds
 import ../share/stage { Stage }
 import ./account { joined, signed_in }
 import ./answers { Slot }
+import ./attendance
 import ./helpers { Lab }
 import ./main { play }
 import ./meetings { details_of }
@@ -178,8 +179,8 @@ fn set_up_users(name: Str) -> Customer {
     people: [student],
     staff: [copy head],
     staff_only: [
-      "/_calls/history/of_lab", "/_calls/overview/*", "/_calls/parts/*", "/_calls/people/*",
-      "/_calls/planning/*", "/_calls/questions/*", "/_calls/roster/*",
+      "/_calls/attendance/*", "/_calls/history/of_lab", "/_calls/overview/*", "/_calls/parts/*",
+      "/_calls/people/*", "/_calls/planning/*", "/_calls/questions/*", "/_calls/roster/*",
     ],
     refused: [(signed_out, "/_calls/account/me")],
     leavers: [(leaver, head.new_call(Server.people.set_disabled(leaver_id, true)))],
@@ -201,6 +202,12 @@ fn answered_meeting(head: TestClient, student: TestClient, student_id: Text, las
     }
 
     head.send(Server.planning.move_to(id, stage))
+    if stage is :talks {
+      for is_set in [true, false] {
+        head.send(Server.attendance.set_missed(id, student_id, [part_ids[0]], is_set))
+      }
+    }
+
     round = stage.open_round() else continue
     slot = Slot { meeting_id: id, round, question_id: question_ids[0], version: 1 }
     student.send(Server.answers.pick(slot, :unsure))

@@ -5,7 +5,6 @@ import ../share/tally { Tally }
 import ./figures
 import ./meeting { Meeting, Part }
 import ./scoring { Student }
-import ./sheet { Sheet }
 import ./state { State }
 
 // `students` has everyone who answered anything, so this is never sent to a page.
@@ -15,17 +14,6 @@ pub spec fn Finished.is_read_from(self, db: State) -> Bool {
   identical(db.meetings.row(@id), some(@meeting))
     and identical(@key, db.saved_key(@id))
     and identical(@students, db.saved_students(@id))
-}
-
-pub fn Finished.student(self, id: Str) -> Student {
-  claim every db: State {
-    if @is_read_from(db) { identical(result, db.saved_student(@id, id)) }
-  } by {
-    state.each_student_is_there_once(db, @id, id)
-  }
-
-  @students.first_where(student => student.id == id)
-    else Student { id, first: Sheet {}, second: Sheet {} }
 }
 
 pub fn Finished.talk_tally(self, part: Part) -> Tally {

@@ -4,9 +4,10 @@ import server/scenarios { TestClient }
 import ../share/stage { Round, Stage }
 import ./account { signed_in }
 import ./answers { Slot }
+import ./attendance
 import ./meetings { details_of }
 import ./parts { outline_of }
-import ./people { invited }
+import ./people { id_of, invited }
 import ./planning
 import ./questions { entry_of }
 import ./sheet { Pick }
@@ -72,6 +73,10 @@ pub fn Lab.give_part(self, place: Int, presenter_id: Text) {
   part = @head.send(Server.meetings.agenda(@id)).talks[place].part
   outline = outline_of(part.outline.title, presenter_id)
   _ = @head.send(Server.parts.change(@id, part.id, Edit.of(part.outline, outline)))
+}
+
+pub fn Lab.mark_missed(self, name: Str, part_ids: [Text], is_missed: Bool = true) {
+  @head.send(Server.attendance.set_missed(@id, id_of(@head, name), part_ids, is_missed))
 }
 
 pub fn Lab.change_question(self, number: Int, entry: questions.Entry) {

@@ -6,6 +6,7 @@ import ./account
 import ./figures
 import ./finished { Finished }
 import ./meeting { Details, Meeting }
+import ./scoring { Student }
 import ./state { State }
 
 // `presenting` covers all the parts that the student presented, and is none if there weren't any.
@@ -30,7 +31,7 @@ export query mine(user: User, db: State) -> List<MeetingResult> {
     }
   }
 
-  results = all_results(db, user.id)
+  results = all_results(db, user)
   kept = results.filter(it => it.presenting is not none or it.listening.total() > 0)
   prove every row in kept { row.is_of(db, user.id) }
   prove every row in results {
@@ -47,11 +48,12 @@ export query mine(user: User, db: State) -> List<MeetingResult> {
 }
 
 // A row for every closed meeting.
-pub fn all_results(db: State, user_id: Str) -> List<MeetingResult> {
+pub fn all_results(db: State, user: User) -> List<MeetingResult> {
   claim result.map(row => row.id) == db.closed_ids()
-  claim every row in result { row.is_of(db, user_id) }
+  claim every row in result { row.is_of(db, user.id) }
 
-  access.all_finished(db).map(finished => result_at(finished, user_id))
+  access.all_finished(db)
+    .map(finished => result_at(finished, access.own_answers(db, user, finished.id)))
 }
 
 fn latest_first(results: [MeetingResult]) -> List<MeetingResult> {
@@ -66,17 +68,21 @@ spec fn took_part(db: State, id: Str, saved: Meeting, user_id: Str) -> Bool {
   }
 }
 
-fn result_at(finished: Finished, user_id: Str) -> MeetingResult {
+fn result_at(finished: Finished, me: Student) -> MeetingResult {
   claim result.id == finished.id
   claim every db: State {
-    if finished.is_read_from(db) and finished.meeting.stage is :closed { result.is_of(db, user_id) }
+    if finished.is_read_from(db)
+        and finished.meeting.stage is :closed
+        and identical(me, db.saved_student(finished.id, me.id)) {
+      result.is_of(db, me.id)
+    }
   }
 
-  talks = finished.meeting.parts_of(user_id).map(part => finished.talk_tally(part))
+  talks = finished.meeting.parts_of(me.id).map(part => finished.talk_tally(part))
   MeetingResult {
     id: finished.id,
     details: finished.meeting.details,
-    listening: finished.gains_of(finished.student(user_id)),
+    listening: finished.gains_of(me),
     presenting: if talks.is_empty() { none } else { Tally.sum(talks) },
     corrected: finished.count_corrected(),
   }

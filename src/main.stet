@@ -19,11 +19,13 @@ import ./routes
 import ./secrecy  // so that its claims are proved
 import ./state { database }
 
-// Only these can look inside a saved key or a sheet of answers.
+// Only these can look inside a saved key, a sheet of answers or an absence.
 claim never uses private_rows.read_as except [
   access.key,
   access.own_sheet,
   access.count_answered,
+  access.own_missed,
+  access.missed_by,
   access.if_finished,
   state.State.rules,
   state.State.invariants,

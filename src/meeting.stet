@@ -1,5 +1,5 @@
 // A meeting, as it's saved. Every student may see all of this once it has been published, so the
-// key and the answers are kept elsewhere.
+// key, the answers and who missed a talk are kept elsewhere.
 import calls
 import time
 import ../share/question { Question }
@@ -135,6 +135,21 @@ spec fn Meeting.is_ready(self, part: Part) -> Bool {
 pub fn Meeting.check_not_opened(self, consequence: Str) {
   if @stage.has_opened() {
     fail calls.invalid("The meeting has opened, so {consequence}.")
+  }
+}
+
+pub fn Meeting.check_opened(self) {
+  if not @stage.has_opened() {
+    fail calls.invalid("Nothing can be marked until the meeting has opened.")
+  }
+}
+
+// After closing, a presenter could compare their counts from before a mark and after it, and so
+// learn one person's answers.
+pub fn Meeting.check_under_way(self) {
+  @check_opened()
+  if @stage is :closed {
+    fail calls.invalid("The meeting has closed, so who heard each talk can't change.")
   }
 }
 

@@ -39,9 +39,9 @@ pub fn other_talks_change_no_history(
   claim result
 
   spec was = db
-  (before, earlier) = (outcome_of(db, tx, user, :history), history.all_results(db, user.id))
+  (before, earlier) = (outcome_of(db, tx, user, :history), history.all_results(db, user))
   replace_sheet(edit db, place, round, other)
-  (after, later) = (outcome_of(db, tx, user, :history), history.all_results(db, user.id))
+  (after, later) = (outcome_of(db, tx, user, :history), history.all_results(db, user))
   spec is_hidden = differs_on_other_talks(was, db, user.id, place)
   prove every i in 0..earlier.size {
     if is_hidden { identical(earlier[i], later[i]) }

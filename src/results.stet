@@ -33,7 +33,7 @@ export query mine(user: User, db: State, meeting_id: Text) -> MyResults {
   claim if succeeds { result.is_of(db, meeting_id, user.id) }
 
   finished = access.finished(db, user, meeting_id)
-  (saved, me) = (finished.meeting, finished.student(user.id))
+  (saved, me) = (finished.meeting, access.own_answers(db, user, meeting_id))
   MyResults {
     gains: finished.gains_of(me),
     review: review(me, saved, finished.key),

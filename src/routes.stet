@@ -4,6 +4,7 @@ import server/http
 import ./account
 import ./account_mail
 import ./answers
+import ./attendance
 import ./history
 import ./meetings
 import ./overview
@@ -27,6 +28,7 @@ pub fn config() -> http.Config {
 pub fn add(edit router: backend.Router) {
   account.add_routes(edit router)
   answers.add_routes(edit router)
+  attendance.add_routes(edit router)
   history.add_routes(edit router)
   meetings.add_routes(edit router)
   overview.add_routes(edit router)

@@ -1,5 +1,5 @@
-// How a claim reads the saved keys and answers. None of this is built, and the code has its own
-// ways in access.stet, so that one slip can't change both.
+// How a claim reads the saved keys, answers and absences. None of this is built, and the code has
+// its own ways in access.stet, so that one slip can't change both.
 part of state
 
 pub spec fn State.closed_ids(self) -> [Text] {
@@ -26,11 +26,17 @@ pub spec fn State.saved_sheet(self, meeting_id: Str, student_id: Str, round: Rou
   stored.read(private_rows.read_as(stored.owner)) else Sheet {}
 }
 
+pub spec fn State.saved_missed(self, meeting_id: Str, student_id: Str) -> List<Text> {
+  stored = @absences.row((meeting_id, student_id)) else return []
+  stored.read(private_rows.read_as(stored.owner))?.part_ids else []
+}
+
 pub spec fn State.saved_student(self, meeting_id: Str, id: Text) -> Student {
   Student {
     id,
     first: @saved_sheet(meeting_id, id, :first),
     second: @saved_sheet(meeting_id, id, :second),
+    missed: @saved_missed(meeting_id, id),
   }
 }
 

@@ -5,15 +5,16 @@ import ./figures
 import ./meeting { Meeting, Part }
 import ./sheet { Pick, Sheet }
 
-// All that one student answered at one meeting.
-pub data Student { id: Text, first: Sheet, second: Sheet }
+// All that one student answered at one meeting, and the ids of the parts that they missed.
+pub data Student { id: Text, first: Sheet, second: Sheet, missed: List<Text> }
 
 // One listener's answers to one question.
 pub data Pair { first: Pick, second: Pick }
 
-// Returns none if the student presented this part, or didn't answer the question in both rounds.
+// Returns none if the student presented this part or missed it, or didn't answer the question in
+// both rounds.
 pub fn counted_pair(student: Student, part: Part, question: Question) -> Pair? {
-  if part.is_presented_by(student.id) { return none }
+  if part.is_presented_by(student.id) or student.missed.has(part.id) { return none }
   Pair {
     first: try student.first.pick_for(question),
     second: try student.second.pick_for(question),
@@ -83,9 +84,10 @@ pub fn count_listeners(students: [Student], part: Part, questions: [Question]) -
 
 // ## The rules, for the prover
 
-// The brief's rule: this student is a listener who answered in both rounds.
+// The brief's rule: this student heard the talk as a listener, and answered in both rounds.
 pub spec fn counts(student: Student, part: Part, question: Question) -> Bool {
   part.outline.presenter_id != student.id
+    and not student.missed.has(part.id)
     and student.first.pick_for(question) is not none
     and student.second.pick_for(question) is not none
 }
@@ -99,6 +101,7 @@ pub spec fn shows(
   change: Change,
 ) -> Bool {
   part.outline.presenter_id != student.id
+    and not student.missed.has(part.id)
     and student.first.pick_for(question) is some(first)
     and student.second.pick_for(question) is some(second)
     and key.solutions.get(question.id) is some(solution)
@@ -106,8 +109,9 @@ pub spec fn shows(
     and (second is :choice(id) and id == solution.choice_id) == (change is :gained | :stayed_right)
 }
 
-// A presenter can't raise their result by answering, and someone who missed a round can't move it
-// either way. The result is just what it would be if their sheets had never been handed in.
+// A presenter can't raise their result by answering, and someone who missed the talk or a round
+// can't move it either way. The result is just what it would be if their sheets had never been
+// handed in.
 pub proof fn only_listeners_matter(
   students: [Student],
   part: Part,
@@ -116,6 +120,7 @@ pub proof fn only_listeners_matter(
 ) {
   spec others = students.filter(student => {
     part.outline.presenter_id != student.id
+      and not student.missed.has(part.id)
       and not student.first.answers.is_empty()
       and not student.second.answers.is_empty()
   })

@@ -51,16 +51,17 @@ fn count_by_hand(edit tally: Tally, first: Mark, second: Mark) {
   }
 }
 
-test "results match a count by hand" (rounds: List<([Mark; 3], [Mark; 3])>) {
+test "results match a count by hand" (rounds: List<([Mark; 3], [Mark; 3], [Bool; 2])>) {
   (meeting, key) = sample()
   var students = List<Student>()
   var by_part = [Tally {}, Tally {}]
   var listeners = [Set<Int>(), Set<Int>()]
-  for number, (first, second) in rounds {
-    student = Student { id: "{number}", first: sheet_of(first), second: sheet_of(second) }
+  for number, (first, second, is_away) in rounds {
+    missed = [0, 1].filter(part => is_away[part]).map(part => Text("{part}"))
+    student = Student { id: "{number}", first: sheet_of(first), second: sheet_of(second), missed }
     var own = Tally {}
     for i in 0..3 {
-      if i / 2 == number { continue }
+      if i / 2 == number or is_away[i / 2] { continue }
       counted_before = own.total()
       count_by_hand(edit own, first[i], second[i])
       count_by_hand(edit by_part[i / 2], first[i], second[i])

@@ -21,6 +21,9 @@ pub type UserName = Text
 
 pub type Sheets = store.Table<(Text, Text), Private<Sheet>>
 
+// The talks that one student is marked as having missed at one meeting.
+pub data Absence { part_ids: List<Text> }
+
 pub type State {
   // By user id. Show these to others, and not email addresses.
   pub names: store.Table<Text, UserName> = store.Table(),
@@ -32,6 +35,7 @@ pub type State {
   // By meeting id and student id. The student is the row's owner.
   pub first_answers: Sheets = store.Table(),
   pub second_answers: Sheets = store.Table(),
+  pub absences: store.Table<(Text, Text), Private<Absence>> = store.Table(),
 }
 
 pub State is store.Tables
@@ -59,7 +63,7 @@ pub State is saved_state.Stored {
   // This runs after every change, whichever mutation made it. If a rule is broken, nothing is
   // saved.
   fn rules(before: State, after: State, edit tx: saved_state.Tx) {
-    State { names, meetings, keys, first_answers, second_answers } = after
+    State { names, meetings, keys, first_answers, second_answers, absences } = after
     is_head = tx.role >= Role.head.rank()
 
     only_own_name = names.all_changes(before.names, (member_id, _, _) => member_id == tx.user_id)
@@ -116,6 +120,14 @@ pub State is saved_state.Stored {
       proved require if before.is_valid() { remembers }
     }
 
+    marks_in_time = absences.all_changes(before.absences, (key, _, _) => {
+      is_head and before.stage_of(key.0) is some(:talks | :second_round)
+    })
+
+    kept_marks =
+      tx.keeps_rule("only a head marks a missed talk, from opening until closing", marks_in_time)
+    proved require kept_marks
+
     // A sheet is only removed along with its meeting, which can't be deleted once it has opened.
     first_in_time = first_answers.all_changes(before.first_answers, (key, _, sheet) => {
       if sheet is none { not meetings.has(key.0) } else { before.stage_of(key.0) == :first_round }
@@ -169,12 +181,16 @@ pub State is saved_state.Stored {
 
   // What's true of the rows themselves. A new release also tests these on the rows that it finds.
   fn invariants(before: State, after: State, edit checks: saved_state.Checks) {
-    State { meetings, keys, first_answers, second_answers, .. } = after
+    State { meetings, keys, first_answers, second_answers, absences, .. } = after
 
     has_owners = keys.all_changes(before.keys, (id, _, key) => key is none or key?.owner == id)
       and have_owners(before.first_answers, first_answers)
       and have_owners(before.second_answers, second_answers)
     checks.guard_rule("a key or a sheet is saved under its owner", has_owners)
+
+    is_theirs =
+      absences.all_changes(before.absences, (key, _, row) => row is none or row?.owner == key.1)
+    checks.guard_rule("an absence is saved under its student", is_theirs)
 
     in_parts = meetings.all_changes(before.meetings, (id, _, _) => after.is_well_divided(id))
     checks.guard_rule("each question belongs to just one part", in_parts)

@@ -41,6 +41,7 @@ fn state_at(stage: Stage) -> State {
   db.keys.insert("m", key_of("m"))
   db.first_answers.insert(("m", "cy"), sheet_of("cy"))
   db.second_answers.insert(("m", "cy"), sheet_of("cy"))
+  db.absences.insert(("m", "cy"), absence_of("cy"))
   db
 }
 
@@ -225,6 +226,23 @@ test "a second correction keeps what the first noted" {
   expect tx.broken_rule.map(rule => Text(rule.text())) == unless(noted == 1, closing_rule)
 }
 
+// ## Marks
+
+fn absence_of(owner: Str, part_id: Text = "p") -> Private<Absence> {
+  Private(owner, Absence { part_ids: [part_id] })
+}
+
+test "only a head marks a missed talk, from opening until closing" {
+  (stage, user_id) = (Stage.all[each(0..5)], each("cy", "head"))
+  expected = unless(
+    user_id == "head" and stage is :talks | :second_round,
+    "only a head marks a missed talk, from opening until closing",
+  )
+
+  expect refusal(user_id, stage, db => db.absences.put(("m", "bo"), absence_of("bo"))) == expected
+  expect refusal(user_id, stage, db => db.absences.remove(("m", "cy"))) == expected
+}
+
 // ## Answers
 
 const first_rule = "first answers lock when the meeting opens"
@@ -332,6 +350,14 @@ fn broken_invariant(make_edit: fn(edit State)) -> Text? {
 test "a key is saved under its owner" {
   expect broken_invariant(db => db.keys.put("m", key_of("other")))
     == "a key or a sheet is saved under its owner"
+}
+
+test "an absence is saved under its student" {
+  var rows = state_at(:talks)
+  rows.absences.put(("m", "cy"), absence_of("bo"))
+  expect not rows.has_valid_rows()
+  expect refusal("head", :talks, db => db.absences.put(("m", "cy"), absence_of("bo")))
+    == "an absence is saved under its student"
 }
 
 test "each question belongs to just one part" {

@@ -13,9 +13,14 @@ pub spec fn State.is_valid(self) -> Bool {
 pub proof fn new_state_is_valid() { claim State {}.is_valid() }
 
 spec fn State.has_right_owners(self) -> Bool {
-  owns_each_sheet(@first_answers) and owns_each_sheet(@second_answers) and every id: Text {
-    if @keys.row(id) is some(stored) { stored.owner == id }
-  }
+  owns_each_sheet(@first_answers)
+    and owns_each_sheet(@second_answers)
+    and (every key: (Text, Text) {
+      if @absences.row(key) is some(stored) { stored.owner == key.1 }
+    })
+    and every id: Text {
+      if @keys.row(id) is some(stored) { stored.owner == id }
+    }
 }
 
 spec fn owns_each_sheet(sheets: Sheets) -> Bool {
@@ -37,6 +42,7 @@ fn State.has_valid_rows(self) -> Bool {
   @keys.keys_in(:all).all(id => @keys.get(id)?.owner == id)
     and @first_answers.keys_in(:all).all(key => @first_answers.get(key)?.owner == key.1)
     and @second_answers.keys_in(:all).all(key => @second_answers.get(key)?.owner == key.1)
+    and @absences.keys_in(:all).all(key => @absences.get(key)?.owner == key.1)
     and @meetings.keys_in(:all).all(id => @is_well_divided(id) and @is_solved(id))
 }
 

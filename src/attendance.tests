@@ -1,0 +1,95 @@
+// The figures here are worked out from the answers that are listed in marks.tests.
+import tasks
+import server/scenarios { kill, start }
+import ../share/stage { Stage }
+import ../share/tally { Tally }
+import ./account { signed_in }
+import ./helpers { Lab }
+import ./history
+import ./main { play }
+import ./marks { answered_lab, scores, sent_to }
+import ./people { id_of, invited }
+import ./results
+
+with scenarios
+
+pub const without_di_on_theory =
+  "Theory 50 of 4, Method 67 of 3, room 57 of 7, ann 100 of 1, bo 0 of 2, cy 67 of 3, di 100 of 1"
+
+// Each person who can be marked, with the number of talks that they missed.
+fn marks_at(lab: Lab) -> List<Text> {
+  lab.head.send(Server.attendance.list(lab.id))
+    .map(it => Text("{it.name} {it.missed.size}"))
+    .sorted()
+}
+
+test "answers on a missed talk don't count, and nobody else is told of the mark" {
+  play(() => {
+    lab = answered_lab()
+    others = [copy lab.ann, copy lab.bo, copy lab.cy]
+    before = sent_to(lab, others)
+    lab.mark_missed("di", [lab.theory])
+    expect sent_to(lab, others) == before
+
+    lab.move_on_to(:closed)
+    kill()
+    start([])
+    expect scores(lab) == without_di_on_theory
+    report = lab.ann.send(Server.results.mine(lab.id)).presented[0]
+    expect report.listeners == 2 and report.tally == Tally { gained: 3, lost: 1 }
+  })
+}
+
+test "someone who missed all the talks has no score, and the meeting isn't in their Progress" {
+  play(() => {
+    lab = answered_lab()
+    lab.mark_missed("di", [lab.theory, lab.method])
+    lab.move_on_to(:closed)
+    expect scores(lab)
+      == "Theory 50 of 4, Method 50 of 2, room 50 of 6, ann 100 of 1, bo 0 of 2, cy 67 of 3, di none"
+    expect signed_in("di").send(Server.history.mine()).is_empty()
+    expect not lab.head.send(Server.history.of_lab()).listeners.any(it => it.name == "di")
+  })
+}
+
+test "only a head marks a missed talk or takes that back, from opening until closing" {
+  play(() => {
+    (lab, is_missed) = (Lab(Stage.all[each(0..5)]), each(true, false))
+    marking = Server.attendance.set_missed(lab.id, lab.cy_id, [lab.theory], is_missed)
+    expect lab.cy.post_call(marking).status() == 403 and marks_at(lab) == ["ann 0", "bo 0", "cy 0"]
+
+    is_under_way = lab.stage() is :talks | :second_round
+    expect lab.head.post_call(marking).status() == if is_under_way { 200 } else { 400 }
+    expect marks_at(lab) == ["ann 0", "bo 0", "cy {Int(is_under_way and is_missed)}"]
+  })
+}
+
+test "two heads who mark one student at once keep each other's marks" {
+  play(() => {
+    lab = Lab(:talks)
+    (heads, parts) = ([copy lab.head, invited("ed", :head).0], [lab.theory, lab.method])
+    _ = tasks.map_index(2, i => {
+      heads[i].post_call(Server.attendance.set_missed(lab.id, lab.cy_id, [parts[i]], true))
+    })
+
+    expect marks_at(lab) == ["ann 0", "bo 0", "cy 2"]
+  })
+}
+
+test "someone who has left can be marked if they presented, answered or have a mark" {
+  play(() => {
+    lab = Lab(:first_round)
+    for name in ["di", "ed"] { _ = invited(name) }
+    lab.answer(lab.cy, :first, "1--")
+    lab.move_on_to(:talks)
+    lab.mark_missed("di", [lab.theory])
+    for name in ["ann", "cy", "di", "ed"] {
+      lab.head.send(Server.people.set_disabled(id_of(lab.head, name), true))
+    }
+
+    for name in ["ann", "cy", "di"] { lab.mark_missed(name, [lab.method]) }
+    expect lab.mark_missed("ed", [lab.method]) fails e and e.kind is :invalid
+    expect lab.mark_missed("bo", [lab.theory, "none"]) fails e and e.kind is :not_found
+    expect marks_at(lab) == ["ann 1", "bo 0", "cy 1", "di 2"]
+  })
+}
