@@ -1,6 +1,7 @@
 // The figures here are worked out from the answers that are listed in marks.tests.
 import tasks
-import server/scenarios { kill, start }
+import test_tabs { css }
+import server/scenarios { becomes_true, kill, start }
 import ../share/stage { Stage }
 import ../share/tally { Tally }
 import ./account { signed_in }
@@ -8,10 +9,11 @@ import ./helpers { Lab }
 import ./history
 import ./main { play }
 import ./marks { answered_lab, scores, sent_to }
+import ./overview { table_rows }
 import ./people { id_of, invited }
-import ./results
+import ./results { tally_card }
 
-with scenarios
+with scenarios, test_tabs
 
 pub const without_di_on_theory =
   "Theory 50 of 4, Method 67 of 3, room 57 of 7, ann 100 of 1, bo 0 of 2, cy 67 of 3, di 100 of 1"
@@ -91,5 +93,59 @@ test "someone who has left can be marked if they presented, answered or have a m
     expect lab.mark_missed("ed", [lab.method]) fails e and e.kind is :invalid
     expect lab.mark_missed("bo", [lab.theory, "none"]) fails e and e.kind is :not_found
     expect marks_at(lab) == ["ann 1", "bo 0", "cy 1", "di 2"]
+  })
+}
+
+// ## What the student sees
+
+const missed_theory = "You're marked as having missed “Theory”."
+
+test "a student sees their own mark at once, until it's taken back" {
+  play(() => {
+    lab = Lab(each(Stage.talks, Stage.second_round))
+    (sheet, home) = (lab.cy.open_tab(lab.address), lab.cy.open_tab("/"))
+    bos = lab.bo.open_tab(lab.address)
+    for is_missed in [true, false] {
+      lab.mark_missed("cy", [lab.theory], is_missed: is_missed)
+      for tab in [copy sheet, copy home] {
+        expect becomes_true(2s, () => tab.screen().contains(missed_theory) == is_missed)
+      }
+
+      expect sheet.screen().contains("you needn't give them") == is_missed
+      expect not bos.screen().contains("missed")
+    }
+  })
+}
+
+test "a missed talk isn't needed to finish the second round, and can still be answered" {
+  play(() => {
+    lab = answered_lab(dis_second: "--1")
+    lab.mark_missed("di", [lab.theory])
+    (office, desk) = (lab.head.open_tab(lab.address), signed_in("di").open_tab("/"))
+    expect table_rows(office)[3] == "di | 3 of 3 | 1 of 1"
+      and office.is_visible("4 of 4 have finished")
+    expect desk.texts(css(".to-do")) == ["You've answered 1 of 1"]
+
+    lab.answer(signed_in("di"), :second, "2--")
+    lab.mark_missed("di", [lab.theory], is_missed: false)
+    expect becomes_true(15s, () => table_rows(office)[3] == "di | 3 of 3 | 2 of 3")
+  })
+}
+
+test "results say that a missed talk wasn't counted, and still show its key" {
+  play(() => {
+    lab = answered_lab()
+    lab.mark_missed("di", [lab.theory])
+    lab.move_on_to(:closed)
+    tab = signed_in("di").open_tab(lab.address)
+    expect tally_card(tab) == "+100, 0 of 1 right, 1 of 1 right, 1, 0, 0, 0"
+    expect tab.texts(css(".question-top > :last-child"))
+      == ["Not counted: missed this talk", "Not counted: missed this talk", "Wrong → right"]
+    expect tab.texts(css(".right .letter")) == ["A", "A", "A"]
+
+    anns = lab.ann.open_tab(lab.address)
+    expect tally_card(anns) == "+50, 1 of 4 right, 3 of 4 right, 3, 1, 0, 0"
+    expect anns.screen().contains("From 2 listeners")
+      and anns.texts(css(".advice strong")) == ["Q2"]
   })
 }

@@ -3,7 +3,7 @@
 import calls
 import time
 import ../share/question { Question }
-import ../share/stage { Stage }
+import ../share/stage { Round, Stage }
 import ./figures
 
 // A form shows the message that follows each `where`.
@@ -97,9 +97,18 @@ pub fn Meeting.questions_on(self, part: Part) -> List<Question> {
   @questions.filter(question => question.part_id == part.id)
 }
 
-// What a student has to answer to finish a round. Answers on their own parts don't count.
-pub fn Meeting.questions_for(self, student_id: Str) -> List<Question> {
-  @parts.filter(part => not part.is_presented_by(student_id)).flat_map(part => @questions_on(part))
+// What a student has to answer to finish a round. Answers on their own parts don't count. Nor do
+// those on the parts that they `missed`, but the first round was over by then.
+pub fn Meeting.questions_for(
+  self,
+  student_id: Str,
+  round: Round,
+  missed: [Text],
+) -> List<Question> {
+  @parts
+    .filter(part => not part.is_presented_by(student_id))
+    .filter(part => round is :first or not missed.has(part.id))
+    .flat_map(part => @questions_on(part))
 }
 
 // Whether each question belongs to a part, and no two parts or questions have the same id.

@@ -15,7 +15,8 @@ pub data Listing {
   parts: Size,
   questions: Size,
   my_parts: List<Text>,  // their titles
-  asked: Size,           // the questions on the others' parts
+  missed: List<Text>,    // the titles of those that this user is marked as having missed
+  asked: Size,           // the questions that they need to finish the round
   answered: Size?,       // of those, by this user, in the round that's open to them
 }
 
@@ -34,7 +35,8 @@ fn listing_of(db: State, user: User, id: Str, saved: Meeting) -> Listing {
     none
   }
 
-  asked = saved.questions_for(user.id)
+  missed = access.own_missed(db, user, id)
+  asked = saved.questions_for(user.id, round else :first, missed)
   Listing {
     id,
     details: saved.details,
@@ -42,13 +44,20 @@ fn listing_of(db: State, user: User, id: Str, saved: Meeting) -> Listing {
     parts: saved.parts.size,
     questions: saved.questions.size,
     my_parts: saved.parts_of(user.id).map(part => part.outline.title),
+    missed: saved.parts.filter(part => missed.has(part.id)).map(part => part.outline.title),
     asked: asked.size,
     answered: round.map(open => access.own_sheet(db, user, id, open).count_answered(asked)),
   }
 }
 
-// `presenter` is a name.
-pub data Talk { part: Part, presenter: Text?, is_mine: Bool, questions: List<Question> }
+// `presenter` is a name. `is_missed` is this user's own mark.
+pub data Talk {
+  part: Part,
+  presenter: Text?,
+  is_mine: Bool,
+  is_missed: Bool,
+  questions: List<Question>,
+}
 
 pub data Agenda {
   id: Text,
@@ -63,10 +72,12 @@ export query agenda(user: User, db: State, id: Text) -> Agenda {
   claim succeeds == may_be_shown(db, user, id)
 
   saved = access.meeting(db, user, id)
+  missed = access.own_missed(db, user, id)
   talks = saved.parts.map(part => Talk {
     part,
     presenter: part.outline.presenter_id.map(presenter_id => account.name_of(db, presenter_id)),
     is_mine: part.is_presented_by(user.id),
+    is_missed: missed.has(part.id),
     questions: saved.questions_on(part),
   })
 

@@ -5,8 +5,15 @@ import ./access
 import ./account
 import ./state { database }
 
-// These count questions. Those on a student's own parts are left out, since they don't count.
-pub data Progress { key id: Text, name: Text, asked: Int, first: Int, second: Int }
+// These count the questions that a student needs to finish each round, and then their answers.
+pub data Progress {
+  key id: Text,
+  name: Text,
+  asked_first: Int,
+  asked_second: Int,
+  first: Int,
+  second: Int,
+}
 
 pub Progress is fields.Fields
 
@@ -18,13 +25,16 @@ export query progress(head: Staff, meeting_id: Text) -> List<Progress> {
   })
 
   students.map(student => {
-    asked = saved.questions_for(student.id)
+    missed = access.missed_by(db, head, meeting_id, student.id)
+    in_first = saved.questions_for(student.id, :first, missed)
+    in_second = saved.questions_for(student.id, :second, missed)
     Progress {
       id: student.id,
       name: account.name_of(db, student.id),
-      asked: asked.size,
-      first: access.count_answered(db, head, meeting_id, :first, student.id, asked),
-      second: access.count_answered(db, head, meeting_id, :second, student.id, asked),
+      asked_first: in_first.size,
+      asked_second: in_second.size,
+      first: access.count_answered(db, head, meeting_id, :first, student.id, in_first),
+      second: access.count_answered(db, head, meeting_id, :second, student.id, in_second),
     }
   })
 }

@@ -51,8 +51,11 @@ test "a student and the head are both told how many of the others' questions are
 
       roster = lab.head.send(Server.roster.progress(lab.id))
       row = roster.first_where(it => it.name == name) else panic("not listed")
-      expect (if round is :first { row.first } else { row.second }, row.asked)
-        == (answered, asked.size)
+      expect (if round is :first {
+        (row.first, row.asked_first)
+      } else {
+        (row.second, row.asked_second)
+      }) == (answered, asked.size)
 
       tab = student.open_tab("/")
       expect tab.has_text(css(".to-do"), "You've answered {answered} of {asked.size}")

@@ -27,6 +27,10 @@ pub view AnswerSheet(agenda: Agenda, answers: MyAnswers) {
             <p class="muted">
               "This is your part, so your answers here don't count toward any result."
             </p>
+          } else if talk.is_missed {
+            <p class="muted">
+              "You missed this talk, so your answers here don't count, and you needn't give them."
+            </p>
           }
           for question in talk.questions {
             slot = Slot {

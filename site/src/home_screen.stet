@@ -7,6 +7,7 @@ import ./details_forms { NewMeetingDialog }
 import ./layout { Shell }
 import ./paper_heading { when }
 import ./stage_controls { StageBadge }
+import ./talks { missed_text, titles_text }
 
 view HomeScreen() at "/" in Shell {
   live me = await Server.account.me()
@@ -73,9 +74,10 @@ view ComingMeeting(listing: Listing, is_head: Bool) {
       </div>
       if not listing.my_parts.is_empty() {
         <p class="mine">
-          <Icon name={icons.presentation}/>"You present {my_parts_text(listing)}"
+          <Icon name={icons.presentation}/>"You present {titles_text(listing.my_parts)}"
         </p>
       }
+      if not listing.missed.is_empty() { <p class="warning">{missed_text(listing.missed)}</p> }
     </div>
     <a class="button" class.primary={@is_due} href={@address}>
       if @is_due {
@@ -87,10 +89,6 @@ view ComingMeeting(listing: Listing, is_head: Bool) {
       }
     </a>
   </div>
-}
-
-fn my_parts_text(listing: Listing) -> Text {
-  locale.list(listing.my_parts.map(title => "“{title}”"))
 }
 
 fn size_text(listing: Listing) -> Text {
@@ -112,7 +110,7 @@ view PastMeeting(listing: Listing) {
       <a href="/meetings/{listing.id}">{listing.details.title}</a>
       <small>
         {locale.date(listing.details.day)}
-        if not listing.my_parts.is_empty() { " · You presented {my_parts_text(listing)}" }
+        if not listing.my_parts.is_empty() { " · You presented {titles_text(listing.my_parts)}" }
       </small>
     </div>
   </li>

@@ -1,5 +1,5 @@
 // A student's own gains, and their answers beside the key.
-import ../../src/meetings { Agenda }
+import ../../src/meetings { Agenda, Talk }
 import ../../src/results { MyResults, Reviewed }
 import ../../src/sheet { Pick }
 import ./choices { ChoiceLabel, Why }
@@ -13,9 +13,7 @@ pub view ListenerResults(agenda: Agenda, results: MyResults) {
       if results.gains.total() > 0 {
         <TallyCard title="Your gains as a listener" tally={results.gains}/>
       } else {
-        <p class="empty">
-          "None of your answers count, since you didn't answer any question on another's part in both rounds."
-        </p>
+        <p class="empty">{why_no_gains(agenda)}</p>
       }
     </aside>
     <div class="sections">
@@ -25,7 +23,7 @@ pub view ListenerResults(agenda: Agenda, results: MyResults) {
           for reviewed in results.review
               if reviewed.question.part_id == talk.part.id
               key reviewed.question.id {
-            <ReviewedQuestion reviewed={reviewed} is_own_part={talk.is_mine}/>
+            <ReviewedQuestion reviewed={reviewed} talk={talk}/>
           }
         </div>
       }
@@ -33,16 +31,27 @@ pub view ListenerResults(agenda: Agenda, results: MyResults) {
   </div>
 }
 
-view ReviewedQuestion(reviewed: Reviewed, is_own_part: Bool) {
+fn why_no_gains(agenda: Agenda) -> Str {
+  if agenda.talks.any(talk => talk.is_missed) {
+    return "None of your answers count, so you have no score as a listener."
+  }
+
+  "None of your answers count, since you didn't answer any question on another's part in both rounds."
+}
+
+fn why_not_counted(talk: Talk) -> Str {
+  if talk.is_mine { return "your part" }
+  if talk.is_missed { "missed this talk" } else { "skipped a round" }
+}
+
+view ReviewedQuestion(reviewed: Reviewed, talk: Talk) {
   <div class="card question">
     <div class="question-top">
       <h3 class="prompt">{reviewed.question.wording.prompt}</h3>
       if reviewed.change is some(change) {
         <ChangeBadge change={change}/>
       } else {
-        <small class="muted">
-          if is_own_part { "Not counted: your part" } else { "Not counted: skipped a round" }
-        </small>
+        <small class="muted">"Not counted: {why_not_counted(talk)}"</small>
       }
     </div>
     <CorrectionMark question={reviewed.question} corrected_from={reviewed.corrected_from}/>

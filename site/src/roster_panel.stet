@@ -31,7 +31,10 @@ pub view RosterPanel(agenda: Agenda) {
     <div class="stack">
       <hgroup>
         <h2>"Who has answered"</h2>
-        <p>"Questions on a student's own part are left out."</p>
+        <p>
+          "Questions on a student's own part are left out."
+          if agenda.stage is :second_round { " So, in round 2, is any talk that they didn't hear." }
+        </p>
       </hgroup>
       <data_table.Table
         table={@table}
@@ -42,8 +45,8 @@ pub view RosterPanel(agenda: Agenda) {
         view cell(row, field) {
           match field {
             "name" => <Named name={row.name}/>
-            "first" => <Answered count={row.first} asked={row.asked}/>
-            else => <Answered count={row.second} asked={row.asked}/>
+            "first" => <Answered count={row.first} asked={row.asked_first}/>
+            else => <Answered count={row.second} asked={row.asked_second}/>
           }
         }
       </data_table.Table>
@@ -84,9 +87,11 @@ view NextStep(agenda: Agenda, gaps: List<Text>, students: List<Progress>) {
 
 fn names_of_unfinished(students: [Progress], round: Round) -> List<Text> {
   students
-    .filter(
-      student => (if round is :first { student.first } else { student.second }) < student.asked
-    )
+    .filter(it => if round is :first {
+      it.first < it.asked_first
+    } else {
+      it.second < it.asked_second
+    })
     .map(student => student.name)
     .sorted()
 }

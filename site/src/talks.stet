@@ -1,6 +1,25 @@
 // How a meeting's parts and their presenters are shown.
+import locale
 import ../../src/meetings { Agenda, Talk }
 import ./layout { Named }
+
+pub fn titles_text(titles: [Text]) -> Text { locale.list(titles.map(title => "“{title}”")) }
+
+pub fn missed_text(titles: [Text]) -> Text {
+  "You're marked as having missed {titles_text(titles)}."
+}
+
+// A student's own marks, while they can still be taken back.
+pub view MissedNotice(agenda: Agenda) {
+  live titles =
+    agenda.talks.filter(talk => talk.is_missed).map(talk => Text(talk.part.outline.title))
+
+  if not @titles.is_empty() {
+    <p class="alert warning" role="status">
+      "{missed_text(@titles)} If that's wrong, tell the head before the meeting closes."
+    </p>
+  }
+}
 
 pub view RunningOrder(agenda: Agenda) {
   <ol class="list running-order" aria-label="Talks">
