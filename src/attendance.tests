@@ -1,7 +1,7 @@
 // The figures here are worked out from the answers that are listed in marks.tests.
 import tasks
 import test_tabs { css }
-import server/scenarios { becomes_true, kill, start }
+import server/scenarios { becomes_true, kill, start, wait }
 import ../share/stage { Stage }
 import ../share/tally { Tally }
 import ./account { signed_in }
@@ -147,5 +147,47 @@ test "results say that a missed talk wasn't counted, and still show its key" {
     expect tally_card(anns) == "+50, 1 of 4 right, 3 of 4 right, 3, 1, 0, 0"
     expect anns.screen().contains("From 2 listeners")
       and anns.texts(css(".advice strong")) == ["Q2"]
+  })
+}
+
+// ## Marking
+
+test "a head marks one talk or all of them with one press, once the meeting has opened" {
+  play(() => {
+    lab = Lab(:first_round)
+    tab = lab.head.open_tab(lab.address)
+    expect not tab.is_visible("Mark who missed a talk")
+    lab.move_on_to(each(Stage.talks, Stage.second_round))
+    expect becomes_true(15s, () => tab.is_visible("Mark who missed a talk"))
+
+    tab.click("Mark who missed a talk")
+    tab.click("bo missed Theory")
+    tab.click("cy missed all the talks")
+    expect marks_at(lab) == ["ann 0", "bo 1", "cy 2"]
+    expect tab.texts(css(".mark:has(:checked)")) == ["Theory", "All the talks", "Theory", "Method"]
+    tab.click("cy missed Method")
+    expect marks_at(lab) == ["ann 0", "bo 1", "cy 1"]
+      and not tab.is_checked("cy missed all the talks")
+    for _ in 0..2 { tab.click("bo missed all the talks") }
+    expect marks_at(lab) == ["ann 0", "bo 0", "cy 1"]
+
+    tab.click("Done")
+    expect tab.count(css(".mark")) == 0
+  })
+}
+
+test "the last press stands, whatever the network does" {
+  play(() => {
+    lab = Lab(:talks)
+    tab = lab.head.open_tab(lab.address)
+    tab.click("Mark who missed a talk")
+    tab.set_network(each(:lost_request(1), :lost_reply(1), :late_request(5s), :repeat(5s)))
+    tab.click("cy missed all the talks")
+    expect tab.is_checked("cy missed Theory")
+    tab.set_network(:ok)
+    tab.click("cy missed Theory")
+    wait(45s)
+    expect marks_at(lab) == ["ann 0", "bo 0", "cy 1"]
+    expect tab.texts(css(".mark:has(:checked)")) == ["Method"]
   })
 }

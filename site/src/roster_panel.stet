@@ -2,15 +2,18 @@
 // projected.
 import extra/data_table
 import ../../share/stage { Round, Stage }
+import ../../src/attendance
 import ../../src/meetings { Agenda }
 import ../../src/planning
 import ../../src/roster { Progress }
+import ./attendance_dialog { AttendanceButton }
 import ./layout { Named }
 import ./stage_controls { Gaps, NextStageButton }
 import ./talks { RunningOrder }
 
 pub view RosterPanel(agenda: Agenda) {
   live roster = Server.roster.progress(agenda.id)
+  live attendance = Server.attendance.list(agenda.id)
   live presenter_gaps = Server.planning.presenter_gaps(agenda.id)
   live gaps = agenda.gaps + (@presenter_gaps else [])
   live columns = [
@@ -25,6 +28,9 @@ pub view RosterPanel(agenda: Agenda) {
     <aside class="stack">
       if @roster is some(students) {
         <NextStep agenda={agenda} gaps={@gaps} students={students}/>
+      }
+      if agenda.stage.has_opened() and @attendance is some(attendees) {
+        <AttendanceButton agenda={agenda} attendees={attendees}/>
       }
       <RunningOrder agenda={agenda}/>
     </aside>

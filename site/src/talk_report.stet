@@ -32,7 +32,7 @@ view TalkReport(talk: Talk, report: PartReport) {
           <TallyCard title={@title} tally={report.tally}/>
           <small class="muted">
             "From {report.listeners.with_noun("listener", "listeners")} who answered in both rounds. "
-            "The presenter's own answers are left out."
+            "The presenter's own answers are left out, and so is anyone who missed the talk."
           </small>
         </aside>
         <div class="stack">
