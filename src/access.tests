@@ -205,6 +205,7 @@ fn answered_meeting(head: TestClient, student: TestClient, student_id: Text, las
     if stage is :talks {
       for is_set in [true, false] {
         head.send(Server.attendance.set_missed(id, student_id, [part_ids[0]], is_set))
+        head.send(Server.parts.set_given(id, part_ids[1], not is_set))
       }
     }
 

@@ -10,6 +10,12 @@ pub spec fn asked_on(saved: Meeting, part: Part) -> [Question] {
   saved.questions.filter(question => question.part_id == part.id)
 }
 
+pub spec fn given(saved: Meeting) -> [Part] { saved.parts.filter(part => part.is_given) }
+
+pub spec fn given_by(saved: Meeting, user_id: Str) -> [Part] {
+  saved.parts.filter(part => part.is_given and part.outline.presenter_id == user_id)
+}
+
 // How many listeners' answers on this part made this change.
 pub spec fn of_talk(db: State, id: Str, saved: Meeting, part: Part, change: Change) -> Int {
   asked_on(saved, part).sum(question => {
@@ -52,8 +58,10 @@ pub spec fn correction(key: Key, question: Question) -> Int? {
   if then == key.solutions.get(question.id)?.choice_id { none } else { then }
 }
 
-// Whether `count` of this meeting's questions have another right answer than they had at closing.
+// Whether `count` of the given talks' questions have another right answer than they had at closing.
 pub spec fn is_count_corrected(count: Int, db: State, id: Str) -> Bool {
   db.meetings.row(id) is some(saved)
-    and count == saved.questions.count(it => correction(db.saved_key(id), it) is not none)
+    and count == given(saved).sum(part => {
+      asked_on(saved, part).count(it => correction(db.saved_key(id), it) is not none)
+    })
 }

@@ -39,5 +39,7 @@ pub fn Finished.count_corrected(self) -> Size {
     if @is_read_from(db) { figures.is_count_corrected(result, db, @id) }
   }
 
-  @meeting.questions.count(question => @key.corrected_from(question) is not none)
+  @meeting.given_parts().sum(part => {
+    @meeting.questions_on(part).count(question => @key.corrected_from(question) is not none)
+  })
 }

@@ -79,6 +79,10 @@ pub fn Lab.mark_missed(self, name: Str, part_ids: [Text], is_missed: Bool = true
   @head.send(Server.attendance.set_missed(@id, id_of(@head, name), part_ids, is_missed))
 }
 
+pub fn Lab.set_given(self, part_id: Text, is_given: Bool) {
+  @head.send(Server.parts.set_given(@id, part_id, is_given))
+}
+
 pub fn Lab.change_question(self, number: Int, entry: questions.Entry) {
   written = @head.send(Server.questions.list(@id))[number - 1]
   _ = @head.send(Server.questions.change(@id, written.id, Edit.of(written.entry, entry)))

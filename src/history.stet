@@ -9,7 +9,7 @@ import ./meeting { Details, Meeting }
 import ./scoring { Student }
 import ./state { State }
 
-// `presenting` covers all the parts that the student presented, and is none if there weren't any.
+// `presenting` covers all the talks that the student gave, and is none if there weren't any.
 // `corrected` counts the questions whose right answer isn't what it was at closing.
 pub data MeetingResult {
   key id: Text,
@@ -19,7 +19,7 @@ pub data MeetingResult {
   corrected: Size,
 }
 
-// The meetings at which this student presented or their answers counted, latest first.
+// The meetings at which this student gave a talk or their answers counted, latest first.
 export query mine(user: User, db: State) -> List<MeetingResult> {
   claim succeeds and every row in result { row.is_of(db, user.id) }
   claim every id: Text {
@@ -63,7 +63,7 @@ fn latest_first(results: [MeetingResult]) -> List<MeetingResult> {
 }
 
 spec fn took_part(db: State, id: Str, saved: Meeting, user_id: Str) -> Bool {
-  saved.parts.any(part => part.outline.presenter_id == user_id) or any change: Change {
+  not figures.given_by(saved, user_id).is_empty() or any change: Change {
     figures.of_listener(db.saved_student(id, user_id), saved, db.saved_key(id), change) > 0
   }
 }
@@ -78,7 +78,7 @@ fn result_at(finished: Finished, me: Student) -> MeetingResult {
     }
   }
 
-  talks = finished.meeting.parts_of(me.id).map(part => finished.talk_tally(part))
+  talks = finished.meeting.talks_by(me.id).map(part => finished.talk_tally(part))
   MeetingResult {
     id: finished.id,
     details: finished.meeting.details,
@@ -91,7 +91,7 @@ fn result_at(finished: Finished, me: Student) -> MeetingResult {
 pub spec fn MeetingResult.is_of(self, db: State, user_id: Str) -> Bool {
   opaque
   saved = db.meetings.row(@id) else return false
-  own = saved.parts.filter(part => part.outline.presenter_id == user_id)
+  own = figures.given_by(saved, user_id)
   saved.stage is :closed
     and @details == saved.details
     and figures.is_gains(@listening, db, @id, user_id)
@@ -122,7 +122,7 @@ export query of_lab(_head: Staff, db: State) -> Standings {
   closed = access.all_finished(db)
   var talks = Map<Text, List<Tally>>(), gains = Map<Text, List<Tally>>()
   for finished in closed {
-    for part in finished.meeting.parts {
+    for part in finished.meeting.given_parts() {
       presenter_id = part.outline.presenter_id else continue
       talks.get_or_insert(presenter_id, []).push(finished.talk_tally(part))
     }

@@ -1,5 +1,7 @@
 // The meeting that the tests of all three marks start from, and what holds for each of them.
 import server/scenarios { TestClient }
+import ../share/question { Solution }
+import ../share/stage { Stage }
 import ../share/tally { Tally }
 import ./account { signed_in }
 import ./answers
@@ -8,8 +10,9 @@ import ./history
 import ./main { play }
 import ./meetings
 import ./overview
+import ./parts
 import ./people { invited }
-import ./questions { entry_of }
+import ./questions { Entry, entry_of }
 import ./results
 
 with scenarios
@@ -69,11 +72,60 @@ test "marks that are set and taken back before closing leave the figures as with
     if each(false, true) {
       for is_set in [true, false] {
         lab.mark_missed("di", [lab.theory, lab.method], is_missed: is_set)
+        lab.set_given(lab.theory, not is_set)
       }
     }
 
     lab.move_on_to(:closed)
     expect scores(lab) == unmarked
     expect signed_in("di").send(Server.results.mine(lab.id)).corrected == 0
+  })
+}
+
+// ## A talk that wasn't given
+
+test "a talk that wasn't given counts for nobody, and is no talk of its presenter's" {
+  play(() => {
+    lab = answered_lab()
+    lab.set_given(lab.method, false)
+    lab.answer(lab.cy, :second, "--2")  // No mark refuses an answer.
+    lab.move_on_to(:closed)
+    expect scores(lab)
+      == "Theory 33 of 6, room 33 of 6, ann none, bo 0 of 2, cy 100 of 2, di 0 of 2"
+    expect lab.bo.send(Server.results.mine(lab.id)).presented.is_empty()
+    expect lab.bo.send(Server.history.mine()).map(row => row.presenting) == [none]
+    expect lab.bo.send(Server.meetings.list())[0].my_parts.is_empty()
+    expect lab.head.send(Server.history.of_lab()).presenters.map(it => it.name) == ["ann"]
+  })
+}
+
+test "no student is sent the key of a talk that wasn't given, and changing it corrects nothing" {
+  play(() => {
+    lab = answered_lab()
+    lab.set_given(lab.method, false)
+    lab.move_on_to(:closed)
+    students = [copy lab.ann, copy lab.bo, copy lab.cy]
+    before = sent_to(lab, students)
+    solution = Solution { choice_id: 2, explanation: "See figure 3." }
+    lab.change_question(3, Entry { ..entry_of("Q3", 2), solution })
+    expect sent_to(lab, students) == before
+    expect lab.cy.send(Server.results.mine(lab.id)).review.map(it => it.question.id)
+      == lab.question_ids[..2]
+    expect lab.head.send(Server.overview.of_meeting(lab.id)).corrected == 0
+    expect lab.head.send(Server.history.of_lab()).corrected.is_empty()
+  })
+}
+
+test "only a head marks a talk “Not given” or takes that back, from opening until closing" {
+  play(() => {
+    (lab, is_given) = (Lab(Stage.all[each(0..5)]), each(false, true))
+    marking = Server.parts.set_given(lab.id, lab.method, is_given)
+    expect lab.bo.post_call(marking).status() == 403
+
+    is_under_way = lab.stage() is :talks | :second_round
+    expect lab.head.post_call(marking).status() == if is_under_way { 200 } else { 400 }
+    if is_under_way { lab.give_part(1, lab.cy_id) }
+    expect lab.head.send(Server.meetings.agenda(lab.id)).talks.map(talk => talk.part.is_given)
+      == [true, is_given or not is_under_way]
   })
 }

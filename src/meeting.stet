@@ -27,7 +27,9 @@ pub data Details {
 }
 
 pub data Outline { title: Title, pages: Line, presenter_id: Text? }
-pub data Part { key id: Text, outline: Outline }
+
+// `is_given` is false while a head has the talk marked "Not given".
+pub data Part { key id: Text, outline: Outline, is_given: Bool = true }
 
 // The parts are in the order of the talks.
 pub data Meeting {
@@ -91,6 +93,13 @@ pub fn Meeting.parts_of(self, presenter_id: Str) -> List<Part> {
   @parts.filter(part => part.is_presented_by(presenter_id))
 }
 
+// Their parts, without any talk that wasn't given.
+pub fn Meeting.talks_by(self, presenter_id: Str) -> List<Part> {
+  @parts.filter(part => part.is_given and part.is_presented_by(presenter_id))
+}
+
+pub fn Meeting.given_parts(self) -> List<Part> { @parts.filter(part => part.is_given) }
+
 pub fn Meeting.questions_on(self, part: Part) -> List<Question> {
   claim identical(result, figures.asked_on(self, part))
 
@@ -98,7 +107,7 @@ pub fn Meeting.questions_on(self, part: Part) -> List<Question> {
 }
 
 // What a student has to answer to finish a round. Answers on their own parts don't count. Nor do
-// those on the parts that they `missed`, but the first round was over by then.
+// those on a talk that wasn't given or that they `missed`, but the first round was over by then.
 pub fn Meeting.questions_for(
   self,
   student_id: Str,
@@ -107,7 +116,7 @@ pub fn Meeting.questions_for(
 ) -> List<Question> {
   @parts
     .filter(part => not part.is_presented_by(student_id))
-    .filter(part => round is :first or not missed.has(part.id))
+    .filter(part => round is :first or (part.is_given and not missed.has(part.id)))
     .flat_map(part => @questions_on(part))
 }
 

@@ -43,7 +43,7 @@ fn listing_of(db: State, user: User, id: Str, saved: Meeting) -> Listing {
     stage: saved.stage,
     parts: saved.parts.size,
     questions: saved.questions.size,
-    my_parts: saved.parts_of(user.id).map(part => part.outline.title),
+    my_parts: saved.talks_by(user.id).map(part => part.outline.title),
     missed: saved.parts.filter(part => missed.has(part.id)).map(part => part.outline.title),
     asked: asked.size,
     answered: round.map(open => access.own_sheet(db, user, id, open).count_answered(asked)),

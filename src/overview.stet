@@ -9,8 +9,9 @@ import ./state { State }
 
 pub data Listener { id: Text, name: Text, gains: Tally }
 
-// `listeners` has everyone who answered anything, even if none of it counts. `corrected` counts the
-// questions whose right answer isn't what it was at closing.
+// `reports` has the talks that were given. `listeners` has everyone who answered anything, even if
+// none of it counts. `corrected` counts the questions whose right answer isn't what it was at
+// closing.
 pub data Overview {
   tally: Tally,
   reports: List<PartReport>,
@@ -22,8 +23,8 @@ export query of_meeting(head: Staff, db: State, meeting_id: Text) -> Overview {
   claim succeeds == (db.meetings.row(meeting_id)?.stage == :closed)
   claim if succeeds {
     db.meetings.row(meeting_id) is some(closed)
-      and result.reports.size == closed.parts.size
-      and every i, part in closed.parts { result.reports[i].is_of(db, meeting_id, part) }
+      and result.reports.size == figures.given(closed).size
+      and every i, part in figures.given(closed) { result.reports[i].is_of(db, meeting_id, part) }
   }
 
   claim if succeeds {
@@ -43,7 +44,7 @@ export query of_meeting(head: Staff, db: State, meeting_id: Text) -> Overview {
   claim if succeeds { figures.is_count_corrected(result.corrected, db, meeting_id) }
 
   finished = access.finished(db, User.of_staff(head), meeting_id)
-  by_part = finished.meeting.parts.map(part => reports.on_part(finished, part))
+  by_part = finished.meeting.given_parts().map(part => reports.on_part(finished, part))
   Overview {
     tally: Tally.sum(by_part.map(report => report.tally)),
     reports: by_part,

@@ -55,6 +55,14 @@ export mutation move(head: Staff, edit db: State, meeting_id: Text, id: Text, be
   db.meetings.put(meeting_id, saved)
 }
 
+export mutation set_given(head: Staff, edit db: State, meeting_id: Text, id: Text, is_given: Bool) {
+  var saved = access.meeting_to_run(db, head, meeting_id)
+  saved.check_under_way()
+  at = saved.place_of_part(id)
+  saved.parts[at].is_given = is_given
+  db.meetings.put(meeting_id, saved)
+}
+
 // What a head knew of a part when they chose to remove it, questions and all.
 pub data Contents { part: Part, written: List<Written> }
 

@@ -281,7 +281,7 @@ proof fn same_results(
   claim identical(a, b)
 
   saved = db.meetings.row(id) else return
-  own = saved.parts.filter(part => part.outline.presenter_id == user_id)
+  own = figures.given_by(saved, user_id)
   prove every i, part in own { identical(a.presented[i], b.presented[i]) } by {
     same_report(was, db, place, id, saved, part)
   }
@@ -301,7 +301,7 @@ proof fn same_row(
 
   id = a.id
   saved = db.meetings.row(id) else return
-  own = saved.parts.filter(part => part.outline.presenter_id == user_id)
+  own = figures.given_by(saved, user_id)
   prove every part in own {
     every change: Change {
       figures.of_talk(was, id, saved, part, change) == figures.of_talk(db, id, saved, part, change)

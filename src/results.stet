@@ -37,15 +37,16 @@ export query mine(user: User, db: State, meeting_id: Text) -> MyResults {
   MyResults {
     gains: finished.gains_of(me),
     review: review(me, saved, finished.key),
-    presented: saved.parts_of(user.id).map(part => reports.on_part(finished, part)),
+    presented: saved.talks_by(user.id).map(part => reports.on_part(finished, part)),
     corrected: finished.count_corrected(),
   }
 }
 
+// The key of a talk that wasn't given is held back, since its questions will be asked another week.
 fn review(me: Student, saved: Meeting, key: Key) -> List<Reviewed> {
   claim is_review(result, me, saved, key)
 
-  saved.parts.flat_map(part => {
+  saved.given_parts().flat_map(part => {
     saved.questions_on(part).map(question => reviewed(me, part, question, key))
   })
 }
@@ -65,10 +66,10 @@ fn reviewed(me: Student, part: Part, question: Question, key: Key) -> Reviewed {
 
 // ## What a student's results have to say
 
-// They get their own gains and answers, and a report on each part that they presented and no other.
+// They get their own gains and answers, and a report on each talk that they gave and no other.
 pub spec fn MyResults.is_of(self, db: State, id: Str, user_id: Text) -> Bool {
   saved = db.meetings.row(id) else return false
-  own = saved.parts.filter(part => part.outline.presenter_id == user_id)
+  own = figures.given_by(saved, user_id)
   figures.is_gains(@gains, db, id, user_id)
     and is_review(@review, db.saved_student(id, user_id), saved, db.saved_key(id))
     and figures.is_count_corrected(@corrected, db, id)
@@ -79,7 +80,7 @@ pub spec fn MyResults.is_of(self, db: State, id: Str, user_id: Text) -> Bool {
 spec fn is_review(rows: [Reviewed], me: Student, saved: Meeting, key: Key) -> Bool {
   identical(
     rows,
-    saved.parts.flat_map(
+    figures.given(saved).flat_map(
       part => figures.asked_on(saved, part).map(question => row_for(me, part, question, key))
     ),
   )

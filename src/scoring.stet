@@ -11,10 +11,13 @@ pub data Student { id: Text, first: Sheet, second: Sheet, missed: List<Text> }
 // One listener's answers to one question.
 pub data Pair { first: Pick, second: Pick }
 
-// Returns none if the student presented this part or missed it, or didn't answer the question in
-// both rounds.
+// Returns none if the talk wasn't given, or the student presented it, missed it or didn't answer
+// the question in both rounds.
 pub fn counted_pair(student: Student, part: Part, question: Question) -> Pair? {
-  if part.is_presented_by(student.id) or student.missed.has(part.id) { return none }
+  if not part.is_given or part.is_presented_by(student.id) or student.missed.has(part.id) {
+    return none
+  }
+
   Pair {
     first: try student.first.pick_for(question),
     second: try student.second.pick_for(question),
@@ -86,7 +89,8 @@ pub fn count_listeners(students: [Student], part: Part, questions: [Question]) -
 
 // The brief's rule: this student heard the talk as a listener, and answered in both rounds.
 pub spec fn counts(student: Student, part: Part, question: Question) -> Bool {
-  part.outline.presenter_id != student.id
+  part.is_given
+    and part.outline.presenter_id != student.id
     and not student.missed.has(part.id)
     and student.first.pick_for(question) is not none
     and student.second.pick_for(question) is not none
@@ -100,7 +104,8 @@ pub spec fn shows(
   key: Key,
   change: Change,
 ) -> Bool {
-  part.outline.presenter_id != student.id
+  part.is_given
+    and part.outline.presenter_id != student.id
     and not student.missed.has(part.id)
     and student.first.pick_for(question) is some(first)
     and student.second.pick_for(question) is some(second)

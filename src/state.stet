@@ -128,6 +128,12 @@ pub State is saved_state.Stored {
       tx.keeps_rule("only a head marks a missed talk, from opening until closing", marks_in_time)
     proved require kept_marks
 
+    // `keeps_history` makes the mark final at closing.
+    waits_to_mark =
+      meetings.all_changes(before.meetings, (_, was, now) => marks_once_open(was, now))
+    kept_unmarked = tx.keeps_rule("no talk is marked “Not given” before opening", waits_to_mark)
+    proved require kept_unmarked
+
     // A sheet is only removed along with its meeting, which can't be deleted once it has opened.
     first_in_time = first_answers.all_changes(before.first_answers, (key, _, sheet) => {
       if sheet is none { not meetings.has(key.0) } else { before.stage_of(key.0) == :first_round }
@@ -322,6 +328,13 @@ fn starts_with_students(was: Meeting?, now: Meeting?, tx: saved_state.Tx) -> Boo
     member = tx.members.get(id) else return true
     not member.disabled and member.role < Role.head.rank()
   })
+}
+
+fn marks_once_open(was: Meeting?, now: Meeting?) -> Bool {
+  later = now else return true
+  later.parts.all(part => part.is_given)
+    or (was is some(earlier)
+      and (earlier.stage.has_opened() or earlier.parts.any(part => not part.is_given)))
 }
 
 fn keeps_sitting_out(was: Meeting?, now: Meeting?) -> Bool {

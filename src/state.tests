@@ -243,6 +243,19 @@ test "only a head marks a missed talk, from opening until closing" {
   expect refusal(user_id, stage, db => db.absences.remove(("m", "cy"))) == expected
 }
 
+test "a talk is only marked “Not given” from opening until closing" {
+  stage = Stage.all[each(0..5)]
+  var changed = meeting_at(stage)
+  changed.parts[1].is_given = false
+  early_rule = "no talk is marked “Not given” before opening"
+  expect refusal_to_save(stage, changed) == unless(
+    stage is :talks | :second_round,
+    if stage is :closed { fixing_rule } else { early_rule },
+  )
+  expect refusal("head", db => db.meetings.put("new", Meeting { ..changed, stage: :draft }))
+    == early_rule
+}
+
 // ## Answers
 
 const first_rule = "first answers lock when the meeting opens"
