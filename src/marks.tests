@@ -1,5 +1,6 @@
 // The meeting that the tests of all three marks start from, and what holds for each of them.
-import server/scenarios { TestClient }
+import test_tabs { css }
+import server/scenarios { TestClient, becomes_true }
 import ../share/question { Solution }
 import ../share/stage { Stage }
 import ../share/tally { Tally }
@@ -9,13 +10,13 @@ import ./helpers { Lab }
 import ./history
 import ./main { play }
 import ./meetings
-import ./overview
+import ./overview { table_rows }
 import ./parts
 import ./people { invited }
 import ./questions { Entry, entry_of }
 import ./results
 
-with scenarios
+with scenarios, test_tabs
 
 // This is in its second round. Ann presents Q1 and Q2, and Bo presents Q3. A is always right.
 //
@@ -127,5 +128,46 @@ test "only a head marks a talk “Not given” or takes that back, from opening 
     if is_under_way { lab.give_part(1, lab.cy_id) }
     expect lab.head.send(Server.meetings.agenda(lab.id)).talks.map(talk => talk.part.is_given)
       == [true, is_given or not is_under_way]
+  })
+}
+
+const running_order = ".running-order :is(strong, .badge)"
+
+test "a talk that's marked “Not given” leaves the second round, until that's taken back" {
+  play(() => {
+    lab = answered_lab()
+    (office, desk) = (lab.head.open_tab(lab.address), lab.ann.open_tab(lab.address))
+    office.click("Mark Method as not given")
+    expect becomes_true(15s, () => desk.texts(css(".prompt")) == ["Q1", "Q2"])
+    for tab in [copy office, copy desk] {
+      expect tab.texts(css(running_order)) == ["Theory", "Method", "Not given"]
+    }
+
+    expect desk.texts(css("aside [role=status]")) == ["2 of 2 answers saved"]
+    expect table_rows(office)[0] == "ann | 1 of 1 | 0 of 0"
+      and office.is_visible("4 of 4 have finished")
+    expect lab.ann.open_tab("/").is_visible("You have nothing to answer for now")
+
+    office.click("Mark Method as given")
+    expect becomes_true(15s, () => desk.is_visible("3 of 3 answers saved"))
+    expect desk.texts(css(running_order)) == ["Theory", "Method"]
+  })
+}
+
+test "everyone's results say that a talk wasn't given, and neither Progress screen has it" {
+  play(() => {
+    lab = answered_lab()
+    lab.set_given(lab.method, false)
+    lab.move_on_to(:closed)
+    for person in [copy lab.ann, copy lab.bo, copy lab.head] {
+      expect person.open_tab(lab.address)
+        .is_visible("Not given, and so left out of these results: “Method”.")
+    }
+
+    bos = lab.bo.open_tab(lab.address)
+    expect bos.texts(css(".prompt")) == ["Q1", "Q2"] and not bos.is_visible("As a presenter")
+    expect lab.bo.open_tab("/progress").is_visible("Your first talk's result will be here.")
+    expect table_rows(lab.head.open_tab("/lab"), within: "[aria-label=Presenters]")
+      == ["ann | 1 talk | 6 | 17% | 50% | 3 | 1 | +33"]
   })
 }

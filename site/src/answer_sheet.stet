@@ -3,7 +3,7 @@ import icons { Icon }
 import ../../share/question { Question }
 import ../../share/stage { Round, Stage }
 import ../../src/answers { MyAnswers, Picks, Slot }
-import ../../src/meetings { Agenda }
+import ../../src/meetings { Agenda, Talk }
 import ../../src/sheet { Pick }
 import ./choices { letter }
 import ./talks { RunningOrder, TalkHeading }
@@ -23,7 +23,11 @@ pub view AnswerSheet(agenda: Agenda, answers: MyAnswers) {
       for talk in agenda.talks if not talk.questions.is_empty() key talk.part.id {
         <div class="stack">
           <TalkHeading talk={talk}/>
-          if talk.is_mine {
+          if not talk.part.is_given {
+            <p class="muted">
+              "This talk wasn't given, so the second round leaves out its questions."
+            </p>
+          } else if talk.is_mine {
             <p class="muted">
               "This is your part, so your answers here don't count toward any result."
             </p>
@@ -32,7 +36,7 @@ pub view AnswerSheet(agenda: Agenda, answers: MyAnswers) {
               "You missed this talk, so your answers here don't count, and you needn't give them."
             </p>
           }
-          for question in talk.questions {
+          for question in asked_on(talk, agenda.stage) {
             slot = Slot {
               meeting_id: agenda.id,
               round: @round,
@@ -54,15 +58,25 @@ table guidance(stage: Stage) -> (Str, Str) {
   else          => ("Answer before the meeting", "Nobody expects you to know it all yet. You can change your answers until the meeting opens.")
 }
 
-// This counts only what the server has saved.
+fn asked_on(talk: Talk, stage: Stage) -> List<Question> {
+  if stage is :second_round and not talk.part.is_given { [] } else { talk.questions }
+}
+
+// How many of the sheet's questions have an answer that the server has saved, and how many there
+// are.
+fn count_saved(agenda: Agenda, picks: Picks) -> (Size, Size) {
+  questions = agenda.talks.flat_map(talk => asked_on(talk, agenda.stage))
+  (questions.count(question => picks.by_question.has(question.id)), questions.size)
+}
+
 fn progress_text(agenda: Agenda, picks: Picks) -> Text {
-  questions = agenda.talks.flat_map(talk => talk.questions)
-  "{picks.by_question.size} of {questions.size.with_noun("answer", "answers")} saved"
+  (answered, asked) = count_saved(agenda, picks)
+  "{answered} of {asked.with_noun("answer", "answers")} saved"
 }
 
 view SheetStatus(agenda: Agenda, picks: Picks) {
-  live questions = agenda.talks.flat_map(talk => talk.questions)
-  live answered = picks.by_question.size
+  live answered = count_saved(agenda, picks).0
+  live asked = count_saved(agenda, picks).1
   live is_saving = not Server.answers.pick.pending.is_empty()
 
   <div class="card stack sheet-status">
@@ -71,12 +85,8 @@ view SheetStatus(agenda: Agenda, picks: Picks) {
       {guidance(agenda.stage).0}
     </h2>
     <p class="muted">{guidance(agenda.stage).1}</p>
-    <progress
-      aria-label="Questions answered"
-      value={@answered}
-      max={max(1, @questions.size)}
-    ></progress>
-    <p role="status" class.right={@answered == @questions.size and not @is_saving}>
+    <progress aria-label="Questions answered" value={@answered} max={max(1, @asked)}></progress>
+    <p role="status" class.right={@answered == @asked and not @is_saving}>
       if @is_saving { "Saving…" } else { {progress_text(agenda, picks)} }
     </p>
   </div>

@@ -45,7 +45,7 @@ pub view HeadResults(agenda: Agenda) {
 
 view Room(overview: Overview) {
   if overview.tally.total() == 0 {
-    <p class="empty">"There are no results, since no listener answered in both rounds."</p>
+    <p class="empty">"There are no results, since no answers count."</p>
   } else {
     <div class="with-aside">
       <aside><TallyCard title="What the talks changed" tally={overview.tally}/></aside>

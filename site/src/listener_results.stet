@@ -20,6 +20,11 @@ pub view ListenerResults(agenda: Agenda, results: MyResults) {
       for talk in agenda.talks key talk.part.id {
         <div class="stack">
           <TalkHeading talk={talk}/>
+          if not talk.part.is_given {
+            <p class="muted">
+              "Its questions count for nobody, and their key is kept for another week."
+            </p>
+          }
           for reviewed in results.review
               if reviewed.question.part_id == talk.part.id
               key reviewed.question.id {
@@ -32,7 +37,7 @@ pub view ListenerResults(agenda: Agenda, results: MyResults) {
 }
 
 fn why_no_gains(agenda: Agenda) -> Str {
-  if agenda.talks.any(talk => talk.is_missed) {
+  if agenda.talks.any(talk => talk.is_missed or not talk.part.is_given) {
     return "None of your answers count, so you have no score as a listener."
   }
 

@@ -10,7 +10,7 @@ import ./paper_heading { PaperHeading }
 import ./roster_panel { RosterPanel }
 import ./stage_controls { StageSteps }
 import ./student_results { StudentResults }
-import ./talks { MissedNotice, RunningOrder }
+import ./talks { MissedNotice, NotGivenNotice, RunningOrder }
 
 view MeetingScreen(id: Text) at "/meetings/{id}" in Shell {
   live me = await Server.account.me()
@@ -26,7 +26,11 @@ view MeetingScreen(id: Text) at "/meetings/{id}" in Shell {
     }
   </PaperHeading>
   <StageSteps stage={@agenda.stage}/>
-  if @me.role is :student and @agenda.stage is not :closed { <MissedNotice agenda={@agenda}/> }
+  if @agenda.stage is :closed {
+    <NotGivenNotice agenda={@agenda}/>
+  } else if @me.role is :student {
+    <MissedNotice agenda={@agenda}/>
+  }
   match (@me.role, @agenda.stage) {
     (:head, :closed) => <HeadResults agenda={@agenda}/>
     (:head, _) => <RosterPanel agenda={@agenda}/>

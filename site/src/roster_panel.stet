@@ -3,7 +3,8 @@
 import extra/data_table
 import ../../share/stage { Round, Stage }
 import ../../src/attendance
-import ../../src/meetings { Agenda }
+import ../../src/meetings { Agenda, Talk }
+import ../../src/parts
 import ../../src/planning
 import ../../src/roster { Progress }
 import ./attendance_dialog { AttendanceButton }
@@ -32,7 +33,11 @@ pub view RosterPanel(agenda: Agenda) {
       if agenda.stage.has_opened() and @attendance is some(attendees) {
         <AttendanceButton agenda={agenda} attendees={attendees}/>
       }
-      <RunningOrder agenda={agenda}/>
+      <RunningOrder agenda={agenda}>
+        view more(talk) {
+          if agenda.stage.has_opened() { <GivenButton meeting_id={agenda.id} talk={talk}/> }
+        }
+      </RunningOrder>
     </aside>
     <div class="stack">
       <hgroup>
@@ -59,6 +64,18 @@ pub view RosterPanel(agenda: Agenda) {
       if @table.page_count > 1 { <data_table.Footer table={@table}/> }
     </div>
   </div>
+}
+
+view GivenButton(meeting_id: Text, talk: Talk) {
+  live mark = if talk.part.is_given { "not given" } else { "given" }
+
+  <button
+    class="link small given"
+    aria-label="Mark {talk.part.outline.title} as {@mark}"
+    on.click={await Server.parts.set_given(meeting_id, talk.part.id, not talk.part.is_given)}
+  >
+    "Mark as {@mark}"
+  </button>
 }
 
 view Answered(count: Int, asked: Int) {

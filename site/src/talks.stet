@@ -21,12 +21,34 @@ pub view MissedNotice(agenda: Agenda) {
   }
 }
 
-pub view RunningOrder(agenda: Agenda) {
+// Goes at the top of a meeting's results.
+pub view NotGivenNotice(agenda: Agenda) {
+  live titles =
+    agenda.talks.filter(talk => not talk.part.is_given).map(talk => Text(talk.part.outline.title))
+
+  if not @titles.is_empty() {
+    <p class="not-given muted">
+      "Not given, and so left out of these results: {titles_text(@titles)}."
+    </p>
+  }
+}
+
+view NotGivenBadge(talk: Talk) {
+  if not talk.part.is_given { <span class="badge warning">"Not given"</span> }
+}
+
+// `more` is drawn under each presenter.
+pub view RunningOrder(agenda: Agenda, more: view(Talk) = view(_talk) {}) {
   <ol class="list running-order" aria-label="Talks">
     for i, talk in agenda.talks key talk.part.id {
       <li>
         <span class="muted number">"{i + 1}"</span>
-        <div><strong>{talk.part.outline.title}</strong><small>{presenter_text(talk)}</small></div>
+        <div>
+          <strong>{talk.part.outline.title}</strong>
+          <small>{presenter_text(talk)}</small>
+          more(talk)
+        </div>
+        <NotGivenBadge talk={talk}/>
       </li>
     }
   </ol>
@@ -42,10 +64,13 @@ pub view TalkHeading(talk: Talk) {
       <h2 class="part-title">{talk.part.outline.title}</h2>
       if not talk.part.outline.pages.is_blank() { <p>{talk.part.outline.pages}</p> }
     </hgroup>
-    if talk.is_mine {
-      <span class="badge primary">"Your part"</span>
-    } else if talk.presenter is some(name) {
-      <Named name={name}/>
-    }
+    <div class="row">
+      <NotGivenBadge talk={talk}/>
+      if talk.is_mine {
+        <span class="badge primary">"Your part"</span>
+      } else if talk.presenter is some(name) {
+        <Named name={name}/>
+      }
+    </div>
   </div>
 }
