@@ -191,3 +191,44 @@ test "the last press stands, whatever the network does" {
     expect tab.texts(css(".mark:has(:checked)")) == ["Method"]
   })
 }
+
+// ## Closing
+
+const theory_gap =
+  "Before closing, give “Theory” to a student who was there, or mark it as not given."
+
+test "a meeting doesn't close while a presenter has missed their own talk, unless it wasn't given" {
+  play(() => {
+    lab = answered_lab()
+    before = sent_to(lab, [copy lab.bo])
+    lab.mark_missed("ann", [lab.theory, lab.method])
+    expect lab.move_on_to(:closed) fails e and e.message == theory_gap
+    expect sent_to(lab, [copy lab.bo]) == before
+    tab = lab.head.open_tab(lab.address)
+    expect tab.is_visible("Still to do: {theory_gap}") and tab.is_disabled("Close and show results")
+
+    has_stand_in = each(true, false)
+    if has_stand_in { lab.give_part(0, lab.cy_id) } else { lab.set_given(lab.theory, false) }
+    expect becomes_true(15s, () => not tab.screen().contains("Still to do"))
+    tab.click("Close and show results")
+    tab.click("Yes, go on")
+    expect scores(lab)
+      == if has_stand_in {
+        "Theory 0 of 4, Method 50 of 2, room 17 of 6, ann none, bo 0 of 2, cy 0 of 1, di 33 of 3"
+      } else {
+        "Method 50 of 2, room 50 of 2, ann none, bo none, cy 0 of 1, di 100 of 1"
+      }
+  })
+}
+
+test "a presenter who missed their own talk doesn't hold up the second round" {
+  play(() => {
+    lab = Lab(:talks)
+    lab.mark_missed("ann", [lab.theory])
+    tab = lab.head.open_tab(lab.address)
+    expect tab.is_visible("Still to do: {theory_gap}")
+    tab.click("Start the second round")
+    tab.click("Yes, go on")
+    expect lab.stage() is :second_round
+  })
+}

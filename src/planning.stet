@@ -39,19 +39,23 @@ export mutation move_to(head: Staff, edit db: State, edit tx: Tx, id: Text, stag
     )
   }
 
-  gaps = saved.gaps() + presenters_to_replace(saved, tx.members)
+  var gaps = saved.gaps() + presenters_to_replace(saved, tx.members)
+  if stage is :closed { gaps += absent_presenters(db, head, id, saved) }
   if not gaps.is_empty() { fail calls.invalid(gaps.join(" ")) }
   saved.stage = stage
   db.meetings.put(id, saved)
 }
 
-// When a move has to be accepted. Who presents only matters until the meeting has opened.
+// When a move has to be accepted. A presenter's account only matters until the meeting has opened.
 spec fn may_move(db: State, everyone: Members, id: Str, stage: Stage) -> Bool {
   saved = db.meetings.row(id) else return false
   if saved.stage == stage { return true }
   saved.stage.next() == stage and not saved.parts.is_empty() and every part in saved.parts {
     saved.questions.any(question => question.part_id == part.id)
       and part.outline.presenter_id is some(presenter_id)
+      and (stage is not :closed
+        or not part.is_given
+        or not db.saved_missed(id, presenter_id).has(part.id))
       and if stage is :first_round | :talks {
         everyone.get(presenter_id) is some(member)
           and not member.disabled
@@ -68,7 +72,21 @@ export mutation close(head: Staff, edit db: State, edit tx: Tx, id: Text, seen: 
 
 // An agenda has the other gaps. These aren't there, since students aren't told of them.
 export query presenter_gaps(head: Staff, id: Text) -> List<Text> {
-  presenters_to_replace(access.meeting_to_run(database.state(), head, id), database.members())
+  db = database.state()
+  saved = access.meeting_to_run(db, head, id)
+  presenters_to_replace(saved, database.members()) + absent_presenters(db, head, id, saved)
+}
+
+// A sentence for each given talk whose presenter is marked as missing it, which stops the closing.
+fn absent_presenters(db: State, head: Staff, id: Str, saved: Meeting) -> List<Text> {
+  saved.given_parts()
+    .filter(part => {
+      part.outline.presenter_id is some(presenter_id)
+        and access.missed_by(db, head, id, presenter_id).has(part.id)
+    })
+    .map(
+      part => "Before closing, give “{part.outline.title}” to a student who was there, or mark it as not given."
+    )
 }
 
 // A sentence for each part whose presenter keeps the meeting from being published or opened.

@@ -134,6 +134,13 @@ pub State is saved_state.Stored {
     kept_unmarked = tx.keeps_rule("no talk is marked “Not given” before opening", waits_to_mark)
     proved require kept_unmarked
 
+    were_there = meetings.all_changes(
+      before.meetings,
+      (id, was, now) => after.closes_with_presenters(id, was, now),
+    )
+    kept_there = tx.keeps_rule("no presenter has missed their own talk at closing", were_there)
+    proved require kept_there
+
     // A sheet is only removed along with its meeting, which can't be deleted once it has opened.
     first_in_time = first_answers.all_changes(before.first_answers, (key, _, sheet) => {
       if sheet is none { not meetings.has(key.0) } else { before.stage_of(key.0) == :first_round }
@@ -229,6 +236,17 @@ fn State.takes_a_name(self, id: Str, was: UserName?, now: UserName?) -> Bool {
 
 fn State.sits_out_open_meetings(self, user_id: Str) -> Bool {
   @meetings.all().values().all(saved => saved.stage is :closed or saved.sitting_out.has(user_id))
+}
+
+fn State.closes_with_presenters(self, id: Str, was: Meeting?, now: Meeting?) -> Bool {
+  (some(earlier), some(later)) = (was, now) else return true
+  if earlier.stage is :closed or later.stage is not :closed { return true }
+  later.parts.all(part => {
+    presenter_id = part.outline.presenter_id else return true
+    stored = @absences.get((id, presenter_id)) else return true
+    absence = stored.read(private_rows.read_as(stored.owner)) else return true
+    not (part.is_given and absence.part_ids.has(part.id))
+  })
 }
 
 fn key_in(row: Private<Key>?) -> Key {

@@ -228,9 +228,7 @@ test "a second correction keeps what the first noted" {
 
 // ## Marks
 
-fn absence_of(owner: Str, part_id: Text = "p") -> Private<Absence> {
-  Private(owner, Absence { part_ids: [part_id] })
-}
+fn absence_of(owner: Str) -> Private<Absence> { Private(owner, Absence { part_ids: ["p"] }) }
 
 test "only a head marks a missed talk, from opening until closing" {
   (stage, user_id) = (Stage.all[each(0..5)], each("cy", "head"))
@@ -254,6 +252,21 @@ test "a talk is only marked “Not given” from opening until closing" {
   )
   expect refusal("head", db => db.meetings.put("new", Meeting { ..changed, stage: :draft }))
     == early_rule
+}
+
+test "no presenter has missed their own talk at closing" {
+  (at, is_given, absent_id) = (each(2, 3), each(true, false), each("ann", "bo"))
+  var before = state_at(Stage.all[at]), held = meeting_at(Stage.all[at])
+  held.parts[1].is_given = is_given
+  before.meetings.put("m", held)
+  before.absences.put(("m", absent_id), absence_of(absent_id))
+  var after = copy before, tx = saved_state.fake_tx("head", Moment.epoch(), Role.head.rank())
+  after.meetings.put("m", Meeting { ..held, stage: Stage.all[at + 1] })
+  saved_state.run_rules(before, after, edit tx)
+  expect tx.broken_rule.map(rule => Text(rule.text())) == unless(
+    held.stage is :talks or not is_given or absent_id == "bo",
+    "no presenter has missed their own talk at closing",
+  )
 }
 
 // ## Answers

@@ -17,6 +17,9 @@ pub view RosterPanel(agenda: Agenda) {
   live attendance = Server.attendance.list(agenda.id)
   live presenter_gaps = Server.planning.presenter_gaps(agenda.id)
   live gaps = agenda.gaps + (@presenter_gaps else [])
+
+  // A presenter who missed their talk stops the closing, but not the second round.
+  live blocking = if agenda.stage is :talks { agenda.gaps } else { @gaps }
   live columns = [
     data_table.column("name", "Student"),
     data_table.column("first", "Round 1"),
@@ -28,7 +31,7 @@ pub view RosterPanel(agenda: Agenda) {
   <div class="with-aside">
     <aside class="stack">
       if @roster is some(students) {
-        <NextStep agenda={agenda} gaps={@gaps} students={students}/>
+        <NextStep agenda={agenda} gaps={@blocking} students={students}/>
       }
       if agenda.stage.has_opened() and @attendance is some(attendees) {
         <AttendanceButton agenda={agenda} attendees={attendees}/>
