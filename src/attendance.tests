@@ -8,14 +8,15 @@ import ./account { signed_in }
 import ./helpers { Lab }
 import ./history
 import ./main { play }
-import ./marks { answered_lab, scores, sent_to }
+import ./marks { answered_lab, scores, sent_to, unmarked }
 import ./overview { table_rows }
 import ./people { id_of, invited }
+import ./planning { seen_final }
 import ./results { tally_card }
 
 with scenarios, test_tabs
 
-pub const without_di_on_theory =
+const without_di_on_theory =
   "Theory 50 of 4, Method 67 of 3, room 57 of 7, ann 100 of 1, bo 0 of 2, cy 67 of 3, di 100 of 1"
 
 // Each person who can be marked, with the number of talks that they missed.
@@ -230,5 +231,73 @@ test "a presenter who missed their own talk doesn't hold up the second round" {
     tab.click("Start the second round")
     tab.click("Yes, go on")
     expect lab.stage() is :second_round
+  })
+}
+
+const listed = "dialog li :is(strong, .warning)"
+
+test "closing is stopped once if another head has changed a mark since the head was asked" {
+  play(() => {
+    lab = answered_lab()
+    tab = invited("ed", :head).0.open_tab(lab.address)
+    tab.click("Close and show results")
+    expect tab.texts(css(listed)) == ["Theory", "Method"]
+
+    // The mark comes either while the head is being asked, or while their yes is on its way.
+    (is_on_its_way, is_missed) = (each(false, true), each(true, false))
+    if is_on_its_way {
+      tab.set_network(:late_request(5s))
+      tab.click("Yes, go on")
+    }
+
+    if is_missed { lab.mark_missed("di", [lab.theory]) } else { lab.set_given(lab.theory, false) }
+
+    // With no wait, the head presses before the page has heard of it.
+    wait(if is_on_its_way { 15s } else { each(0s, 15s) })
+    if not is_on_its_way { tab.click("Yes, go on") }
+    expect lab.stage() is :second_round and tab.has_text(css("dialog"), "changed")
+    expect tab.texts(css(listed))
+      == ["Theory", if is_missed { "Missed by di" } else { "Not given" }, "Method"]
+    tab.click("Yes, go on")
+    expect lab.stage() is :closed
+    if is_missed { expect scores(lab) == without_di_on_theory }
+  })
+}
+
+test "a mark that races the closing is either refused, or in every result" {
+  play(() => {
+    lab = answered_lab()
+    (other, di_id) = (invited("ed", :head).0, id_of(lab.head, "di"))
+    seen = seen_final(lab.head, lab.id)
+    simulate(only: [], () => {
+      replies = tasks.map_index(3, i => match i {
+        0 => other.post_call(Server.attendance.set_missed(lab.id, di_id, [lab.theory], true))
+        1 => lab.head.post_call(Server.planning.close(lab.id, seen))
+        else => lab.ann.post_call(Server.results.mine(lab.id))
+      })
+
+      is_marked = replies[0].status() == 200
+      expect is_marked == (replies[1].status() != 200)
+      if is_marked {
+        expect replies[2].status() == 403
+        lab.head.send(Server.planning.close(lab.id, seen_final(lab.head, lab.id)))
+      }
+
+      expect scores(lab) == if is_marked { without_di_on_theory } else { unmarked }
+    })
+  })
+}
+
+test "the question before closing leaves out someone whose invitation was withdrawn" {
+  play(() => {
+    lab = Lab(:second_round)
+    lab.head.send(Server.people.invite("di", "di@example.com", :student))
+    for name in ["di", "cy", "bo"] { lab.mark_missed(name, [lab.theory]) }
+    lab.head.send(Server.people.withdraw(id_of(lab.head, "di")))
+    tab = lab.head.open_tab(lab.address)
+    tab.click("Close and show results")
+    expect tab.texts(css(listed)) == ["Theory", "Missed by bo and cy", "Method"]
+    tab.click("Yes, go on")
+    expect lab.stage() is :closed
   })
 }

@@ -4,6 +4,7 @@ import server/backend { Staff, Tx }
 import server/members { Members }
 import ../share/stage { Stage }
 import ./access
+import ./attendance
 import ./meeting { Details, Meeting, Part }
 import ./questions { Written }
 import ./roles { Role }
@@ -64,9 +65,18 @@ spec fn may_move(db: State, everyone: Members, id: Str, stage: Stage) -> Bool {
   }
 }
 
-// Closing makes the presenters final, so the page sends the parts that the head has checked.
-export mutation close(head: Staff, edit db: State, edit tx: Tx, id: Text, seen: Seen<List<Part>>) {
-  seen.check_unchanged(access.meeting_to_run(db, head, id).parts)
+// What closing makes final. `missed` has the ids of parts, by the id of each student who missed
+// any.
+pub data Final { parts: List<Part>, missed: Map<Text, List<Text>> }
+
+// The page sends what the head has checked.
+export mutation close(head: Staff, edit db: State, edit tx: Tx, id: Text, seen: Seen<Final>) {
+  absent = attendance.attendees(db, tx.members, head, id).filter(it => not it.missed.is_empty())
+  seen.check_unchanged(Final {
+    parts: access.meeting_to_run(db, head, id).parts,
+    missed: Map.of(absent, it => (it.id, it.missed)),
+  })
+
   move_to(head, edit db, edit tx, id, :closed)
 }
 

@@ -22,6 +22,15 @@ pub fn seen_meeting(head: TestClient, id: Text) -> Seen<Summary> {
   })
 }
 
+// What the question before closing would list now.
+pub fn seen_final(head: TestClient, id: Text) -> Seen<Final> {
+  absent = head.send(Server.attendance.list(id)).filter(it => not it.missed.is_empty())
+  Seen.of(Final {
+    parts: head.send(Server.meetings.agenda(id)).talks.map(talk => talk.part),
+    missed: Map.of(absent, it => (it.id, it.missed)),
+  })
+}
+
 test "a head starts a meeting, mends its link, moves it and deletes it" with scenarios, test_tabs {
   play(() => {
     tab = signed_in("head").open_tab("/")

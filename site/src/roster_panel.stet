@@ -2,7 +2,7 @@
 // projected.
 import extra/data_table
 import ../../share/stage { Round, Stage }
-import ../../src/attendance
+import ../../src/attendance { Attendee }
 import ../../src/meetings { Agenda, Talk }
 import ../../src/parts
 import ../../src/planning
@@ -30,8 +30,8 @@ pub view RosterPanel(agenda: Agenda) {
   <Gaps gaps={@gaps}/>
   <div class="with-aside">
     <aside class="stack">
-      if @roster is some(students) {
-        <NextStep agenda={agenda} gaps={@blocking} students={students}/>
+      if @roster is some(students) and @attendance is some(attendees) {
+        <NextStep agenda={agenda} gaps={@blocking} students={students} attendees={attendees}/>
       }
       if agenda.stage.has_opened() and @attendance is some(attendees) {
         <AttendanceButton agenda={agenda} attendees={attendees}/>
@@ -95,7 +95,12 @@ table guidance(stage: Stage) -> Str {
   else         => "Close the round when everyone has answered."
 }
 
-view NextStep(agenda: Agenda, gaps: List<Text>, students: List<Progress>) {
+view NextStep(
+  agenda: Agenda,
+  gaps: List<Text>,
+  students: List<Progress>,
+  attendees: List<Attendee>,
+) {
   live round = agenda.stage.open_round()
   live unfinished = if @round is some(open) { names_of_unfinished(students, open) } else { [] }
 
@@ -107,7 +112,12 @@ view NextStep(agenda: Agenda, gaps: List<Text>, students: List<Progress>) {
       </p>
     }
     <p class="muted">{guidance(agenda.stage)}</p>
-    <NextStageButton agenda={agenda} gaps={gaps} unfinished={@unfinished}/>
+    <NextStageButton
+      agenda={agenda}
+      gaps={gaps}
+      unfinished={@unfinished}
+      absent={attendees.filter(it => not it.missed.is_empty())}
+    />
   </div>
 }
 

@@ -4,8 +4,9 @@ import icons { Icon }
 import locale
 import widgets/dialog
 import ../../share/stage { Stage }
+import ../../src/attendance { Attendee }
 import ../../src/meetings { Agenda }
-import ../../src/planning
+import ../../src/planning { Final }
 import ./talks { RunningOrder }
 
 pub view StageSteps(stage: Stage) {
@@ -42,8 +43,14 @@ fn warning_for(next: Stage, unfinished: [Text]) -> Text {
   warning
 }
 
-// `unfinished` names the students who haven't answered everything.
-pub view NextStageButton(agenda: Agenda, gaps: List<Text>, unfinished: List<Text> = []) {
+// `unfinished` names the students who haven't answered everything, and `absent` has those who
+// missed a talk.
+pub view NextStageButton(
+  agenda: Agenda,
+  gaps: List<Text>,
+  unfinished: List<Text> = [],
+  absent: List<Attendee> = [],
+) {
   var is_closing = false
 
   // `next` is what the button said when it was pressed, so that two heads can't skip a stage.
@@ -66,20 +73,39 @@ pub view NextStageButton(agenda: Agenda, gaps: List<Text>, unfinished: List<Text
     </button>
   }
   if @is_closing {
-    <ClosingDialog agenda={agenda} unfinished={unfinished} on.close={@is_closing = false}/>
+    <ClosingDialog
+      agenda={agenda}
+      unfinished={unfinished}
+      absent={absent}
+      on.close={@is_closing = false}
+    />
   }
 }
 
-view ClosingDialog(agenda: Agenda, unfinished: List<Text>, on.close) {
-  // The head checks the presenters here, so only a change since this opened should stop them.
-  live decision = calls.deciding_on(agenda.talks.map(talk => talk.part))
+view ClosingDialog(agenda: Agenda, unfinished: List<Text>, absent: List<Attendee>, on.close) {
+  // The head checks these here, so only a change since this opened should stop them.
+  live decision = calls.deciding_on(Final {
+    parts: agenda.talks.map(talk => talk.part),
+    missed: Map.of(absent, it => (it.id, it.missed)),
+  })
+
   live title = "{wording_for(:closed).0}?"
 
   <dialog.AlertDialog aria-label={@title} on.close={on.close()}>
     <form on.submit={await Server.planning.close(agenda.id, @decision.seen)}>
       <h2>{@title}</h2>
-      <p>"Check who presented each part. The presenters can't change afterward."</p>
-      <RunningOrder agenda={agenda}/>
+      <p>
+        "Check who presented each part. The presenters can't change afterward. "
+        "Nor can who missed a talk, or whether it was given."
+      </p>
+      <RunningOrder agenda={agenda}>
+        view more(talk) {
+          names = absent.filter(it => it.missed.has(talk.part.id)).map(it => it.name).sorted()
+          if not names.is_empty() {
+            <small class="warning">"Missed by {locale.list(names)}"</small>
+          }
+        }
+      </RunningOrder>
       <p>{warning_for(:closed, unfinished)}</p>
       <footer>
         <button type="button" on.click={on.close()}>"Not yet"</button>
