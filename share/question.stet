@@ -23,13 +23,25 @@ pub data Question { key id: Text, part_id: Text, wording: Wording, version: Int 
 
 pub data Solution { choice_id: Int, explanation: Explanation }
 
-// A meeting's key. Both maps are by question id.
+pub type Reason = Text
+  where not it.is_blank() and it.char_count() <= 200, "Enter a reason of up to 200 characters."
+
+// How a result marks a question that's struck, or that was at closing.
+pub type Strike = struck(Reason) | struck_after_closing(Reason) | restored_after_closing
+
+// A meeting's key. Every map is by question id.
 pub data Key {
   solutions: Map<Text, Solution> = Map(),
 
   // The choice that was right at closing, for each solution that has been saved since. Any other
   // is still as it was then, so a meeting that closed before these were kept needs no upgrade.
   at_closing: Map<Text, Int> = Map(),
+
+  // These are kept with the key, since a reason may give it away.
+  struck: Map<Text, Reason> = Map(),
+
+  // Whether a question was struck at closing, for each that has been struck or restored since.
+  struck_at_closing: Map<Text, Bool> = Map(),
 }
 
 pub fn Wording.has_choice(self, id: Int) -> Bool { @choices.any(choice => choice.id == id) }
@@ -42,4 +54,23 @@ pub fn Key.solution_to(self, question: Question) -> Solution {
 pub fn Key.corrected_from(self, question: Question) -> Int? {
   earlier = try @at_closing.get(question.id)
   if earlier == @solution_to(question).choice_id { none } else { earlier }
+}
+
+pub fn Key.is_struck(self, question: Question) -> Bool { @struck.has(question.id) }
+
+pub fn Key.was_struck(self, question: Question) -> Bool {
+  @struck_at_closing.get(question.id) else @is_struck(question)
+}
+
+pub fn Key.strike_on(self, question: Question) -> Strike? {
+  match (@struck.get(question.id), @was_struck(question)) {
+    (some(reason), true) => :struck(reason)
+    (some(reason), false) => :struck_after_closing(reason)
+    (none, true) => :restored_after_closing
+    (none, false) => none
+  }
+}
+
+pub fn Key.is_corrected(self, question: Question) -> Bool {
+  @corrected_from(question) is not none or @is_struck(question) != @was_struck(question)
 }

@@ -16,6 +16,7 @@ import ./planning { seen_final, seen_meeting }
 import ./questions { entry_of }
 import ./results
 import ./roles { Role }
+import ./strikes
 
 // This fails if a user can see or change what's another's, or use what's only for heads. It finds
 // each export by itself. What the whole lab is meant to see is listed as `:shared`.
@@ -181,6 +182,7 @@ fn set_up_users(name: Str) -> Customer {
     staff_only: [
       "/_calls/attendance/*", "/_calls/history/of_lab", "/_calls/overview/*", "/_calls/parts/*",
       "/_calls/people/*", "/_calls/planning/*", "/_calls/questions/*", "/_calls/roster/*",
+      "/_calls/strikes/*",
     ],
     refused: [(signed_out, "/_calls/account/me")],
     leavers: [(leaver, head.new_call(Server.people.set_disabled(leaver_id, true)))],
@@ -203,6 +205,9 @@ fn answered_meeting(head: TestClient, student: TestClient, student_id: Text, las
         head.send(Server.attendance.set_missed(id, student_id, [part_ids[0]], is_set))
         head.send(Server.parts.set_given(id, part_ids[1], not is_set))
       }
+
+      head.send(Server.strikes.strike(id, question_ids[0], Seen.of(none), "Unclear"))
+      head.send(Server.strikes.restore(id, question_ids[0], Seen.of(some("Unclear"))))
     }
 
     round = stage.open_round() else continue

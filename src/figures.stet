@@ -1,6 +1,6 @@
 // What each figure has to be, in terms of the saved rows. The queries claim that they send these.
 // Nothing here calls the code that gathers or counts the answers, so one slip can't change both.
-import ../share/question { Key, Question }
+import ../share/question { Key, Question, Strike }
 import ../share/tally { Change, Tally }
 import ./meeting { Meeting, Part }
 import ./scoring { Student, shows }
@@ -58,10 +58,24 @@ pub spec fn correction(key: Key, question: Question) -> Int? {
   if then == key.solutions.get(question.id)?.choice_id { none } else { then }
 }
 
-// Whether `count` of the given talks' questions have another right answer than they had at closing.
+pub spec fn strike(key: Key, question: Question) -> Strike? {
+  was_struck = state.struck_at_closing(key, question)
+  if key.struck.get(question.id) is some(reason) {
+    if was_struck { :struck(reason) } else { :struck_after_closing(reason) }
+  } else {
+    if was_struck { :restored_after_closing } else { none }
+  }
+}
+
+pub spec fn is_corrected(key: Key, question: Question) -> Bool {
+  correction(key, question) is not none
+    or strike(key, question) is some(:struck_after_closing(_) | :restored_after_closing)
+}
+
+// Whether `count` of the given talks' questions have been corrected since closing.
 pub spec fn is_count_corrected(count: Int, db: State, id: Str) -> Bool {
   db.meetings.row(id) is some(saved)
     and count == given(saved).sum(part => {
-      asked_on(saved, part).count(it => correction(db.saved_key(id), it) is not none)
+      asked_on(saved, part).count(it => is_corrected(db.saved_key(id), it))
     })
 }

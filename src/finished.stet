@@ -34,12 +34,13 @@ pub fn Finished.gains_of(self, student: Student) -> Tally {
   scoring.listener_tally(student, @meeting, @key)
 }
 
+// How many questions have another right answer than at closing, or have been struck or restored.
 pub fn Finished.count_corrected(self) -> Size {
   claim every db: State {
     if @is_read_from(db) { figures.is_count_corrected(result, db, @id) }
   }
 
   @meeting.given_parts().sum(part => {
-    @meeting.questions_on(part).count(question => @key.corrected_from(question) is not none)
+    @meeting.questions_on(part).count(question => @key.is_corrected(question))
   })
 }

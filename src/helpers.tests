@@ -1,6 +1,7 @@
 // A small lab with one meeting, which most scenes start from.
-import calls { Edit }
+import calls { Edit, Seen }
 import server/scenarios { TestClient }
+import ../share/question { Reason }
 import ../share/stage { Round, Stage }
 import ./account { signed_in }
 import ./answers { Slot }
@@ -11,6 +12,7 @@ import ./people { id_of, invited }
 import ./planning
 import ./questions { entry_of }
 import ./sheet { Pick }
+import ./strikes
 
 // Ann presents Theory, which has the questions Q1 and Q2, and Bo presents Method, which has Q3. The
 // right choice has its question's number.
@@ -81,6 +83,17 @@ pub fn Lab.mark_missed(self, name: Str, part_ids: [Text], is_missed: Bool = true
 
 pub fn Lab.set_given(self, part_id: Text, is_given: Bool) {
   @head.send(Server.parts.set_given(@id, part_id, is_given))
+}
+
+// With no reason, this restores the question.
+pub fn Lab.strike(self, number: Int, reason: Reason?) {
+  written = @head.send(Server.questions.list(@id))[number - 1]
+  seen = Seen.of(written.struck_for)
+  if reason is some(given) {
+    @head.send(Server.strikes.strike(@id, written.id, seen, given))
+  } else {
+    @head.send(Server.strikes.restore(@id, written.id, seen))
+  }
 }
 
 pub fn Lab.change_question(self, number: Int, entry: questions.Entry) {

@@ -10,7 +10,7 @@ import ./scoring { Student }
 import ./state { State }
 
 // `presenting` covers all the talks that the student gave, and is none if there weren't any.
-// `corrected` counts the questions whose right answer isn't what it was at closing.
+// `corrected` counts the questions whose right answer or strike isn't what it was at closing.
 pub data MeetingResult {
   key id: Text,
   details: Details,
@@ -107,7 +107,7 @@ pub spec fn MeetingResult.is_of(self, db: State, user_id: Str) -> Bool {
 // `times` counts a presenter's talks, or the meetings at which a listener's answers counted.
 pub data Standing { id: Text, name: Text, times: Size, tally: Tally }
 
-// A meeting at which this many right answers aren't what they were at closing.
+// A meeting at which this many questions have been corrected since closing.
 pub data Corrected { key id: Text, title: Text, questions: Size }
 
 pub data Standings {

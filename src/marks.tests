@@ -74,6 +74,7 @@ test "marks that are set and taken back before closing leave the figures as with
       for is_set in [true, false] {
         lab.mark_missed("di", [lab.theory, lab.method], is_missed: is_set)
         lab.set_given(lab.theory, not is_set)
+        lab.strike(3, if is_set { "Ambiguous" } else { none })
       }
     }
 
@@ -100,7 +101,7 @@ test "a talk that wasn't given counts for nobody, and is no talk of its presente
   })
 }
 
-test "no student is sent the key of a talk that wasn't given, and changing it corrects nothing" {
+test "no student is sent the key of a talk that wasn't given, and no change to it is a correction" {
   play(() => {
     lab = answered_lab()
     lab.set_given(lab.method, false)
@@ -109,6 +110,7 @@ test "no student is sent the key of a talk that wasn't given, and changing it co
     before = sent_to(lab, students)
     solution = Solution { choice_id: 2, explanation: "See figure 3." }
     lab.change_question(3, Entry { ..entry_of("Q3", 2), solution })
+    lab.strike(3, "B is right")
     expect sent_to(lab, students) == before
     expect lab.cy.send(Server.results.mine(lab.id)).review.map(it => it.question.id)
       == lab.question_ids[..2]

@@ -10,8 +10,8 @@ import ./state { State }
 pub data Listener { id: Text, name: Text, gains: Tally }
 
 // `reports` has the talks that were given. `listeners` has everyone who answered anything, even if
-// none of it counts. `corrected` counts the questions whose right answer isn't what it was at
-// closing.
+// none of it counts. `corrected` counts the questions whose right answer or strike isn't what it
+// was at closing.
 pub data Overview {
   tally: Tally,
   reports: List<PartReport>,

@@ -191,28 +191,28 @@ proof fn same_question_report(
   }
 
   prove every pick: Pick {
-    earlier.count(it => counts(it, part, question) and it.first.pick_for(question) == pick)
-      == later.count(it => counts(it, part, question) and it.first.pick_for(question) == pick)
+    earlier.count(it => counts(it, part, question, key) and it.first.pick_for(question) == pick)
+      == later.count(it => counts(it, part, question, key) and it.first.pick_for(question) == pick)
   } by {
     same_count(
       was,
       db,
       place,
       id,
-      it => counts(it, part, question) and it.first.pick_for(question) == pick,
+      it => counts(it, part, question, key) and it.first.pick_for(question) == pick,
     )
   }
 
   prove every pick: Pick {
-    earlier.count(it => counts(it, part, question) and it.second.pick_for(question) == pick)
-      == later.count(it => counts(it, part, question) and it.second.pick_for(question) == pick)
+    earlier.count(it => counts(it, part, question, key) and it.second.pick_for(question) == pick)
+      == later.count(it => counts(it, part, question, key) and it.second.pick_for(question) == pick)
   } by {
     same_count(
       was,
       db,
       place,
       id,
-      it => counts(it, part, question) and it.second.pick_for(question) == pick,
+      it => counts(it, part, question, key) and it.second.pick_for(question) == pick,
     )
   }
 }
@@ -243,7 +243,7 @@ proof fn same_report(
   spec asked = figures.asked_on(saved, part)
   spec key = db.saved_key(id)
   prove identical(was.saved_key(id), key)
-  same_count(was, db, place, id, it => asked.any(question => counts(it, part, question)))
+  same_count(was, db, place, id, it => asked.any(question => counts(it, part, question, key)))
   prove every question in asked {
     every change: Change {
       was.saved_students(id).count(it => shows(it, part, question, key, change))

@@ -2,7 +2,7 @@
 import calls { Edit, Seen }
 import server/backend { Staff, Tx }
 import server/private_rows { Private }
-import ../share/question { Question, Solution, Wording }
+import ../share/question { Question, Reason, Solution, Wording }
 import ./access
 import ./meeting { Meeting }
 import ./state { State }
@@ -11,11 +11,16 @@ import ./state { State }
 pub data Entry { wording: Wording, solution: Solution }
   where wording.has_choice(solution.choice_id), "Mark the right answer."
 
-pub data Written { key id: Text, part_id: Text, entry: Entry }
+pub data Written { key id: Text, part_id: Text, entry: Entry, struck_for: Reason? }
 
 fn written(question: Question, key: question.Key) -> Written {
   entry = Entry { wording: question.wording, solution: key.solution_to(question) }
-  Written { id: question.id, part_id: question.part_id, entry }
+  Written {
+    id: question.id,
+    part_id: question.part_id,
+    entry,
+    struck_for: key.struck.get(question.id),
+  }
 }
 
 export query list(head: Staff, db: State, meeting_id: Text) -> List<Written> {

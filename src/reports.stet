@@ -1,5 +1,5 @@
 // A presenter's result, question by question. It has counts, and no listener's name.
-import ../share/question { Key, Question, Solution }
+import ../share/question { Key, Question, Solution, Strike }
 import ../share/tally { Change, Tally }
 import ./figures
 import ./finished { Finished }
@@ -15,6 +15,7 @@ pub data QuestionReport {
   question: Question,
   solution: Solution,
   corrected_from: Int?,  // the choice that was right at closing, if another is now
+  strike: Strike?,
   tally: Tally,
   votes: List<Votes>,
 }
@@ -35,7 +36,7 @@ pub fn on_part(finished: Finished, part: Part) -> PartReport {
   questions = meeting.questions_on(part)
   PartReport {
     part_id: part.id,
-    listeners: scoring.count_listeners(students, part, questions),
+    listeners: scoring.count_listeners(students, part, questions, key),
     tally: finished.talk_tally(part),
     questions: questions.map(question => on_question(part, question, students, key)),
   }
@@ -44,12 +45,13 @@ pub fn on_part(finished: Finished, part: Part) -> PartReport {
 fn on_question(part: Part, question: Question, students: [Student], key: Key) -> QuestionReport {
   claim result.is_of(part, question, students, key)
 
-  pairs = students.map(student => scoring.counted_pair(student, part, question))
+  pairs = students.map(student => scoring.counted_pair(student, part, question, key))
   picks = question.wording.choices.map(choice => Pick.choice(choice.id)) + [Pick.unsure]
   QuestionReport {
     question,
     solution: key.solution_to(question),
     corrected_from: key.corrected_from(question),
+    strike: key.strike_on(question),
     tally: scoring.question_tally(students, part, question, key),
     votes: picks.map(pick => Votes {
       pick,
@@ -66,8 +68,9 @@ pub spec fn PartReport.is_of(self, db: State, id: Str, part: Part) -> Bool {
   (asked, students) = (figures.asked_on(saved, part), db.saved_students(id))
   @part_id == part.id
     and figures.is_talk_result(@tally, db, id, part)
-    and @listeners
-      == students.count(student => asked.any(question => counts(student, part, question)))
+    and @listeners == students.count(
+      student => asked.any(question => counts(student, part, question, db.saved_key(id)))
+    )
     and @questions.size == asked.size
     and every i, question in asked {
       @questions[i].is_of(part, question, students, db.saved_key(id))
@@ -85,6 +88,7 @@ pub spec fn QuestionReport.is_of(
   @question == question
     and @solution == key.solutions.get(question.id)
     and @corrected_from == figures.correction(key, question)
+    and @strike == figures.strike(key, question)
     and (every change: Change {
       @tally.count(change) == students.count(student => shows(student, part, question, key, change))
     })
@@ -92,10 +96,10 @@ pub spec fn QuestionReport.is_of(
       == question.wording.choices.map(choice => Pick.choice(choice.id)) + [Pick.unsure]
     and every votes in @votes {
       votes.before == students.count(
-        it => counts(it, part, question) and it.first.pick_for(question) == votes.pick
+        it => counts(it, part, question, key) and it.first.pick_for(question) == votes.pick
       )
         and votes.after == students.count(
-          it => counts(it, part, question) and it.second.pick_for(question) == votes.pick
+          it => counts(it, part, question, key) and it.second.pick_for(question) == votes.pick
         )
     }
 }

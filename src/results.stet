@@ -1,6 +1,6 @@
 // What a student is shown once the second round has closed.
 import server/backend { User }
-import ../share/question { Key, Question, Solution }
+import ../share/question { Key, Question, Solution, Strike }
 import ../share/tally { Change, Tally }
 import ./access
 import ./figures
@@ -15,12 +15,13 @@ pub data Reviewed {
   question: Question,
   solution: Solution,
   corrected_from: Int?,  // the choice that was right at closing, if another is now
+  strike: Strike?,
   first: Pick?,
   second: Pick?,
   change: Change?,
 }
 
-// `corrected` counts the questions whose right answer isn't what it was at closing.
+// `corrected` counts the questions whose right answer or strike isn't what it was at closing.
 pub data MyResults {
   gains: Tally,
   review: List<Reviewed>,
@@ -58,6 +59,7 @@ fn reviewed(me: Student, part: Part, question: Question, key: Key) -> Reviewed {
     question,
     solution: key.solution_to(question),
     corrected_from: key.corrected_from(question),
+    strike: key.strike_on(question),
     first: me.first.pick_for(question),
     second: me.second.pick_for(question),
     change: scoring.change_on(me, part, question, key),
@@ -92,6 +94,7 @@ spec fn row_for(me: Student, part: Part, question: Question, key: Key) -> Review
     question,
     solution: key.solutions.get(question.id) else Solution { choice_id: 0, explanation: "" },
     corrected_from: figures.correction(key, question),
+    strike: figures.strike(key, question),
     first: me.first.pick_for(question),
     second: me.second.pick_for(question),
     change: Change.all.first_where(change => scoring.shows(me, part, question, key, change)),

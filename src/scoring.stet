@@ -11,9 +11,14 @@ pub data Student { id: Text, first: Sheet, second: Sheet, missed: List<Text> }
 // One listener's answers to one question.
 pub data Pair { first: Pick, second: Pick }
 
+// Returns none unless these answers count.
+pub fn counted_pair(student: Student, part: Part, question: Question, key: Key) -> Pair? {
+  if key.is_struck(question) { none } else { heard_pair(student, part, question) }
+}
+
 // Returns none if the talk wasn't given, or the student presented it, missed it or didn't answer
 // the question in both rounds.
-pub fn counted_pair(student: Student, part: Part, question: Question) -> Pair? {
+fn heard_pair(student: Student, part: Part, question: Question) -> Pair? {
   if not part.is_given or part.is_presented_by(student.id) or student.missed.has(part.id) {
     return none
   }
@@ -29,7 +34,7 @@ pub fn change_on(student: Student, part: Part, question: Question, key: Key) -> 
     (result == change) == shows(student, part, question, key, change)
   }
 
-  pair = try counted_pair(student, part, question)
+  pair = try counted_pair(student, part, question, key)
   right = Pick.choice(key.solution_to(question).choice_id)
   match (pair.first == right, pair.second == right) {
     (false, true) => :gained
@@ -76,24 +81,29 @@ pub fn listener_tally(student: Student, meeting: Meeting, key: Key) -> Tally {
 }
 
 // How many students have an answer that counts toward this part's result.
-pub fn count_listeners(students: [Student], part: Part, questions: [Question]) -> Size {
+pub fn count_listeners(students: [Student], part: Part, questions: [Question], key: Key) -> Size {
   claim result
-    == students.count(student => questions.any(question => counts(student, part, question)))
+    == students.count(student => questions.any(question => counts(student, part, question, key)))
 
   students.count(
-    student => questions.any(question => counted_pair(student, part, question) is not none)
+    student => questions.any(question => counted_pair(student, part, question, key) is not none)
   )
 }
 
 // ## The rules, for the prover
 
-// The brief's rule: this student heard the talk as a listener, and answered in both rounds.
-pub spec fn counts(student: Student, part: Part, question: Question) -> Bool {
+// This student heard the talk as a listener, and answered in both rounds.
+pub spec fn heard(student: Student, part: Part, question: Question) -> Bool {
   part.is_given
     and part.outline.presenter_id != student.id
     and not student.missed.has(part.id)
     and student.first.pick_for(question) is not none
     and student.second.pick_for(question) is not none
+}
+
+// The rule for which answers count.
+pub spec fn counts(student: Student, part: Part, question: Question, key: Key) -> Bool {
+  heard(student, part, question) and not key.struck.has(question.id)
 }
 
 // The same, and they made this change.
@@ -104,9 +114,7 @@ pub spec fn shows(
   key: Key,
   change: Change,
 ) -> Bool {
-  part.is_given
-    and part.outline.presenter_id != student.id
-    and not student.missed.has(part.id)
+  counts(student, part, question, key)
     and student.first.pick_for(question) is some(first)
     and student.second.pick_for(question) is some(second)
     and key.solutions.get(question.id) is some(solution)

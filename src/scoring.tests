@@ -51,8 +51,16 @@ fn count_by_hand(edit tally: Tally, first: Mark, second: Mark) {
   }
 }
 
-test "results match a count by hand" (rounds: List<([Mark; 3], [Mark; 3], [Bool; 2])>) {
-  (meeting, key) = sample()
+test "results match a count by hand" (
+  rounds: List<([Mark; 3], [Mark; 3], [Bool; 2])>,
+  struck: [Bool; 3],
+) {
+  (meeting, unstruck) = sample()
+  var key = copy unstruck
+  for i, is_struck in struck {
+    if is_struck { key.struck["{i}"] = "Ambiguous" }
+  }
+
   var students = List<Student>()
   var by_part = [Tally {}, Tally {}]
   var listeners = [Set<Int>(), Set<Int>()]
@@ -61,7 +69,7 @@ test "results match a count by hand" (rounds: List<([Mark; 3], [Mark; 3], [Bool;
     student = Student { id: "{number}", first: sheet_of(first), second: sheet_of(second), missed }
     var own = Tally {}
     for i in 0..3 {
-      if i / 2 == number or is_away[i / 2] { continue }
+      if i / 2 == number or is_away[i / 2] or struck[i] { continue }
       counted_before = own.total()
       count_by_hand(edit own, first[i], second[i])
       count_by_hand(edit by_part[i / 2], first[i], second[i])
@@ -74,6 +82,6 @@ test "results match a count by hand" (rounds: List<([Mark; 3], [Mark; 3], [Bool;
 
   for i, part in meeting.parts {
     expect part_tally(students, part, meeting.questions_on(part), key) == by_part[i]
-    expect count_listeners(students, part, meeting.questions_on(part)) == listeners[i].size
+    expect count_listeners(students, part, meeting.questions_on(part), key) == listeners[i].size
   }
 }

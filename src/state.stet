@@ -120,6 +120,18 @@ pub State is saved_state.Stored {
       proved require if before.is_valid() { remembers }
     }
 
+    keeps_strikes = keys.all_changes(before.keys, (id, was, now) => {
+      keeps_closing_strikes(before.meetings.get(id), key_in(was), key_in(now))
+    })
+
+    tx.guard_rule(
+      "strikes begin at opening, and those at closing are never forgotten",
+      keeps_strikes,
+    )
+    if not tx.skips_proof {
+      proved require if before.is_valid() { keeps_strikes }
+    }
+
     marks_in_time = absences.all_changes(before.absences, (key, _, _) => {
       is_head and before.stage_of(key.0) is some(:talks | :second_round)
     })
@@ -267,6 +279,21 @@ fn keeps_closing_key(meeting: Meeting?, was: Key, now: Key) -> Bool {
   } else {
     now.at_closing.size <= was.at_closing.size
   }
+}
+
+// For a closed meeting, `keeps_closing_strikes` sees to it that this is what its name says.
+pub fn struck_at_closing(key: Key, question: Question) -> Bool {
+  if key.struck_at_closing.get(question.id) is some(noted) { return noted }
+  key.struck.get(question.id) is not none
+}
+
+fn keeps_closing_strikes(meeting: Meeting?, was: Key, now: Key) -> Bool {
+  if meeting is some(saved) and saved.stage is :closed {
+    return saved.questions.all(it => struck_at_closing(now, it) == struck_at_closing(was, it))
+  }
+
+  now.struck_at_closing.size <= was.struck_at_closing.size
+    and (meeting?.stage is some(:talks | :second_round) or now.struck.size <= was.struck.size)
 }
 
 // Whether each sheet that was added or edited is the caller's, and the caller is a student.

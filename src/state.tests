@@ -269,6 +269,34 @@ test "no presenter has missed their own talk at closing" {
   )
 }
 
+const striking_rule = "strikes begin at opening, and those at closing are never forgotten"
+
+// The key in which the second question may be struck, and `noted` is whether it was at closing.
+fn struck_key(is_struck: Bool, noted: Bool?) -> Private<Key> {
+  var key = key_in(key_of("m"))
+  if is_struck { key.struck["on p"] = "Ambiguous" }
+  if noted is some(was_struck) { key.struck_at_closing["on p"] = was_struck }
+  Private("m", key)
+}
+
+test "nothing is struck before opening, and a strike after closing notes that it's new" {
+  (stage, noted) = (Stage.all[each(0..5)], each(none, some(false), some(true)))
+  is_allowed = if stage is :closed { noted == false } else { stage.has_opened() and noted is none }
+  expect refusal("head", stage, db => db.keys.put("m", struck_key(true, noted)))
+    == unless(is_allowed, striking_rule)
+}
+
+test "restoring a question after closing keeps whether it was struck then" {
+  (earlier, noted) = (each(none, some(false)), each(none, some(false), some(true)))
+  var before = state_at(:closed), tx = saved_state.fake_tx("head", Moment.epoch(), Role.head.rank())
+  before.keys.put("m", struck_key(true, earlier))
+  var after = copy before
+  after.keys.put("m", struck_key(false, noted))
+  saved_state.run_rules(before, after, edit tx)
+  expect tx.broken_rule.map(rule => Text(rule.text()))
+    == unless((noted == true) == (earlier is none), striking_rule)
+}
+
 // ## Answers
 
 const first_rule = "first answers lock when the meeting opens"

@@ -1,0 +1,48 @@
+// Striking a question, so that it counts for nobody, and restoring it. Only the key changes, so
+// students can't tell until the meeting closes.
+import calls { Seen }
+import server/backend { Staff }
+import server/private_rows { Private }
+import ../share/question { Reason }
+import ./access
+import ./state { State }
+
+// This also rewords a reason. `seen` is the one that the head was shown, if it was struck.
+export mutation strike(
+  head: Staff,
+  edit db: State,
+  meeting_id: Text,
+  id: Text,
+  seen: Seen<Reason?>,
+  reason: Reason,
+) {
+  set_reason(edit db, head, meeting_id, id, seen, reason)
+}
+
+export mutation restore(
+  head: Staff,
+  edit db: State,
+  meeting_id: Text,
+  id: Text,
+  seen: Seen<Reason?>,
+) {
+  set_reason(edit db, head, meeting_id, id, seen, none)
+}
+
+fn set_reason(
+  edit db: State,
+  head: Staff,
+  meeting_id: Str,
+  id: Str,
+  seen: Seen<Reason?>,
+  reason: Reason?,
+) {
+  saved = access.meeting_to_run(db, head, meeting_id)
+  saved.check_opened()
+  question = saved.questions[saved.place_of_question(id)]
+  var key = access.key(db, head, meeting_id)
+  seen.check_unchanged(key.struck.get(id))
+  if saved.stage is :closed { key.struck_at_closing[id] = key.was_struck(question) }
+  if reason is some(given) { key.struck[id] = given } else { _ = key.struck.swap_remove(id) }
+  db.keys.put(meeting_id, Private(meeting_id, key))
+}
