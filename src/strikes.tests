@@ -1,16 +1,18 @@
 // The figures here are worked out from the answers that are listed in marks.tests.
 import tasks
-import server/scenarios
+import test_tabs { BrowserTab, css }
+import server/scenarios { kill, start }
 import ../share/stage { Stage }
 import ./helpers { Lab }
 import ./main { play }
-import ./marks { answered_lab, scores, sent_to }
+import ./marks { answered_lab, scores, sent_to, unmarked }
+import ./overview { table_rows }
 import ./people { invited }
-import ./questions
+import ./questions { entry_of }
 import ./results
 import ./roster
 
-with scenarios
+with scenarios, test_tabs
 
 const without_q2 =
   "Theory 67 of 3, Method 67 of 3, room 67 of 6, ann 100 of 1, bo 100 of 1, cy 50 of 2, di 50 of 2"
@@ -67,5 +69,99 @@ test "of two heads who strike a question at once, one is stopped" {
 
     expect statuses.sorted() == [200, 400]
     expect reasons(lab)[0] == typed[if statuses[0] == 200 { 0 } else { 1 }]
+  })
+}
+
+// ## What results say
+
+const one_corrected = "1 question was corrected after closing"
+
+// The notice at the top, and then each question's marks.
+fn told(tab: BrowserTab) -> List<Text> {
+  tab.texts(css("main > .alert, .question :is(.strike, .correction)"))
+    .map(text => text.replace(". These results follow the corrected key.", ""))
+}
+
+// What everyone is told wherever the questions are shown, which has to be the same.
+fn told_to_all(lab: Lab) -> List<Text> {
+  (ann, cy, head) =
+    (lab.ann.open_tab(lab.address), lab.cy.open_tab(lab.address), lab.head.open_tab(lab.address))
+  head.click("Presenters")
+  said = told(cy)
+  expect told(ann) == said and told(head) == said
+  for tab in [ann, cy, head] { tab.close() }
+  said
+}
+
+// What the Progress screens of Ann and the head say was corrected.
+fn told_in_progress(lab: Lab) -> List<Text> {
+  lab.ann.open_tab("/progress").texts(css("[aria-label$=presenter] .warning"))
+    + lab.head.open_tab("/lab").texts(css(".alert p:has(a)"))
+}
+
+test "a struck question is shown with its key and its reason, and with no counts or advice" {
+  play(() => {
+    lab = answered_lab()
+    lab.strike(2, "B is right too")
+    lab.move_on_to(:closed)
+    expect told_to_all(lab) == ["Struck B is right too"]
+
+    (anns, bos) = (lab.ann.open_tab(lab.address), lab.bo.open_tab(lab.address))
+    expect anns.texts(css(".tally .score, .advice strong")) == ["+67", "Q1"]
+    expect anns.texts(css(".question:has(.strike) :is(.right .letter, .bar, .change)")) == ["A"]
+    bos.click("As a listener")
+    expect bos.texts(css(".question:has(.strike) :is(small, .choices .badge, .right .letter)"))
+      == ["Not counted: struck", "A", "You, before", "You, after"]
+    expect lab.head.open_tab(lab.address).texts(css(".advice strong")) == ["Q1"]
+  })
+}
+
+test "restoring a question after closing is a correction, until it's struck again" {
+  play(() => {
+    lab = answered_lab()
+    lab.strike(2, "B is right too")
+    lab.move_on_to(:closed)
+
+    lab.strike(2, none)
+    restored = "Restored after closing It was struck at closing, and counts again."
+    expect scores(lab) == unmarked and told_to_all(lab) == [one_corrected, restored]
+    expect lab.head.open_tab(lab.address).texts(css(".advice .strike")) == [restored]
+    expect told_in_progress(lab) == [one_corrected, "Vortices: {one_corrected}."]
+
+    for reason in ["Unclear", "Unfair"] {
+      lab.strike(2, reason)
+      expect scores(lab) == without_q2 and told_to_all(lab) == ["Struck {reason}"]
+      expect told_in_progress(lab).is_empty()
+    }
+  })
+}
+
+// Closing with no marks saves nothing that it didn't before them, so this is an older meeting too.
+test "a strike after closing is one correction, even with a new key, and outlasts a restart" {
+  play(() => {
+    lab = answered_lab()
+    lab.move_on_to(:closed)
+    struck = "Struck after closing Unclear"
+    lab.strike(2, "Unclear")
+    expect scores(lab) == without_q2 and told_to_all(lab) == [one_corrected, struck]
+    lab.strike(2, none)
+    expect scores(lab) == unmarked and told_to_all(lab).is_empty()
+
+    lab.strike(2, "Unclear")
+    lab.change_question(2, entry_of("Q2", 2))
+    was_a = "Corrected after closing At closing, the right answer was A, “One”."
+    expect scores(lab) == without_q2 and told_to_all(lab) == [one_corrected, struck, was_a]
+
+    lab.strike(1, "Unclear")
+    kill()
+    start([])
+    expect scores(lab).starts_with("Theory none, Method 67 of 3, room 67 of 3")
+    expect told_to_all(lab) == ["2 questions were corrected after closing", struck, struck, was_a]
+    expect lab.ann.open_tab(lab.address)
+      .is_visible("This talk has no score, since all of its questions are struck.")
+    expect table_rows(lab.head.open_tab("/lab"), within: "[aria-label=Presenters]")[0]
+      == "ann | 1 talk | 0 | – | – | 0 | 0 | –"
+    expect lab.ann.open_tab("/progress").texts(css("[aria-label$=presenter] li :is(a, .score)"))
+      == ["Vortices", "–"]
   })
 }

@@ -28,6 +28,14 @@ pub view ChoiceLabel(wording: Wording, solution: Solution, pick: Pick) {
   </span>
 }
 
+pub view Choices(wording: Wording, solution: Solution) {
+  <ul class="choices">
+    for choice in wording.choices {
+      <li><ChoiceLabel wording={wording} solution={solution} pick={:choice(choice.id)}/></li>
+    }
+  </ul>
+}
+
 pub view Why(solution: Solution) {
   if not solution.explanation.is_blank() {
     <p class="why">{solution.explanation}</p>

@@ -1,5 +1,5 @@
-// How results say that a right answer has changed since the meeting closed.
-import ../../share/question { Question }
+// How results say that a question is struck, or has been corrected since the meeting closed.
+import ../../share/question { Question, Strike }
 import ./choices { describe }
 
 pub fn corrected_text(count: Int) -> Text {
@@ -14,7 +14,26 @@ pub view CorrectionNotice(count: Int) {
 }
 
 // Goes with a question, wherever a result shows it.
-pub view CorrectionMark(question: Question, corrected_from: Int?) {
+pub view QuestionMarks(question: Question, corrected_from: Int?, strike: Strike?) {
+  <StrikeMark strike={strike}/>
+  <CorrectionMark question={question} corrected_from={corrected_from}/>
+}
+
+pub fn is_struck(strike: Strike?) -> Bool { strike is some(:struck(_) | :struck_after_closing(_)) }
+
+pub view StrikeMark(strike: Strike?) {
+  shown = strike else return
+  (label, detail): (Str, Str) = match shown {
+    :struck(reason) => ("Struck", reason)
+    :struck_after_closing(reason) => ("Struck after closing", reason)
+    :restored_after_closing =>
+      ("Restored after closing", "It was struck at closing, and counts again.")
+  }
+
+  <p class="strike"><span class="badge warning">{label}</span>" {detail}"</p>
+}
+
+view CorrectionMark(question: Question, corrected_from: Int?) {
   choice_id = corrected_from else return
   (letter, text) = describe(question.wording, :choice(choice_id))
 

@@ -3,7 +3,7 @@ import ../../src/meetings { Agenda, Talk }
 import ../../src/results { MyResults, Reviewed }
 import ../../src/sheet { Pick }
 import ./choices { ChoiceLabel, Why }
-import ./corrections { CorrectionMark }
+import ./corrections { QuestionMarks, is_struck }
 import ./talks { TalkHeading }
 import ./tally_views { ChangeBadge, TallyCard }
 
@@ -13,7 +13,7 @@ pub view ListenerResults(agenda: Agenda, results: MyResults) {
       if results.gains.total() > 0 {
         <TallyCard title="Your gains as a listener" tally={results.gains}/>
       } else {
-        <p class="empty">{why_no_gains(agenda)}</p>
+        <p class="empty">{why_no_gains(agenda, results)}</p>
       }
     </aside>
     <div class="sections">
@@ -36,17 +36,19 @@ pub view ListenerResults(agenda: Agenda, results: MyResults) {
   </div>
 }
 
-fn why_no_gains(agenda: Agenda) -> Str {
-  if agenda.talks.any(talk => talk.is_missed or not talk.part.is_given) {
+fn why_no_gains(agenda: Agenda, results: MyResults) -> Str {
+  if agenda.talks.any(talk => talk.is_missed or not talk.part.is_given)
+      or results.review.any(it => is_struck(it.strike)) {
     return "None of your answers count, so you have no score as a listener."
   }
 
   "None of your answers count, since you didn't answer any question on another's part in both rounds."
 }
 
-fn why_not_counted(talk: Talk) -> Str {
+fn why_not_counted(reviewed: Reviewed, talk: Talk) -> Str {
   if talk.is_mine { return "your part" }
-  if talk.is_missed { "missed this talk" } else { "skipped a round" }
+  if talk.is_missed { return "missed this talk" }
+  if is_struck(reviewed.strike) { "struck" } else { "skipped a round" }
 }
 
 view ReviewedQuestion(reviewed: Reviewed, talk: Talk) {
@@ -56,10 +58,14 @@ view ReviewedQuestion(reviewed: Reviewed, talk: Talk) {
       if reviewed.change is some(change) {
         <ChangeBadge change={change}/>
       } else {
-        <small class="muted">"Not counted: {why_not_counted(talk)}"</small>
+        <small class="muted">"Not counted: {why_not_counted(reviewed, talk)}"</small>
       }
     </div>
-    <CorrectionMark question={reviewed.question} corrected_from={reviewed.corrected_from}/>
+    <QuestionMarks
+      question={reviewed.question}
+      corrected_from={reviewed.corrected_from}
+      strike={reviewed.strike}
+    />
     <ul class="choices">
       for choice in reviewed.question.wording.choices {
         <li>

@@ -4,7 +4,7 @@ import icons { Icon }
 import widgets/dialog
 import ../../src/meetings { Agenda, Talk }
 import ../../src/questions { Entry, Written }
-import ./choices { ChoiceLabel, Why }
+import ./choices { Choices, Why }
 import ./question_forms { NewQuestionForm, QuestionForm }
 
 pub view PartQuestions(agenda: Agenda, talk: Talk, questions: List<Written>) {
@@ -73,11 +73,7 @@ view QuestionCard(agenda: Agenda, written: Written) {
         }
       </div>
       Entry { wording, solution } = written.entry
-      <ul class="choices">
-        for choice in wording.choices {
-          <li><ChoiceLabel wording={wording} solution={solution} pick={:choice(choice.id)}/></li>
-        }
-      </ul>
+      <Choices wording={wording} solution={solution}/>
       <Why solution={solution}/>
     </div>
   }

@@ -2,8 +2,8 @@
 import ../../src/meetings { Agenda, Talk }
 import ../../src/reports { PartReport, QuestionReport }
 import ./advice { Advice }
-import ./choices { ChoiceLabel, Why }
-import ./corrections { CorrectionMark }
+import ./choices { ChoiceLabel, Choices, Why }
+import ./corrections { QuestionMarks, is_struck }
 import ./talks { TalkHeading }
 import ./tally_views { ChangeCounts, TallyCard }
 
@@ -24,8 +24,15 @@ view TalkReport(talk: Talk, report: PartReport) {
     <TalkHeading talk={talk}/>
     if report.listeners == 0 {
       <p class="empty">
-        "This talk has no result, since no listener answered its questions in both rounds."
+        if report.questions.all(it => is_struck(it.strike)) {
+          "This talk has no score, since all of its questions are struck."
+        } else {
+          "This talk has no result, since none of the answers to its questions count."
+        }
       </p>
+      for it in report.questions if it.strike is not none key it.question.id {
+        <QuestionVotes report={it}/>
+      }
     } else {
       <div class="with-aside">
         <aside class="stack">
@@ -47,22 +54,30 @@ view TalkReport(talk: Talk, report: PartReport) {
 view QuestionVotes(report: QuestionReport) {
   <div class="card question">
     <h3 class="prompt">{report.question.wording.prompt}</h3>
-    <CorrectionMark question={report.question} corrected_from={report.corrected_from}/>
-    <ChangeCounts tally={report.tally}/>
-    <div class="votes">
-      <div aria-hidden="true"><span></span><small>"Before"</small><small>"After"</small></div>
-      for i, votes in report.votes key i {
-        <div class.is-key={votes.pick == :choice(report.solution.choice_id)}>
-          <ChoiceLabel
-            wording={report.question.wording}
-            solution={report.solution}
-            pick={votes.pick}
-          />
-          <Bar count={votes.before} total={report.tally.total()} when="before"/>
-          <Bar count={votes.after} total={report.tally.total()} when="after"/>
-        </div>
-      }
-    </div>
+    <QuestionMarks
+      question={report.question}
+      corrected_from={report.corrected_from}
+      strike={report.strike}
+    />
+    if report.strike is not none and report.tally.total() == 0 {
+      <Choices wording={report.question.wording} solution={report.solution}/>
+    } else {
+      <ChangeCounts tally={report.tally}/>
+      <div class="votes">
+        <div aria-hidden="true"><span></span><small>"Before"</small><small>"After"</small></div>
+        for i, votes in report.votes key i {
+          <div class.is-key={votes.pick == :choice(report.solution.choice_id)}>
+            <ChoiceLabel
+              wording={report.question.wording}
+              solution={report.solution}
+              pick={votes.pick}
+            />
+            <Bar count={votes.before} total={report.tally.total()} when="before"/>
+            <Bar count={votes.after} total={report.tally.total()} when="after"/>
+          </div>
+        }
+      </div>
+    }
     <Why solution={report.solution}/>
   </div>
 }
