@@ -1,7 +1,7 @@
 // The figures here are worked out from the answers that are listed in marks.tests.
 import tasks
 import test_tabs { BrowserTab, css }
-import server/scenarios { kill, start }
+import server/scenarios { kill, start, wait }
 import ../share/stage { Stage }
 import ./helpers { Lab }
 import ./main { play }
@@ -163,5 +163,70 @@ test "a strike after closing is one correction, even with a new key, and outlast
       == "ann | 1 talk | 0 | – | – | 0 | 0 | –"
     expect lab.ann.open_tab("/progress").texts(css("[aria-label$=presenter] li :is(a, .score)"))
       == ["Vortices", "–"]
+  })
+}
+
+// ## The key's screen
+
+test "a head strikes a question with a reason, rewords that and restores it" {
+  play(() => {
+    lab = Lab(:first_round)
+    tab = lab.head.open_tab("{lab.address}/edit")
+    expect not tab.is_visible("Strike Q2")
+    lab.move_on_to(each(Stage.talks, Stage.closed))
+    tab.reload()
+
+    tab.click("Strike Q2")
+    for refused in [Text(" \u{3000}"), "é".repeat(201)] {
+      tab.type("Reason", refused)
+      tab.click("Strike")
+      expect tab.has_text(css("form"), "Enter a reason of up to 200 characters.")
+    }
+
+    tab.type("Reason", "B is right too")
+    tab.click("Strike")
+    expect tab.texts(css(".question:has(.strike) :is(.prompt, .strike)"))
+      == ["Q2", "Struck B is right too"]
+
+    tab.click("Reword the reason for Q2")
+    expect tab.value("Reason") == "B is right too"
+    tab.type("Reason", "é".repeat(200))
+    tab.click("Save")
+    expect tab.texts(css(".strike")) == ["Struck {"é".repeat(200)}"]
+    tab.click("Restore Q2")
+    expect reasons(lab) == [none, none, none] and tab.count(css(".strike")) == 0
+  })
+}
+
+test "the server refuses a reason that's blank or too long" {
+  play(() => {
+    lab = Lab(:talks)
+    for (reason, status) in [
+      (Text(""), 400),
+      (" \u{a0}", 400),
+      ("é".repeat(201), 400),
+      ("é".repeat(200), 200),
+    ] {
+      expect reasons(lab) == [none, none, none]
+      call = lab.head.new_call(
+        Server.strikes.strike(lab.id, lab.question_ids[0], Seen.of(none), "REASON")
+      )
+      expect lab.head.post("/_calls/strikes/strike", call.body.replace("REASON", reason)).status()
+        == status
+    }
+  })
+}
+
+test "a head is stopped once from undoing a strike that another has just changed" {
+  play(() => {
+    lab = Lab(:closed)
+    lab.strike(2, "Unclear")
+    tab = invited("ed", :head).0.open_tab("{lab.address}/edit")
+    lab.strike(2, "B is right too")
+    wait(each(0s, 15s))
+    tab.click("Restore Q2")
+    expect reasons(lab)[1] == "B is right too"
+    tab.click("Restore Q2")
+    expect reasons(lab)[1] is none
   })
 }

@@ -51,8 +51,8 @@ view EditorScreen(id: Text) at "/meetings/{id}/edit" in Shell {
 table what_may_change(stage: Stage) -> Str {
   :draft                  => "This is a draft. Students can't see it until it's published."
   :first_round            => "Students are answering. If you reword a question or its choices, they'll have to answer it again."
-  :talks or :second_round => "The questions are fixed. You can still correct the key, or give a part to a stand-in."
-  :closed                 => "The results are out. If you change a right answer, they'll follow it, and say that it was corrected."
+  :talks or :second_round => "The questions are fixed. You can still correct the key, strike a question, or give a part to a stand-in."
+  :closed                 => "The results are out. If you change a right answer, or strike or restore a question, they'll follow it, and say that it was corrected."
 }
 
 view DeleteButton(agenda: Agenda, questions: List<Written>) {

@@ -6,6 +6,7 @@ import ../../src/meetings { Agenda, Talk }
 import ../../src/questions { Entry, Written }
 import ./choices { Choices, Why }
 import ./question_forms { NewQuestionForm, QuestionForm }
+import ./strike_controls { StrikeControls }
 
 pub view PartQuestions(agenda: Agenda, talk: Talk, questions: List<Written>) {
   live outline = talk.part.outline
@@ -15,6 +16,7 @@ pub view PartQuestions(agenda: Agenda, talk: Talk, questions: List<Written>) {
     <hgroup>
       <h2 class="part-title">{@outline.title}</h2>
       if not @outline.pages.is_blank() { <p>{@outline.pages}</p> }
+      if not talk.part.is_given { <p>"This talk wasn't given, so students won't see its key or its strikes."</p> }
     </hgroup>
     for written in questions if written.part_id == talk.part.id {
       <QuestionCard agenda={agenda} written={written}/>
@@ -75,6 +77,7 @@ view QuestionCard(agenda: Agenda, written: Written) {
       Entry { wording, solution } = written.entry
       <Choices wording={wording} solution={solution}/>
       <Why solution={solution}/>
+      if agenda.stage.has_opened() { <StrikeControls meeting_id={agenda.id} written={written}/> }
     </div>
   }
 }
