@@ -38,6 +38,13 @@ pub spec fn of_listener_on(
   asked_on(saved, part).count(question => shows(student, part, question, key, change))
 }
 
+// Whether any of this student's answers counted when the meeting closed.
+pub spec fn was_listener(student: Student, saved: Meeting, key: Key) -> Bool {
+  saved.parts.any(part => {
+    asked_on(saved, part).any(it => not state.struck_at_closing(key, it) and scoring.heard(student, part, it))
+  })
+}
+
 // Whether `tally` is this student's gains at the meeting `id`.
 pub spec fn is_gains(tally: Tally, db: State, id: Str, student_id: Text) -> Bool {
   db.meetings.row(id) is some(saved) and every change: Change {

@@ -15,11 +15,13 @@ pub data MeetingResult {
   key id: Text,
   details: Details,
   listening: Tally,
+  counted_at_closing: Bool,  // whether any of their answers did
   presenting: Tally?,
   corrected: Size,
 }
 
-// The meetings at which this student gave a talk or their answers counted, latest first.
+// The meetings at which this student gave a talk or their answers counted, latest first. One stays
+// even if later strikes leave them no answer, or their total would change with nothing to say why.
 export query mine(user: User, db: State) -> List<MeetingResult> {
   claim succeeds and every row in result { row.is_of(db, user.id) }
   claim every id: Text {
@@ -32,11 +34,13 @@ export query mine(user: User, db: State) -> List<MeetingResult> {
   }
 
   results = all_results(db, user)
-  kept = results.filter(it => it.presenting is not none or it.listening.total() > 0)
+  kept = results.filter(
+    it => it.presenting is not none or it.listening.total() > 0 or it.counted_at_closing
+  )
   prove every row in kept { row.is_of(db, user.id) }
   prove every row in results {
     if db.meetings.row(row.id) is some(saved) and took_part(db, row.id, saved, user.id) {
-      row.presenting is not none or row.listening.total() > 0
+      row.presenting is not none or row.listening.total() > 0 or row.counted_at_closing
     }
   }
 
@@ -63,9 +67,10 @@ fn latest_first(results: [MeetingResult]) -> List<MeetingResult> {
 }
 
 spec fn took_part(db: State, id: Str, saved: Meeting, user_id: Str) -> Bool {
-  not figures.given_by(saved, user_id).is_empty() or any change: Change {
-    figures.of_listener(db.saved_student(id, user_id), saved, db.saved_key(id), change) > 0
-  }
+  (me, key) = (db.saved_student(id, user_id), db.saved_key(id))
+  not figures.given_by(saved, user_id).is_empty()
+    or figures.was_listener(me, saved, key)
+    or any change: Change { figures.of_listener(me, saved, key, change) > 0 }
 }
 
 fn result_at(finished: Finished, me: Student) -> MeetingResult {
@@ -83,6 +88,7 @@ fn result_at(finished: Finished, me: Student) -> MeetingResult {
     id: finished.id,
     details: finished.meeting.details,
     listening: finished.gains_of(me),
+    counted_at_closing: scoring.counted_at_closing(me, finished.meeting, finished.key),
     presenting: if talks.is_empty() { none } else { Tally.sum(talks) },
     corrected: finished.count_corrected(),
   }
@@ -95,6 +101,8 @@ pub spec fn MeetingResult.is_of(self, db: State, user_id: Str) -> Bool {
   saved.stage is :closed
     and @details == saved.details
     and figures.is_gains(@listening, db, @id, user_id)
+    and @counted_at_closing
+      == figures.was_listener(db.saved_student(@id, user_id), saved, db.saved_key(@id))
     and figures.is_count_corrected(@corrected, db, @id)
     and (@presenting is none) == own.is_empty()
     and if @presenting is some(tally) {

@@ -80,6 +80,14 @@ pub fn listener_tally(student: Student, meeting: Meeting, key: Key) -> Tally {
   Tally.sum(meeting.parts.map(part => gains_on(student, part, meeting.questions_on(part), key)))
 }
 
+pub fn counted_at_closing(student: Student, meeting: Meeting, key: Key) -> Bool {
+  claim result == figures.was_listener(student, meeting, key)
+
+  meeting.parts.any(part => {
+    meeting.questions_on(part).any(it => not key.was_struck(it) and heard_pair(student, part, it) is not none)
+  })
+}
+
 // How many students have an answer that counts toward this part's result.
 pub fn count_listeners(students: [Student], part: Part, questions: [Question], key: Key) -> Size {
   claim result

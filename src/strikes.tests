@@ -3,7 +3,9 @@ import tasks
 import test_tabs { BrowserTab, css }
 import server/scenarios { kill, start, wait }
 import ../share/stage { Stage }
+import ./account { signed_in }
 import ./helpers { Lab }
+import ./history
 import ./main { play }
 import ./marks { answered_lab, scores, sent_to, unmarked }
 import ./overview { table_rows }
@@ -163,6 +165,23 @@ test "a strike after closing is one correction, even with a new key, and outlast
       == "ann | 1 talk | 0 | – | – | 0 | 0 | –"
     expect lab.ann.open_tab("/progress").texts(css("[aria-label$=presenter] li :is(a, .score)"))
       == ["Vortices", "–"]
+  })
+}
+
+test "a listener's Progress says so when a strike after closing takes their only answer" {
+  play(() => {
+    lab = answered_lab()
+    lab.mark_missed("cy", [lab.theory])
+    lab.mark_missed("di", [lab.theory, lab.method])
+    lab.move_on_to(:closed)
+    lab.strike(3, "Unclear")
+    for student in [copy lab.ann, copy lab.cy] {
+      expect student.open_tab("/progress")
+          .texts(css("[aria-label$=listener] li :is(a, .warning, .score)"))
+        == ["Vortices", one_corrected, "–"]
+    }
+
+    expect signed_in("di").send(Server.history.mine()).is_empty()
   })
 }
 
