@@ -163,6 +163,46 @@ test "a listener's answer reaches only its part's presenter, once the meeting ha
   })
 }
 
+// Before the meeting closes nobody else can tell, and afterward Bo still can't.
+test "a student can't tell who else missed a talk" with scenarios {
+  set_time_limit(5m)
+  is_closed = each(false, true)
+  two_worlds.run(play, worlds => {
+    lab = Lab(:first_round)
+    lab.answer(lab.cy, :first, "223")
+    lab.move_on_to(:second_round)
+    lab.answer(lab.cy, :second, "123")
+    outsiders: List<TestClient> = if is_closed { [lab.bo] } else { [lab.ann, lab.bo] }
+    _ = worlds.secretly(
+      owner: lab.head,
+      outsiders: outsiders,
+      () => lab.head.post_call(Server.attendance.set_missed(lab.id, lab.cy_id, [lab.theory], true)),
+    )
+
+    if is_closed { lab.move_on_to(:closed) }
+  })
+}
+
+test "a student can't tell of a strike before closing, or ever in a talk that wasn't given"
+    with scenarios {
+  set_time_limit(5m)
+  is_given = each(true, false)
+  two_worlds.run(play, worlds => {
+    lab = Lab(:second_round)
+    lab.set_given(lab.theory, is_given)
+    if not is_given { lab.move_on_to(:closed) }
+    _ = worlds.secretly(
+      owner: lab.head,
+      outsiders: [lab.ann, lab.cy],
+      () => lab.head.post_call(
+        Server.strikes.strike(lab.id, lab.question_ids[0], Seen.of(none), "B is right too")
+      ),
+    )
+
+    if is_given { lab.answer(lab.cy, :second, "123") }
+  })
+}
+
 // This is called for each of two students, on one server. If the test can't make an export work, it
 // prints a line to add here.
 fn set_up_users(name: Str) -> Customer {

@@ -41,7 +41,8 @@ pub spec fn of_listener_on(
 // Whether any of this student's answers counted when the meeting closed.
 pub spec fn was_listener(student: Student, saved: Meeting, key: Key) -> Bool {
   saved.parts.any(part => {
-    asked_on(saved, part).any(it => not state.struck_at_closing(key, it) and scoring.heard(student, part, it))
+    asked_on(saved, part)
+      .any(it => not state.struck_at_closing(key, it) and scoring.heard(student, part, it))
   })
 }
 

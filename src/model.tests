@@ -2,7 +2,7 @@
 // This covers what the proofs leave out: the routes, the lab's standings and a restart.
 import calls { Edit }
 import server/scenarios { TestClient, kill, start }
-import ../share/question { Prompt }
+import ../share/question { Prompt, Reason, Strike }
 import ../share/stage { Round, Stage }
 import ../share/tally { Tally }
 import ./answers { Slot }
@@ -16,6 +16,7 @@ import ./sheet { Pick }
 import ./meetings
 import ./overview
 import ./results
+import ./attendance
 
 // The number of a student, a question or a choice, less one.
 type Index = Int where 0 <= it <= 2
@@ -26,9 +27,12 @@ type Step =
   | correct(question: Index, choice: Index)
   | reassign(question: Index, student: Index)  // the part that has this question
   | promote_and_demote(student: Index)
+  | miss(student: Index, question: Index, is_missed: Bool)  // the talk that has this question
+  | give(question: Index, is_given: Bool)
+  | strike(question: Index, is_struck: Bool)
   | restart
 
-type Steps = List<Step> where it.size <= 6
+type Steps = List<Step> where it.size <= 9
 
 data Model {
   stage: Stage = :first_round,
@@ -37,6 +41,10 @@ data Model {
   right_at_closing: [Int; 3] = [1, 2, 3],
   versions: [Int; 3] = [1, 1, 1],
   sits_out: [Bool; 3] = [false; 3],
+  missed: [[Bool; 2]; 3] = [[false; 2]; 3],  // by student and part
+  is_given: [Bool; 2] = [true; 2],
+  struck: [Bool; 3] = [false; 3],
+  struck_at_closing: [Bool; 3] = [false; 3],
   picks: Map<(Int, Round, Int), Pick> = Map(),  // by student, round and question
 }
 
@@ -45,7 +53,8 @@ fn Model.tally(self, students: [Int], questions: [Int]) -> Tally {
   var tally = Tally {}
   for student in students {
     for question in questions {
-      if @presenters[question / 2] == student { continue }
+      if @presenters[question / 2] == student or @missed[student][question / 2] { continue }
+      if not @is_given[question / 2] or @struck[question] { continue }
       first = @picks.get((student, :first, question)) else continue
       second = @picks.get((student, :second, question)) else continue
       match (first == :choice(@right[question]), second == :choice(@right[question])) {
@@ -64,6 +73,19 @@ fn Model.mark(self, question: Int) -> Int? {
   if @right[question] == @right_at_closing[question] { none } else { @right_at_closing[question] }
 }
 
+fn Model.strike(self, question: Int) -> Strike? {
+  match (@struck_at_closing[question], @struck[question]) {
+    (false, false) => none
+    (false, true) => :struck_after_closing("Unclear")
+    (true, false) => :restored_after_closing
+    (true, true) => :struck("Unclear")
+  }
+}
+
+fn Model.is_corrected(self, question: Int) -> Bool {
+  @mark(question) is not none or @struck[question] != @struck_at_closing[question]
+}
+
 const all: [Int] = [0, 1, 2]
 const names: [Str] = ["ann", "bo", "cy"]
 
@@ -73,7 +95,7 @@ fn client(lab: Lab, student: Int) -> TestClient {
 
 // Takes the step in both. A request is accepted just when the model says so.
 fn take_step(lab: Lab, edit model: Model, step: Step) {
-  head = lab.head
+  (head, is_under_way) = (lab.head, model.stage is :talks | :second_round)
   match step {
     :pick(student, round, question, choice) => {
       pick: Pick = if choice is some(index) { :choice(index + 1) } else { :unsure }
@@ -114,6 +136,28 @@ fn take_step(lab: Lab, edit model: Model, step: Step) {
       head.send(Server.people.set_role(id_of(head, names[student]), :student))
       if model.stage is not :closed { model.sits_out[student] = true }
     }
+    :miss(student, question, is_missed) => {
+      part_ids = [[lab.theory, lab.method][question / 2]]
+      marking =
+        Server.attendance.set_missed(lab.id, id_of(head, names[student]), part_ids, is_missed)
+      expect head.post_call(marking).status() == if is_under_way { 200 } else { 400 }
+      if is_under_way { model.missed[student][question / 2] = is_missed }
+    }
+    :give(question, is_given) => {
+      marking = Server.parts.set_given(lab.id, [lab.theory, lab.method][question / 2], is_given)
+      expect head.post_call(marking).status() == if is_under_way { 200 } else { 400 }
+      if is_under_way { model.is_given[question / 2] = is_given }
+    }
+    :strike(question, is_struck) => {
+      reason: Reason? = if is_struck { "Unclear" } else { none }
+      if model.stage is :first_round {
+        expect lab.strike(question + 1, reason) fails e and e.kind is :invalid
+        return
+      }
+
+      lab.strike(question + 1, reason)
+      model.struck[question] = is_struck
+    }
     :restart => {
       kill()
       start([])
@@ -132,22 +176,44 @@ fn compare_results(lab: Lab, model: Model) {
   room = lab.head.send(Server.overview.of_meeting(lab.id))
   expect room.tally == model.tally(all, all)
 
-  marks = all.map(question => model.mark(question))
-  corrected = marks.count(mark => mark is not none)
-  expect room.reports.flat_map(report => report.questions).map(it => it.corrected_from) == marks
+  shown = all.filter(question => model.is_given[question / 2])
+  marks = shown.map(question => (model.mark(question), model.strike(question)))
+  corrected = shown.count(question => model.is_corrected(question))
+  expect room.reports.flat_map(report => report.questions).map(it => (it.corrected_from, it.strike))
+    == marks
+  expect standings.corrected.sum(it => it.questions) == corrected
   expect room.corrected == corrected
 
   for student in all {
-    own_parts = [0, 1].filter(part => model.presenters[part] == student)
+    own_parts = [0, 1].filter(part => model.presenters[part] == student and model.is_given[part])
     talks = own_parts.map(part => model.tally(all, all.filter(question => question / 2 == part)))
     all_talks = model.tally(all, all.filter(question => own_parts.has(question / 2)))
     gains = model.tally([student], all)
 
     results = client(lab, student).send(Server.results.mine(lab.id))
     expect results.gains == gains and results.presented.map(report => report.tally) == talks
-    expect results.review.map(it => it.corrected_from) == marks and results.corrected == corrected
+    expect results.review.map(it => (it.corrected_from, it.strike)) == marks
+      and results.corrected == corrected
     expect tally_in(standings.listeners, student) == gains
     expect tally_in(standings.presenters, student) == all_talks
+    expect standings.presenters.filter(it => it.name == names[student]).sum(it => it.times)
+      == own_parts.size
+
+    at_closing = Model { ..model, struck: model.struck_at_closing }.tally([student], all)
+    is_listed = not own_parts.is_empty() or gains.total() > 0 or at_closing.total() > 0
+    history = client(lab, student).send(Server.history.mine())
+    expect history.map(row => (row.listening, row.corrected))
+      == if is_listed { [(gains, corrected)] } else { [] }
+  }
+}
+
+// Closing is refused until each given talk's presenter is no longer marked as missing it.
+fn settle_absent_presenters(lab: Lab, edit model: Model) {
+  for part, presenter in copy model.presenters {
+    if model.is_given[part] and model.missed[presenter][part] {
+      expect lab.move_on_to(:closed) fails e and e.message.contains("a student who was there")
+      take_step(lab, edit model, :miss(presenter, part * 2, false))
+    }
   }
 }
 
@@ -160,9 +226,14 @@ test "a meeting goes as a plain model says" (choices: [[Index?; 9]; 2], steps: [
     lab = Lab(:first_round)
     var model = Model {}
     for at, stage in Stage.all[1..] {
+      if stage is :closed { settle_absent_presenters(lab, edit model) }
       lab.move_on_to(stage)
       model.stage = stage
-      if stage is :closed { model.right_at_closing = model.right }
+      if stage is :closed {
+        model.right_at_closing = model.right
+        model.struck_at_closing = model.struck
+      }
+
       if stage.open_round() is some(round) {
         skipped = if round is :first { 6 } else { 4 }  // Cy's first answer, and then Bo's second
         for i, choice in choices[Int(round)] {

@@ -84,7 +84,8 @@ pub fn counted_at_closing(student: Student, meeting: Meeting, key: Key) -> Bool 
   claim result == figures.was_listener(student, meeting, key)
 
   meeting.parts.any(part => {
-    meeting.questions_on(part).any(it => not key.was_struck(it) and heard_pair(student, part, it) is not none)
+    meeting.questions_on(part)
+      .any(it => not key.was_struck(it) and heard_pair(student, part, it) is not none)
   })
 }
 

@@ -41,6 +41,7 @@ fn set_reason(
   saved.check_opened()
   question = saved.questions[saved.place_of_question(id)]
   var key = access.key(db, head, meeting_id)
+  if key.struck.get(id) == reason { return }
   seen.check_unchanged(key.struck.get(id))
   if saved.stage is :closed { key.struck_at_closing[id] = key.was_struck(question) }
   if reason is some(given) { key.struck[id] = given } else { _ = key.struck.swap_remove(id) }

@@ -10,7 +10,9 @@ import ./tally_views { Rise, Score }
 view MyProgress() at "/progress" in Shell {
   live results = await Server.history.mine()
   live talks = @results.filter_map(it => line_for(it, try it.presenting))
-  live gains = @results.filter(it => it.listening.total() > 0 or it.counted_at_closing).map(it => line_for(it, it.listening))
+  live gains = @results
+    .filter(it => it.listening.total() > 0 or it.counted_at_closing)
+    .map(it => line_for(it, it.listening))
 
   <title>"Your progress"</title>
   <hgroup>

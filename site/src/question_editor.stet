@@ -16,7 +16,9 @@ pub view PartQuestions(agenda: Agenda, talk: Talk, questions: List<Written>) {
     <hgroup>
       <h2 class="part-title">{@outline.title}</h2>
       if not @outline.pages.is_blank() { <p>{@outline.pages}</p> }
-      if not talk.part.is_given { <p>"This talk wasn't given, so students won't see its key or its strikes."</p> }
+      if not talk.part.is_given {
+        <p>"This talk wasn't given, so students won't see its key or its strikes."</p>
+      }
     </hgroup>
     for written in questions if written.part_id == talk.part.id {
       <QuestionCard agenda={agenda} written={written}/>
@@ -77,7 +79,9 @@ view QuestionCard(agenda: Agenda, written: Written) {
       Entry { wording, solution } = written.entry
       <Choices wording={wording} solution={solution}/>
       <Why solution={solution}/>
-      if agenda.stage.has_opened() { <StrikeControls meeting_id={agenda.id} written={written}/> }
+      if agenda.stage.has_opened() {
+        <StrikeControls meeting_id={agenda.id} written={written}/>
+      }
     </div>
   }
 }

@@ -24,12 +24,17 @@ pub view StrikeControls(meeting_id: Text, written: Written) {
       <small class="muted">
         "A struck question counts for nobody. Students read your reason once the meeting has closed."
       </small>
-      <FormButtons save={if written.struck_for is none { "Strike" } else { "Save" }} on.cancel={@is_typing = false}/>
+      <FormButtons
+        save={if written.struck_for is none { "Strike" } else { "Save" }}
+        on.cancel={@is_typing = false}
+      />
     </form>
   } else {
     <div class="row">
       if written.struck_for is none {
-        <button class="small" aria-label="Strike {@prompt}" on.click={@is_typing = true}>"Strike…"</button>
+        <button class="small" aria-label="Strike {@prompt}" on.click={@is_typing = true}>
+          "Strike…"
+        </button>
       } else {
         <button
           class="small"
@@ -38,7 +43,13 @@ pub view StrikeControls(meeting_id: Text, written: Written) {
         >
           "Restore"
         </button>
-        <button class="small ghost" aria-label="Reword the reason for {@prompt}" on.click={@is_typing = true}>"Reword the reason"</button>
+        <button
+          class="small ghost"
+          aria-label="Reword the reason for {@prompt}"
+          on.click={@is_typing = true}
+        >
+          "Reword the reason"
+        </button>
       }
     </div>
   }
