@@ -1,5 +1,5 @@
 .top { display: flex; align-items: center; justify-content: space-between; gap: 1rem }
-.attendee { display: grid; grid-template-columns: minmax(0, 1fr) auto; gap: 0.4rem; overflow-wrap: anywhere }
+.attendee { display: grid; grid-template-columns: minmax(0, 1fr) auto; align-items: center; gap: 0.4rem; overflow-wrap: anywhere }
 .talks { display: flex; flex-wrap: wrap; grid-column: 1 / -1; gap: 0.4rem }
 
 /* Each is tall enough for a thumb. */

@@ -35,11 +35,9 @@ view AttendeeRow(agenda: Agenda, attendee: Attendee) {
 
   // A mark shows at once, and goes back if the server refuses it.
   live missed = @part_ids.filter(id => {
-    latest = Server.attendance.set_missed.pending.last_where(
+    Server.attendance.set_missed.pending.last_where(
       call => call.args.student_id == attendee.id and call.args.part_ids.has(id)
-    )
-
-    latest?.args.is_missed else attendee.missed.has(id)
+    )?.args.is_missed else attendee.missed.has(id)
   })
 
   <li class="attendee">

@@ -47,7 +47,9 @@ pub view RosterPanel(agenda: Agenda) {
         <h2>"Who has answered"</h2>
         <p>
           "Questions on a student's own part are left out."
-          if agenda.stage is :second_round { " So, in round 2, is any talk that they didn't hear." }
+          if agenda.stage is :second_round {
+            " Round 2 also leaves out any talk that they didn't hear."
+          }
         </p>
       </hgroup>
       <data_table.Table
