@@ -101,19 +101,19 @@ fn sheet_of(db: State, student_id: Str, meeting_id: Str, round: Round) -> Sheet 
 // These return the ids of the parts that someone is marked as having missed.
 
 pub fn own_missed(db: State, user: User, meeting_id: Str) -> List<Text> {
-  claim identical(result, db.saved_missed(meeting_id, user.id))
+  claim identical(result, db.saved_absence(meeting_id, user.id).part_ids)
 
   missed_of(db, user.id, meeting_id)
 }
 
 pub fn missed_by(db: State, _head: Staff, meeting_id: Str, student_id: Str) -> List<Text> {
-  claim identical(result, db.saved_missed(meeting_id, student_id))
+  claim identical(result, db.saved_absence(meeting_id, student_id).part_ids)
 
   missed_of(db, student_id, meeting_id)
 }
 
 fn missed_of(db: State, student_id: Str, meeting_id: Str) -> List<Text> {
-  claim identical(result, db.saved_missed(meeting_id, student_id))
+  claim identical(result, db.saved_absence(meeting_id, student_id).part_ids)
 
   stored = db.absences.get((meeting_id, student_id)) else return []
   stored.read(private_rows.read_as(student_id))?.part_ids

@@ -80,10 +80,11 @@ pub spec fn is_corrected(key: Key, question: Question) -> Bool {
     or strike(key, question) is some(:struck_after_closing(_) | :restored_after_closing)
 }
 
+pub spec fn count_corrected(saved: Meeting, key: Key) -> Int {
+  given(saved).sum(part => asked_on(saved, part).count(it => is_corrected(key, it)))
+}
+
 // Whether `count` of the given talks' questions have been corrected since closing.
 pub spec fn is_count_corrected(count: Int, db: State, id: Str) -> Bool {
-  db.meetings.row(id) is some(saved)
-    and count == given(saved).sum(part => {
-      asked_on(saved, part).count(it => is_corrected(db.saved_key(id), it))
-    })
+  db.meetings.row(id) is some(saved) and count == count_corrected(saved, db.saved_key(id))
 }

@@ -36,11 +36,16 @@ pub fn Finished.gains_of(self, student: Student) -> Tally {
 
 // How many questions have another right answer than at closing, or have been struck or restored.
 pub fn Finished.count_corrected(self) -> Size {
+  claim result == figures.count_corrected(@meeting, @key)
   claim every db: State {
     if @is_read_from(db) { figures.is_count_corrected(result, db, @id) }
   }
 
-  @meeting.given_parts().sum(part => {
-    @meeting.questions_on(part).count(question => @key.is_corrected(question))
-  })
+  @meeting.given_parts().sum(part => @count_corrected_on(part))
+}
+
+fn Finished.count_corrected_on(self, part: Part) -> Size {
+  claim result == figures.asked_on(@meeting, part).count(it => figures.is_corrected(@key, it))
+
+  @meeting.questions_on(part).count(question => @key.is_corrected(question))
 }

@@ -98,7 +98,11 @@ pub fn Meeting.talks_by(self, presenter_id: Str) -> List<Part> {
   @parts.filter(part => part.is_given and part.is_presented_by(presenter_id))
 }
 
-pub fn Meeting.given_parts(self) -> List<Part> { @parts.filter(part => part.is_given) }
+pub fn Meeting.given_parts(self) -> List<Part> {
+  claim identical(result, figures.given(self))
+
+  @parts.filter(part => part.is_given)
+}
 
 pub fn Meeting.questions_on(self, part: Part) -> List<Question> {
   claim identical(result, figures.asked_on(self, part))

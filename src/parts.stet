@@ -79,6 +79,7 @@ export mutation remove(head: Staff, edit db: State, meeting_id: Text, seen: Seen
 fn remove_solutions(edit db: State, head: Staff, meeting_id: Str, removed: [Question]) {
   spec was = old db
   claim keeps_other_solutions(was, db, meeting_id, removed)
+  claim questions.keeps_strikes(was, db, meeting_id)
   claim if was.meetings.row(meeting_id)?.stage != :closed {
     identical(db.saved_key(meeting_id).at_closing, was.saved_key(meeting_id).at_closing)
   }

@@ -56,7 +56,7 @@ spec fn may_move(db: State, everyone: Members, id: Str, stage: Stage) -> Bool {
       and part.outline.presenter_id is some(presenter_id)
       and (stage is not :closed
         or not part.is_given
-        or not db.saved_missed(id, presenter_id).has(part.id))
+        or not db.saved_absence(id, presenter_id).part_ids.has(part.id))
       and if stage is :first_round | :talks {
         everyone.get(presenter_id) is some(member)
           and not member.disabled

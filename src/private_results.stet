@@ -1,5 +1,5 @@
 // Proves that a student learns nothing about another presenter's result, even once a meeting has
-// closed: someone else's answers only matter on the parts that the student presented.
+// closed: someone else's answers and marks only matter on the parts that the student presented.
 part of secrecy
 
 pub fn other_talks_change_no_result(
@@ -8,14 +8,13 @@ pub fn other_talks_change_no_result(
   user: User,
   id: Text,
   place: (Text, Text),
-  round: Round,
-  other: Private<Sheet>,
+  other: Row,
 ) -> ProofOnly<Bool> fails nothing {
   claim result
 
   spec was = db
   before = outcome_of(db, tx, user, :results(id))
-  replace_sheet(edit db, place, round, other)
+  replace_row(edit db, place, other)
   after = outcome_of(db, tx, user, :results(id))
   spec is_hidden = differs_on_other_talks(was, db, user.id, place)
   prove if is_hidden and before is :results(a) and after is :results(b) { identical(a, b) } by {
@@ -33,14 +32,13 @@ pub fn other_talks_change_no_history(
   tx: Tx,
   user: User,
   place: (Text, Text),
-  round: Round,
-  other: Private<Sheet>,
+  other: Row,
 ) -> ProofOnly<Bool> fails nothing {
   claim result
 
   spec was = db
   (before, earlier) = (outcome_of(db, tx, user, :history), history.all_results(db, user))
-  replace_sheet(edit db, place, round, other)
+  replace_row(edit db, place, other)
   (after, later) = (outcome_of(db, tx, user, :history), history.all_results(db, user))
   spec is_hidden = differs_on_other_talks(was, db, user.id, place)
   prove every i in 0..earlier.size {
@@ -52,7 +50,7 @@ pub fn other_talks_change_no_history(
   proof_only(not is_hidden or identical(before, after))
 }
 
-// Whether `place` is someone else's sheet, and has the same answers in both on the parts that
+// Whether `place` is someone else's, and has the same answers and marks in both on the parts that
 // `user_id` presents. Anything else about it may differ.
 spec fn differs_on_other_talks(was: State, db: State, user_id: Str, place: (Text, Text)) -> Bool {
   (meeting_id, student_id) = place
@@ -63,6 +61,7 @@ spec fn differs_on_other_talks(was: State, db: State, user_id: Str, place: (Text
           answers_alike(
             was.saved_student(meeting_id, student_id),
             db.saved_student(meeting_id, student_id),
+            part,
             question,
           )
         }
@@ -70,8 +69,9 @@ spec fn differs_on_other_talks(was: State, db: State, user_id: Str, place: (Text
     }
 }
 
-spec fn answers_alike(a: Student, b: Student, question: Question) -> Bool {
-  a.first.pick_for(question) == b.first.pick_for(question)
+spec fn answers_alike(a: Student, b: Student, part: Part, question: Question) -> Bool {
+  a.missed.has(part.id) == b.missed.has(part.id)
+    and a.first.pick_for(question) == b.first.pick_for(question)
     and a.second.pick_for(question) == b.second.pick_for(question)
 }
 
@@ -79,11 +79,17 @@ spec fn answers_alike(a: Student, b: Student, question: Question) -> Bool {
 // Each reply is fixed by counts of the saved answers, and these show that none of those moves.
 
 spec fn differs_only_at(was: State, db: State, place: (Text, Text)) -> Bool {
-  identical(db, State { ..was, first_answers: db.first_answers, second_answers: db.second_answers })
+  identical(db, State {
+    ..was,
+    first_answers: db.first_answers,
+    second_answers: db.second_answers,
+    absences: db.absences,
+  })
     and every key: (Text, Text) {
       key == place
         or (identical(db.first_answers.row(key), was.first_answers.row(key))
-          and identical(db.second_answers.row(key), was.second_answers.row(key)))
+          and identical(db.second_answers.row(key), was.second_answers.row(key))
+          and identical(db.absences.row(key), was.absences.row(key)))
     }
 }
 
@@ -170,7 +176,12 @@ proof fn same_question_report(
   question: Question,
 ) {
   require differs_only_at(was, db, place)
-  require answers_alike(was.saved_student(id, place.1), db.saved_student(id, place.1), question)
+  require answers_alike(
+    was.saved_student(id, place.1),
+    db.saved_student(id, place.1),
+    part,
+    question,
+  )
 
   spec key = db.saved_key(id)
   spec earlier = was.saved_students(id)
@@ -188,32 +199,53 @@ proof fn same_question_report(
         identical(a, b)
       }
     }
-  }
-
-  prove every pick: Pick {
-    earlier.count(it => counts(it, part, question, key) and it.first.pick_for(question) == pick)
-      == later.count(it => counts(it, part, question, key) and it.first.pick_for(question) == pick)
   } by {
-    same_count(
-      was,
-      db,
-      place,
-      id,
-      it => counts(it, part, question, key) and it.first.pick_for(question) == pick,
-    )
-  }
+    if a.is_of(part, question, earlier, key) and b.is_of(part, question, later, key) {
+      unfold a.is_of(part, question, earlier, key)
+      unfold b.is_of(part, question, later, key)
+      prove every change: Change { a.tally.count(change) == b.tally.count(change) } by {
+        same_count(was, db, place, id, it => shows(it, part, question, key, change))
+      }
 
-  prove every pick: Pick {
-    earlier.count(it => counts(it, part, question, key) and it.second.pick_for(question) == pick)
-      == later.count(it => counts(it, part, question, key) and it.second.pick_for(question) == pick)
-  } by {
-    same_count(
-      was,
-      db,
-      place,
-      id,
-      it => counts(it, part, question, key) and it.second.pick_for(question) == pick,
-    )
+      prove every x in a.votes {
+        x.before == later.count(
+          it => counts(it, part, question, key) and it.first.pick_for(question) == x.pick
+        )
+      } by {
+        same_count(
+          was,
+          db,
+          place,
+          id,
+          it => counts(it, part, question, key) and it.first.pick_for(question) == x.pick,
+        )
+      }
+
+      prove every x in a.votes {
+        x.after == later.count(
+          it => counts(it, part, question, key) and it.second.pick_for(question) == x.pick
+        )
+      } by {
+        same_count(
+          was,
+          db,
+          place,
+          id,
+          it => counts(it, part, question, key) and it.second.pick_for(question) == x.pick,
+        )
+      }
+
+      prove a.votes.map(it => it.pick) == b.votes.map(it => it.pick)
+      prove every x in a.votes {
+        every y in b.votes {
+          x.pick != y.pick or (x.before == y.before and x.after == y.after)
+        }
+      } by {
+        if x.pick == y.pick { prove identical(x.pick, y.pick) }
+      }
+
+      reports.same_counts(a, b)
+    }
   }
 }
 
@@ -227,7 +259,7 @@ proof fn same_report(
 ) {
   require differs_only_at(was, db, place), identical(db.meetings.row(id), some(saved))
   require every question in figures.asked_on(saved, part) {
-    answers_alike(was.saved_student(id, place.1), db.saved_student(id, place.1), question)
+    answers_alike(was.saved_student(id, place.1), db.saved_student(id, place.1), part, question)
   }
 
   claim every change: Change {

@@ -73,7 +73,10 @@ export mutation change(
   }
 
   claim if succeeds { saves_solution(was, db, meeting_id, id, result.solution) }
-  claim if succeeds { remembers_closing(was, db, meeting_id) }
+  claim if succeeds {
+    remembers_closing(was, db, meeting_id) and keeps_strikes(was, db, meeting_id)
+  }
+
   claim every stored: Entry {
     if succeeds and change.over(stored) returns typed { result == typed }
   }
@@ -110,7 +113,7 @@ pub fn set_solution(edit db: State, head: Staff, meeting_id: Str, id: Str, solut
   claim identical(db, State { ..old db, keys: db.keys })
     and db.keys.differs_only_at(old db.keys, meeting_id)
   claim db.keys.row(meeting_id)?.owner == meeting_id
-  claim remembers_closing(old db, db, meeting_id)
+  claim remembers_closing(old db, db, meeting_id) and keeps_strikes(old db, db, meeting_id)
   claim every other: Text {
     db.saved_solution(meeting_id, other)
       == if other == id { solution } else { (old db).saved_solution(meeting_id, other) }
@@ -167,6 +170,12 @@ spec fn remembers_closing(was: State, db: State, meeting_id: Str) -> Bool {
       state.right_at_closing(later, asked) == choice_id
     }
   }
+}
+
+pub spec fn keeps_strikes(was: State, db: State, meeting_id: Str) -> Bool {
+  (earlier, later) = (was.saved_key(meeting_id), db.saved_key(meeting_id))
+  identical(later.struck, earlier.struck)
+    and identical(later.struck_at_closing, earlier.struck_at_closing)
 }
 
 // The same wording keeps its version, and so its answers.

@@ -103,3 +103,15 @@ pub spec fn QuestionReport.is_of(
         )
     }
 }
+
+pub proof fn same_counts(a: QuestionReport, b: QuestionReport) {
+  require every change: Change { a.tally.count(change) == b.tally.count(change) }
+  require a.votes.map(it => it.pick) == b.votes.map(it => it.pick)
+  require every x in a.votes {
+    every y in b.votes {
+      x.pick != y.pick or (x.before == y.before and x.after == y.after)
+    }
+  }
+
+  claim identical(a.tally, b.tally) and identical(a.votes, b.votes)
+}

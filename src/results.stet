@@ -45,7 +45,7 @@ export query mine(user: User, db: State, meeting_id: Text) -> MyResults {
 
 // The key of a talk that wasn't given is held back, since its questions will be asked another week.
 fn review(me: Student, saved: Meeting, key: Key) -> List<Reviewed> {
-  claim is_review(result, me, saved, key)
+  claim identical(result, rows_for(me, saved, key))
 
   saved.given_parts().flat_map(part => {
     saved.questions_on(part).map(question => reviewed(me, part, question, key))
@@ -73,23 +73,20 @@ pub spec fn MyResults.is_of(self, db: State, id: Str, user_id: Text) -> Bool {
   saved = db.meetings.row(id) else return false
   own = figures.given_by(saved, user_id)
   figures.is_gains(@gains, db, id, user_id)
-    and is_review(@review, db.saved_student(id, user_id), saved, db.saved_key(id))
+    and identical(@review, rows_for(db.saved_student(id, user_id), saved, db.saved_key(id)))
     and figures.is_count_corrected(@corrected, db, id)
     and @presented.size == own.size
     and every i, part in own { @presented[i].is_of(db, id, part) }
 }
 
-spec fn is_review(rows: [Reviewed], me: Student, saved: Meeting, key: Key) -> Bool {
-  identical(
-    rows,
-    figures.given(saved).flat_map(
-      part => figures.asked_on(saved, part).map(question => row_for(me, part, question, key))
-    ),
+pub spec fn rows_for(me: Student, saved: Meeting, key: Key) -> [Reviewed] {
+  figures.given(saved).flat_map(
+    part => figures.asked_on(saved, part).map(question => row_for(me, part, question, key))
   )
 }
 
 // `State.is_valid` says that there's always a solution, so the empty one is never used.
-spec fn row_for(me: Student, part: Part, question: Question, key: Key) -> Reviewed {
+pub spec fn row_for(me: Student, part: Part, question: Question, key: Key) -> Reviewed {
   Reviewed {
     question,
     solution: key.solutions.get(question.id) else Solution { choice_id: 0, explanation: "" },

@@ -26,9 +26,9 @@ pub spec fn State.saved_sheet(self, meeting_id: Str, student_id: Str, round: Rou
   stored.read(private_rows.read_as(stored.owner)) else Sheet {}
 }
 
-pub spec fn State.saved_missed(self, meeting_id: Str, student_id: Str) -> List<Text> {
-  stored = @absences.row((meeting_id, student_id)) else return []
-  stored.read(private_rows.read_as(stored.owner))?.part_ids else []
+pub spec fn State.saved_absence(self, meeting_id: Str, student_id: Str) -> Absence {
+  stored = @absences.row((meeting_id, student_id)) else return Absence {}
+  stored.read(private_rows.read_as(stored.owner)) else Absence {}
 }
 
 pub spec fn State.saved_student(self, meeting_id: Str, id: Text) -> Student {
@@ -36,7 +36,7 @@ pub spec fn State.saved_student(self, meeting_id: Str, id: Text) -> Student {
     id,
     first: @saved_sheet(meeting_id, id, :first),
     second: @saved_sheet(meeting_id, id, :second),
-    missed: @saved_missed(meeting_id, id),
+    missed: @saved_absence(meeting_id, id).part_ids,
   }
 }
 

@@ -123,7 +123,10 @@ pub spec fn shows(
   key: Key,
   change: Change,
 ) -> Bool {
-  counts(student, part, question, key)
+  part.is_given
+    and part.outline.presenter_id != student.id
+    and not student.missed.has(part.id)
+    and not key.struck.has(question.id)
     and student.first.pick_for(question) is some(first)
     and student.second.pick_for(question) is some(second)
     and key.solutions.get(question.id) is some(solution)

@@ -1,6 +1,8 @@
-// Proves that a student learns nothing about a meeting's key, or about others' answers, before it
-// closes: swapping one for any other changes nothing that they're sent. Nothing calls this code.
+// Proves that a student learns nothing about a meeting's key and strikes, or about others' answers
+// and missed talks, before it closes: swapping one for any other changes nothing that they're sent.
+// Nothing calls this code.
 part private_results
+part withheld_key
 
 import calls { CallError, Edit }
 import error
@@ -20,7 +22,7 @@ import ./results { MyResults }
 import ./roles { Role }
 import ./scoring { Student, counts, shows }
 import ./sheet { Pick, Sheet }
-import ./state { Sheets, State }
+import ./state { Absence, Sheets, State }
 
 // Every call that a student can make, other than to sign in or out or to set a password. A test
 // fails until a new one has a case here.
@@ -121,19 +123,21 @@ pub fn key_changes_no_history(
   proof_only(identical(before, after))
 }
 
-// ## Others' answers
+// ## Others' answers and missed talks
 
-// Whether someone else has answered, and how, makes no difference until that meeting closes. After
-// that it only shows in results, which private_results.stet covers. `place` is a meeting's id and a
-// student's, and needn't have had a sheet.
+// What's saved about one student at one meeting.
+pub type Row = first(Private<Sheet>) | second(Private<Sheet>) | absence(Private<Absence>)
+
+// Whether someone else has answered, and how, and which talks they missed, makes no difference
+// until that meeting closes. After that it only shows in results, which private_results.stet
+// covers. `place` is a meeting's id and a student's, and needn't have had a row.
 pub fn answers_change_no_reply(
   edit db: State,
   tx: Tx,
   user: User,
   call: Call,
   place: (Text, Text),
-  round: Round,
-  other: Private<Sheet>,
+  other: Row,
 ) -> ProofOnly<Bool> fails nothing {
   claim result
 
@@ -142,14 +146,14 @@ pub fn answers_change_no_reply(
 
   // The prover only manages one call at a time.
   match call {
-    :me => is_unchanged(edit db, tx, user, :me, place, round, other)
-    :rename(name) => is_unchanged(edit db, tx, user, :rename(name), place, round, other)
-    :list => is_unchanged(edit db, tx, user, :list, place, round, other)
-    :agenda(id) => is_unchanged(edit db, tx, user, :agenda(id), place, round, other)
-    :answers(id) => is_unchanged(edit db, tx, user, :answers(id), place, round, other)
-    :pick(slot, pick) => is_unchanged(edit db, tx, user, :pick(slot, pick), place, round, other)
-    :results(id) => is_unchanged(edit db, tx, user, :results(id), place, round, other)
-    :history => is_unchanged(edit db, tx, user, :history, place, round, other)
+    :me => is_unchanged(edit db, tx, user, :me, place, other)
+    :rename(name) => is_unchanged(edit db, tx, user, :rename(name), place, other)
+    :list => is_unchanged(edit db, tx, user, :list, place, other)
+    :agenda(id) => is_unchanged(edit db, tx, user, :agenda(id), place, other)
+    :answers(id) => is_unchanged(edit db, tx, user, :answers(id), place, other)
+    :pick(slot, pick) => is_unchanged(edit db, tx, user, :pick(slot, pick), place, other)
+    :results(id) => is_unchanged(edit db, tx, user, :results(id), place, other)
+    :history => is_unchanged(edit db, tx, user, :history, place, other)
   }
 }
 
@@ -159,26 +163,27 @@ fn is_unchanged(
   user: User,
   call: Call,
   place: (Text, Text),
-  round: Round,
-  other: Private<Sheet>,
+  other: Row,
 ) -> ProofOnly<Bool> fails nothing {
   before = outcome_of(db, tx, user, call)
-  replace_sheet(edit db, place, round, other)
+  replace_row(edit db, place, other)
   after = outcome_of(db, tx, user, call)
   proof_only(identical(before, after))
 }
 
-fn replace_sheet(edit db: State, place: (Text, Text), round: Round, other: Private<Sheet>) {
+fn replace_row(edit db: State, place: (Text, Text), other: Row) {
   claim identical(db, State {
     ..old db,
     first_answers: db.first_answers,
     second_answers: db.second_answers,
+    absences: db.absences,
   })
 
   claim every key: (Text, Text) {
     key == place
       or (identical(db.first_answers.row(key), (old db).first_answers.row(key))
-        and identical(db.second_answers.row(key), (old db).second_answers.row(key)))
+        and identical(db.second_answers.row(key), (old db).second_answers.row(key))
+        and identical(db.absences.row(key), (old db).absences.row(key)))
   }
 
   claim every key: (Text, Text) {
@@ -186,6 +191,10 @@ fn replace_sheet(edit db: State, place: (Text, Text), round: Round, other: Priva
       key == place
         or identical(db.saved_sheet(key.0, key.1, at), (old db).saved_sheet(key.0, key.1, at))
     }
+  }
+
+  claim every key: (Text, Text) {
+    key == place or identical(db.saved_absence(key.0, key.1), (old db).saved_absence(key.0, key.1))
   }
 
   claim every id: Text {
@@ -197,9 +206,10 @@ fn replace_sheet(edit db: State, place: (Text, Text), round: Round, other: Priva
     }
   }
 
-  match round {
-    :first => db.first_answers.put(place, other)
-    :second => db.second_answers.put(place, other)
+  match other {
+    :first(sheet) => db.first_answers.put(place, sheet)
+    :second(sheet) => db.second_answers.put(place, sheet)
+    :absence(absence) => db.absences.put(place, absence)
   }
 }
 

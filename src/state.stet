@@ -22,7 +22,7 @@ pub type UserName = Text
 pub type Sheets = store.Table<(Text, Text), Private<Sheet>>
 
 // The talks that one student is marked as having missed at one meeting.
-pub data Absence { part_ids: List<Text> }
+pub data Absence { part_ids: List<Text> = [] }
 
 pub type State {
   // By user id. Show these to others, and not email addresses.
@@ -389,7 +389,7 @@ fn keeps_sitting_out(was: Meeting?, now: Meeting?) -> Bool {
 
 fn numbers_wordings(was: Meeting?, now: Meeting?) -> Bool {
   (some(earlier), some(later)) = (was, now) else return true
-  later.questions.all(question => {
+  later.questions == earlier.questions or later.questions.all(question => {
     previous = earlier.questions.first_where(it => it.id == question.id) else return true
     question == previous or question.version > previous.version
   })
