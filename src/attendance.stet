@@ -37,6 +37,22 @@ export mutation set_missed(
   part_ids: List<Text>,
   is_missed: Bool,
 ) {
+  spec was = old db
+  claim succeeds == may_mark(was, (old tx).members, meeting_id, student_id, part_ids)
+  claim identical(db, State { ..was, absences: db.absences })
+    and db.absences.differs_only_at(was.absences, (meeting_id, student_id))
+
+  claim if succeeds and db.meetings.row(meeting_id) is some(held) {
+    every part in held.parts {
+      db.saved_absence(meeting_id, student_id).part_ids.has(part.id)
+        == if part_ids.has(part.id) {
+          is_missed
+        } else {
+          was.saved_absence(meeting_id, student_id).part_ids.has(part.id)
+        }
+    }
+  }
+
   saved = access.meeting_to_run(db, head, meeting_id)
   saved.check_under_way()
   for id in part_ids { _ = saved.place_of_part(id) }
@@ -51,4 +67,13 @@ export mutation set_missed(
     .filter(id => if part_ids.has(id) { is_missed } else { earlier.has(id) })
 
   db.absences.put((meeting_id, student_id), Private(student_id, Absence { part_ids: missed }))
+}
+
+// When a mark has to be accepted. Who can be marked is only tested.
+spec fn may_mark(db: State, everyone: Members, id: Str, student_id: Str, part_ids: [Text]) -> Bool {
+  db.meetings.row(id) is some(saved)
+    and saved.stage is :talks | :second_round
+    and part_ids.all(part_id => saved.parts.any(part => part.id == part_id))
+    and everyone.get(student_id) is some(member)
+    and access.may_be_marked(db, id, saved, member)
 }

@@ -88,3 +88,23 @@ pub spec fn count_corrected(saved: Meeting, key: Key) -> Int {
 pub spec fn is_count_corrected(count: Int, db: State, id: Str) -> Bool {
   db.meetings.row(id) is some(saved) and count == count_corrected(saved, db.saved_key(id))
 }
+
+// No figure moves after closing unless its question is counted as corrected. `at_closing` is the
+// key as it was then, and `State.rules` keeps the first two conditions true of every later one.
+pub proof fn changes_are_told(
+  student: Student,
+  part: Part,
+  question: Question,
+  at_closing: Key,
+  now: Key,
+) {
+  require state.right_at_closing(now, question) == at_closing.solutions.get(question.id)?.choice_id
+  require state.struck_at_closing(now, question) == at_closing.struck.has(question.id)
+  require now.solutions.has(question.id), not is_corrected(now, question)
+  claim scoring.counts(student, part, question, now)
+    == scoring.counts(student, part, question, at_closing)
+  claim every change: Change {
+    shows(student, part, question, now, change)
+      == shows(student, part, question, at_closing, change)
+  }
+}

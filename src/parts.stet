@@ -3,7 +3,7 @@ import calls { Edit, Seen }
 import server/backend { Staff, Tx }
 import ../share/question { Question }
 import ./access
-import ./meeting { Outline, Part }
+import ./meeting { Meeting, Outline, Part }
 import ./questions { Written }
 import ./state { State }
 
@@ -56,6 +56,22 @@ export mutation move(head: Staff, edit db: State, meeting_id: Text, id: Text, be
 }
 
 export mutation set_given(head: Staff, edit db: State, meeting_id: Text, id: Text, is_given: Bool) {
+  spec was = old db
+  claim succeeds
+    == (was.meetings.row(meeting_id) is some(held)
+      and held.stage is :talks | :second_round
+      and held.parts.any(part => part.id == id))
+  claim identical(db, State { ..was, meetings: db.meetings })
+    and db.meetings.differs_only_at(was.meetings, meeting_id)
+  claim if succeeds
+      and was.meetings.row(meeting_id) is some(earlier)
+      and earlier.is_well_divided() {
+    marked = earlier.parts.map(part => if part.id == id { Part { ..part, is_given } } else { part })
+    db.meetings.row(meeting_id) is some(later)
+      and later.parts == marked
+      and later == Meeting { ..earlier, parts: later.parts }
+  }
+
   var saved = access.meeting_to_run(db, head, meeting_id)
   saved.check_under_way()
   at = saved.place_of_part(id)

@@ -89,6 +89,7 @@ fn is_secret(db: State, user: User, meeting_id: Str) -> Bool {
 
 // ## The key
 
+// Once a meeting has closed, its key only shows in results, which withheld_key.stet covers.
 pub fn key_changes_no_reply(
   edit db: State,
   tx: Tx,
@@ -99,7 +100,8 @@ pub fn key_changes_no_reply(
 ) -> ProofOnly<Bool> fails nothing {
   claim result
 
-  if call is :history or not is_secret(db, user, meeting_id) { return proof_only(true) }
+  if call is :history or user.role >= Role.head.rank() { return proof_only(true) }
+  if call is :results(_) and not is_secret(db, user, meeting_id) { return proof_only(true) }
   before = outcome_of(db, tx, user, call)
   db.keys.put(meeting_id, other)
   after = outcome_of(db, tx, user, call)

@@ -3,7 +3,7 @@
 import calls { Seen }
 import server/backend { Staff }
 import server/private_rows { Private }
-import ../share/question { Reason }
+import ../share/question { Key, Reason }
 import ./access
 import ./state { State }
 
@@ -37,6 +37,13 @@ fn set_reason(
   seen: Seen<Reason?>,
   reason: Reason?,
 ) {
+  spec was = old db
+  claim identical(db, State { ..was, keys: db.keys })
+    and db.keys.differs_only_at(was.keys, meeting_id)
+  claim if succeeds {
+    strikes_only(was.saved_key(meeting_id), db.saved_key(meeting_id), id, reason)
+  }
+
   saved = access.meeting_to_run(db, head, meeting_id)
   saved.check_opened()
   question = saved.questions[saved.place_of_question(id)]
@@ -46,4 +53,10 @@ fn set_reason(
   if saved.stage is :closed { key.struck_at_closing[id] = key.was_struck(question) }
   if reason is some(given) { key.struck[id] = given } else { _ = key.struck.swap_remove(id) }
   db.keys.put(meeting_id, Private(meeting_id, key))
+}
+
+spec fn strikes_only(earlier: Key, later: Key, id: Str, reason: Reason?) -> Bool {
+  identical(later.solutions, earlier.solutions) and every other: Text {
+    later.struck.get(other) == if other == id { reason } else { earlier.struck.get(other) }
+  }
 }

@@ -1,6 +1,5 @@
 // Proves that a student learns nothing about the key of a talk that wasn't given, even once the
 // meeting has closed: its solutions, explanations and strikes make no difference to their results.
-// No other call of theirs depends on a key at all.
 part of secrecy
 
 pub fn withheld_key_changes_no_result(
