@@ -1,8 +1,8 @@
 # Graded on Your Listeners
 
-A web app for a lab's reading group. The head divides a paper into parts, gives each to a student, and writes a few questions on it. Everyone answers before the meeting, listens to the talks, and answers again. Listeners then see their own gains. Presenters see how many wrong answers became right, how many right ones became wrong, and what to explain better.
+A web app for a lab's reading group. The head divides a paper into parts, gives each to a student, and writes a few questions on it. Everyone answers before the meeting, listens to the talks, and answers again. Listeners then see their own gains. Presenters see how many wrong answers became right, how many right ones became wrong, and what to explain better. So that a score is fair, the head can mark that a student missed a talk, that a talk wasn't given, or that a question is struck.
 
-NOTES.md has the rules. One limit is worth knowing: a result is shown however few listeners it has. With one listener, or several who all answered alike, a presenter who knows who took part can tell what they answered.
+NOTES.md has the rules. One limit is worth knowing: a result is shown however few listeners it has. With one listener, or several who all answered alike, a presenter who knows who took part can tell what they answered. In the same way, their number of listeners can show that someone wasn't counted.
 
 ## Starting it
 
@@ -23,6 +23,8 @@ For every mutation, including any that's added later (src/state.stet and src/val
 - Nobody gets a name that someone else has, unless it was already theirs, or they're a head who is added at a start. Which names count as the same is only tested.
 - A meeting goes through its stages in order, and only moves on if it has a part, and each part has a presenter and a question. It isn't published or opened while a presenter is disabled or is a head.
 - However often a closed meeting's key changes, it keeps which choice was right at closing. No correction is noted before closing.
+- Only a head can mark a missed talk or "Not given", or take that back, and only from opening until closing. A meeting doesn't close while a presenter is marked as missing their own talk, unless it wasn't given.
+- Only a head can strike a question, and not before opening. However often a closed meeting's strikes change, it keeps which questions were struck at closing.
 - Once it has opened, it can't be deleted, its questions can't change, and it can't gain or lose a part, or leave one without a presenter. Once it has closed, its parts and presenters can't change at all.
 - Each question belongs to just one part, and has a solution that's one of its choices. A reworded question gets a new version. A new release also checks the parts and solutions in the data that it finds, and won't start if they're wrong.
 - First answers can be given or changed only during the first round, so they lock when the meeting opens. The same goes for second answers and the second round.
@@ -30,31 +32,37 @@ For every mutation, including any that's added later (src/state.stet and src/val
 
 About names and stages (src/account.stet and src/planning.stet):
 - The function that saves a new or changed name accepts it exactly when it's that person's already, or nobody's. No other name changes.
-- A head's move to the next stage is refused only for the reasons above. So a meeting that has opened can close, whatever has become of its presenters.
+- A head's move to the next stage is refused only for the reasons above. So a meeting that has opened can close, whatever has become of its presenters' accounts.
 
 About writing questions (src/questions.stet):
 - When a head adds or edits a question, the solution that they typed is saved in the key, and nowhere else. What students can read gets only the wording, and no other question or solution changes. A question keeps its version, and so its answers, unless its wording has changed.
 
+About marks (src/attendance.stet, src/parts.stet and src/strikes.stet):
+- Setting a mark or taking it back saves just that, and changes no answer, solution or other mark.
+- From opening until closing, a head's "Not given" is accepted for any part, and a missed talk for anyone who can be marked. Who that is, and that a strike is accepted, are only tested.
+
 About answering (src/answers.stet and src/people.stet):
-- A pick is accepted exactly when it's from a student who isn't sitting out, in the round that's open, for the question's present wording, and is one of its choices or "I don't know". It's then saved, and no other answer changes, theirs or anyone's. A refused pick changes nothing. A student who asks for their picks gets the saved ones.
+- A pick is accepted exactly when it's from a student who isn't sitting out, in the round that's open, for the question's present wording, and is one of its choices or "I don't know". So no mark refuses one. It's then saved, and no other answer changes, theirs or anyone's. A refused pick changes nothing. A student who asks for their picks gets the saved ones.
 - A head who is made a student sits out every meeting that hasn't closed. That's proved of the one function that changes a role, and the compiler checks that there's no other, apart from adding a head at a start.
 
 About results (src/figures.stet says what each figure has to be):
 - A student gets a meeting's results exactly when it has closed. They're worked out from that meeting's key and saved answers, with each student who answered counted once, and the rounds the right way round.
-- A presenter gets a report on each of their parts and no other. Its four counts, for the part and for each question, are exactly those of the listeners who answered that question in both rounds, at its present wording. So are its number of listeners and its counts for each choice. The presenter's answers, and those of anyone who missed a round, don't count.
-- A listener's gains follow the same rule, and the answers that they review are their own, beside the saved key.
-- A head's overview has those same figures for every part and every student who answered, and the room's total is the sum of the parts. A student's history has every closed meeting at which they presented or their answers counted, with the right counts in each row.
-- Each question in a result comes with the choice that was right at closing, exactly when another is right now. A student's results, each row of their history and a head's overview have the number of such questions, and the lab's standings list each meeting that has any. That the page shows these is only tested.
+- An answer counts exactly when its student answered that question in both rounds, at its present wording, and neither presented nor missed the talk, the talk was given, and the question isn't struck.
+- A presenter gets a report on each talk that they gave and no other. Its four counts, for the part and for each question, are exactly those of the answers that count. So are its number of listeners and its counts for each choice.
+- A listener's gains follow the same rule, and the answers that they review are their own, beside the saved key, on the talks that were given.
+- A head's overview has those same figures for every given talk and every student who answered, and the room's total is the sum of the parts. A student's history has every closed meeting at which they gave a talk, or their answers count or counted at closing, with the right counts in each row.
+- Each question in a result comes with the choice that was right at closing, exactly when another is right now. It also says whether it's struck, with the reason, and whether it was at closing. A student's results, each row of their history and a head's overview have the number of the given talks' questions that differ from closing in either way, and the lab's standings list each meeting that has any. On every other question, each answer counts just as it did at closing. That the page shows these is only tested.
 - A score is within half a point of the true rise. A gain is never scored as a loss, nor a loss as a gain, and there's no score exactly when nothing counted.
 
-About secrets (src/secrecy.stet and src/private_results.stet). These cover all eight calls that a student can make, other than to sign in or out or to set a password, and compare refusals too:
-- Until a meeting closes, neither its saved key nor anyone else's answers make any difference to what a student is sent.
-- After that, someone else's answers only make a difference on the parts that the student presented. So they learn nothing of another presenter's result, beyond their own answers. A presenter's counts have no names, but with a single listener they are that person's answers.
+About secrets (src/secrecy.stet, src/private_results.stet and src/withheld_key.stet). These cover all eight calls that a student can make, other than to sign in or out or to set a password, and compare refusals too:
+- Until a meeting closes, neither its saved key and strikes, nor anyone else's answers and missed talks, make any difference to what a student is sent.
+- After that, someone else's answers and missed talks only make a difference on the parts that the student presented. So they learn nothing of another presenter's result, beyond their own answers. A presenter's counts have no names, but with a single listener they are that person's answers.
+- Even after closing, the solutions, explanations and strikes of a talk that wasn't given make no difference to what a student is sent.
 - A student's list and agenda never show a draft (src/meetings.stet).
 
-These don't stop a head's mutation from copying the key to where students can read it. That's ruled out only for the two that are given a solution to save.
+These don't stop a head's mutation from copying the key to where students can read it. That's ruled out only for the two that are given a solution to save, and those that set a mark.
 
-The compiler checks that only six functions can look inside a key or a sheet of answers: those that read a closed meeting, a student's own answers, a head's key and a head's count of answers, and `State.rules` and `State.invariants`.
+The compiler checks that only eight functions can look inside a key, a sheet of answers or a student's missed talks: those that read a closed meeting, a student's own answers and own marks, a head's key, a head's count of answers and a head's view of the marks, and `State.rules` and `State.invariants`.
 
 ## What's checked as it runs
 
@@ -65,18 +73,18 @@ The compiler checks that only six functions can look inside a key or a sheet of 
 ## What's only tested
 
 - That those eight calls are all of a student's. A test goes through the server's routes, and fails on any other that a student can use, unless it's listed as not being about meetings. That the listed ones give nothing away, and that nothing else shows that a draft exists, what someone's address is, or that a presenter has been disabled, is tested by playing a scene twice with a different secret.
-- That only heads can use the heads' queries, that their valid edits are accepted, and that those to a meeting's details and parts are saved as they were typed. That a deletion is stopped if it would take another head's new work, and a closing if a part has changed since it was listed.
+- That only heads can use the heads' queries, that their valid edits are accepted, and that those to a meeting's details and parts are saved as they were typed. That a deletion is stopped if it would take another head's new work, a closing if a part or one of its marks has changed since it was listed, and a strike if it would undo another head's. The limits on a strike's reason.
 - Which names count as the same, that a refused invitation adds nobody and sends no mail, and which parts "Still to do" names.
-- The lab's standings over time, the order of a history, the counts of who has answered on a head's roster and a student's first screen, and who may be given a part. Generated meetings compare the standings and the results with a plain model.
+- The lab's standings over time, the order of a history, the counts of who has answered on a head's roster and a student's first screen, that a student is sent their own marks, and who may be given a part. Generated meetings compare the standings and the results with a plain model.
 - Everything on the page, including the advice, the shares of right answers and a student's totals over time. The tests read each score, table and drawing back, and compare it with figures that were worked out by hand.
 - That no request panics or gets a 500, by a search through generated requests.
-- Lost and late requests, screens that are out of date, answers that race the meeting's opening, people who ask for one name at once, and a crash or a failing disk during an answer.
+- Lost and late requests, screens that are out of date, answers that race the meeting's opening, a mark that races its closing, people who ask for one name at once, and a crash or a failing disk during an answer.
 
 ## Finding your way
 
-- src/ is the server. Start with meeting.stet and state.stet for the data and its rules, access.stet for who may see what, and scoring.stet for the results. routes.stet lists the files that the page calls. figures.stet, saved_rows.stet, secrecy.stet and private_results.stet are only for proofs.
+- src/ is the server. Start with meeting.stet and state.stet for the data and its rules, access.stet for who may see what, and scoring.stet for the results. routes.stet lists the files that the page calls. figures.stet, saved_rows.stet, secrecy.stet, private_results.stet and withheld_key.stet are only for proofs.
 - site/src/ is the page, which starts in app.stet. share/ has the types that both sides use.
-- The page uses Stet's look, data_table, sortable, dialog, menus, tabs, toasts, avatar and icons. The counts for each choice are a bar chart and not a data_table, since they have nothing to sort or filter. The question before closing is a dialog of its own, since `dialog.confirm` can't hold a list. The charts are drawn by hand, as Stet has no part for them.
+- The page uses Stet's look, data_table, sortable, dialog, menus, tabs, toasts, avatar and icons. The counts for each choice are a bar chart and not a data_table, since they have nothing to sort or filter. The list for marking who missed a talk isn't one either, since its boxes have to wrap under each name on a phone. The question before closing is a dialog of its own, since `dialog.confirm` can't hold a list. The charts are drawn by hand, as Stet has no part for them.
 
 ## Putting it online
 Stet's pages are experimental. For a hosting service, run `stet release --verify --target x86_64-linux-gnu` and then `stet deploy docker`, which adds a Dockerfile and out/backup. Ship everything in out/, and give it these settings. `stet doc DEPLOY BACKUPS` has the rest.
