@@ -52,7 +52,9 @@ export mutation add(
 
   // A proof doesn't know that the id is new.
   if saved.questions.any(question => question.id == id) { panic("an id is never given twice") }
+  spec before = saved
   saved.questions.push(Question { id, part_id, wording: entry.wording })
+  prove if before.is_well_divided() { state.numbers_wordings(before, saved) }
   db.meetings.put(meeting_id, saved)
   set_solution(edit db, head, meeting_id, id, entry.solution)
   id

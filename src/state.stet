@@ -387,7 +387,7 @@ fn keeps_sitting_out(was: Meeting?, now: Meeting?) -> Bool {
   earlier.sitting_out.all(id => later.sitting_out.has(id))
 }
 
-fn numbers_wordings(was: Meeting?, now: Meeting?) -> Bool {
+pub fn numbers_wordings(was: Meeting?, now: Meeting?) -> Bool {
   (some(earlier), some(later)) = (was, now) else return true
   later.questions == earlier.questions or later.questions.all(question => {
     previous = earlier.questions.first_where(it => it.id == question.id) else return true

@@ -3,7 +3,7 @@
 import calls { Seen }
 import server/backend { Staff }
 import server/private_rows { Private }
-import ../share/question { Key, Reason }
+import ../share/question { Key, Question, Reason }
 import ./access
 import ./state { State }
 
@@ -44,6 +44,8 @@ fn set_reason(
     strikes_only(was.saved_key(meeting_id), db.saved_key(meeting_id), id, reason)
   }
 
+  claim if succeeds { remembers_closing(was, db, meeting_id) }
+
   saved = access.meeting_to_run(db, head, meeting_id)
   saved.check_opened()
   question = saved.questions[saved.place_of_question(id)]
@@ -56,7 +58,20 @@ fn set_reason(
 }
 
 spec fn strikes_only(earlier: Key, later: Key, id: Str, reason: Reason?) -> Bool {
-  identical(later.solutions, earlier.solutions) and every other: Text {
-    later.struck.get(other) == if other == id { reason } else { earlier.struck.get(other) }
+  identical(later.solutions, earlier.solutions)
+    and identical(later.at_closing, earlier.at_closing)
+    and every other: Text {
+      later.struck.get(other) == if other == id { reason } else { earlier.struck.get(other) }
+    }
+}
+
+spec fn remembers_closing(was: State, db: State, meeting_id: Str) -> Bool {
+  (earlier, later) = (was.saved_key(meeting_id), db.saved_key(meeting_id))
+  match was.meetings.row(meeting_id)?.stage {
+    some(:closed) => every asked: Question {
+      state.struck_at_closing(later, asked) == state.struck_at_closing(earlier, asked)
+    }
+    some(:talks | :second_round) => identical(later.struck_at_closing, earlier.struck_at_closing)
+    else => false
   }
 }
