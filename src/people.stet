@@ -120,10 +120,13 @@ pub fn give_role(staff: Staff, edit db: State, edit tx: Tx, id: Str, role: Role)
 // They may have read these meetings' keys, so their answers would say nothing about the talks.
 fn sit_out_open_meetings(edit db: State, user_id: Str) {
   claim every id: Text { cannot_answer(db, user_id, id) }
+  claim identical(db, State { ..old db, meetings: db.meetings })
+  claim if (old db).is_valid() { db.is_valid() }
 
   ids = db.meetings.keys_in(:all)
   for done, id in ids {
     invariant every other: Text { cannot_answer(db, user_id, other) or ids[done..].has(other) }
+    invariant if (old db).is_valid() { db.is_valid() }
 
     var saved = db.meetings.get(id) else continue
     if saved.stage is :closed or saved.sitting_out.has(user_id) { continue }
