@@ -1,7 +1,8 @@
 # Notes
 
 ## Open questions
-- Is it all right that a projected meeting's screen can show who missed a talk? The list for marking stays shut until a head opens it. But the question before closing names those who are marked, the roster asks them for fewer answers in round 2, and "Still to do" names a part whose presenter is marked, all as the ticket asks.
+- Is it right that a talk can be due at only one meeting at a time? The ticket on carrying over doesn't say. With two, the first to close would show students the key to questions that the other still asks. So a second copy is refused, and so is taking back "Not given", until the first copy is removed or marked "Not given" too.
+- Should a former head who could read a talk's key sit out the whole meeting that it's carried to? They do, since nobody answers questions whose key they could read, and sitting out has always been of a whole meeting and for good. So it lasts even if the copy is removed again.
 
 ## Rules that must always hold
 
@@ -28,7 +29,12 @@ There are three: a student missed a talk, a talk wasn't given, and a question is
 - Missed talks and "Not given" are final at closing. A question can be struck or restored even afterward.
 - A meeting can't close while a presenter is marked as missing their own talk, unless it wasn't given.
 - No mark erases or refuses an answer, so taking one back restores the figures.
-- No student is told who else missed a talk, the key or explanations of a talk that wasn't given, or, before closing, anything of a strike.
+- No student is told who else missed a talk, the key or explanations of a talk that wasn't given, or, before closing, anything of a strike. A copy that's given at another meeting shows its own key in that meeting's results.
+
+### Carrying a talk over
+- Only a head can carry a talk over, only one that's marked "Not given", and only to a meeting that hasn't opened.
+- A copy arrives whole, with exactly the original's questions and key, or nothing changes.
+- Carrying a talk over changes no closed meeting's results, and erases no answer.
 
 ### Answers
 - My first answers lock when the meeting opens, and my second answers lock when the second round closes.
@@ -54,6 +60,10 @@ There are three: a student missed a talk, a talk wasn't given, and a question is
 - A student sees their own marks at once, on the meeting's screen and their first screen. They may still answer on a talk that they missed. Their results say "Not counted: missed this talk", and show its key.
 - Marks stay when a part changes hands. From opening on, "Still to do" names each given talk whose presenter is marked as missing it. That stops only the closing, and not the second round.
 - A talk that's marked "Not given" says so in the running order and the results, and its questions are left out of the second round's sheet and of all results. It isn't a talk on either Progress screen, or among a student's parts on their first screen. Changing its key or striking its questions isn't a correction.
+- On the key's screen, a talk that's marked "Not given" has a button, "Carry over", even before its meeting has closed. The head picks from the meetings that haven't opened, listed by title and day, earliest first, with none picked to begin with. If there's none, they're told to plan one.
+- The copy is that meeting's last part, with the same title and pages, and the same presenter if they can still be given a part, or else none. It has the questions in order, with their choices, right answers and explanations as they are then. No answers, marks or corrections come with it. It's then an ordinary part, and editing it or the original leaves the other alone.
+- The first meeting still shows the talk as "Not given", and leaves it out of its results. Its key's screen links to the meeting that has the copy, in place of the button.
+- While a copy is due or has been given, the talk can't be carried over again, and its "Not given" can't be taken back. Removing the copy, deleting its meeting or marking it "Not given" frees the talk.
 - A head strikes or restores a question on the key's screen. Striking needs a reason of 1 to 200 characters that isn't blank. Striking, rewording a reason or restoring is stopped once if another head has changed that strike since it was shown.
 - A struck question is still asked, and needed to finish a round. Results show it with its key and the student's own answers, marked "Struck" with the reason, and with no counts or advice. A talk whose questions are all struck has no score, but is still a talk.
 - A presenter is advised on each question that a listener had wrong afterward, beginning with those where the most right answers were lost.
@@ -70,9 +80,10 @@ There are three: a student missed a talk, a talk wasn't given, and a question is
 - Changing a right answer back removes the mark. Changing only the explanation, or correcting the key before closing, leaves none. For a meeting that closed before corrections were recorded, the key at that upgrade counts as the key at closing.
 - A part can be given to another student until the second round closes. One student may present several parts, and a former head may present.
 - The question before "Close and show results" lists each part with its presenter, who missed it and whether it wasn't given, and says that these can't change afterward. If another head changes a part or one of those marks meanwhile, the closing is stopped once.
-- Heads see who has answered while a round is open, but no results, so a meeting's screen is safe to project. The key and the strikes are on a screen of their own, and results open on a tab that names nobody. What a head projects is the head's choice.
+- Heads see who has answered while a round is open, but no results, so a meeting's screen is safe to project. The key and the strikes are on a screen of their own, and results open on a tab that names nobody. A head's screen can show who missed a talk, and what a head projects is the head's choice.
 - A student has finished a round once they've answered every question on the others' parts, leaving out in the second round the talks that they missed or that weren't given. Their first screen and the head's roster count just those, and their answer sheet counts every saved answer that's on it. A head may move on without waiting.
 - A head who is made a student sits out every meeting that wasn't closed by then, for good. That includes an invited head who is invited again as a student.
+- They also sit out any meeting that a talk is later carried to, if they could read its key as a head. That isn't known of someone who was made a student after the talk's meeting had closed, and before talks could be carried over.
 - Only a student who is invited or active can be given a part, and an invitation can't be withdrawn from someone who has one.
 - Someone whose account is disabled can't sign in. Their answers and talks still count.
 - A meeting's day and time are those of the lab's own clock, with no time zone. They're only a plan: a head opens the meeting by hand.
