@@ -7,6 +7,7 @@ import ../share/stage { Stage }
 import ./account { joined, signed_in }
 import ./answers { Slot }
 import ./attendance
+import ./carrying
 import ./helpers { Lab }
 import ./main { play }
 import ./meetings { details_of }
@@ -61,6 +62,7 @@ fn set_up_lab(name: Str) -> Customer {
   head.send(Server.questions.remove(id, Seen.of(questions.Written { ..written[1], id: extra_id })))
   head.send(Server.parts.remove(id, seen_part(head, id, 1)))
   unwanted_id = head.send(Server.planning.add(details_of("Pinning")))
+  carry_a_talk(head, student, student_id, unwanted_id)
   head.send(Server.planning.delete(seen_meeting(head, unwanted_id)))
 
   for role in [Role.head, Role.student] { head.send(Server.people.set_role(other_id, role)) }
@@ -212,21 +214,29 @@ fn set_up_users(name: Str) -> Customer {
   (leaver, leaver_id) = invited("left-{name}", :head)
 
   // One meeting is left open for each round's answers, and another goes on to its results.
-  _ = answered_meeting(head, student, student_id, :first_round)
+  unopened = answered_meeting(head, student, student_id, :first_round)
   _ = answered_meeting(head, student, student_id, :second_round)
   finished = answered_meeting(head, student, student_id, :closed)
   _ = student.send(Server.results.mine(finished))
+  carry_a_talk(head, student, student_id, unopened)
   Customer {
     people: [student],
     staff: [copy head],
     staff_only: [
-      "/_calls/attendance/*", "/_calls/history/of_lab", "/_calls/overview/*", "/_calls/parts/*",
-      "/_calls/people/*", "/_calls/planning/*", "/_calls/questions/*", "/_calls/roster/*",
-      "/_calls/strikes/*",
+      "/_calls/attendance/*", "/_calls/carrying/*", "/_calls/history/of_lab", "/_calls/overview/*",
+      "/_calls/parts/*", "/_calls/people/*", "/_calls/planning/*", "/_calls/questions/*",
+      "/_calls/roster/*", "/_calls/strikes/*",
     ],
     refused: [(signed_out, "/_calls/account/me")],
     leavers: [(leaver, head.new_call(Server.people.set_disabled(leaver_id, true)))],
   }
+}
+
+fn carry_a_talk(head: TestClient, student: TestClient, student_id: Text, to_id: Text) {
+  id = answered_meeting(head, student, student_id, :talks)
+  part_id = head.send(Server.meetings.agenda(id)).talks[0].part.id
+  head.send(Server.parts.set_given(id, part_id, false))
+  head.send(Server.carrying.carry_over(id, part_id, to_id))
 }
 
 fn answered_meeting(head: TestClient, student: TestClient, student_id: Text, last: Stage) -> Text {

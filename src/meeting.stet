@@ -28,7 +28,8 @@ pub data Details {
 
 pub data Outline { title: Title, pages: Line, presenter_id: Text? }
 
-// `is_given` is false while a head has the talk marked "Not given".
+// `is_given` is false while a head has the talk marked "Not given". A copy that's carried over to
+// another meeting has the same id.
 pub data Part { key id: Text, outline: Outline, is_given: Bool = true }
 
 // The parts are in the order of the talks.

@@ -5,6 +5,7 @@ import ./account
 import ./account_mail
 import ./answers
 import ./attendance
+import ./carrying
 import ./history
 import ./meetings
 import ./overview
@@ -30,6 +31,7 @@ pub fn add(edit router: backend.Router) {
   account.add_routes(edit router)
   answers.add_routes(edit router)
   attendance.add_routes(edit router)
+  carrying.add_routes(edit router)
   history.add_routes(edit router)
   meetings.add_routes(edit router)
   overview.add_routes(edit router)

@@ -1,0 +1,51 @@
+// Carrying a talk that wasn't given over to another meeting.
+import calls
+import server/backend { Staff, Tx }
+import server/private_rows { Private }
+import ../share/question { Question }
+import ./access
+import ./meeting { Outline, Part }
+import ./state { State }
+
+// Adds a copy of the talk as the last part of the meeting `to_id`.
+export mutation carry_over(
+  head: Staff,
+  edit db: State,
+  edit tx: Tx,
+  from_id: Text,
+  part_id: Text,
+  to_id: Text,
+) {
+  source = access.meeting_to_run(db, head, from_id)
+  part = source.parts[source.place_of_part(part_id)]
+  if part.is_given {
+    fail calls.invalid("Only a talk that wasn't given can be carried over.")
+  }
+
+  var target = access.meeting_to_run(db, head, to_id)
+  target.check_not_opened("no talk can be carried over to it")
+  if target.parts.any(other => other.id == part_id) {
+    fail calls.invalid("“{target.details.title}” already has this talk.")
+  }
+
+  var outline = part.outline
+  if outline.presenter_id is some(id) and not access.may_present(tx.members, id) {
+    outline.presenter_id = none
+  }
+
+  target.parts.push(Part { id: part_id, outline })
+  source_key = access.key(db, head, from_id)
+  var key = access.key(db, head, to_id)
+  for question in source.questions_on(part) {
+    // A sheet keeps its answers to a copy that was removed, and they mustn't count for this one.
+    id = tx.new_id()
+
+    // A proof doesn't know that the id is new.
+    if target.questions.any(other => other.id == id) { panic("an id is never given twice") }
+    target.questions.push(Question { id, part_id, wording: question.wording })
+    key.solutions[id] = source_key.solution_to(question)
+  }
+
+  db.meetings.put(to_id, target)
+  db.keys.put(to_id, Private(to_id, key))
+}

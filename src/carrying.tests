@@ -1,0 +1,225 @@
+import calls { Edit }
+import test_tabs
+import server/scenarios { TestClient }
+import ../share/question { Solution }
+import ../share/stage { Stage }
+import ./account { signed_in }
+import ./answers
+import ./helpers { Lab }
+import ./history
+import ./main { play }
+import ./marks { answered_lab, scores, sent_to }
+import ./meeting { Title }
+import ./meetings { details_of }
+import ./overview
+import ./parts { outline_of, seen_part }
+import ./people { id_of }
+import ./planning { seen_meeting }
+import ./questions { Entry, entry_of }
+import ./results
+import ./roster
+
+with scenarios, test_tabs
+
+fn q3(right: Int = 1) -> Entry {
+  Entry { ..entry_of("Q3", right), solution: Solution { choice_id: right, explanation: "Fig. 3" } }
+}
+
+// The answers are those in marks.tests. Theory has +33, and Bo's Method wasn't given.
+fn vortices(stage: Stage = :closed) -> Lab {
+  lab = answered_lab()
+  outline = outline_of("Method", id_of(lab.head, "bo"))
+  paged = Outline { ..outline, pages: "pp. 4–6" }
+  _ = lab.head.send(Server.parts.change(lab.id, lab.method, Edit.of(outline, paged)))
+  lab.change_question(3, q3())
+  lab.set_given(lab.method, false)
+  lab.move_on_to(stage)
+  lab
+}
+
+// Another meeting of the same lab: a draft with Cy's Samples, which has Q4.
+fn draft(lab: Lab, title: Title = "Pinning", day: Str = "2027-03-11") -> Lab {
+  id = lab.head.send(Server.planning.add(details_of(title, day: day)))
+  samples = lab.head.send(Server.parts.add(id, outline_of("Samples", lab.cy_id)))
+  q4 = lab.head.send(Server.questions.add(id, samples, entry_of("Q4", 3)))
+  Lab { ..lab, id, address: "/meetings/{id}", theory: samples, question_ids: [q4] }
+}
+
+// Returns `to` with its new questions, which come after its own.
+fn carry(from: Lab, to: Lab) -> Lab {
+  from.head.send(Server.carrying.carry_over(from.id, from.method, to.id))
+  Lab { ..to, question_ids: to.head.send(Server.questions.list(to.id)).map(it => it.id) }
+}
+
+fn talks(lab: Lab) -> List<Text> {
+  lab.head.send(Server.meetings.agenda(lab.id)).talks.map(talk => {
+    (outline, prompts) = (talk.part.outline, talk.questions.map(it => it.wording.prompt))
+    "{outline.title} | {outline.pages} | {talk.presenter else "nobody"} | {prompts.join(" ")}"
+  })
+}
+
+const samples_only: List<Text> = ["Samples |  | cy | Q4"]
+const with_method: List<Text> = ["Samples |  | cy | Q4", "Method | pp. 4–6 | bo | Q3"]
+
+fn entries(lab: Lab) -> List<Entry> {
+  lab.head.send(Server.questions.list(lab.id)).map(written => written.entry)
+}
+
+fn everyone(lab: Lab) -> List<TestClient> {
+  [copy lab.ann, copy lab.bo, copy lab.cy, signed_in("di")]
+}
+
+test "a draft gets a copy as its last part, and nothing that a student is sent changes" {
+  play(() => {
+    lab = vortices()
+    pinning = draft(lab)
+    before = [copy lab, copy pinning].map(meeting => sent_to(meeting, everyone(lab)))
+    _ = carry(lab, pinning)
+    expect talks(pinning) == with_method and entries(pinning) == [entry_of("Q4", 3), q3()]
+    expect [copy lab, copy pinning].map(meeting => sent_to(meeting, everyone(lab))) == before
+  })
+}
+
+test "a copy has just its own talk's questions, in order, even before the first meeting closes" {
+  play(() => {
+    lab = Lab(:first_round)
+    lab.change_question(1, entry_of("Q1, reworded", 3))
+    _ = lab.head.send(Server.questions.add(lab.id, lab.theory, entry_of("Q0", 1)))
+    lab.move_on_to(each(Stage.talks, Stage.second_round))
+    lab.set_given(lab.theory, false)
+    pinning = draft(lab)
+    lab.head.send(Server.carrying.carry_over(lab.id, lab.theory, pinning.id))
+    expect talks(pinning)[1] == "Theory |  | ann | Q1, reworded Q2 Q0"
+    expect entries(pinning)[1..]
+      == [entry_of("Q1, reworded", 3), entry_of("Q2", 2), entry_of("Q0", 1)]
+  })
+}
+
+test "a copy starts blank, and is scored in its own meeting alone" {
+  play(() => {
+    lab = vortices()
+    (pinning, students) = (carry(lab, draft(lab)), everyone(lab))
+    pinning.move_on_to(:first_round)
+    for student in students {
+      expect student.send(Server.answers.mine(pinning.id)).first.by_question.is_empty()
+    }
+
+    for student in students[..3] { pinning.answer(student, :first, "-2") }
+    pinning.move_on_to(:second_round)
+    for student in students { pinning.answer(student, :second, "-1") }
+    pinning.move_on_to(:closed)
+
+    expect scores(pinning).contains("Method 100 of 2")
+    expect lab.cy.send(Server.results.mine(pinning.id)).review[1].solution == q3().solution
+    presenters = lab.head.send(Server.history.of_lab()).presenters
+    expect presenters.filter(it => it.name == "bo").map(it => it.times) == [1]
+    expect scores(lab).starts_with("Theory 33 of 6, room 33 of 6")
+    expect lab.cy.open_tab(lab.address)
+      .is_visible("Not given, and so left out of these results: “Method”.")
+  })
+}
+
+test "a meeting in its first round asks the copy's questions too, and keeps its answers" {
+  play(() => {
+    lab = vortices()
+    (pinning, di) = (draft(lab), signed_in("di"))
+    pinning.move_on_to(:first_round)
+    for student in [copy lab.bo, copy di] { pinning.answer(student, :first, "2") }
+    expect progress(pinning) == ["ann 0 of 1", "bo 1 of 1", "cy 0 of 0", "di 1 of 1"]
+
+    _ = carry(lab, pinning)
+    expect progress(pinning) == ["ann 0 of 2", "bo 1 of 1", "cy 0 of 1", "di 1 of 2"]
+    for student in [copy lab.bo, copy di] {
+      picks = student.send(Server.answers.mine(pinning.id)).first.by_question
+      expect picks.size == 1 and picks.get(pinning.question_ids[0]) == :choice(2)
+    }
+  })
+}
+
+fn progress(lab: Lab) -> List<Text> {
+  rows = lab.head.send(Server.roster.progress(lab.id))
+  rows.map(row => "{row.name} {row.first} of {row.asked_first}").sorted()
+}
+
+test "a copy has the key as it is now, with no marks or corrections, and is edited apart" {
+  play(() => {
+    lab = vortices(:second_round)
+    lab.mark_missed("di", [lab.method])
+    lab.move_on_to(:closed)
+    lab.change_question(3, q3(2))
+    lab.strike(3, "Unclear")
+
+    pinning = carry(lab, draft(lab))
+    copied = lab.head.send(Server.questions.list(pinning.id))[1]
+    expect copied.entry == q3(2) and copied.struck_for is none
+
+    pinning.change_question(2, entry_of("Q3, reworded", 2))
+    expect entries(lab)[2] == q3(2)
+    lab.change_question(3, q3(1))
+    expect entries(pinning)[1] == entry_of("Q3, reworded", 2)
+
+    pinning.move_on_to(:closed)
+    di = signed_in("di")
+    expect di.send(Server.meetings.agenda(pinning.id)).talks
+      .all(it => it.part.is_given and not it.is_missed)
+    results = di.send(Server.results.mine(pinning.id))
+    expect results.corrected == 0
+    expect results.review.map(it => (it.corrected_from, it.strike)) == [(none, none), (none, none)]
+  })
+}
+
+test "a copy has no presenter if theirs can no longer be given a part" {
+  play(() => {
+    lab = vortices()
+    bo_id = id_of(lab.head, "bo")
+    if each(true, false) {
+      lab.head.send(Server.people.set_disabled(bo_id, true))
+    } else {
+      lab.head.send(Server.people.set_role(bo_id, :head))
+    }
+
+    pinning = carry(lab, draft(lab))
+    expect talks(pinning)[1] == "Method | pp. 4–6 | nobody | Q3"
+    expect lab.head.open_tab("{pinning.address}/edit")
+      .is_visible("Still to do: Choose a presenter for “Method”.")
+    expect pinning.move_on_to(:first_round) fails e and e.kind is :invalid
+    pinning.give_part(1, id_of(lab.head, "di"))
+    expect pinning.move_on_to(:first_round) succeeds
+  })
+}
+
+test "only a head carries over, only a talk that wasn't given, and only to an unopened meeting" {
+  play(() => {
+    lab = vortices()
+    (pinning, opened, deleted) = (draft(lab), draft(lab, "Opened"), draft(lab, "Deleted"))
+    opened.move_on_to(Stage.all[each(2..5)])
+    lab.head.send(Server.planning.delete(seen_meeting(lab.head, deleted.id)))
+    before = [copy lab, copy pinning, copy opened].map(meeting => sent_to(meeting, [copy lab.head]))
+    for (person, part_id, to, status) in [
+      (copy lab.bo, copy lab.method, copy pinning, 403),
+      (copy lab.head, copy lab.theory, copy pinning, 400),
+      (copy lab.head, copy pinning.theory, copy pinning, 404),
+      (copy lab.head, copy lab.method, copy opened, 400),
+      (copy lab.head, copy lab.method, copy lab, 400),
+      (copy lab.head, copy lab.method, copy deleted, 404),
+    ] {
+      expect person.post_call(Server.carrying.carry_over(lab.id, part_id, to.id)).status() == status
+    }
+
+    expect [copy lab, copy pinning, copy opened].map(meeting => sent_to(meeting, [copy lab.head]))
+      == before
+  })
+}
+
+test "answers to a copy that was removed don't come back with the next" {
+  play(() => {
+    lab = vortices()
+    pinning = carry(lab, draft(lab))
+    pinning.move_on_to(:first_round)
+    pinning.answer(lab.ann, :first, "12")
+    lab.head.send(Server.parts.remove(pinning.id, seen_part(lab.head, pinning.id, 1)))
+    expect talks(pinning) == samples_only
+    _ = carry(lab, pinning)
+    expect talks(pinning) == with_method and progress(pinning)[0] == "ann 1 of 2"
+  })
+}
