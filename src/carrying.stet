@@ -28,6 +28,7 @@ export mutation carry_over(
     fail calls.invalid("“{target.details.title}” already has this talk.")
   }
 
+  check_not_carried(db, head, from_id, part_id)
   var outline = part.outline
   if outline.presenter_id is some(id) and not access.may_present(tx.members, id) {
     outline.presenter_id = none
@@ -48,4 +49,35 @@ export mutation carry_over(
 
   db.meetings.put(to_id, target)
   db.keys.put(to_id, Private(to_id, key))
+}
+
+// A talk is due at only one meeting at a time. Otherwise the first to close would show students the
+// key to questions that the other still asks.
+pub fn check_not_carried(db: State, head: Staff, meeting_id: Str, part_id: Str) {
+  other_id = other_meeting_for(db, head, meeting_id, part_id) else return
+  other = access.meeting_to_run(db, head, other_id)
+  remedy = match other.stage {
+    :draft | :first_round => "Remove it there first."
+    :talks | :second_round => "Mark it as not given there first."
+    :closed => "It was given there, so students have seen its key."
+  }
+
+  fail calls.invalid("This talk has been carried over to “{other.details.title}”. {remedy}")
+}
+
+// The id of any other meeting at which this talk is due or was given.
+fn other_meeting_for(db: State, head: Staff, meeting_id: Str, part_id: Str) -> Text? {
+  db.meetings.keys_in(:all).first_where(id => {
+    id != meeting_id
+      and access.meeting_to_run(db, head, id).parts
+        .any(part => part.id == part_id and part.is_given)
+  })
+}
+
+pub spec fn is_on_elsewhere(db: State, meeting_id: Str, part_id: Str) -> Bool {
+  any id: Text {
+    id != meeting_id
+      and db.meetings.row(id) is some(other)
+      and other.parts.any(part => part.id == part_id and part.is_given)
+  }
 }

@@ -1,4 +1,5 @@
 import calls { Edit }
+import tasks
 import test_tabs
 import server/scenarios { TestClient }
 import ../share/question { Solution }
@@ -13,7 +14,7 @@ import ./meeting { Title }
 import ./meetings { details_of }
 import ./overview
 import ./parts { outline_of, seen_part }
-import ./people { id_of }
+import ./people { id_of, invited }
 import ./planning { seen_meeting }
 import ./questions { Entry, entry_of }
 import ./results
@@ -221,5 +222,71 @@ test "answers to a copy that was removed don't come back with the next" {
     expect talks(pinning) == samples_only
     _ = carry(lab, pinning)
     expect talks(pinning) == with_method and progress(pinning)[0] == "ann 1 of 2"
+  })
+}
+
+// ## One meeting at a time
+
+test "a talk isn't carried over again while a copy is due, or once that has been given" {
+  play(() => {
+    lab = vortices()
+    (pinning, third) = (carry(lab, draft(lab)), draft(lab, "Flux"))
+    expect carry(lab, pinning) fails e and e.message == "“Pinning” already has this talk."
+    for (stage, remedy) in [
+      (Stage.first_round, Text("Remove it there first.")),
+      (:second_round, "Mark it as not given there first."),
+      (:closed, "It was given there, so students have seen its key."),
+    ] {
+      pinning.move_on_to(stage)
+      expect carry(lab, third) fails e
+        and e.message == "This talk has been carried over to “Pinning”. {remedy}"
+    }
+
+    expect talks(pinning) == with_method and talks(third) == samples_only
+  })
+}
+
+test "a copy that wasn't given either can be carried on, from either meeting" {
+  play(() => {
+    lab = vortices()
+    (pinning, third) = (carry(lab, draft(lab)), draft(lab, "Flux"))
+    pinning.move_on_to(:talks)
+    pinning.set_given(pinning.method, false)
+    pinning.move_on_to(:closed)
+    _ = carry(if each(true, false) { lab } else { pinning }, third)
+    expect talks(third) == with_method and entries(third)[1] == q3()
+  })
+}
+
+test "“Not given” isn't taken back while a copy is due, since closing would show its key" {
+  play(() => {
+    lab = vortices(:second_round)
+    pinning = carry(lab, draft(lab))
+    expect lab.set_given(lab.method, true) fails e and e.message.contains("Remove it there first.")
+    lab.set_given(lab.method, false)
+
+    lab.head.send(Server.planning.delete(seen_meeting(lab.head, pinning.id)))
+    lab.set_given(lab.method, true)
+    lab.move_on_to(:closed)
+    expect scores(lab) == marks.unmarked
+  })
+}
+
+test "of heads who carry a talk over and take back its mark at once, just one succeeds" {
+  play(() => {
+    lab = vortices(:second_round)
+    (pinning, third, ed) = (draft(lab), draft(lab, "Flux"), invited("ed", :head).0)
+    simulate(only: [], () => {
+      statuses = tasks.map_index(4, i => match i {
+        0 => lab.head.post_call(Server.carrying.carry_over(lab.id, lab.method, pinning.id)).status()
+        1 => ed.post_call(Server.carrying.carry_over(lab.id, lab.method, pinning.id)).status()
+        2 => ed.post_call(Server.carrying.carry_over(lab.id, lab.method, third.id)).status()
+        else => ed.post_call(Server.parts.set_given(lab.id, lab.method, true)).status()
+      })
+
+      expect statuses.sorted() == [200, 400, 400, 400]
+      expect talks(pinning) == if statuses[..2].has(200) { with_method } else { samples_only }
+      expect talks(third) == if statuses[2] == 200 { with_method } else { samples_only }
+    })
   })
 }

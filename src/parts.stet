@@ -3,6 +3,7 @@ import calls { Edit, Seen }
 import server/backend { Staff, Tx }
 import ../share/question { Question }
 import ./access
+import ./carrying
 import ./meeting { Meeting, Outline, Part }
 import ./questions { Written }
 import ./state { State }
@@ -60,7 +61,8 @@ export mutation set_given(head: Staff, edit db: State, meeting_id: Text, id: Tex
   claim succeeds
     == (was.meetings.row(meeting_id) is some(held)
       and held.stage is :talks | :second_round
-      and held.parts.any(part => part.id == id))
+      and held.parts.any(part => part.id == id)
+      and not (is_given and carrying.is_on_elsewhere(was, meeting_id, id)))
   claim identical(db, State { ..was, meetings: db.meetings })
     and db.meetings.differs_only_at(was.meetings, meeting_id)
   claim if succeeds
@@ -75,6 +77,7 @@ export mutation set_given(head: Staff, edit db: State, meeting_id: Text, id: Tex
   var saved = access.meeting_to_run(db, head, meeting_id)
   saved.check_under_way()
   at = saved.place_of_part(id)
+  if is_given { carrying.check_not_carried(db, head, meeting_id, id) }
   saved.parts[at].is_given = is_given
   db.meetings.put(meeting_id, saved)
 }
