@@ -35,6 +35,10 @@ export mutation carry_over(
   }
 
   target.parts.push(Part { id: part_id, outline })
+
+  // Whoever could read the original's key knows the copy's.
+  target.sitting_out += source.sitting_out.filter(id => not target.sitting_out.has(id))
+
   source_key = access.key(db, head, from_id)
   var key = access.key(db, head, to_id)
   for question in source.questions_on(part) {

@@ -225,6 +225,27 @@ test "answers to a copy that was removed don't come back with the next" {
   })
 }
 
+test "a former head who could read a talk's key sits out the meeting that it's carried to" {
+  play(() => {
+    ((ed, ed_id), (flo, flo_id)) = (invited("ed", :head), invited("flo", :head))
+    signed_in("head").send(Server.people.set_role(flo_id, :student))  // before Vortices is written
+    lab = vortices(each(Stage.second_round, Stage.closed))
+    lab.head.send(Server.people.set_role(ed_id, :student))
+    lab.move_on_to(:closed)
+    own_results = ed.send(Server.results.mine(lab.id))
+
+    before = draft(lab)
+    before.move_on_to(:first_round)
+    before.answer(ed, :first, "1")
+    pinning = carry(lab, before)
+    expect pinning.answer(ed, :first, "-1") fails e and e.kind is :forbidden
+    expect pinning.answer(flo, :first, "11") succeeds
+    expect ed.send(Server.answers.mine(pinning.id)).first.by_question.size == 1
+    expect ed.send(Server.results.mine(lab.id)) == own_results
+    expect scores(lab).starts_with("Theory 33 of 6, room 33 of 6")
+  })
+}
+
 // ## One meeting at a time
 
 test "a talk isn't carried over again while a copy is due, or once that has been given" {

@@ -105,6 +105,11 @@ pub fn Meeting.given_parts(self) -> List<Part> {
   @parts.filter(part => part.is_given)
 }
 
+// Whether any of its questions may yet be asked, here or in a copy that's carried over.
+pub fn Meeting.has_secret_key(self) -> Bool {
+  @stage is not :closed or @parts.any(part => not part.is_given)
+}
+
 pub fn Meeting.questions_on(self, part: Part) -> List<Question> {
   claim identical(result, figures.asked_on(self, part))
 

@@ -117,7 +117,8 @@ pub fn give_role(staff: Staff, edit db: State, edit tx: Tx, id: Str, role: Role)
   members.set_role(edit tx, id, role.rank(), members.as_staff(staff), database)
 }
 
-// They may have read these meetings' keys, so their answers would say nothing about the talks.
+// They may have read these meetings' keys, so their answers would say nothing about the talks. A
+// closed meeting notes them too if it has a talk that wasn't given, for when that's carried over.
 fn sit_out_open_meetings(edit db: State, user_id: Str) {
   claim every id: Text { cannot_answer(db, user_id, id) }
   claim identical(db, State { ..old db, meetings: db.meetings })
@@ -129,7 +130,7 @@ fn sit_out_open_meetings(edit db: State, user_id: Str) {
     invariant if (old db).is_valid() { db.is_valid() }
 
     var saved = db.meetings.get(id) else continue
-    if saved.stage is :closed or saved.sitting_out.has(user_id) { continue }
+    if not saved.has_secret_key() or saved.sitting_out.has(user_id) { continue }
     saved.sitting_out.push(user_id)
     db.meetings.put(id, saved)
   }
@@ -137,7 +138,8 @@ fn sit_out_open_meetings(edit db: State, user_id: Str) {
 
 spec fn cannot_answer(db: State, user_id: Str, meeting_id: Str) -> Bool {
   saved = db.meetings.row(meeting_id) else return true
-  saved.stage is :closed or saved.sitting_out.has(user_id)
+  (saved.stage is :closed and saved.parts.all(part => part.is_given))
+    or saved.sitting_out.has(user_id)
 }
 
 // For someone who has left. They're signed out and can't sign in, and their rows stay.
