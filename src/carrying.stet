@@ -55,6 +55,14 @@ export mutation carry_over(
   db.keys.put(to_id, Private(to_id, key))
 }
 
+pub data Destination { id: Text, title: Text }
+
+// The meeting that now has this talk, if it has been carried over.
+export query carried_to(head: Staff, db: State, meeting_id: Text, part_id: Text) -> Destination? {
+  id = try other_meeting_for(db, head, meeting_id, part_id)
+  Destination { id, title: access.meeting_to_run(db, head, id).details.title }
+}
+
 // A talk is due at only one meeting at a time. Otherwise the first to close would show students the
 // key to questions that the other still asks.
 pub fn check_not_carried(db: State, head: Staff, meeting_id: Str, part_id: Str) {

@@ -1,7 +1,7 @@
 import calls { Edit }
 import tasks
-import test_tabs
-import server/scenarios { TestClient }
+import test_tabs { BrowserTab, css }
+import server/scenarios { TestClient, becomes_true, kill, start, wait }
 import ../share/question { Solution }
 import ../share/stage { Stage }
 import ./account { signed_in }
@@ -12,7 +12,6 @@ import ./main { play }
 import ./marks { answered_lab, scores, sent_to }
 import ./meeting { Title }
 import ./meetings { details_of }
-import ./overview
 import ./parts { outline_of, seen_part }
 import ./people { id_of, invited }
 import ./planning { seen_meeting }
@@ -309,5 +308,105 @@ test "of heads who carry a talk over and take back its mark at once, just one su
       expect talks(pinning) == if statuses[..2].has(200) { with_method } else { samples_only }
       expect talks(third) == if statuses[2] == 200 { with_method } else { samples_only }
     })
+  })
+}
+
+// ## The key's screen
+
+fn open_dialog(lab: Lab) -> BrowserTab {
+  tab = lab.head.open_tab("{lab.address}/edit")
+  tab.click("Carry over Method")
+  tab
+}
+
+fn pick(tab: BrowserTab, lab: Lab) { tab.click(css("input[value='{lab.id}']")) }
+
+fn send(tab: BrowserTab) { tab.click(css("dialog button", text: "Carry over")) }
+
+test "a head picks from the meetings that haven't opened, and is given a link to the copy" {
+  play(() => {
+    lab = vortices(each(Stage.second_round, Stage.closed))
+    flux = draft(lab, "Flux", day: "2027-03-18")
+    flux.move_on_to(:first_round)
+    draft(lab, "Opened").move_on_to(:talks)
+    pinning = draft(lab)
+    tab = open_dialog(lab)
+    expect not tab.is_visible("Carry over Theory")
+    expect tab.texts(css("dialog label")) == ["Pinning Mar 11, 2027", "Flux Mar 18, 2027"]
+    send(tab)
+    expect tab.count(css(".field-error")) == 1 and talks(pinning) == samples_only
+
+    pick(tab, pinning)
+    send(tab)
+    expect tab.texts(css(".carried")) == ["Carried over to Pinning."]
+    expect tab.count(css("dialog")) == 0 and not tab.is_visible("Carry over Method")
+    tab.click("Pinning")
+    expect tab.texts(css("h1, .part-title, .sections hgroup p, .prompt, .right .letter, .why"))
+      == ["Pinning", "Samples", "Q4", "C", "Method", "pp. 4–6", "Q3", "A", "Fig. 3"]
+    expect talks(flux) == samples_only
+  })
+}
+
+test "with no meeting to pick, a head is told to plan one" {
+  play(() => {
+    tab = open_dialog(vortices())
+    expect tab.texts(css("dialog :is(p, button)")) == [
+      "There's no meeting that hasn't opened. Plan one, and then carry this talk over.",
+      "Close",
+    ]
+    tab.click("Plan one")
+    expect tab.is_visible("New meeting")
+  })
+}
+
+test "if the picked meeting opens or is deleted meanwhile, the talk goes nowhere" {
+  play(() => {
+    lab = vortices()
+    (pinning, third, is_deleted) = (draft(lab), draft(lab, "Flux"), each(false, true))
+    tab = open_dialog(lab)
+    pick(tab, pinning)
+    if is_deleted {
+      lab.head.send(Server.planning.delete(seen_meeting(lab.head, pinning.id)))
+    } else {
+      pinning.move_on_to(:talks)
+    }
+
+    wait(each(0s, 15s))
+    send(tab)
+    expect tab.count(css("dialog :is(.form-error, .field-error)")) == 1
+    expect tab.count(css(".carried")) == 0
+    expect talks(third) == samples_only and (is_deleted or talks(pinning) == samples_only)
+  })
+}
+
+test "a lost reply makes one copy, and once that's removed the talk can go to another meeting" {
+  play(() => {
+    lab = vortices()
+    (pinning, third) = (draft(lab), draft(lab, "Flux"))
+    tab = open_dialog(lab)
+    pick(tab, pinning)
+    tab.set_network(:lost_reply(1))
+    send(tab)
+    if each(false, true) {
+      kill()
+      start([])
+    }
+
+    expect becomes_true(25s, () => tab.count(css("dialog")) == 0)
+    expect tab.texts(css(".carried")) == ["Carried over to Pinning."]
+    kill()
+    start([])
+    expect talks(pinning) == with_method
+
+    tab.click("Pinning")
+    tab.click("Remove Method")
+    tab.click("Remove")
+    tab.visit("{lab.address}/edit")
+    tab.click("Carry over Method")
+    pick(tab, third)
+    send(tab)
+    expect tab.texts(css(".carried")) == ["Carried over to Flux."]
+    expect talks(pinning) == samples_only
+    expect talks(third) == with_method and entries(third) == [entry_of("Q4", 3), q3()]
   })
 }

@@ -4,6 +4,7 @@ import icons { Icon }
 import widgets/dialog
 import ../../src/meetings { Agenda, Talk }
 import ../../src/questions { Entry, Written }
+import ./carry_over { CarryOver }
 import ./choices { Choices, Why }
 import ./question_forms { NewQuestionForm, QuestionForm }
 import ./strike_controls { StrikeControls }
@@ -17,9 +18,12 @@ pub view PartQuestions(agenda: Agenda, talk: Talk, questions: List<Written>) {
       <h2 class="part-title">{@outline.title}</h2>
       if not @outline.pages.is_blank() { <p>{@outline.pages}</p> }
       if not talk.part.is_given {
-        <p>"This talk wasn't given, so students won't see its key or its strikes."</p>
+        <p>
+          "This talk wasn't given, so this meeting's results won't show its key or its strikes."
+        </p>
       }
     </hgroup>
+    if not talk.part.is_given { <CarryOver meeting_id={agenda.id} part={talk.part}/> }
     for written in questions if written.part_id == talk.part.id {
       <QuestionCard agenda={agenda} written={written}/>
     }
