@@ -205,6 +205,21 @@ test "a student can't tell of a strike before closing, or ever in a talk that wa
   })
 }
 
+test "a student can't tell that a talk has been carried over to a draft" with scenarios {
+  set_time_limit(5m)
+  two_worlds.run(play, worlds => {
+    lab = Lab(:talks)
+    lab.set_given(lab.method, false)
+    lab.move_on_to(:closed)
+    draft_id = lab.head.send(Server.planning.add(details_of("Pinning")))
+    _ = worlds.secretly(
+      owner: lab.head,
+      outsiders: [lab.bo],
+      () => lab.head.post_call(Server.carrying.carry_over(lab.id, lab.method, draft_id)),
+    )
+  })
+}
+
 // This is called for each of two students, on one server. If the test can't make an export work, it
 // prints a line to add here.
 fn set_up_users(name: Str) -> Customer {

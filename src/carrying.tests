@@ -245,6 +245,39 @@ test "a former head who could read a talk's key sits out the meeting that it's c
   })
 }
 
+test "a copy arrives whole or not at all, even if the server crashes or its disk fails" {
+  set_time_limit(2m)
+  play(() => {
+    lab = Lab(:talks)
+    lab.set_given(lab.theory, false)
+    pinning = draft(lab)
+    reply =
+      simulate(() => lab.head.post_call(Server.carrying.carry_over(lab.id, lab.theory, pinning.id)))
+    if reply.end is :status(200) or talks(pinning) != samples_only {
+      expect talks(pinning) == samples_only + ["Theory |  | ann | Q1 Q2"]
+      expect entries(pinning) == [entry_of("Q4", 3), entry_of("Q1", 1), entry_of("Q2", 2)]
+    }
+  })
+}
+
+test "a talk that races a meeting's opening arrives before it, or not at all" {
+  play(() => {
+    lab = vortices()
+    pinning = draft(lab)
+    pinning.move_on_to(:first_round)
+    simulate(only: [], () => {
+      statuses = tasks.map_index(2, i => if i == 0 {
+        lab.head.post_call(Server.carrying.carry_over(lab.id, lab.method, pinning.id)).status()
+      } else {
+        lab.head.post_call(Server.planning.move_to(pinning.id, :talks)).status()
+      })
+
+      expect statuses[0] is 200 | 400 and pinning.stage() is :talks
+      expect talks(pinning) == if statuses[0] == 200 { with_method } else { samples_only }
+    })
+  })
+}
+
 // ## One meeting at a time
 
 test "a talk isn't carried over again while a copy is due, or once that has been given" {

@@ -9,14 +9,16 @@ import ./answers { Slot }
 import ./helpers { Lab }
 import ./history { Standing }
 import ./main { play }
-import ./parts { outline_of }
+import ./parts { outline_of, seen_part }
 import ./people { id_of }
-import ./questions { entry_of }
+import ./questions { Entry, entry_of }
 import ./sheet { Pick }
-import ./meetings
+import ./meetings { details_of }
 import ./overview
 import ./results
 import ./attendance
+import ./carrying
+import ./planning
 
 // The number of a student, a question or a choice, less one.
 type Index = Int where 0 <= it <= 2
@@ -30,11 +32,17 @@ type Step =
   | miss(student: Index, question: Index, is_missed: Bool)  // the talk that has this question
   | give(question: Index, is_given: Bool)
   | strike(question: Index, is_struck: Bool)
+  | carry(question: Index)
+  | remove_copy(question: Index)
   | restart
 
 type Steps = List<Step> where it.size <= 9
 
+data Carried { part: Int, presenter: Int, entries: List<Entry> }
+
 data Model {
+  draft_id: Text,  // a later meeting, to which talks are carried
+  copies: List<Carried> = [],
   stage: Stage = :first_round,
   presenters: [Int; 2] = [0, 1],
   right: [Int; 3] = [1, 2, 3],
@@ -84,6 +92,10 @@ fn Model.strike(self, question: Int) -> Strike? {
 
 fn Model.is_corrected(self, question: Int) -> Bool {
   @mark(question) is not none or @struck[question] != @struck_at_closing[question]
+}
+
+fn Model.place_of_copy(self, question: Int) -> Size? {
+  @copies.find_where(it => it.part == question / 2)
 }
 
 const all: [Int] = [0, 1, 2]
@@ -145,8 +157,9 @@ fn take_step(lab: Lab, edit model: Model, step: Step) {
     }
     :give(question, is_given) => {
       marking = Server.parts.set_given(lab.id, [lab.theory, lab.method][question / 2], is_given)
-      expect head.post_call(marking).status() == if is_under_way { 200 } else { 400 }
-      if is_under_way { model.is_given[question / 2] = is_given }
+      is_allowed = is_under_way and not (is_given and model.place_of_copy(question) is not none)
+      expect head.post_call(marking).status() == if is_allowed { 200 } else { 400 }
+      if is_allowed { model.is_given[question / 2] = is_given }
     }
     :strike(question, is_struck) => {
       reason: Reason? = if is_struck { "Unclear" } else { none }
@@ -157,6 +170,23 @@ fn take_step(lab: Lab, edit model: Model, step: Step) {
 
       lab.strike(question + 1, reason)
       model.struck[question] = is_struck
+    }
+    :carry(question) => {
+      part = question / 2
+      call = Server.carrying.carry_over(lab.id, [lab.theory, lab.method][part], model.draft_id)
+      is_allowed = not model.is_given[part] and model.place_of_copy(question) is none
+      expect head.post_call(call).status() == if is_allowed { 200 } else { 400 }
+      entries = all
+        .filter(it => it / 2 == part)
+        .map(it => entry_of(prompt_of(it, model.versions[it]), model.right[it]))
+      if is_allowed {
+        model.copies.push(Carried { part, presenter: model.presenters[part], entries })
+      }
+    }
+    :remove_copy(question) => {
+      place = model.place_of_copy(question) else return
+      head.send(Server.parts.remove(model.draft_id, seen_part(head, model.draft_id, place)))
+      _ = model.copies.remove(place)
     }
     :restart => {
       kill()
@@ -207,6 +237,15 @@ fn compare_results(lab: Lab, model: Model) {
   }
 }
 
+fn compare_copies(lab: Lab, model: Model) {
+  talks = lab.head.send(Server.meetings.agenda(model.draft_id)).talks
+  expect talks.map(talk => "{talk.part.outline.title} by {talk.presenter else "nobody"}")
+    == model.copies.map(it => "{["Theory", "Method"][it.part]} by {names[it.presenter]}")
+  written = lab.head.send(Server.questions.list(model.draft_id))
+  expect written.map(it => it.entry) == model.copies.flat_map(it => it.entries)
+  expect written.all(it => it.struck_for is none)
+}
+
 // Closing is refused until each given talk's presenter is no longer marked as missing it.
 fn settle_absent_presenters(lab: Lab, edit model: Model) {
   for part, presenter in copy model.presenters {
@@ -224,7 +263,7 @@ test "a meeting goes as a plain model says" (choices: [[Index?; 9]; 2], steps: [
   set_time_limit(2m)
   play(() => {
     lab = Lab(:first_round)
-    var model = Model {}
+    var model = Model { draft_id: lab.head.send(Server.planning.add(details_of("Pinning"))) }
     for at, stage in Stage.all[1..] {
       if stage is :closed { settle_absent_presenters(lab, edit model) }
       lab.move_on_to(stage)
@@ -246,6 +285,9 @@ test "a meeting goes as a plain model says" (choices: [[Index?; 9]; 2], steps: [
       for step in steps[at] { take_step(lab, edit model, step) }
     }
 
+    // The steps alone would seldom carry a talk that wasn't given.
+    take_step(lab, edit model, :carry(0))
     compare_results(lab, model)
+    compare_copies(lab, model)
   })
 }
