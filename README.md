@@ -1,6 +1,6 @@
 # Graded on Your Listeners
 
-A web app for a lab's reading group. The head divides a paper into parts, gives each to a student, and writes a few questions on it. Everyone answers before the meeting, listens to the talks, and answers again. Listeners then see their own gains. Presenters see how many wrong answers became right, how many right ones became wrong, and what to explain better. So that a score is fair, the head can mark that a student missed a talk, that a talk wasn't given, or that a question is struck.
+A web app for a lab's reading group. The head divides a paper into parts, gives each to a student, and writes a few questions on it. Everyone answers before the meeting, listens to the talks, and answers again. Listeners then see their own gains. Presenters see how many wrong answers became right, how many right ones became wrong, and what to explain better. So that a score is fair, the head can mark that a student missed a talk, that a talk wasn't given, or that a question is struck. A talk that wasn't given can be carried over to another meeting, with its questions and key.
 
 NOTES.md has the rules. One limit is worth knowing: a result is shown however few listeners it has. With one listener, or several who all answered alike, a presenter who knows who took part can tell what they answered. In the same way, their number of listeners can show that someone wasn't counted.
 
@@ -40,10 +40,17 @@ About writing questions (src/questions.stet):
 About marks (src/attendance.stet, src/parts.stet and src/strikes.stet):
 - Setting a mark or taking it back saves just that, and changes no answer, solution or other mark.
 - From opening until closing, a head's "Not given" is accepted for any part, and a missed talk for anyone who can be marked. Who that is, and that a strike is accepted, are only tested.
+- In that time, taking back "Not given" is refused exactly when another meeting has the talk, and hasn't marked it so too.
+
+About carrying a talk over (src/carrying.stet):
+- It's accepted exactly when the talk is marked "Not given", the chosen meeting hasn't opened and doesn't have it, and it isn't due and wasn't given at any other. A refusal changes nothing.
+- The copy is that meeting's last part, with the same title and pages. It has the same presenter exactly when they're still a student who isn't disabled. It has just the original's questions, in order, with the same wording, right answers and explanations, and no strike or correction is added.
+- That meeting keeps its own parts, questions and solutions, and whoever sits out the first meeting sits it out too. No other meeting or key changes, and no answer or missed talk, so no closed meeting's results do.
+- That everyone starts blank on the copy is only tested, since it rests on its questions' ids being new.
 
 About answering (src/answers.stet and src/people.stet):
 - A pick is accepted exactly when it's from a student who isn't sitting out, in the round that's open, for the question's present wording, and is one of its choices or "I don't know". So no mark refuses one. It's then saved, and no other answer changes, theirs or anyone's. A refused pick changes nothing. A student who asks for their picks gets the saved ones.
-- A head who is made a student sits out every meeting that hasn't closed. That's proved of the one function that changes a role, and the compiler checks that there's no other, apart from adding a head at a start.
+- A head who is made a student sits out every meeting that hasn't closed, and is noted as sitting out each closed one that has a talk to carry over. That's proved of the one function that changes a role, and the compiler checks that there's no other, apart from adding a head at a start.
 
 About results (src/figures.stet says what each figure has to be):
 - A student gets a meeting's results exactly when it has closed. They're worked out from that meeting's key and saved answers, with each student who answered counted once, and the rounds the right way round.
@@ -57,10 +64,10 @@ About results (src/figures.stet says what each figure has to be):
 About secrets (src/secrecy.stet, src/private_results.stet and src/withheld_key.stet). These cover all eight calls that a student can make, other than to sign in or out or to set a password, and compare refusals too:
 - Until a meeting closes, neither its saved key and strikes, nor anyone else's answers and missed talks, make any difference to what a student is sent.
 - After that, someone else's answers and missed talks only make a difference on the parts that the student presented. So they learn nothing of another presenter's result, beyond their own answers. A presenter's counts have no names, but with a single listener they are that person's answers.
-- Even after closing, the solutions, explanations and strikes of a talk that wasn't given make no difference to what a student is sent.
+- Even after closing, the solutions, explanations and strikes of a talk that wasn't given make no difference to what a student is sent. A copy that's carried over has solutions of its own, which are shown when it has been given and its meeting has closed.
 - A student's list and agenda never show a draft (src/meetings.stet).
 
-These don't stop a head's mutation from copying the key to where students can read it. That's ruled out only for the two that are given a solution to save, and those that set a mark.
+These don't stop a head's mutation from copying the key to where students can read it. That's ruled out only for the two that are given a solution to save, those that set a mark, and carrying a talk over.
 
 The compiler checks that only eight functions can look inside a key, a sheet of answers or a student's missed talks: those that read a closed meeting, a student's own answers and own marks, a head's key, a head's count of answers and a head's view of the marks, and `State.rules` and `State.invariants`.
 
@@ -68,23 +75,23 @@ The compiler checks that only eight functions can look inside a key, a sheet of 
 
 - Every change that makes someone a student is refused unless they sit out the meetings that haven't closed. This backs up the proof above.
 - A head who is added at a start is added with a head's role, which is how the rule on names knows to let them off.
-- A new part or question never gets an id that its meeting is using. That a removed question's id never comes back rests on Stet's store.
+- A new part or question never gets an id that its meeting is using. A talk that's carried over keeps its part's id, and its questions get new ones. That a removed question's id never comes back rests on Stet's store.
 
 ## What's only tested
 
-- That those eight calls are all of a student's. A test goes through the server's routes, and fails on any other that a student can use, unless it's listed as not being about meetings. That the listed ones give nothing away, and that nothing else shows that a draft exists, what someone's address is, or that a presenter has been disabled, is tested by playing a scene twice with a different secret.
+- That those eight calls are all of a student's. A test goes through the server's routes, and fails on any other that a student can use, unless it's listed as not being about meetings. That the listed ones give nothing away, and that nothing else shows that a draft exists or has been given a talk, what someone's address is, or that a presenter has been disabled, is tested by playing a scene twice with a different secret.
 - That only heads can use the heads' queries, that their valid edits are accepted, and that those to a meeting's details and parts are saved as they were typed. That a deletion is stopped if it would take another head's new work, a closing if a part or one of its marks has changed since it was listed, and a strike if it would undo another head's. The limits on a strike's reason.
 - Which names count as the same, that a refused invitation adds nobody and sends no mail, and which parts "Still to do" names.
-- The lab's standings over time, the order of a history, the counts of who has answered on a head's roster and a student's first screen, that a student is sent their own marks, and who may be given a part. Generated meetings compare the standings and the results with a plain model.
+- The lab's standings over time, the order of a history, the counts of who has answered on a head's roster and a student's first screen, that a student is sent their own marks, and who may be given a part. Generated meetings compare the standings, the results and the talks that are carried over with a plain model.
 - Everything on the page, including the advice, the shares of right answers and a student's totals over time. The tests read each score, table and drawing back, and compare it with figures that were worked out by hand.
 - That no request panics or gets a 500, by a search through generated requests.
-- Lost and late requests, screens that are out of date, answers that race the meeting's opening, a mark that races its closing, people who ask for one name at once, and a crash or a failing disk during an answer.
+- Lost and late requests, screens that are out of date, answers that race the meeting's opening, a mark that races its closing, people who ask for one name at once, heads who carry a talk over at once or as its new meeting opens, and a crash or a failing disk during an answer or a carrying over.
 
 ## Finding your way
 
 - src/ is the server. Start with meeting.stet and state.stet for the data and its rules, access.stet for who may see what, and scoring.stet for the results. routes.stet lists the files that the page calls. figures.stet, saved_rows.stet, secrecy.stet, private_results.stet and withheld_key.stet are only for proofs.
 - site/src/ is the page, which starts in app.stet. share/ has the types that both sides use.
-- The page uses Stet's look, data_table, sortable, dialog, menus, tabs, toasts, avatar and icons. The counts for each choice are a bar chart and not a data_table, since they have nothing to sort or filter. The list for marking who missed a talk isn't one either, since its boxes have to wrap under each name on a phone. The question before closing is a dialog of its own, since `dialog.confirm` can't hold a list. The charts are drawn by hand, as Stet has no part for them.
+- The page uses Stet's look, data_table, sortable, dialog, menus, tabs, toasts, avatar and icons. The counts for each choice are a bar chart and not a data_table, since they have nothing to sort or filter. The list for marking who missed a talk isn't one either, since its boxes have to wrap under each name on a phone. The question before closing is a dialog of its own, since `dialog.confirm` can't hold a list. The meetings to carry a talk to are radio buttons, since there are only a few, and a select could fall to another if the picked one opened meanwhile. The charts are drawn by hand, as Stet has no part for them.
 
 ## Putting it online
 Stet's pages are experimental. For a hosting service, run `stet release --verify --target x86_64-linux-gnu` and then `stet deploy docker`, which adds a Dockerfile and out/backup. Ship everything in out/, and give it these settings. `stet doc DEPLOY BACKUPS` has the rest.
