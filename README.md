@@ -16,58 +16,63 @@ Open http://127.0.0.1:8081, sign in with those, and invite your students on the 
 
 ## What's proved
 
-The proofs are about the server's queries and mutations, and only about calls that return. They take Stet's store and sign-in on trust, and say nothing of timing or of the page.
+The proofs are about what the server saves and sends, and only about calls that return. They take Stet's store and sign-in on trust, and say nothing of timing or of the page.
 
-For every mutation, including any that's added later (src/state.stet and src/validity.stet):
+A meeting's *key* holds each question's *solution*, which is its right answer and explanation. A former head who *sits out* a meeting can't answer its questions.
+
+For every change, including any kind that's added later (src/state.stet and src/validity.stet):
 - Only a head can change a meeting, its key, or someone else's name.
 - Nobody gets a name that someone else has, unless it was already theirs, or they're a head who is added at a start. Which names count as the same is only tested.
 - A meeting goes through its stages in order, and only moves on if it has a part, and each part has a presenter and a question. It isn't published or opened while a presenter is disabled or is a head.
-- However often a closed meeting's key changes, it keeps which choice was right at closing. No correction is noted before closing.
+- However often a closed meeting's key changes, it keeps which choice was right at closing. A change before closing isn't recorded as a correction.
 - Only a head can mark a missed talk or "Not given", or take that back, and only from opening until closing. A meeting doesn't close while a presenter is marked as missing their own talk, unless it wasn't given.
 - Only a head can strike a question, and not before opening. However often a closed meeting's strikes change, it keeps which questions were struck at closing.
-- Once it has opened, it can't be deleted, its questions can't change, and it can't gain or lose a part, or leave one without a presenter. Once it has closed, its parts and presenters can't change at all.
-- Each question belongs to just one part, and has a solution that's one of its choices. A reworded question gets a new version. A new release also checks the parts and solutions in the data that it finds, and won't start if they're wrong.
+- Once a meeting has opened, it can't be deleted, its questions can't change, and it can't gain or lose a part, or leave one without a presenter. Once it has closed, its parts and presenters can't change at all.
+- Each question belongs to just one part, and has a solution that's one of its choices. A reworded question gets a new version, so earlier answers to it don't count. A new release also checks the parts and solutions in the data that it finds, and won't start if they're wrong.
 - First answers can be given or changed only during the first round, so they lock when the meeting opens. The same goes for second answers and the second round.
 - A student answers only for themselves. Neither a head nor a student who is sitting out can answer, even by a request that began before their role changed, and nobody stops sitting a meeting out.
 
 About names and stages (src/account.stet and src/planning.stet):
-- The function that saves a new or changed name accepts it exactly when it's that person's already, or nobody's. No other name changes.
-- A head's move to the next stage is refused only for the reasons above. So a meeting that has opened can close, whatever has become of its presenters' accounts.
+- The function that saves a name accepts it exactly when it's that person's already, or nobody's. No other name changes.
+- A head's move to the next stage is refused only for the reasons above. So once a meeting has opened, a presenter's account can't hold it up. Closing first checks that the parts and marks are as the head saw them, and that check is only tested.
 
 About writing questions (src/questions.stet):
 - When a head adds or edits a question, the solution that they typed is saved in the key, and nowhere else. What students can read gets only the wording, and no other question or solution changes. A question keeps its version, and so its answers, unless its wording has changed.
 
 About marks (src/attendance.stet, src/parts.stet and src/strikes.stet):
 - Setting a mark or taking it back saves just that, and changes no answer, solution or other mark.
-- From opening until closing, a head's "Not given" is accepted for any part, and a missed talk for anyone who can be marked. Who that is, and that a strike is accepted, are only tested.
-- In that time, taking back "Not given" is refused exactly when another meeting has the talk, and hasn't marked it so too.
+- From opening until closing, a head can mark any talk "Not given", or as missed by anyone on the meeting's list. Who is on that list, and that a strike is accepted, are only tested.
+- In that time, taking back "Not given" is refused exactly when the talk is due at another meeting, or was given there.
 
 About carrying a talk over (src/carrying.stet):
-- It's accepted exactly when the talk is marked "Not given", the chosen meeting hasn't opened and doesn't have it, and it isn't due and wasn't given at any other. A refusal changes nothing.
+- It's accepted exactly when the talk is marked "Not given", the chosen meeting hasn't opened and doesn't have it, and every other meeting that has it has marked it "Not given" too. A refusal changes nothing.
 - The copy is that meeting's last part, with the same title and pages. It has the same presenter exactly when they're still a student who isn't disabled. It has just the original's questions, in order, with the same wording, right answers and explanations, and no strike or correction is added.
-- That meeting keeps its own parts, questions and solutions, and whoever sits out the first meeting sits it out too. No other meeting or key changes, and no answer or missed talk, so no closed meeting's results do.
+- That meeting keeps its own parts, questions and solutions. Every answer, missed talk, other meeting and other key stays as it was, so no closed meeting's results change.
+- Whoever sits out the first meeting sits out the chosen one too, whether or not they could read this talk's key.
 - That everyone starts blank on the copy is only tested, since it rests on its questions' ids being new.
 
 About answering (src/answers.stet and src/people.stet):
 - A pick is accepted exactly when it's from a student who isn't sitting out, in the round that's open, for the question's present wording, and is one of its choices or "I don't know". So no mark refuses one. It's then saved, and no other answer changes, theirs or anyone's. A refused pick changes nothing. A student who asks for their picks gets the saved ones.
-- A head who is made a student sits out every meeting that hasn't closed, and is noted as sitting out each closed one that has a talk to carry over. That's proved of the one function that changes a role, and the compiler checks that there's no other, apart from adding a head at a start.
+- A head who is made a student sits out every meeting that hasn't closed. They also count as sitting out each closed one with a talk that wasn't given, in case it's carried over. The compiler checks that a role can't be changed by a way that skips this.
+- It isn't proved that those who sit out are just those who could read the key. After a talk is carried over, that can be wrong in either direction, as REVIEWS.md shows.
 
 About results (src/figures.stet says what each figure has to be):
-- A student gets a meeting's results exactly when it has closed. They're worked out from that meeting's key and saved answers, with each student who answered counted once, and the rounds the right way round.
+- A student gets a meeting's results exactly when it has closed. They're worked out from that meeting's key and saved answers, with each student who answered counted once, and first and second answers never swapped.
 - An answer counts exactly when its student answered that question in both rounds, at its present wording, and neither presented nor missed the talk, the talk was given, and the question isn't struck.
-- A presenter gets a report on each talk that they gave and no other. Its four counts, for the part and for each question, are exactly those of the answers that count. So are its number of listeners and its counts for each choice.
+- A presenter gets a report on each talk that they gave and no other. Of the answers that count, it says exactly how many became right, became wrong, stayed right and stayed wrong, for the talk and for each question. Its number of listeners and its counts for each choice are exact too.
 - A listener's gains follow the same rule, and the answers that they review are their own, beside the saved key, on the talks that were given.
-- A head's overview has those same figures for every given talk and every student who answered, and the room's total is the sum of the parts. A student's history has every closed meeting at which they gave a talk, or their answers count or counted at closing, with the right counts in each row.
-- Each question in a result comes with the choice that was right at closing, exactly when another is right now. It also says whether it's struck, with the reason, and whether it was at closing. A student's results, each row of their history and a head's overview have the number of the given talks' questions that differ from closing in either way, and the lab's standings list each meeting that has any. On every other question, each answer counts just as it did at closing. That the page shows these is only tested.
+- A head's overview has those same figures for every given talk and every student who answered, and the room's total is the sum of the parts. A student's Progress has the right counts for every closed meeting at which they gave a talk, or had an answer that counts now or counted at closing.
+- A question in a result names the choice that was right at closing, exactly when another is right now. It also says whether it's struck and why, and whether it was struck at closing.
+- A question on a given talk counts as corrected if its right answer, or whether it's struck, differs from closing. A meeting's results, and both a student's and the lab's Progress, say how many it has. On every other question, each answer counts just as it did at closing.
 - A score is within half a point of the true rise. A gain is never scored as a loss, nor a loss as a gain, and there's no score exactly when nothing counted.
 
 About secrets (src/secrecy.stet, src/private_results.stet and src/withheld_key.stet). These cover all eight calls that a student can make, other than to sign in or out or to set a password, and compare refusals too:
 - Until a meeting closes, neither its saved key and strikes, nor anyone else's answers and missed talks, make any difference to what a student is sent.
 - After that, someone else's answers and missed talks only make a difference on the parts that the student presented. So they learn nothing of another presenter's result, beyond their own answers. A presenter's counts have no names, but with a single listener they are that person's answers.
-- Even after closing, the solutions, explanations and strikes of a talk that wasn't given make no difference to what a student is sent. A copy that's carried over has solutions of its own, which are shown when it has been given and its meeting has closed.
-- A student's list and agenda never show a draft (src/meetings.stet).
+- Even after closing, the solutions, explanations and strikes of a talk that wasn't given make no difference to what a student is sent. But once a copy has been given and its meeting has closed, students see the copy's key, which is the same unless a head has edited one of them.
+- A draft is never in a student's list of meetings, and they can't open one (src/meetings.stet).
 
-These don't stop a head's mutation from copying the key to where students can read it. That's ruled out only for the two that are given a solution to save, those that set a mark, and carrying a talk over.
+These proofs wouldn't catch a head's change that copied the key to where students can read it. That's ruled out only for adding or editing a question, setting a mark, and carrying a talk over.
 
 The compiler checks that only eight functions can look inside a key, a sheet of answers or a student's missed talks: those that read a closed meeting, a student's own answers and own marks, a head's key, a head's count of answers and a head's view of the marks, and `State.rules` and `State.invariants`.
 
@@ -82,7 +87,8 @@ The compiler checks that only eight functions can look inside a key, a sheet of 
 - That those eight calls are all of a student's. A test goes through the server's routes, and fails on any other that a student can use, unless it's listed as not being about meetings. That the listed ones give nothing away, and that nothing else shows that a draft exists or has been given a talk, what someone's address is, or that a presenter has been disabled, is tested by playing a scene twice with a different secret.
 - That only heads can use the heads' queries, that their valid edits are accepted, and that those to a meeting's details and parts are saved as they were typed. That a deletion is stopped if it would take another head's new work, a closing if a part or one of its marks has changed since it was listed, and a strike if it would undo another head's. The limits on a strike's reason.
 - Which names count as the same, that a refused invitation adds nobody and sends no mail, and which parts "Still to do" names.
-- The lab's standings over time, the order of a history, the counts of who has answered on a head's roster and a student's first screen, that a student is sent their own marks, and who may be given a part. Generated meetings compare the standings, the results and the talks that are carried over with a plain model.
+- That a student is sent every published meeting with its saved questions, and that each figure has the right person's name beside it.
+- The lab's standings over time, the order of a student's Progress, the counts of who has answered on a head's roster and a student's first screen, that a student is sent their own marks, and who may be given a part. Generated meetings compare the standings, the results and the talks that are carried over with a plain model.
 - Everything on the page, including the advice, the shares of right answers and a student's totals over time. The tests read each score, table and drawing back, and compare it with figures that were worked out by hand.
 - That no request panics or gets a 500, by a search through generated requests.
 - Lost and late requests, screens that are out of date, answers that race the meeting's opening, a mark that races its closing, people who ask for one name at once, heads who carry a talk over at once or as its new meeting opens, and a crash or a failing disk during an answer or a carrying over.
