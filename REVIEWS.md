@@ -25,3 +25,31 @@ I saw each of these. NOTES.md names the first two.
 4. **Carrying from the first meeting again brings back a key that was mended in the copy.** Q3's key was changed from A to B in Pinning, where Method again wasn't given. Carrying it from Vortices to Flux gave A, with no hint that Pinning's differs.
 
 With one listener, a presenter can read off that person's answers, as README.md says. The owner has already accepted that.
+
+## 2027-01-09, second review, at faaf9ee
+
+The code hasn't changed since the review above, so its findings stand. This one looked at the older features, mostly by driving the built server in Chromium.
+
+### What was tried
+- **Answering.** I tried Back and reload across a round or an answer from another device, a rewording under an open sheet, clicks before the script had loaded, arrow keys, eight tabs, and another account signing in on the same browser. No answer went to the wrong round, wording or person. A student's open page got no bytes when the key changed or someone else was marked.
+- **A head's screens.** I tried two question forms at once, an added choice as the key, odd spaces, a form left unsaved or open as the meeting opened, being demoted or disabled on the key's screen, Back after signing out, odd years, five time zones, and long names and titles on a phone.
+- **Accounts.** I tried repeated, withdrawn and disabled invitations, odd addresses, 40 invitations in a row, and restarts after a change of password or of ADMIN_EMAIL.
+- **Size and storage.** With 30 students and 150 closed meetings, Progress and results each took under 0.1 s, and the lab's totals were the same after a kill. A second server on the same data was refused. With its data file cut short, the server started from what was left, and said so in its log.
+
+### Bugs
+1. **What a head typed about the key can show on the meeting's screen, which is the one that's projected.**
+   - Input: during the second round, press "Strike…" on the key's screen, and type the reason "Both A and B are right". Without saving, press "Go to the meeting", then "Questions and key", and then "Go to the meeting" again.
+   - Right answer: the meeting's screen shows nothing of the reason. NOTES.md says that it's "safe to project", since the key and the strikes are on a screen of their own. SPEC.md lets no student see the key before the second round closes.
+   - What it did: a notice came up on the key's screen, and followed to the meeting's screen: "This page has changed, and your text may not have been saved. You had typed: “Both A and B are right”". It was still there a minute later.
+   - The same happens with "Why it's right", and after reloading the key's screen. It can also come up for the first time on the meeting's screen. Save an explanation while offline, and press Back. About 30 seconds later it's quoted there, and it stays once the network is back.
+2. **The question before closing cuts off the list of who missed a talk.**
+   - Input: mark Cy Petrov, Di Nakamura, Ed Fernández, Fay Lindqvist and Gil Raman as missing Theory. Press "Close and show results".
+   - Right answer: all five can be read. NOTES.md says that this question lists who missed each part, and it's the last check before those marks are final.
+   - What it did: in a window 1280 pixels wide, it shows "Missed by Cy Petrov, Di Nakamura, Ed Fernández, Fay Lind…". Gil isn't shown, and the line doesn't wrap, scroll or have a tooltip. It's the same at 1920 pixels. At 390 it ends at "Ed Fern…", and a long presenter's name is cut off too. So if Gil was marked by mistake, the head can't see that here, and his answers on Theory are left out for good.
+
+### For the owner to decide
+I saw each of these. NOTES.md has the rules behind the first three.
+1. **Mending a typo can cost answers, and the results then blame the student.** Cy answered in the first round. The head changed "Waht" to "What" and opened the meeting, and Cy answered again in the second round. The results said "Not counted: skipped a round", and "you didn't answer any question on another's part in both rounds", with no word of the rewording.
+2. **"Make a student" asks nothing, and can't be undone.** Di was invited as a head by mistake, and was made a student before she had chosen a password. She was then shut out of the open meeting, as one who "could read this meeting's key". "Make a head" asks first, but doesn't mention this.
+3. **Two names can look just the same where no address is shown.** Bo renamed himself "cy" with a zero-width space after it. "Who missed a talk" then listed "cy" twice, with nothing to tell them apart.
+4. **A disabled head's invitations still work.** Ed invited another address as a head, and was then disabled. Its link still set a password. So whoever removes a head has to look for their invitations too, and the People screen doesn't say who sent one.
