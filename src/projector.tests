@@ -1,9 +1,13 @@
 // A meeting's screen is projected, so nothing that's typed on the key's screen may follow a head
 // there.
+import calls { Seen }
 import test_tabs { BrowserTab, css }
 import server/scenarios { wait }
+import ../share/question { Solution }
+import ../share/stage { Stage }
 import ./helpers { Lab }
 import ./main { play }
+import ./questions { Entry }
 
 with scenarios, test_tabs
 
@@ -60,5 +64,119 @@ test "a head who has left the key's screen is told that a save failed, but not w
     wait(1m)
     expect tab.is_visible("Who has answered") and not shows_secret(tab)
     expect tab.screen().contains("may not have been saved")
+  })
+}
+
+// ## Any field, and any way of leaving it
+
+// Even once they're saved, none of these is on a head's other screens before closing.
+table Typed       | stage: Stage  | button: Str                | field: Str       | save: Str {
+  reason          | :second_round | "Strike Q1"                | "Reason"         | "Strike"
+  explanation     | :second_round | "Edit Q1"                  | "Why it's right" | "Save"
+  prompt          | :first_round  | "Edit Q1"                  | "Question"       | "Save"
+  choice          | :first_round  | "Edit Q1"                  | "Choice A"       | "Save"
+  new_explanation | :first_round  | "Add a question on Theory" | "Why it's right" | "Add question"
+  pages           | :first_round  | "Edit Theory"              | "What to read"   | "Save"
+}
+
+type Sending = unsent | sent | offline | lost_reply | late
+
+type Move =
+  | to_meeting
+  | to_key
+  | to_people
+  | back
+  | back_and_forward
+  | toggle_dialog
+  | reload
+  | new_tab
+  | pause
+  | come_online
+  | edit_elsewhere
+  | remove_elsewhere
+  | move_on_elsewhere
+
+type Moves = List<Move> where it.size <= 6
+
+fn follow(tab: BrowserTab, link: Str) {
+  if tab.is_visible(link) and tab.count(css("dialog")) == 0 { tab.click(link) }
+}
+
+fn make_move(lab: Lab, edit tab: BrowserTab, move: Move) {
+  match move {
+    :to_meeting => follow(tab, "Go to the meeting")
+    :to_key => follow(tab, "Questions and key")
+    :to_people => follow(tab, "People")
+    :back => if tab.address() != lab.address { tab.back() }
+    :back_and_forward => if tab.address() != lab.address {
+      tab.back()
+      check_screen(tab)
+      tab.forward()
+    }
+    :toggle_dialog => if tab.count(css("dialog")) > 0 {
+      tab.press("escape")
+    } else {
+      follow(tab, "Edit details")
+    }
+    :reload => {
+      tab.set_network(:ok)
+      tab.reload()
+    }
+    :new_tab => {
+      tab.set_network(:ok)
+      tab.close()
+      tab = open_key(lab)
+    }
+    :pause => wait(35s)
+    :come_online => tab.set_network(:ok)
+    :edit_elsewhere => {
+      wording = lab.head.send(Server.questions.list(lab.id))[0].entry.wording
+      lab.change_question(1, Entry {
+        wording,
+        solution: Solution { choice_id: 2, explanation: secret },
+      })
+
+      if lab.stage().has_opened() { lab.strike(1, secret) }
+    }
+    :remove_elsewhere => {
+      written = lab.head.send(Server.questions.list(lab.id))
+      if lab.stage() is :first_round and written[0].id == lab.question_ids[0] {
+        lab.head.send(Server.questions.remove(lab.id, Seen.of(written[0])))
+      }
+    }
+    :move_on_elsewhere => lab.move_on_to(:second_round)
+  }
+}
+
+fn check_screen(tab: BrowserTab) {
+  if tab.is_visible("Go to the meeting") { return }
+  expect not shows_secret(tab) and not tab.screen().lower_ascii().contains("strike")
+}
+
+test "only the key's screen ever shows what was typed on it" (
+  typed: Typed,
+  sending: Sending,
+  moves: Moves,
+) {
+  set_time_limit(5m)
+  play(() => {
+    lab = Lab(typed.stage)
+    var tab = open_key(lab)
+    tab.click(typed.button)
+    tab.type(typed.field, secret)
+    match sending {
+      :unsent | :sent => {}
+      :offline => tab.set_network(:offline)
+      :lost_reply => tab.set_network(:lost_reply(100), optional: true)
+      :late => tab.set_network(:late_request(1s), optional: true)
+    }
+
+    if sending is not :unsent { tab.click(typed.save) }
+
+    // The moves alone would seldom come back to the key's screen and leave it again.
+    for move in moves + [:pause, :come_online, :to_meeting, :to_key, :to_meeting] {
+      make_move(lab, edit tab, move)
+      check_screen(tab)
+    }
   })
 }
