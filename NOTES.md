@@ -23,6 +23,10 @@
 - Each question belongs to one part, and has a solution that's one of its choices.
 - Once the second round has closed, nobody can change who presented a part.
 
+### The projector
+- Before closing, a meeting's screen shows nothing of the key or of a strike, whether that's saved or not.
+- Nothing that's typed on the key's screen and left unsaved shows on another screen.
+
 ### Marks
 There are three: a student missed a talk, a talk wasn't given, and a question is struck.
 - Only a head can set a mark or take one back, and only once the meeting has opened.
@@ -81,6 +85,7 @@ There are three: a student missed a talk, a talk wasn't given, and a question is
 - A part can be given to another student until the second round closes. One student may present several parts, and a former head may present.
 - The question before "Close and show results" lists each part with its presenter, who missed it and whether it wasn't given, and says that these can't change afterward. If another head changes a part or one of those marks meanwhile, the closing is stopped once.
 - Heads see who has answered while a round is open, but no results, so a meeting's screen is safe to project. The key and the strikes are on a screen of their own, and results open on a tab that names nobody. A head's screen can show who missed a talk, and what a head projects is the head's choice.
+- Unsaved text on the key's screen is lost if a head leaves or reloads it. They're warned that it may not have been saved, in words that don't quote it, and a save that fails says so on whichever screen they've gone to. Once a tab has been at a key's screen, it quotes no lost typing from any screen until it's reloaded.
 - A student has finished a round once they've answered every question on the others' parts, leaving out in the second round the talks that they missed or that weren't given. Their first screen and the head's roster count just those, and their answer sheet counts every saved answer that's on it. A head may move on without waiting.
 - A head who is made a student sits out every meeting that wasn't closed by then, for good. That includes an invited head who is invited again as a student.
 - They also sit out any meeting that a talk is later carried to, if they could read its key as a head. That isn't known of someone who was made a student after the talk's meeting had closed, and before talks could be carried over.

@@ -67,6 +67,18 @@ test "a head who has left the key's screen is told that a save failed, but not w
   })
 }
 
+test "a page that hasn't been at a key's screen still quotes typing that would be lost" {
+  play(() => {
+    tab = Lab(:second_round).head.open_tab("/people")
+    tab.click("Meetings")
+    tab.click("New meeting")
+    tab.type("Paper's title", "Pinning")
+    tab.back()
+    tab.click("Meetings")
+    expect tab.screen().contains("You had typed: “Pinning”")
+  })
+}
+
 // ## Any field, and any way of leaving it
 
 // Even once they're saved, none of these is on a head's other screens before closing.
