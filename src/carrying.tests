@@ -245,6 +245,62 @@ test "a former head who could read a talk's key sits out the meeting that it's c
   })
 }
 
+test "a former head who left before a talk was written doesn't sit out where it's carried" {
+  play(() => {
+    (ed, ed_id) = invited("ed", :head)
+    earlier = Lab(:draft)  // only for its people
+    (head, id) = (earlier.head, earlier.head.send(Server.planning.add(details_of("Vortices"))))
+    head.send(Server.people.set_role(ed_id, :student))
+    method = head.send(Server.parts.add(id, outline_of("Method", id_of(head, "bo"))))
+    _ = head.send(Server.questions.add(id, method, q3()))
+    lab = Lab { ..earlier, id, method }
+    close_without(lab, [method])
+
+    before = draft(lab)
+    before.move_on_to(:first_round)
+    for student in [copy ed, copy lab.ann] { before.answer(student, :first, "2") }
+    pinning = carry(lab, before)
+    expect progress(pinning).has("ed 1 of 2")
+    pinning.answer(ed, :first, "-1")
+    pinning.move_on_to(:second_round)
+    pinning.answer(ed, :second, "3")
+    pinning.answer(lab.ann, :second, "2")
+    pinning.move_on_to(:closed)
+    expect scores(pinning).starts_with("Samples 50 of 2")
+  })
+}
+
+fn close_without(lab: Lab, part_ids: [Text]) {
+  lab.move_on_to(:talks)
+  for id in part_ids { lab.set_given(id, false) }
+  lab.move_on_to(:closed)
+}
+
+test "sitting out follows the talk whose key was read, and not the others at its meeting" {
+  play(() => {
+    ((ed, ed_id), lab, is_restarted) = (invited("ed", :head), vortices(), each(false, true))
+    lab.head.send(Server.people.set_role(ed_id, :student))
+    pinning = draft(lab)
+    samples = pinning.theory
+    for (from, part_id, to, may_answer) in [
+      (copy lab, copy lab.method, copy pinning, false),
+      (copy pinning, copy samples, draft(lab, "Flux"), true),
+      (copy pinning, copy lab.method, draft(lab, "Creep"), false),
+    ] {
+      if is_restarted {
+        kill()
+        start([])
+      }
+
+      lab.head.send(Server.carrying.carry_over(from.id, part_id, to.id))
+      to.move_on_to(:first_round)
+      status = ed.post_call(Server.answers.pick(to.slot(:first, 1), :unsure)).status()
+      expect status == if may_answer { 200 } else { 403 }
+      if to.id == pinning.id { close_without(pinning, [samples, lab.method]) }
+    }
+  })
+}
+
 test "a copy arrives whole or not at all, even if the server crashes or its disk fails" {
   set_time_limit(2m)
   play(() => {
