@@ -1,8 +1,7 @@
 # Notes
 
 ## Open questions
-- Is it right that a talk can be due at only one meeting at a time? The ticket on carrying over doesn't say. With two, the first to close would show students the key to questions that the other still asks. So a second copy is refused, and so is taking back "Not given", until the first copy is removed or marked "Not given" too.
-- Should a former head who could read a talk's key sit out the whole meeting that it's carried to? They do, since nobody answers questions whose key they could read, and sitting out has always been of a whole meeting and for good. So it lasts even if the copy is removed again.
+None.
 
 ## Rules that must always hold
 
@@ -39,12 +38,14 @@ There are three: a student missed a talk, a talk wasn't given, and a question is
 - Only a head can carry a talk over, only one that's marked "Not given", and only to a meeting that hasn't opened.
 - A copy arrives whole, with exactly the original's questions and key, or nothing changes.
 - Carrying a talk over changes no closed meeting's results, and erases no answer.
+- A talk is due at only one meeting at a time.
+- Carrying a talk over shuts out nobody who couldn't read that talk's key, apart from the limit on older data in README.md.
 
 ### Answers
 - My first answers lock when the meeting opens, and my second answers lock when the second round closes.
 - A valid pick is saved, and leaves my other answers as they were.
 - Nobody else can answer for me, or change what I answered.
-- Nobody who could read a meeting's key answers its questions.
+- Nobody answers a question whose key they could read, apart from that same limit.
 - My answer never counts for a wording that I didn't see.
 
 ### Results
@@ -88,7 +89,7 @@ There are three: a student missed a talk, a talk wasn't given, and a question is
 - Unsaved text on the key's screen is lost if a head leaves or reloads it. They're warned that it may not have been saved, in words that don't quote it, and a save that fails says so on whichever screen they've gone to. Once a tab has been at a key's screen, it quotes no lost typing from any screen until it's reloaded.
 - A student has finished a round once they've answered every question on the others' parts, leaving out in the second round the talks that they missed or that weren't given. Their first screen and the head's roster count just those, and their answer sheet counts every saved answer that's on it. A head may move on without waiting.
 - A head who is made a student sits out every meeting that wasn't closed by then, for good. That includes an invited head who is invited again as a student.
-- They also sit out any meeting that a talk is later carried to, if they could read its key as a head. That isn't known of someone who was made a student after the talk's meeting had closed, and before talks could be carried over.
+- They also sit out the whole of any meeting that a talk is later carried to, exactly when that talk had a question, at any meeting, at the moment when they were last made a student. That lasts even if the copy is removed, and doesn't pass to that meeting's other talks.
 - Only a student who is invited or active can be given a part, and an invitation can't be withdrawn from someone who has one.
 - Someone whose account is disabled can't sign in. Their answers and talks still count.
 - A meeting's day and time are those of the lab's own clock, with no time zone. They're only a plan: a head opens the meeting by hand.

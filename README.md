@@ -2,7 +2,11 @@
 
 A web app for a lab's reading group. The head divides a paper into parts, gives each to a student, and writes a few questions on it. Everyone answers before the meeting, listens to the talks, and answers again. Listeners then see their own gains. Presenters see how many wrong answers became right, how many right ones became wrong, and what to explain better. So that a score is fair, the head can mark that a student missed a talk, that a talk wasn't given, or that a question is struck. A talk that wasn't given can be carried over to another meeting, with its questions and key.
 
-NOTES.md has the rules. One limit is worth knowing: a result is shown however few listeners it has. With one listener, or several who all answered alike, a presenter who knows who took part can tell what they answered. In the same way, their number of listeners can show that someone wasn't counted.
+NOTES.md has the rules. Two limits are worth knowing.
+
+A result is shown however few listeners it has. With one listener, or several who all answered alike, a presenter who knows who took part can tell what they answered. In the same way, their number of listeners can show that someone wasn't counted.
+
+Earlier releases didn't save when a head was made a student. For someone who was made one before this release, and a talk that a meeting already had at the upgrade, carrying it from there goes by the old rule: they sit out the new meeting exactly when they were noted as sitting out that one. So they may be shut out though they never could read the talk's key. Or they may answer though they could, if they were made a student after its meeting had closed and before talks could be carried over. A talk that's added after the upgrade never shuts them out, and nobody stops sitting out a meeting. Going back to an earlier release takes a backup from before the upgrade.
 
 ## Starting it
 
@@ -48,13 +52,13 @@ About carrying a talk over (src/carrying.stet):
 - It's accepted exactly when the talk is marked "Not given", the chosen meeting hasn't opened and doesn't have it, and every other meeting that has it has marked it "Not given" too. A refusal changes nothing.
 - The copy is that meeting's last part, with the same title and pages. It has the same presenter exactly when they're still a student who isn't disabled. It has just the original's questions, in order, with the same wording, right answers and explanations, and no strike or correction is added.
 - That meeting keeps its own parts, questions and solutions. Every answer, missed talk, other meeting and other key stays as it was, so no closed meeting's results change.
-- Whoever sits out the first meeting sits out the chosen one too, whether or not they could read this talk's key.
+- Just those who are noted as having read this talk's key are added to the ones who sit the chosen meeting out. The copy has the same readers, and that meeting's other talks gain none.
 - That everyone starts blank on the copy is only tested, since it rests on its questions' ids being new.
 
 About answering (src/answers.stet and src/people.stet):
 - A pick is accepted exactly when it's from a student who isn't sitting out, in the round that's open, for the question's present wording, and is one of its choices or "I don't know". So no mark refuses one. It's then saved, and no other answer changes, theirs or anyone's. A refused pick changes nothing. A student who asks for their picks gets the saved ones.
-- A head who is made a student sits out every meeting that hasn't closed. They also count as sitting out each closed one with a talk that wasn't given, in case it's carried over. The compiler checks that a role can't be changed by a way that skips this.
-- It isn't proved that those who sit out are just those who could read the key. After a talk is carried over, that can be wrong in either direction, as REVIEWS.md shows.
+- A head who is made a student sits out every meeting that hasn't closed. Of the talks that could yet be carried over, they're noted as having read just those that then have a question at some meeting. Nothing changes for anyone else. The compiler checks that a role can't be changed by a way that skips this.
+- That no other change disturbs those notes is only tested, by generated histories, and so is how they're filled in for an earlier release's meetings.
 
 About results (src/figures.stet says what each figure has to be):
 - A student gets a meeting's results exactly when it has closed. They're worked out from that meeting's key and saved answers, with each student who answered counted once, and first and second answers never swapped.

@@ -266,7 +266,8 @@ test "a former head who left before a talk was written doesn't sit out where it'
     pinning.answer(ed, :second, "3")
     pinning.answer(lab.ann, :second, "2")
     pinning.move_on_to(:closed)
-    expect scores(pinning).starts_with("Samples 50 of 2")
+    cys = lab.cy.send(Server.results.mine(pinning.id)).presented[0].tally
+    expect cys.score() == 50 and cys.total() == 2
   })
 }
 

@@ -2,6 +2,7 @@
 // key, the answers and who missed a talk are kept elsewhere.
 import calls
 import time
+import server/store
 import ../share/question { Question }
 import ../share/stage { Round, Stage }
 import ./figures
@@ -32,6 +33,10 @@ pub data Outline { title: Title, pages: Line, presenter_id: Text? }
 // another meeting has the same id.
 pub data Part { key id: Text, outline: Outline, is_given: Bool = true }
 
+// A former head who could read a talk's key: it had a question, at some meeting, when they were
+// last made a student. They sit out any meeting that it's carried to.
+pub data Reader { part_id: Text, user_id: Text }
+
 // The parts are in the order of the talks.
 pub data Meeting {
   details: Details,
@@ -39,7 +44,39 @@ pub data Meeting {
   parts: List<Part> = [],
   questions: List<Question> = [],
   sitting_out: List<Text> = [],  // the ids of students who could read the key as heads
+  readers: List<Reader> = [],    // kept up for as long as `has_secret_key`
 }
+
+// Earlier releases didn't save when someone was made a student, and took whoever sat out a meeting
+// to have read all of its talks' keys. That stands for the talks that it had by then.
+pub Meeting is store.Row {
+  version = 2
+
+  fn upgrade(take old: MeetingV1) -> Meeting {
+    readers = old.parts.flat_map(part => {
+      old.sitting_out.map(user_id => Reader { part_id: part.id, user_id })
+    })
+
+    Meeting {
+      details: old.details,
+      stage: old.stage,
+      parts: old.parts,
+      questions: old.questions,
+      sitting_out: old.sitting_out,
+      readers,
+    }
+  }
+}
+
+data MeetingV1 {
+  details: Details,
+  stage: Stage = :draft,
+  parts: List<Part> = [],
+  questions: List<Question> = [],
+  sitting_out: List<Text> = [],
+}
+
+pub MeetingV1 is store.Row
 
 pub fn Part.is_presented_by(self, user_id: Str) -> Bool { @outline.presenter_id == user_id }
 
