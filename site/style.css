@@ -16,6 +16,10 @@
 main > .alert { max-width: none; margin-bottom: 1.25rem }
 .columns { align-items: start }
 
+/* The look cuts a list's small print short. Here it has names and titles, which have to be read whole. */
+.list small { white-space: normal }
+.list li > div, dialog p { overflow-wrap: anywhere }
+
 /* A meeting's screens have a narrow column beside the questions. */
 .with-aside { display: grid; gap: 2rem 3rem; grid-template-columns: minmax(0, 1fr); align-items: start }
 .with-aside > aside { padding: 3px; margin: -3px } /* so that scrolling it clips no focus ring */

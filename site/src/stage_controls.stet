@@ -93,7 +93,8 @@ view ClosingDialog(agenda: Agenda, unfinished: List<Text>, absent: List<Attendee
 
   <dialog.AlertDialog aria-label={@title} on.close={on.close()}>
     <form on.submit={await Server.planning.close(agenda.id, @decision.seen)}>
-      <h2>{@title}</h2>
+      // With the focus on a button, a long list would open scrolled to its end.
+      <h2 tabindex="-1" autofocus>{@title}</h2>
       <p>
         "Check who presented each part. The presenters can't change afterward. "
         "Nor can who missed a talk, or whether it was given."
