@@ -1,0 +1,50 @@
+// What a student's results say of an answer that a head's rewording discarded.
+import test_tabs { css }
+import server/scenarios { TestClient, kill, start }
+import ../share/stage { Round }
+import ./answers { Slot }
+import ./helpers { Lab }
+import ./main { play }
+import ./people { invited }
+import ./questions { entry_of }
+import ./results
+
+with scenarios, test_tabs
+
+const reworded = "Not counted: reworded after you answered"
+const skipped = "Not counted: skipped a round"
+const no_score = "None of your answers count, so you have no score as a listener."
+const never_both = "None of your answers count, since you didn't answer any question on another's part in both rounds."
+
+fn answer_new_q1(lab: Lab, student: TestClient, round: Round, choice: Int) {
+  student.send(Server.answers.pick(Slot { ..lab.slot(round, 1), version: 2 }, :choice(choice)))
+}
+
+// What their results as a listener say beside Q1, and then why they have no score, if they haven't.
+fn told(lab: Lab, student: TestClient) -> List<Text> {
+  tab = student.open_tab(lab.address)
+  if tab.is_visible("As a listener") { tab.click("As a listener") }
+  said = tab.texts(css(".question-top > :last-child"))[..1] + tab.texts(css("aside .empty"))
+  tab.close()
+  said
+}
+
+// Nothing new is saved for this, so it's a meeting that an earlier release closed too.
+test "a student whose answer was discarded isn't told that they skipped a round" {
+  play(() => {
+    (lab, di, ed) = (Lab(:first_round), invited("di").0, invited("ed").0)
+    for student in [copy lab.bo, copy lab.cy, copy di] { lab.answer(student, :first, "2") }
+    lab.change_question(1, entry_of("Q1, mended", 1))
+    answer_new_q1(lab, lab.bo, :first, 2)
+    lab.move_on_to(:second_round)
+    for student in [copy lab.bo, copy lab.cy, copy ed] { answer_new_q1(lab, student, :second, 1) }
+    lab.move_on_to(:closed)
+    kill()
+    start([])
+
+    theory = lab.ann.send(Server.results.mine(lab.id)).presented[0].tally
+    expect theory.score() == 100 and theory.total() == 1
+    expect told(lab, lab.cy) == [reworded, no_score]
+    expect told(lab, di) == [skipped, never_both] and told(lab, ed) == [skipped, never_both]
+  })
+}
