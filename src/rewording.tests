@@ -48,3 +48,41 @@ test "a student whose answer was discarded isn't told that they skipped a round"
     expect told(lab, di) == [skipped, never_both] and told(lab, ed) == [skipped, never_both]
   })
 }
+
+// ## Every way of answering
+
+type Mark = unmarked | presented | missed | struck
+
+// What's true of someone who answered Q1 before it was reworded, after that, or in the second
+// round.
+table truth(mark: Mark, before: Bool, after: Bool, second: Bool) -> List<Text> {
+  :presented | _     | _     | _     => ["Not counted: your part", never_both]
+  :missed    | _     | _     | _     => ["Not counted: missed this talk", no_score]
+  :struck    | _     | _     | _     => ["Not counted: struck", no_score]
+  _          | _     | _     | false => [skipped, never_both]
+  _          | _     | true  | true  => ["Wrong → right"]
+  _          | true  | false | true  => [reworded, no_score]
+  _          | false | false | true  => [skipped, never_both]
+}
+
+test "the reason that's given for not counting an answer is true" {
+  set_time_limit(2m)
+  play(() => {
+    (lab, mark) = (Lab(:first_round), Mark.all[each(0..4)])
+    (before, after, second) = (each(true, false), each(true, false), each(true, false))
+    if before { lab.answer(lab.cy, :first, "?") }
+    lab.change_question(1, entry_of("Q1, mended", 1))
+    if after { answer_new_q1(lab, lab.cy, :first, 2) }
+    lab.move_on_to(:second_round)
+    if second { answer_new_q1(lab, lab.cy, :second, 1) }
+    match mark {
+      :unmarked => {}
+      :presented => lab.give_part(0, lab.cy_id)
+      :missed => lab.mark_missed("cy", [lab.theory])
+      :struck => lab.strike(1, "Unclear")
+    }
+
+    lab.move_on_to(:closed)
+    expect told(lab, lab.cy) == truth(mark, before, after, second)
+  })
+}
