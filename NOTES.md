@@ -77,6 +77,7 @@ There are three: a student missed a talk, a talk wasn't given, and a question is
 - A meeting can't be published or opened until it has a part, and each part has a presenter and a question.
 - The head's "Still to do" names each part whose presenter is disabled or is a head. Students aren't told, and answering goes on meanwhile. A meeting that has already opened can go on to its close.
 - A head can still add, reword and remove questions during the first round. Rewording a question or its choices discards the answers to it, and students answer it again.
+- Results say why an answer doesn't count, by the first of these that's true: "your part", "missed this talk", "struck", "reworded after you answered" and "skipped a round". The fourth is for someone who answered in both rounds, but whose first answer was to an earlier wording. If that was on another's part, they aren't told that they didn't answer in both rounds.
 - Deleting a question, a part or a meeting is stopped once if another head has changed a part or a question in it since it was shown. New answers don't stop it.
 - A head can correct the key or its explanation at any time, even after closing. Results follow the key as it is now.
 - Where a right answer differs from what it was at closing, every result that shows the question marks it "Corrected after closing", and names the choice that was right then. The meeting's results say at the top how many questions were corrected, and both Progress screens say so of each such meeting.

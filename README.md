@@ -64,7 +64,7 @@ About results (src/figures.stet says what each figure has to be):
 - A student gets a meeting's results exactly when it has closed. They're worked out from that meeting's key and saved answers, with each student who answered counted once, and first and second answers never swapped.
 - An answer counts exactly when its student answered that question in both rounds, at its present wording, and neither presented nor missed the talk, the talk was given, and the question isn't struck.
 - A presenter gets a report on each talk that they gave and no other. Of the answers that count, it says exactly how many became right, became wrong, stayed right and stayed wrong, for the talk and for each question. Its number of listeners and its counts for each choice are exact too.
-- A listener's gains follow the same rule, and the answers that they review are their own, beside the saved key, on the talks that were given.
+- A listener's gains follow the same rule, and the answers that they review are their own, beside the saved key, on the talks that were given. Each says whether their first answer was to an earlier wording.
 - A head's overview has those same figures for every given talk and every student who answered, and the room's total is the sum of the parts. A student's Progress has the right counts for every closed meeting at which they gave a talk, or had an answer that counts now or counted at closing.
 - A question in a result names the choice that was right at closing, exactly when another is right now. It also says whether it's struck and why, and whether it was struck at closing.
 - A question on a given talk counts as corrected if its right answer, or whether it's struck, differs from closing. A meeting's results, and both a student's and the lab's Progress, say how many it has. On every other question, each answer counts just as it did at closing.

@@ -18,6 +18,7 @@ pub data Reviewed {
   strike: Strike?,
   first: Pick?,
   second: Pick?,
+  is_first_discarded: Bool,  // by a rewording
   change: Change?,
 }
 
@@ -62,6 +63,7 @@ fn reviewed(me: Student, part: Part, question: Question, key: Key) -> Reviewed {
     strike: key.strike_on(question),
     first: me.first.pick_for(question),
     second: me.second.pick_for(question),
+    is_first_discarded: me.first.has_discarded(question),
     change: scoring.change_on(me, part, question, key),
   }
 }
@@ -94,6 +96,8 @@ pub spec fn row_for(me: Student, part: Part, question: Question, key: Key) -> Re
     strike: figures.strike(key, question),
     first: me.first.pick_for(question),
     second: me.second.pick_for(question),
+    is_first_discarded: me.first.answers.get(question.id) is some(answer)
+      and answer.version != question.version,
     change: Change.all.first_where(change => scoring.shows(me, part, question, key, change)),
   }
 }

@@ -17,6 +17,11 @@ pub fn Sheet.pick_for(self, question: Question) -> Pick? {
   if answer.version == question.version { answer.pick } else { none }
 }
 
+// Whether the question was answered, but only in an earlier wording.
+pub fn Sheet.has_discarded(self, question: Question) -> Bool {
+  @answers.has(question.id) and @pick_for(question) is none
+}
+
 pub fn Sheet.count_answered(self, questions: [Question]) -> Size {
   questions.count(question => @pick_for(question) is not none)
 }

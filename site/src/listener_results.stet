@@ -38,7 +38,8 @@ pub view ListenerResults(agenda: Agenda, results: MyResults) {
 
 fn why_no_gains(agenda: Agenda, results: MyResults) -> Str {
   if agenda.talks.any(talk => talk.is_missed or not talk.part.is_given)
-      or results.review.any(it => is_struck(it.strike)) {
+      or results.review.any(it => is_struck(it.strike))
+      or results.review.any(it => is_lost_to_rewording(it) and not is_on_own_part(agenda, it)) {
     return "None of your answers count, so you have no score as a listener."
   }
 
@@ -48,7 +49,17 @@ fn why_no_gains(agenda: Agenda, results: MyResults) -> Str {
 fn why_not_counted(reviewed: Reviewed, talk: Talk) -> Str {
   if talk.is_mine { return "your part" }
   if talk.is_missed { return "missed this talk" }
-  if is_struck(reviewed.strike) { "struck" } else { "skipped a round" }
+  if is_struck(reviewed.strike) { return "struck" }
+  if is_lost_to_rewording(reviewed) { "reworded after you answered" } else { "skipped a round" }
+}
+
+// With no second answer, they skipped a round whatever became of their first.
+fn is_lost_to_rewording(reviewed: Reviewed) -> Bool {
+  reviewed.is_first_discarded and reviewed.second is not none
+}
+
+fn is_on_own_part(agenda: Agenda, reviewed: Reviewed) -> Bool {
+  agenda.talks.any(talk => talk.is_mine and talk.part.id == reviewed.question.part_id)
 }
 
 view ReviewedQuestion(reviewed: Reviewed, talk: Talk) {
