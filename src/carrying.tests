@@ -335,6 +335,27 @@ test "a talk that races a meeting's opening arrives before it, or not at all" {
   })
 }
 
+test "an opening is stopped once if a talk was carried in while the head was being asked" {
+  play(() => {
+    lab = vortices()
+    pinning = draft(lab)
+    pinning.move_on_to(:first_round)
+    for student in everyone(lab) { pinning.answer(student, :first, "1") }
+    tab = lab.head.open_tab(pinning.address)
+    tab.click("Open the meeting")
+    expect not tab.has_text(css("dialog"), "Not finished")
+    _ = carry(Lab { ..lab, head: invited("ed", :head).0 }, pinning)
+
+    wait(each(0s, 15s))
+    tab.click("Yes, go on")
+    expect pinning.stage() is :first_round
+    expect tab.has_text(css("dialog"), "The questions have changed")
+    expect tab.has_text(css("dialog"), "Not finished: ann, cy, and di.")
+    tab.click("Yes, go on")
+    expect pinning.stage() is :talks and tab.count(css("dialog")) == 0
+  })
+}
+
 // ## One meeting at a time
 
 test "a talk isn't carried over again while a copy is due, or once that has been given" {
