@@ -85,6 +85,7 @@ There are three: a student missed a talk, a talk wasn't given, and a question is
 - If strikes after closing leave a listener with no answer that counts, the meeting stays in their Progress, with no score, so that it can say it was corrected.
 - Changing a right answer back removes the mark. Changing only the explanation, or correcting the key before closing, leaves none. For a meeting that closed before corrections were recorded, the key at that upgrade counts as the key at closing.
 - A part can be given to another student until the second round closes. One student may present several parts, and a former head may present.
+- The question before "Open the meeting" names who hasn't finished. If the meeting has gained, lost or reworded a question since the head was asked, the opening is stopped once, and they're told so. Answers, the key, presenters and the order of the talks don't stop it.
 - The question before "Close and show results" lists each part with its presenter, who missed it and whether it wasn't given, all in full on any screen, and says that these can't change afterward. If another head changes a part or one of those marks meanwhile, the closing is stopped once.
 - Heads see who has answered while a round is open, but no results, so a meeting's screen is safe to project. The key and the strikes are on a screen of their own, and results open on a tab that names nobody. A head's screen can show who missed a talk, and what a head projects is the head's choice.
 - Unsaved text on the key's screen is lost if a head leaves or reloads it. They're warned that it may not have been saved, in words that don't quote it, and a save that fails says so on whichever screen they've gone to. Once a tab has been at a key's screen, it quotes no lost typing from any screen until it's reloaded.

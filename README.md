@@ -39,6 +39,7 @@ For every change, including any kind that's added later (src/state.stet and src/
 About names and stages (src/account.stet and src/planning.stet):
 - The function that saves a name accepts it exactly when it's that person's already, or nobody's. No other name changes.
 - A head's move to the next stage is refused only for the reasons above. So once a meeting has opened, a presenter's account can't hold it up. Closing first checks that the parts and marks are as the head saw them, and that check is only tested.
+- The call that the page opens a meeting with only succeeds if the meeting has just the questions, at just the wordings, that the call names. That the page names those that the head was asked about, and that nothing else stops it, are only tested.
 
 About writing questions (src/questions.stet):
 - When a head adds or edits a question, the solution that they typed is saved in the key, and nowhere else. What students can read gets only the wording, and no other question or solution changes. A question keeps its version, and so its answers, unless its wording has changed.
@@ -101,7 +102,7 @@ The compiler checks that only eight functions can look inside a key, a sheet of 
 
 - src/ is the server. Start with meeting.stet and state.stet for the data and its rules, access.stet for who may see what, and scoring.stet for the results. routes.stet lists the files that the page calls. figures.stet, saved_rows.stet, secrecy.stet, private_results.stet and withheld_key.stet are only for proofs.
 - site/src/ is the page, which starts in app.stet. share/ has the types that both sides use.
-- The page uses Stet's look, data_table, sortable, dialog, menus, tabs, toasts, avatar and icons. The counts for each choice are a bar chart and not a data_table, since they have nothing to sort or filter. The list for marking who missed a talk isn't one either, since its boxes have to wrap under each name on a phone. The question before closing is a dialog of its own, since `dialog.confirm` can't hold a list. The meetings to carry a talk to are radio buttons, since there are only a few, and a select could fall to another if the picked one opened meanwhile. The charts are drawn by hand, as Stet has no part for them.
+- The page uses Stet's look, data_table, sortable, dialog, menus, tabs, toasts, avatar and icons. The counts for each choice are a bar chart and not a data_table, since they have nothing to sort or filter. The list for marking who missed a talk isn't one either, since its boxes have to wrap under each name on a phone. The questions before opening and closing are dialogs of their own, since `dialog.confirm` can't hold a list, or follow who hasn't finished. The meetings to carry a talk to are radio buttons, since there are only a few, and a select could fall to another if the picked one opened meanwhile. The charts are drawn by hand, as Stet has no part for them.
 
 ## Putting it online
 Stet's pages are experimental. For a hosting service, run `stet release --verify --target x86_64-linux-gnu` and then `stet deploy docker`, which adds a Dockerfile and out/backup. Ship everything in out/, and give it these settings. `stet doc DEPLOY BACKUPS` has the rest.

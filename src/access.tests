@@ -13,7 +13,7 @@ import ./main { play }
 import ./meetings { details_of }
 import ./parts { outline_of, seen_part }
 import ./people { id_of, invited }
-import ./planning { seen_final, seen_meeting }
+import ./planning { seen_asked, seen_final, seen_meeting }
 import ./questions { entry_of }
 import ./results
 import ./roles { Role }
@@ -263,6 +263,7 @@ fn answered_meeting(head: TestClient, student: TestClient, student_id: Text, las
     part_ids.map(part_id => head.send(Server.questions.add(id, part_id, entry_of("Why?", 1))))
   head.send(Server.parts.move(id, part_ids[1], part_ids[0]))
   for stage in Stage.all[1..Int(last) + 1] {
+    if stage is :talks { head.send(Server.planning.open(id, seen_asked(head, id))) }
     if stage is :closed { head.send(Server.planning.close(id, seen_final(head, id))) }
     head.send(Server.planning.move_to(id, stage))
     if stage is :talks {

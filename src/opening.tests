@@ -1,5 +1,6 @@
 // What another head or a student may do while a head is being asked "Open the meeting?".
 import calls { Seen }
+import tasks
 import test_tabs { css }
 import server/scenarios { wait }
 import ../share/question { Choice, Solution }
@@ -7,6 +8,7 @@ import ./helpers { Lab }
 import ./main { play }
 import ./parts { outline_of, seen_part }
 import ./people { invited }
+import ./planning { seen_asked }
 import ./questions { Entry, entry_of }
 
 with scenarios, test_tabs
@@ -99,6 +101,33 @@ test "an opening is stopped once, just when the questions aren't those that the 
       tab.click("Yes, go on")
     }
 
+    expect lab.stage() is :talks and tab.count(css("dialog")) == 0
+  })
+}
+
+test "of a new question and an opening at once, just one succeeds" {
+  play(() => {
+    (lab, di) = (Lab(:first_round), invited("di", :head).0)
+    opening = Server.planning.open(lab.id, seen_asked(di, lab.id))
+    adding = Server.questions.add(lab.id, lab.theory, entry_of("Q4", 1))
+    simulate(only: [], () => {
+      statuses = tasks.map_index(2, i => {
+        if i == 0 { di.post_call(opening).status() } else { lab.head.post_call(adding).status() }
+      })
+
+      expect statuses.sorted() == [200, 400] and (lab.stage() is :talks) == (statuses[0] == 200)
+    })
+  })
+}
+
+test "a head whose meeting another has just opened doesn't move it on again" {
+  play(() => {
+    lab = Lab(:first_round)
+    tab = invited("di", :head).0.open_tab(lab.address)
+    tab.click("Open the meeting")
+    lab.move_on_to(:talks)
+    wait(each(0s, 15s))
+    tab.click("Yes, go on")
     expect lab.stage() is :talks and tab.count(css("dialog")) == 0
   })
 }

@@ -65,6 +65,21 @@ spec fn may_move(db: State, everyone: Members, id: Str, stage: Stage) -> Bool {
   }
 }
 
+// What opening makes final: each question's version, by its id.
+pub data Asked { versions: Map<Text, Int> }
+
+// The page sends the questions that there were when the head was asked.
+export mutation open(head: Staff, edit db: State, edit tx: Tx, id: Text, seen: Seen<Asked>) {
+  claim if succeeds and (old db).is_valid() and (old db).meetings.row(id) is some(saved) {
+    (every question in saved.questions { seen.value.versions.get(question.id) == question.version })
+      and every shown_id, _ in seen.value.versions { saved.questions.any(it => it.id == shown_id) }
+  }
+
+  saved = access.meeting_to_run(db, head, id)
+  seen.check_unchanged(Asked { versions: Map.of(saved.questions, it => (it.id, it.version)) })
+  move_to(head, edit db, edit tx, id, :talks)
+}
+
 // What closing makes final. `missed` has the ids of parts, by the id of each student who missed
 // any.
 pub data Final { parts: List<Part>, missed: Map<Text, List<Text>> }

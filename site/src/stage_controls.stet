@@ -6,7 +6,7 @@ import widgets/dialog
 import ../../share/stage { Stage }
 import ../../src/attendance { Attendee }
 import ../../src/meetings { Agenda }
-import ../../src/planning { Final }
+import ../../src/planning { Asked, Final }
 import ./talks { RunningOrder }
 
 pub view StageSteps(stage: Stage) {
@@ -51,6 +51,7 @@ pub view NextStageButton(
   unfinished: List<Text> = [],
   absent: List<Attendee> = [],
 ) {
+  var is_opening = false
   var is_closing = false
 
   // `next` is what the button said when it was pressed, so that two heads can't skip a stage.
@@ -67,10 +68,19 @@ pub view NextStageButton(
     <button
       class="primary"
       disabled={not gaps.is_empty()}
-      on.click={if next is :closed { @is_closing = true } else { move_to(next) }}
+      on.click={
+        match next {
+          :talks => @is_opening = true
+          :closed => @is_closing = true
+          else => move_to(next)
+        }
+      }
     >
       {wording_for(next).0}
     </button>
+  }
+  if @is_opening {
+    <OpeningDialog agenda={agenda} unfinished={unfinished} on.close={@is_opening = false}/>
   }
   if @is_closing {
     <ClosingDialog
@@ -80,6 +90,34 @@ pub view NextStageButton(
       on.close={@is_closing = false}
     />
   }
+}
+
+view OpeningDialog(agenda: Agenda, unfinished: List<Text>, on.close) {
+  // Only a change since this opened should stop the head.
+  live decision = calls.deciding_on(Asked {
+    versions: Map.of(agenda.talks.flat_map(talk => talk.questions), it => (it.id, it.version)),
+  })
+
+  live title = "{wording_for(:talks).0}?"
+
+  <dialog.AlertDialog aria-label={@title} on.close={on.close()}>
+    <form
+      on.submit={
+        await Server.planning.open(agenda.id, @decision.seen) catch refusal {
+          if refusal.code != "changed_elsewhere" { fail refusal }
+          fail calls.invalid(
+            "The questions have changed since you were asked. Check who hasn't finished, and go on if you still want to."
+          )
+        }
+
+        on.close()
+      }
+    >
+      <h2>{@title}</h2>
+      <p>{warning_for(:talks, unfinished)}</p>
+      <GoOnButtons on.close={on.close()}/>
+    </form>
+  </dialog.AlertDialog>
 }
 
 view ClosingDialog(agenda: Agenda, unfinished: List<Text>, absent: List<Attendee>, on.close) {
@@ -108,12 +146,16 @@ view ClosingDialog(agenda: Agenda, unfinished: List<Text>, absent: List<Attendee
         }
       </RunningOrder>
       <p>{warning_for(:closed, unfinished)}</p>
-      <footer>
-        <button type="button" on.click={on.close()}>"Not yet"</button>
-        <button class="primary">"Yes, go on"</button>
-      </footer>
+      <GoOnButtons on.close={on.close()}/>
     </form>
   </dialog.AlertDialog>
+}
+
+view GoOnButtons(on.close) {
+  <footer>
+    <button type="button" on.click={on.close()}>"Not yet"</button>
+    <button class="primary">"Yes, go on"</button>
+  </footer>
 }
 
 pub view Gaps(gaps: List<Text>) {
