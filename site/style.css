@@ -36,6 +36,7 @@ button.add:hover { background: var(--muted) }
 .question { display: grid; gap: 0.75rem; grid-template-columns: minmax(0, 1fr); overflow-wrap: anywhere }
 .question-top { display: flex; align-items: start; gap: 0.25rem 0.5rem }
 .question-top > button { margin-block: -0.25rem }
+.question-top > small { max-width: 40%; text-align: end }
 .prompt { flex: 1; font-size: 1rem; font-weight: 600; line-height: 1.45; white-space: pre-line; text-wrap: pretty }
 .choices { display: grid; gap: 0.4rem; margin: 0; padding: 0; list-style: none }
 .choices li, .choice { display: flex; align-items: center; gap: 0.6rem }
