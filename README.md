@@ -6,7 +6,7 @@ NOTES.md has the rules. Two limits are worth knowing.
 
 A result is shown however few listeners it has. With one listener, or several who all answered alike, a presenter who knows who took part can tell what they answered. In the same way, their number of listeners can show that someone wasn't counted.
 
-Earlier releases didn't save when a head was made a student. For someone who was made one before this release, and a talk that a meeting already had at the upgrade, carrying it from there goes by the old rule: they sit out the new meeting exactly when they were noted as sitting out that one. So they may be shut out though they never could read the talk's key. Or they may answer though they could, if they were made a student after its meeting had closed and before talks could be carried over. A talk that's added after the upgrade never shuts them out, and nobody stops sitting out a meeting. Going back to an earlier release takes a backup from before the upgrade.
+Earlier releases didn't save when a head was made a student. For someone who was last made one before the upgrade that began noting who could read each talk's key, and a talk that a meeting already had then, carrying it from there goes by the old rule: they sit out the new meeting exactly when they were noted as sitting out that one. So they may be shut out though they never could read the talk's key. Or they may answer though they could, if they were made a student after its meeting had closed and before talks could be carried over. A new talk that's planned after the upgrade never shuts them out, and nobody stops sitting out a meeting. Going back to an earlier release takes a backup from before the upgrade.
 
 ## Starting it
 
@@ -15,7 +15,7 @@ Earlier releases didn't save when a head was made a student. For someone who was
 Open http://127.0.0.1:8081, sign in with those, and invite your students on the People screen. `stet run` prints each invitation's link in the terminal, and so does a built server with SMTP=log. The server also starts with no settings, but nobody can sign in until a head has been added this way. A head can make other heads, and any head can demote or disable another.
 
     stet prove     # proves the claims
-    stet test      # runs the tests, which need Node 22.15 or later, and Chromium for one of them
+    stet test      # runs the tests, which need Node 22.15 or later, and Chromium for a few of them
     stet accept    # records the saved types, after they change
 
 ## What's proved
@@ -95,8 +95,9 @@ The compiler checks that only eight functions can look inside a key, a sheet of 
 - That a student is sent every published meeting with its saved questions, and that each figure has the right person's name beside it.
 - The lab's standings over time, the order of a student's Progress, the counts of who has answered on a head's roster and a student's first screen, that a student is sent their own marks, and who may be given a part. Generated meetings compare the standings, the results and the talks that are carried over with a plain model.
 - Everything on the page, including the advice, the shares of right answers and a student's totals over time. The tests read each score, table and drawing back, and compare it with figures that were worked out by hand.
+- That what's typed on the key's screen shows on no other, by generated moves between screens, with reloads and outages. That the question before closing cuts nothing off, in Chromium at three widths. The reason that a student is given for an answer that doesn't count.
 - That no request panics or gets a 500, by a search through generated requests.
-- Lost and late requests, screens that are out of date, answers that race the meeting's opening, a mark that races its closing, people who ask for one name at once, heads who carry a talk over at once or as its new meeting opens, and a crash or a failing disk during an answer or a carrying over.
+- Lost and late requests, screens that are out of date, answers or a new question that race the meeting's opening, a mark that races its closing, people who ask for one name at once, heads who carry a talk over at once or as its new meeting opens, and a crash or a failing disk during an answer or a carrying over.
 
 ## Finding your way
 
