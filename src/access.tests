@@ -263,7 +263,10 @@ fn answered_meeting(head: TestClient, student: TestClient, student_id: Text, las
     part_ids.map(part_id => head.send(Server.questions.add(id, part_id, entry_of("Why?", 1))))
   head.send(Server.parts.move(id, part_ids[1], part_ids[0]))
   for stage in Stage.all[1..Int(last) + 1] {
-    if stage is :talks { head.send(Server.planning.open(id, seen_asked(head, id))) }
+    if stage is :talks and last is :talks {
+      head.send(Server.planning.open(id, seen_asked(head, id)))
+    }
+
     if stage is :closed { head.send(Server.planning.close(id, seen_final(head, id))) }
     head.send(Server.planning.move_to(id, stage))
     if stage is :talks {

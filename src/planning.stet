@@ -65,18 +65,18 @@ spec fn may_move(db: State, everyone: Members, id: Str, stage: Stage) -> Bool {
   }
 }
 
-// What opening makes final: each question's version, by its id.
-pub data Asked { versions: Map<Text, Int> }
+// What opening makes final: each question's id and version. They're sorted, since the order of the
+// talks doesn't matter.
+pub data Asked { versions: List<(Text, Int)> }
 
 // The page sends the questions that there were when the head was asked.
 export mutation open(head: Staff, edit db: State, edit tx: Tx, id: Text, seen: Seen<Asked>) {
-  claim if succeeds and (old db).is_valid() and (old db).meetings.row(id) is some(saved) {
-    (every question in saved.questions { seen.value.versions.get(question.id) == question.version })
-      and every shown_id, _ in seen.value.versions { saved.questions.any(it => it.id == shown_id) }
+  claim if succeeds and db.meetings.row(id) is some(opened) {
+    is_permutation(seen.value.versions, opened.questions.map(it => (it.id, it.version)))
   }
 
   saved = access.meeting_to_run(db, head, id)
-  seen.check_unchanged(Asked { versions: Map.of(saved.questions, it => (it.id, it.version)) })
+  seen.check_unchanged(Asked { versions: saved.questions.map(it => (it.id, it.version)).sorted() })
   move_to(head, edit db, edit tx, id, :talks)
 }
 

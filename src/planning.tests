@@ -25,7 +25,7 @@ pub fn seen_meeting(head: TestClient, id: Text) -> Seen<Summary> {
 // The questions as they are now, which a head would be asked about before opening.
 pub fn seen_asked(head: TestClient, id: Text) -> Seen<Asked> {
   asked = head.send(Server.meetings.agenda(id)).talks.flat_map(talk => talk.questions)
-  Seen.of(Asked { versions: Map.of(asked, it => (it.id, it.version)) })
+  Seen.of(Asked { versions: asked.map(it => (it.id, it.version)).sorted() })
 }
 
 // What the question before closing would list now.

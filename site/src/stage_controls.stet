@@ -68,13 +68,11 @@ pub view NextStageButton(
     <button
       class="primary"
       disabled={not gaps.is_empty()}
-      on.click={
-        match next {
-          :talks => @is_opening = true
-          :closed => @is_closing = true
-          else => move_to(next)
-        }
-      }
+      on.click={match next {
+        :talks => @is_opening = true
+        :closed => @is_closing = true
+        else => move_to(next)
+      }}
     >
       {wording_for(next).0}
     </button>
@@ -95,7 +93,7 @@ pub view NextStageButton(
 view OpeningDialog(agenda: Agenda, unfinished: List<Text>, on.close) {
   // Only a change since this opened should stop the head.
   live decision = calls.deciding_on(Asked {
-    versions: Map.of(agenda.talks.flat_map(talk => talk.questions), it => (it.id, it.version)),
+    versions: agenda.talks.flat_map(talk => talk.questions).map(it => (it.id, it.version)).sorted(),
   })
 
   live title = "{wording_for(:talks).0}?"
