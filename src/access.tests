@@ -4,7 +4,7 @@ import server/request_search
 import server/scenarios { TestClient, anonymous }
 import server/two_worlds
 import ../share/stage { Stage }
-import ./account { joined, signed_in }
+import ./account { signed_in }
 import ./answers { Slot }
 import ./attendance
 import ./carrying
@@ -90,7 +90,7 @@ test "only a head can tell what a member's email address is" with scenarios {
 test "a student can't tell that there's a draft" with scenarios {
   set_time_limit(5m)
   two_worlds.run(play, worlds => {
-    (head, ann) = (signed_in("head"), joined("ann"))
+    (head, ann) = (signed_in("head"), invited("ann").0)
     _ = worlds.secretly(
       owner: head,
       outsiders: [ann],
@@ -224,7 +224,7 @@ test "a student can't tell that a talk has been carried over to a draft" with sc
 // prints a line to add here.
 fn set_up_users(name: Str) -> Customer {
   ((student, student_id), signed_out, head) =
-    (invited(name), joined("old-{name}"), signed_in("head"))
+    (invited(name), invited("old-{name}").0, signed_in("head"))
   expect signed_out.post("/_calls/sign_out", "").status() == 204
   (leaver, leaver_id) = invited("left-{name}", :head)
 

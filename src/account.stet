@@ -1,9 +1,6 @@
-// Joining, signing in, and a user's own account.
+// Signing in, and a user's own account.
 import calls { Edit }
-import error
 import server/backend { Password, Session, User }
-import ../share/joining { anyone_may_join }
-import ./account_mail
 import ./names { name_key }
 import ./roles { Role }
 import ./state { database, State }
@@ -24,8 +21,6 @@ export mutation rename(user: User, edit db: State, name: Edit<UserName>) -> User
   new_name
 }
 
-const name_is_taken: Literal = "Someone in the lab already has that name."
-
 // People may keep or recapitalize their own name, even one that already clashes.
 pub fn set_name(edit db: State, user_id: Str, name: UserName) {
   claim succeeds == may_have(old db, user_id, name)
@@ -36,7 +31,7 @@ pub fn set_name(edit db: State, user_id: Str, name: UserName) {
   wanted = name_key(name)
   is_own = db.names.get(user_id) is some(own) and name_key(own) == wanted
   if not is_own and db.names.all().values().any(other => name_key(other) == wanted) {
-    fail calls.invalid(name_is_taken, field: "name")
+    fail calls.invalid("Someone in the lab already has that name.", field: "name")
   }
 
   db.names.put(user_id, name)
@@ -54,12 +49,10 @@ fn own_name(db: State, user: User) -> UserName {
   db.names.get(user.id) else panic("every account is given a name")
 }
 
-// The page calls this twice: the first call mails a code, and the second brings it. Without that, a
-// stranger could take someone's address, and be given their records by staff who go by it. The
-// function that's passed last runs in the transaction that adds the user. It can refuse them or
-// save rows.
+// Nobody joins by themselves, since a stranger's answers would count toward a presenter's result.
+// `people.invite` is the only way in. The page never calls this, which only tells other callers so.
 export mutation join(
-  edit session: Session,
+  edit _session: Session,
   name: UserName,
   email: Text,
   password: Password,
@@ -67,11 +60,9 @@ export mutation join(
 ) by anyone {
   safe to repeat
 
-  if not anyone_may_join { fail calls.forbidden("You need an invitation to join.") }
-  account_mail.check_can_send()
-  backend.sign_up_with_code(edit session, email, password, code, database, (draft, user) => {
-    set_name(edit draft.state, user.id, name) catch _ { fail error.bad_request("{name_is_taken}") }
-  })
+  // A request with a field that isn't a parameter would get 400, and not this refusal.
+  _ = (name, email, password, code)
+  fail calls.forbidden("You need an invitation to join.")
 }
 
 export mutation sign_in(edit session: Session, email: Text, password: Password) by anyone {

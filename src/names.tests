@@ -2,7 +2,7 @@ import calls { Edit }
 import tasks
 import test_tabs { css }
 import server/scenarios { TestClient, anonymous, checkpoint, start, start_build, wait }
-import ./account { UserName, joined, mailed_code, signed_in }
+import ./account { UserName, mailed_code, signed_in }
 import ./helpers { Lab }
 import ./main { play }
 import ./people { id_of, invited }
@@ -22,7 +22,7 @@ fn rename(person: TestClient, name: UserName) {
 
 test "a change of name is refused if someone else has it" {
   play(() => {
-    (ann, bob) = (joined("ann"), joined("bob"))
+    (ann, bob) = (invited("ann").0, invited("bob").0)
     rename(ann, "Ann Lee")
     rename(bob, "Bob")
     tab = bob.open_tab("/account")
@@ -43,7 +43,7 @@ test "a change of name is refused if someone else has it" {
 
 test "a name is held by a head or a student, whether active, invited or disabled" {
   play(() => {
-    (head, bo, role) = (signed_in("head"), joined("bo"), each(Role.student, Role.head))
+    (head, bo, role) = (signed_in("head"), invited("bo").0, each(Role.student, Role.head))
     _ = invited("active", role)
     head.send(Server.people.invite("invited", "invited@example.com", role))
     head.send(Server.people.set_disabled(invited("disabled", role).1, true))
@@ -91,7 +91,7 @@ test "a second invitation that's refused leaves the first as it was" {
 
 test "when several people ask for a name at once, just one gets it" {
   play(() => {
-    (head, ann, bo) = (signed_in("head"), joined("ann"), joined("bo"))
+    (head, ann, bo) = (signed_in("head"), invited("ann").0, invited("bo").0)
     requests = [
       ann.new_call(Server.account.rename(Edit.of(name_of(ann), "Lev"))),
       bo.new_call(Server.account.rename(Edit.of(name_of(bo), "LEV"))),

@@ -1,7 +1,7 @@
 import tasks
 import test_tabs { css }
 import server/scenarios { TestClient, becomes_true, wait }
-import ./account { joined, signed_in }
+import ./account { signed_in }
 import ./helpers { Lab }
 import ./main { play }
 import ./meetings { details_of }
@@ -130,7 +130,7 @@ test "a deletion is stopped once, just when it would take what another head has 
 
 test "a student can't add, edit or delete a meeting" with test_tabs, scenarios {
   play(() => {
-    (ann, details) = (joined("ann"), details_of("Vortices"))
+    (ann, details) = (invited("ann").0, details_of("Vortices"))
     id = signed_in("head").send(Server.planning.add(details))
     renaming = Server.planning.set_details(id, Edit.of(details, details_of("Mine")))
     deleting = Server.planning.delete(seen_meeting(signed_in("head"), id))

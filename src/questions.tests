@@ -1,8 +1,9 @@
 import test_tabs { css }
 import server/scenarios { TestClient }
 import ../share/question { Choice }
-import ./account { joined, signed_in }
+import ./account { signed_in }
 import ./main { play }
+import ./people { invited }
 import ./meetings { details_of }
 import ./parts { outline_of, seen_part }
 import ./planning
@@ -77,7 +78,7 @@ test "a part's questions go with it, and no more can be added to it" with scenar
 
 test "a student can't read the key or write a question" with scenarios {
   play(() => {
-    (ann, (id, part_id)) = (joined("ann"), start_draft(signed_in("head")))
+    (ann, (id, part_id)) = (invited("ann").0, start_draft(signed_in("head")))
     expect ann.send(Server.questions.list(id)) fails e and e.kind is :forbidden
     expect ann.send(Server.questions.add(id, part_id, entry_of("Why?", 1))) fails e
       and e.kind is :forbidden

@@ -1,7 +1,7 @@
 // The proofs only cover the calls that `Call` lists, so this checks that list against the server.
 import server/scenarios { served_routes }
-import ./account { joined }
 import ./main { play }
+import ./people { invited }
 
 // This needs a row for each case of `Call`, and so does `calls_in_proofs`.
 table route_of(call: Call) -> Str {
@@ -49,7 +49,7 @@ const other_routes: [Str] = [
 test "every route that a student can use is in the proofs of secrecy, or isn't about meetings"
     with scenarios {
   play(() => {
-    ann = joined("ann")
+    ann = invited("ann").0
     listed =
       calls_in_proofs().map(call => Text(route_of(call))) + other_routes.map(route => Text(route))
     var unlisted = List<Text>(), unserved = copy listed
