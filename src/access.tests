@@ -4,17 +4,19 @@ import server/request_search
 import server/scenarios { TestClient, anonymous }
 import server/two_worlds
 import ../share/stage { Stage }
-import ./account { signed_in }
 import ./answers { Slot }
 import ./attendance
 import ./carrying
-import ./helpers { Lab }
+import ./helpers {
+  Lab, details_of, entry_of, id_of, invited, outline_of, seen_asked, seen_final, seen_meeting,
+  seen_part, signed_in,
+}
 import ./main { play }
-import ./meetings { details_of }
-import ./parts { outline_of, seen_part }
-import ./people { id_of, invited }
-import ./planning { seen_asked, seen_final, seen_meeting }
-import ./questions { entry_of }
+import ./meetings
+import ./parts
+import ./people
+import ./planning
+import ./questions
 import ./results
 import ./roles { Role }
 import ./strikes

@@ -1,19 +1,11 @@
-import calls { Edit }
 import tasks
 import test_tabs { BrowserTab, css }
 import server/scenarios { TestClient, becomes_true, kill, start, wait }
-import ./helpers { Lab }
+import ./helpers { Lab, click_choice, entry_of, seen_meeting }
 import ./main { play }
-import ./meetings
-import ./planning { seen_meeting }
-import ./questions { entry_of }
+import ./planning
 
 with scenarios, test_tabs
-
-// `number` is the question's, from 1.
-pub fn click_choice(tab: BrowserTab, number: Int, text: Str) {
-  tab.click(css("[aria-label=Q{number}] label", text: text))
-}
 
 fn shown_picks(tab: BrowserTab) -> List<Text> { tab.texts(css(":checked ~ span:last-child")) }
 

@@ -1,18 +1,18 @@
-// The figures here are worked out from the answers that are listed in marks.tests.
+// The figures here are worked out from `answered_lab`'s answers, in helpers.tests.
 import tasks
 import test_tabs { css }
 import server/scenarios { becomes_true, kill, start, wait }
 import ../share/stage { Stage }
 import ../share/tally { Tally }
-import ./account { signed_in }
-import ./helpers { Lab }
+import ./helpers {
+  Lab, answered_lab, id_of, invited, scores, seen_final, sent_to, signed_in, table_rows, tally_card,
+  unmarked,
+}
 import ./history
 import ./main { play }
-import ./marks { answered_lab, scores, sent_to, unmarked }
-import ./overview { table_rows }
-import ./people { id_of, invited }
-import ./planning { seen_final }
-import ./results { tally_card }
+import ./people
+import ./planning
+import ./results
 
 with scenarios, test_tabs
 

@@ -4,18 +4,19 @@ import test_tabs { BrowserTab, css }
 import server/scenarios { TestClient, becomes_true, kill, start, wait }
 import ../share/question { Solution }
 import ../share/stage { Stage }
-import ./account { signed_in }
 import ./answers
-import ./helpers { Lab }
+import ./helpers {
+  Lab, answered_lab, details_of, entry_of, id_of, invited, outline_of, scores, seen_meeting,
+  seen_part, sent_to, signed_in, unmarked,
+}
 import ./history
 import ./main { play }
-import ./marks { answered_lab, scores, sent_to }
 import ./meeting { Title }
-import ./meetings { details_of }
-import ./parts { outline_of, seen_part }
-import ./people { id_of, invited }
-import ./planning { seen_meeting }
-import ./questions { Entry, entry_of }
+import ./meetings
+import ./parts
+import ./people
+import ./planning
+import ./questions { Entry }
 import ./results
 import ./roster
 
@@ -25,7 +26,7 @@ fn q3(right: Int = 1) -> Entry {
   Entry { ..entry_of("Q3", right), solution: Solution { choice_id: right, explanation: "Fig. 3" } }
 }
 
-// The answers are those in marks.tests. Theory has +33, and Bo's Method wasn't given.
+// The answers are `answered_lab`'s. Theory has +33, and Bo's Method wasn't given.
 fn vortices(stage: Stage = :closed) -> Lab {
   lab = answered_lab()
   outline = outline_of("Method", id_of(lab.head, "bo"))
@@ -399,7 +400,7 @@ test "“Not given” isn't taken back while a copy is due, since closing would 
     lab.head.send(Server.planning.delete(seen_meeting(lab.head, pinning.id)))
     lab.set_given(lab.method, true)
     lab.move_on_to(:closed)
-    expect scores(lab) == marks.unmarked
+    expect scores(lab) == unmarked
   })
 }
 

@@ -4,12 +4,12 @@ import calls { Edit }
 import test_tabs { BrowserTab, css }
 import server/scenarios
 import ./attendance
-import ./helpers { Lab }
+import ./helpers { Lab, id_of, outline_of }
 import ./main { play }
-import ./parts { outline_of }
-import ./people { id_of }
-import ./state { UserName }
 import ./meetings
+import ./parts
+import ./people
+import ./state { UserName }
 
 with scenarios, test_tabs
 

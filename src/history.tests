@@ -1,34 +1,10 @@
-// The figures here begin from the answers that are listed in results.tests.
+// The figures here begin from `played_lab`'s answers, in helpers.tests.
 import test_tabs { css }
 import server/scenarios
-import ./helpers { Lab }
+import ./helpers { entry_of, play_another, played_lab, table_rows }
 import ./main { play }
-import ./meetings { details_of }
-import ./overview { table_rows }
-import ./parts { outline_of }
-import ./planning
-import ./questions { entry_of }
-import ./results { played_lab }
 
 with scenarios, test_tabs
-
-// Adds a later meeting, at which Ann presents both parts, and takes it to its second round. Cy
-// loses one right answer and keeps another.
-pub fn play_another(lab: Lab) -> Lab {
-  head = lab.head
-  id = head.send(Server.planning.add(details_of("Pinning", day: "2027-03-11")))
-  question_ids = ["Defects", "Creep"].map(title => {
-    part_id = head.send(Server.parts.add(id, outline_of(title, lab.ann_id)))
-    head.send(Server.questions.add(id, part_id, entry_of("Why?", 1)))
-  })
-
-  later = Lab { ..lab, id, question_ids }
-  later.move_on_to(:first_round)
-  later.answer(lab.cy, :first, "11")
-  later.move_on_to(:second_round)
-  later.answer(lab.cy, :second, "21")
-  later
-}
 
 const shown = ":is(.headline, li a, li .score, .rise small)"
 

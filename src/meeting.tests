@@ -1,6 +1,4 @@
-import ./meetings { details_of }
-import ./parts { outline_of }
-import ./questions { entry_of }
+import ./helpers { details_of, entry_of, outline_of }
 
 test "whoever sat out an earlier release's meeting still does, and has read each of its talks" {
   earlier = MeetingV1 {

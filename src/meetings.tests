@@ -1,22 +1,8 @@
 import test_tabs { css }
-import time
 import server/scenarios { anonymous, becomes_true }
-import ./account { signed_in }
-import ./helpers { Lab }
-import ./history
+import ./helpers { Lab, details_of, play_another, signed_in }
 import ./main { play }
 import ./planning
-
-pub fn details_of(title: meeting.Title, day: Str = "2027-03-04") -> Details {
-  Details {
-    title,
-    citation: "",
-    link: none,
-    day: time.Date.parse(day) else panic("that's no date"),
-    starts: time.TimeOfDay.of(16, 0, 0) else panic("that's a time"),
-    place: "",
-  }
-}
 
 test "meetings are listed by their day, and not as they were added" with scenarios, test_tabs {
   play(() => {
@@ -65,7 +51,7 @@ test "a presenter who has answered on the others' parts isn't asked for more"
   play(() => {
     lab = Lab(:first_round)
     lab.answer(lab.ann, :first, "--3")
-    _ = history.play_another(lab)  // at which she presents every part
+    _ = play_another(lab)  // at which she presents every part
     tab = lab.ann.open_tab("/")
     expect not tab.is_visible("Answer the questions")
     expect tab.texts(css(".to-do"))

@@ -6,19 +6,19 @@ import ../share/question { Prompt, Reason, Strike }
 import ../share/stage { Round, Stage }
 import ../share/tally { Tally }
 import ./answers { Slot }
-import ./helpers { Lab }
-import ./history { Standing }
-import ./main { play }
-import ./parts { outline_of, seen_part }
-import ./people { id_of }
-import ./questions { Entry, entry_of }
-import ./sheet { Pick }
-import ./meetings { details_of }
-import ./overview
-import ./results
 import ./attendance
 import ./carrying
+import ./helpers { Lab, details_of, entry_of, id_of, outline_of, seen_part }
+import ./history { Standing }
+import ./main { play }
+import ./meetings
+import ./overview
+import ./parts
+import ./people
 import ./planning
+import ./questions { Entry }
+import ./results
+import ./sheet { Pick }
 
 // The number of a student, a question or a choice, less one.
 type Index = Int where 0 <= it <= 2

@@ -2,10 +2,10 @@ import calls { Edit }
 import tasks
 import test_tabs { css }
 import server/scenarios { TestClient, anonymous, checkpoint, start, start_build, wait }
-import ./account { UserName, mailed_code, signed_in }
-import ./helpers { Lab }
+import ./account { UserName }
+import ./helpers { Lab, id_of, invited, mailed_code, signed_in }
 import ./main { play }
-import ./people { id_of, invited }
+import ./people
 import ./reset
 import ./roles { Role }
 

@@ -4,12 +4,11 @@ import tasks
 import test_tabs { css }
 import server/scenarios { wait }
 import ../share/question { Choice, Solution }
-import ./helpers { Lab }
+import ./helpers { Lab, entry_of, invited, outline_of, seen_asked, seen_part }
 import ./main { play }
-import ./parts { outline_of, seen_part }
-import ./people { invited }
-import ./planning { seen_asked }
-import ./questions { Entry, entry_of }
+import ./parts
+import ./planning
+import ./questions { Entry }
 
 with scenarios, test_tabs
 

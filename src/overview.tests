@@ -1,17 +1,10 @@
-// The figures here are worked out from the answers that are listed in results.tests.
-import test_tabs { BrowserTab, css }
+// The figures here are worked out from `played_lab`'s answers, in helpers.tests.
+import test_tabs { css }
 import server/scenarios
-import ./helpers { Lab }
+import ./helpers { Lab, played_lab, table_rows, tally_card }
 import ./main { play }
-import ./results { played_lab, tally_card }
 
 with scenarios, test_tabs
-
-// Each row of the table that's shown, with " | " between its cells.
-pub fn table_rows(tab: BrowserTab, within: Str = "main") -> List<Text> {
-  cells = tab.texts(css("{within} tbody :is(.named > :last-child, td:not(:has(.named)))"))
-  cells.chunks(tab.count(css("{within} thead th"))).map(row => row.join(" | "))
-}
 
 test "a head sees the whole room's result, and then each presenter's and listener's" {
   play(() => {

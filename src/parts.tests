@@ -1,23 +1,10 @@
 import test_tabs { css }
 import server/scenarios { TestClient }
-import ./account { signed_in }
-import ./helpers { Lab }
+import ./helpers { Lab, details_of, entry_of, id_of, invited, outline_of, signed_in }
 import ./main { play }
-import ./meetings { details_of }
-import ./people { id_of, invited }
+import ./meetings
+import ./people
 import ./planning
-import ./questions { entry_of }
-
-pub fn outline_of(title: meeting.Title, presenter_id: Text?) -> Outline {
-  Outline { title, pages: "", presenter_id }
-}
-
-// The part at this place, as a head's screen would show it now.
-pub fn seen_part(head: TestClient, meeting_id: Str, place: Int) -> Seen<Contents> {
-  part = copy head.send(Server.meetings.agenda(meeting_id)).talks[place].part
-  written = head.send(Server.questions.list(meeting_id)).filter(it => it.part_id == part.id)
-  Seen.of(Contents { part, written })
-}
 
 fn titles(head: TestClient, id: Str) -> List<Text> {
   head.send(Server.meetings.agenda(id)).talks.map(talk => talk.part.outline.title)

@@ -1,30 +1,14 @@
 import tasks
 import test_tabs { css }
-import server/scenarios { TestClient, anonymous, checkpoint, wait }
+import server/scenarios { anonymous, checkpoint, wait }
 import ../share/stage { Round, Stage }
-import ./account { mailed_code, signed_in }
-import ./helpers { Lab }
-import ./history
+import ./answers
+import ./helpers { Lab, id_of, invited, mailed_code, play_another, signed_in }
 import ./main { play }
-import ./people
+import ./questions
 import ./reset
 import ./roles { Role }
 import ./roster
-import ./answers
-import ./questions
-
-// Returns someone whom the head has invited, and their account's id.
-pub fn invited(name: Str, role: Role = :student) -> (TestClient, Text) {
-  (head, since) = (signed_in("head"), checkpoint())
-  head.send(Server.people.invite(name, "{name}@example.com", role))
-  anonymous().send(Server.reset.set_password(mailed_code(name, since), "a-password"))
-  (signed_in(name), id_of(head, name))
-}
-
-pub fn id_of(head: TestClient, name: Str) -> Text {
-  everyone = head.send(Server.people.list())
-  copy (everyone.first_where(it => it.email == "{name}@example.com") else panic("not listed")).id
-}
 
 test "a head invites another, makes them a student, and disables them" with scenarios, test_tabs {
   play(() => {
@@ -116,7 +100,7 @@ test "a former head sits out a draft too, but not a meeting that's written later
     lab.head.send(Server.people.set_role(di_id, :student))
     lab.move_on_to(:first_round)
     expect lab.answer(di, :first, "123") fails e and e.kind is :forbidden
-    history.play_another(lab).answer(di, :second, "11")
+    play_another(lab).answer(di, :second, "11")
   })
 }
 

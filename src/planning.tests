@@ -1,41 +1,14 @@
 import tasks
 import test_tabs { css }
-import server/scenarios { TestClient, becomes_true, wait }
-import ./account { signed_in }
-import ./helpers { Lab }
+import server/scenarios { becomes_true, wait }
+import ./helpers {
+  Lab, details_of, entry_of, id_of, invited, outline_of, seen_meeting, seen_part, signed_in,
+}
 import ./main { play }
-import ./meetings { details_of }
+import ./meetings
 import ./overview
-import ./parts { outline_of, seen_part }
-import ./people { id_of, invited }
-import ./questions { entry_of }
-
-// The meeting as a head's screen would show it now.
-pub fn seen_meeting(head: TestClient, id: Text) -> Seen<Summary> {
-  agenda = head.send(Server.meetings.agenda(id))
-  Seen.of(Summary {
-    id,
-    title: agenda.details.title,
-    stage: agenda.stage,
-    parts: agenda.talks.map(talk => talk.part),
-    written: head.send(Server.questions.list(id)),
-  })
-}
-
-// The questions as they are now, which a head would be asked about before opening.
-pub fn seen_asked(head: TestClient, id: Text) -> Seen<Asked> {
-  asked = head.send(Server.meetings.agenda(id)).talks.flat_map(talk => talk.questions)
-  Seen.of(Asked { versions: asked.map(it => (it.id, it.version)).sorted() })
-}
-
-// What the question before closing would list now.
-pub fn seen_final(head: TestClient, id: Text) -> Seen<Final> {
-  absent = head.send(Server.attendance.list(id)).filter(it => not it.missed.is_empty())
-  Seen.of(Final {
-    parts: head.send(Server.meetings.agenda(id)).talks.map(talk => talk.part),
-    missed: Map.of(absent, it => (it.id, it.missed)),
-  })
-}
+import ./parts
+import ./people
 
 test "a head starts a meeting, mends its link, moves it and deletes it" with scenarios, test_tabs {
   play(() => {

@@ -1,25 +1,9 @@
 import test_tabs { css }
 import server/scenarios { TestClient }
-import ../share/question { Choice }
-import ./account { signed_in }
+import ./helpers { details_of, entry_of, invited, outline_of, seen_part, signed_in }
 import ./main { play }
-import ./people { invited }
-import ./meetings { details_of }
-import ./parts { outline_of, seen_part }
+import ./parts
 import ./planning
-
-// A question with the choices 1, 2 and 3, which read "One", "Two" and "Three".
-pub fn entry_of(prompt: question.Prompt, right: Int) -> Entry {
-  choices: List<Choice> = [
-    Choice { id: 1, text: "One" },
-    Choice { id: 2, text: "Two" },
-    Choice { id: 3, text: "Three" },
-  ]
-  Entry {
-    wording: Wording { prompt, choices },
-    solution: Solution { choice_id: right, explanation: "" },
-  }
-}
 
 // Returns the ids of a new meeting and of its one part.
 fn start_draft(head: TestClient) -> (Text, Text) {

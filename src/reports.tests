@@ -1,12 +1,11 @@
-// The figures here are worked out from the answers that are listed in results.tests.
+// The figures here are worked out from `played_lab`'s answers, in helpers.tests.
 import calls { Edit }
 import test_tabs { css }
 import server/scenarios
-import ./helpers { Lab }
+import ./helpers { Lab, invited, outline_of, played_lab, tally_card }
 import ./main { play }
-import ./parts { outline_of }
-import ./people { invited }
-import ./results { played_lab, tally_card }
+import ./parts
+import ./results
 
 with scenarios, test_tabs
 

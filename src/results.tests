@@ -1,48 +1,11 @@
 import test_tabs { BrowserTab, css }
 import server/scenarios { becomes_true, kill, start }
 import ../share/stage { Stage }
-import ./account { signed_in }
-import ./answers
-import ./helpers { Lab }
-import ./history
+import ./helpers { Lab, entry_of, played_lab, sent_to, signed_in, tally_card }
 import ./main { play }
-import ./meetings
-import ./people { invited }
-import ./questions { Entry, entry_of }
+import ./questions { Entry }
 
 with scenarios, test_tabs
-
-// The right answers are 1, 2 and 3. Ann presents the first two questions, and Bo the third.
-//
-//           First   Second   Q1             Q2             Q3
-//   ann     2 1 ?   1 2 3    (her own)      (her own)      gained
-//   bo      2 2 3   1 3 1    gained         lost           (his own)
-//   cy      ? 1 3   1 3 -    gained         stayed wrong   (skipped)
-//   di      1 ? 3   1 2 3    stayed right   gained         stayed right
-//   early   1 1 1   - - -
-//   late    - - -   2 1 3
-pub fn played_lab() -> Lab {
-  lab = Lab(:first_round)
-  ((di, _), (early, _), (late, _)) = (invited("di"), invited("early"), invited("late"))
-  students = [copy lab.ann, copy lab.bo, copy lab.cy, di, early, late]
-  for i, picks in ["21?", "223", "?13", "1?3", "111", "---"] {
-    lab.answer(students[i], :first, picks)
-  }
-
-  lab.move_on_to(:second_round)
-  for i, picks in ["123", "131", "13-", "123", "---", "213"] {
-    lab.answer(students[i], :second, picks)
-  }
-
-  lab.move_on_to(:closed)
-  lab
-}
-
-// The score, the two ends of the drawing, and the counts of gained, lost, stayed right and stayed
-// wrong.
-pub fn tally_card(tab: BrowserTab) -> Text {
-  tab.texts(css(".tally .score, .tally figcaption strong, .tally dd")).join(", ")
-}
 
 test "a listener sees their own gains, and their answers beside the key" {
   play(() => {
@@ -105,7 +68,7 @@ const was_a = "Corrected after closing At closing, the right answer was A, “On
 const was_c = "Corrected after closing At closing, the right answer was C, “Three”."
 
 // The notice at the top, and then each question's mark.
-fn told(tab: BrowserTab) -> List<Text> { tab.texts(css("main > .alert, .correction")) }
+fn corrections_shown(tab: BrowserTab) -> List<Text> { tab.texts(css("main > .alert, .correction")) }
 
 test "everyone is told what was right at closing, until the key is changed back" {
   play(() => {
@@ -124,11 +87,13 @@ test "everyone is told what was right at closing, until the key is changed back"
       twice: List<Text> = if right == 1 { [] } else { [one_corrected, was_a, was_a] }
       (ann, bo) = (lab.ann.open_tab(lab.address), lab.bo.open_tab(lab.address))
       (cy, head) = (lab.cy.open_tab(lab.address), lab.head.open_tab(lab.address))
-      expect ann.texts(css(".tally .score")) == [score] and told(ann) == twice
+      expect ann.texts(css(".tally .score")) == [score] and corrections_shown(ann) == twice
       bo.click("As a listener")
-      expect told(bo) == once and told(cy) == once and told(head) == once
+      expect corrections_shown(bo) == once
+        and corrections_shown(cy) == once
+        and corrections_shown(head) == once
       head.click("Presenters")
-      expect told(head) == twice
+      expect corrections_shown(head) == twice
       head.click("Listeners")
       expect head.is_visible(one_corrected) == (right != 1)
       for tab in [ann, bo, cy, head] { tab.close() }
@@ -141,41 +106,32 @@ test "each corrected question has its own mark, which outlasts a restart" {
   play(() => {
     lab = Lab(:closed)
     tab = lab.cy.open_tab(lab.address)
-    expect told(tab).is_empty()
+    expect corrections_shown(tab).is_empty()
     lab.change_question(1, entry_of("Q1", 2))
-    expect becomes_true(15s, () => told(tab) == [one_corrected, was_a])
+    expect becomes_true(15s, () => corrections_shown(tab) == [one_corrected, was_a])
     lab.change_question(3, entry_of("Q3", 2))
     kill()
     start([])
     tab.reload()
-    expect told(tab) == [one_corrected.replace("1 question was", "2 questions were"), was_a, was_c]
+    expect corrections_shown(tab)
+      == [one_corrected.replace("1 question was", "2 questions were"), was_a, was_c]
     expect tab.texts(css(".question:has(.correction) .prompt")) == ["Q1", "Q3"]
   })
-}
-
-fn sent_to_cy(lab: Lab) -> List<Text> {
-  [
-    lab.cy.post_call(Server.meetings.list()),
-    lab.cy.post_call(Server.meetings.agenda(lab.id)),
-    lab.cy.post_call(Server.answers.mine(lab.id)),
-    lab.cy.post_call(Server.results.mine(lab.id)),
-    lab.cy.post_call(Server.history.mine()),
-  ].map(reply => reply.body)
 }
 
 test "a correction before closing leaves no mark, and nor does a new explanation" {
   play(() => {
     lab = Lab(:second_round)
-    (before, entry) = (sent_to_cy(lab), entry_of("Q1", 2))
+    (before, entry) = (sent_to(lab, [copy lab.cy]), entry_of("Q1", 2))
     lab.change_question(1, entry)
-    expect sent_to_cy(lab) == before
+    expect sent_to(lab, [copy lab.cy]) == before
 
     lab.move_on_to(:closed)
     tab = lab.cy.open_tab(lab.address)
-    expect told(tab).is_empty()
+    expect corrections_shown(tab).is_empty()
     solution = Solution { choice_id: 2, explanation: "See figure 3." }
     lab.change_question(1, Entry { ..entry, solution })
     tab.reload()
-    expect tab.is_visible("See figure 3.") and told(tab).is_empty()
+    expect tab.is_visible("See figure 3.") and corrections_shown(tab).is_empty()
   })
 }

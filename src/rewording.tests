@@ -3,10 +3,8 @@ import test_tabs { css }
 import server/scenarios { TestClient, kill, start }
 import ../share/stage { Round }
 import ./answers { Slot }
-import ./helpers { Lab }
+import ./helpers { Lab, entry_of, invited, unmarked }
 import ./main { play }
-import ./people { invited }
-import ./questions { entry_of }
 import ./results
 
 with scenarios, test_tabs
@@ -21,7 +19,7 @@ fn answer_new_q1(lab: Lab, student: TestClient, round: Round, choice: Int) {
 }
 
 // What their results as a listener say beside Q1, and then why they have no score, if they haven't.
-fn told(lab: Lab, student: TestClient) -> List<Text> {
+fn reasons_shown(lab: Lab, student: TestClient) -> List<Text> {
   tab = student.open_tab(lab.address)
   if tab.is_visible("As a listener") { tab.click("As a listener") }
   said = tab.texts(css(".question-top > :last-child"))[..1] + tab.texts(css("aside .empty"))
@@ -44,8 +42,9 @@ test "a student whose answer was discarded isn't told that they skipped a round"
 
     theory = lab.ann.send(Server.results.mine(lab.id)).presented[0].tally
     expect theory.score() == 100 and theory.total() == 1
-    expect told(lab, lab.cy) == [reworded, no_score]
-    expect told(lab, di) == [skipped, never_both] and told(lab, ed) == [skipped, never_both]
+    expect reasons_shown(lab, lab.cy) == [reworded, no_score]
+    expect reasons_shown(lab, di) == [skipped, never_both]
+      and reasons_shown(lab, ed) == [skipped, never_both]
   })
 }
 
@@ -83,6 +82,6 @@ test "the reason that's given for not counting an answer is true" {
     }
 
     lab.move_on_to(:closed)
-    expect told(lab, lab.cy) == truth(mark, before, after, second)
+    expect reasons_shown(lab, lab.cy) == truth(mark, before, after, second)
   })
 }

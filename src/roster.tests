@@ -1,9 +1,9 @@
 import test_tabs { css }
 import server/scenarios { TestClient, becomes_true }
 import ../share/stage { Round, Stage }
-import ./helpers { Lab }
+import ./helpers { Lab, invited }
 import ./main { play }
-import ./people { invited }
+import ./people
 
 with scenarios, test_tabs
 

@@ -1,7 +1,5 @@
 import ../share/question { Solution }
-import ./meetings { details_of }
-import ./parts { outline_of }
-import ./questions { entry_of }
+import ./helpers { details_of, entry_of, outline_of }
 import ./sheet { Answer }
 
 // Student "0" presents the first two questions, and student "1" the third. Choice 1 is always

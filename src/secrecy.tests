@@ -1,7 +1,7 @@
 // The proofs only cover the calls that `Call` lists, so this checks that list against the server.
 import server/scenarios { served_routes }
+import ./helpers { invited }
 import ./main { play }
-import ./people { invited }
 
 // This needs a row for each case of `Call`, and so does `calls_in_proofs`.
 table route_of(call: Call) -> Str {

@@ -2,14 +2,15 @@
 // step, and compares who sits out each meeting with a plain model of NOTES.md.
 import calls { Seen }
 import server/scenarios { TestClient, kill, start }
-import ./account { signed_in }
 import ./carrying
+import ./helpers {
+  details_of, entry_of, id_of, invited, outline_of, seen_meeting, seen_part, signed_in,
+}
 import ./main { play }
-import ./meetings { details_of }
-import ./parts { outline_of, seen_part }
-import ./people { id_of, invited }
-import ./planning { seen_meeting }
-import ./questions { entry_of }
+import ./parts
+import ./people
+import ./planning
+import ./questions
 import ./roster
 import ./state
 

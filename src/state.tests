@@ -2,9 +2,7 @@
 // never do, so nothing else would notice if a rule were weakened or removed. Each test names its
 // rule, since a refusal by some other rule would hide that.
 import ../share/stage { Stage }
-import ./meetings { details_of }
-import ./parts { outline_of }
-import ./questions { entry_of }
+import ./helpers { details_of, entry_of, outline_of }
 
 fn meeting_at(stage: Stage) -> Meeting {
   Meeting {

@@ -1,16 +1,14 @@
-// The figures here are worked out from the answers that are listed in marks.tests.
+// The figures here are worked out from `answered_lab`'s answers, in helpers.tests.
 import tasks
 import test_tabs { BrowserTab, css }
 import server/scenarios { kill, start, wait }
 import ../share/stage { Stage }
-import ./account { signed_in }
-import ./helpers { Lab }
+import ./helpers {
+  Lab, answered_lab, entry_of, invited, scores, sent_to, signed_in, table_rows, unmarked,
+}
 import ./history
 import ./main { play }
-import ./marks { answered_lab, scores, sent_to, unmarked }
-import ./overview { table_rows }
-import ./people { invited }
-import ./questions { entry_of }
+import ./questions
 import ./results
 import ./roster
 
@@ -79,24 +77,24 @@ test "of two heads who strike a question at once, one is stopped" {
 const one_corrected = "1 question was corrected after closing"
 
 // The notice at the top, and then each question's marks.
-fn told(tab: BrowserTab) -> List<Text> {
+fn labels_shown(tab: BrowserTab) -> List<Text> {
   tab.texts(css("main > .alert, .question :is(.strike, .correction)"))
     .map(text => text.replace(". These results follow the corrected key.", ""))
 }
 
 // What everyone is told wherever the questions are shown, which has to be the same.
-fn told_to_all(lab: Lab) -> List<Text> {
+fn shown_to_all(lab: Lab) -> List<Text> {
   (ann, cy, head) =
     (lab.ann.open_tab(lab.address), lab.cy.open_tab(lab.address), lab.head.open_tab(lab.address))
   head.click("Presenters")
-  said = told(cy)
-  expect told(ann) == said and told(head) == said
+  said = labels_shown(cy)
+  expect labels_shown(ann) == said and labels_shown(head) == said
   for tab in [ann, cy, head] { tab.close() }
   said
 }
 
 // What the Progress screens of Ann and the head say was corrected.
-fn told_in_progress(lab: Lab) -> List<Text> {
+fn shown_in_progress(lab: Lab) -> List<Text> {
   lab.ann.open_tab("/progress").texts(css("[aria-label$=presenter] .warning"))
     + lab.head.open_tab("/lab").texts(css(".alert p:has(a)"))
 }
@@ -106,7 +104,7 @@ test "a struck question is shown with its key and its reason, and with no counts
     lab = answered_lab()
     lab.strike(2, "B is right too")
     lab.move_on_to(:closed)
-    expect told_to_all(lab) == ["Struck B is right too"]
+    expect shown_to_all(lab) == ["Struck B is right too"]
 
     (anns, bos) = (lab.ann.open_tab(lab.address), lab.bo.open_tab(lab.address))
     expect anns.texts(css(".tally .score, .advice strong")) == ["+67", "Q1"]
@@ -126,14 +124,14 @@ test "restoring a question after closing is a correction, until it's struck agai
 
     lab.strike(2, none)
     restored = "Restored after closing It was struck at closing, and counts again."
-    expect scores(lab) == unmarked and told_to_all(lab) == [one_corrected, restored]
+    expect scores(lab) == unmarked and shown_to_all(lab) == [one_corrected, restored]
     expect lab.head.open_tab(lab.address).texts(css(".advice .strike")) == [restored]
-    expect told_in_progress(lab) == [one_corrected, "Vortices: {one_corrected}."]
+    expect shown_in_progress(lab) == [one_corrected, "Vortices: {one_corrected}."]
 
     for reason in ["Unclear", "Unfair"] {
       lab.strike(2, reason)
-      expect scores(lab) == without_q2 and told_to_all(lab) == ["Struck {reason}"]
-      expect told_in_progress(lab).is_empty()
+      expect scores(lab) == without_q2 and shown_to_all(lab) == ["Struck {reason}"]
+      expect shown_in_progress(lab).is_empty()
     }
   })
 }
@@ -145,20 +143,20 @@ test "a strike after closing is one correction, even with a new key, and outlast
     lab.move_on_to(:closed)
     struck = "Struck after closing Unclear"
     lab.strike(2, "Unclear")
-    expect scores(lab) == without_q2 and told_to_all(lab) == [one_corrected, struck]
+    expect scores(lab) == without_q2 and shown_to_all(lab) == [one_corrected, struck]
     lab.strike(2, none)
-    expect scores(lab) == unmarked and told_to_all(lab).is_empty()
+    expect scores(lab) == unmarked and shown_to_all(lab).is_empty()
 
     lab.strike(2, "Unclear")
     lab.change_question(2, entry_of("Q2", 2))
     was_a = "Corrected after closing At closing, the right answer was A, “One”."
-    expect scores(lab) == without_q2 and told_to_all(lab) == [one_corrected, struck, was_a]
+    expect scores(lab) == without_q2 and shown_to_all(lab) == [one_corrected, struck, was_a]
 
     lab.strike(1, "Unclear")
     kill()
     start([])
     expect scores(lab).starts_with("Theory none, Method 67 of 3, room 67 of 3")
-    expect told_to_all(lab) == ["2 questions were corrected after closing", struck, struck, was_a]
+    expect shown_to_all(lab) == ["2 questions were corrected after closing", struck, struck, was_a]
     expect lab.ann.open_tab(lab.address)
       .is_visible("This talk has no score, since all of its questions are struck.")
     expect table_rows(lab.head.open_tab("/lab"), within: "[aria-label=Presenters]")[0]
