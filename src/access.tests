@@ -108,14 +108,15 @@ test "a student can't tell that a presenter has been disabled" with scenarios {
   two_worlds.run(
     play,
     worlds => {
-      lab = Lab(:first_round)
+      lab = Lab()
+      vortices = lab.add_vortices(:first_round)
       _ = worlds.secretly(
         owner: lab.head,
         outsiders: [lab.bo],
         () => lab.head.post_call(Server.people.set_disabled(lab.ann_id, true)),
       )
 
-      lab.answer(lab.bo, :first, "123")
+      vortices.answer(lab.bo, :first, "123")
     },
     except: ["POST /_calls/account/sign_in"],
   )
@@ -125,22 +126,23 @@ test "nothing that a student reads or does gives away the key while they can sti
     with scenarios {
   set_time_limit(5m)
   two_worlds.run(play, worlds => {
-    lab = Lab(:first_round)
-    lab.answer(lab.cy, :first, "123")
-    written = lab.head.send(Server.questions.list(lab.id))[0]
+    lab = Lab()
+    vortices = lab.add_vortices(:first_round)
+    vortices.answer(lab.cy, :first, "123")
+    written = lab.head.send(Server.questions.list(vortices.id))[0]
     _ = worlds.secretly_either(
       owner: lab.head,
       outsiders: [lab.ann, lab.cy, anonymous()],
       () => lab.head.post_call(
-        Server.questions.change(lab.id, written.id, Edit.of(written.entry, entry_of("Q1", 2)))
+        Server.questions.change(vortices.id, written.id, Edit.of(written.entry, entry_of("Q1", 2)))
       ),
       () => lab.head.post_call(
-        Server.questions.change(lab.id, written.id, Edit.of(written.entry, entry_of("Q1", 3)))
+        Server.questions.change(vortices.id, written.id, Edit.of(written.entry, entry_of("Q1", 3)))
       ),
     )
 
-    lab.move_on_to(:second_round)
-    lab.answer(lab.cy, :second, "223")
+    vortices.move_on_to(:second_round)
+    vortices.answer(lab.cy, :second, "223")
   })
 }
 
@@ -151,19 +153,20 @@ test "a listener's answer reaches only its part's presenter, once the meeting ha
   set_time_limit(5m)
   is_closed = each(false, true)
   two_worlds.run(play, worlds => {
-    lab = Lab(:first_round)
-    lab.answer(lab.cy, :first, "223")
-    lab.move_on_to(:second_round)
+    lab = Lab()
+    vortices = lab.add_vortices(:first_round)
+    vortices.answer(lab.cy, :first, "223")
+    vortices.move_on_to(:second_round)
     outsiders: List<TestClient> = if is_closed { [lab.bo] } else { [lab.ann, lab.bo] }
     _ = worlds.secretly_either(
       owner: lab.cy,
       outsiders: outsiders,
-      () => lab.cy.post_call(Server.answers.pick(lab.slot(:second, 1), :choice(1))),
-      () => lab.cy.post_call(Server.answers.pick(lab.slot(:second, 1), :choice(3))),
+      () => lab.cy.post_call(Server.answers.pick(vortices.slot(:second, 1), :choice(1))),
+      () => lab.cy.post_call(Server.answers.pick(vortices.slot(:second, 1), :choice(3))),
     )
 
-    lab.answer(lab.bo, :second, "123")
-    if is_closed { lab.move_on_to(:closed) }
+    vortices.answer(lab.bo, :second, "123")
+    if is_closed { vortices.move_on_to(:closed) }
   })
 }
 
@@ -172,18 +175,21 @@ test "a student can't tell who else missed a talk" with scenarios {
   set_time_limit(5m)
   is_closed = each(false, true)
   two_worlds.run(play, worlds => {
-    lab = Lab(:first_round)
-    lab.answer(lab.cy, :first, "223")
-    lab.move_on_to(:second_round)
-    lab.answer(lab.cy, :second, "123")
+    lab = Lab()
+    vortices = lab.add_vortices(:first_round)
+    vortices.answer(lab.cy, :first, "223")
+    vortices.move_on_to(:second_round)
+    vortices.answer(lab.cy, :second, "123")
     outsiders: List<TestClient> = if is_closed { [lab.bo] } else { [lab.ann, lab.bo] }
     _ = worlds.secretly(
       owner: lab.head,
       outsiders: outsiders,
-      () => lab.head.post_call(Server.attendance.set_missed(lab.id, lab.cy_id, [lab.theory], true)),
+      () => lab.head.post_call(
+        Server.attendance.set_missed(vortices.id, lab.cy_id, [vortices.part_id("Theory")], true)
+      ),
     )
 
-    if is_closed { lab.move_on_to(:closed) }
+    if is_closed { vortices.move_on_to(:closed) }
   })
 }
 
@@ -192,32 +198,41 @@ test "a student can't tell of a strike before closing, or ever in a talk that wa
   set_time_limit(5m)
   is_given = each(true, false)
   two_worlds.run(play, worlds => {
-    lab = Lab(:second_round)
-    lab.set_given(lab.theory, is_given)
-    if not is_given { lab.move_on_to(:closed) }
+    lab = Lab()
+    vortices = lab.add_vortices(:second_round)
+    vortices.set_given("Theory", is_given)
+    if not is_given { vortices.move_on_to(:closed) }
     _ = worlds.secretly(
       owner: lab.head,
       outsiders: [lab.ann, lab.cy],
       () => lab.head.post_call(
-        Server.strikes.strike(lab.id, lab.question_ids[0], Seen.of(none), "B is right too")
+        Server.strikes.strike(
+          vortices.id,
+          vortices.question_ids[0],
+          Seen.of(none),
+          "B is right too",
+        )
       ),
     )
 
-    if is_given { lab.answer(lab.cy, :second, "123") }
+    if is_given { vortices.answer(lab.cy, :second, "123") }
   })
 }
 
 test "a student can't tell that a talk has been carried over to a draft" with scenarios {
   set_time_limit(5m)
   two_worlds.run(play, worlds => {
-    lab = Lab(:talks)
-    lab.set_given(lab.method, false)
-    lab.move_on_to(:closed)
+    lab = Lab()
+    vortices = lab.add_vortices(:talks)
+    vortices.set_given("Method", false)
+    vortices.move_on_to(:closed)
     draft_id = lab.head.send(Server.planning.add(details_of("Pinning")))
     _ = worlds.secretly(
       owner: lab.head,
       outsiders: [lab.bo],
-      () => lab.head.post_call(Server.carrying.carry_over(lab.id, lab.method, draft_id)),
+      () => lab.head.post_call(
+        Server.carrying.carry_over(vortices.id, vortices.part_id("Method"), draft_id)
+      ),
     )
   })
 }

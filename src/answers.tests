@@ -1,7 +1,7 @@
 import tasks
 import test_tabs { BrowserTab, css }
 import server/scenarios { TestClient, becomes_true, kill, start, wait }
-import ./helpers { Lab, click_choice, entry_of, seen_meeting }
+import ./helpers { Lab, TestMeeting, click_choice, entry_of, seen_meeting }
 import ./main { play }
 import ./planning
 
@@ -9,9 +9,10 @@ with scenarios, test_tabs
 
 fn shown_picks(tab: BrowserTab) -> List<Text> { tab.texts(css(":checked ~ span:last-child")) }
 
-fn saved_picks(lab: Lab, student: TestClient, round: Round) -> List<Pick?> {
-  MyAnswers { first, second } = student.send(Server.answers.mine(lab.id))
-  questions = student.send(Server.meetings.agenda(lab.id)).talks.flat_map(talk => talk.questions)
+fn saved_picks(meeting: TestMeeting, student: TestClient, round: Round) -> List<Pick?> {
+  MyAnswers { first, second } = student.send(Server.answers.mine(meeting.id))
+  questions =
+    student.send(Server.meetings.agenda(meeting.id)).talks.flat_map(talk => talk.questions)
   questions.map(
     question => (if round is :first { first } else { second }).by_question.get(question.id)
   )
@@ -19,8 +20,9 @@ fn saved_picks(lab: Lab, student: TestClient, round: Round) -> List<Pick?> {
 
 test "a student answers, listens with their answers locked, and answers again from a blank sheet" {
   play(() => {
-    lab = Lab(:first_round)
-    tab = lab.cy.open_tab(lab.address)
+    lab = Lab()
+    vortices = lab.add_vortices(:first_round)
+    tab = lab.cy.open_tab(vortices.address)
     click_choice(tab, 1, "AOne")
     click_choice(tab, 1, "BTwo")
     click_choice(tab, 3, "?I don't know")
@@ -28,23 +30,24 @@ test "a student answers, listens with their answers locked, and answers again fr
     expect shown_picks(tab) == ["Two", "I don't know"]
     expect tab.texts(css("aside [role=status]")) == ["2 of 3 answers saved"]
 
-    lab.move_on_to(:talks)
+    vortices.move_on_to(:talks)
     expect becomes_true(15s, () => tab.is_visible("Time to listen"))
     expect shown_picks(tab) == ["Two", "I don't know"] and tab.count(css("input:enabled")) == 0
 
-    lab.move_on_to(:second_round)
+    vortices.move_on_to(:second_round)
     expect becomes_true(15s, () => tab.is_visible("Answer again"))
     expect shown_picks(tab).is_empty()
     click_choice(tab, 1, "AOne")
-    expect saved_picks(lab, lab.cy, :first) == [:choice(2), none, :unsure]
-    expect saved_picks(lab, lab.cy, :second) == [:choice(1), none, none]
+    expect saved_picks(vortices, lab.cy, :first) == [:choice(2), none, :unsure]
+    expect saved_picks(vortices, lab.cy, :second) == [:choice(1), none, none]
   })
 }
 
 test "a student is shown who presents each part" {
   play(() => {
-    lab = Lab(:first_round)
-    tab = lab.bo.open_tab(lab.address)
+    lab = Lab()
+    vortices = lab.add_vortices(:first_round)
+    tab = lab.bo.open_tab(vortices.address)
     expect tab.texts(css(".running-order :is(strong, small)")) == ["Theory", "ann", "Method", "You"]
     expect tab.texts(css(".sections :is(.named > :last-child, .badge)")) == ["ann", "Your part"]
   })
@@ -52,84 +55,92 @@ test "a student is shown who presents each part" {
 
 test "a round takes answers only while it's open" {
   play(() => {
-    (lab, round) = (Lab(stage.Stage.all[each(0..5)]), each(Round.first, Round.second))
-    is_open = (lab.stage(), round) is (:first_round, :first) | (:second_round, :second)
-    reply = lab.cy.post_call(Server.answers.pick(lab.slot(round, 1), :unsure))
+    (lab, round) = (Lab(), each(Round.first, Round.second))
+    vortices = lab.add_vortices(stage.Stage.all[each(0..5)])
+    is_open = (vortices.stage(), round) is (:first_round, :first) | (:second_round, :second)
+    reply = lab.cy.post_call(Server.answers.pick(vortices.slot(round, 1), :unsure))
     expect (reply.status() == 200) == is_open
   })
 }
 
 test "a first answer that arrives during the second round counts for neither" {
   play(() => {
-    lab = Lab(:first_round)
-    tab = lab.cy.open_tab(lab.address)
+    lab = Lab()
+    vortices = lab.add_vortices(:first_round)
+    tab = lab.cy.open_tab(vortices.address)
     tab.set_network(:late_request(5s))
     click_choice(tab, 1, "AOne")
-    lab.move_on_to(:second_round)
+    vortices.move_on_to(:second_round)
     tab.set_network(:ok)
     expect becomes_true(
       10s,
       () => tab.screen().contains("First answers locked when the meeting opened."),
     )
     wait(10s)
-    expect saved_picks(lab, lab.cy, each(Round.first, Round.second)) == [none, none, none]
+    expect saved_picks(vortices, lab.cy, each(Round.first, Round.second)) == [none, none, none]
   })
 }
 
 test "the planned time passing locks nothing" {
   play(() => {
-    lab = Lab(:first_round)
+    lab = Lab()
+    vortices = lab.add_vortices(:first_round)
     wait(96h)
-    lab.answer(lab.cy, :first, "1--")
-    expect saved_picks(lab, lab.cy, :first) == [:choice(1), none, none]
+    vortices.answer(lab.cy, :first, "1--")
+    expect saved_picks(vortices, lab.cy, :first) == [:choice(1), none, none]
   })
 }
 
 test "rewording a question discards its answers, and correcting the key doesn't" {
   play(() => {
-    lab = Lab(:first_round)
-    lab.answer(lab.cy, :first, "123")
-    lab.change_question(1, entry_of("Q1, reworded", 1))
-    lab.change_question(2, entry_of("Q2", 3))
-    expect saved_picks(lab, lab.cy, :first) == [none, :choice(2), :choice(3)]
-    expect lab.answer(lab.cy, :first, "1--") fails e and e.message.contains("has been reworded")
+    lab = Lab()
+    vortices = lab.add_vortices(:first_round)
+    vortices.answer(lab.cy, :first, "123")
+    vortices.change_question(1, entry_of("Q1, reworded", 1))
+    vortices.change_question(2, entry_of("Q2", 3))
+    expect saved_picks(vortices, lab.cy, :first) == [none, :choice(2), :choice(3)]
+    expect vortices.answer(lab.cy, :first, "1--") fails e
+      and e.message.contains("has been reworded")
 
-    tab = lab.cy.open_tab(lab.address)
+    tab = lab.cy.open_tab(vortices.address)
     expect tab.is_visible("This has been reworded since you answered it.")
     tab.click(css("[aria-label^=Q1] label", text: "CThree"))
-    expect saved_picks(lab, lab.cy, :first) == [:choice(3), :choice(2), :choice(3)]
+    expect saved_picks(vortices, lab.cy, :first) == [:choice(3), :choice(2), :choice(3)]
   })
 }
 
 test "a head can't answer, and nobody can pick what isn't on offer" {
   play(() => {
-    lab = Lab(:first_round)
-    expect lab.answer(lab.head, :first, "1--") fails e and e.kind is :forbidden
-    expect lab.answer(lab.cy, :first, "4--") fails e
+    lab = Lab()
+    vortices = lab.add_vortices(:first_round)
+    expect vortices.answer(lab.head, :first, "1--") fails e and e.kind is :forbidden
+    expect vortices.answer(lab.cy, :first, "4--") fails e
       and e.message == "That isn't one of the choices."
-    nowhere = Slot { ..lab.slot(:first, 1), question_id: "none" }
+    nowhere = Slot { ..vortices.slot(:first, 1), question_id: "none" }
     expect lab.cy.send(Server.answers.pick(nowhere, :unsure)) fails e and e.kind is :not_found
   })
 }
 
 test "the last pick stands, whatever the network does" {
   play(() => {
-    lab = Lab(:first_round)
-    tab = lab.cy.open_tab(lab.address)
+    lab = Lab()
+    vortices = lab.add_vortices(:first_round)
+    tab = lab.cy.open_tab(vortices.address)
     tab.set_network(each(:lost_request(1), :lost_reply(1), :late_request(5s), :repeat(5s)))
     click_choice(tab, 1, "AOne")
     tab.set_network(:ok)
     click_choice(tab, 1, "BTwo")
     wait(45s)
-    expect saved_picks(lab, lab.cy, :first) == [:choice(2), none, none]
+    expect saved_picks(vortices, lab.cy, :first) == [:choice(2), none, none]
     expect shown_picks(tab) == ["Two"]
   })
 }
 
 test "a pick that can't be saved is taken back, and never counted as saved" {
   play(() => {
-    lab = Lab(:first_round)
-    tab = lab.cy.open_tab(lab.address)
+    lab = Lab()
+    vortices = lab.add_vortices(:first_round)
+    tab = lab.cy.open_tab(vortices.address)
     tab.set_network(:offline)
     click_choice(tab, 1, "AOne")
     expect shown_picks(tab) == ["One"] and tab.is_visible("Saving…")
@@ -141,24 +152,25 @@ test "a pick that can't be saved is taken back, and never counted as saved" {
 
 test "when answers race the meeting's opening, just the accepted ones survive a restart" {
   play(() => {
-    lab = Lab(:first_round)
+    lab = Lab()
+    vortices = lab.add_vortices(:first_round)
     students = [copy lab.ann, copy lab.bo, copy lab.cy]
     simulate(only: [], () => {
       // Each student answers all three questions at once, and the last call is the head's.
       statuses = tasks.map_index(10, i => {
         if i == 9 {
-          return lab.head.post_call(Server.planning.move_to(lab.id, :talks)).status()
+          return lab.head.post_call(Server.planning.move_to(vortices.id, :talks)).status()
         }
 
-        students[i / 3].post_call(Server.answers.pick(lab.slot(:first, i % 3 + 1), :unsure))
+        students[i / 3].post_call(Server.answers.pick(vortices.slot(:first, i % 3 + 1), :unsure))
           .status()
       })
 
       kill()
       start([])
-      saved = students.flat_map(student => saved_picks(lab, student, :first))
+      saved = students.flat_map(student => saved_picks(vortices, student, :first))
       expect saved.map(pick => pick is not none) == statuses[..9].map(status => status == 200)
-      expect lab.stage() is :talks
+      expect vortices.stage() is :talks
     })
   })
 }
@@ -166,10 +178,12 @@ test "when answers race the meeting's opening, just the accepted ones survive a 
 test "an answer that was accepted is kept, even if the server crashes or its disk fails" {
   set_time_limit(2m)
   play(() => {
-    lab = Lab(:first_round)
-    lab.answer(lab.cy, :first, "1--")
-    reply = simulate(() => lab.cy.post_call(Server.answers.pick(lab.slot(:first, 2), :choice(3))))
-    picks = saved_picks(lab, lab.cy, :first)
+    lab = Lab()
+    vortices = lab.add_vortices(:first_round)
+    vortices.answer(lab.cy, :first, "1--")
+    reply =
+      simulate(() => lab.cy.post_call(Server.answers.pick(vortices.slot(:first, 2), :choice(3))))
+    picks = saved_picks(vortices, lab.cy, :first)
     expect picks[0] == :choice(1) and picks[2] is none
     expect picks[1] == :choice(3) or (picks[1] is none and reply.end is not :status(200))
   })
@@ -177,9 +191,10 @@ test "an answer that was accepted is kept, even if the server crashes or its dis
 
 test "a meeting can be deleted during its first round, answers and all" {
   play(() => {
-    lab = Lab(:first_round)
-    lab.answer(lab.cy, :first, "123")
-    lab.head.send(Server.planning.delete(seen_meeting(lab.head, lab.id)))
-    expect lab.answer(lab.cy, :first, "1--") fails e and e.kind is :not_found
+    lab = Lab()
+    vortices = lab.add_vortices(:first_round)
+    vortices.answer(lab.cy, :first, "123")
+    lab.head.send(Server.planning.delete(seen_meeting(lab.head, vortices.id)))
+    expect vortices.answer(lab.cy, :first, "1--") fails e and e.kind is :not_found
   })
 }

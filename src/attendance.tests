@@ -1,11 +1,11 @@
-// The figures here are worked out from `answered_lab`'s answers, in helpers.tests.
+// The figures here are worked out from the answers of `Lab.add_answered_vortices`.
 import tasks
 import test_tabs { css }
 import server/scenarios { becomes_true, kill, start, wait }
 import ../share/stage { Stage }
 import ../share/tally { Tally }
 import ./helpers {
-  Lab, answered_lab, id_of, invited, scores, seen_final, sent_to, signed_in, table_rows, tally_card,
+  Lab, TestMeeting, id_of, invited, scores, seen_final, sent_to, signed_in, table_rows, tally_card,
   unmarked,
 }
 import ./history
@@ -20,35 +20,37 @@ const without_di_on_theory =
   "Theory 50 of 4, Method 67 of 3, room 57 of 7, ann 100 of 1, bo 0 of 2, cy 67 of 3, di 100 of 1"
 
 // Each person who can be marked, with the number of talks that they missed.
-fn marks_at(lab: Lab) -> List<Text> {
-  lab.head.send(Server.attendance.list(lab.id))
+fn marks_at(meeting: TestMeeting) -> List<Text> {
+  meeting.head.send(Server.attendance.list(meeting.id))
     .map(it => Text("{it.name} {it.missed.size}"))
     .sorted()
 }
 
 test "answers on a missed talk don't count, and nobody else is told of the mark" {
   play(() => {
-    lab = answered_lab()
+    lab = Lab()
+    vortices = lab.add_answered_vortices()
     others = [copy lab.ann, copy lab.bo, copy lab.cy]
-    before = sent_to(lab, others)
-    lab.mark_missed("di", [lab.theory])
-    expect sent_to(lab, others) == before
+    before = sent_to(vortices, others)
+    vortices.mark_missed("di", ["Theory"])
+    expect sent_to(vortices, others) == before
 
-    lab.move_on_to(:closed)
+    vortices.move_on_to(:closed)
     kill()
     start([])
-    expect scores(lab) == without_di_on_theory
-    report = lab.ann.send(Server.results.mine(lab.id)).presented[0]
+    expect scores(vortices) == without_di_on_theory
+    report = lab.ann.send(Server.results.mine(vortices.id)).presented[0]
     expect report.listeners == 2 and report.tally == Tally { gained: 3, lost: 1 }
   })
 }
 
 test "someone who missed all the talks has no score, and the meeting isn't in their Progress" {
   play(() => {
-    lab = answered_lab()
-    lab.mark_missed("di", [lab.theory, lab.method])
-    lab.move_on_to(:closed)
-    expect scores(lab)
+    lab = Lab()
+    vortices = lab.add_answered_vortices()
+    vortices.mark_missed("di", ["Theory", "Method"])
+    vortices.move_on_to(:closed)
+    expect scores(vortices)
       == "Theory 50 of 4, Method 50 of 2, room 50 of 6, ann 100 of 1, bo 0 of 2, cy 67 of 3, di none"
     expect signed_in("di").send(Server.history.mine()).is_empty()
     expect not lab.head.send(Server.history.of_lab()).listeners.any(it => it.name == "di")
@@ -57,43 +59,54 @@ test "someone who missed all the talks has no score, and the meeting isn't in th
 
 test "only a head marks a missed talk or takes that back, from opening until closing" {
   play(() => {
-    (lab, is_missed) = (Lab(Stage.all[each(0..5)]), each(true, false))
-    marking = Server.attendance.set_missed(lab.id, lab.cy_id, [lab.theory], is_missed)
-    expect lab.cy.post_call(marking).status() == 403 and marks_at(lab) == ["ann 0", "bo 0", "cy 0"]
+    (lab, is_missed) = (Lab(), each(true, false))
+    vortices = lab.add_vortices(Stage.all[each(0..5)])
+    marking =
+      Server.attendance.set_missed(vortices.id, lab.cy_id, [vortices.part_id("Theory")], is_missed)
+    expect lab.cy.post_call(marking).status() == 403
+      and marks_at(vortices) == ["ann 0", "bo 0", "cy 0"]
 
-    is_under_way = lab.stage() is :talks | :second_round
+    is_under_way = vortices.stage() is :talks | :second_round
     expect lab.head.post_call(marking).status() == if is_under_way { 200 } else { 400 }
-    expect marks_at(lab) == ["ann 0", "bo 0", "cy {Int(is_under_way and is_missed)}"]
+    expect marks_at(vortices) == ["ann 0", "bo 0", "cy {Int(is_under_way and is_missed)}"]
   })
 }
 
 test "two heads who mark one student at once keep each other's marks" {
   play(() => {
-    lab = Lab(:talks)
-    (heads, parts) = ([copy lab.head, invited("ed", :head).0], [lab.theory, lab.method])
+    lab = Lab()
+    vortices = lab.add_vortices(:talks)
+    (heads, parts) = (
+      [copy lab.head, invited("ed", :head).0],
+      [vortices.part_id("Theory"), vortices.part_id("Method")],
+    )
     _ = tasks.map_index(2, i => {
-      heads[i].post_call(Server.attendance.set_missed(lab.id, lab.cy_id, [parts[i]], true))
+      heads[i].post_call(Server.attendance.set_missed(vortices.id, lab.cy_id, [parts[i]], true))
     })
 
-    expect marks_at(lab) == ["ann 0", "bo 0", "cy 2"]
+    expect marks_at(vortices) == ["ann 0", "bo 0", "cy 2"]
   })
 }
 
 test "someone who has left can be marked if they presented, answered or have a mark" {
   play(() => {
-    lab = Lab(:first_round)
+    lab = Lab()
+    vortices = lab.add_vortices(:first_round)
     for name in ["di", "ed"] { _ = invited(name) }
-    lab.answer(lab.cy, :first, "1--")
-    lab.move_on_to(:talks)
-    lab.mark_missed("di", [lab.theory])
+    vortices.answer(lab.cy, :first, "1--")
+    vortices.move_on_to(:talks)
+    vortices.mark_missed("di", ["Theory"])
     for name in ["ann", "cy", "di", "ed"] {
       lab.head.send(Server.people.set_disabled(id_of(lab.head, name), true))
     }
 
-    for name in ["ann", "cy", "di"] { lab.mark_missed(name, [lab.method]) }
-    expect lab.mark_missed("ed", [lab.method]) fails e and e.kind is :invalid
-    expect lab.mark_missed("bo", [lab.theory, "none"]) fails e and e.kind is :not_found
-    expect marks_at(lab) == ["ann 1", "bo 0", "cy 1", "di 2"]
+    for name in ["ann", "cy", "di"] { vortices.mark_missed(name, ["Method"]) }
+    expect vortices.mark_missed("ed", ["Method"]) fails e and e.kind is :invalid
+    part_ids: List<Text> = [vortices.part_id("Theory"), "none"]
+    expect lab.head.send(
+      Server.attendance.set_missed(vortices.id, lab.bo_id, part_ids, true)
+    ) fails e and e.kind is :not_found
+    expect marks_at(vortices) == ["ann 1", "bo 0", "cy 1", "di 2"]
   })
 }
 
@@ -103,11 +116,12 @@ const missed_theory = "You're marked as having missed “Theory”."
 
 test "a student sees their own mark at once, until it's taken back" {
   play(() => {
-    lab = Lab(each(Stage.talks, Stage.second_round))
-    (sheet, home) = (lab.cy.open_tab(lab.address), lab.cy.open_tab("/"))
-    bos = lab.bo.open_tab(lab.address)
+    lab = Lab()
+    vortices = lab.add_vortices(each(Stage.talks, Stage.second_round))
+    (sheet, home) = (lab.cy.open_tab(vortices.address), lab.cy.open_tab("/"))
+    bos = lab.bo.open_tab(vortices.address)
     for is_missed in [true, false] {
-      lab.mark_missed("cy", [lab.theory], is_missed: is_missed)
+      vortices.mark_missed("cy", ["Theory"], is_missed: is_missed)
       for tab in [copy sheet, copy home] {
         expect becomes_true(2s, () => tab.screen().contains(missed_theory) == is_missed)
       }
@@ -120,31 +134,33 @@ test "a student sees their own mark at once, until it's taken back" {
 
 test "a missed talk isn't needed to finish the second round, and can still be answered" {
   play(() => {
-    lab = answered_lab(dis_second: "--1")
-    lab.mark_missed("di", [lab.theory])
-    (office, desk) = (lab.head.open_tab(lab.address), signed_in("di").open_tab("/"))
+    lab = Lab()
+    vortices = lab.add_answered_vortices(dis_second: "--1")
+    vortices.mark_missed("di", ["Theory"])
+    (office, desk) = (lab.head.open_tab(vortices.address), signed_in("di").open_tab("/"))
     expect table_rows(office)[3] == "di | 3 of 3 | 1 of 1"
       and office.is_visible("4 of 4 have finished")
     expect desk.texts(css(".to-do")) == ["You've answered 1 of 1"]
 
-    lab.answer(signed_in("di"), :second, "2--")
-    lab.mark_missed("di", [lab.theory], is_missed: false)
+    vortices.answer(signed_in("di"), :second, "2--")
+    vortices.mark_missed("di", ["Theory"], is_missed: false)
     expect becomes_true(15s, () => table_rows(office)[3] == "di | 3 of 3 | 2 of 3")
   })
 }
 
 test "results say that a missed talk wasn't counted, and still show its key" {
   play(() => {
-    lab = answered_lab()
-    lab.mark_missed("di", [lab.theory])
-    lab.move_on_to(:closed)
-    tab = signed_in("di").open_tab(lab.address)
+    lab = Lab()
+    vortices = lab.add_answered_vortices()
+    vortices.mark_missed("di", ["Theory"])
+    vortices.move_on_to(:closed)
+    tab = signed_in("di").open_tab(vortices.address)
     expect tally_card(tab) == "+100, 0 of 1 right, 1 of 1 right, 1, 0, 0, 0"
     expect tab.texts(css(".question-top > :last-child"))
       == ["Not counted: missed this talk", "Not counted: missed this talk", "Wrong → right"]
     expect tab.texts(css(".right .letter")) == ["A", "A", "A"]
 
-    anns = lab.ann.open_tab(lab.address)
+    anns = lab.ann.open_tab(vortices.address)
     expect tally_card(anns) == "+50, 1 of 4 right, 3 of 4 right, 3, 1, 0, 0"
     expect anns.screen().contains("From 2 listeners")
       and anns.texts(css(".advice strong")) == ["Q2"]
@@ -155,22 +171,23 @@ test "results say that a missed talk wasn't counted, and still show its key" {
 
 test "a head marks one talk or all of them with one press, once the meeting has opened" {
   play(() => {
-    lab = Lab(:first_round)
-    tab = lab.head.open_tab(lab.address)
+    lab = Lab()
+    vortices = lab.add_vortices(:first_round)
+    tab = lab.head.open_tab(vortices.address)
     expect not tab.is_visible("Mark who missed a talk")
-    lab.move_on_to(each(Stage.talks, Stage.second_round))
+    vortices.move_on_to(each(Stage.talks, Stage.second_round))
     expect becomes_true(15s, () => tab.is_visible("Mark who missed a talk"))
 
     tab.click("Mark who missed a talk")
     tab.click("bo missed Theory")
     tab.click("cy missed all the talks")
-    expect marks_at(lab) == ["ann 0", "bo 1", "cy 2"]
+    expect marks_at(vortices) == ["ann 0", "bo 1", "cy 2"]
     expect tab.texts(css(".mark:has(:checked)")) == ["Theory", "All the talks", "Theory", "Method"]
     tab.click("cy missed Method")
-    expect marks_at(lab) == ["ann 0", "bo 1", "cy 1"]
+    expect marks_at(vortices) == ["ann 0", "bo 1", "cy 1"]
       and not tab.is_checked("cy missed all the talks")
     for _ in 0..2 { tab.click("bo missed all the talks") }
-    expect marks_at(lab) == ["ann 0", "bo 0", "cy 1"]
+    expect marks_at(vortices) == ["ann 0", "bo 0", "cy 1"]
 
     tab.click("Done")
     expect tab.count(css(".mark")) == 0
@@ -179,8 +196,9 @@ test "a head marks one talk or all of them with one press, once the meeting has 
 
 test "the last press stands, whatever the network does" {
   play(() => {
-    lab = Lab(:talks)
-    tab = lab.head.open_tab(lab.address)
+    lab = Lab()
+    vortices = lab.add_vortices(:talks)
+    tab = lab.head.open_tab(vortices.address)
     tab.click("Mark who missed a talk")
     tab.set_network(each(:lost_request(1), :lost_reply(1), :late_request(5s), :repeat(5s)))
     tab.click("cy missed all the talks")
@@ -188,7 +206,7 @@ test "the last press stands, whatever the network does" {
     tab.set_network(:ok)
     tab.click("cy missed Theory")
     wait(45s)
-    expect marks_at(lab) == ["ann 0", "bo 0", "cy 1"]
+    expect marks_at(vortices) == ["ann 0", "bo 0", "cy 1"]
     expect tab.texts(css(".mark:has(:checked)")) == ["Method"]
   })
 }
@@ -200,20 +218,26 @@ const theory_gap =
 
 test "a meeting doesn't close while a presenter has missed their own talk, unless it wasn't given" {
   play(() => {
-    lab = answered_lab()
-    before = sent_to(lab, [copy lab.bo])
-    lab.mark_missed("ann", [lab.theory, lab.method])
-    expect lab.move_on_to(:closed) fails e and e.message == theory_gap
-    expect sent_to(lab, [copy lab.bo]) == before
-    tab = lab.head.open_tab(lab.address)
+    lab = Lab()
+    vortices = lab.add_answered_vortices()
+    before = sent_to(vortices, [copy lab.bo])
+    vortices.mark_missed("ann", ["Theory", "Method"])
+    expect vortices.move_on_to(:closed) fails e and e.message == theory_gap
+    expect sent_to(vortices, [copy lab.bo]) == before
+    tab = lab.head.open_tab(vortices.address)
     expect tab.is_visible("Still to do: {theory_gap}") and tab.is_disabled("Close and show results")
 
     has_stand_in = each(true, false)
-    if has_stand_in { lab.give_part(0, lab.cy_id) } else { lab.set_given(lab.theory, false) }
+    if has_stand_in {
+      vortices.give_part("Theory", lab.cy_id)
+    } else {
+      vortices.set_given("Theory", false)
+    }
+
     expect becomes_true(15s, () => not tab.screen().contains("Still to do"))
     tab.click("Close and show results")
     tab.click("Yes, go on")
-    expect scores(lab)
+    expect scores(vortices)
       == if has_stand_in {
         "Theory 0 of 4, Method 50 of 2, room 17 of 6, ann none, bo 0 of 2, cy 0 of 1, di 33 of 3"
       } else {
@@ -224,13 +248,14 @@ test "a meeting doesn't close while a presenter has missed their own talk, unles
 
 test "a presenter who missed their own talk doesn't hold up the second round" {
   play(() => {
-    lab = Lab(:talks)
-    lab.mark_missed("ann", [lab.theory])
-    tab = lab.head.open_tab(lab.address)
+    lab = Lab()
+    vortices = lab.add_vortices(:talks)
+    vortices.mark_missed("ann", ["Theory"])
+    tab = lab.head.open_tab(vortices.address)
     expect tab.is_visible("Still to do: {theory_gap}")
     tab.click("Start the second round")
     tab.click("Yes, go on")
-    expect lab.stage() is :second_round
+    expect vortices.stage() is :second_round
   })
 }
 
@@ -238,8 +263,8 @@ const listed = "dialog li :is(strong, .warning)"
 
 test "closing is stopped once if another head has changed a mark since the head was asked" {
   play(() => {
-    lab = answered_lab()
-    tab = invited("ed", :head).0.open_tab(lab.address)
+    vortices = Lab().add_answered_vortices()
+    tab = invited("ed", :head).0.open_tab(vortices.address)
     tab.click("Close and show results")
     expect tab.texts(css(listed)) == ["Theory", "Method"]
 
@@ -250,54 +275,62 @@ test "closing is stopped once if another head has changed a mark since the head 
       tab.click("Yes, go on")
     }
 
-    if is_missed { lab.mark_missed("di", [lab.theory]) } else { lab.set_given(lab.theory, false) }
+    if is_missed {
+      vortices.mark_missed("di", ["Theory"])
+    } else {
+      vortices.set_given("Theory", false)
+    }
 
     // With no wait, the head presses before the page has heard of it.
     wait(if is_on_its_way { 15s } else { each(0s, 15s) })
     if not is_on_its_way { tab.click("Yes, go on") }
-    expect lab.stage() is :second_round and tab.has_text(css("dialog"), "changed")
+    expect vortices.stage() is :second_round and tab.has_text(css("dialog"), "changed")
     expect tab.texts(css(listed))
       == ["Theory", if is_missed { "Missed by di" } else { "Not given" }, "Method"]
     tab.click("Yes, go on")
-    expect lab.stage() is :closed
-    if is_missed { expect scores(lab) == without_di_on_theory }
+    expect vortices.stage() is :closed
+    if is_missed { expect scores(vortices) == without_di_on_theory }
   })
 }
 
 test "a mark that races the closing is either refused, or in every result" {
   play(() => {
-    lab = answered_lab()
+    lab = Lab()
+    vortices = lab.add_answered_vortices()
     (other, di_id) = (invited("ed", :head).0, id_of(lab.head, "di"))
-    seen = seen_final(lab.head, lab.id)
+    seen = seen_final(lab.head, vortices.id)
     simulate(only: [], () => {
       replies = tasks.map_index(3, i => match i {
-        0 => other.post_call(Server.attendance.set_missed(lab.id, di_id, [lab.theory], true))
-        1 => lab.head.post_call(Server.planning.close(lab.id, seen))
-        else => lab.ann.post_call(Server.results.mine(lab.id))
+        0 => other.post_call(
+          Server.attendance.set_missed(vortices.id, di_id, [vortices.part_id("Theory")], true)
+        )
+        1 => lab.head.post_call(Server.planning.close(vortices.id, seen))
+        else => lab.ann.post_call(Server.results.mine(vortices.id))
       })
 
       is_marked = replies[0].status() == 200
       expect is_marked == (replies[1].status() != 200)
       if is_marked {
         expect replies[2].status() == 403
-        lab.head.send(Server.planning.close(lab.id, seen_final(lab.head, lab.id)))
+        lab.head.send(Server.planning.close(vortices.id, seen_final(lab.head, vortices.id)))
       }
 
-      expect scores(lab) == if is_marked { without_di_on_theory } else { unmarked }
+      expect scores(vortices) == if is_marked { without_di_on_theory } else { unmarked }
     })
   })
 }
 
 test "the question before closing leaves out someone whose invitation was withdrawn" {
   play(() => {
-    lab = Lab(:second_round)
+    lab = Lab()
+    vortices = lab.add_vortices(:second_round)
     lab.head.send(Server.people.invite("di", "di@example.com", :student))
-    for name in ["di", "cy", "bo"] { lab.mark_missed(name, [lab.theory]) }
+    for name in ["di", "cy", "bo"] { vortices.mark_missed(name, ["Theory"]) }
     lab.head.send(Server.people.withdraw(id_of(lab.head, "di")))
-    tab = lab.head.open_tab(lab.address)
+    tab = lab.head.open_tab(vortices.address)
     tab.click("Close and show results")
     expect tab.texts(css(listed)) == ["Theory", "Missed by bo and cy", "Method"]
     tab.click("Yes, go on")
-    expect lab.stage() is :closed
+    expect vortices.stage() is :closed
   })
 }

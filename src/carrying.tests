@@ -6,12 +6,11 @@ import ../share/question { Solution }
 import ../share/stage { Stage }
 import ./answers
 import ./helpers {
-  Lab, answered_lab, details_of, entry_of, id_of, invited, outline_of, scores, seen_meeting,
-  seen_part, sent_to, signed_in, unmarked,
+  Lab, TestMeeting, entry_of, id_of, invited, outline_of, scores, seen_meeting, seen_part, sent_to,
+  signed_in, unmarked,
 }
 import ./history
 import ./main { play }
-import ./meeting { Title }
 import ./meetings
 import ./parts
 import ./people
@@ -26,34 +25,21 @@ fn q3(right: Int = 1) -> Entry {
   Entry { ..entry_of("Q3", right), solution: Solution { choice_id: right, explanation: "Fig. 3" } }
 }
 
-// The answers are `answered_lab`'s. Theory has +33, and Bo's Method wasn't given.
-fn vortices(stage: Stage = :closed) -> Lab {
-  lab = answered_lab()
-  outline = outline_of("Method", id_of(lab.head, "bo"))
-  paged = Outline { ..outline, pages: "pp. 4–6" }
-  _ = lab.head.send(Server.parts.change(lab.id, lab.method, Edit.of(outline, paged)))
-  lab.change_question(3, q3())
-  lab.set_given(lab.method, false)
-  lab.move_on_to(stage)
-  lab
+// The answers are those of `Lab.add_answered_vortices`. Theory has +33, and Bo's Method wasn't
+// given.
+fn add_vortices_without_method(lab: Lab, stage: Stage = :closed) -> TestMeeting {
+  vortices = lab.add_answered_vortices()
+  outline = outline_of("Method", lab.bo_id)
+  paging = Edit.of(outline, Outline { ..outline, pages: "pp. 4–6" })
+  _ = lab.head.send(Server.parts.change(vortices.id, vortices.part_id("Method"), paging))
+  vortices.change_question(3, q3())
+  vortices.set_given("Method", false)
+  vortices.move_on_to(stage)
+  vortices
 }
 
-// Another meeting of the same lab: a draft with Cy's Samples, which has Q4.
-fn draft(lab: Lab, title: Title = "Pinning", day: Str = "2027-03-11") -> Lab {
-  id = lab.head.send(Server.planning.add(details_of(title, day: day)))
-  samples = lab.head.send(Server.parts.add(id, outline_of("Samples", lab.cy_id)))
-  q4 = lab.head.send(Server.questions.add(id, samples, entry_of("Q4", 3)))
-  Lab { ..lab, id, address: "/meetings/{id}", theory: samples, question_ids: [q4] }
-}
-
-// Returns `to` with its new questions, which come after its own.
-fn carry(from: Lab, to: Lab) -> Lab {
-  from.head.send(Server.carrying.carry_over(from.id, from.method, to.id))
-  Lab { ..to, question_ids: to.head.send(Server.questions.list(to.id)).map(it => it.id) }
-}
-
-fn talks(lab: Lab) -> List<Text> {
-  lab.head.send(Server.meetings.agenda(lab.id)).talks.map(talk => {
+fn talks(meeting: TestMeeting) -> List<Text> {
+  meeting.head.send(Server.meetings.agenda(meeting.id)).talks.map(talk => {
     (outline, prompts) = (talk.part.outline, talk.questions.map(it => it.wording.prompt))
     "{outline.title} | {outline.pages} | {talk.presenter else "nobody"} | {prompts.join(" ")}"
   })
@@ -62,8 +48,12 @@ fn talks(lab: Lab) -> List<Text> {
 const samples_only: List<Text> = ["Samples |  | cy | Q4"]
 const with_method: List<Text> = ["Samples |  | cy | Q4", "Method | pp. 4–6 | bo | Q3"]
 
-fn entries(lab: Lab) -> List<Entry> {
-  lab.head.send(Server.questions.list(lab.id)).map(written => written.entry)
+fn entries(meeting: TestMeeting) -> List<Entry> {
+  meeting.head.send(Server.questions.list(meeting.id)).map(written => written.entry)
+}
+
+fn status_of_carrying(person: TestClient, from: TestMeeting, title: Str, to: TestMeeting) -> Int {
+  person.post_call(Server.carrying.carry_over(from.id, from.part_id(title), to.id)).status()
 }
 
 fn everyone(lab: Lab) -> List<TestClient> {
@@ -72,24 +62,26 @@ fn everyone(lab: Lab) -> List<TestClient> {
 
 test "a draft gets a copy as its last part, and nothing that a student is sent changes" {
   play(() => {
-    lab = vortices()
-    pinning = draft(lab)
-    before = [copy lab, copy pinning].map(meeting => sent_to(meeting, everyone(lab)))
-    _ = carry(lab, pinning)
+    lab = Lab()
+    vortices = add_vortices_without_method(lab)
+    var pinning = lab.add_draft("Pinning")
+    before = [copy vortices, copy pinning].map(meeting => sent_to(meeting, everyone(lab)))
+    vortices.carry_over("Method", edit pinning)
     expect talks(pinning) == with_method and entries(pinning) == [entry_of("Q4", 3), q3()]
-    expect [copy lab, copy pinning].map(meeting => sent_to(meeting, everyone(lab))) == before
+    expect [copy vortices, copy pinning].map(meeting => sent_to(meeting, everyone(lab))) == before
   })
 }
 
 test "a copy has just its own talk's questions, in order, even before the first meeting closes" {
   play(() => {
-    lab = Lab(:first_round)
-    lab.change_question(1, entry_of("Q1, reworded", 3))
-    _ = lab.head.send(Server.questions.add(lab.id, lab.theory, entry_of("Q0", 1)))
-    lab.move_on_to(each(Stage.talks, Stage.second_round))
-    lab.set_given(lab.theory, false)
-    pinning = draft(lab)
-    lab.head.send(Server.carrying.carry_over(lab.id, lab.theory, pinning.id))
+    lab = Lab()
+    vortices = lab.add_vortices(:first_round)
+    vortices.change_question(1, entry_of("Q1, reworded", 3))
+    _ = vortices.add_question("Theory", entry_of("Q0", 1))
+    vortices.move_on_to(each(Stage.talks, Stage.second_round))
+    vortices.set_given("Theory", false)
+    var pinning = lab.add_draft("Pinning")
+    vortices.carry_over("Theory", edit pinning)
     expect talks(pinning)[1] == "Theory |  | ann | Q1, reworded Q2 Q0"
     expect entries(pinning)[1..]
       == [entry_of("Q1, reworded", 3), entry_of("Q2", 2), entry_of("Q0", 1)]
@@ -98,8 +90,10 @@ test "a copy has just its own talk's questions, in order, even before the first 
 
 test "a copy starts blank, and is scored in its own meeting alone" {
   play(() => {
-    lab = vortices()
-    (pinning, students) = (carry(lab, draft(lab)), everyone(lab))
+    lab = Lab()
+    vortices = add_vortices_without_method(lab)
+    var pinning = lab.add_draft("Pinning"), students = everyone(lab)
+    vortices.carry_over("Method", edit pinning)
     pinning.move_on_to(:first_round)
     for student in students {
       expect student.send(Server.answers.mine(pinning.id)).first.by_question.is_empty()
@@ -114,21 +108,22 @@ test "a copy starts blank, and is scored in its own meeting alone" {
     expect lab.cy.send(Server.results.mine(pinning.id)).review[1].solution == q3().solution
     presenters = lab.head.send(Server.history.of_lab()).presenters
     expect presenters.filter(it => it.name == "bo").map(it => it.times) == [1]
-    expect scores(lab).starts_with("Theory 33 of 6, room 33 of 6")
-    expect lab.cy.open_tab(lab.address)
+    expect scores(vortices).starts_with("Theory 33 of 6, room 33 of 6")
+    expect lab.cy.open_tab(vortices.address)
       .is_visible("Not given, and so left out of these results: “Method”.")
   })
 }
 
 test "a meeting in its first round asks the copy's questions too, and keeps its answers" {
   play(() => {
-    lab = vortices()
-    (pinning, di) = (draft(lab), signed_in("di"))
+    lab = Lab()
+    vortices = add_vortices_without_method(lab)
+    var pinning = lab.add_draft("Pinning"), di = signed_in("di")
     pinning.move_on_to(:first_round)
     for student in [copy lab.bo, copy di] { pinning.answer(student, :first, "2") }
     expect progress(pinning) == ["ann 0 of 1", "bo 1 of 1", "cy 0 of 0", "di 1 of 1"]
 
-    _ = carry(lab, pinning)
+    vortices.carry_over("Method", edit pinning)
     expect progress(pinning) == ["ann 0 of 2", "bo 1 of 1", "cy 0 of 1", "di 1 of 2"]
     for student in [copy lab.bo, copy di] {
       picks = student.send(Server.answers.mine(pinning.id)).first.by_question
@@ -137,26 +132,28 @@ test "a meeting in its first round asks the copy's questions too, and keeps its 
   })
 }
 
-fn progress(lab: Lab) -> List<Text> {
-  rows = lab.head.send(Server.roster.progress(lab.id))
+fn progress(meeting: TestMeeting) -> List<Text> {
+  rows = meeting.head.send(Server.roster.progress(meeting.id))
   rows.map(row => "{row.name} {row.first} of {row.asked_first}").sorted()
 }
 
 test "a copy has the key as it is now, with no marks or corrections, and is edited apart" {
   play(() => {
-    lab = vortices(:second_round)
-    lab.mark_missed("di", [lab.method])
-    lab.move_on_to(:closed)
-    lab.change_question(3, q3(2))
-    lab.strike(3, "Unclear")
+    lab = Lab()
+    vortices = add_vortices_without_method(lab, :second_round)
+    vortices.mark_missed("di", ["Method"])
+    vortices.move_on_to(:closed)
+    vortices.change_question(3, q3(2))
+    vortices.strike(3, "Unclear")
 
-    pinning = carry(lab, draft(lab))
+    var pinning = lab.add_draft("Pinning")
+    vortices.carry_over("Method", edit pinning)
     copied = lab.head.send(Server.questions.list(pinning.id))[1]
     expect copied.entry == q3(2) and copied.struck_for is none
 
     pinning.change_question(2, entry_of("Q3, reworded", 2))
-    expect entries(lab)[2] == q3(2)
-    lab.change_question(3, q3(1))
+    expect entries(vortices)[2] == q3(2)
+    vortices.change_question(3, q3(1))
     expect entries(pinning)[1] == entry_of("Q3, reworded", 2)
 
     pinning.move_on_to(:closed)
@@ -171,56 +168,58 @@ test "a copy has the key as it is now, with no marks or corrections, and is edit
 
 test "a copy has no presenter if theirs can no longer be given a part" {
   play(() => {
-    lab = vortices()
-    bo_id = id_of(lab.head, "bo")
+    lab = Lab()
+    vortices = add_vortices_without_method(lab)
     if each(true, false) {
-      lab.head.send(Server.people.set_disabled(bo_id, true))
+      lab.head.send(Server.people.set_disabled(lab.bo_id, true))
     } else {
-      lab.head.send(Server.people.set_role(bo_id, :head))
+      lab.head.send(Server.people.set_role(lab.bo_id, :head))
     }
 
-    pinning = carry(lab, draft(lab))
+    var pinning = lab.add_draft("Pinning")
+    vortices.carry_over("Method", edit pinning)
     expect talks(pinning)[1] == "Method | pp. 4–6 | nobody | Q3"
     expect lab.head.open_tab("{pinning.address}/edit")
       .is_visible("Still to do: Choose a presenter for “Method”.")
     expect pinning.move_on_to(:first_round) fails e and e.kind is :invalid
-    pinning.give_part(1, id_of(lab.head, "di"))
+    pinning.give_part("Method", id_of(lab.head, "di"))
     expect pinning.move_on_to(:first_round) succeeds
   })
 }
 
 test "only a head carries over, only a talk that wasn't given, and only to an unopened meeting" {
   play(() => {
-    lab = vortices()
-    (pinning, opened, deleted) = (draft(lab), draft(lab, "Opened"), draft(lab, "Deleted"))
+    lab = Lab()
+    vortices = add_vortices_without_method(lab)
+    (pinning, opened, deleted) =
+      (lab.add_draft("Pinning"), lab.add_draft("Opened"), lab.add_draft("Deleted"))
     opened.move_on_to(Stage.all[each(2..5)])
     lab.head.send(Server.planning.delete(seen_meeting(lab.head, deleted.id)))
-    before = [copy lab, copy pinning, copy opened].map(meeting => sent_to(meeting, [copy lab.head]))
-    for (person, part_id, to, status) in [
-      (copy lab.bo, copy lab.method, copy pinning, 403),
-      (copy lab.head, copy lab.theory, copy pinning, 400),
-      (copy lab.head, copy pinning.theory, copy pinning, 404),
-      (copy lab.head, copy lab.method, copy opened, 400),
-      (copy lab.head, copy lab.method, copy lab, 400),
-      (copy lab.head, copy lab.method, copy deleted, 404),
-    ] {
-      expect person.post_call(Server.carrying.carry_over(lab.id, part_id, to.id)).status() == status
-    }
+    remaining = [copy vortices, copy pinning, copy opened]
+    before = remaining.map(meeting => sent_to(meeting, [copy lab.head]))
 
-    expect [copy lab, copy pinning, copy opened].map(meeting => sent_to(meeting, [copy lab.head]))
-      == before
+    expect status_of_carrying(lab.bo, vortices, "Method", pinning) == 403
+    expect status_of_carrying(lab.head, vortices, "Theory", pinning) == 400
+    not_its_own = Server.carrying.carry_over(vortices.id, pinning.part_id("Samples"), pinning.id)
+    expect lab.head.post_call(not_its_own).status() == 404
+    expect status_of_carrying(lab.head, vortices, "Method", opened) == 400
+    expect status_of_carrying(lab.head, vortices, "Method", vortices) == 400
+    expect status_of_carrying(lab.head, vortices, "Method", deleted) == 404
+    expect remaining.map(meeting => sent_to(meeting, [copy lab.head])) == before
   })
 }
 
 test "answers to a copy that was removed don't come back with the next" {
   play(() => {
-    lab = vortices()
-    pinning = carry(lab, draft(lab))
+    lab = Lab()
+    vortices = add_vortices_without_method(lab)
+    var pinning = lab.add_draft("Pinning")
+    vortices.carry_over("Method", edit pinning)
     pinning.move_on_to(:first_round)
     pinning.answer(lab.ann, :first, "12")
     lab.head.send(Server.parts.remove(pinning.id, seen_part(lab.head, pinning.id, 1)))
     expect talks(pinning) == samples_only
-    _ = carry(lab, pinning)
+    vortices.carry_over("Method", edit pinning)
     expect talks(pinning) == with_method and progress(pinning)[0] == "ann 1 of 2"
   })
 }
@@ -229,38 +228,37 @@ test "a former head who could read a talk's key sits out the meeting that it's c
   play(() => {
     ((ed, ed_id), (flo, flo_id)) = (invited("ed", :head), invited("flo", :head))
     signed_in("head").send(Server.people.set_role(flo_id, :student))  // before Vortices is written
-    lab = vortices(each(Stage.second_round, Stage.closed))
+    lab = Lab()
+    vortices = add_vortices_without_method(lab, each(Stage.second_round, Stage.closed))
     lab.head.send(Server.people.set_role(ed_id, :student))
-    lab.move_on_to(:closed)
-    own_results = ed.send(Server.results.mine(lab.id))
+    vortices.move_on_to(:closed)
+    own_results = ed.send(Server.results.mine(vortices.id))
 
-    before = draft(lab)
-    before.move_on_to(:first_round)
-    before.answer(ed, :first, "1")
-    pinning = carry(lab, before)
+    var pinning = lab.add_draft("Pinning")
+    pinning.move_on_to(:first_round)
+    pinning.answer(ed, :first, "1")
+    vortices.carry_over("Method", edit pinning)
     expect pinning.answer(ed, :first, "-1") fails e and e.kind is :forbidden
     expect pinning.answer(flo, :first, "11") succeeds
     expect ed.send(Server.answers.mine(pinning.id)).first.by_question.size == 1
-    expect ed.send(Server.results.mine(lab.id)) == own_results
-    expect scores(lab).starts_with("Theory 33 of 6, room 33 of 6")
+    expect ed.send(Server.results.mine(vortices.id)) == own_results
+    expect scores(vortices).starts_with("Theory 33 of 6, room 33 of 6")
   })
 }
 
 test "a former head who left before a talk was written doesn't sit out where it's carried" {
   play(() => {
     (ed, ed_id) = invited("ed", :head)
-    earlier = Lab(:draft)  // only for its people
-    (head, id) = (earlier.head, earlier.head.send(Server.planning.add(details_of("Vortices"))))
-    head.send(Server.people.set_role(ed_id, :student))
-    method = head.send(Server.parts.add(id, outline_of("Method", id_of(head, "bo"))))
-    _ = head.send(Server.questions.add(id, method, q3()))
-    lab = Lab { ..earlier, id, method }
-    close_without(lab, [method])
+    lab = Lab()
+    var vortices = lab.add_meeting("Vortices")
+    lab.head.send(Server.people.set_role(ed_id, :student))
+    vortices.add_part("Method", lab.bo_id, [q3()])
+    close_without(vortices, ["Method"])
 
-    before = draft(lab)
-    before.move_on_to(:first_round)
-    for student in [copy ed, copy lab.ann] { before.answer(student, :first, "2") }
-    pinning = carry(lab, before)
+    var pinning = lab.add_draft("Pinning")
+    pinning.move_on_to(:first_round)
+    for student in [copy ed, copy lab.ann] { pinning.answer(student, :first, "2") }
+    vortices.carry_over("Method", edit pinning)
     expect progress(pinning).has("ed 1 of 2")
     pinning.answer(ed, :first, "-1")
     pinning.move_on_to(:second_round)
@@ -272,45 +270,49 @@ test "a former head who left before a talk was written doesn't sit out where it'
   })
 }
 
-fn close_without(lab: Lab, part_ids: [Text]) {
-  lab.move_on_to(:talks)
-  for id in part_ids { lab.set_given(id, false) }
-  lab.move_on_to(:closed)
+fn close_without(meeting: TestMeeting, titles: [Str]) {
+  meeting.move_on_to(:talks)
+  for title in titles { meeting.set_given(title, false) }
+  meeting.move_on_to(:closed)
 }
 
 test "sitting out follows the talk whose key was read, and not the others at its meeting" {
   play(() => {
-    ((ed, ed_id), lab, is_restarted) = (invited("ed", :head), vortices(), each(false, true))
+    ((ed, ed_id), lab, is_restarted) = (invited("ed", :head), Lab(), each(false, true))
+    vortices = add_vortices_without_method(lab)
     lab.head.send(Server.people.set_role(ed_id, :student))
-    pinning = draft(lab)
-    samples = pinning.theory
-    for (from, part_id, to, may_answer) in [
-      (copy lab, copy lab.method, copy pinning, false),
-      (copy pinning, copy samples, draft(lab, "Flux"), true),
-      (copy pinning, copy lab.method, draft(lab, "Creep"), false),
-    ] {
-      if is_restarted {
-        kill()
-        start([])
-      }
+    var pinning = lab.add_draft("Pinning")
+    var flux = lab.add_draft("Flux"), creep = lab.add_draft("Creep")
 
-      lab.head.send(Server.carrying.carry_over(from.id, part_id, to.id))
-      to.move_on_to(:first_round)
-      status = ed.post_call(Server.answers.pick(to.slot(:first, 1), :unsure)).status()
-      expect status == if may_answer { 200 } else { 403 }
-      if to.id == pinning.id { close_without(pinning, [samples, lab.method]) }
-    }
+    carry_and_publish(vortices, "Method", edit pinning, is_restarted)
+    expect pinning.answer(ed, :first, "?") fails e and e.kind is :forbidden
+    close_without(pinning, ["Samples", "Method"])
+    carry_and_publish(pinning, "Samples", edit flux, is_restarted)
+    expect flux.answer(ed, :first, "?") succeeds
+    carry_and_publish(pinning, "Method", edit creep, is_restarted)
+    expect creep.answer(ed, :first, "?") fails e and e.kind is :forbidden
   })
+}
+
+fn carry_and_publish(from: TestMeeting, title: Str, edit to: TestMeeting, is_restarted: Bool) {
+  if is_restarted {
+    kill()
+    start([])
+  }
+
+  from.carry_over(title, edit to)
+  to.move_on_to(:first_round)
 }
 
 test "a copy arrives whole or not at all, even if the server crashes or its disk fails" {
   set_time_limit(2m)
   play(() => {
-    lab = Lab(:talks)
-    lab.set_given(lab.theory, false)
-    pinning = draft(lab)
-    reply =
-      simulate(() => lab.head.post_call(Server.carrying.carry_over(lab.id, lab.theory, pinning.id)))
+    lab = Lab()
+    vortices = lab.add_vortices(:talks)
+    vortices.set_given("Theory", false)
+    pinning = lab.add_draft("Pinning")
+    carrying = Server.carrying.carry_over(vortices.id, vortices.part_id("Theory"), pinning.id)
+    reply = simulate(() => lab.head.post_call(carrying))
     if reply.end is :status(200) or talks(pinning) != samples_only {
       expect talks(pinning) == samples_only + ["Theory |  | ann | Q1 Q2"]
       expect entries(pinning) == [entry_of("Q4", 3), entry_of("Q1", 1), entry_of("Q2", 2)]
@@ -320,12 +322,13 @@ test "a copy arrives whole or not at all, even if the server crashes or its disk
 
 test "a talk that races a meeting's opening arrives before it, or not at all" {
   play(() => {
-    lab = vortices()
-    pinning = draft(lab)
+    lab = Lab()
+    vortices = add_vortices_without_method(lab)
+    pinning = lab.add_draft("Pinning")
     pinning.move_on_to(:first_round)
     simulate(only: [], () => {
       statuses = tasks.map_index(2, i => if i == 0 {
-        lab.head.post_call(Server.carrying.carry_over(lab.id, lab.method, pinning.id)).status()
+        status_of_carrying(lab.head, vortices, "Method", pinning)
       } else {
         lab.head.post_call(Server.planning.move_to(pinning.id, :talks)).status()
       })
@@ -338,14 +341,15 @@ test "a talk that races a meeting's opening arrives before it, or not at all" {
 
 test "an opening is stopped once if a talk was carried in while the head was being asked" {
   play(() => {
-    lab = vortices()
-    pinning = draft(lab)
+    lab = Lab()
+    vortices = add_vortices_without_method(lab)
+    pinning = lab.add_draft("Pinning")
     pinning.move_on_to(:first_round)
     for student in everyone(lab) { pinning.answer(student, :first, "1") }
     tab = lab.head.open_tab(pinning.address)
     tab.click("Open the meeting")
     expect not tab.has_text(css("dialog"), "Not finished")
-    _ = carry(Lab { ..lab, head: invited("ed", :head).0 }, pinning)
+    expect status_of_carrying(invited("ed", :head).0, vortices, "Method", pinning) == 200
 
     wait(each(0s, 15s))
     tab.click("Yes, go on")
@@ -361,16 +365,19 @@ test "an opening is stopped once if a talk was carried in while the head was bei
 
 test "a talk isn't carried over again while a copy is due, or once that has been given" {
   play(() => {
-    lab = vortices()
-    (pinning, third) = (carry(lab, draft(lab)), draft(lab, "Flux"))
-    expect carry(lab, pinning) fails e and e.message == "“Pinning” already has this talk."
+    lab = Lab()
+    vortices = add_vortices_without_method(lab)
+    var pinning = lab.add_draft("Pinning"), third = lab.add_draft("Flux")
+    vortices.carry_over("Method", edit pinning)
+    expect vortices.carry_over("Method", edit pinning) fails e
+      and e.message == "“Pinning” already has this talk."
     for (stage, remedy) in [
       (Stage.first_round, Text("Remove it there first.")),
       (:second_round, "Mark it as not given there first."),
       (:closed, "It was given there, so students have seen its key."),
     ] {
       pinning.move_on_to(stage)
-      expect carry(lab, third) fails e
+      expect vortices.carry_over("Method", edit third) fails e
         and e.message == "This talk has been carried over to “Pinning”. {remedy}"
     }
 
@@ -380,40 +387,48 @@ test "a talk isn't carried over again while a copy is due, or once that has been
 
 test "a copy that wasn't given either can be carried on, from either meeting" {
   play(() => {
-    lab = vortices()
-    (pinning, third) = (carry(lab, draft(lab)), draft(lab, "Flux"))
+    lab = Lab()
+    vortices = add_vortices_without_method(lab)
+    var pinning = lab.add_draft("Pinning"), third = lab.add_draft("Flux")
+    vortices.carry_over("Method", edit pinning)
     pinning.move_on_to(:talks)
-    pinning.set_given(pinning.method, false)
+    pinning.set_given("Method", false)
     pinning.move_on_to(:closed)
-    _ = carry(if each(true, false) { lab } else { pinning }, third)
+    from = if each(true, false) { vortices } else { pinning }
+    from.carry_over("Method", edit third)
     expect talks(third) == with_method and entries(third)[1] == q3()
   })
 }
 
 test "“Not given” isn't taken back while a copy is due, since closing would show its key" {
   play(() => {
-    lab = vortices(:second_round)
-    pinning = carry(lab, draft(lab))
-    expect lab.set_given(lab.method, true) fails e and e.message.contains("Remove it there first.")
-    lab.set_given(lab.method, false)
+    lab = Lab()
+    vortices = add_vortices_without_method(lab, :second_round)
+    var pinning = lab.add_draft("Pinning")
+    vortices.carry_over("Method", edit pinning)
+    expect vortices.set_given("Method", true) fails e
+      and e.message.contains("Remove it there first.")
+    vortices.set_given("Method", false)
 
     lab.head.send(Server.planning.delete(seen_meeting(lab.head, pinning.id)))
-    lab.set_given(lab.method, true)
-    lab.move_on_to(:closed)
-    expect scores(lab) == unmarked
+    vortices.set_given("Method", true)
+    vortices.move_on_to(:closed)
+    expect scores(vortices) == unmarked
   })
 }
 
 test "of heads who carry a talk over and take back its mark at once, just one succeeds" {
   play(() => {
-    lab = vortices(:second_round)
-    (pinning, third, ed) = (draft(lab), draft(lab, "Flux"), invited("ed", :head).0)
+    lab = Lab()
+    vortices = add_vortices_without_method(lab, :second_round)
+    (pinning, third, ed) = (lab.add_draft("Pinning"), lab.add_draft("Flux"), invited("ed", :head).0)
     simulate(only: [], () => {
       statuses = tasks.map_index(4, i => match i {
-        0 => lab.head.post_call(Server.carrying.carry_over(lab.id, lab.method, pinning.id)).status()
-        1 => ed.post_call(Server.carrying.carry_over(lab.id, lab.method, pinning.id)).status()
-        2 => ed.post_call(Server.carrying.carry_over(lab.id, lab.method, third.id)).status()
-        else => ed.post_call(Server.parts.set_given(lab.id, lab.method, true)).status()
+        0 => status_of_carrying(lab.head, vortices, "Method", pinning)
+        1 => status_of_carrying(ed, vortices, "Method", pinning)
+        2 => status_of_carrying(ed, vortices, "Method", third)
+        else => ed.post_call(Server.parts.set_given(vortices.id, vortices.part_id("Method"), true))
+          .status()
       })
 
       expect statuses.sorted() == [200, 400, 400, 400]
@@ -425,24 +440,25 @@ test "of heads who carry a talk over and take back its mark at once, just one su
 
 // ## The key's screen
 
-fn open_dialog(lab: Lab) -> BrowserTab {
-  tab = lab.head.open_tab("{lab.address}/edit")
+fn open_dialog(meeting: TestMeeting) -> BrowserTab {
+  tab = meeting.head.open_tab("{meeting.address}/edit")
   tab.click("Carry over Method")
   tab
 }
 
-fn pick(tab: BrowserTab, lab: Lab) { tab.click(css("input[value='{lab.id}']")) }
+fn pick(tab: BrowserTab, meeting: TestMeeting) { tab.click(css("input[value='{meeting.id}']")) }
 
 fn send(tab: BrowserTab) { tab.click(css("dialog button", text: "Carry over")) }
 
 test "a head picks from the meetings that haven't opened, and is given a link to the copy" {
   play(() => {
-    lab = vortices(each(Stage.second_round, Stage.closed))
-    flux = draft(lab, "Flux", day: "2027-03-18")
+    lab = Lab()
+    vortices = add_vortices_without_method(lab, each(Stage.second_round, Stage.closed))
+    flux = lab.add_draft("Flux", day: "2027-03-18")
     flux.move_on_to(:first_round)
-    draft(lab, "Opened").move_on_to(:talks)
-    pinning = draft(lab)
-    tab = open_dialog(lab)
+    lab.add_draft("Opened").move_on_to(:talks)
+    pinning = lab.add_draft("Pinning")
+    tab = open_dialog(vortices)
     expect not tab.is_visible("Carry over Theory")
     expect tab.texts(css("dialog label")) == ["Pinning Mar 11, 2027", "Flux Mar 18, 2027"]
     send(tab)
@@ -461,7 +477,7 @@ test "a head picks from the meetings that haven't opened, and is given a link to
 
 test "with no meeting to pick, a head is told to plan one" {
   play(() => {
-    tab = open_dialog(vortices())
+    tab = open_dialog(add_vortices_without_method(Lab()))
     expect tab.texts(css("dialog :is(p, button)")) == [
       "There's no meeting that hasn't opened. Plan one, and then carry this talk over.",
       "Close",
@@ -473,9 +489,11 @@ test "with no meeting to pick, a head is told to plan one" {
 
 test "if the picked meeting opens or is deleted meanwhile, the talk goes nowhere" {
   play(() => {
-    lab = vortices()
-    (pinning, third, is_deleted) = (draft(lab), draft(lab, "Flux"), each(false, true))
-    tab = open_dialog(lab)
+    lab = Lab()
+    vortices = add_vortices_without_method(lab)
+    (pinning, third, is_deleted) =
+      (lab.add_draft("Pinning"), lab.add_draft("Flux"), each(false, true))
+    tab = open_dialog(vortices)
     pick(tab, pinning)
     if is_deleted {
       lab.head.send(Server.planning.delete(seen_meeting(lab.head, pinning.id)))
@@ -493,9 +511,10 @@ test "if the picked meeting opens or is deleted meanwhile, the talk goes nowhere
 
 test "a lost reply makes one copy, and once that's removed the talk can go to another meeting" {
   play(() => {
-    lab = vortices()
-    (pinning, third) = (draft(lab), draft(lab, "Flux"))
-    tab = open_dialog(lab)
+    lab = Lab()
+    vortices = add_vortices_without_method(lab)
+    (pinning, third) = (lab.add_draft("Pinning"), lab.add_draft("Flux"))
+    tab = open_dialog(vortices)
     pick(tab, pinning)
     tab.set_network(:lost_reply(1))
     send(tab)
@@ -513,7 +532,7 @@ test "a lost reply makes one copy, and once that's removed the talk can go to an
     tab.click("Pinning")
     tab.click("Remove Method")
     tab.click("Remove")
-    tab.visit("{lab.address}/edit")
+    tab.visit("{vortices.address}/edit")
     tab.click("Carry over Method")
     pick(tab, third)
     send(tab)

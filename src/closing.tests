@@ -4,7 +4,7 @@ import calls { Edit }
 import test_tabs { BrowserTab, css }
 import server/scenarios
 import ./attendance
-import ./helpers { Lab, id_of, outline_of }
+import ./helpers { Lab, TestMeeting, id_of, outline_of }
 import ./main { play }
 import ./meetings
 import ./parts
@@ -13,20 +13,22 @@ import ./state { UserName }
 
 with scenarios, test_tabs
 
-fn add_student(lab: Lab, name: UserName, number: Int) -> Text {
-  lab.head.send(Server.people.invite(name, "s{number}@example.com", :student))
-  id_of(lab.head, "s{number}")
+fn add_student(meeting: TestMeeting, name: UserName, number: Int) -> Text {
+  meeting.head.send(Server.people.invite(name, "s{number}@example.com", :student))
+  id_of(meeting.head, "s{number}")
 }
 
-fn add_absent(lab: Lab, names: [UserName]) {
+fn add_absent(meeting: TestMeeting, names: [UserName]) {
   for number, name in names {
-    id = add_student(lab, name, number)
-    lab.head.send(Server.attendance.set_missed(lab.id, id, [lab.theory], true))
+    id = add_student(meeting, name, number)
+    meeting.head.send(
+      Server.attendance.set_missed(meeting.id, id, [meeting.part_id("Theory")], true)
+    )
   }
 }
 
-fn ask_to_close(lab: Lab) -> BrowserTab {
-  tab = lab.head.open_tab(lab.address)
+fn ask_to_close(meeting: TestMeeting) -> BrowserTab {
+  tab = meeting.head.open_tab(meeting.address)
   tab.click("Close and show results")
   tab
 }
@@ -36,9 +38,9 @@ const widths: [Int] = [390, 1280, 1920]
 test "the question before closing shows all five who missed a talk" {
   set_time_limit(2m)
   play(() => {
-    lab = Lab(:second_round)
-    add_absent(lab, ["Cy Petrov", "Di Nakamura", "Ed Fernández", "Fay Lindqvist", "Gil Raman"])
-    tab = ask_to_close(lab)
+    vortices = Lab().add_vortices(:second_round)
+    add_absent(vortices, ["Cy Petrov", "Di Nakamura", "Ed Fernández", "Fay Lindqvist", "Gil Raman"])
+    tab = ask_to_close(vortices)
     for width in widths {
       tab.resize(width, 800)
       expect tab.texts(css("dialog .warning"))
@@ -57,17 +59,17 @@ fn longest(filler: Str, number: Int, size: Int) -> Text {
 
 // Cy and a student with the longest name present talks with the longest titles. Thirty more missed
 // the first, and the second wasn't given.
-fn crowded_lab(filler: Str) -> Lab {
-  lab = Lab(:second_round)
-  presenter_ids = [lab.cy_id, add_student(lab, longest(filler, 30, 100), 30)]
-  for i, talk in lab.head.send(Server.meetings.agenda(lab.id)).talks {
+fn add_crowded_vortices(lab: Lab, filler: Str) -> TestMeeting {
+  vortices = lab.add_vortices(:second_round)
+  add_absent(vortices, List.filled_by(30, i => longest(filler, i, 100)))
+  vortices.set_given("Method", false)
+  presenter_ids = [lab.cy_id, add_student(vortices, longest(filler, 30, 100), 30)]
+  for i, talk in lab.head.send(Server.meetings.agenda(vortices.id)).talks {
     change = Edit.of(talk.part.outline, outline_of(longest(filler, i, 200), presenter_ids[i]))
-    _ = lab.head.send(Server.parts.change(lab.id, talk.part.id, change))
+    _ = lab.head.send(Server.parts.change(vortices.id, talk.part.id, change))
   }
 
-  add_absent(lab, List.filled_by(30, i => longest(filler, i, 100)))
-  lab.set_given(lab.method, false)
-  lab
+  vortices
 }
 
 fn is_cut_off(tab: BrowserTab, within: Str) -> Bool {
@@ -77,9 +79,9 @@ fn is_cut_off(tab: BrowserTab, within: Str) -> Bool {
 test "nothing is cut off in the question before closing, or in any list of talks" {
   set_time_limit(5m)
   play(() => {
-    filler = each("Wolfeschlegel Steinhausen ", "W")
-    lab = crowded_lab(filler)
-    tab = lab.head.open_tab(lab.address)
+    (lab, filler) = (Lab(), each("Wolfeschlegel Steinhausen ", "W"))
+    vortices = add_crowded_vortices(lab, filler)
+    tab = lab.head.open_tab(vortices.address)
     for width in widths {
       tab.resize(width, 800)
       expect not is_cut_off(tab, ".running-order")
@@ -98,7 +100,7 @@ test "nothing is cut off in the question before closing, or in any list of talks
     tab.resize(390, 800)
     tab.click("Close and show results")
     tab.click("Yes, go on")
-    expect lab.stage() is :closed
+    expect vortices.stage() is :closed
 
     home = lab.cy.open_tab("/")
     home.resize(390, 800)

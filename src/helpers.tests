@@ -14,6 +14,7 @@ import ../share/tally { Tally }
 import ./account
 import ./answers { Slot }
 import ./attendance
+import ./carrying
 import ./history
 import ./meeting { Details, Outline, Title }
 import ./meetings
@@ -87,57 +88,96 @@ pub fn entry_of(prompt: Prompt, right: Int) -> Entry {
   }
 }
 
-// ## A meeting
+// ## A lab
 
-// Ann presents Theory, which has the questions Q1 and Q2, and Bo presents Method, which has Q3. The
-// right choice has its question's number.
+// A head and three students, with no meetings yet.
 pub data Lab {
   head: TestClient,
   ann: TestClient,
   bo: TestClient,
   cy: TestClient,
   ann_id: Text,
+  bo_id: Text,
   cy_id: Text,
-  id: Text,
-  address: Text,
-  theory: Text,
-  method: Text,
-  question_ids: List<Text>,
 }
 
-pub fn Lab.new(stage: Stage) -> Lab {
+pub fn Lab.new() -> Lab {
   head = signed_in("head")
   ((ann, ann_id), (bo, bo_id), (cy, cy_id)) = (invited("ann"), invited("bo"), invited("cy"))
-  id = head.send(Server.planning.add(details_of("Vortices")))
-  theory = head.send(Server.parts.add(id, outline_of("Theory", ann_id)))
-  method = head.send(Server.parts.add(id, outline_of("Method", bo_id)))
-  question_ids: List<Text> = [
-    head.send(Server.questions.add(id, theory, entry_of("Q1", 1))),
-    head.send(Server.questions.add(id, theory, entry_of("Q2", 2))),
-    head.send(Server.questions.add(id, method, entry_of("Q3", 3))),
-  ]
-
-  address: Text = "/meetings/{id}"
-  lab = Lab { head, ann, bo, cy, ann_id, cy_id, id, address, theory, method, question_ids }
-  lab.move_on_to(stage)
-  lab
+  Lab { head, ann, bo, cy, ann_id, bo_id, cy_id }
 }
 
-pub fn Lab.stage(self) -> Stage { @head.send(Server.meetings.agenda(@id)).stage }
+// An empty draft.
+pub fn Lab.add_meeting(self, title: Title, day: Str = "2027-03-04") -> TestMeeting {
+  id = @head.send(Server.planning.add(details_of(title, day: day)))
+  TestMeeting { head: @head, id, address: "/meetings/{id}" }
+}
 
-pub fn Lab.move_on_to(self, last: Stage) {
+// The meeting that most scenes start from. Ann presents Theory, which has the questions Q1 and Q2,
+// and Bo presents Method, which has Q3. The right choice has its question's number.
+pub fn Lab.add_vortices(self, stage: Stage) -> TestMeeting {
+  var vortices = @add_meeting("Vortices")
+  vortices.add_part("Theory", @ann_id, [entry_of("Q1", 1), entry_of("Q2", 2)])
+  vortices.add_part("Method", @bo_id, [entry_of("Q3", 3)])
+  vortices.move_on_to(stage)
+  vortices
+}
+
+// A later draft, in which Cy presents Samples, which has Q4.
+pub fn Lab.add_draft(self, title: Title, day: Str = "2027-03-11") -> TestMeeting {
+  var draft = @add_meeting(title, day: day)
+  draft.add_part("Samples", @cy_id, [entry_of("Q4", 3)])
+  draft
+}
+
+// ## A meeting
+
+// One meeting on the server, and the head who runs it. It only knows of the parts and questions
+// that `add_part` and `carry_over` gave it.
+pub data TestMeeting {
+  head: TestClient,
+  id: Text,
+  address: Text,
+  part_ids: Map<Text, Text> = Map(),  // by title
+  question_ids: List<Text> = [],
+}
+
+pub fn TestMeeting.part_id(self, title: Str) -> Text {
+  @part_ids.get(title) else panic("it has no such part")
+}
+
+pub fn TestMeeting.add_part(edit self, title: Title, presenter_id: Text, entries: [Entry]) {
+  @part_ids[title] = @head.send(Server.parts.add(@id, outline_of(title, presenter_id)))
+  for entry in entries { @question_ids.push(@add_question(title, entry)) }
+}
+
+// Returns the new question's id.
+pub fn TestMeeting.add_question(self, title: Str, entry: Entry) -> Text {
+  @head.send(Server.questions.add(@id, @part_id(title), entry))
+}
+
+// The copy's questions come after those that `to` has.
+pub fn TestMeeting.carry_over(self, title: Str, edit to: TestMeeting) {
+  @head.send(Server.carrying.carry_over(@id, @part_id(title), to.id))
+  to.part_ids[title] = @part_id(title)
+  to.question_ids = @head.send(Server.questions.list(to.id)).map(it => it.id)
+}
+
+pub fn TestMeeting.stage(self) -> Stage { @head.send(Server.meetings.agenda(@id)).stage }
+
+pub fn TestMeeting.move_on_to(self, last: Stage) {
   for stage in Stage.all[Int(@stage()) + 1..Int(last) + 1] {
     @head.send(Server.planning.move_to(@id, stage))
   }
 }
 
 // `number` is the question's, from 1.
-pub fn Lab.slot(self, round: Round, number: Int) -> Slot {
+pub fn TestMeeting.slot(self, round: Round, number: Int) -> Slot {
   Slot { meeting_id: @id, round, question_id: @question_ids[number - 1], version: 1 }
 }
 
 // `picks` has a character for each question: a choice's number, ? for "I don't know", or - to skip.
-pub fn Lab.answer(self, student: TestClient, round: Round, picks: Str) {
+pub fn TestMeeting.answer(self, student: TestClient, round: Round, picks: Str) {
   for i, character in picks.bytes {
     if character == '-' { continue }
     pick: Pick = if character.to_digit(10) is some(id) { :choice(id) } else { :unsure }
@@ -145,23 +185,24 @@ pub fn Lab.answer(self, student: TestClient, round: Round, picks: Str) {
   }
 }
 
-// `place` is the part's, from 0.
-pub fn Lab.give_part(self, place: Int, presenter_id: Text) {
-  part = @head.send(Server.meetings.agenda(@id)).talks[place].part
-  outline = outline_of(part.outline.title, presenter_id)
-  _ = @head.send(Server.parts.change(@id, part.id, Edit.of(part.outline, outline)))
+pub fn TestMeeting.give_part(self, title: Title, presenter_id: Text) {
+  parts = @head.send(Server.meetings.agenda(@id)).talks.map(talk => talk.part)
+  part = parts.first_where(it => it.id == @part_id(title)) else panic("it has been removed")
+  change = Edit.of(part.outline, outline_of(title, presenter_id))
+  _ = @head.send(Server.parts.change(@id, part.id, change))
 }
 
-pub fn Lab.mark_missed(self, name: Str, part_ids: [Text], is_missed: Bool = true) {
+pub fn TestMeeting.mark_missed(self, name: Str, titles: [Str], is_missed: Bool = true) {
+  part_ids = titles.map(title => @part_id(title))
   @head.send(Server.attendance.set_missed(@id, id_of(@head, name), part_ids, is_missed))
 }
 
-pub fn Lab.set_given(self, part_id: Text, is_given: Bool) {
-  @head.send(Server.parts.set_given(@id, part_id, is_given))
+pub fn TestMeeting.set_given(self, title: Str, is_given: Bool) {
+  @head.send(Server.parts.set_given(@id, @part_id(title), is_given))
 }
 
 // With no reason, this restores the question.
-pub fn Lab.strike(self, number: Int, reason: Reason?) {
+pub fn TestMeeting.strike(self, number: Int, reason: Reason?) {
   written = @head.send(Server.questions.list(@id))[number - 1]
   seen = Seen.of(written.struck_for)
   if reason is some(given) {
@@ -171,14 +212,14 @@ pub fn Lab.strike(self, number: Int, reason: Reason?) {
   }
 }
 
-pub fn Lab.change_question(self, number: Int, entry: Entry) {
+pub fn TestMeeting.change_question(self, number: Int, entry: Entry) {
   written = @head.send(Server.questions.list(@id))[number - 1]
   _ = @head.send(Server.questions.change(@id, written.id, Edit.of(written.entry, entry)))
 }
 
 // ## Meetings whose results were worked out by hand
 
-// The right answers are 1, 2 and 3. Ann presents the first two questions, and Bo the third.
+// This has closed. The right answers are 1, 2 and 3. Ann presents Q1 and Q2, and Bo presents Q3.
 //
 //           First   Second   Q1             Q2             Q3
 //   ann     2 1 ?   1 2 3    (her own)      (her own)      gained
@@ -187,39 +228,21 @@ pub fn Lab.change_question(self, number: Int, entry: Entry) {
 //   di      1 ? 3   1 2 3    stayed right   gained         stayed right
 //   early   1 1 1   - - -
 //   late    - - -   2 1 3
-pub fn played_lab() -> Lab {
-  lab = Lab(:first_round)
+pub fn Lab.add_played_vortices(self) -> TestMeeting {
+  vortices = @add_vortices(:first_round)
   ((di, _), (early, _), (late, _)) = (invited("di"), invited("early"), invited("late"))
-  students = [copy lab.ann, copy lab.bo, copy lab.cy, di, early, late]
+  students = [copy @ann, copy @bo, copy @cy, di, early, late]
   for i, picks in ["21?", "223", "?13", "1?3", "111", "---"] {
-    lab.answer(students[i], :first, picks)
+    vortices.answer(students[i], :first, picks)
   }
 
-  lab.move_on_to(:second_round)
+  vortices.move_on_to(:second_round)
   for i, picks in ["123", "131", "13-", "123", "---", "213"] {
-    lab.answer(students[i], :second, picks)
+    vortices.answer(students[i], :second, picks)
   }
 
-  lab.move_on_to(:closed)
-  lab
-}
-
-// Adds a later meeting, at which Ann presents both parts, and takes it to its second round. Cy
-// loses one right answer and keeps another.
-pub fn play_another(lab: Lab) -> Lab {
-  head = lab.head
-  id = head.send(Server.planning.add(details_of("Pinning", day: "2027-03-11")))
-  question_ids = ["Defects", "Creep"].map(title => {
-    part_id = head.send(Server.parts.add(id, outline_of(title, lab.ann_id)))
-    head.send(Server.questions.add(id, part_id, entry_of("Why?", 1)))
-  })
-
-  later = Lab { ..lab, id, question_ids }
-  later.move_on_to(:first_round)
-  later.answer(lab.cy, :first, "11")
-  later.move_on_to(:second_round)
-  later.answer(lab.cy, :second, "21")
-  later
+  vortices.move_on_to(:closed)
+  vortices
 }
 
 // This is in its second round. Ann presents Q1 and Q2, and Bo presents Q3. A is always right.
@@ -229,26 +252,42 @@ pub fn play_another(lab: Lab) -> Lab {
 //   bo     B, A   A, B   B, A
 //   cy     B, A   B, A   A, A
 //   di     B, B   B, B   B, A
-pub fn answered_lab(dis_second: Str = "221") -> Lab {
-  lab = Lab(:first_round)
-  for number in [2, 3] { lab.change_question(number, entry_of("Q{number}", 1)) }
-  students = [copy lab.ann, copy lab.bo, copy lab.cy, invited("di").0]
-  for i, picks in ["222", "212", "221", "222"] { lab.answer(students[i], :first, picks) }
-  lab.move_on_to(:second_round)
-  for i, picks in ["111", "121", "111", dis_second] { lab.answer(students[i], :second, picks) }
-  lab
+pub fn Lab.add_answered_vortices(self, dis_second: Str = "221") -> TestMeeting {
+  vortices = @add_vortices(:first_round)
+  for number in [2, 3] { vortices.change_question(number, entry_of("Q{number}", 1)) }
+  students = [copy @ann, copy @bo, copy @cy, invited("di").0]
+  for i, picks in ["222", "212", "221", "222"] { vortices.answer(students[i], :first, picks) }
+  vortices.move_on_to(:second_round)
+  for i, picks in ["111", "121", "111", dis_second] { vortices.answer(students[i], :second, picks) }
+  vortices
 }
 
+// That meeting's `scores`, if nothing is marked.
 pub const unmarked =
   "Theory 33 of 6, Method 67 of 3, room 44 of 9, ann 100 of 1, bo 0 of 2, cy 67 of 3, di 33 of 3"
+
+// A later meeting in its second round, at which Ann presents both parts. Cy loses one right answer
+// and keeps another.
+pub fn Lab.add_answered_pinning(self) -> TestMeeting {
+  var pinning = @add_meeting("Pinning", day: "2027-03-11")
+  pinning.add_part("Defects", @ann_id, [entry_of("Why?", 1)])
+  pinning.add_part("Creep", @ann_id, [entry_of("Why?", 1)])
+  pinning.move_on_to(:first_round)
+  pinning.answer(@cy, :first, "11")
+  pinning.move_on_to(:second_round)
+  pinning.answer(@cy, :second, "21")
+  pinning
+}
 
 // ## What the server sends
 
 // Each given talk's score and number of answers, the room's, and then each listener's.
-pub fn scores(lab: Lab) -> Text {
-  room = lab.head.send(Server.overview.of_meeting(lab.id))
+pub fn scores(meeting: TestMeeting) -> Text {
+  room = meeting.head.send(Server.overview.of_meeting(meeting.id))
+  agenda = meeting.head.send(Server.meetings.agenda(meeting.id))
+  titles = Map.of(agenda.talks, talk => (talk.part.id, talk.part.outline.title))
   talks = room.reports.map(report => {
-    score_text(if report.part_id == lab.theory { "Theory" } else { "Method" }, report.tally)
+    score_text(titles.get(report.part_id) else panic("it has no such part"), report.tally)
   })
 
   listeners = room.listeners.sorted_by(it => it.name).map(it => score_text(it.name, it.gains))
@@ -261,13 +300,13 @@ fn score_text(name: Str, tally: Tally) -> Text {
 }
 
 // The reply to each query about meetings that these students can make.
-pub fn sent_to(lab: Lab, students: [TestClient]) -> List<Text> {
+pub fn sent_to(meeting: TestMeeting, students: [TestClient]) -> List<Text> {
   students
     .flat_map(student => [
       student.post_call(Server.meetings.list()),
-      student.post_call(Server.meetings.agenda(lab.id)),
-      student.post_call(Server.answers.mine(lab.id)),
-      student.post_call(Server.results.mine(lab.id)),
+      student.post_call(Server.meetings.agenda(meeting.id)),
+      student.post_call(Server.answers.mine(meeting.id)),
+      student.post_call(Server.results.mine(meeting.id)),
       student.post_call(Server.history.mine()),
     ])
     .map(reply => reply.body)

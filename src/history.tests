@@ -1,7 +1,7 @@
-// The figures here begin from `played_lab`'s answers, in helpers.tests.
+// The figures here begin from the answers of `Lab.add_played_vortices`.
 import test_tabs { css }
 import server/scenarios
-import ./helpers { entry_of, play_another, played_lab, table_rows }
+import ./helpers { Lab, entry_of, table_rows }
 import ./main { play }
 
 with scenarios, test_tabs
@@ -10,8 +10,9 @@ const shown = ":is(.headline, li a, li .score, .rise small)"
 
 test "a student's progress adds up the closed meetings, latest first" {
   play(() => {
-    lab = played_lab()
-    later = play_another(lab)
+    lab = Lab()
+    _ = lab.add_played_vortices()
+    later = lab.add_answered_pinning()
     tab = lab.ann.open_tab("/")
     tab.click("Progress")
     expect tab.texts(css("[aria-label$=presenter] {shown}"))
@@ -36,8 +37,9 @@ test "a student's progress adds up the closed meetings, latest first" {
 
 test "a head sees every student's totals, and a student doesn't" {
   play(() => {
-    lab = played_lab()
-    play_another(lab).move_on_to(:closed)
+    lab = Lab()
+    _ = lab.add_played_vortices()
+    lab.add_answered_pinning().move_on_to(:closed)
     tab = lab.head.open_tab("/")
     tab.click("Progress")
     expect table_rows(tab, within: "[aria-label=Presenters]") == [
@@ -56,9 +58,10 @@ test "a head sees every student's totals, and a student doesn't" {
 
 test "both Progress screens say which meetings were corrected, until they're changed back" {
   play(() => {
-    lab = played_lab()
-    play_another(lab).move_on_to(:closed)
-    lab.change_question(2, entry_of("Q2", 3))
+    lab = Lab()
+    vortices = lab.add_played_vortices()
+    lab.add_answered_pinning().move_on_to(:closed)
+    vortices.change_question(2, entry_of("Q2", 3))
     (desk, office) = (lab.ann.open_tab("/progress"), lab.head.open_tab("/lab"))
     for side in ["presenter", "listener"] {
       expect desk.texts(css("[aria-label$={side}] li:has(.warning) :is(a, .warning)"))
@@ -70,7 +73,7 @@ test "both Progress screens say which meetings were corrected, until they're cha
       "Vortices: 1 question was corrected after closing.",
     ]
 
-    lab.change_question(2, entry_of("Q2", 2))
+    vortices.change_question(2, entry_of("Q2", 2))
     for tab in [desk, office] {
       tab.reload()
       expect not tab.screen().contains("corrected")

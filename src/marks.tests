@@ -3,7 +3,7 @@ import test_tabs { css }
 import server/scenarios { becomes_true }
 import ../share/question { Solution }
 import ../share/stage { Stage }
-import ./helpers { Lab, answered_lab, entry_of, scores, sent_to, signed_in, table_rows, unmarked }
+import ./helpers { Lab, entry_of, scores, sent_to, signed_in, table_rows, unmarked }
 import ./history
 import ./main { play }
 import ./meetings
@@ -16,18 +16,18 @@ with scenarios, test_tabs
 
 test "marks that are set and taken back before closing leave the figures as with none" {
   play(() => {
-    lab = answered_lab()
+    vortices = Lab().add_answered_vortices()
     if each(false, true) {
       for is_set in [true, false] {
-        lab.mark_missed("di", [lab.theory, lab.method], is_missed: is_set)
-        lab.set_given(lab.theory, not is_set)
-        lab.strike(3, if is_set { "Ambiguous" } else { none })
+        vortices.mark_missed("di", ["Theory", "Method"], is_missed: is_set)
+        vortices.set_given("Theory", not is_set)
+        vortices.strike(3, if is_set { "Ambiguous" } else { none })
       }
     }
 
-    lab.move_on_to(:closed)
-    expect scores(lab) == unmarked
-    expect signed_in("di").send(Server.results.mine(lab.id)).corrected == 0
+    vortices.move_on_to(:closed)
+    expect scores(vortices) == unmarked
+    expect signed_in("di").send(Server.results.mine(vortices.id)).corrected == 0
   })
 }
 
@@ -35,13 +35,14 @@ test "marks that are set and taken back before closing leave the figures as with
 
 test "a talk that wasn't given counts for nobody, and is no talk of its presenter's" {
   play(() => {
-    lab = answered_lab()
-    lab.set_given(lab.method, false)
-    lab.answer(lab.cy, :second, "--2")  // No mark refuses an answer.
-    lab.move_on_to(:closed)
-    expect scores(lab)
+    lab = Lab()
+    vortices = lab.add_answered_vortices()
+    vortices.set_given("Method", false)
+    vortices.answer(lab.cy, :second, "--2")  // No mark refuses an answer.
+    vortices.move_on_to(:closed)
+    expect scores(vortices)
       == "Theory 33 of 6, room 33 of 6, ann none, bo 0 of 2, cy 100 of 2, di 0 of 2"
-    expect lab.bo.send(Server.results.mine(lab.id)).presented.is_empty()
+    expect lab.bo.send(Server.results.mine(vortices.id)).presented.is_empty()
     expect lab.bo.send(Server.history.mine()).map(row => row.presenting) == [none]
     expect lab.bo.send(Server.meetings.list())[0].my_parts.is_empty()
     expect lab.head.send(Server.history.of_lab()).presenters.map(it => it.name) == ["ann"]
@@ -50,32 +51,34 @@ test "a talk that wasn't given counts for nobody, and is no talk of its presente
 
 test "no student is sent the key of a talk that wasn't given, and no change to it is a correction" {
   play(() => {
-    lab = answered_lab()
-    lab.set_given(lab.method, false)
-    lab.move_on_to(:closed)
+    lab = Lab()
+    vortices = lab.add_answered_vortices()
+    vortices.set_given("Method", false)
+    vortices.move_on_to(:closed)
     students = [copy lab.ann, copy lab.bo, copy lab.cy]
-    before = sent_to(lab, students)
+    before = sent_to(vortices, students)
     solution = Solution { choice_id: 2, explanation: "See figure 3." }
-    lab.change_question(3, Entry { ..entry_of("Q3", 2), solution })
-    lab.strike(3, "B is right")
-    expect sent_to(lab, students) == before
-    expect lab.cy.send(Server.results.mine(lab.id)).review.map(it => it.question.id)
-      == lab.question_ids[..2]
-    expect lab.head.send(Server.overview.of_meeting(lab.id)).corrected == 0
+    vortices.change_question(3, Entry { ..entry_of("Q3", 2), solution })
+    vortices.strike(3, "B is right")
+    expect sent_to(vortices, students) == before
+    expect lab.cy.send(Server.results.mine(vortices.id)).review.map(it => it.question.id)
+      == vortices.question_ids[..2]
+    expect lab.head.send(Server.overview.of_meeting(vortices.id)).corrected == 0
     expect lab.head.send(Server.history.of_lab()).corrected.is_empty()
   })
 }
 
 test "only a head marks a talk “Not given” or takes that back, from opening until closing" {
   play(() => {
-    (lab, is_given) = (Lab(Stage.all[each(0..5)]), each(false, true))
-    marking = Server.parts.set_given(lab.id, lab.method, is_given)
+    (lab, is_given) = (Lab(), each(false, true))
+    vortices = lab.add_vortices(Stage.all[each(0..5)])
+    marking = Server.parts.set_given(vortices.id, vortices.part_id("Method"), is_given)
     expect lab.bo.post_call(marking).status() == 403
 
-    is_under_way = lab.stage() is :talks | :second_round
+    is_under_way = vortices.stage() is :talks | :second_round
     expect lab.head.post_call(marking).status() == if is_under_way { 200 } else { 400 }
-    if is_under_way { lab.give_part(1, lab.cy_id) }
-    expect lab.head.send(Server.meetings.agenda(lab.id)).talks.map(talk => talk.part.is_given)
+    if is_under_way { vortices.give_part("Method", lab.cy_id) }
+    expect lab.head.send(Server.meetings.agenda(vortices.id)).talks.map(talk => talk.part.is_given)
       == [true, is_given or not is_under_way]
   })
 }
@@ -84,8 +87,9 @@ const running_order = ".running-order :is(strong, .badge)"
 
 test "a talk that's marked “Not given” leaves the second round, until that's taken back" {
   play(() => {
-    lab = answered_lab()
-    (office, desk) = (lab.head.open_tab(lab.address), lab.ann.open_tab(lab.address))
+    lab = Lab()
+    vortices = lab.add_answered_vortices()
+    (office, desk) = (lab.head.open_tab(vortices.address), lab.ann.open_tab(vortices.address))
     office.click("Mark Method as not given")
     expect becomes_true(15s, () => desk.texts(css(".prompt")) == ["Q1", "Q2"])
     for tab in [copy office, copy desk] {
@@ -105,15 +109,16 @@ test "a talk that's marked “Not given” leaves the second round, until that's
 
 test "everyone's results say that a talk wasn't given, and neither Progress screen has it" {
   play(() => {
-    lab = answered_lab()
-    lab.set_given(lab.method, false)
-    lab.move_on_to(:closed)
+    lab = Lab()
+    vortices = lab.add_answered_vortices()
+    vortices.set_given("Method", false)
+    vortices.move_on_to(:closed)
     for person in [copy lab.ann, copy lab.bo, copy lab.head] {
-      expect person.open_tab(lab.address)
+      expect person.open_tab(vortices.address)
         .is_visible("Not given, and so left out of these results: “Method”.")
     }
 
-    bos = lab.bo.open_tab(lab.address)
+    bos = lab.bo.open_tab(vortices.address)
     expect bos.texts(css(".prompt")) == ["Q1", "Q2"] and not bos.is_visible("As a presenter")
     expect lab.bo.open_tab("/progress").is_visible("Your first talk's result will be here.")
     expect table_rows(lab.head.open_tab("/lab"), within: "[aria-label=Presenters]")

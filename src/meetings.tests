@@ -1,6 +1,6 @@
 import test_tabs { css }
 import server/scenarios { anonymous, becomes_true }
-import ./helpers { Lab, details_of, play_another, signed_in }
+import ./helpers { Lab, details_of, signed_in }
 import ./main { play }
 import ./planning
 
@@ -22,8 +22,9 @@ test "a visitor can't list the meetings" with scenarios {
 test "the first screen tells a student what's left to answer, and what they present"
     with scenarios, test_tabs {
   play(() => {
-    lab = Lab(:first_round)
-    lab.answer(lab.ann, :first, "12-")
+    lab = Lab()
+    vortices = lab.add_vortices(:first_round)
+    vortices.answer(lab.ann, :first, "12-")
     tab = lab.ann.open_tab("/")
     expect tab.texts(css(".to-do, .mine"))
       == ["You've answered 0 of 1 on the others' parts", "You present “Theory”"]
@@ -31,13 +32,13 @@ test "the first screen tells a student what's left to answer, and what they pres
       and not lab.cy.open_tab("/").screen().contains("You present")
     expect lab.head.open_tab("/").texts(css(".to-do")) == ["2 parts, 3 questions"]
 
-    lab.move_on_to(:talks)
+    vortices.move_on_to(:talks)
     expect becomes_true(15s, () => tab.is_visible("You have nothing to answer for now"))
-    lab.move_on_to(:second_round)
+    vortices.move_on_to(:second_round)
     expect becomes_true(15s, () => tab.is_visible("You've answered 0 of 1 on the others' parts"))
-    lab.answer(lab.ann, :second, "123")
+    vortices.answer(lab.ann, :second, "123")
     expect becomes_true(15s, () => not tab.is_visible("Answer the questions"))
-    lab.move_on_to(:closed)
+    vortices.move_on_to(:closed)
     expect becomes_true(
       15s,
       () => tab.texts(css(".past small")) == ["Mar 4, 2027 · You presented “Theory”"],
@@ -49,9 +50,10 @@ test "the first screen tells a student what's left to answer, and what they pres
 test "a presenter who has answered on the others' parts isn't asked for more"
     with scenarios, test_tabs {
   play(() => {
-    lab = Lab(:first_round)
-    lab.answer(lab.ann, :first, "--3")
-    _ = play_another(lab)  // at which she presents every part
+    lab = Lab()
+    vortices = lab.add_vortices(:first_round)
+    vortices.answer(lab.ann, :first, "--3")
+    _ = lab.add_answered_pinning()  // at which she presents every part
     tab = lab.ann.open_tab("/")
     expect not tab.is_visible("Answer the questions")
     expect tab.texts(css(".to-do"))

@@ -8,14 +8,13 @@ import ../share/tally { Tally }
 import ./answers { Slot }
 import ./attendance
 import ./carrying
-import ./helpers { Lab, details_of, entry_of, id_of, outline_of, seen_part }
+import ./helpers { Lab, TestMeeting, entry_of, id_of, outline_of, seen_part }
 import ./history { Standing }
 import ./main { play }
 import ./meetings
 import ./overview
 import ./parts
 import ./people
-import ./planning
 import ./questions { Entry }
 import ./results
 import ./sheet { Pick }
@@ -100,18 +99,19 @@ fn Model.place_of_copy(self, question: Int) -> Size? {
 
 const all: [Int] = [0, 1, 2]
 const names: [Str] = ["ann", "bo", "cy"]
+const titles: [Str] = ["Theory", "Method"]
 
 fn client(lab: Lab, student: Int) -> TestClient {
   copy [copy lab.ann, copy lab.bo, copy lab.cy][student]
 }
 
 // Takes the step in both. A request is accepted just when the model says so.
-fn take_step(lab: Lab, edit model: Model, step: Step) {
+fn take_step(lab: Lab, vortices: TestMeeting, edit model: Model, step: Step) {
   (head, is_under_way) = (lab.head, model.stage is :talks | :second_round)
   match step {
     :pick(student, round, question, choice) => {
       pick: Pick = if choice is some(index) { :choice(index + 1) } else { :unsure }
-      slot = Slot { ..lab.slot(round, question + 1), version: model.versions[question] }
+      slot = Slot { ..vortices.slot(round, question + 1), version: model.versions[question] }
       is_open = (model.stage, round) is (:first_round, :first) | (:second_round, :second)
       status = client(lab, student).post_call(Server.answers.pick(slot, pick)).status()
       expect status == if model.sits_out[student] { 403 } else if is_open { 200 } else { 400 }
@@ -121,25 +121,26 @@ fn take_step(lab: Lab, edit model: Model, step: Step) {
       version = model.versions[question]
       entry = entry_of(prompt_of(question, version + 1), model.right[question])
       if model.stage is not :first_round {
-        expect lab.change_question(question + 1, entry) fails e and e.kind is :invalid
+        expect vortices.change_question(question + 1, entry) fails e and e.kind is :invalid
         return
       }
 
-      lab.change_question(question + 1, entry)
+      vortices.change_question(question + 1, entry)
       model.versions[question] += 1
       model.picks.retain((key, _) => key.2 != question)
     }
     :correct(question, choice) => {
-      lab.change_question(
+      vortices.change_question(
         question + 1,
         entry_of(prompt_of(question, model.versions[question]), choice + 1),
       )
       model.right[question] = choice + 1
     }
     :reassign(question, student) => {
-      part = head.send(Server.meetings.agenda(lab.id)).talks[question / 2].part
+      part = head.send(Server.meetings.agenda(vortices.id)).talks[question / 2].part
       outline = outline_of(part.outline.title, id_of(head, names[student]))
-      reply = head.post_call(Server.parts.change(lab.id, part.id, Edit.of(part.outline, outline)))
+      reply =
+        head.post_call(Server.parts.change(vortices.id, part.id, Edit.of(part.outline, outline)))
       expect reply.status() == if model.stage is :closed { 400 } else { 200 }
       if model.stage is not :closed { model.presenters[question / 2] = student }
     }
@@ -149,14 +150,15 @@ fn take_step(lab: Lab, edit model: Model, step: Step) {
       if model.stage is not :closed { model.sits_out[student] = true }
     }
     :miss(student, question, is_missed) => {
-      part_ids = [[lab.theory, lab.method][question / 2]]
+      part_ids = [vortices.part_id(titles[question / 2])]
       marking =
-        Server.attendance.set_missed(lab.id, id_of(head, names[student]), part_ids, is_missed)
+        Server.attendance.set_missed(vortices.id, id_of(head, names[student]), part_ids, is_missed)
       expect head.post_call(marking).status() == if is_under_way { 200 } else { 400 }
       if is_under_way { model.missed[student][question / 2] = is_missed }
     }
     :give(question, is_given) => {
-      marking = Server.parts.set_given(lab.id, [lab.theory, lab.method][question / 2], is_given)
+      marking =
+        Server.parts.set_given(vortices.id, vortices.part_id(titles[question / 2]), is_given)
       is_allowed = is_under_way and not (is_given and model.place_of_copy(question) is not none)
       expect head.post_call(marking).status() == if is_allowed { 200 } else { 400 }
       if is_allowed { model.is_given[question / 2] = is_given }
@@ -164,16 +166,16 @@ fn take_step(lab: Lab, edit model: Model, step: Step) {
     :strike(question, is_struck) => {
       reason: Reason? = if is_struck { "Unclear" } else { none }
       if model.stage is :first_round {
-        expect lab.strike(question + 1, reason) fails e and e.kind is :invalid
+        expect vortices.strike(question + 1, reason) fails e and e.kind is :invalid
         return
       }
 
-      lab.strike(question + 1, reason)
+      vortices.strike(question + 1, reason)
       model.struck[question] = is_struck
     }
     :carry(question) => {
       part = question / 2
-      call = Server.carrying.carry_over(lab.id, [lab.theory, lab.method][part], model.draft_id)
+      call = Server.carrying.carry_over(vortices.id, vortices.part_id(titles[part]), model.draft_id)
       is_allowed = not model.is_given[part] and model.place_of_copy(question) is none
       expect head.post_call(call).status() == if is_allowed { 200 } else { 400 }
       entries = all
@@ -201,9 +203,9 @@ fn tally_in(standings: [Standing], student: Int) -> Tally {
   standings.first_where(it => it.name == names[student])?.tally else Tally {}
 }
 
-fn compare_results(lab: Lab, model: Model) {
+fn compare_results(lab: Lab, vortices: TestMeeting, model: Model) {
   standings = lab.head.send(Server.history.of_lab())
-  room = lab.head.send(Server.overview.of_meeting(lab.id))
+  room = lab.head.send(Server.overview.of_meeting(vortices.id))
   expect room.tally == model.tally(all, all)
 
   shown = all.filter(question => model.is_given[question / 2])
@@ -220,7 +222,7 @@ fn compare_results(lab: Lab, model: Model) {
     all_talks = model.tally(all, all.filter(question => own_parts.has(question / 2)))
     gains = model.tally([student], all)
 
-    results = client(lab, student).send(Server.results.mine(lab.id))
+    results = client(lab, student).send(Server.results.mine(vortices.id))
     expect results.gains == gains and results.presented.map(report => report.tally) == talks
     expect results.review.map(it => (it.corrected_from, it.strike)) == marks
       and results.corrected == corrected
@@ -240,18 +242,18 @@ fn compare_results(lab: Lab, model: Model) {
 fn compare_copies(lab: Lab, model: Model) {
   talks = lab.head.send(Server.meetings.agenda(model.draft_id)).talks
   expect talks.map(talk => "{talk.part.outline.title} by {talk.presenter else "nobody"}")
-    == model.copies.map(it => "{["Theory", "Method"][it.part]} by {names[it.presenter]}")
+    == model.copies.map(it => "{titles[it.part]} by {names[it.presenter]}")
   written = lab.head.send(Server.questions.list(model.draft_id))
   expect written.map(it => it.entry) == model.copies.flat_map(it => it.entries)
   expect written.all(it => it.struck_for is none)
 }
 
 // Closing is refused until each given talk's presenter is no longer marked as missing it.
-fn settle_absent_presenters(lab: Lab, edit model: Model) {
+fn settle_absent_presenters(lab: Lab, vortices: TestMeeting, edit model: Model) {
   for part, presenter in copy model.presenters {
     if model.is_given[part] and model.missed[presenter][part] {
-      expect lab.move_on_to(:closed) fails e and e.message.contains("a student who was there")
-      take_step(lab, edit model, :miss(presenter, part * 2, false))
+      expect vortices.move_on_to(:closed) fails e and e.message.contains("a student who was there")
+      take_step(lab, vortices, edit model, :miss(presenter, part * 2, false))
     }
   }
 }
@@ -262,11 +264,12 @@ test "a meeting goes as a plain model says" (choices: [[Index?; 9]; 2], steps: [
     with scenarios {
   set_time_limit(2m)
   play(() => {
-    lab = Lab(:first_round)
-    var model = Model { draft_id: lab.head.send(Server.planning.add(details_of("Pinning"))) }
+    lab = Lab()
+    vortices = lab.add_vortices(:first_round)
+    var model = Model { draft_id: lab.add_meeting("Pinning").id }
     for at, stage in Stage.all[1..] {
-      if stage is :closed { settle_absent_presenters(lab, edit model) }
-      lab.move_on_to(stage)
+      if stage is :closed { settle_absent_presenters(lab, vortices, edit model) }
+      vortices.move_on_to(stage)
       model.stage = stage
       if stage is :closed {
         model.right_at_closing = model.right
@@ -277,17 +280,17 @@ test "a meeting goes as a plain model says" (choices: [[Index?; 9]; 2], steps: [
         skipped = if round is :first { 6 } else { 4 }  // Cy's first answer, and then Bo's second
         for i, choice in choices[Int(round)] {
           if i != skipped {
-            take_step(lab, edit model, :pick(i / 3, round, i % 3, choice))
+            take_step(lab, vortices, edit model, :pick(i / 3, round, i % 3, choice))
           }
         }
       }
 
-      for step in steps[at] { take_step(lab, edit model, step) }
+      for step in steps[at] { take_step(lab, vortices, edit model, step) }
     }
 
     // The steps alone would seldom carry a talk that wasn't given.
-    take_step(lab, edit model, :carry(0))
-    compare_results(lab, model)
+    take_step(lab, vortices, edit model, :carry(0))
+    compare_results(lab, vortices, model)
     compare_copies(lab, model)
   })
 }

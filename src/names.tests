@@ -126,15 +126,16 @@ test "names that already clash stay until they're changed, and block nothing els
     }
 
     start_build(1, [])
-    (lab, wei) = (Lab(:first_round), signed_in("wei1"))
-    lab.answer(wei, :first, "123")
-    lab.answer(signed_in("wei2"), :first, "123")
-    tab = lab.head.open_tab("{lab.address}/edit")
+    (lab, wei) = (Lab(), signed_in("wei1"))
+    vortices = lab.add_vortices(:first_round)
+    vortices.answer(wei, :first, "123")
+    vortices.answer(signed_in("wei2"), :first, "123")
+    tab = lab.head.open_tab("{vortices.address}/edit")
     tab.click("Edit Theory")
     expect tab.texts(css("option")).filter(text => text.contains("wei")).sorted()
       == ["Head of the lab (wei1@example.com)", "Head of the lab (wei2@example.com)"]
 
-    lab.move_on_to(:closed)
+    vortices.move_on_to(:closed)
     rename(wei, "Head of the lab")
     rename(wei, "HEAD of the lab")
     rename(wei, "Wei Z")

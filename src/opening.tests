@@ -4,7 +4,7 @@ import tasks
 import test_tabs { css }
 import server/scenarios { wait }
 import ../share/question { Choice, Solution }
-import ./helpers { Lab, entry_of, invited, outline_of, seen_asked, seen_part }
+import ./helpers { Lab, TestMeeting, entry_of, invited, seen_asked, seen_part }
 import ./main { play }
 import ./parts
 import ./planning
@@ -30,45 +30,42 @@ table Meanwhile   | stops: Bool | unfinished: Str {
   new_presenter   | false       | ""
 }
 
-fn add_question(lab: Lab, part_id: Text) {
-  _ = lab.head.send(Server.questions.add(lab.id, part_id, entry_of("Q3", 3)))
+fn remove_question(meeting: TestMeeting, number: Int) {
+  written = meeting.head.send(Server.questions.list(meeting.id))[number - 1]
+  meeting.head.send(Server.questions.remove(meeting.id, Seen.of(written)))
 }
 
-fn remove_question(lab: Lab, number: Int) {
-  written = lab.head.send(Server.questions.list(lab.id))[number - 1]
-  lab.head.send(Server.questions.remove(lab.id, Seen.of(written)))
-}
-
-fn make_change(lab: Lab, change: Meanwhile) {
+fn make_change(lab: Lab, edit vortices: TestMeeting, change: Meanwhile) {
   var q1 = entry_of("Q1", 1)
   match change {
-    :add_question => add_question(lab, lab.theory)
-    :add_part =>
-      add_question(lab, lab.head.send(Server.parts.add(lab.id, outline_of("Data", lab.cy_id))))
-    :remove_question => remove_question(lab, 2)
-    :remove_part => lab.head.send(Server.parts.remove(lab.id, seen_part(lab.head, lab.id, 0)))
+    :add_question => _ = vortices.add_question("Theory", entry_of("Q3", 3))
+    :add_part => vortices.add_part("Data", lab.cy_id, [entry_of("Q3", 3)])
+    :remove_question => remove_question(vortices, 2)
+    :remove_part =>
+      lab.head.send(Server.parts.remove(vortices.id, seen_part(lab.head, vortices.id, 0)))
     :swap_question => {
-      remove_question(lab, 3)
-      add_question(lab, lab.method)
+      remove_question(vortices, 3)
+      _ = vortices.add_question("Method", entry_of("Q3", 3))
     }
-    :reword_prompt => lab.change_question(1, entry_of("Q1, mended", 1))
+    :reword_prompt => vortices.change_question(1, entry_of("Q1, mended", 1))
     :reword_choice => {
       q1.wording.choices = q1.wording.choices.map(it => Choice { ..it, text: "{it.text}!" })
-      lab.change_question(1, q1)
+      vortices.change_question(1, q1)
     }
     :reword_and_undo => {
-      lab.change_question(1, entry_of("Q1, mended", 1))
-      lab.change_question(1, q1)
+      vortices.change_question(1, entry_of("Q1, mended", 1))
+      vortices.change_question(1, q1)
     }
-    :correct_key => lab.change_question(1, entry_of("Q1", 2))
-    :explain => lab.change_question(1, Entry {
+    :correct_key => vortices.change_question(1, entry_of("Q1", 2))
+    :explain => vortices.change_question(1, Entry {
       ..q1,
       solution: Solution { choice_id: 1, explanation: "Fig. 3" },
     })
-    :new_answer => lab.answer(lab.cy, :first, "--3")
-    :change_answer => lab.answer(lab.cy, :first, "?")
-    :reorder_talks => lab.head.send(Server.parts.move(lab.id, lab.theory, none))
-    :new_presenter => lab.give_part(1, lab.cy_id)
+    :new_answer => vortices.answer(lab.cy, :first, "--3")
+    :change_answer => vortices.answer(lab.cy, :first, "?")
+    :reorder_talks =>
+      lab.head.send(Server.parts.move(vortices.id, vortices.part_id("Theory"), none))
+    :new_presenter => vortices.give_part("Method", lab.cy_id)
   }
 }
 
@@ -78,10 +75,11 @@ type Timing = unheard | heard | on_its_way
 test "an opening is stopped once, just when the questions aren't those that the head was asked about" {
   set_time_limit(5m)
   play(() => {
-    lab = Lab(:first_round)
-    for student in [copy lab.ann, copy lab.bo] { lab.answer(student, :first, "123") }
-    lab.answer(lab.cy, :first, "12-")
-    tab = invited("di", :head).0.open_tab(lab.address)
+    lab = Lab()
+    var vortices = lab.add_vortices(:first_round)
+    for student in [copy lab.ann, copy lab.bo] { vortices.answer(student, :first, "123") }
+    vortices.answer(lab.cy, :first, "12-")
+    tab = invited("di", :head).0.open_tab(vortices.address)
     tab.click("Open the meeting")
 
     (change, timing) = (each(Meanwhile.all), each(Timing.all))
@@ -90,43 +88,45 @@ test "an opening is stopped once, just when the questions aren't those that the 
       tab.click("Yes, go on")
     }
 
-    make_change(lab, change)
+    make_change(lab, edit vortices, change)
     if timing is not :unheard { wait(15s) }
     if timing is not :on_its_way { tab.click("Yes, go on") }
-    expect (lab.stage() is :first_round) == change.stops
+    expect (vortices.stage() is :first_round) == change.stops
     if change.stops {
       expect tab.has_text(css("dialog"), "The questions have changed")
       expect tab.has_text(css("dialog"), "Not finished: {change.unfinished}.")
       tab.click("Yes, go on")
     }
 
-    expect lab.stage() is :talks and tab.count(css("dialog")) == 0
+    expect vortices.stage() is :talks and tab.count(css("dialog")) == 0
   })
 }
 
 test "of a new question and an opening at once, just one succeeds" {
   play(() => {
-    (lab, di) = (Lab(:first_round), invited("di", :head).0)
-    opening = Server.planning.open(lab.id, seen_asked(di, lab.id))
-    adding = Server.questions.add(lab.id, lab.theory, entry_of("Q4", 1))
+    (lab, di) = (Lab(), invited("di", :head).0)
+    vortices = lab.add_vortices(:first_round)
+    opening = Server.planning.open(vortices.id, seen_asked(di, vortices.id))
+    adding = Server.questions.add(vortices.id, vortices.part_id("Theory"), entry_of("Q4", 1))
     simulate(only: [], () => {
       statuses = tasks.map_index(2, i => {
         if i == 0 { di.post_call(opening).status() } else { lab.head.post_call(adding).status() }
       })
 
-      expect statuses.sorted() == [200, 400] and (lab.stage() is :talks) == (statuses[0] == 200)
+      expect statuses.sorted() == [200, 400]
+        and (vortices.stage() is :talks) == (statuses[0] == 200)
     })
   })
 }
 
 test "a head whose meeting another has just opened doesn't move it on again" {
   play(() => {
-    lab = Lab(:first_round)
-    tab = invited("di", :head).0.open_tab(lab.address)
+    vortices = Lab().add_vortices(:first_round)
+    tab = invited("di", :head).0.open_tab(vortices.address)
     tab.click("Open the meeting")
-    lab.move_on_to(:talks)
+    vortices.move_on_to(:talks)
     wait(each(0s, 15s))
     tab.click("Yes, go on")
-    expect lab.stage() is :talks and tab.count(css("dialog")) == 0
+    expect vortices.stage() is :talks and tab.count(css("dialog")) == 0
   })
 }

@@ -1,15 +1,16 @@
-// The figures here are worked out from `played_lab`'s answers, in helpers.tests.
+// The figures here are worked out from the answers of `Lab.add_played_vortices`.
 import test_tabs { css }
 import server/scenarios
-import ./helpers { Lab, played_lab, table_rows, tally_card }
+import ./helpers { Lab, table_rows, tally_card }
 import ./main { play }
 
 with scenarios, test_tabs
 
 test "a head sees the whole room's result, and then each presenter's and listener's" {
   play(() => {
-    lab = played_lab()
-    tab = lab.head.open_tab(lab.address)
+    lab = Lab()
+    vortices = lab.add_played_vortices()
+    tab = lab.head.open_tab(vortices.address)
     expect tally_card(tab) == "+38, 3 of 8 right, 6 of 8 right, 4, 1, 2, 1"
     expect tab.texts(css(".advice strong")) == ["Q2"] and tab.count(css("main .named")) == 0
 
@@ -34,10 +35,11 @@ test "a head sees the whole room's result, and then each presenter's and listene
 
 test "the overview is only for a head, once the meeting has closed, and may be empty" {
   play(() => {
-    lab = Lab(:second_round)
-    expect lab.head.send(Server.overview.of_meeting(lab.id)) fails e and e.kind is :forbidden
-    lab.move_on_to(:closed)
-    expect lab.ann.send(Server.overview.of_meeting(lab.id)) fails e and e.kind is :forbidden
-    expect lab.head.open_tab(lab.address).screen().contains("There are no results")
+    lab = Lab()
+    vortices = lab.add_vortices(:second_round)
+    expect lab.head.send(Server.overview.of_meeting(vortices.id)) fails e and e.kind is :forbidden
+    vortices.move_on_to(:closed)
+    expect lab.ann.send(Server.overview.of_meeting(vortices.id)) fails e and e.kind is :forbidden
+    expect lab.head.open_tab(vortices.address).screen().contains("There are no results")
   })
 }

@@ -78,11 +78,12 @@ test "an invitation isn't withdrawn from someone who has a part" with scenarios 
 test "removing a part doesn't take a question that another head has just written"
     with scenarios, test_tabs {
   play(() => {
-    (lab, (other, _)) = (Lab(:draft), invited("di", :head))
-    tab = lab.head.open_tab("{lab.address}/edit")
+    (lab, (other, _)) = (Lab(), invited("di", :head))
+    vortices = lab.add_vortices(:draft)
+    tab = lab.head.open_tab("{vortices.address}/edit")
     tab.click("Remove Theory")
-    _ = other.send(Server.questions.add(lab.id, lab.theory, entry_of("Q4", 1)))
+    _ = other.send(Server.questions.add(vortices.id, vortices.part_id("Theory"), entry_of("Q4", 1)))
     tab.click("Remove")
-    expect other.send(Server.questions.list(lab.id)).size == 4
+    expect other.send(Server.questions.list(vortices.id)).size == 4
   })
 }

@@ -3,7 +3,7 @@ import test_tabs { css }
 import server/scenarios { anonymous, checkpoint, wait }
 import ../share/stage { Round, Stage }
 import ./answers
-import ./helpers { Lab, id_of, invited, mailed_code, play_another, signed_in }
+import ./helpers { Lab, id_of, invited, mailed_code, signed_in }
 import ./main { play }
 import ./questions
 import ./reset
@@ -55,19 +55,20 @@ test "a head can disable another, even the first, but not themselves" with scena
 test "a student who has been a head sits out the meeting whose key they could read"
     with scenarios, test_tabs {
   play(() => {
-    lab = Lab(:first_round)
-    lab.answer(lab.cy, :first, "???")
+    lab = Lab()
+    vortices = lab.add_vortices(:first_round)
+    vortices.answer(lab.cy, :first, "???")
     lab.head.send(Server.people.set_role(lab.cy_id, :head))
     expect lab.head.send(Server.people.invite("cy", "cy@example.com", :student)) fails _
     lab.head.send(Server.people.set_role(lab.cy_id, :student))
     lab.head.send(Server.people.set_role(lab.ann_id, :student))  // She already is one.
 
-    lab.move_on_to(:second_round)
-    lab.answer(lab.ann, :second, "123")
-    expect lab.answer(lab.cy, :second, "123") fails e and e.kind is :forbidden
-    expect lab.cy.open_tab(lab.address).screen().contains("so you're sitting it out.")
+    vortices.move_on_to(:second_round)
+    vortices.answer(lab.ann, :second, "123")
+    expect vortices.answer(lab.cy, :second, "123") fails e and e.kind is :forbidden
+    expect lab.cy.open_tab(vortices.address).screen().contains("so you're sitting it out.")
     expect lab.cy.open_tab("/").is_visible("You have nothing to answer for now")
-    expect lab.head.send(Server.roster.progress(lab.id)).map(row => row.name).sorted()
+    expect lab.head.send(Server.roster.progress(vortices.id)).map(row => row.name).sorted()
       == ["ann", "bo"]
   })
 }
@@ -76,8 +77,9 @@ test "a student who has been a head sits out the meeting whose key they could re
 test "a pick that's still on its way when its student becomes a head isn't saved" with scenarios {
   play(() => {
     (stage, round) = each((Stage.first_round, Round.first), (Stage.second_round, Round.second))
-    lab = Lab(stage)
-    picking = Server.answers.pick(lab.slot(round, 1), :choice(1))
+    lab = Lab()
+    vortices = lab.add_vortices(stage)
+    picking = Server.answers.pick(vortices.slot(round, 1), :choice(1))
     statuses = tasks.map_index(2, i => {
       if i == 0 {
         return lab.cy.with_slow_body(20s).post_call(picking).status()
@@ -85,32 +87,34 @@ test "a pick that's still on its way when its student becomes a head isn't saved
 
       wait(2s)
       lab.head.send(Server.people.set_role(lab.cy_id, :head))
-      lab.cy.post_call(Server.questions.list(lab.id)).status()
+      lab.cy.post_call(Server.questions.list(vortices.id)).status()
     })
 
     expect statuses == [403, 200]
-    saved = lab.cy.send(Server.answers.mine(lab.id))
+    saved = lab.cy.send(Server.answers.mine(vortices.id))
     expect saved.first.by_question.is_empty() and saved.second.by_question.is_empty()
   })
 }
 
 test "a former head sits out a draft too, but not a meeting that's written later" with scenarios {
   play(() => {
-    (lab, (di, di_id)) = (Lab(:draft), invited("di", :head))
+    (lab, (di, di_id)) = (Lab(), invited("di", :head))
+    vortices = lab.add_vortices(:draft)
     lab.head.send(Server.people.set_role(di_id, :student))
-    lab.move_on_to(:first_round)
-    expect lab.answer(di, :first, "123") fails e and e.kind is :forbidden
-    play_another(lab).answer(di, :second, "11")
+    vortices.move_on_to(:first_round)
+    expect vortices.answer(di, :first, "123") fails e and e.kind is :forbidden
+    lab.add_answered_pinning().answer(di, :second, "11")
   })
 }
 
 test "an invited head who is invited again as a student sits out too" with scenarios {
   play(() => {
-    lab = Lab(:first_round)
+    lab = Lab()
+    vortices = lab.add_vortices(:first_round)
     lab.head.send(Server.people.invite("di", "di@example.com", :head))
     lab.head.send(Server.people.invite("ed", "ed@example.com", :student))
-    expect lab.answer(invited("di").0, :first, "123") fails e and e.kind is :forbidden
-    expect lab.answer(invited("ed").0, :first, "123") succeeds
+    expect vortices.answer(invited("di").0, :first, "123") fails e and e.kind is :forbidden
+    expect vortices.answer(invited("ed").0, :first, "123") succeeds
   })
 }
 

@@ -2,7 +2,8 @@ import tasks
 import test_tabs { css }
 import server/scenarios { becomes_true, wait }
 import ./helpers {
-  Lab, details_of, entry_of, id_of, invited, outline_of, seen_meeting, seen_part, signed_in,
+  Lab, TestMeeting, details_of, entry_of, id_of, invited, outline_of, seen_meeting, seen_part,
+  signed_in,
 }
 import ./main { play }
 import ./meetings
@@ -56,30 +57,30 @@ table Scope | button: Str      | accept: Str {
 }
 
 // Makes one of six edits as `lab.head`, and returns the smallest scope that it's in.
-fn write_something(lab: Lab, number: Int) -> Scope {
+fn write_something(meeting: TestMeeting, number: Int) -> Scope {
   match number {
-    0 => lab.change_question(1, entry_of("Q1", 2))
-    1 => lab.change_question(2, entry_of("Q2", 1))
-    2 => lab.change_question(2, entry_of("Q2, reworded", 2))
-    3 => _ = lab.head.send(Server.questions.add(lab.id, lab.theory, entry_of("Q4", 1)))
-    4 => _ = lab.head.send(Server.questions.add(lab.id, lab.method, entry_of("Q4", 1)))
-    else => _ = lab.head.send(Server.parts.add(lab.id, outline_of("Data", none)))
+    0 => meeting.change_question(1, entry_of("Q1", 2))
+    1 => meeting.change_question(2, entry_of("Q2", 1))
+    2 => meeting.change_question(2, entry_of("Q2, reworded", 2))
+    3 => _ = meeting.add_question("Theory", entry_of("Q4", 1))
+    4 => _ = meeting.add_question("Method", entry_of("Q4", 1))
+    else => _ = meeting.head.send(Server.parts.add(meeting.id, outline_of("Data", none)))
   }
 
   if number == 0 { :question } else if number <= 3 { :part } else { :meeting }
 }
 
-fn has_q1(lab: Lab) -> Bool {
-  written = lab.head.send(Server.questions.list(lab.id)) catch _ { return false }
-  written.any(it => it.id == lab.question_ids[0])
+fn has_q1(meeting: TestMeeting) -> Bool {
+  written = meeting.head.send(Server.questions.list(meeting.id)) catch _ { return false }
+  written.any(it => it.id == meeting.question_ids[0])
 }
 
 test "a deletion is stopped once, just when it would take what another head has since written"
     with scenarios, test_tabs {
   set_time_limit(5m)
   play(() => {
-    (lab, scope) = (Lab(:draft), Scope.all[each(0..3)])
-    tab = invited("di", :head).0.open_tab("{lab.address}/edit")
+    (vortices, scope) = (Lab().add_vortices(:draft), Scope.all[each(0..3)])
+    tab = invited("di", :head).0.open_tab("{vortices.address}/edit")
     tab.click(scope.button)
 
     // The edit comes either while the head is being asked, or while their yes is on its way.
@@ -89,14 +90,14 @@ test "a deletion is stopped once, just when it would take what another head has 
       tab.click(scope.accept)
     }
 
-    is_at_risk = Int(write_something(lab, each(0..6))) <= Int(scope)
+    is_at_risk = Int(write_something(vortices, each(0..6))) <= Int(scope)
     wait(10s)
     if not is_on_its_way { tab.click(scope.accept) }
-    expect has_q1(lab) == is_at_risk
+    expect has_q1(vortices) == is_at_risk
     if is_at_risk {
       tab.click(scope.button)
       tab.click(scope.accept)
-      expect not has_q1(lab)
+      expect not has_q1(vortices)
     }
   })
 }
@@ -119,8 +120,9 @@ test "a student can't add, edit or delete a meeting" with test_tabs, scenarios {
 test "a head takes a meeting through its stages, and a student's screen follows"
     with scenarios, test_tabs {
   play(() => {
-    lab = Lab(:draft)
-    (office, desk) = (lab.head.open_tab("{lab.address}/edit"), lab.ann.open_tab("/"))
+    lab = Lab()
+    vortices = lab.add_vortices(:draft)
+    (office, desk) = (lab.head.open_tab("{vortices.address}/edit"), lab.ann.open_tab("/"))
     expect not desk.is_visible("Vortices")
     office.click("Publish")
     office.click("Yes, go on")
@@ -144,24 +146,27 @@ test "a head takes a meeting through its stages, and a student's screen follows"
 
 test "a student can't see a draft, or move a meeting on" with scenarios {
   play(() => {
-    lab = Lab(:draft)
+    lab = Lab()
+    vortices = lab.add_vortices(:draft)
     expect lab.ann.send(Server.meetings.list()).is_empty()
-    expect lab.ann.send(Server.meetings.agenda(lab.id)) fails e and e.kind is :not_found
-    lab.move_on_to(:second_round)
-    expect lab.ann.send(Server.planning.move_to(lab.id, :closed)) fails e and e.kind is :forbidden
+    expect lab.ann.send(Server.meetings.agenda(vortices.id)) fails e and e.kind is :not_found
+    vortices.move_on_to(:second_round)
+    expect lab.ann.send(Server.planning.move_to(vortices.id, :closed)) fails e
+      and e.kind is :forbidden
   })
 }
 
 test "a stage is never skipped or gone back to, even by two heads at once" with scenarios {
   play(() => {
-    (lab, (other, _)) = (Lab(:first_round), invited("di", :head))
-    expect lab.head.send(Server.planning.move_to(lab.id, :second_round)) fails e
+    (lab, (other, _)) = (Lab(), invited("di", :head))
+    vortices = lab.add_vortices(:first_round)
+    expect lab.head.send(Server.planning.move_to(vortices.id, :second_round)) fails e
       and e.kind is :invalid
     heads = [copy lab.head, other]
-    opening = Server.planning.move_to(lab.id, :talks)
+    opening = Server.planning.move_to(vortices.id, :talks)
     expect tasks.map_index(2, i => heads[i].post_call(opening).status()) == [200, 200]
-    expect lab.stage() is :talks
-    expect lab.head.send(Server.planning.move_to(lab.id, :first_round)) fails e
+    expect vortices.stage() is :talks
+    expect lab.head.send(Server.planning.move_to(vortices.id, :first_round)) fails e
       and e.kind is :invalid
   })
 }
@@ -169,11 +174,12 @@ test "a stage is never skipped or gone back to, even by two heads at once" with 
 test "a meeting isn't published or opened while a part lacks a presenter or a question"
     with scenarios, test_tabs {
   play(() => {
-    lab = Lab(each(Stage.draft, Stage.first_round))
-    _ = lab.head.send(Server.parts.add(lab.id, outline_of("Data", none)))
+    lab = Lab()
+    vortices = lab.add_vortices(each(Stage.draft, Stage.first_round))
+    _ = lab.head.send(Server.parts.add(vortices.id, outline_of("Data", none)))
     gaps = "Choose a presenter for “Data”. Write a question on “Data”."
-    expect lab.move_on_to(:talks) fails e and e.message == gaps
-    expect lab.head.open_tab(lab.address).is_visible("Still to do: {gaps}")
+    expect vortices.move_on_to(:talks) fails e and e.message == gaps
+    expect lab.head.open_tab(vortices.address).is_visible("Still to do: {gaps}")
 
     empty = lab.head.send(Server.planning.add(details_of("Pinning")))
     expect lab.head.send(Server.planning.move_to(empty, :first_round)) fails e
@@ -183,12 +189,13 @@ test "a meeting isn't published or opened while a part lacks a presenter or a qu
 
 test "once a meeting has opened, its questions stay and so does it" with scenarios {
   play(() => {
-    lab = Lab(each(Stage.talks, Stage.second_round, Stage.closed))
-    (head, id) = (lab.head, lab.id)
+    lab = Lab()
+    vortices = lab.add_vortices(each(Stage.talks, Stage.second_round, Stage.closed))
+    (head, id) = (lab.head, vortices.id)
     written = head.send(Server.questions.list(id))[0]
     rewording = Edit.of(written.entry, entry_of("Q9", 1))
     replies = [
-      head.post_call(Server.questions.add(id, lab.theory, entry_of("Q4", 1))),
+      head.post_call(Server.questions.add(id, vortices.part_id("Theory"), entry_of("Q4", 1))),
       head.post_call(Server.questions.change(id, written.id, rewording)),
       head.post_call(Server.questions.remove(id, Seen.of(written))),
       head.post_call(Server.parts.add(id, outline_of("Data", lab.cy_id))),
@@ -202,24 +209,27 @@ test "once a meeting has opened, its questions stay and so does it" with scenari
 
 test "a part can go to a stand-in until the meeting closes, but not to nobody" with scenarios {
   play(() => {
-    lab = Lab(:second_round)
-    (anns, cys) = (outline_of("Theory", lab.ann_id), outline_of("Theory", lab.cy_id))
-    unassigning = Server.parts.change(lab.id, lab.theory, Edit.of(anns, outline_of("Theory", none)))
+    lab = Lab()
+    vortices = lab.add_vortices(:second_round)
+    theory = vortices.part_id("Theory")
+    anns = outline_of("Theory", lab.ann_id)
+    unassigning =
+      Server.parts.change(vortices.id, theory, Edit.of(anns, outline_of("Theory", none)))
     expect lab.head.send(unassigning) fails e and e.message.contains("needs a presenter")
-    _ = lab.head.send(Server.parts.change(lab.id, lab.theory, Edit.of(anns, cys)))
+    vortices.give_part("Theory", lab.cy_id)
 
-    lab.move_on_to(:closed)
-    expect lab.head.send(Server.parts.change(lab.id, lab.theory, Edit.of(cys, anns))) fails e
-      and e.message.contains("has closed")
-    expect lab.head.send(Server.parts.move(lab.id, lab.theory, none)) fails e
+    vortices.move_on_to(:closed)
+    expect vortices.give_part("Theory", lab.ann_id) fails e and e.message.contains("has closed")
+    expect lab.head.send(Server.parts.move(vortices.id, theory, none)) fails e
       and e.message.contains("has closed")
   })
 }
 
 test "the editor offers just what may still change" with scenarios, test_tabs {
   play(() => {
-    lab = Lab(each(Stage.first_round, Stage.talks, Stage.closed))
-    tab = lab.head.open_tab("{lab.address}/edit")
+    lab = Lab()
+    vortices = lab.add_vortices(each(Stage.first_round, Stage.talks, Stage.closed))
+    tab = lab.head.open_tab("{vortices.address}/edit")
     for button in [
       "Delete meeting",
       "Add a part",
@@ -227,12 +237,12 @@ test "the editor offers just what may still change" with scenarios, test_tabs {
       "Add a question on Theory",
       "Remove Q1",
     ] {
-      expect tab.is_visible(button) == (lab.stage() is :first_round)
+      expect tab.is_visible(button) == (vortices.stage() is :first_round)
     }
 
-    expect tab.is_visible("Edit Theory") == (lab.stage() is not :closed)
+    expect tab.is_visible("Edit Theory") == (vortices.stage() is not :closed)
     expect tab.is_visible("Edit Q1")
-    expect lab.ann.open_tab("{lab.address}/edit").texts(css("h1"))
+    expect lab.ann.open_tab("{vortices.address}/edit").texts(css("h1"))
       == ["You don't have permission to do that."]
   })
 }
@@ -253,59 +263,64 @@ test "a meeting isn't published or opened while a presenter is disabled or a hea
     with scenarios, test_tabs {
   play(() => {
     (stage, button) = each((Stage.draft, "Publish"), (Stage.first_round, "Open the meeting"))
-    lab = Lab(stage)
-    (tab, editor) = (lab.head.open_tab(lab.address), lab.head.open_tab("{lab.address}/edit"))
+    lab = Lab()
+    vortices = lab.add_vortices(stage)
+    (tab, editor) =
+      (lab.head.open_tab(vortices.address), lab.head.open_tab("{vortices.address}/edit"))
     disable_or_promote(lab, lab.ann_id)
-    expect lab.move_on_to(:talks) fails e and e.message == theory_gap
+    expect vortices.move_on_to(:talks) fails e and e.message == theory_gap
     wait(15s)
     expect tab.is_visible("Still to do: {theory_gap}") and tab.is_disabled(button)
-    expect editor.is_visible("Still to do: {theory_gap}") and lab.stage() == stage
+    expect editor.is_visible("Still to do: {theory_gap}") and vortices.stage() == stage
     if stage is :draft { expect editor.is_disabled(button) }
 
-    lab.give_part(0, lab.cy_id)
+    vortices.give_part("Theory", lab.cy_id)
     expect becomes_true(15s, () => not tab.screen().contains("Still to do"))
     tab.click(button)
     tab.click("Yes, go on")
-    expect lab.stage() == stage.next()
+    expect vortices.stage() == stage.next()
   })
 }
 
 test "answering goes on while presenters are disabled, and it opens once they're enabled"
     with scenarios {
   play(() => {
-    lab = Lab(:first_round)
-    ids = [lab.ann_id, id_of(lab.head, "bo")]
+    lab = Lab()
+    vortices = lab.add_vortices(:first_round)
+    ids = [lab.ann_id, lab.bo_id]
     for id in ids { lab.head.send(Server.people.set_disabled(id, true)) }
-    expect lab.move_on_to(:talks) fails e
+    expect vortices.move_on_to(:talks) fails e
       and e.message == "{theory_gap} Give “Method” to a student who is still in the lab."
-    lab.answer(lab.cy, :first, "123")
+    vortices.answer(lab.cy, :first, "123")
     for id in ids { lab.head.send(Server.people.set_disabled(id, false)) }
-    lab.move_on_to(:talks)
+    vortices.move_on_to(:talks)
   })
 }
 
 test "a former head may present, and so may a student who is only invited" with scenarios {
   play(() => {
-    lab = Lab(:draft)
+    lab = Lab()
+    vortices = lab.add_vortices(:draft)
     lab.head.send(Server.people.set_role(lab.ann_id, :head))
     lab.head.send(Server.people.set_role(lab.ann_id, :student))
     lab.head.send(Server.people.invite("di", "di@example.com", :student))
-    lab.give_part(1, id_of(lab.head, "di"))
-    expect lab.move_on_to(:talks) succeeds
+    vortices.give_part("Method", id_of(lab.head, "di"))
+    expect vortices.move_on_to(:talks) succeeds
   })
 }
 
 test "a meeting that has opened goes on to its close without its presenter" with scenarios {
   play(() => {
-    lab = Lab(:first_round)
-    lab.answer(lab.cy, :first, "2--")
-    lab.move_on_to(:talks)
+    lab = Lab()
+    vortices = lab.add_vortices(:first_round)
+    vortices.answer(lab.cy, :first, "2--")
+    vortices.move_on_to(:talks)
     disable_or_promote(lab, lab.ann_id)
-    expect lab.head.send(Server.planning.presenter_gaps(lab.id)).is_empty()
-    lab.move_on_to(:second_round)
-    lab.answer(lab.cy, :second, "1--")
-    lab.move_on_to(:closed)
-    expect lab.head.send(Server.overview.of_meeting(lab.id)).reports[0].tally.score() == 100
+    expect lab.head.send(Server.planning.presenter_gaps(vortices.id)).is_empty()
+    vortices.move_on_to(:second_round)
+    vortices.answer(lab.cy, :second, "1--")
+    vortices.move_on_to(:closed)
+    expect lab.head.send(Server.overview.of_meeting(vortices.id)).reports[0].tally.score() == 100
   })
 }
 
@@ -315,29 +330,31 @@ const listed = "dialog li :is(strong, small)"
 
 test "the question before closing lists each part with its presenter" with scenarios, test_tabs {
   play(() => {
-    lab = Lab(:second_round)
-    tab = lab.head.open_tab(lab.address)
-    lab.answer(lab.ann, :second, "123")
-    lab.give_part(1, lab.cy_id)
+    lab = Lab()
+    vortices = lab.add_vortices(:second_round)
+    tab = lab.head.open_tab(vortices.address)
+    vortices.answer(lab.ann, :second, "123")
+    vortices.give_part("Method", lab.cy_id)
     wait(15s)
     tab.click("Close and show results")
     expect tab.texts(css(listed)) == ["Theory", "ann", "Method", "cy"]
     expect tab.has_text(css("dialog"), "The presenters can't change afterward.")
     expect tab.has_text(css("dialog"), "Not finished: bo and cy.")
     tab.click("Not yet")
-    expect lab.stage() is :second_round and tab.count(css("dialog")) == 0
+    expect vortices.stage() is :second_round and tab.count(css("dialog")) == 0
 
     tab.click("Close and show results")
     tab.click("Yes, go on")
-    expect lab.stage() is :closed and tab.count(css("dialog")) == 0
+    expect vortices.stage() is :closed and tab.count(css("dialog")) == 0
   })
 }
 
 test "closing is stopped once if a part has changed hands since the head was asked"
     with scenarios, test_tabs {
   play(() => {
-    lab = Lab(:second_round)
-    tab = invited("di", :head).0.open_tab(lab.address)
+    lab = Lab()
+    vortices = lab.add_vortices(:second_round)
+    tab = invited("di", :head).0.open_tab(vortices.address)
     tab.click("Close and show results")
 
     // The change comes either while the head is being asked, or while their yes is on its way.
@@ -347,12 +364,12 @@ test "closing is stopped once if a part has changed hands since the head was ask
       tab.click("Yes, go on")
     }
 
-    lab.give_part(1, lab.cy_id)
+    vortices.give_part("Method", lab.cy_id)
     wait(15s)
     if not is_on_its_way { tab.click("Yes, go on") }
-    expect lab.stage() is :second_round and tab.has_text(css("dialog"), "changed")
+    expect vortices.stage() is :second_round and tab.has_text(css("dialog"), "changed")
     expect tab.texts(css(listed)) == ["Theory", "ann", "Method", "cy"]
     tab.click("Yes, go on")
-    expect lab.stage() is :closed
+    expect vortices.stage() is :closed
   })
 }

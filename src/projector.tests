@@ -5,7 +5,7 @@ import test_tabs { BrowserTab, css }
 import server/scenarios { wait }
 import ../share/question { Solution }
 import ../share/stage { Stage }
-import ./helpers { Lab }
+import ./helpers { Lab, TestMeeting }
 import ./main { play }
 import ./questions { Entry }
 
@@ -14,8 +14,8 @@ with scenarios, test_tabs
 const secret = "Both A and B are right"
 
 // This comes by links, so that Back leads to the meeting's screen.
-fn open_key(lab: Lab) -> BrowserTab {
-  tab = lab.head.open_tab(lab.address)
+fn open_key(meeting: TestMeeting) -> BrowserTab {
+  tab = meeting.head.open_tab(meeting.address)
   tab.click("Questions and key")
   tab
 }
@@ -25,7 +25,7 @@ fn shows_secret(tab: BrowserTab) -> Bool { tab.screen().contains(secret) }
 test "an unsaved reason or explanation doesn't follow a head to other screens" {
   set_time_limit(2m)
   play(() => {
-    tab = open_key(Lab(:second_round))
+    tab = open_key(Lab().add_vortices(:second_round))
     (button, field) = each(("Strike Q1", "Reason"), ("Edit Q1", "Why it's right"))
     tab.click(button)
     tab.type(field, secret)
@@ -44,7 +44,7 @@ test "an unsaved reason or explanation doesn't follow a head to other screens" {
 test "a head who has left the key's screen is told that a save failed, but not what it said" {
   set_time_limit(2m)
   play(() => {
-    tab = open_key(Lab(:second_round))
+    tab = open_key(Lab().add_vortices(:second_round))
     (button, field, save) =
       each(("Strike Q1", "Reason", "Strike"), ("Edit Q1", "Why it's right", "Save"))
     tab.click(button)
@@ -69,7 +69,7 @@ test "a head who has left the key's screen is told that a save failed, but not w
 
 test "a page that hasn't been at a key's screen still quotes typing that would be lost" {
   play(() => {
-    tab = Lab(:second_round).head.open_tab("/people")
+    tab = Lab().add_vortices(:second_round).head.open_tab("/people")
     tab.click("Meetings")
     tab.click("New meeting")
     tab.type("Paper's title", "Pinning")
@@ -114,13 +114,13 @@ fn follow(tab: BrowserTab, link: Str) {
   if tab.is_visible(link) and tab.count(css("dialog")) == 0 { tab.click(link) }
 }
 
-fn make_move(lab: Lab, edit tab: BrowserTab, move: Move) {
+fn make_move(meeting: TestMeeting, edit tab: BrowserTab, move: Move) {
   match move {
     :to_meeting => follow(tab, "Go to the meeting")
     :to_key => follow(tab, "Questions and key")
     :to_people => follow(tab, "People")
-    :back => if tab.address() != lab.address { tab.back() }
-    :back_and_forward => if tab.address() != lab.address {
+    :back => if tab.address() != meeting.address { tab.back() }
+    :back_and_forward => if tab.address() != meeting.address {
       tab.back()
       check_screen(tab)
       tab.forward()
@@ -137,26 +137,26 @@ fn make_move(lab: Lab, edit tab: BrowserTab, move: Move) {
     :new_tab => {
       tab.set_network(:ok)
       tab.close()
-      tab = open_key(lab)
+      tab = open_key(meeting)
     }
     :pause => wait(35s)
     :come_online => tab.set_network(:ok)
     :edit_elsewhere => {
-      wording = lab.head.send(Server.questions.list(lab.id))[0].entry.wording
-      lab.change_question(1, Entry {
+      wording = meeting.head.send(Server.questions.list(meeting.id))[0].entry.wording
+      meeting.change_question(1, Entry {
         wording,
         solution: Solution { choice_id: 2, explanation: secret },
       })
 
-      if lab.stage().has_opened() { lab.strike(1, secret) }
+      if meeting.stage().has_opened() { meeting.strike(1, secret) }
     }
     :remove_elsewhere => {
-      written = lab.head.send(Server.questions.list(lab.id))
-      if lab.stage() is :first_round and written[0].id == lab.question_ids[0] {
-        lab.head.send(Server.questions.remove(lab.id, Seen.of(written[0])))
+      written = meeting.head.send(Server.questions.list(meeting.id))
+      if meeting.stage() is :first_round and written[0].id == meeting.question_ids[0] {
+        meeting.head.send(Server.questions.remove(meeting.id, Seen.of(written[0])))
       }
     }
-    :move_on_elsewhere => lab.move_on_to(:second_round)
+    :move_on_elsewhere => meeting.move_on_to(:second_round)
   }
 }
 
@@ -172,8 +172,8 @@ test "only the key's screen ever shows what was typed on it" (
 ) {
   set_time_limit(5m)
   play(() => {
-    lab = Lab(typed.stage)
-    var tab = open_key(lab)
+    vortices = Lab().add_vortices(typed.stage)
+    var tab = open_key(vortices)
     tab.click(typed.button)
     tab.type(typed.field, secret)
     match sending {
@@ -187,7 +187,7 @@ test "only the key's screen ever shows what was typed on it" (
 
     // The moves alone would seldom come back to the key's screen and leave it again.
     for move in moves + [:pause, :come_online, :to_meeting, :to_key, :to_meeting] {
-      make_move(lab, edit tab, move)
+      make_move(vortices, edit tab, move)
       check_screen(tab)
     }
   })

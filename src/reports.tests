@@ -1,8 +1,8 @@
-// The figures here are worked out from `played_lab`'s answers, in helpers.tests.
+// The figures here are worked out from the answers of `Lab.add_played_vortices`.
 import calls { Edit }
 import test_tabs { css }
 import server/scenarios
-import ./helpers { Lab, invited, outline_of, played_lab, tally_card }
+import ./helpers { Lab, invited, outline_of, tally_card }
 import ./main { play }
 import ./parts
 import ./results
@@ -11,8 +11,9 @@ with scenarios, test_tabs
 
 test "a presenter sees what became of their listeners' answers, and what to explain better" {
   play(() => {
-    lab = played_lab()
-    tab = lab.ann.open_tab(lab.address)
+    lab = Lab()
+    vortices = lab.add_played_vortices()
+    tab = lab.ann.open_tab(vortices.address)
     expect tally_card(tab) == "+33, 2 of 6 right, 4 of 6 right, 3, 1, 1, 1"
     expect tab.screen().contains("From 3 listeners who answered in both rounds.")
     expect tab.texts(css(".question .change")) == [
@@ -38,8 +39,9 @@ test "a presenter sees what became of their listeners' answers, and what to expl
 
 test "each ribbon runs from its answers' place before the talk to their place after it" {
   play(() => {
-    lab = played_lab()
-    tab = lab.ann.open_tab(lab.address)
+    lab = Lab()
+    vortices = lab.add_played_vortices()
+    tab = lab.ann.open_tab(vortices.address)
 
     // Each of the six answers is 20 high, and the wrong ones begin 16 under the right ones.
     ribbons: [(Str, Str)] = [
@@ -59,57 +61,62 @@ test "each ribbon runs from its answers' place before the talk to their place af
 
 test "a student is sent the result of their own parts, and of no other" {
   play(() => {
-    lab = played_lab()
-    bos = lab.bo.send(Server.results.mine(lab.id)).presented
+    lab = Lab()
+    vortices = lab.add_played_vortices()
+    bos = lab.bo.send(Server.results.mine(vortices.id)).presented
     expect bos.map(report => (report.part_id, report.tally))
-      == [(lab.method, Tally { gained: 1, stayed_right: 1 })]
-    expect lab.cy.send(Server.results.mine(lab.id)).presented.is_empty()
-    expect lab.bo.open_tab(lab.address).is_visible("Every answer that counts was right afterward.")
+      == [(vortices.part_id("Method"), Tally { gained: 1, stayed_right: 1 })]
+    expect lab.cy.send(Server.results.mine(vortices.id)).presented.is_empty()
+    expect lab.bo.open_tab(vortices.address)
+      .is_visible("Every answer that counts was right afterward.")
   })
 }
 
 test "a talk that only its presenter answered on has no result, rather than a zero" {
   play(() => {
-    lab = Lab(:first_round)
-    lab.answer(lab.ann, :first, "???")
-    lab.move_on_to(:second_round)
-    lab.answer(lab.ann, :second, "123")
-    lab.move_on_to(:closed)
-    tab = lab.ann.open_tab(lab.address)
+    lab = Lab()
+    vortices = lab.add_vortices(:first_round)
+    vortices.answer(lab.ann, :first, "???")
+    vortices.move_on_to(:second_round)
+    vortices.answer(lab.ann, :second, "123")
+    vortices.move_on_to(:closed)
+    tab = lab.ann.open_tab(vortices.address)
     expect tab.screen().contains("This talk has no result") and tally_card(tab) == ""
   })
 }
 
 test "a stand-in's answers stop counting, and the first presenter's start to" {
   play(() => {
-    lab = Lab(:first_round)
-    lab.answer(lab.ann, :first, "12-")
-    lab.answer(lab.cy, :first, "??-")
-    lab.move_on_to(:second_round)
-    lab.answer(lab.ann, :second, "2?-")
-    lab.answer(lab.cy, :second, "12-")
+    lab = Lab()
+    vortices = lab.add_vortices(:first_round)
+    vortices.answer(lab.ann, :first, "12-")
+    vortices.answer(lab.cy, :first, "??-")
+    vortices.move_on_to(:second_round)
+    vortices.answer(lab.ann, :second, "2?-")
+    vortices.answer(lab.cy, :second, "12-")
     swap = Edit.of(outline_of("Theory", lab.ann_id), outline_of("Theory", lab.cy_id))
-    _ = lab.head.send(Server.parts.change(lab.id, lab.theory, swap))
-    lab.move_on_to(:closed)
-    expect tally_card(lab.cy.open_tab(lab.address))
+    _ = lab.head.send(Server.parts.change(vortices.id, vortices.part_id("Theory"), swap))
+    vortices.move_on_to(:closed)
+    expect tally_card(lab.cy.open_tab(vortices.address))
       == "−100, 2 of 2 right, 0 of 2 right, 0, 2, 0, 0"
-    expect lab.ann.send(Server.results.mine(lab.id)).presented.is_empty()
+    expect lab.ann.send(Server.results.mine(vortices.id)).presented.is_empty()
   })
 }
 
 test "a question that misled someone is advised on first, with the commonest wrong answers" {
   play(() => {
-    lab = Lab(:first_round)
-    lab.answer(lab.bo, :first, "?2-")
-    lab.answer(lab.cy, :first, "?2-")
+    lab = Lab()
+    vortices = lab.add_vortices(:first_round)
+    vortices.answer(lab.bo, :first, "?2-")
+    vortices.answer(lab.cy, :first, "?2-")
     (di, _) = invited("di")
-    lab.answer(di, :first, "?--")
-    lab.move_on_to(:second_round)
-    lab.answer(lab.bo, :second, "21-")
-    lab.answer(lab.cy, :second, "?3-")
-    lab.answer(di, :second, "2--")
-    lab.move_on_to(:closed)
-    tab = lab.ann.open_tab(lab.address)
+    vortices.answer(di, :first, "?--")
+    vortices.move_on_to(:second_round)
+    vortices.answer(lab.bo, :second, "21-")
+    vortices.answer(lab.cy, :second, "?3-")
+    vortices.answer(di, :second, "2--")
+    vortices.move_on_to(:closed)
+    tab = lab.ann.open_tab(vortices.address)
     expect tab.texts(css(".advice strong")) == ["Q2", "Q1"]
     expect tab.texts(css(".advice p")) == [
       "2 of 2 had it wrong afterward, including 2 who had it right before. The commonest wrong answers were “One” and “Three”.",

@@ -1,7 +1,7 @@
 import test_tabs { BrowserTab, css }
 import server/scenarios { becomes_true, kill, start }
 import ../share/stage { Stage }
-import ./helpers { Lab, entry_of, played_lab, sent_to, signed_in, tally_card }
+import ./helpers { Lab, entry_of, sent_to, signed_in, tally_card }
 import ./main { play }
 import ./questions { Entry }
 
@@ -9,8 +9,9 @@ with scenarios, test_tabs
 
 test "a listener sees their own gains, and their answers beside the key" {
   play(() => {
-    lab = played_lab()
-    tab = lab.cy.open_tab(lab.address)
+    lab = Lab()
+    vortices = lab.add_played_vortices()
+    tab = lab.cy.open_tab(vortices.address)
     expect tally_card(tab) == "+50, 0 of 2 right, 1 of 2 right, 1, 0, 0, 1"
     expect tab.texts(css(".question-top > :last-child"))
       == ["Wrong → right", "Stayed wrong", "Not counted: skipped a round"]
@@ -22,16 +23,17 @@ test "a listener sees their own gains, and their answers beside the key" {
 
 test "a presenter's answers on their own part aren't gains as a listener" {
   play(() => {
-    lab = played_lab()
-    expect lab.ann.send(Server.results.mine(lab.id)).gains == Tally { gained: 1 }
-    expect lab.bo.send(Server.results.mine(lab.id)).gains == Tally { gained: 1, lost: 1 }
+    lab = Lab()
+    vortices = lab.add_played_vortices()
+    expect lab.ann.send(Server.results.mine(vortices.id)).gains == Tally { gained: 1 }
+    expect lab.bo.send(Server.results.mine(vortices.id)).gains == Tally { gained: 1, lost: 1 }
   })
 }
 
 test "someone who missed a round has no gains, and still sees the key" {
   play(() => {
-    lab = played_lab()
-    tab = signed_in(each("early", "late")).open_tab(lab.address)
+    vortices = Lab().add_played_vortices()
+    tab = signed_in(each("early", "late")).open_tab(vortices.address)
     expect tab.screen().contains("None of your answers count") and tally_card(tab) == ""
     expect tab.texts(css(".right .letter")) == ["A", "B", "C"]
   })
@@ -39,16 +41,19 @@ test "someone who missed a round has no gains, and still sees the key" {
 
 test "there are no results until the second round closes" {
   play(() => {
-    lab = Lab(each(Stage.first_round, Stage.talks, Stage.second_round))
-    expect lab.ann.send(Server.results.mine(lab.id)) fails e
+    lab = Lab()
+    vortices = lab.add_vortices(each(Stage.first_round, Stage.talks, Stage.second_round))
+    expect lab.ann.send(Server.results.mine(vortices.id)) fails e
       and e.message == "Results come out when the second round closes."
   })
 }
 
 test "results follow a correction to the key" {
   play(() => {
-    lab = played_lab()
-    (office, desk) = (lab.head.open_tab("{lab.address}/edit"), lab.cy.open_tab(lab.address))
+    lab = Lab()
+    vortices = lab.add_played_vortices()
+    (office, desk) =
+      (lab.head.open_tab("{vortices.address}/edit"), lab.cy.open_tab(vortices.address))
     office.click("Edit Q2")
     office.click("C is right")
     office.click("Save")
@@ -72,21 +77,22 @@ fn corrections_shown(tab: BrowserTab) -> List<Text> { tab.texts(css("main > .ale
 
 test "everyone is told what was right at closing, until the key is changed back" {
   play(() => {
-    lab = Lab(:first_round)
-    for student in [copy lab.bo, copy lab.cy] { lab.answer(student, :first, "2--") }
-    lab.move_on_to(:second_round)
-    for student in [copy lab.bo, copy lab.cy] { lab.answer(student, :second, "1--") }
-    lab.move_on_to(:closed)
+    lab = Lab()
+    vortices = lab.add_vortices(:first_round)
+    for student in [copy lab.bo, copy lab.cy] { vortices.answer(student, :first, "2--") }
+    vortices.move_on_to(:second_round)
+    for student in [copy lab.bo, copy lab.cy] { vortices.answer(student, :second, "1--") }
+    vortices.move_on_to(:closed)
 
     scores: [(Int, Str)] = [(1, "+100"), (2, "−100"), (3, "0"), (1, "+100"), (2, "−100")]
     for (right, score) in scores {
-      lab.change_question(1, entry_of("Q1", right))
+      vortices.change_question(1, entry_of("Q1", right))
       once: List<Text> = if right == 1 { [] } else { [one_corrected, was_a] }
 
       // A talk's report has the question in its advice too.
       twice: List<Text> = if right == 1 { [] } else { [one_corrected, was_a, was_a] }
-      (ann, bo) = (lab.ann.open_tab(lab.address), lab.bo.open_tab(lab.address))
-      (cy, head) = (lab.cy.open_tab(lab.address), lab.head.open_tab(lab.address))
+      (ann, bo) = (lab.ann.open_tab(vortices.address), lab.bo.open_tab(vortices.address))
+      (cy, head) = (lab.cy.open_tab(vortices.address), lab.head.open_tab(vortices.address))
       expect ann.texts(css(".tally .score")) == [score] and corrections_shown(ann) == twice
       bo.click("As a listener")
       expect corrections_shown(bo) == once
@@ -104,12 +110,13 @@ test "everyone is told what was right at closing, until the key is changed back"
 // Closing saves nothing that it didn't before marks were kept, so this is an older meeting too.
 test "each corrected question has its own mark, which outlasts a restart" {
   play(() => {
-    lab = Lab(:closed)
-    tab = lab.cy.open_tab(lab.address)
+    lab = Lab()
+    vortices = lab.add_vortices(:closed)
+    tab = lab.cy.open_tab(vortices.address)
     expect corrections_shown(tab).is_empty()
-    lab.change_question(1, entry_of("Q1", 2))
+    vortices.change_question(1, entry_of("Q1", 2))
     expect becomes_true(15s, () => corrections_shown(tab) == [one_corrected, was_a])
-    lab.change_question(3, entry_of("Q3", 2))
+    vortices.change_question(3, entry_of("Q3", 2))
     kill()
     start([])
     tab.reload()
@@ -121,16 +128,17 @@ test "each corrected question has its own mark, which outlasts a restart" {
 
 test "a correction before closing leaves no mark, and nor does a new explanation" {
   play(() => {
-    lab = Lab(:second_round)
-    (before, entry) = (sent_to(lab, [copy lab.cy]), entry_of("Q1", 2))
-    lab.change_question(1, entry)
-    expect sent_to(lab, [copy lab.cy]) == before
+    lab = Lab()
+    vortices = lab.add_vortices(:second_round)
+    (before, entry) = (sent_to(vortices, [copy lab.cy]), entry_of("Q1", 2))
+    vortices.change_question(1, entry)
+    expect sent_to(vortices, [copy lab.cy]) == before
 
-    lab.move_on_to(:closed)
-    tab = lab.cy.open_tab(lab.address)
+    vortices.move_on_to(:closed)
+    tab = lab.cy.open_tab(vortices.address)
     expect corrections_shown(tab).is_empty()
     solution = Solution { choice_id: 2, explanation: "See figure 3." }
-    lab.change_question(1, Entry { ..entry, solution })
+    vortices.change_question(1, Entry { ..entry, solution })
     tab.reload()
     expect tab.is_visible("See figure 3.") and corrections_shown(tab).is_empty()
   })

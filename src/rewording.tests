@@ -3,7 +3,7 @@ import test_tabs { css }
 import server/scenarios { TestClient, kill, start }
 import ../share/stage { Round }
 import ./answers { Slot }
-import ./helpers { Lab, entry_of, invited, unmarked }
+import ./helpers { Lab, TestMeeting, entry_of, invited, unmarked }
 import ./main { play }
 import ./results
 
@@ -14,13 +14,13 @@ const skipped = "Not counted: skipped a round"
 const no_score = "None of your answers count, so you have no score as a listener."
 const never_both = "None of your answers count, since you didn't answer any question on another's part in both rounds."
 
-fn answer_new_q1(lab: Lab, student: TestClient, round: Round, choice: Int) {
-  student.send(Server.answers.pick(Slot { ..lab.slot(round, 1), version: 2 }, :choice(choice)))
+fn answer_new_q1(meeting: TestMeeting, student: TestClient, round: Round, choice: Int) {
+  student.send(Server.answers.pick(Slot { ..meeting.slot(round, 1), version: 2 }, :choice(choice)))
 }
 
 // What their results as a listener say beside Q1, and then why they have no score, if they haven't.
-fn reasons_shown(lab: Lab, student: TestClient) -> List<Text> {
-  tab = student.open_tab(lab.address)
+fn reasons_shown(meeting: TestMeeting, student: TestClient) -> List<Text> {
+  tab = student.open_tab(meeting.address)
   if tab.is_visible("As a listener") { tab.click("As a listener") }
   said = tab.texts(css(".question-top > :last-child"))[..1] + tab.texts(css("aside .empty"))
   tab.close()
@@ -30,21 +30,25 @@ fn reasons_shown(lab: Lab, student: TestClient) -> List<Text> {
 // Nothing new is saved for this, so it's a meeting that an earlier release closed too.
 test "a student whose answer was discarded isn't told that they skipped a round" {
   play(() => {
-    (lab, di, ed) = (Lab(:first_round), invited("di").0, invited("ed").0)
-    for student in [copy lab.bo, copy lab.cy, copy di] { lab.answer(student, :first, "2") }
-    lab.change_question(1, entry_of("Q1, mended", 1))
-    answer_new_q1(lab, lab.bo, :first, 2)
-    lab.move_on_to(:second_round)
-    for student in [copy lab.bo, copy lab.cy, copy ed] { answer_new_q1(lab, student, :second, 1) }
-    lab.move_on_to(:closed)
+    (lab, di, ed) = (Lab(), invited("di").0, invited("ed").0)
+    vortices = lab.add_vortices(:first_round)
+    for student in [copy lab.bo, copy lab.cy, copy di] { vortices.answer(student, :first, "2") }
+    vortices.change_question(1, entry_of("Q1, mended", 1))
+    answer_new_q1(vortices, lab.bo, :first, 2)
+    vortices.move_on_to(:second_round)
+    for student in [copy lab.bo, copy lab.cy, copy ed] {
+      answer_new_q1(vortices, student, :second, 1)
+    }
+
+    vortices.move_on_to(:closed)
     kill()
     start([])
 
-    theory = lab.ann.send(Server.results.mine(lab.id)).presented[0].tally
+    theory = lab.ann.send(Server.results.mine(vortices.id)).presented[0].tally
     expect theory.score() == 100 and theory.total() == 1
-    expect reasons_shown(lab, lab.cy) == [reworded, no_score]
-    expect reasons_shown(lab, di) == [skipped, never_both]
-      and reasons_shown(lab, ed) == [skipped, never_both]
+    expect reasons_shown(vortices, lab.cy) == [reworded, no_score]
+    expect reasons_shown(vortices, di) == [skipped, never_both]
+      and reasons_shown(vortices, ed) == [skipped, never_both]
   })
 }
 
@@ -67,21 +71,22 @@ table truth(mark: Mark, before: Bool, after: Bool, second: Bool) -> List<Text> {
 test "the reason that's given for not counting an answer is true" {
   set_time_limit(2m)
   play(() => {
-    (lab, mark) = (Lab(:first_round), Mark.all[each(0..4)])
+    (lab, mark) = (Lab(), Mark.all[each(0..4)])
+    vortices = lab.add_vortices(:first_round)
     (before, after, second) = (each(true, false), each(true, false), each(true, false))
-    if before { lab.answer(lab.cy, :first, "?") }
-    lab.change_question(1, entry_of("Q1, mended", 1))
-    if after { answer_new_q1(lab, lab.cy, :first, 2) }
-    lab.move_on_to(:second_round)
-    if second { answer_new_q1(lab, lab.cy, :second, 1) }
+    if before { vortices.answer(lab.cy, :first, "?") }
+    vortices.change_question(1, entry_of("Q1, mended", 1))
+    if after { answer_new_q1(vortices, lab.cy, :first, 2) }
+    vortices.move_on_to(:second_round)
+    if second { answer_new_q1(vortices, lab.cy, :second, 1) }
     match mark {
       :unmarked => {}
-      :presented => lab.give_part(0, lab.cy_id)
-      :missed => lab.mark_missed("cy", [lab.theory])
-      :struck => lab.strike(1, "Unclear")
+      :presented => vortices.give_part("Theory", lab.cy_id)
+      :missed => vortices.mark_missed("cy", ["Theory"])
+      :struck => vortices.strike(1, "Unclear")
     }
 
-    lab.move_on_to(:closed)
-    expect reasons_shown(lab, lab.cy) == truth(mark, before, after, second)
+    vortices.move_on_to(:closed)
+    expect reasons_shown(vortices, lab.cy) == truth(mark, before, after, second)
   })
 }
