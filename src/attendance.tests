@@ -5,8 +5,8 @@ import server/scenarios { becomes_true, kill, start, wait }
 import ../share/stage { Stage }
 import ../share/tally { Tally }
 import ./helpers {
-  Lab, TestMeeting, id_of, invited, scores, seen_final, sent_to, signed_in, table_rows, tally_card,
-  unmarked,
+  Lab, TestMeeting, id_of, invited, say_yes_despite, scores, seen_final, sent_to, signed_in,
+  table_rows, tally_card, unmarked,
 }
 import ./history
 import ./main { play }
@@ -268,22 +268,13 @@ test "closing is stopped once if another head has changed a mark since the head 
     tab.click("Close and show results")
     expect tab.texts(css(listed)) == ["Theory", "Method"]
 
-    // The mark comes either while the head is being asked, or while their yes is on its way.
-    (is_on_its_way, is_missed) = (each(false, true), each(true, false))
-    if is_on_its_way {
-      tab.set_network(:late_request(5s))
-      tab.click("Yes, go on")
-    }
-
-    if is_missed {
+    is_missed = each(true, false)
+    say_yes_despite(tab, "Yes, go on", () => if is_missed {
       vortices.mark_missed("di", ["Theory"])
     } else {
       vortices.set_given("Theory", false)
-    }
+    })
 
-    // With no wait, the head presses before the page has heard of it.
-    wait(if is_on_its_way { 15s } else { each(0s, 15s) })
-    if not is_on_its_way { tab.click("Yes, go on") }
     expect vortices.stage() is :second_round and tab.has_text(css("dialog"), "changed")
     expect tab.texts(css(listed))
       == ["Theory", if is_missed { "Missed by di" } else { "Not given" }, "Method"]

@@ -6,8 +6,8 @@ import ../share/question { Solution }
 import ../share/stage { Stage }
 import ./answers
 import ./helpers {
-  Lab, TestMeeting, entry_of, id_of, invited, outline_of, scores, seen_meeting, seen_part, sent_to,
-  signed_in, unmarked,
+  Lab, TestMeeting, entry_of, id_of, invited, outline_of, say_yes_despite, scores, seen_meeting,
+  seen_part, sent_to, signed_in, unmarked,
 }
 import ./history
 import ./main { play }
@@ -349,10 +349,11 @@ test "an opening is stopped once if a talk was carried in while the head was bei
     tab = lab.head.open_tab(pinning.address)
     tab.click("Open the meeting")
     expect not tab.has_text(css("dialog"), "Not finished")
-    expect status_of_carrying(invited("ed", :head).0, vortices, "Method", pinning) == 200
+    (ed, _) = invited("ed", :head)
+    say_yes_despite(tab, "Yes, go on", () => {
+      expect status_of_carrying(ed, vortices, "Method", pinning) == 200
+    })
 
-    wait(each(0s, 15s))
-    tab.click("Yes, go on")
     expect pinning.stage() is :first_round
     expect tab.has_text(css("dialog"), "The questions have changed")
     expect tab.has_text(css("dialog"), "Not finished: ann, cy, and di.")

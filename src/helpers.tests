@@ -5,9 +5,7 @@
 import calls { Edit, Seen }
 import test_tabs { BrowserTab, css }
 import time
-import server/scenarios {
-  Checkpoint, TestClient, anonymous, as_user, becomes_true, checkpoint, last_as_reply,
-}
+import server/scenarios { Checkpoint, TestClient, anonymous, as_user, becomes_true, checkpoint, last_as_reply, wait }
 import ../share/question { Choice, Prompt, Reason, Solution, Wording }
 import ../share/stage { Round, Stage }
 import ../share/tally { Tally }
@@ -371,4 +369,25 @@ pub fn tally_card(tab: BrowserTab) -> Text {
 pub fn table_rows(tab: BrowserTab, within: Str = "main") -> List<Text> {
   cells = tab.texts(css("{within} tbody :is(.named > :last-child, td:not(:has(.named)))"))
   cells.chunks(tab.count(css("{within} thead th"))).map(row => row.join(" | "))
+}
+
+// When something changes, for a head who is being asked a question.
+type Timing =
+  | unheard     // just before their yes, so that their page hasn't heard of it
+  | heard       // well before their yes
+  | on_its_way  // after their yes, which is held up
+  | resent      // the same, for so long that their page sends it again
+
+// Presses `yes` on the question that's open, and makes the change behind it. This tries each timing.
+pub fn say_yes_despite(tab: BrowserTab, yes: Str, make_change: fn()) {
+  timing = each(Timing.all)
+  is_yes_first = timing is :on_its_way | :resent
+  if is_yes_first {
+    tab.set_network(:late_request(if timing is :resent { 5s } else { 1s }))
+    tab.click(yes)
+  }
+
+  make_change()
+  if timing is not :unheard { wait(15s) }
+  if not is_yes_first { tab.click(yes) }
 }

@@ -2,9 +2,9 @@
 import calls { Seen }
 import tasks
 import test_tabs { css }
-import server/scenarios { wait }
+import server/scenarios
 import ../share/question { Choice, Solution }
-import ./helpers { Lab, TestMeeting, entry_of, invited, seen_asked, seen_part }
+import ./helpers { Lab, TestMeeting, entry_of, invited, say_yes_despite, seen_asked, seen_part }
 import ./main { play }
 import ./parts
 import ./planning
@@ -69,9 +69,6 @@ fn make_change(lab: Lab, edit vortices: TestMeeting, change: Meanwhile) {
   }
 }
 
-// The change comes too late for the page to hear of it, or in time, or while the yes is on its way.
-type Timing = unheard | heard | on_its_way
-
 test "an opening is stopped once, just when the questions aren't those that the head was asked about" {
   set_time_limit(5m)
   play(() => {
@@ -82,15 +79,8 @@ test "an opening is stopped once, just when the questions aren't those that the 
     tab = invited("di", :head).0.open_tab(vortices.address)
     tab.click("Open the meeting")
 
-    (change, timing) = (each(Meanwhile.all), each(Timing.all))
-    if timing is :on_its_way {
-      tab.set_network(:late_request(1s))
-      tab.click("Yes, go on")
-    }
-
-    make_change(lab, edit vortices, change)
-    if timing is not :unheard { wait(15s) }
-    if timing is not :on_its_way { tab.click("Yes, go on") }
+    change = each(Meanwhile.all)
+    say_yes_despite(tab, "Yes, go on", () => make_change(lab, edit vortices, change))
     expect (vortices.stage() is :first_round) == change.stops
     if change.stops {
       expect tab.has_text(css("dialog"), "The questions have changed")
@@ -124,9 +114,7 @@ test "a head whose meeting another has just opened doesn't move it on again" {
     vortices = Lab().add_vortices(:first_round)
     tab = invited("di", :head).0.open_tab(vortices.address)
     tab.click("Open the meeting")
-    vortices.move_on_to(:talks)
-    wait(each(0s, 15s))
-    tab.click("Yes, go on")
+    say_yes_despite(tab, "Yes, go on", () => vortices.move_on_to(:talks))
     expect vortices.stage() is :talks and tab.count(css("dialog")) == 0
   })
 }

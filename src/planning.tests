@@ -2,8 +2,8 @@ import tasks
 import test_tabs { css }
 import server/scenarios { becomes_true, wait }
 import ./helpers {
-  Lab, TestMeeting, details_of, entry_of, id_of, invited, outline_of, seen_meeting, seen_part,
-  signed_in,
+  Lab, TestMeeting, details_of, entry_of, id_of, invited, outline_of, say_yes_despite, seen_meeting,
+  seen_part, signed_in,
 }
 import ./main { play }
 import ./meetings
@@ -56,7 +56,7 @@ table Scope | button: Str      | accept: Str {
   meeting   | "Delete meeting" | "Delete"
 }
 
-// Makes one of six edits as `lab.head`, and returns the smallest scope that it's in.
+// Makes one of six edits as the meeting's own head, and returns the smallest scope that it's in.
 fn write_something(meeting: TestMeeting, number: Int) -> Scope {
   match number {
     0 => meeting.change_question(1, entry_of("Q1", 2))
@@ -82,17 +82,11 @@ test "a deletion is stopped once, just when it would take what another head has 
     (vortices, scope) = (Lab().add_vortices(:draft), Scope.all[each(0..3)])
     tab = invited("di", :head).0.open_tab("{vortices.address}/edit")
     tab.click(scope.button)
+    var is_at_risk = false
+    say_yes_despite(tab, scope.accept, () => {
+      is_at_risk = Int(write_something(vortices, each(0..6))) <= Int(scope)
+    })
 
-    // The edit comes either while the head is being asked, or while their yes is on its way.
-    is_on_its_way = each(false, true)
-    if is_on_its_way {
-      tab.set_network(:late_request(5s))
-      tab.click(scope.accept)
-    }
-
-    is_at_risk = Int(write_something(vortices, each(0..6))) <= Int(scope)
-    wait(10s)
-    if not is_on_its_way { tab.click(scope.accept) }
     expect has_q1(vortices) == is_at_risk
     if is_at_risk {
       tab.click(scope.button)
@@ -356,17 +350,7 @@ test "closing is stopped once if a part has changed hands since the head was ask
     vortices = lab.add_vortices(:second_round)
     tab = invited("di", :head).0.open_tab(vortices.address)
     tab.click("Close and show results")
-
-    // The change comes either while the head is being asked, or while their yes is on its way.
-    is_on_its_way = each(false, true)
-    if is_on_its_way {
-      tab.set_network(:late_request(5s))
-      tab.click("Yes, go on")
-    }
-
-    vortices.give_part("Method", lab.cy_id)
-    wait(15s)
-    if not is_on_its_way { tab.click("Yes, go on") }
+    say_yes_despite(tab, "Yes, go on", () => vortices.give_part("Method", lab.cy_id))
     expect vortices.stage() is :second_round and tab.has_text(css("dialog"), "changed")
     expect tab.texts(css(listed)) == ["Theory", "ann", "Method", "cy"]
     tab.click("Yes, go on")
