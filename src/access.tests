@@ -7,7 +7,10 @@ import ../share/stage { Stage }
 import ./answers { Slot }
 import ./attendance
 import ./carrying
-import ./helpers { Lab, details_of, entry_of, id_of, invited, outline_of, seen_asked, seen_final, seen_meeting, seen_part, signed_in }
+import ./helpers {
+  Lab, details_of, entry_of, id_of, invited, outline_of, seen_asked, seen_final, seen_meeting,
+  seen_part, signed_in,
+}
 import ./main { play }
 import ./meetings
 import ./parts

@@ -5,19 +5,15 @@ import server/scenarios { becomes_true, kill, start, wait }
 import ../share/stage { Stage }
 import ../share/tally { Tally }
 import ./helpers {
-  Lab, TestMeeting, id_of, invited, say_yes_despite, scores, seen_final, sent_to, signed_in,
-  table_rows, tally_card, unmarked,
+  Lab, TestMeeting, id_of, invited, scores, sent_to, signed_in, table_rows, tally_card,
+  without_di_on_theory,
 }
 import ./history
 import ./main { play }
 import ./people
-import ./planning
 import ./results
 
 with scenarios, test_tabs
-
-const without_di_on_theory =
-  "Theory 50 of 4, Method 67 of 3, room 57 of 7, ann 100 of 1, bo 0 of 2, cy 67 of 3, di 100 of 1"
 
 // Each person who can be marked, with the number of talks that they missed.
 fn marks_at(meeting: TestMeeting) -> List<Text> {
@@ -208,120 +204,5 @@ test "the last press stands, whatever the network does" {
     wait(45s)
     expect marks_at(vortices) == ["ann 0", "bo 0", "cy 1"]
     expect tab.texts(css(".mark:has(:checked)")) == ["Method"]
-  })
-}
-
-// ## Closing
-
-const theory_gap =
-  "Before closing, give “Theory” to a student who was there, or mark it as not given."
-
-test "a meeting doesn't close while a presenter has missed their own talk, unless it wasn't given" {
-  play(() => {
-    lab = Lab()
-    vortices = lab.add_answered_vortices()
-    before = sent_to(vortices, [copy lab.bo])
-    vortices.mark_missed("ann", ["Theory", "Method"])
-    expect vortices.move_on_to(:closed) fails e and e.message == theory_gap
-    expect sent_to(vortices, [copy lab.bo]) == before
-    tab = lab.head.open_tab(vortices.address)
-    expect tab.is_visible("Still to do: {theory_gap}") and tab.is_disabled("Close and show results")
-
-    has_stand_in = each(true, false)
-    if has_stand_in {
-      vortices.give_part("Theory", lab.cy_id)
-    } else {
-      vortices.set_given("Theory", false)
-    }
-
-    expect becomes_true(15s, () => not tab.screen().contains("Still to do"))
-    tab.click("Close and show results")
-    tab.click("Yes, go on")
-    expect scores(vortices)
-      == if has_stand_in {
-        "Theory 0 of 4, Method 50 of 2, room 17 of 6, ann none, bo 0 of 2, cy 0 of 1, di 33 of 3"
-      } else {
-        "Method 50 of 2, room 50 of 2, ann none, bo none, cy 0 of 1, di 100 of 1"
-      }
-  })
-}
-
-test "a presenter who missed their own talk doesn't hold up the second round" {
-  play(() => {
-    lab = Lab()
-    vortices = lab.add_vortices(:talks)
-    vortices.mark_missed("ann", ["Theory"])
-    tab = lab.head.open_tab(vortices.address)
-    expect tab.is_visible("Still to do: {theory_gap}")
-    tab.click("Start the second round")
-    tab.click("Yes, go on")
-    expect vortices.stage() is :second_round
-  })
-}
-
-const listed = "dialog li :is(strong, .warning)"
-
-test "closing is stopped once if another head has changed a mark since the head was asked" {
-  play(() => {
-    vortices = Lab().add_answered_vortices()
-    tab = invited("ed", :head).0.open_tab(vortices.address)
-    tab.click("Close and show results")
-    expect tab.texts(css(listed)) == ["Theory", "Method"]
-
-    is_missed = each(true, false)
-    say_yes_despite(tab, "Yes, go on", () => if is_missed {
-      vortices.mark_missed("di", ["Theory"])
-    } else {
-      vortices.set_given("Theory", false)
-    })
-
-    expect vortices.stage() is :second_round and tab.has_text(css("dialog"), "changed")
-    expect tab.texts(css(listed))
-      == ["Theory", if is_missed { "Missed by di" } else { "Not given" }, "Method"]
-    tab.click("Yes, go on")
-    expect vortices.stage() is :closed
-    if is_missed { expect scores(vortices) == without_di_on_theory }
-  })
-}
-
-test "a mark that races the closing is either refused, or in every result" {
-  play(() => {
-    lab = Lab()
-    vortices = lab.add_answered_vortices()
-    (other, di_id) = (invited("ed", :head).0, id_of(lab.head, "di"))
-    seen = seen_final(lab.head, vortices.id)
-    simulate(only: [], () => {
-      replies = tasks.map_index(3, i => match i {
-        0 => other.post_call(
-          Server.attendance.set_missed(vortices.id, di_id, [vortices.part_id("Theory")], true)
-        )
-        1 => lab.head.post_call(Server.planning.close(vortices.id, seen))
-        else => lab.ann.post_call(Server.results.mine(vortices.id))
-      })
-
-      is_marked = replies[0].status() == 200
-      expect is_marked == (replies[1].status() != 200)
-      if is_marked {
-        expect replies[2].status() == 403
-        lab.head.send(Server.planning.close(vortices.id, seen_final(lab.head, vortices.id)))
-      }
-
-      expect scores(vortices) == if is_marked { without_di_on_theory } else { unmarked }
-    })
-  })
-}
-
-test "the question before closing leaves out someone whose invitation was withdrawn" {
-  play(() => {
-    lab = Lab()
-    vortices = lab.add_vortices(:second_round)
-    lab.head.send(Server.people.invite("di", "di@example.com", :student))
-    for name in ["di", "cy", "bo"] { vortices.mark_missed(name, ["Theory"]) }
-    lab.head.send(Server.people.withdraw(id_of(lab.head, "di")))
-    tab = lab.head.open_tab(vortices.address)
-    tab.click("Close and show results")
-    expect tab.texts(css(listed)) == ["Theory", "Missed by bo and cy", "Method"]
-    tab.click("Yes, go on")
-    expect vortices.stage() is :closed
   })
 }

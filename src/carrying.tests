@@ -6,8 +6,8 @@ import ../share/question { Solution }
 import ../share/stage { Stage }
 import ./answers
 import ./helpers {
-  Lab, TestMeeting, entry_of, id_of, invited, outline_of, say_yes_despite, scores, seen_meeting,
-  seen_part, sent_to, signed_in, unmarked,
+  Lab, TestMeeting, entry_of, id_of, invited, outline_of, scores, seen_meeting, seen_part, sent_to,
+  signed_in, unmarked,
 }
 import ./history
 import ./main { play }
@@ -336,29 +336,6 @@ test "a talk that races a meeting's opening arrives before it, or not at all" {
       expect statuses[0] is 200 | 400 and pinning.stage() is :talks
       expect talks(pinning) == if statuses[0] == 200 { with_method } else { samples_only }
     })
-  })
-}
-
-test "an opening is stopped once if a talk was carried in while the head was being asked" {
-  play(() => {
-    lab = Lab()
-    vortices = add_vortices_without_method(lab)
-    pinning = lab.add_draft("Pinning")
-    pinning.move_on_to(:first_round)
-    for student in everyone(lab) { pinning.answer(student, :first, "1") }
-    tab = lab.head.open_tab(pinning.address)
-    tab.click("Open the meeting")
-    expect not tab.has_text(css("dialog"), "Not finished")
-    (ed, _) = invited("ed", :head)
-    say_yes_despite(tab, "Yes, go on", () => {
-      expect status_of_carrying(ed, vortices, "Method", pinning) == 200
-    })
-
-    expect pinning.stage() is :first_round
-    expect tab.has_text(css("dialog"), "The questions have changed")
-    expect tab.has_text(css("dialog"), "Not finished: ann, cy, and di.")
-    tab.click("Yes, go on")
-    expect pinning.stage() is :talks and tab.count(css("dialog")) == 0
   })
 }
 

@@ -5,7 +5,9 @@
 import calls { Edit, Seen }
 import test_tabs { BrowserTab, css }
 import time
-import server/scenarios { Checkpoint, TestClient, anonymous, as_user, becomes_true, checkpoint, last_as_reply, wait }
+import server/scenarios {
+  Checkpoint, TestClient, anonymous, as_user, becomes_true, checkpoint, last_as_reply, wait,
+}
 import ../share/question { Choice, Prompt, Reason, Solution, Wording }
 import ../share/stage { Round, Stage }
 import ../share/tally { Tally }
@@ -264,6 +266,10 @@ pub fn Lab.add_answered_vortices(self, dis_second: Str = "221") -> TestMeeting {
 pub const unmarked =
   "Theory 33 of 6, Method 67 of 3, room 44 of 9, ann 100 of 1, bo 0 of 2, cy 67 of 3, di 33 of 3"
 
+// The same, if Di missed Theory.
+pub const without_di_on_theory =
+  "Theory 50 of 4, Method 67 of 3, room 57 of 7, ann 100 of 1, bo 0 of 2, cy 67 of 3, di 100 of 1"
+
 // A later meeting in its second round, at which Ann presents both parts. Cy loses one right answer
 // and keeps another.
 pub fn Lab.add_answered_pinning(self) -> TestMeeting {
@@ -378,7 +384,8 @@ type Timing =
   | on_its_way  // after their yes, which is held up
   | resent      // the same, for so long that their page sends it again
 
-// Presses `yes` on the question that's open, and makes the change behind it. This tries each timing.
+// Presses `yes` on the question that's open, and makes the change behind it. This tries each
+// timing.
 pub fn say_yes_despite(tab: BrowserTab, yes: Str, make_change: fn()) {
   timing = each(Timing.all)
   is_yes_first = timing is :on_its_way | :resent

@@ -1,16 +1,99 @@
-// What another head or a student may do while a head is being asked "Open the meeting?".
+// What stops a meeting from opening, and the question that a head is asked before it does.
 import calls { Seen }
 import tasks
 import test_tabs { css }
-import server/scenarios
+import server/scenarios { becomes_true, wait }
 import ../share/question { Choice, Solution }
-import ./helpers { Lab, TestMeeting, entry_of, invited, say_yes_despite, seen_asked, seen_part }
+import ../share/stage { Stage }
+import ./carrying
+import ./helpers {
+  Lab, TestMeeting, entry_of, id_of, invited, say_yes_despite, seen_asked, seen_part, signed_in,
+}
 import ./main { play }
+import ./overview
 import ./parts
+import ./people
 import ./planning
 import ./questions { Entry }
 
 with scenarios, test_tabs
+
+// ## Presenters who are no longer students
+
+const theory_gap = "Give “Theory” to a student who is still in the lab."
+
+fn disable_or_promote(lab: Lab, id: Text) {
+  if each(false, true) {
+    lab.head.send(Server.people.set_disabled(id, true))
+  } else {
+    lab.head.send(Server.people.set_role(id, :head))
+  }
+}
+
+test "a meeting isn't published or opened while a presenter is disabled or a head" {
+  play(() => {
+    (stage, button) = each((Stage.draft, "Publish"), (Stage.first_round, "Open the meeting"))
+    lab = Lab()
+    vortices = lab.add_vortices(stage)
+    (tab, editor) =
+      (lab.head.open_tab(vortices.address), lab.head.open_tab("{vortices.address}/edit"))
+    disable_or_promote(lab, lab.ann_id)
+    expect vortices.move_on_to(:talks) fails e and e.message == theory_gap
+    wait(15s)
+    expect tab.is_visible("Still to do: {theory_gap}") and tab.is_disabled(button)
+    expect editor.is_visible("Still to do: {theory_gap}") and vortices.stage() == stage
+    if stage is :draft { expect editor.is_disabled(button) }
+
+    vortices.give_part("Theory", lab.cy_id)
+    expect becomes_true(15s, () => not tab.screen().contains("Still to do"))
+    tab.click(button)
+    tab.click("Yes, go on")
+    expect vortices.stage() == stage.next()
+  })
+}
+
+test "answering goes on while presenters are disabled, and it opens once they're enabled" {
+  play(() => {
+    lab = Lab()
+    vortices = lab.add_vortices(:first_round)
+    ids = [lab.ann_id, lab.bo_id]
+    for id in ids { lab.head.send(Server.people.set_disabled(id, true)) }
+    expect vortices.move_on_to(:talks) fails e
+      and e.message == "{theory_gap} Give “Method” to a student who is still in the lab."
+    vortices.answer(lab.cy, :first, "123")
+    for id in ids { lab.head.send(Server.people.set_disabled(id, false)) }
+    vortices.move_on_to(:talks)
+  })
+}
+
+test "a former head may present, and so may a student who is only invited" {
+  play(() => {
+    lab = Lab()
+    vortices = lab.add_vortices(:draft)
+    lab.head.send(Server.people.set_role(lab.ann_id, :head))
+    lab.head.send(Server.people.set_role(lab.ann_id, :student))
+    lab.head.send(Server.people.invite("di", "di@example.com", :student))
+    vortices.give_part("Method", id_of(lab.head, "di"))
+    expect vortices.move_on_to(:talks) succeeds
+  })
+}
+
+test "a meeting that has opened goes on to its close without its presenter" {
+  play(() => {
+    lab = Lab()
+    vortices = lab.add_vortices(:first_round)
+    vortices.answer(lab.cy, :first, "2--")
+    vortices.move_on_to(:talks)
+    disable_or_promote(lab, lab.ann_id)
+    expect lab.head.send(Server.planning.presenter_gaps(vortices.id)).is_empty()
+    vortices.move_on_to(:second_round)
+    vortices.answer(lab.cy, :second, "1--")
+    vortices.move_on_to(:closed)
+    expect lab.head.send(Server.overview.of_meeting(vortices.id)).reports[0].tally.score() == 100
+  })
+}
+
+// ## What may happen while a head is being asked
 
 // Before each of these, Ann and Bo have finished, and Cy has only left Q3, which is on Bo's Method.
 table Meanwhile   | stops: Bool | unfinished: Str {
@@ -89,6 +172,30 @@ test "an opening is stopped once, just when the questions aren't those that the 
     }
 
     expect vortices.stage() is :talks and tab.count(css("dialog")) == 0
+  })
+}
+
+test "an opening is stopped once if a talk was carried in while the head was being asked" {
+  play(() => {
+    lab = Lab()
+    vortices = lab.add_answered_vortices()
+    vortices.set_given("Method", false)
+    vortices.move_on_to(:closed)
+    pinning = lab.add_draft("Pinning")
+    pinning.move_on_to(:first_round)
+    for name in ["ann", "bo", "cy", "di"] { pinning.answer(signed_in(name), :first, "1") }
+
+    tab = lab.head.open_tab(pinning.address)
+    tab.click("Open the meeting")
+    expect not tab.has_text(css("dialog"), "Not finished")
+    ed = invited("ed", :head).0
+    carrying = Server.carrying.carry_over(vortices.id, vortices.part_id("Method"), pinning.id)
+    say_yes_despite(tab, "Yes, go on", () => ed.send(carrying))
+    expect pinning.stage() is :first_round
+    expect tab.has_text(css("dialog"), "The questions have changed")
+    expect tab.has_text(css("dialog"), "Not finished: ann, cy, and di.")
+    tab.click("Yes, go on")
+    expect pinning.stage() is :talks and tab.count(css("dialog")) == 0
   })
 }
 

@@ -1,15 +1,13 @@
 import tasks
 import test_tabs { css }
-import server/scenarios { becomes_true, wait }
+import server/scenarios { becomes_true }
 import ./helpers {
-  Lab, TestMeeting, details_of, entry_of, id_of, invited, outline_of, say_yes_despite, seen_meeting,
+  Lab, TestMeeting, details_of, entry_of, invited, outline_of, say_yes_despite, seen_meeting,
   seen_part, signed_in,
 }
 import ./main { play }
 import ./meetings
-import ./overview
 import ./parts
-import ./people
 
 test "a head starts a meeting, mends its link, moves it and deletes it" with scenarios, test_tabs {
   play(() => {
@@ -238,122 +236,5 @@ test "the editor offers just what may still change" with scenarios, test_tabs {
     expect tab.is_visible("Edit Q1")
     expect lab.ann.open_tab("{vortices.address}/edit").texts(css("h1"))
       == ["You don't have permission to do that."]
-  })
-}
-
-// ## Presenters who are no longer students
-
-const theory_gap = "Give “Theory” to a student who is still in the lab."
-
-fn disable_or_promote(lab: Lab, id: Text) {
-  if each(false, true) {
-    lab.head.send(Server.people.set_disabled(id, true))
-  } else {
-    lab.head.send(Server.people.set_role(id, :head))
-  }
-}
-
-test "a meeting isn't published or opened while a presenter is disabled or a head"
-    with scenarios, test_tabs {
-  play(() => {
-    (stage, button) = each((Stage.draft, "Publish"), (Stage.first_round, "Open the meeting"))
-    lab = Lab()
-    vortices = lab.add_vortices(stage)
-    (tab, editor) =
-      (lab.head.open_tab(vortices.address), lab.head.open_tab("{vortices.address}/edit"))
-    disable_or_promote(lab, lab.ann_id)
-    expect vortices.move_on_to(:talks) fails e and e.message == theory_gap
-    wait(15s)
-    expect tab.is_visible("Still to do: {theory_gap}") and tab.is_disabled(button)
-    expect editor.is_visible("Still to do: {theory_gap}") and vortices.stage() == stage
-    if stage is :draft { expect editor.is_disabled(button) }
-
-    vortices.give_part("Theory", lab.cy_id)
-    expect becomes_true(15s, () => not tab.screen().contains("Still to do"))
-    tab.click(button)
-    tab.click("Yes, go on")
-    expect vortices.stage() == stage.next()
-  })
-}
-
-test "answering goes on while presenters are disabled, and it opens once they're enabled"
-    with scenarios {
-  play(() => {
-    lab = Lab()
-    vortices = lab.add_vortices(:first_round)
-    ids = [lab.ann_id, lab.bo_id]
-    for id in ids { lab.head.send(Server.people.set_disabled(id, true)) }
-    expect vortices.move_on_to(:talks) fails e
-      and e.message == "{theory_gap} Give “Method” to a student who is still in the lab."
-    vortices.answer(lab.cy, :first, "123")
-    for id in ids { lab.head.send(Server.people.set_disabled(id, false)) }
-    vortices.move_on_to(:talks)
-  })
-}
-
-test "a former head may present, and so may a student who is only invited" with scenarios {
-  play(() => {
-    lab = Lab()
-    vortices = lab.add_vortices(:draft)
-    lab.head.send(Server.people.set_role(lab.ann_id, :head))
-    lab.head.send(Server.people.set_role(lab.ann_id, :student))
-    lab.head.send(Server.people.invite("di", "di@example.com", :student))
-    vortices.give_part("Method", id_of(lab.head, "di"))
-    expect vortices.move_on_to(:talks) succeeds
-  })
-}
-
-test "a meeting that has opened goes on to its close without its presenter" with scenarios {
-  play(() => {
-    lab = Lab()
-    vortices = lab.add_vortices(:first_round)
-    vortices.answer(lab.cy, :first, "2--")
-    vortices.move_on_to(:talks)
-    disable_or_promote(lab, lab.ann_id)
-    expect lab.head.send(Server.planning.presenter_gaps(vortices.id)).is_empty()
-    vortices.move_on_to(:second_round)
-    vortices.answer(lab.cy, :second, "1--")
-    vortices.move_on_to(:closed)
-    expect lab.head.send(Server.overview.of_meeting(vortices.id)).reports[0].tally.score() == 100
-  })
-}
-
-// ## Checking the presenters before closing
-
-const listed = "dialog li :is(strong, small)"
-
-test "the question before closing lists each part with its presenter" with scenarios, test_tabs {
-  play(() => {
-    lab = Lab()
-    vortices = lab.add_vortices(:second_round)
-    tab = lab.head.open_tab(vortices.address)
-    vortices.answer(lab.ann, :second, "123")
-    vortices.give_part("Method", lab.cy_id)
-    wait(15s)
-    tab.click("Close and show results")
-    expect tab.texts(css(listed)) == ["Theory", "ann", "Method", "cy"]
-    expect tab.has_text(css("dialog"), "The presenters can't change afterward.")
-    expect tab.has_text(css("dialog"), "Not finished: bo and cy.")
-    tab.click("Not yet")
-    expect vortices.stage() is :second_round and tab.count(css("dialog")) == 0
-
-    tab.click("Close and show results")
-    tab.click("Yes, go on")
-    expect vortices.stage() is :closed and tab.count(css("dialog")) == 0
-  })
-}
-
-test "closing is stopped once if a part has changed hands since the head was asked"
-    with scenarios, test_tabs {
-  play(() => {
-    lab = Lab()
-    vortices = lab.add_vortices(:second_round)
-    tab = invited("di", :head).0.open_tab(vortices.address)
-    tab.click("Close and show results")
-    say_yes_despite(tab, "Yes, go on", () => vortices.give_part("Method", lab.cy_id))
-    expect vortices.stage() is :second_round and tab.has_text(css("dialog"), "changed")
-    expect tab.texts(css(listed)) == ["Theory", "ann", "Method", "cy"]
-    tab.click("Yes, go on")
-    expect vortices.stage() is :closed
   })
 }

@@ -3,7 +3,9 @@
 import calls { Seen }
 import server/scenarios { TestClient, kill, start }
 import ./carrying
-import ./helpers { details_of, entry_of, id_of, invited, outline_of, seen_meeting, seen_part, signed_in }
+import ./helpers {
+  details_of, entry_of, id_of, invited, outline_of, seen_meeting, seen_part, signed_in,
+}
 import ./main { play }
 import ./parts
 import ./people

@@ -3,7 +3,9 @@ import tasks
 import test_tabs { BrowserTab, css }
 import server/scenarios { kill, start, wait }
 import ../share/stage { Stage }
-import ./helpers { Lab, TestMeeting, entry_of, invited, scores, sent_to, signed_in, table_rows, unmarked }
+import ./helpers {
+  Lab, TestMeeting, entry_of, invited, scores, sent_to, signed_in, table_rows, unmarked,
+}
 import ./history
 import ./main { play }
 import ./questions
