@@ -1,22 +1,16 @@
 import tasks
 import test_tabs { BrowserTab, css }
-import server/scenarios { TestClient, becomes_true, kill, start, wait }
-import ./helpers { Lab, TestMeeting, click_choice, entry_of, seen_meeting }
+import server/scenarios { becomes_true, kill, start, wait }
+import ../share/stage { Stage }
+import ./helpers { Lab, click_choice, saved_picks, seen_meeting }
 import ./main { play }
+import ./people
 import ./planning
+import ./questions
 
 with scenarios, test_tabs
 
 fn shown_picks(tab: BrowserTab) -> List<Text> { tab.texts(css(":checked ~ span:last-child")) }
-
-fn saved_picks(meeting: TestMeeting, student: TestClient, round: Round) -> List<Pick?> {
-  MyAnswers { first, second } = student.send(Server.answers.mine(meeting.id))
-  questions =
-    student.send(Server.meetings.agenda(meeting.id)).talks.flat_map(talk => talk.questions)
-  questions.map(
-    question => (if round is :first { first } else { second }).by_question.get(question.id)
-  )
-}
 
 test "a student answers, listens with their answers locked, and answers again from a blank sheet" {
   play(() => {
@@ -91,24 +85,6 @@ test "the planned time passing locks nothing" {
   })
 }
 
-test "rewording a question discards its answers, and correcting the key doesn't" {
-  play(() => {
-    lab = Lab()
-    vortices = lab.add_vortices(:first_round)
-    vortices.answer(lab.cy, :first, "123")
-    vortices.change_question(1, entry_of("Q1, reworded", 1))
-    vortices.change_question(2, entry_of("Q2", 3))
-    expect saved_picks(vortices, lab.cy, :first) == [none, :choice(2), :choice(3)]
-    expect vortices.answer(lab.cy, :first, "1--") fails e
-      and e.message.contains("has been reworded")
-
-    tab = lab.cy.open_tab(vortices.address)
-    expect tab.is_visible("This has been reworded since you answered it.")
-    tab.click(css("[aria-label^=Q1] label", text: "CThree"))
-    expect saved_picks(vortices, lab.cy, :first) == [:choice(3), :choice(2), :choice(3)]
-  })
-}
-
 test "a head can't answer, and nobody can pick what isn't on offer" {
   play(() => {
     lab = Lab()
@@ -118,6 +94,29 @@ test "a head can't answer, and nobody can pick what isn't on offer" {
       and e.message == "That isn't one of the choices."
     nowhere = Slot { ..vortices.slot(:first, 1), question_id: "none" }
     expect lab.cy.send(Server.answers.pick(nowhere, :unsure)) fails e and e.kind is :not_found
+  })
+}
+
+// A request is signed in by its headers, and its body can be held back until the key has been read.
+test "a pick that's still on its way when its student becomes a head isn't saved" {
+  play(() => {
+    (stage, round) = each((Stage.first_round, Round.first), (Stage.second_round, Round.second))
+    lab = Lab()
+    vortices = lab.add_vortices(stage)
+    picking = Server.answers.pick(vortices.slot(round, 1), :choice(1))
+    statuses = tasks.map_index(2, i => {
+      if i == 0 {
+        return lab.cy.with_slow_body(20s).post_call(picking).status()
+      }
+
+      wait(2s)
+      lab.head.send(Server.people.set_role(lab.cy_id, :head))
+      lab.cy.post_call(Server.questions.list(vortices.id)).status()
+    })
+
+    expect statuses == [403, 200]
+    saved = lab.cy.send(Server.answers.mine(vortices.id))
+    expect saved.first.by_question.is_empty() and saved.second.by_question.is_empty()
   })
 }
 

@@ -303,6 +303,18 @@ fn score_text(name: Str, tally: Tally) -> Text {
   "{name} {points} of {tally.total()}"
 }
 
+// This student's pick on each question, in order.
+pub fn saved_picks(meeting: TestMeeting, student: TestClient, round: Round) -> List<Pick?> {
+  mine = student.send(Server.answers.mine(meeting.id))
+  questions =
+    student.send(Server.meetings.agenda(meeting.id)).talks.flat_map(talk => talk.questions)
+  questions.map(
+    question => (if round is :first { mine.first } else { mine.second }).by_question.get(
+      question.id
+    )
+  )
+}
+
 // The reply to each query about meetings that these students can make.
 pub fn sent_to(meeting: TestMeeting, students: [TestClient]) -> List<Text> {
   students

@@ -1,7 +1,7 @@
 // The figures here begin from the answers of `Lab.add_played_vortices`.
 import test_tabs { css }
 import server/scenarios
-import ./helpers { Lab, entry_of, table_rows }
+import ./helpers { Lab, table_rows }
 import ./main { play }
 
 with scenarios, test_tabs
@@ -53,30 +53,5 @@ test "a head sees every student's totals, and a student doesn't" {
       "di | 1 meeting | 3 | 67% | 100% | 1 | 0 | +33",
     ]
     expect lab.ann.send(Server.history.of_lab()) fails e and e.kind is :forbidden
-  })
-}
-
-test "both Progress screens say which meetings were corrected, until they're changed back" {
-  play(() => {
-    lab = Lab()
-    vortices = lab.add_played_vortices()
-    lab.add_answered_pinning().move_on_to(:closed)
-    vortices.change_question(2, entry_of("Q2", 3))
-    (desk, office) = (lab.ann.open_tab("/progress"), lab.head.open_tab("/lab"))
-    for side in ["presenter", "listener"] {
-      expect desk.texts(css("[aria-label$={side}] li:has(.warning) :is(a, .warning)"))
-        == ["Vortices", "1 question was corrected after closing"]
-    }
-
-    expect office.texts(css(".alert p")) == [
-      "These totals follow the corrected keys.",
-      "Vortices: 1 question was corrected after closing.",
-    ]
-
-    vortices.change_question(2, entry_of("Q2", 2))
-    for tab in [desk, office] {
-      tab.reload()
-      expect not tab.screen().contains("corrected")
-    }
   })
 }

@@ -1,11 +1,7 @@
-import tasks
 import test_tabs { css }
-import server/scenarios { anonymous, checkpoint, wait }
-import ../share/stage { Round, Stage }
-import ./answers
+import server/scenarios { anonymous, checkpoint }
 import ./helpers { Lab, id_of, invited, mailed_code, signed_in }
 import ./main { play }
-import ./questions
 import ./reset
 import ./roles { Role }
 import ./roster
@@ -70,29 +66,6 @@ test "a student who has been a head sits out the meeting whose key they could re
     expect lab.cy.open_tab("/").is_visible("You have nothing to answer for now")
     expect lab.head.send(Server.roster.progress(vortices.id)).map(row => row.name).sorted()
       == ["ann", "bo"]
-  })
-}
-
-// A request is signed in by its headers, and its body can be held back until the key has been read.
-test "a pick that's still on its way when its student becomes a head isn't saved" with scenarios {
-  play(() => {
-    (stage, round) = each((Stage.first_round, Round.first), (Stage.second_round, Round.second))
-    lab = Lab()
-    vortices = lab.add_vortices(stage)
-    picking = Server.answers.pick(vortices.slot(round, 1), :choice(1))
-    statuses = tasks.map_index(2, i => {
-      if i == 0 {
-        return lab.cy.with_slow_body(20s).post_call(picking).status()
-      }
-
-      wait(2s)
-      lab.head.send(Server.people.set_role(lab.cy_id, :head))
-      lab.cy.post_call(Server.questions.list(vortices.id)).status()
-    })
-
-    expect statuses == [403, 200]
-    saved = lab.cy.send(Server.answers.mine(vortices.id))
-    expect saved.first.by_question.is_empty() and saved.second.by_question.is_empty()
   })
 }
 

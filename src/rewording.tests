@@ -1,13 +1,33 @@
-// What a student's results say of an answer that a head's rewording discarded.
+// What becomes of an answer when a head rewords its question, and what its student is told.
 import test_tabs { css }
 import server/scenarios { TestClient, kill, start }
 import ../share/stage { Round }
 import ./answers { Slot }
-import ./helpers { Lab, TestMeeting, entry_of, invited, unmarked }
+import ./helpers { Lab, TestMeeting, entry_of, invited, saved_picks }
 import ./main { play }
 import ./results
 
 with scenarios, test_tabs
+
+test "rewording a question discards its answers, and correcting the key doesn't" {
+  play(() => {
+    lab = Lab()
+    vortices = lab.add_vortices(:first_round)
+    vortices.answer(lab.cy, :first, "123")
+    vortices.change_question(1, entry_of("Q1, reworded", 1))
+    vortices.change_question(2, entry_of("Q2", 3))
+    expect saved_picks(vortices, lab.cy, :first) == [none, :choice(2), :choice(3)]
+    expect vortices.answer(lab.cy, :first, "1--") fails e
+      and e.message.contains("has been reworded")
+
+    tab = lab.cy.open_tab(vortices.address)
+    expect tab.is_visible("This has been reworded since you answered it.")
+    tab.click(css("[aria-label^=Q1] label", text: "CThree"))
+    expect saved_picks(vortices, lab.cy, :first) == [:choice(3), :choice(2), :choice(3)]
+  })
+}
+
+// ## What results say
 
 const reworded = "Not counted: reworded after you answered"
 const skipped = "Not counted: skipped a round"
