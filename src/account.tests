@@ -1,7 +1,8 @@
 import test_tabs { css, open_tab }
-import server/scenarios { anonymous }
-import ./helpers { invited, sign_in_by_form, signed_in }
+import server/scenarios { anonymous, becomes_true }
+import ./helpers { Lab, click_choice, invited, sign_in_by_form, signed_in }
 import ./main { play }
+import ./people
 
 test "signing in takes the right password, which its owner can change" with scenarios, test_tabs {
   play(() => {
@@ -42,5 +43,23 @@ test "someone changes their own name, but not to a blank" with scenarios, test_t
     tab.type("Name", "Prof. Onnes")
     tab.click("Save name")
     expect signed_in("head").send(Server.account.me()).name == "Prof. Onnes"
+  })
+}
+
+test "a student whose session ends signs in again, and is back at their sheet"
+    with scenarios, test_tabs {
+  play(() => {
+    lab = Lab()
+    vortices = lab.add_vortices(:first_round)
+    tab = lab.cy.open_tab(vortices.address)
+    click_choice(tab, 1, "BTwo")
+    lab.head.send(Server.people.set_disabled(lab.cy_id, true))
+    expect becomes_true(1m, () => tab.is_visible("Your session has ended."))
+    expect tab.is_visible("Sign in") and not tab.screen().contains("Q1")
+
+    lab.head.send(Server.people.set_disabled(lab.cy_id, false))
+    sign_in_by_form(tab, "cy", "a-password")
+    expect tab.address() == vortices.address and tab.is_visible("1 of 3 answers saved")
+    expect tab.texts(css(":checked ~ span")) == ["B", "Two"]
   })
 }

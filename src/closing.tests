@@ -67,6 +67,25 @@ test "a presenter who missed their own talk doesn't hold up the second round" {
   })
 }
 
+test "once a meeting has opened, only a presenter's mark holds it up, and only its closing" {
+  play(() => {
+    lab = Lab()
+    vortices = lab.add_vortices(:talks)
+    vortices.mark_missed("ann", ["Theory"])
+    lab.head.send(Server.people.set_disabled(lab.bo_id, true))
+    tab = lab.head.open_tab(vortices.address)
+    expect tab.is_visible("Still to do: {theory_gap}") and tab.is_enabled("Start the second round")
+    expect lab.head.send(Server.planning.presenter_gaps(vortices.id)) == [theory_gap]
+
+    tab.click("Start the second round")
+    tab.click("Yes, go on")
+    expect tab.is_disabled("Close and show results")
+    vortices.mark_missed("ann", ["Theory"], is_missed: false)
+    expect becomes_true(15s, () => not tab.screen().contains("Still to do"))
+    expect tab.is_enabled("Close and show results")
+  })
+}
+
 // ## The question before closing
 
 const presenters_listed = "dialog li :is(strong, small)"

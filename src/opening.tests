@@ -7,7 +7,8 @@ import ../share/question { Choice, Solution }
 import ../share/stage { Stage }
 import ./carrying
 import ./helpers {
-  Lab, TestMeeting, entry_of, id_of, invited, say_yes_despite, seen_asked, seen_part, signed_in,
+  Lab, TestMeeting, entry_of, id_of, invited, outline_of, say_yes_despite, seen_asked, seen_part,
+  signed_in,
 }
 import ./main { play }
 import ./overview
@@ -196,6 +197,24 @@ test "an opening is stopped once if a talk was carried in while the head was bei
     expect tab.has_text(css("dialog"), "Not finished: ann, cy, and di.")
     tab.click("Yes, go on")
     expect pinning.stage() is :talks and tab.count(css("dialog")) == 0
+  })
+}
+
+test "a part that's added with no presenter first stops the opening, and then refuses it" {
+  play(() => {
+    lab = Lab()
+    vortices = lab.add_vortices(:first_round)
+    tab = invited("di", :head).0.open_tab(vortices.address)
+    tab.click("Open the meeting")
+    say_yes_despite(tab, "Yes, go on", () => {
+      part_id = lab.head.send(Server.parts.add(vortices.id, outline_of("Data", none)))
+      _ = lab.head.send(Server.questions.add(vortices.id, part_id, entry_of("Q4", 1)))
+    })
+
+    expect tab.has_text(css("dialog"), "The questions have changed since you were asked.")
+    tab.click("Yes, go on")
+    expect tab.has_text(css("dialog"), "Choose a presenter for “Data”.")
+    expect vortices.stage() is :first_round
   })
 }
 

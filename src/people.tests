@@ -1,6 +1,6 @@
 import test_tabs { css }
 import server/scenarios { anonymous, checkpoint }
-import ./helpers { Lab, id_of, invited, mailed_code, signed_in }
+import ./helpers { Lab, id_of, invited, mailed_code, signed_in, table_rows, tally_card }
 import ./main { play }
 import ./reset
 import ./roles { Role }
@@ -66,6 +66,30 @@ test "a student who has been a head sits out the meeting whose key they could re
     expect lab.cy.open_tab("/").is_visible("You have nothing to answer for now")
     expect lab.head.send(Server.roster.progress(vortices.id)).map(row => row.name).sorted()
       == ["ann", "bo"]
+  })
+}
+
+test "a presenter who sits out still has their talk scored" with scenarios, test_tabs {
+  play(() => {
+    lab = Lab()
+    vortices = lab.add_vortices(:first_round)
+    for role in [Role.head, Role.student] {
+      lab.head.send(Server.people.set_role(lab.ann_id, role))
+    }
+
+    expect lab.ann.open_tab(vortices.address)
+      .is_visible("You could read this meeting's key as a head, so you're sitting it out.")
+    expect table_rows(lab.head.open_tab(vortices.address)) == ["bo | 0 of 2", "cy | 0 of 3"]
+
+    vortices.answer(lab.bo, :first, "2")
+    vortices.answer(lab.cy, :first, "1")
+    vortices.move_on_to(:second_round)
+    for student in [copy lab.bo, copy lab.cy] { vortices.answer(student, :second, "1") }
+    vortices.move_on_to(:closed)
+    tab = lab.ann.open_tab(vortices.address)
+    expect tally_card(tab) == "+50, 1 of 2 right, 2 of 2 right, 1, 0, 1, 0"
+    tab.click("As a listener")
+    expect tab.screen().contains("None of your answers count") and tally_card(tab) == ""
   })
 }
 

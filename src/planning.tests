@@ -238,3 +238,14 @@ test "the editor offers just what may still change" with scenarios, test_tabs {
       == ["You don't have permission to do that."]
   })
 }
+
+test "a head whose second round another has just started doesn't move it on again"
+    with scenarios, test_tabs {
+  play(() => {
+    vortices = Lab().add_vortices(:talks)
+    tab = invited("di", :head).0.open_tab(vortices.address)
+    tab.click("Start the second round")
+    say_yes_despite(tab, "Yes, go on", () => vortices.move_on_to(:second_round))
+    expect vortices.stage() is :second_round and tab.count(css("dialog")) == 0
+  })
+}

@@ -1,6 +1,6 @@
 // What becomes of an answer when a head rewords its question, and what its student is told.
 import test_tabs { css }
-import server/scenarios { TestClient, kill, start }
+import server/scenarios { TestClient, becomes_true, kill, start }
 import ../share/stage { Round }
 import ./answers { Slot }
 import ./helpers { Lab, TestMeeting, entry_of, invited, saved_picks }
@@ -24,6 +24,24 @@ test "rewording a question discards its answers, and correcting the key doesn't"
     expect tab.is_visible("This has been reworded since you answered it.")
     tab.click(css("[aria-label^=Q1] label", text: "CThree"))
     expect saved_picks(vortices, lab.cy, :first) == [:choice(3), :choice(2), :choice(3)]
+  })
+}
+
+test "a sheet only says that a question was reworded while it can be answered again" {
+  play(() => {
+    lab = Lab()
+    vortices = lab.add_vortices(:first_round)
+    vortices.answer(lab.cy, :first, "12-")
+    vortices.change_question(1, entry_of("Q1, mended", 1))
+    tab = lab.cy.open_tab(vortices.address)
+    shown = css("aside [role=status], .question .warning")
+    expect tab.texts(shown)
+      == ["1 of 3 answers saved", "This has been reworded since you answered it."]
+
+    vortices.move_on_to(:talks)
+    expect becomes_true(15s, () => tab.texts(shown) == ["1 of 3 answers saved"])
+    vortices.move_on_to(:second_round)
+    expect becomes_true(15s, () => tab.texts(shown) == ["0 of 3 answers saved"])
   })
 }
 

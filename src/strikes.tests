@@ -178,6 +178,22 @@ test "a strike after closing is one correction, even with a new key, and outlast
   })
 }
 
+test "a question is corrected until both its key and its strike are as they were at closing" {
+  play(() => {
+    lab = Lab()
+    vortices = lab.add_vortices(:closed)
+    struck = "Struck after closing Unclear"
+    was_a = "Corrected after closing At closing, the right answer was A, “One”."
+    vortices.change_question(1, entry_of("Q1", 2))
+    vortices.strike(1, "Unclear")
+    expect shown_to_all(lab, vortices) == [one_corrected, struck, was_a]
+    vortices.change_question(1, entry_of("Q1", 1))
+    expect shown_to_all(lab, vortices) == [one_corrected, struck]
+    vortices.strike(1, none)
+    expect shown_to_all(lab, vortices).is_empty()
+  })
+}
+
 test "a listener's Progress says so when a strike after closing takes their only answer" {
   play(() => {
     lab = Lab()
