@@ -29,131 +29,138 @@ pub view StageBadge(stage: Stage) {
   </span>
 }
 
-// The button that starts each stage, and what a head is told before it's pressed.
-table wording_for(next: Stage) -> (Str, Str) {
-  :draft or :first_round => ("Publish", "Students will see the meeting and its questions, and can start answering.")
-  :talks                 => ("Open the meeting", "First answers will lock, and the questions can no longer change.")
-  :second_round          => ("Start the second round", "Do this once the last talk is over. Students will answer again.")
-  :closed                => ("Close and show results", "Second answers will lock, and students will see the key and their results.")
+// A move to the next stage: its button, and what a head is told before they say yes.
+table Move           | to: Stage     | button: Str              | effect: Str {
+  publish            | :first_round  | "Publish"                | "Students will see the meeting and its questions, and can start answering."
+  open               | :talks        | "Open the meeting"       | "First answers will lock, and the questions can no longer change."
+  start_second_round | :second_round | "Start the second round" | "Do this once the last talk is over. Students will answer again."
+  close              | :closed       | "Close and show results" | "Second answers will lock, and students will see the key and their results."
 }
 
-fn warning_for(next: Stage, unfinished: [Text]) -> Text {
-  var warning = "{wording_for(next).1} This can't be undone."
+// Whether the server checks that what the head was shown is still true.
+fn Move.is_checked(self) -> Bool { self is :open | :close }
+
+fn Move.question(self) -> Text { "{@button}?" }
+
+fn Move.warning(self, unfinished: [Text]) -> Text {
+  var warning = "{@effect} This can't be undone."
   if not unfinished.is_empty() { warning += " Not finished: {locale.list(unfinished)}." }
   warning
 }
 
-// `unfinished` names the students who haven't answered everything, and `absent` has those who
-// missed a talk.
+const yes = "Yes, go on"
+const no = "Not yet"
+
+// `gaps` are those that stop the next move. `unfinished` names the students who haven't answered
+// everything, and `absent` has those who missed a talk.
 pub view NextStageButton(
   agenda: Agenda,
   gaps: List<Text>,
   unfinished: List<Text> = [],
   absent: List<Attendee> = [],
 ) {
-  var is_opening = false
-  var is_closing = false
+  // Here and in `confirm`, the move is the one that the button offered when it was pressed, so that
+  // two heads can't skip a stage.
+  var checking: Move? = none
 
-  // `next` is what the button said when it was pressed, so that two heads can't skip a stage.
-  action move_to(next: Stage) {
+  action confirm(move: Move) {
     skip if running
 
-    (verb, detail) = (wording_for(next).0, warning_for(next, unfinished))
-    if await dialog.confirm("{verb}?", detail: detail, accept: "Yes, go on", decline: "Not yet") {
-      await Server.planning.move_to(agenda.id, next)
+    detail = move.warning(unfinished)
+    if await dialog.confirm(move.question(), detail: detail, accept: yes, decline: no) {
+      await Server.planning.move_to(agenda.id, move.to)
     }
   }
 
-  if agenda.stage.next() is some(next) {
+  if Move.all.first_where(it => it.to == agenda.stage.next()) is some(move) {
     <button
       class="primary"
       disabled={not gaps.is_empty()}
-      on.click={match next {
-        :talks => @is_opening = true
-        :closed => @is_closing = true
-        else => move_to(next)
-      }}
+      on.click={if move.is_checked() { @checking = move } else { confirm(move) }}
     >
-      {wording_for(next).0}
+      {move.button}
     </button>
   }
-  if @is_opening {
-    <OpeningDialog agenda={agenda} unfinished={unfinished} on.close={@is_opening = false}/>
-  }
-  if @is_closing {
-    <ClosingDialog
+  if @checking is some(move) {
+    <CheckedQuestion
+      move={move}
       agenda={agenda}
       unfinished={unfinished}
       absent={absent}
-      on.close={@is_closing = false}
+      on.close={@checking = none}
     />
   }
 }
 
-view OpeningDialog(agenda: Agenda, unfinished: List<Text>, on.close) {
-  // Only a change since this opened should stop the head.
-  live decision = calls.deciding_on(Asked {
+// The question before opening or closing. Unlike `dialog.confirm`, it follows the meeting, and
+// stays open if the head is stopped, so that they can look again.
+view CheckedQuestion(
+  move: Move,
+  agenda: Agenda,
+  unfinished: List<Text>,
+  absent: List<Attendee>,
+  on.close,
+) {
+  // These are declared here, so that only a change since the question opened stops the head.
+  live opening = calls.deciding_on(Asked {
     versions: agenda.talks.flat_map(talk => talk.questions).map(it => (it.id, it.version)).sorted(),
   })
 
-  live title = "{wording_for(:talks).0}?"
+  live closing = calls.deciding_on(Final {
+    parts: agenda.talks.map(talk => talk.part),
+    missed: Map.of(absent, it => (it.id, it.missed)),
+  })
 
-  <dialog.AlertDialog aria-label={@title} on.close={on.close()}>
+  <dialog.AlertDialog aria-label={move.question()} on.close={on.close()}>
     <form
       on.submit={
-        await Server.planning.open(agenda.id, @decision.seen) catch refusal {
-          if refusal.code != "changed_elsewhere" { fail refusal }
-          fail calls.invalid(
-            "The questions have changed since you were asked. Check who hasn't finished, and go on if you still want to."
-          )
+        if move is :close {
+          await Server.planning.close(agenda.id, @closing.seen)
+        } else {
+          await open(agenda.id, @opening.seen)
         }
 
         on.close()
       }
     >
-      <h2>{@title}</h2>
-      <p>{warning_for(:talks, unfinished)}</p>
-      <GoOnButtons on.close={on.close()}/>
+      if move is :close {
+        // With the focus on a button, a long list would open scrolled to its end.
+        <h2 tabindex="-1" autofocus>{move.question()}</h2>
+        <ListBeforeClosing agenda={agenda} absent={absent}/>
+      } else {
+        <h2>{move.question()}</h2>
+      }
+      <p>{move.warning(unfinished)}</p>
+      <footer>
+        <button type="button" on.click={on.close()}>{no}</button>
+        <button class="primary">{yes}</button>
+      </footer>
     </form>
   </dialog.AlertDialog>
 }
 
-view ClosingDialog(agenda: Agenda, unfinished: List<Text>, absent: List<Attendee>, on.close) {
-  // The head checks these here, so only a change since this opened should stop them.
-  live decision = calls.deciding_on(Final {
-    parts: agenda.talks.map(talk => talk.part),
-    missed: Map.of(absent, it => (it.id, it.missed)),
-  })
-
-  live title = "{wording_for(:closed).0}?"
-
-  <dialog.AlertDialog aria-label={@title} on.close={on.close()}>
-    <form on.submit={await Server.planning.close(agenda.id, @decision.seen)}>
-      // With the focus on a button, a long list would open scrolled to its end.
-      <h2 tabindex="-1" autofocus>{@title}</h2>
-      <p>
-        "Check who presented each part. The presenters can't change afterward. "
-        "Nor can who missed a talk, or whether it was given."
-      </p>
-      <RunningOrder agenda={agenda}>
-        view more(talk) {
-          names = absent.filter(it => it.missed.has(talk.part.id)).map(it => it.name).sorted()
-          if not names.is_empty() {
-            <small class="warning">"Missed by {locale.list(names)}"</small>
-          }
-        }
-      </RunningOrder>
-      <p>{warning_for(:closed, unfinished)}</p>
-      <GoOnButtons on.close={on.close()}/>
-    </form>
-  </dialog.AlertDialog>
+fn open(meeting_id: Text, seen: calls.Seen<Asked>) {
+  await Server.planning.open(meeting_id, seen) catch refusal {
+    if refusal.code != "changed_elsewhere" { fail refusal }
+    fail calls.invalid(
+      "The questions have changed since you were asked. Check who hasn't finished, and go on if you still want to."
+    )
+  }
 }
 
-view GoOnButtons(on.close) {
-  <footer>
-    <button type="button" on.click={on.close()}>"Not yet"</button>
-    <button class="primary">"Yes, go on"</button>
-  </footer>
+view ListBeforeClosing(agenda: Agenda, absent: List<Attendee>) {
+  <p>
+    "Check who presented each part. The presenters can't change afterward. "
+    "Nor can who missed a talk, or whether it was given."
+  </p>
+  <RunningOrder agenda={agenda}>
+    view more(talk) {
+      names = absent.filter(it => it.missed.has(talk.part.id)).map(it => it.name).sorted()
+      if not names.is_empty() {
+        <small class="warning">"Missed by {locale.list(names)}"</small>
+      }
+    }
+  </RunningOrder>
 }
 
 pub view Gaps(gaps: List<Text>) {
