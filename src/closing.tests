@@ -76,10 +76,12 @@ test "once a meeting has opened, only a presenter's mark holds it up, and only i
     tab = lab.head.open_tab(vortices.address)
     expect tab.is_visible("Still to do: {theory_gap}") and tab.is_enabled("Start the second round")
     expect lab.head.send(Server.planning.presenter_gaps(vortices.id)) == [theory_gap]
+    expect lab.head.send(Server.planning.next_move_gaps(vortices.id)).is_empty()
 
     tab.click("Start the second round")
     tab.click("Yes, go on")
     expect tab.is_disabled("Close and show results")
+    expect lab.head.send(Server.planning.next_move_gaps(vortices.id)) == [theory_gap]
     vortices.mark_missed("ann", ["Theory"], is_missed: false)
     expect becomes_true(15s, () => not tab.screen().contains("Still to do"))
     expect tab.is_enabled("Close and show results")

@@ -28,7 +28,11 @@ export mutation set_details(
   saved.details
 }
 
-// The page names the stage that it wants, so a second press or a second head can't skip one.
+// The caller names the stage that they want, so a second press or a second head can't skip one.
+//
+// Beware that this also opens and closes a meeting, without checking that it's still as the head
+// was shown. It has to go on doing so, but a screen should call `open` or `close` for those two
+// moves.
 export mutation move_to(head: Staff, edit db: State, edit tx: Tx, id: Text, stage: Stage) {
   claim succeeds == may_move(old db, (old tx).members, id, stage)
 
@@ -40,8 +44,7 @@ export mutation move_to(head: Staff, edit db: State, edit tx: Tx, id: Text, stag
     )
   }
 
-  var gaps = saved.gaps() + presenters_to_replace(saved, tx.members)
-  if stage is :closed { gaps += absent_presenters(db, head, id, saved) }
+  gaps = gaps_before(stage, db, tx.members, head, id, saved)
   if not gaps.is_empty() { fail calls.invalid(gaps.join(" ")) }
   saved.stage = stage
   db.meetings.put(id, saved)
@@ -95,33 +98,6 @@ export mutation close(head: Staff, edit db: State, edit tx: Tx, id: Text, seen: 
   move_to(head, edit db, edit tx, id, :closed)
 }
 
-// An agenda has the other gaps. These aren't there, since students aren't told of them.
-export query presenter_gaps(head: Staff, id: Text) -> List<Text> {
-  db = database.state()
-  saved = access.meeting_to_run(db, head, id)
-  presenters_to_replace(saved, database.members()) + absent_presenters(db, head, id, saved)
-}
-
-// A sentence for each given talk whose presenter is marked as missing it, which stops the closing.
-fn absent_presenters(db: State, head: Staff, id: Str, saved: Meeting) -> List<Text> {
-  saved.given_parts()
-    .filter(part => {
-      part.outline.presenter_id is some(presenter_id)
-        and access.missed_by(db, head, id, presenter_id).has(part.id)
-    })
-    .map(
-      part => "Before closing, give “{part.outline.title}” to a student who was there, or mark it as not given."
-    )
-}
-
-// A sentence for each part whose presenter keeps the meeting from being published or opened.
-fn presenters_to_replace(saved: Meeting, everyone: Members) -> List<Text> {
-  if saved.stage.has_opened() { return [] }
-  saved.parts
-    .filter(part => part.outline.presenter_id is some(id) and not access.may_present(everyone, id))
-    .map(part => "Give “{part.outline.title}” to a student who is still in the lab.")
-}
-
 // What a head knew of a meeting when they chose to delete it. Answers are left out, since they keep
 // coming.
 pub data Summary { id: Text, title: Text, stage: Stage, parts: List<Part>, written: List<Written> }
@@ -141,4 +117,64 @@ export mutation delete(head: Staff, edit db: State, seen: Seen<Summary>) {
   db.meetings.remove(id)
   db.keys.remove(id)
   _ = db.first_answers.remove_range(:under(id))
+}
+
+// ## What stops a move
+// Each gap is a sentence for a head.
+
+// Why `move_to` would refuse the next stage now. It's empty if the meeting may move on, or has
+// closed.
+export query next_move_gaps(head: Staff, id: Text) -> List<Text> {
+  db = database.state()
+  saved = access.meeting_to_run(db, head, id)
+  next = saved.stage.next() else return []
+  gaps_before(next, db, database.members(), head, id, saved)
+}
+
+// What "Still to do" adds to an agenda's gaps, since students aren't told of these. They're those
+// of the opening, and once that's past, of the closing. So they may not stop the very next move.
+export query presenter_gaps(head: Staff, id: Text) -> List<Text> {
+  db = database.state()
+  saved = access.meeting_to_run(db, head, id)
+  if saved.stage.has_opened() {
+    absent_presenters(db, head, id, saved)
+  } else {
+    presenters_to_replace(saved, database.members())
+  }
+}
+
+fn gaps_before(
+  next: Stage,
+  db: State,
+  everyone: Members,
+  head: Staff,
+  id: Str,
+  saved: Meeting,
+) -> List<Text> {
+  of_presenters: List<Text> = match next {
+    :first_round | :talks => presenters_to_replace(saved, everyone)
+    :closed => absent_presenters(db, head, id, saved)
+    :draft | :second_round => []
+  }
+
+  saved.gaps() + of_presenters
+}
+
+// A sentence for each part whose presenter is disabled or is a head.
+fn presenters_to_replace(saved: Meeting, everyone: Members) -> List<Text> {
+  saved.parts
+    .filter(part => part.outline.presenter_id is some(id) and not access.may_present(everyone, id))
+    .map(part => "Give “{part.outline.title}” to a student who is still in the lab.")
+}
+
+// A sentence for each given talk whose presenter is marked as missing it.
+fn absent_presenters(db: State, head: Staff, id: Str, saved: Meeting) -> List<Text> {
+  saved.given_parts()
+    .filter(part => {
+      part.outline.presenter_id is some(presenter_id)
+        and access.missed_by(db, head, id, presenter_id).has(part.id)
+    })
+    .map(
+      part => "Before closing, give “{part.outline.title}” to a student who was there, or mark it as not given."
+    )
 }

@@ -16,10 +16,7 @@ pub view RosterPanel(agenda: Agenda) {
   live roster = Server.roster.progress(agenda.id)
   live attendance = Server.attendance.list(agenda.id)
   live presenter_gaps = Server.planning.presenter_gaps(agenda.id)
-  live gaps = agenda.gaps + (@presenter_gaps else [])
-
-  // A presenter who missed their talk stops the closing, but not the second round.
-  live blocking = if agenda.stage is :talks { agenda.gaps } else { @gaps }
+  live next_move_gaps = Server.planning.next_move_gaps(agenda.id)
   live columns = [
     data_table.column("name", "Student"),
     data_table.column("first", "Round 1"),
@@ -27,11 +24,12 @@ pub view RosterPanel(agenda: Agenda) {
   ]
   live table = data_table.table(@roster, row => row.id, @columns, default_sort: "name")
 
-  <Gaps gaps={@gaps}/>
+  <Gaps gaps={agenda.gaps + (@presenter_gaps else [])}/>
   <div class="with-aside">
     <aside class="stack">
       if @roster is some(students) and @attendance is some(attendees) {
-        <NextStep agenda={agenda} gaps={@blocking} students={students} attendees={attendees}/>
+        gaps = @next_move_gaps else agenda.gaps
+        <NextStep agenda={agenda} gaps={gaps} students={students} attendees={attendees}/>
       }
       if agenda.stage.has_opened() and @attendance is some(attendees) {
         <AttendanceButton agenda={agenda} attendees={attendees}/>
