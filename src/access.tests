@@ -8,8 +8,8 @@ import ./answers { Slot }
 import ./attendance
 import ./carrying
 import ./helpers {
-  Lab, details_of, entry_of, id_of, invited, outline_of, seen_asked, seen_final, seen_meeting,
-  seen_part, signed_in,
+  Lab, details_of, entry_of, id_of, invited, outline_of, seen_before_closing, seen_before_deleting,
+  seen_before_opening, seen_before_removing, signed_in,
 }
 import ./main { play }
 import ./meetings
@@ -62,10 +62,10 @@ fn set_up_lab(name: Str) -> Customer {
   )
   extra_id = head.send(Server.questions.add(id, part.id, written[1].entry))
   head.send(Server.questions.remove(id, Seen.of(questions.Written { ..written[1], id: extra_id })))
-  head.send(Server.parts.remove(id, seen_part(head, id, 1)))
+  head.send(Server.parts.remove(id, seen_before_removing(head, id, 1)))
   unwanted_id = head.send(Server.planning.add(details_of("Pinning")))
   carry_a_talk(head, student, student_id, unwanted_id)
-  head.send(Server.planning.delete(seen_meeting(head, unwanted_id)))
+  head.send(Server.planning.delete(seen_before_deleting(head, unwanted_id)))
 
   for role in [Role.head, Role.student] { head.send(Server.people.set_role(other_id, role)) }
   head.send(Server.people.set_disabled(other_id, true))
@@ -281,10 +281,13 @@ fn answered_meeting(head: TestClient, student: TestClient, student_id: Text, las
   head.send(Server.parts.move(id, part_ids[1], part_ids[0]))
   for stage in Stage.all[1..Int(last) + 1] {
     if stage is :talks and last is :talks {
-      head.send(Server.planning.open(id, seen_asked(head, id)))
+      head.send(Server.planning.open(id, seen_before_opening(head, id)))
     }
 
-    if stage is :closed { head.send(Server.planning.close(id, seen_final(head, id))) }
+    if stage is :closed {
+      head.send(Server.planning.close(id, seen_before_closing(head, id)))
+    }
+
     head.send(Server.planning.move_to(id, stage))
     if stage is :talks {
       for is_set in [true, false] {

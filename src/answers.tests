@@ -2,7 +2,7 @@ import tasks
 import test_tabs { BrowserTab, css }
 import server/scenarios { becomes_true, kill, start, wait }
 import ../share/stage { Stage }
-import ./helpers { Lab, click_choice, saved_picks, seen_meeting }
+import ./helpers { Lab, click_choice, saved_picks, seen_before_deleting }
 import ./main { play }
 import ./people
 import ./planning
@@ -193,7 +193,7 @@ test "a meeting can be deleted during its first round, answers and all" {
     lab = Lab()
     vortices = lab.add_vortices(:first_round)
     vortices.answer(lab.cy, :first, "123")
-    lab.head.send(Server.planning.delete(seen_meeting(lab.head, vortices.id)))
+    lab.head.send(Server.planning.delete(seen_before_deleting(lab.head, vortices.id)))
     expect vortices.answer(lab.cy, :first, "1--") fails e and e.kind is :not_found
   })
 }

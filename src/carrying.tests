@@ -6,8 +6,8 @@ import ../share/question { Solution }
 import ../share/stage { Stage }
 import ./answers
 import ./helpers {
-  Lab, TestMeeting, entry_of, id_of, invited, outline_of, scores, seen_meeting, seen_part, sent_to,
-  signed_in, unmarked,
+  Lab, TestMeeting, entry_of, id_of, invited, outline_of, scores, seen_before_deleting,
+  seen_before_removing, sent_to, signed_in, unmarked,
 }
 import ./history
 import ./main { play }
@@ -194,7 +194,7 @@ test "only a head carries over, only a talk that wasn't given, and only to an un
     (pinning, opened, deleted) =
       (lab.add_draft("Pinning"), lab.add_draft("Opened"), lab.add_draft("Deleted"))
     opened.move_on_to(Stage.all[each(2..5)])
-    lab.head.send(Server.planning.delete(seen_meeting(lab.head, deleted.id)))
+    lab.head.send(Server.planning.delete(seen_before_deleting(lab.head, deleted.id)))
     remaining = [copy vortices, copy pinning, copy opened]
     before = remaining.map(meeting => sent_to(meeting, [copy lab.head]))
 
@@ -217,7 +217,7 @@ test "answers to a copy that was removed don't come back with the next" {
     vortices.carry_over("Method", edit pinning)
     pinning.move_on_to(:first_round)
     pinning.answer(lab.ann, :first, "12")
-    lab.head.send(Server.parts.remove(pinning.id, seen_part(lab.head, pinning.id, 1)))
+    lab.head.send(Server.parts.remove(pinning.id, seen_before_removing(lab.head, pinning.id, 1)))
     expect talks(pinning) == samples_only
     vortices.carry_over("Method", edit pinning)
     expect talks(pinning) == with_method and progress(pinning)[0] == "ann 1 of 2"
@@ -388,7 +388,7 @@ test "“Not given” isn't taken back while a copy is due, since closing would 
       and e.message.contains("Remove it there first.")
     vortices.set_given("Method", false)
 
-    lab.head.send(Server.planning.delete(seen_meeting(lab.head, pinning.id)))
+    lab.head.send(Server.planning.delete(seen_before_deleting(lab.head, pinning.id)))
     vortices.set_given("Method", true)
     vortices.move_on_to(:closed)
     expect scores(vortices) == unmarked
@@ -474,7 +474,7 @@ test "if the picked meeting opens or is deleted meanwhile, the talk goes nowhere
     tab = open_dialog(vortices)
     pick(tab, pinning)
     if is_deleted {
-      lab.head.send(Server.planning.delete(seen_meeting(lab.head, pinning.id)))
+      lab.head.send(Server.planning.delete(seen_before_deleting(lab.head, pinning.id)))
     } else {
       pinning.move_on_to(:talks)
     }

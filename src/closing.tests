@@ -6,8 +6,8 @@ import test_tabs { BrowserTab, css }
 import server/scenarios { becomes_true, wait }
 import ./attendance
 import ./helpers {
-  Lab, TestMeeting, id_of, invited, outline_of, say_yes_despite, scores, seen_final, sent_to,
-  unmarked, without_di_on_theory,
+  Lab, TestMeeting, id_of, invited, outline_of, say_yes_despite, scores, seen_before_closing,
+  sent_to, unmarked, without_di_on_theory,
 }
 import ./main { play }
 import ./meetings
@@ -172,7 +172,7 @@ test "a mark that races the closing is either refused, or in every result" {
     lab = Lab()
     vortices = lab.add_answered_vortices()
     (other, di_id) = (invited("ed", :head).0, id_of(lab.head, "di"))
-    seen = seen_final(lab.head, vortices.id)
+    seen = seen_before_closing(lab.head, vortices.id)
     simulate(only: [], () => {
       replies = tasks.map_index(3, i => match i {
         0 => other.post_call(
@@ -186,7 +186,9 @@ test "a mark that races the closing is either refused, or in every result" {
       expect is_marked == (replies[1].status() != 200)
       if is_marked {
         expect replies[2].status() == 403
-        lab.head.send(Server.planning.close(vortices.id, seen_final(lab.head, vortices.id)))
+        lab.head.send(
+          Server.planning.close(vortices.id, seen_before_closing(lab.head, vortices.id))
+        )
       }
 
       expect scores(vortices) == if is_marked { without_di_on_theory } else { unmarked }

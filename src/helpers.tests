@@ -19,9 +19,9 @@ import ./history
 import ./meeting { Details, Outline, Title }
 import ./meetings
 import ./overview
-import ./parts { Contents }
+import ./parts { ShownBeforeRemoving }
 import ./people
-import ./planning { Asked, Final, Summary }
+import ./planning { ShownBeforeClosing, ShownBeforeDeleting, ShownBeforeOpening }
 import ./questions { Entry }
 import ./reset
 import ./results
@@ -331,24 +331,24 @@ pub fn sent_to(meeting: TestMeeting, students: [TestClient]) -> List<Text> {
 // ## What a head was shown before saying yes
 
 // The questions as they are now, which a head would be asked about before opening.
-pub fn seen_asked(head: TestClient, id: Text) -> Seen<Asked> {
+pub fn seen_before_opening(head: TestClient, id: Text) -> Seen<ShownBeforeOpening> {
   asked = head.send(Server.meetings.agenda(id)).talks.flat_map(talk => talk.questions)
-  Seen.of(Asked { versions: asked.map(it => (it.id, it.version)).sorted() })
+  Seen.of(ShownBeforeOpening { versions: asked.map(it => (it.id, it.version)).sorted() })
 }
 
 // What the question before closing would list now.
-pub fn seen_final(head: TestClient, id: Text) -> Seen<Final> {
+pub fn seen_before_closing(head: TestClient, id: Text) -> Seen<ShownBeforeClosing> {
   absent = head.send(Server.attendance.list(id)).filter(it => not it.missed.is_empty())
-  Seen.of(Final {
+  Seen.of(ShownBeforeClosing {
     parts: head.send(Server.meetings.agenda(id)).talks.map(talk => talk.part),
     missed: Map.of(absent, it => (it.id, it.missed)),
   })
 }
 
 // The meeting as a head's screen would show it now.
-pub fn seen_meeting(head: TestClient, id: Text) -> Seen<Summary> {
+pub fn seen_before_deleting(head: TestClient, id: Text) -> Seen<ShownBeforeDeleting> {
   agenda = head.send(Server.meetings.agenda(id))
-  Seen.of(Summary {
+  Seen.of(ShownBeforeDeleting {
     id,
     title: agenda.details.title,
     stage: agenda.stage,
@@ -358,10 +358,14 @@ pub fn seen_meeting(head: TestClient, id: Text) -> Seen<Summary> {
 }
 
 // The part at this place, as a head's screen would show it now.
-pub fn seen_part(head: TestClient, meeting_id: Str, place: Int) -> Seen<Contents> {
+pub fn seen_before_removing(
+  head: TestClient,
+  meeting_id: Str,
+  place: Int,
+) -> Seen<ShownBeforeRemoving> {
   part = copy head.send(Server.meetings.agenda(meeting_id)).talks[place].part
   written = head.send(Server.questions.list(meeting_id)).filter(it => it.part_id == part.id)
-  Seen.of(Contents { part, written })
+  Seen.of(ShownBeforeRemoving { part, written })
 }
 
 // ## Screens

@@ -8,7 +8,7 @@ import ../share/tally { Tally }
 import ./answers { Slot }
 import ./attendance
 import ./carrying
-import ./helpers { Lab, TestMeeting, entry_of, id_of, outline_of, seen_part }
+import ./helpers { Lab, TestMeeting, entry_of, id_of, outline_of, seen_before_removing }
 import ./history { Standing }
 import ./main { play }
 import ./meetings
@@ -187,7 +187,9 @@ fn take_step(lab: Lab, vortices: TestMeeting, edit model: Model, step: Step) {
     }
     :remove_copy(question) => {
       place = model.place_of_copy(question) else return
-      head.send(Server.parts.remove(model.draft_id, seen_part(head, model.draft_id, place)))
+      head.send(
+        Server.parts.remove(model.draft_id, seen_before_removing(head, model.draft_id, place))
+      )
       _ = model.copies.remove(place)
     }
     :restart => {

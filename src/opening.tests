@@ -7,8 +7,8 @@ import ../share/question { Choice, Solution }
 import ../share/stage { Stage }
 import ./carrying
 import ./helpers {
-  Lab, TestMeeting, entry_of, id_of, invited, outline_of, say_yes_despite, seen_asked, seen_part,
-  signed_in,
+  Lab, TestMeeting, entry_of, id_of, invited, outline_of, say_yes_despite, seen_before_opening,
+  seen_before_removing, signed_in,
 }
 import ./main { play }
 import ./overview
@@ -125,8 +125,9 @@ fn make_change(lab: Lab, edit vortices: TestMeeting, change: Meanwhile) {
     :add_question => _ = vortices.add_question("Theory", entry_of("Q3", 3))
     :add_part => vortices.add_part("Data", lab.cy_id, [entry_of("Q3", 3)])
     :remove_question => remove_question(vortices, 2)
-    :remove_part =>
-      lab.head.send(Server.parts.remove(vortices.id, seen_part(lab.head, vortices.id, 0)))
+    :remove_part => lab.head.send(
+      Server.parts.remove(vortices.id, seen_before_removing(lab.head, vortices.id, 0))
+    )
     :swap_question => {
       remove_question(vortices, 3)
       _ = vortices.add_question("Method", entry_of("Q3", 3))
@@ -222,7 +223,7 @@ test "of a new question and an opening at once, just one succeeds" {
   play(() => {
     (lab, di) = (Lab(), invited("di", :head).0)
     vortices = lab.add_vortices(:first_round)
-    opening = Server.planning.open(vortices.id, seen_asked(di, vortices.id))
+    opening = Server.planning.open(vortices.id, seen_before_opening(di, vortices.id))
     adding = Server.questions.add(vortices.id, vortices.part_id("Theory"), entry_of("Q4", 1))
     simulate(only: [], () => {
       statuses = tasks.map_index(2, i => {

@@ -83,14 +83,19 @@ export mutation set_given(head: Staff, edit db: State, meeting_id: Text, id: Tex
 }
 
 // What a head knew of a part when they chose to remove it, questions and all.
-pub data Contents { part: Part, written: List<Written> }
+pub data ShownBeforeRemoving { part: Part, written: List<Written> }
 
-export mutation remove(head: Staff, edit db: State, meeting_id: Text, seen: Seen<Contents>) {
+export mutation remove(
+  head: Staff,
+  edit db: State,
+  meeting_id: Text,
+  seen: Seen<ShownBeforeRemoving>,
+) {
   var saved = access.meeting_to_run(db, head, meeting_id)
   saved.check_not_opened("no part can be removed")
   (part, its_questions) = saved.remove_part(seen.value.part.id)
   written = questions.list(head, db, meeting_id).filter(it => it.part_id == part.id)
-  seen.check_unchanged(Contents { part, written })
+  seen.check_unchanged(ShownBeforeRemoving { part, written })
   remove_solutions(edit db, head, meeting_id, its_questions)
   db.meetings.put(meeting_id, saved)
 }

@@ -70,27 +70,42 @@ spec fn may_move(db: State, everyone: Members, id: Str, stage: Stage) -> Bool {
 
 // What opening makes final: each question's id and version. They're sorted, since the order of the
 // talks doesn't matter.
-pub data Asked { versions: List<(Text, Int)> }
+pub data ShownBeforeOpening { versions: List<(Text, Int)> }
 
 // The page sends the questions that there were when the head was asked.
-export mutation open(head: Staff, edit db: State, edit tx: Tx, id: Text, seen: Seen<Asked>) {
+export mutation open(
+  head: Staff,
+  edit db: State,
+  edit tx: Tx,
+  id: Text,
+  seen: Seen<ShownBeforeOpening>,
+) {
   claim if succeeds and db.meetings.row(id) is some(opened) {
     is_permutation(seen.value.versions, opened.questions.map(it => (it.id, it.version)))
   }
 
   saved = access.meeting_to_run(db, head, id)
-  seen.check_unchanged(Asked { versions: saved.questions.map(it => (it.id, it.version)).sorted() })
+  seen.check_unchanged(ShownBeforeOpening {
+    versions: saved.questions.map(it => (it.id, it.version)).sorted(),
+  })
+
   move_to(head, edit db, edit tx, id, :talks)
 }
 
 // What closing makes final. `missed` has the ids of parts, by the id of each student who missed
 // any.
-pub data Final { parts: List<Part>, missed: Map<Text, List<Text>> }
+pub data ShownBeforeClosing { parts: List<Part>, missed: Map<Text, List<Text>> }
 
 // The page sends what the head has checked.
-export mutation close(head: Staff, edit db: State, edit tx: Tx, id: Text, seen: Seen<Final>) {
+export mutation close(
+  head: Staff,
+  edit db: State,
+  edit tx: Tx,
+  id: Text,
+  seen: Seen<ShownBeforeClosing>,
+) {
   absent = attendance.attendees(db, tx.members, head, id).filter(it => not it.missed.is_empty())
-  seen.check_unchanged(Final {
+  seen.check_unchanged(ShownBeforeClosing {
     parts: access.meeting_to_run(db, head, id).parts,
     missed: Map.of(absent, it => (it.id, it.missed)),
   })
@@ -100,13 +115,19 @@ export mutation close(head: Staff, edit db: State, edit tx: Tx, id: Text, seen: 
 
 // What a head knew of a meeting when they chose to delete it. Answers are left out, since they keep
 // coming.
-pub data Summary { id: Text, title: Text, stage: Stage, parts: List<Part>, written: List<Written> }
+pub data ShownBeforeDeleting {
+  id: Text,
+  title: Text,
+  stage: Stage,
+  parts: List<Part>,
+  written: List<Written>,
+}
 
-export mutation delete(head: Staff, edit db: State, seen: Seen<Summary>) {
+export mutation delete(head: Staff, edit db: State, seen: Seen<ShownBeforeDeleting>) {
   id = seen.value.id
   saved = access.meeting_to_run(db, head, id)
   saved.check_not_opened("it can't be deleted")
-  seen.check_unchanged(Summary {
+  seen.check_unchanged(ShownBeforeDeleting {
     id,
     title: saved.details.title,
     stage: saved.stage,

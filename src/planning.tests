@@ -2,8 +2,8 @@ import tasks
 import test_tabs { css }
 import server/scenarios { becomes_true }
 import ./helpers {
-  Lab, TestMeeting, details_of, entry_of, invited, outline_of, say_yes_despite, seen_meeting,
-  seen_part, signed_in,
+  Lab, TestMeeting, details_of, entry_of, invited, outline_of, say_yes_despite,
+  seen_before_deleting, seen_before_removing, signed_in,
 }
 import ./main { play }
 import ./meetings
@@ -39,7 +39,7 @@ test "a head's screen that's out of date doesn't undo another's edit" with scena
   play(() => {
     (head, first) = (signed_in("head"), details_of("Vortices"))
     id = head.send(Server.planning.add(first))
-    deleting = Server.planning.delete(seen_meeting(head, id))
+    deleting = Server.planning.delete(seen_before_deleting(head, id))
     _ = head.send(Server.planning.set_details(id, Edit.of(first, details_of("Pinning"))))
     late = Server.planning.set_details(id, Edit.of(first, details_of("Flux")))
     expect head.send(late) fails e and e.code == "changed_elsewhere"
@@ -99,7 +99,7 @@ test "a student can't add, edit or delete a meeting" with test_tabs, scenarios {
     (ann, details) = (invited("ann").0, details_of("Vortices"))
     id = signed_in("head").send(Server.planning.add(details))
     renaming = Server.planning.set_details(id, Edit.of(details, details_of("Mine")))
-    deleting = Server.planning.delete(seen_meeting(signed_in("head"), id))
+    deleting = Server.planning.delete(seen_before_deleting(signed_in("head"), id))
     expect ann.send(Server.planning.add(details)) fails e and e.kind is :forbidden
     expect ann.send(renaming) fails e and e.kind is :forbidden
     expect ann.send(deleting) fails e and e.kind is :forbidden
@@ -191,8 +191,8 @@ test "once a meeting has opened, its questions stay and so does it" with scenari
       head.post_call(Server.questions.change(id, written.id, rewording)),
       head.post_call(Server.questions.remove(id, Seen.of(written))),
       head.post_call(Server.parts.add(id, outline_of("Data", lab.cy_id))),
-      head.post_call(Server.parts.remove(id, seen_part(head, id, 0))),
-      head.post_call(Server.planning.delete(seen_meeting(head, id))),
+      head.post_call(Server.parts.remove(id, seen_before_removing(head, id, 0))),
+      head.post_call(Server.planning.delete(seen_before_deleting(head, id))),
     ]
 
     for reply in replies { expect reply.contains("The meeting has opened") }

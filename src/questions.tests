@@ -1,6 +1,6 @@
 import test_tabs { css }
 import server/scenarios { TestClient }
-import ./helpers { details_of, entry_of, invited, outline_of, seen_part, signed_in }
+import ./helpers { details_of, entry_of, invited, outline_of, seen_before_removing, signed_in }
 import ./main { play }
 import ./parts
 import ./planning
@@ -53,7 +53,7 @@ test "a part's questions go with it, and no more can be added to it" with scenar
     method = head.send(Server.parts.add(id, outline_of("Method", none)))
     _ = head.send(Server.questions.add(id, theory, entry_of("Why?", 1)))
     kept = head.send(Server.questions.add(id, method, entry_of("How?", 2)))
-    head.send(Server.parts.remove(id, seen_part(head, id, 0)))
+    head.send(Server.parts.remove(id, seen_before_removing(head, id, 0)))
     expect head.send(Server.questions.list(id)).map(written => written.id) == [kept]
     expect head.send(Server.questions.add(id, theory, entry_of("Why?", 1))) fails e
       and e.kind is :not_found

@@ -4,7 +4,8 @@ import calls { Seen }
 import server/scenarios { TestClient, kill, start }
 import ./carrying
 import ./helpers {
-  details_of, entry_of, id_of, invited, outline_of, seen_meeting, seen_part, signed_in,
+  details_of, entry_of, id_of, invited, outline_of, seen_before_deleting, seen_before_removing,
+  signed_in,
 }
 import ./main { play }
 import ./parts
@@ -142,7 +143,7 @@ fn World.take_step(edit self, step: Step) {
       talk = @talks.remove(at)
       (id, place) =
         (@meetings[talk.meeting].id, @talks[..at].count(it => it.meeting == talk.meeting))
-      @head.send(Server.parts.remove(id, seen_part(@head, id, place)))
+      @head.send(Server.parts.remove(id, seen_before_removing(@head, id, place)))
     }
     :open(index) => @open(@unopened(index))
     :close(index) => {
@@ -195,7 +196,9 @@ fn play_history(steps: [Step]) {
       to = later.plan()
       later.carry(talk, to)
       later.compare()
-      world.head.send(Server.planning.delete(seen_meeting(world.head, later.meetings[to].id)))
+      world.head.send(
+        Server.planning.delete(seen_before_deleting(world.head, later.meetings[to].id))
+      )
     }
   })
 }

@@ -6,7 +6,7 @@ import widgets/dialog
 import ../../share/stage { Stage }
 import ../../src/meetings { Agenda }
 import ../../src/people
-import ../../src/planning { Summary }
+import ../../src/planning { ShownBeforeDeleting }
 import ../../src/questions { Written }
 import ./details_forms { DetailsDialog }
 import ./layout { Shell }
@@ -56,7 +56,7 @@ table what_may_change(stage: Stage) -> Str {
 }
 
 view DeleteButton(agenda: Agenda, questions: List<Written>) {
-  live decision = calls.deciding_on(Summary {
+  live decision = calls.deciding_on(ShownBeforeDeleting {
     id: agenda.id,
     title: agenda.details.title,
     stage: agenda.stage,

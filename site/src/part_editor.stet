@@ -4,7 +4,7 @@ import icons { Icon }
 import extra/sortable { Sortable }
 import widgets/dialog
 import ../../src/meetings { Agenda, Talk }
-import ../../src/parts { Contents }
+import ../../src/parts { ShownBeforeRemoving }
 import ../../src/people { Person }
 import ../../src/questions { Written }
 import ./layout { Named }
@@ -68,7 +68,7 @@ fn move_before(edit talks: List<Talk>, id: Str, before: Text?) {
 view PartRow(agenda: Agenda, talk: Talk, people: List<Person>, questions: List<Written>) {
   live title = talk.part.outline.title
   live written = questions.filter(it => it.part_id == talk.part.id)
-  live decision = calls.deciding_on(Contents { part: talk.part, written: @written })
+  live decision = calls.deciding_on(ShownBeforeRemoving { part: talk.part, written: @written })
   var is_editing = false
 
   <div class="part">

@@ -6,7 +6,7 @@ import widgets/dialog
 import ../../share/stage { Stage }
 import ../../src/attendance { Attendee }
 import ../../src/meetings { Agenda }
-import ../../src/planning { Asked, Final }
+import ../../src/planning { ShownBeforeOpening, ShownBeforeClosing }
 import ./talks { RunningOrder }
 
 pub view StageSteps(stage: Stage) {
@@ -102,11 +102,11 @@ view CheckedQuestion(
   on.close,
 ) {
   // These are declared here, so that only a change since the question opened stops the head.
-  live opening = calls.deciding_on(Asked {
+  live opening = calls.deciding_on(ShownBeforeOpening {
     versions: agenda.talks.flat_map(talk => talk.questions).map(it => (it.id, it.version)).sorted(),
   })
 
-  live closing = calls.deciding_on(Final {
+  live closing = calls.deciding_on(ShownBeforeClosing {
     parts: agenda.talks.map(talk => talk.part),
     missed: Map.of(absent, it => (it.id, it.missed)),
   })
@@ -139,7 +139,7 @@ view CheckedQuestion(
   </dialog.AlertDialog>
 }
 
-fn open(meeting_id: Text, seen: calls.Seen<Asked>) {
+fn open(meeting_id: Text, seen: calls.Seen<ShownBeforeOpening>) {
   await Server.planning.open(meeting_id, seen) catch refusal {
     if refusal.code != "changed_elsewhere" { fail refusal }
     fail calls.invalid(
