@@ -6,8 +6,9 @@ import server/private_rows { Private }
 import ../share/question { Key, Question }
 import ./access
 import ./figures
-import ./meeting { Meeting, Outline, Part, Reader }
+import ./meeting { Outline, Part }
 import ./roles { Role }
+import ./sitting_out
 import ./state { State }
 
 // Adds a copy of the talk as the last part of the meeting `to_id`.
@@ -56,8 +57,7 @@ export mutation carry_over(
   }
 
   target.parts.push(Part { id: part_id, outline })
-
-  add_readers(source, part_id, edit target)
+  sitting_out.add_readers(source, part_id, edit target)
 
   var key = access.key(db, head, to_id)
   copy_questions(
@@ -69,21 +69,6 @@ export mutation carry_over(
   )
   db.meetings.put(to_id, target)
   db.keys.put(to_id, Private(to_id, key))
-}
-
-// Whoever could read the original's key knows the copy's. Any who were noted for an earlier copy,
-// since removed, are replaced.
-fn add_readers(source: Meeting, part_id: Str, edit target: Meeting) {
-  claim has_readers(source, part_id, old target, target)
-  claim identical(target, Meeting {
-    ..old target,
-    sitting_out: target.sitting_out,
-    readers: target.readers,
-  })
-
-  theirs = source.readers.filter(it => it.part_id == part_id)
-  target.readers = target.readers.filter(it => it.part_id != part_id) + theirs
-  target.sitting_out += theirs.map(it => it.user_id).filter(id => not target.sitting_out.has(id))
 }
 
 // Each copy gets a new id, since a sheet keeps its answers to an earlier copy that was removed.
@@ -172,7 +157,7 @@ spec fn has_copy(
   later.details == earlier.details
     and later.stage == earlier.stage
     and later.parts == earlier.parts + [Part { id: part_id, outline, is_given: true }]
-    and has_readers(source, part_id, earlier, later)
+    and sitting_out.has_readers(source, part_id, earlier, later)
     and ends_with_copies(
       earlier.questions,
       was.saved_key(to_id),
@@ -181,23 +166,6 @@ spec fn has_copy(
       figures.asked_on(source, part),
       was.saved_key(from_id),
     )
-}
-
-// Just those who could read this talk's key are added to the ones who sit out. The copy has the
-// same readers, and the meeting's other talks keep theirs.
-spec fn has_readers(source: Meeting, part_id: Text, earlier: Meeting, later: Meeting) -> Bool {
-  (every user_id: Text {
-    later.sitting_out.has(user_id)
-      == (earlier.sitting_out.has(user_id) or source.readers.has(Reader { part_id, user_id }))
-  })
-    and every reader: Reader {
-      later.readers.has(reader)
-        == if reader.part_id == part_id {
-          source.readers.has(reader)
-        } else {
-          earlier.readers.has(reader)
-        }
-    }
 }
 
 // The earlier questions stay, with their solutions. The copies follow in order, each with its

@@ -6,8 +6,8 @@ import ../share/question { Solution }
 import ../share/stage { Stage }
 import ./answers
 import ./helpers {
-  Lab, TestMeeting, entry_of, id_of, invited, outline_of, scores, seen_before_deleting,
-  seen_before_removing, sent_to, signed_in, unmarked,
+  Lab, TestMeeting, entry_of, first_round_roster, id_of, invited, outline_of, scores,
+  seen_before_deleting, seen_before_removing, sent_to, signed_in, unmarked,
 }
 import ./history
 import ./main { play }
@@ -17,7 +17,6 @@ import ./people
 import ./planning
 import ./questions { Entry }
 import ./results
-import ./roster
 
 with scenarios, test_tabs
 
@@ -121,20 +120,15 @@ test "a meeting in its first round asks the copy's questions too, and keeps its 
     var pinning = lab.add_draft("Pinning"), di = signed_in("di")
     pinning.move_on_to(:first_round)
     for student in [copy lab.bo, copy di] { pinning.answer(student, :first, "2") }
-    expect progress(pinning) == ["ann 0 of 1", "bo 1 of 1", "cy 0 of 0", "di 1 of 1"]
+    expect first_round_roster(pinning) == ["ann 0 of 1", "bo 1 of 1", "cy 0 of 0", "di 1 of 1"]
 
     vortices.carry_over("Method", edit pinning)
-    expect progress(pinning) == ["ann 0 of 2", "bo 1 of 1", "cy 0 of 1", "di 1 of 2"]
+    expect first_round_roster(pinning) == ["ann 0 of 2", "bo 1 of 1", "cy 0 of 1", "di 1 of 2"]
     for student in [copy lab.bo, copy di] {
       picks = student.send(Server.answers.mine(pinning.id)).first.by_question
       expect picks.size == 1 and picks.get(pinning.question_ids[0]) == :choice(2)
     }
   })
-}
-
-fn progress(meeting: TestMeeting) -> List<Text> {
-  rows = meeting.head.send(Server.roster.progress(meeting.id))
-  rows.map(row => "{row.name} {row.first} of {row.asked_first}").sorted()
 }
 
 test "a copy has the key as it is now, with no marks or corrections, and is edited apart" {
@@ -220,88 +214,8 @@ test "answers to a copy that was removed don't come back with the next" {
     lab.head.send(Server.parts.remove(pinning.id, seen_before_removing(lab.head, pinning.id, 1)))
     expect talks(pinning) == samples_only
     vortices.carry_over("Method", edit pinning)
-    expect talks(pinning) == with_method and progress(pinning)[0] == "ann 1 of 2"
+    expect talks(pinning) == with_method and first_round_roster(pinning)[0] == "ann 1 of 2"
   })
-}
-
-test "a former head who could read a talk's key sits out the meeting that it's carried to" {
-  play(() => {
-    ((ed, ed_id), (flo, flo_id)) = (invited("ed", :head), invited("flo", :head))
-    signed_in("head").send(Server.people.set_role(flo_id, :student))  // before Vortices is written
-    lab = Lab()
-    vortices = add_vortices_without_method(lab, each(Stage.second_round, Stage.closed))
-    lab.head.send(Server.people.set_role(ed_id, :student))
-    vortices.move_on_to(:closed)
-    own_results = ed.send(Server.results.mine(vortices.id))
-
-    var pinning = lab.add_draft("Pinning")
-    pinning.move_on_to(:first_round)
-    pinning.answer(ed, :first, "1")
-    vortices.carry_over("Method", edit pinning)
-    expect pinning.answer(ed, :first, "-1") fails e and e.kind is :forbidden
-    expect pinning.answer(flo, :first, "11") succeeds
-    expect ed.send(Server.answers.mine(pinning.id)).first.by_question.size == 1
-    expect ed.send(Server.results.mine(vortices.id)) == own_results
-    expect scores(vortices).starts_with("Theory 33 of 6, room 33 of 6")
-  })
-}
-
-test "a former head who left before a talk was written doesn't sit out where it's carried" {
-  play(() => {
-    (ed, ed_id) = invited("ed", :head)
-    lab = Lab()
-    var vortices = lab.add_meeting("Vortices")
-    lab.head.send(Server.people.set_role(ed_id, :student))
-    vortices.add_part("Method", lab.bo_id, [q3()])
-    close_without(vortices, ["Method"])
-
-    var pinning = lab.add_draft("Pinning")
-    pinning.move_on_to(:first_round)
-    for student in [copy ed, copy lab.ann] { pinning.answer(student, :first, "2") }
-    vortices.carry_over("Method", edit pinning)
-    expect progress(pinning).has("ed 1 of 2")
-    pinning.answer(ed, :first, "-1")
-    pinning.move_on_to(:second_round)
-    pinning.answer(ed, :second, "3")
-    pinning.answer(lab.ann, :second, "2")
-    pinning.move_on_to(:closed)
-    cys = lab.cy.send(Server.results.mine(pinning.id)).presented[0].tally
-    expect cys.score() == 50 and cys.total() == 2
-  })
-}
-
-fn close_without(meeting: TestMeeting, titles: [Str]) {
-  meeting.move_on_to(:talks)
-  for title in titles { meeting.set_given(title, false) }
-  meeting.move_on_to(:closed)
-}
-
-test "sitting out follows the talk whose key was read, and not the others at its meeting" {
-  play(() => {
-    ((ed, ed_id), lab, is_restarted) = (invited("ed", :head), Lab(), each(false, true))
-    vortices = add_vortices_without_method(lab)
-    lab.head.send(Server.people.set_role(ed_id, :student))
-    var pinning = lab.add_draft("Pinning")
-    var flux = lab.add_draft("Flux"), creep = lab.add_draft("Creep")
-
-    carry_and_publish(vortices, "Method", edit pinning, is_restarted)
-    expect pinning.answer(ed, :first, "?") fails e and e.kind is :forbidden
-    close_without(pinning, ["Samples", "Method"])
-    carry_and_publish(pinning, "Samples", edit flux, is_restarted)
-    expect flux.answer(ed, :first, "?") succeeds
-    carry_and_publish(pinning, "Method", edit creep, is_restarted)
-    expect creep.answer(ed, :first, "?") fails e and e.kind is :forbidden
-  })
-}
-
-fn carry_and_publish(from: TestMeeting, title: Str, edit to: TestMeeting, is_restarted: Bool) {
-  if is_restarted {
-    kill()
-    start([])
-  }
-
-  from.carry_over(title, edit to)
-  to.move_on_to(:first_round)
 }
 
 test "a copy arrives whole or not at all, even if the server crashes or its disk fails" {

@@ -26,6 +26,7 @@ import ./questions { Entry }
 import ./reset
 import ./results
 import ./roles { Role }
+import ./roster
 import ./sheet { Pick }
 import ./strikes
 
@@ -301,6 +302,12 @@ pub fn scores(meeting: TestMeeting) -> Text {
 fn score_text(name: Str, tally: Tally) -> Text {
   points = tally.score() else return "{name} none"
   "{name} {points} of {tally.total()}"
+}
+
+// Each student on the roster, with how many of the first round's questions they've answered.
+pub fn first_round_roster(meeting: TestMeeting) -> List<Text> {
+  rows = meeting.head.send(Server.roster.progress(meeting.id))
+  rows.map(row => "{row.name} {row.first} of {row.asked_first}").sorted()
 }
 
 // This student's pick on each question, in order.

@@ -6,6 +6,7 @@ import server/store
 import ../share/question { Question }
 import ../share/stage { Round, Stage }
 import ./figures
+import ./sitting_out { Reader }
 
 // A form shows the message that follows each `where`.
 pub type Title = Text
@@ -33,18 +34,16 @@ pub data Outline { title: Title, pages: Line, presenter_id: Text? }
 // another meeting has the same id.
 pub data Part { key id: Text, outline: Outline, is_given: Bool = true }
 
-// A former head who could read a talk's key: it had a question, at some meeting, when they were
-// last made a student. They sit out any meeting that it's carried to.
-pub data Reader { part_id: Text, user_id: Text }
-
 // The parts are in the order of the talks.
 pub data Meeting {
   details: Details,
   stage: Stage = :draft,
   parts: List<Part> = [],
   questions: List<Question> = [],
+
+  // sitting_out.stet keeps these two.
   sitting_out: List<Text> = [],  // the ids of students who could read the key as heads
-  readers: List<Reader> = [],    // kept up for as long as `has_secret_key`
+  readers: List<Reader> = [],
 }
 
 // Earlier releases didn't save when someone was made a student, and took whoever sat out a meeting
@@ -140,11 +139,6 @@ pub fn Meeting.given_parts(self) -> List<Part> {
   claim identical(result, figures.given(self))
 
   @parts.filter(part => part.is_given)
-}
-
-// Whether any of its questions may yet be asked, here or in a copy that's carried over.
-pub fn Meeting.has_secret_key(self) -> Bool {
-  @stage is not :closed or @parts.any(part => not part.is_given)
 }
 
 pub fn Meeting.questions_on(self, part: Part) -> List<Question> {

@@ -12,9 +12,9 @@ import ./access
 import ./account
 import ./account { UserName }
 import ./account_mail
-import ./meeting { Meeting, Reader }
 import ./roles
 import ./roles { Role }
+import ./sitting_out
 import ./state { database, State }
 
 // If the role went to whoever joined first, a stranger could take over a new server. If no head
@@ -107,84 +107,15 @@ pub fn give_role(staff: Staff, edit db: State, edit tx: Tx, id: Str, role: Role)
   spec was_head = (old tx).members.get(id) is some(member) and member.role >= Role.head.rank()
   claim if succeeds and (old db).is_valid() { db.is_valid() }
   claim if was_head and role is :student {
-    every meeting_id: Text { notes_former_head(old db, db, id, meeting_id) }
+    every meeting_id: Text { sitting_out.notes_former_head(old db, db, id, meeting_id) }
   }
 
   if role is :student {
     if tx.members.get(id) is some(member) and roles.with_rank(member.role) is :student { return }
-    note_former_head(edit db, id)
+    sitting_out.note_former_head(edit db, id)
   }
 
   members.set_role(edit tx, id, role.rank(), members.as_staff(staff), database)
-}
-
-// They may have read the keys of the meetings that haven't closed, so their answers would say
-// nothing about the talks. The same goes for any talk that has a question by now, if it's later
-// carried over.
-fn note_former_head(edit db: State, user_id: Str) {
-  spec was = old db
-  claim every id: Text { notes_former_head(was, db, user_id, id) }
-  claim identical(db, State { ..was, meetings: db.meetings })
-  claim if was.is_valid() { db.is_valid() }
-
-  ids = db.meetings.keys_in(:all)
-  written = talks_with_questions(db)
-  for done, id in ids {
-    invariant every other: Text {
-      if ids[done..].has(other) {
-        identical(db.meetings.row(other), was.meetings.row(other))
-      } else {
-        notes_former_head(was, db, user_id, other)
-      }
-    }
-
-    invariant if was.is_valid() { db.is_valid() }
-
-    var saved = db.meetings.get(id) else continue
-    if not saved.has_secret_key() { continue }
-    if saved.stage is not :closed and not saved.sitting_out.has(user_id) {
-      saved.sitting_out.push(user_id)
-    }
-
-    saved.readers = saved.readers.filter(it => it.user_id != user_id)
-      + saved.parts
-        .filter(part => written.has(part.id))
-        .map(part => Reader { part_id: part.id, user_id })
-    db.meetings.put(id, saved)
-  }
-}
-
-fn talks_with_questions(db: State) -> List<Text> {
-  claim every part_id: Text { result.has(part_id) == has_question(db, part_id) }
-
-  db.meetings.all().values().flat_map(saved => saved.questions.map(question => question.part_id))
-}
-
-// ## What making a head a student has to do
-
-// They sit the meeting out unless it has closed. Of its talks that may yet be carried over, they're
-// a reader of just those that have a question. Nothing changes for anyone else.
-spec fn notes_former_head(was: State, db: State, user_id: Text, meeting_id: Str) -> Bool {
-  earlier = was.meetings.row(meeting_id) else return db.meetings.row(meeting_id) is none
-  later = db.meetings.row(meeting_id) else return false
-  identical(later, Meeting { ..earlier, sitting_out: later.sitting_out, readers: later.readers })
-    and (every id: Text {
-      later.sitting_out.has(id)
-        == (earlier.sitting_out.has(id) or (id == user_id and earlier.stage is not :closed))
-    })
-    and (every part in earlier.parts {
-      (earlier.stage is :closed and part.is_given)
-        or later.readers.has(Reader { part_id: part.id, user_id }) == has_question(was, part.id)
-    })
-    and every reader: Reader {
-      reader.user_id == user_id or later.readers.has(reader) == earlier.readers.has(reader)
-    }
-}
-
-spec fn has_question(db: State, part_id: Str) -> Bool {
-  any id: Text {
-    db.meetings.row(id) is some(saved) and saved.questions.any(it => it.part_id == part_id)
-  }
 }
 
 // For someone who has left. They're signed out and can't sign in, and their rows stay.

@@ -1,221 +1,171 @@
-// Plays generated histories of meetings and talks, in which a head is made a student after every
-// step, and compares who sits out each meeting with a plain model of NOTES.md.
-import calls { Seen }
-import server/scenarios { TestClient, kill, start }
-import ./carrying
+// Scenes of who sits out. sitting_out_model.tests plays generated histories, and meeting.tests has
+// the upgrade of an earlier release's meetings.
+import test_tabs
+import server/scenarios { kill, start }
+import ../share/stage { Stage }
+import ./answers
 import ./helpers {
-  details_of, entry_of, id_of, invited, outline_of, seen_before_deleting, seen_before_removing,
-  signed_in,
+  Lab, TestMeeting, entry_of, first_round_roster, invited, scores, signed_in, table_rows,
+  tally_card,
 }
 import ./main { play }
-import ./parts
 import ./people
-import ./planning
-import ./questions
+import ./results
+import ./roles { Role }
 import ./roster
-import ./state
 
-with scenarios
+with scenarios, test_tabs
 
-// This picks one of the meetings, talks or people that a step can apply to, counting round.
-type Index = Int where 0 <= it <= 5
+// ## Being made a student
 
-type Step =
-  | plan
-  | add_talk(meeting: Index)
-  | write(talk: Index)
-  | erase(talk: Index)  // all of its questions
-  | remove_talk(talk: Index)
-  | open(meeting: Index)  // and give none of its talks
-  | close(meeting: Index)
-  | carry(talk: Index, meeting: Index)
-  | promote_and_demote(person: Index)
-  | restart
-
-type Steps = List<Step> where it.size <= 12
-
-data Held { id: Text, is_open: Bool = false, is_closed: Bool = false, out: List<Text> = [] }
-
-// A talk at one meeting, which is given by its place in `World.meetings`.
-data Talk { meeting: Int, id: Text, has_question: Bool = false }
-
-// `knows` has the talks that had a question when they were last made a student.
-data Former { id: Text, knows: List<Text> = [] }
-
-data World {
-  head: TestClient,
-  presenter_id: Text,
-  meetings: List<Held> = [],
-  talks: List<Talk> = [],
-  people: List<Former> = [],
-}
-
-fn choose(options: [Int], index: Int) -> Int? {
-  if options.is_empty() { none } else { options[index % options.size] }
-}
-
-fn World.meetings_where(self, test: fn(Held) -> Bool) -> List<Int> {
-  List.filled_by(@meetings.size, i => Int(i)).filter(i => test(@meetings[i]))
-}
-
-fn World.talks_where(self, is_open: Bool) -> List<Int> {
-  List
-    .filled_by(@talks.size, i => Int(i))
-    .filter(i => @meetings[@talks[i].meeting].is_open == is_open)
-}
-
-fn World.plan(edit self) -> Int {
-  @meetings.push(Held { id: @head.send(Server.planning.add(details_of("Vortices"))) })
-  @meetings.size - 1
-}
-
-fn World.unopened(edit self, index: Int) -> Int {
-  choose(@meetings_where(it => not it.is_open), index) else @plan()
-}
-
-fn World.add_talk(edit self, meeting: Int) {
-  id = @head.send(Server.parts.add(@meetings[meeting].id, outline_of("Talk", @presenter_id)))
-  @talks.push(Talk { meeting, id })
-}
-
-fn World.write(edit self, at: Int) {
-  talk = @talks[at]
-  _ = @head.send(Server.questions.add(@meetings[talk.meeting].id, talk.id, entry_of("Why?", 1)))
-  @talks[at].has_question = true
-}
-
-fn World.open(edit self, meeting: Int) {
-  if not @talks.any(talk => talk.meeting == meeting) { @add_talk(meeting) }
-  for at, talk in copy @talks {
-    if talk.meeting == meeting and not talk.has_question { @write(at) }
-  }
-
-  id = copy @meetings[meeting].id
-  @head.send(Server.planning.move_to(id, :first_round))
-  @head.send(Server.planning.move_to(id, :talks))
-  for talk in @talks.filter(it => it.meeting == meeting) {
-    @head.send(Server.parts.set_given(id, talk.id, false))
-  }
-
-  @meetings[meeting].is_open = true
-}
-
-fn World.carry(edit self, talk: Talk, to: Int) {
-  @head.send(Server.carrying.carry_over(@meetings[talk.meeting].id, talk.id, @meetings[to].id))
-  @talks.push(Talk { ..talk, meeting: to })
-  @meetings[to].out += @people.filter(it => it.knows.has(talk.id)).map(it => it.id)
-}
-
-fn World.demote(edit self, person: Int) {
-  id = copy @people[person].id
-  @head.send(Server.people.set_role(id, :student))
-  @people[person].knows = @talks.filter(talk => talk.has_question).map(talk => talk.id)
-  for edit held in @meetings {
-    if not held.is_closed { held.out.push(id) }
-  }
-}
-
-fn World.add_former_head(edit self) {
-  name: state.UserName = "head{@people.size}"
-  @head.send(Server.people.invite(name, "{name}@example.com", :head))
-  @people.push(Former { id: id_of(@head, name) })
-  @demote(@people.size - 1)
-}
-
-fn World.take_step(edit self, step: Step) {
-  match step {
-    :plan => _ = @plan()
-    :add_talk(index) => @add_talk(@unopened(index))
-    :write(index) => @write(choose(@talks_where(false), index) else return)
-    :erase(index) => {
-      at = choose(@talks_where(false), index) else return
-      id = copy @meetings[@talks[at].meeting].id
-      for written in @head.send(Server.questions.list(id)) {
-        if written.part_id == @talks[at].id {
-          @head.send(Server.questions.remove(id, Seen.of(written)))
-        }
-      }
-
-      @talks[at].has_question = false
-    }
-    :remove_talk(index) => {
-      at = choose(@talks_where(false), index) else return
-      talk = @talks.remove(at)
-      (id, place) =
-        (@meetings[talk.meeting].id, @talks[..at].count(it => it.meeting == talk.meeting))
-      @head.send(Server.parts.remove(id, seen_before_removing(@head, id, place)))
-    }
-    :open(index) => @open(@unopened(index))
-    :close(index) => {
-      at = choose(@meetings_where(it => it.is_open and not it.is_closed), index) else return
-      @head.send(Server.planning.move_to(@meetings[at].id, :second_round))
-      @head.send(Server.planning.move_to(@meetings[at].id, :closed))
-      @meetings[at].is_closed = true
-    }
-    :carry(index, to) => {
-      due = @talks_where(false).map(at => @talks[at].id)
-      at = choose(@talks_where(true).filter(it => not due.has(@talks[it].id)), index) else return
-      talk = copy @talks[at]
-      @carry(talk, @unopened(to))
-    }
-    :promote_and_demote(index) => {
-      person = index % @people.size
-      @head.send(Server.people.set_role(@people[person].id, :head))
-      @demote(person)
-    }
-    :restart => {
-      kill()
-      start([])
-    }
-  }
-}
-
-// The roster has the students who may answer.
-fn World.compare(self) {
-  for held in @meetings.filter(it => not it.is_closed) {
-    listed = @head.send(Server.roster.progress(held.id)).map(row => row.id)
-    expect @people.map(it => listed.has(it.id)) == @people.map(it => not held.out.has(it.id))
-  }
-}
-
-// At the end, each talk is carried from each meeting that has it to a new one, which shows who the
-// server thinks has read its key.
-fn play_history(steps: [Step]) {
+test "a student who has been a head sits out the meeting whose key they could read" {
   play(() => {
-    var world = World { head: signed_in("head"), presenter_id: invited("ann").1 }
-    world.add_former_head()
-    for step in steps {
-      world.take_step(step)
-      world.add_former_head()
-    }
+    lab = Lab()
+    vortices = lab.add_vortices(:first_round)
+    vortices.answer(lab.cy, :first, "???")
+    lab.head.send(Server.people.set_role(lab.cy_id, :head))
+    expect lab.head.send(Server.people.invite("cy", "cy@example.com", :student)) fails _
+    lab.head.send(Server.people.set_role(lab.cy_id, :student))
+    lab.head.send(Server.people.set_role(lab.ann_id, :student))  // She already is one.
 
-    for at in world.meetings_where(it => not it.is_open) { world.open(at) }
-    world.compare()
-    for talk in world.talks {
-      var later = copy world
-      to = later.plan()
-      later.carry(talk, to)
-      later.compare()
-      world.head.send(
-        Server.planning.delete(seen_before_deleting(world.head, later.meetings[to].id))
-      )
-    }
+    vortices.move_on_to(:second_round)
+    vortices.answer(lab.ann, :second, "123")
+    expect vortices.answer(lab.cy, :second, "123") fails e and e.kind is :forbidden
+    expect lab.cy.open_tab(vortices.address).screen().contains("so you're sitting it out.")
+    expect lab.cy.open_tab("/").is_visible("You have nothing to answer for now")
+    expect lab.head.send(Server.roster.progress(vortices.id)).map(row => row.name).sorted()
+      == ["ann", "bo"]
   })
 }
 
-// The steps alone would seldom get as far as a talk that can be carried.
-test "just those sit out whom a plain model says" (is_begun: Bool, steps: Steps) {
-  set_time_limit(2m)
-  start: List<Step> = if is_begun { [:add_talk(0), :open(0), :carry(0, 0)] } else { [] }
-  play_history(start + steps)
+test "a presenter who sits out still has their talk scored" {
+  play(() => {
+    lab = Lab()
+    vortices = lab.add_vortices(:first_round)
+    for role in [Role.head, Role.student] {
+      lab.head.send(Server.people.set_role(lab.ann_id, role))
+    }
+
+    expect lab.ann.open_tab(vortices.address)
+      .is_visible("You could read this meeting's key as a head, so you're sitting it out.")
+    expect table_rows(lab.head.open_tab(vortices.address)) == ["bo | 0 of 2", "cy | 0 of 3"]
+
+    vortices.answer(lab.bo, :first, "2")
+    vortices.answer(lab.cy, :first, "1")
+    vortices.move_on_to(:second_round)
+    for student in [copy lab.bo, copy lab.cy] { vortices.answer(student, :second, "1") }
+    vortices.move_on_to(:closed)
+    tab = lab.ann.open_tab(vortices.address)
+    expect tally_card(tab) == "+50, 1 of 2 right, 2 of 2 right, 1, 0, 1, 0"
+    tab.click("As a listener")
+    expect tab.screen().contains("None of your answers count") and tally_card(tab) == ""
+  })
 }
 
-test "a talk counts as read if it had a question at any meeting, even if that's gone since" {
-  play_history([:add_talk(0), :write(0), :erase(0), :open(0), :close(0), :carry(0, 0), :erase(0)])
+test "a former head sits out a draft too, but not a meeting that's written later" {
+  play(() => {
+    (lab, (di, di_id)) = (Lab(), invited("di", :head))
+    vortices = lab.add_vortices(:draft)
+    lab.head.send(Server.people.set_role(di_id, :student))
+    vortices.move_on_to(:first_round)
+    expect vortices.answer(di, :first, "123") fails e and e.kind is :forbidden
+    lab.add_answered_pinning().answer(di, :second, "11")
+  })
 }
 
-test "what counts is the last time that someone was made a student" {
-  play_history([
-    :add_talk(0), :write(0), :erase(0), :promote_and_demote(2), :write(0), :promote_and_demote(0),
-  ])
+test "an invited head who is invited again as a student sits out too" {
+  play(() => {
+    lab = Lab()
+    vortices = lab.add_vortices(:first_round)
+    lab.head.send(Server.people.invite("di", "di@example.com", :head))
+    lab.head.send(Server.people.invite("ed", "ed@example.com", :student))
+    expect vortices.answer(invited("di").0, :first, "123") fails e and e.kind is :forbidden
+    expect vortices.answer(invited("ed").0, :first, "123") succeeds
+  })
+}
+
+// ## A talk that's carried over
+
+test "a former head who could read a talk's key sits out the meeting that it's carried to" {
+  play(() => {
+    ((ed, ed_id), (flo, flo_id)) = (invited("ed", :head), invited("flo", :head))
+    signed_in("head").send(Server.people.set_role(flo_id, :student))  // before Vortices is written
+    lab = Lab()
+    vortices = lab.add_answered_vortices()
+    vortices.set_given("Method", false)
+    vortices.move_on_to(each(Stage.second_round, Stage.closed))
+    lab.head.send(Server.people.set_role(ed_id, :student))
+    vortices.move_on_to(:closed)
+    own_results = ed.send(Server.results.mine(vortices.id))
+
+    var pinning = lab.add_draft("Pinning")
+    pinning.move_on_to(:first_round)
+    pinning.answer(ed, :first, "1")
+    vortices.carry_over("Method", edit pinning)
+    expect pinning.answer(ed, :first, "-1") fails e and e.kind is :forbidden
+    expect pinning.answer(flo, :first, "11") succeeds
+    expect ed.send(Server.answers.mine(pinning.id)).first.by_question.size == 1
+    expect ed.send(Server.results.mine(vortices.id)) == own_results
+    expect scores(vortices).starts_with("Theory 33 of 6, room 33 of 6")
+  })
+}
+
+test "a former head who left before a talk was written doesn't sit out where it's carried" {
+  play(() => {
+    (ed, ed_id) = invited("ed", :head)
+    lab = Lab()
+    var vortices = lab.add_meeting("Vortices")
+    lab.head.send(Server.people.set_role(ed_id, :student))
+    vortices.add_part("Method", lab.bo_id, [entry_of("Q3", 1)])
+    close_without(vortices, ["Method"])
+
+    var pinning = lab.add_draft("Pinning")
+    pinning.move_on_to(:first_round)
+    for student in [copy ed, copy lab.ann] { pinning.answer(student, :first, "2") }
+    vortices.carry_over("Method", edit pinning)
+    expect first_round_roster(pinning).has("ed 1 of 2")
+    pinning.answer(ed, :first, "-1")
+    pinning.move_on_to(:second_round)
+    pinning.answer(ed, :second, "3")
+    pinning.answer(lab.ann, :second, "2")
+    pinning.move_on_to(:closed)
+    cys = lab.cy.send(Server.results.mine(pinning.id)).presented[0].tally
+    expect cys.score() == 50 and cys.total() == 2
+  })
+}
+
+test "sitting out follows the talk whose key was read, and not the others at its meeting" {
+  play(() => {
+    ((ed, ed_id), lab, is_restarted) = (invited("ed", :head), Lab(), each(false, true))
+    vortices = lab.add_answered_vortices()
+    vortices.set_given("Method", false)
+    vortices.move_on_to(:closed)
+    lab.head.send(Server.people.set_role(ed_id, :student))
+    var pinning = lab.add_draft("Pinning")
+    var flux = lab.add_draft("Flux"), creep = lab.add_draft("Creep")
+
+    carry_and_publish(vortices, "Method", edit pinning, is_restarted)
+    expect pinning.answer(ed, :first, "?") fails e and e.kind is :forbidden
+    close_without(pinning, ["Samples", "Method"])
+    carry_and_publish(pinning, "Samples", edit flux, is_restarted)
+    expect flux.answer(ed, :first, "?") succeeds
+    carry_and_publish(pinning, "Method", edit creep, is_restarted)
+    expect creep.answer(ed, :first, "?") fails e and e.kind is :forbidden
+  })
+}
+
+fn carry_and_publish(from: TestMeeting, title: Str, edit to: TestMeeting, is_restarted: Bool) {
+  if is_restarted {
+    kill()
+    start([])
+  }
+
+  from.carry_over(title, edit to)
+  to.move_on_to(:first_round)
+}
+
+fn close_without(meeting: TestMeeting, titles: [Str]) {
+  meeting.move_on_to(:talks)
+  for title in titles { meeting.set_given(title, false) }
+  meeting.move_on_to(:closed)
 }
