@@ -43,15 +43,28 @@ fn state_at(stage: Stage) -> State {
   db
 }
 
-// Returns the rule that stops `user_id` from making this edit while the meeting "m" is at `stage`,
-// or none if they may. The head's id is "head".
-fn refusal(user_id: Str, stage: Stage = :draft, make_edit: fn(edit State)) -> Text? {
-  before = state_at(stage)
+// A change by this user. The head's id is "head", and anyone else is a student.
+fn tx_of(user_id: Str) -> saved_state.Tx {
   role = if user_id == "head" { Role.head } else { Role.student }
-  var after = copy before, tx = saved_state.fake_tx(user_id, Moment.epoch(), role.rank())
+  saved_state.fake_tx(user_id, Moment.epoch(), role.rank())
+}
+
+// Adds a student's account, and returns its id.
+fn add_member(edit tx: saved_state.Tx) -> Text {
+  copy members.add_account(edit tx, "ed@example.com", members.no_password(), database).id
+}
+
+// Returns the rule that refuses this edit of `before`, or none if it's allowed.
+fn refusal_in(before: State, take tx: saved_state.Tx, make_edit: fn(edit State)) -> Text? {
+  var after = copy before
   make_edit(edit after)
   saved_state.run_rules(before, after, edit tx)
   tx.broken_rule.map(rule => Text(rule.text()))
+}
+
+// The same, for an edit by `user_id` while the meeting "m" is at `stage`.
+fn refusal(user_id: Str, stage: Stage = :draft, make_edit: fn(edit State)) -> Text? {
+  refusal_in(state_at(stage), tx_of(user_id), make_edit)
 }
 
 // The same, for a head who replaces the meeting.
@@ -62,6 +75,8 @@ fn refusal_to_save(stage: Stage, changed: Meeting) -> Text? {
 fn unless(is_allowed: Bool, rule: Str) -> Text? {
   if is_allowed { none } else { rule }
 }
+
+// ## Names
 
 test "only a head can set someone else's name" {
   user_id = each("ann", "head", "bo")
@@ -84,12 +99,10 @@ test "nobody takes a name that someone else has" {
 
 test "a head may only take someone's name as they're added" {
   is_new = each(false, true)
-  var before = state_at(:draft), tx = saved_state.fake_tx("head", Moment.epoch(), Role.head.rank())
+  var before = state_at(:draft)
   if not is_new { before.names.insert("head", "Prof. Onnes") }
-  var after = copy before
-  after.names.put("head", "Cy Wu")
-  saved_state.run_rules(before, after, edit tx)
-  expect tx.broken_rule.map(rule => Text(rule.text())) == unless(is_new, naming_rule)
+  expect refusal_in(before, tx_of("head"), db => db.names.put("head", "Cy Wu"))
+    == unless(is_new, naming_rule)
 }
 
 // ## Meetings
@@ -170,8 +183,8 @@ test "a meeting only moves on with every part ready" {
 
 test "no presenter is disabled or a head at publishing or opening" {
   (at, standing) = (each(0..4), each("student", "disabled", "head"))
-  var tx = saved_state.fake_tx("head", Moment.epoch(), Role.head.rank())
-  id = copy members.add_account(edit tx, "ed@example.com", members.no_password(), database).id
+  var tx = tx_of("head")
+  id = add_member(edit tx)
   match standing {
     "disabled" => members.disable(edit tx, id, members.allowed_by_app(), database)
     "head" => members.set_role(edit tx, id, Role.head.rank(), members.allowed_by_app(), database)
@@ -181,10 +194,8 @@ test "no presenter is disabled or a head at publishing or opening" {
   var before = state_at(Stage.all[at]), planned = meeting_at(Stage.all[at])
   planned.parts[1].outline.presenter_id = id
   before.meetings.put("m", planned)
-  var after = copy before
-  after.meetings.put("m", Meeting { ..planned, stage: Stage.all[at + 1] })
-  saved_state.run_rules(before, after, edit tx)
-  expect tx.broken_rule.map(rule => Text(rule.text())) == unless(
+  moved_on = Meeting { ..planned, stage: Stage.all[at + 1] }
+  expect refusal_in(before, tx, db => db.meetings.put("m", moved_on)) == unless(
     standing == "student" or planned.stage is :talks | :second_round,
     "no presenter is disabled or a head at publishing or opening",
   )
@@ -198,6 +209,8 @@ test "a reworded question gets a new version" {
   expect refusal_to_save(:first_round, reworded)
     == unless(version == 2, "a reworded question gets a new version")
 }
+
+// ## Keys
 
 const closing_rule = "what was right at closing is never forgotten"
 
@@ -216,12 +229,35 @@ test "a correction notes what was right at closing, and nothing is noted before 
 
 test "a second correction keeps what the first noted" {
   noted = each(none, some(1), some(2))
-  var before = state_at(:closed), tx = saved_state.fake_tx("head", Moment.epoch(), Role.head.rank())
+  var before = state_at(:closed)
   before.keys.put("m", corrected_key(2, 1))
-  var after = copy before
-  after.keys.put("m", corrected_key(3, noted))
-  saved_state.run_rules(before, after, edit tx)
-  expect tx.broken_rule.map(rule => Text(rule.text())) == unless(noted == 1, closing_rule)
+  expect refusal_in(before, tx_of("head"), db => db.keys.put("m", corrected_key(3, noted)))
+    == unless(noted == 1, closing_rule)
+}
+
+const striking_rule = "strikes begin at opening, and those at closing are never forgotten"
+
+// The key in which the second question may be struck, and `noted` is whether it was at closing.
+fn struck_key(is_struck: Bool, noted: Bool?) -> Private<Key> {
+  var key = key_in(key_of("m"))
+  if is_struck { key.struck["on p"] = "Ambiguous" }
+  if noted is some(was_struck) { key.struck_at_closing["on p"] = was_struck }
+  Private("m", key)
+}
+
+test "nothing is struck before opening, and a strike after closing notes that it's new" {
+  (stage, noted) = (Stage.all[each(0..5)], each(none, some(false), some(true)))
+  is_allowed = if stage is :closed { noted == false } else { stage.has_opened() and noted is none }
+  expect refusal("head", stage, db => db.keys.put("m", struck_key(true, noted)))
+    == unless(is_allowed, striking_rule)
+}
+
+test "restoring a question after closing keeps whether it was struck then" {
+  (earlier, noted) = (each(none, some(false)), each(none, some(false), some(true)))
+  var before = state_at(:closed)
+  before.keys.put("m", struck_key(true, earlier))
+  expect refusal_in(before, tx_of("head"), db => db.keys.put("m", struck_key(false, noted)))
+    == unless((noted == true) == (earlier is none), striking_rule)
 }
 
 // ## Marks
@@ -258,41 +294,11 @@ test "no presenter has missed their own talk at closing" {
   held.parts[1].is_given = is_given
   before.meetings.put("m", held)
   before.absences.put(("m", absent_id), absence_of(absent_id))
-  var after = copy before, tx = saved_state.fake_tx("head", Moment.epoch(), Role.head.rank())
-  after.meetings.put("m", Meeting { ..held, stage: Stage.all[at + 1] })
-  saved_state.run_rules(before, after, edit tx)
-  expect tx.broken_rule.map(rule => Text(rule.text())) == unless(
+  moved_on = Meeting { ..held, stage: Stage.all[at + 1] }
+  expect refusal_in(before, tx_of("head"), db => db.meetings.put("m", moved_on)) == unless(
     held.stage is :talks or not is_given or absent_id == "bo",
     "no presenter has missed their own talk at closing",
   )
-}
-
-const striking_rule = "strikes begin at opening, and those at closing are never forgotten"
-
-// The key in which the second question may be struck, and `noted` is whether it was at closing.
-fn struck_key(is_struck: Bool, noted: Bool?) -> Private<Key> {
-  var key = key_in(key_of("m"))
-  if is_struck { key.struck["on p"] = "Ambiguous" }
-  if noted is some(was_struck) { key.struck_at_closing["on p"] = was_struck }
-  Private("m", key)
-}
-
-test "nothing is struck before opening, and a strike after closing notes that it's new" {
-  (stage, noted) = (Stage.all[each(0..5)], each(none, some(false), some(true)))
-  is_allowed = if stage is :closed { noted == false } else { stage.has_opened() and noted is none }
-  expect refusal("head", stage, db => db.keys.put("m", struck_key(true, noted)))
-    == unless(is_allowed, striking_rule)
-}
-
-test "restoring a question after closing keeps whether it was struck then" {
-  (earlier, noted) = (each(none, some(false)), each(none, some(false), some(true)))
-  var before = state_at(:closed), tx = saved_state.fake_tx("head", Moment.epoch(), Role.head.rank())
-  before.keys.put("m", struck_key(true, earlier))
-  var after = copy before
-  after.keys.put("m", struck_key(false, noted))
-  saved_state.run_rules(before, after, edit tx)
-  expect tx.broken_rule.map(rule => Text(rule.text()))
-    == unless((noted == true) == (earlier is none), striking_rule)
 }
 
 // ## Answers
@@ -333,25 +339,22 @@ test "only a student answers, and only for themselves" {
 
 test "no answer is saved for someone who is a head by then" {
   (role, round) = (each(Role.student, Role.head), each(Round.first, Round.second))
-  var earlier = saved_state.fake_tx("head", Moment.epoch(), Role.head.rank())
-  id = copy members.add_account(edit earlier, "ed@example.com", members.no_password(), database).id
+  var earlier = tx_of("head")
+  id = add_member(edit earlier)
   if role is :head {
     members.set_role(edit earlier, id, role.rank(), members.allowed_by_app(), database)
   }
 
   // Their request began while they were a student.
-  var tx = saved_state.fake_tx(id, Moment.epoch(), Role.student.rank())
+  var tx = tx_of(id)
   tx.members = earlier.members
   before = state_at(if round is :first { :first_round } else { :second_round })
-  var after = copy before
-  match round {
-    :first => after.first_answers.put(("m", id), sheet_of(id))
-    :second => after.second_answers.put(("m", id), sheet_of(id))
-  }
+  rule = refusal_in(before, tx, db => match round {
+    :first => db.first_answers.put(("m", id), sheet_of(id))
+    :second => db.second_answers.put(("m", id), sheet_of(id))
+  })
 
-  saved_state.run_rules(before, after, edit tx)
-  expect tx.broken_rule.map(rule => Text(rule.text()))
-    == unless(role is :student, "no answer is saved for someone who is a head by then")
+  expect rule == unless(role is :student, "no answer is saved for someone who is a head by then")
 }
 
 // ## Sitting out
@@ -370,8 +373,8 @@ test "nobody stops sitting a meeting out" {
 
 test "a head who is made a student sits out the open meetings" {
   (stage, role, sits_out) = (Stage.all[each(0..5)], Role.all[each(0..2)], each(false, true))
-  var tx = saved_state.fake_tx("head", Moment.epoch(), Role.head.rank())
-  id = copy members.add_account(edit tx, "ed@example.com", members.no_password(), database).id
+  var tx = tx_of("head")
+  id = add_member(edit tx)
   members.set_role(edit tx, id, role.rank(), members.allowed_by_app(), database)
 
   // Sitting out the first meeting isn't enough.
@@ -381,8 +384,7 @@ test "a head who is made a student sits out the open meetings" {
     db.meetings.put("m", Meeting { ..meeting_at(stage), sitting_out: [id] })
   }
 
-  saved_state.run_rules(db, db, edit tx)
-  expect tx.broken_rule.map(rule => Text(rule.text())) == unless(
+  expect refusal_in(db, tx, _ => {}) == unless(
     role is :head or stage is :closed or sits_out,
     "a head who is made a student sits out the open meetings",
   )
