@@ -26,7 +26,7 @@ pub data Solution { choice_id: Int, explanation: Explanation }
 pub type Reason = Text
   where not it.is_blank() and it.char_count() <= 200, "Enter a reason of up to 200 characters."
 
-// How a result marks a question that's struck, or that was at closing.
+// How a result labels a question that's struck, or that was at closing.
 pub type Strike = struck(Reason) | struck_after_closing(Reason) | restored_after_closing
 
 // A meeting's key. Every map is by question id.

@@ -63,7 +63,7 @@ button.add:hover { background: var(--muted) }
 .welcome h1 { font-size: clamp(2.25rem, 5vw, 3.25rem); line-height: 1.05 }
 .welcome h1 + p { font-size: 1.2rem }
 .welcome ol { display: grid; gap: 0.4rem; color: var(--muted-foreground) }
-.welcome-mark { width: 3rem; height: 3rem; color: var(--primary-text) }
+.welcome-icon { width: 3rem; height: 3rem; color: var(--primary-text) }
 .sign-in { width: 100%; max-width: 24rem }
 .signed-out { visibility: hidden }
 .sign-in-again { width: 26rem; border: 0; background: none; box-shadow: none }

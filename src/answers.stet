@@ -51,7 +51,7 @@ fn picks_on(saved: Meeting, sheet: Sheet) -> Picks {
 
     if sheet.pick_for(question) is some(pick) {
       picks.by_question[question.id] = pick
-    } else if sheet.answers.has(question.id) {
+    } else if sheet.has_discarded(question) {
       picks.reworded.push(question.id)
     }
   }

@@ -32,7 +32,7 @@ const one_corrected =
 const was_a = "Corrected after closing At closing, the right answer was A, “One”."
 const was_c = "Corrected after closing At closing, the right answer was C, “Three”."
 
-// The notice at the top, and then each question's mark.
+// The notice at the top, and then each question's label.
 fn corrections_shown(tab: BrowserTab) -> List<Text> { tab.texts(css("main > .alert, .correction")) }
 
 test "everyone is told what was right at closing, until the key is changed back" {
@@ -67,8 +67,9 @@ test "everyone is told what was right at closing, until the key is changed back"
   })
 }
 
-// Closing saves nothing that it didn't before marks were kept, so this is an older meeting too.
-test "each corrected question has its own mark, which outlasts a restart" {
+// Closing saves nothing that it didn't before corrections were recorded, so this is an older
+// meeting too.
+test "each corrected question has its own label, which outlasts a restart" {
   play(() => {
     lab = Lab()
     vortices = lab.add_vortices(:closed)
@@ -86,7 +87,7 @@ test "each corrected question has its own mark, which outlasts a restart" {
   })
 }
 
-test "a correction before closing leaves no mark, and nor does a new explanation" {
+test "a correction before closing leaves no label, and nor does a new explanation" {
   play(() => {
     lab = Lab()
     vortices = lab.add_vortices(:second_round)

@@ -3,7 +3,7 @@
 import ../share/question { Key, Question, Strike }
 import ../share/tally { Change, Tally }
 import ./meeting { Meeting, Part }
-import ./scoring { Student, shows }
+import ./scoring { Student, counts_as }
 import ./state { State }
 
 pub spec fn asked_on(saved: Meeting, part: Part) -> [Question] {
@@ -19,7 +19,8 @@ pub spec fn given_by(saved: Meeting, user_id: Str) -> [Part] {
 // How many listeners' answers on this part made this change.
 pub spec fn of_talk(db: State, id: Str, saved: Meeting, part: Part, change: Change) -> Int {
   asked_on(saved, part).sum(question => {
-    db.saved_students(id).count(student => shows(student, part, question, db.saved_key(id), change))
+    db.saved_students(id)
+      .count(student => counts_as(student, part, question, db.saved_key(id), change))
   })
 }
 
@@ -35,7 +36,7 @@ pub spec fn of_listener_on(
   key: Key,
   change: Change,
 ) -> Int {
-  asked_on(saved, part).count(question => shows(student, part, question, key, change))
+  asked_on(saved, part).count(question => counts_as(student, part, question, key, change))
 }
 
 // Whether any of this student's answers counted when the meeting closed.
@@ -104,7 +105,7 @@ pub proof fn changes_are_told(
   claim scoring.counts(student, part, question, now)
     == scoring.counts(student, part, question, at_closing)
   claim every change: Change {
-    shows(student, part, question, now, change)
-      == shows(student, part, question, at_closing, change)
+    counts_as(student, part, question, now, change)
+      == counts_as(student, part, question, at_closing, change)
   }
 }

@@ -24,11 +24,11 @@ test "a student's progress adds up the closed meetings, latest first" {
       == "+13 percentage points, over 8 answers; Pinning; −50; 100% → 50%; Vortices; +33; 33% → 67%"
     expect tab.texts(css("[aria-label$=listener] {shown}"))
       == ["+100 percentage points, over 1 answer", "Vortices", "+100", "0% → 100%"]
-    marks: [(Str, Str)] = [
+    shapes: [(Str, Str)] = [
       (".moved", "x1"), (".moved", "x2"), ("circle.before", "cx"), ("circle:last-child", "cx"),
     ]
-    expect marks.map(
-      ((mark, name)) => tab.attribute(css("[aria-label$=presenter] li:first-child {mark}"), name)
+    expect shapes.map(
+      ((shape, name)) => tab.attribute(css("[aria-label$=presenter] li:first-child {shape}"), name)
     ) == ["100%", "50%", "100%", "50%"]
     expect lab.ann.open_tab("/").texts(css(".past a")) == ["Pinning", "Vortices"]
     expect lab.cy.open_tab("/progress").is_visible("Your first talk's result will be here.")

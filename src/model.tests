@@ -76,7 +76,7 @@ fn Model.tally(self, students: [Int], questions: [Int]) -> Tally {
   tally
 }
 
-fn Model.mark(self, question: Int) -> Int? {
+fn Model.corrected_from(self, question: Int) -> Int? {
   if @right[question] == @right_at_closing[question] { none } else { @right_at_closing[question] }
 }
 
@@ -90,7 +90,7 @@ fn Model.strike(self, question: Int) -> Strike? {
 }
 
 fn Model.is_corrected(self, question: Int) -> Bool {
-  @mark(question) is not none or @struck[question] != @struck_at_closing[question]
+  @corrected_from(question) is not none or @struck[question] != @struck_at_closing[question]
 }
 
 fn Model.place_of_copy(self, question: Int) -> Size? {
@@ -211,10 +211,10 @@ fn compare_results(lab: Lab, vortices: TestMeeting, model: Model) {
   expect room.tally == model.tally(all, all)
 
   shown = all.filter(question => model.is_given[question / 2])
-  marks = shown.map(question => (model.mark(question), model.strike(question)))
+  labels = shown.map(question => (model.corrected_from(question), model.strike(question)))
   corrected = shown.count(question => model.is_corrected(question))
   expect room.reports.flat_map(report => report.questions).map(it => (it.corrected_from, it.strike))
-    == marks
+    == labels
   expect standings.corrected.sum(it => it.questions) == corrected
   expect room.corrected == corrected
 
@@ -226,7 +226,7 @@ fn compare_results(lab: Lab, vortices: TestMeeting, model: Model) {
 
     results = client(lab, student).send(Server.results.mine(vortices.id))
     expect results.gains == gains and results.presented.map(report => report.tally) == talks
-    expect results.review.map(it => (it.corrected_from, it.strike)) == marks
+    expect results.review.map(it => (it.corrected_from, it.strike)) == labels
       and results.corrected == corrected
     expect tally_in(standings.listeners, student) == gains
     expect tally_in(standings.presenters, student) == all_talks

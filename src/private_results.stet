@@ -187,10 +187,10 @@ proof fn same_question_report(
   spec earlier = was.saved_students(id)
   spec later = db.saved_students(id)
   claim every change: Change {
-    earlier.count(it => shows(it, part, question, key, change))
-      == later.count(it => shows(it, part, question, key, change))
+    earlier.count(it => counts_as(it, part, question, key, change))
+      == later.count(it => counts_as(it, part, question, key, change))
   } by {
-    same_count(was, db, place, id, it => shows(it, part, question, key, change))
+    same_count(was, db, place, id, it => counts_as(it, part, question, key, change))
   }
 
   claim every a: QuestionReport {
@@ -204,7 +204,7 @@ proof fn same_question_report(
       unfold a.is_of(part, question, earlier, key)
       unfold b.is_of(part, question, later, key)
       prove every change: Change { a.tally.count(change) == b.tally.count(change) } by {
-        same_count(was, db, place, id, it => shows(it, part, question, key, change))
+        same_count(was, db, place, id, it => counts_as(it, part, question, key, change))
       }
 
       prove every x in a.votes {
@@ -278,8 +278,8 @@ proof fn same_report(
   same_count(was, db, place, id, it => asked.any(question => counts(it, part, question, key)))
   prove every question in asked {
     every change: Change {
-      was.saved_students(id).count(it => shows(it, part, question, key, change))
-        == db.saved_students(id).count(it => shows(it, part, question, key, change))
+      was.saved_students(id).count(it => counts_as(it, part, question, key, change))
+        == db.saved_students(id).count(it => counts_as(it, part, question, key, change))
     }
   } by {
     same_question_report(was, db, place, id, part, question)

@@ -76,7 +76,7 @@ export mutation change(
 
   claim if succeeds { saves_solution(was, db, meeting_id, id, result.solution) }
   claim if succeeds {
-    remembers_closing(was, db, meeting_id) and keeps_strikes(was, db, meeting_id)
+    keeps_right_at_closing(was, db, meeting_id) and keeps_strikes(was, db, meeting_id)
   }
 
   claim every stored: Entry {
@@ -115,7 +115,7 @@ pub fn set_solution(edit db: State, head: Staff, meeting_id: Str, id: Str, solut
   claim identical(db, State { ..old db, keys: db.keys })
     and db.keys.differs_only_at(old db.keys, meeting_id)
   claim db.keys.row(meeting_id)?.owner == meeting_id
-  claim remembers_closing(old db, db, meeting_id) and keeps_strikes(old db, db, meeting_id)
+  claim keeps_right_at_closing(old db, db, meeting_id) and keeps_strikes(old db, db, meeting_id)
   claim every other: Text {
     db.saved_solution(meeting_id, other)
       == if other == id { solution } else { (old db).saved_solution(meeting_id, other) }
@@ -161,7 +161,8 @@ spec fn saves_solution(
   }
 }
 
-spec fn remembers_closing(was: State, db: State, meeting_id: Str) -> Bool {
+// A closed meeting still knows which choice was right at closing, and nothing is noted before then.
+spec fn keeps_right_at_closing(was: State, db: State, meeting_id: Str) -> Bool {
   (earlier, later) = (was.saved_key(meeting_id), db.saved_key(meeting_id))
   if was.meetings.row(meeting_id)?.stage != :closed {
     return identical(later.at_closing, earlier.at_closing)

@@ -28,7 +28,7 @@ test "a head writes a question, and has to mark its right answer" with scenarios
     tab.click("Add question")
     expect tab.texts(css(".right span")) == ["C", "h/2e"]
 
-    // The mark stays with its choice when an earlier one goes.
+    // The same choice stays right when an earlier one goes.
     tab.click("Edit Flux quantum?")
     tab.click("Remove choice A")
     tab.click("Save")

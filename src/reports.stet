@@ -4,7 +4,7 @@ import ../share/tally { Change, Tally }
 import ./figures
 import ./finished { Finished }
 import ./meeting { Part }
-import ./scoring { Student, counts, shows }
+import ./scoring { Student, counts, counts_as }
 import ./sheet { Pick }
 import ./state { State }
 
@@ -90,7 +90,8 @@ pub spec fn QuestionReport.is_of(
     and @corrected_from == figures.correction(key, question)
     and @strike == figures.strike(key, question)
     and (every change: Change {
-      @tally.count(change) == students.count(student => shows(student, part, question, key, change))
+      @tally.count(change)
+        == students.count(student => counts_as(student, part, question, key, change))
     })
     and @votes.map(votes => votes.pick)
       == question.wording.choices.map(choice => Pick.choice(choice.id)) + [Pick.unsure]

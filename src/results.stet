@@ -98,6 +98,6 @@ pub spec fn row_for(me: Student, part: Part, question: Question, key: Key) -> Re
     second: me.second.pick_for(question),
     is_first_discarded: me.first.answers.get(question.id) is some(answer)
       and answer.version != question.version,
-    change: Change.all.first_where(change => scoring.shows(me, part, question, key, change)),
+    change: Change.all.first_where(change => scoring.counts_as(me, part, question, key, change)),
   }
 }

@@ -92,11 +92,11 @@ test "a student whose answer was discarded isn't told that they skipped a round"
 
 // ## Every way of answering
 
-type Mark = unmarked | presented | missed | struck
+type Circumstance = ordinary | presented | missed | struck
 
 // What's true of someone who answered Q1 before it was reworded, after that, or in the second
 // round.
-table truth(mark: Mark, before: Bool, after: Bool, second: Bool) -> List<Text> {
+table truth(circumstance: Circumstance, before: Bool, after: Bool, second: Bool) -> List<Text> {
   :presented | _     | _     | _     => ["Not counted: your part", never_both]
   :missed    | _     | _     | _     => ["Not counted: missed this talk", no_score]
   :struck    | _     | _     | _     => ["Not counted: struck", no_score]
@@ -109,7 +109,7 @@ table truth(mark: Mark, before: Bool, after: Bool, second: Bool) -> List<Text> {
 test "the reason that's given for not counting an answer is true" {
   set_time_limit(2m)
   play(() => {
-    (lab, mark) = (Lab(), Mark.all[each(0..4)])
+    (lab, circumstance) = (Lab(), Circumstance.all[each(0..4)])
     vortices = lab.add_vortices(:first_round)
     (before, after, second) = (each(true, false), each(true, false), each(true, false))
     if before { vortices.answer(lab.cy, :first, "?") }
@@ -117,14 +117,14 @@ test "the reason that's given for not counting an answer is true" {
     if after { answer_new_q1(vortices, lab.cy, :first, 2) }
     vortices.move_on_to(:second_round)
     if second { answer_new_q1(vortices, lab.cy, :second, 1) }
-    match mark {
-      :unmarked => {}
+    match circumstance {
+      :ordinary => {}
       :presented => vortices.give_part("Theory", lab.cy_id)
       :missed => vortices.mark_missed("cy", ["Theory"])
       :struck => vortices.strike(1, "Unclear")
     }
 
     vortices.move_on_to(:closed)
-    expect reasons_shown(vortices, lab.cy) == truth(mark, before, after, second)
+    expect reasons_shown(vortices, lab.cy) == truth(circumstance, before, after, second)
   })
 }

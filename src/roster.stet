@@ -6,7 +6,7 @@ import ./account
 import ./state { database }
 
 // These count the questions that a student needs to finish each round, and then their answers.
-pub data Progress {
+pub data RosterRow {
   key id: Text,
   name: Text,
   asked_first: Int,
@@ -15,9 +15,11 @@ pub data Progress {
   second: Int,
 }
 
-pub Progress is fields.Fields
+pub RosterRow is fields.Fields
 
-export query progress(head: Staff, meeting_id: Text) -> List<Progress> {
+// A row for each student who may answer. Its name is its address, and has nothing to do with the
+// Progress screens, whose queries are in history.stet.
+export query progress(head: Staff, meeting_id: Text) -> List<RosterRow> {
   db = database.state()
   saved = access.meeting_to_run(db, head, meeting_id)
   students = database.members().list().items.filter(member => {
@@ -28,7 +30,7 @@ export query progress(head: Staff, meeting_id: Text) -> List<Progress> {
     missed = access.missed_by(db, head, meeting_id, student.id)
     in_first = saved.questions_for(student.id, :first, missed)
     in_second = saved.questions_for(student.id, :second, missed)
-    Progress {
+    RosterRow {
       id: student.id,
       name: account.name_of(db, student.id),
       asked_first: in_first.size,

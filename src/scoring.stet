@@ -31,7 +31,7 @@ fn heard_pair(student: Student, part: Part, question: Question) -> Pair? {
 
 pub fn change_on(student: Student, part: Part, question: Question, key: Key) -> Change? {
   claim every change: Change {
-    (result == change) == shows(student, part, question, key, change)
+    (result == change) == counts_as(student, part, question, key, change)
   }
 
   pair = try counted_pair(student, part, question, key)
@@ -46,7 +46,8 @@ pub fn change_on(student: Student, part: Part, question: Question, key: Key) -> 
 
 pub fn question_tally(students: [Student], part: Part, question: Question, key: Key) -> Tally {
   claim every change: Change {
-    result.count(change) == students.count(student => shows(student, part, question, key, change))
+    result.count(change)
+      == students.count(student => counts_as(student, part, question, key, change))
   }
 
   Tally.of(students.map(student => change_on(student, part, question, key)))
@@ -56,7 +57,7 @@ pub fn question_tally(students: [Student], part: Part, question: Question, key: 
 pub fn part_tally(students: [Student], part: Part, questions: [Question], key: Key) -> Tally {
   claim every change: Change {
     result.count(change) == questions.sum(
-      question => students.count(student => shows(student, part, question, key, change))
+      question => students.count(student => counts_as(student, part, question, key, change))
     )
   }
 
@@ -66,7 +67,8 @@ pub fn part_tally(students: [Student], part: Part, questions: [Question], key: K
 // A listener's gains on one part, which are empty if it's their own.
 pub fn gains_on(student: Student, part: Part, questions: [Question], key: Key) -> Tally {
   claim every change: Change {
-    result.count(change) == questions.count(question => shows(student, part, question, key, change))
+    result.count(change)
+      == questions.count(question => counts_as(student, part, question, key, change))
   }
 
   Tally.of(questions.map(question => change_on(student, part, question, key)))
@@ -115,8 +117,9 @@ pub spec fn counts(student: Student, part: Part, question: Question, key: Key) -
   heard(student, part, question) and not key.struck.has(question.id)
 }
 
-// The same, and they made this change.
-pub spec fn shows(
+// The rule behind every figure: this student's answers to the question count, and count as this
+// change, going by the key as it is now.
+pub spec fn counts_as(
   student: Student,
   part: Part,
   question: Question,

@@ -22,12 +22,12 @@ fn sample() -> (Meeting, Key) {
 }
 
 // `outdated` is the right choice, given to an earlier wording.
-type Mark = right | wrong | unsure | skipped | outdated
+type Response = right | wrong | unsure | skipped | outdated
 
-fn sheet_of(marks: [Mark]) -> Sheet {
+fn sheet_of(responses: [Response]) -> Sheet {
   var sheet = Sheet {}
-  for i, mark in marks {
-    sheet.answers["{i}"] = match mark {
+  for i, response in responses {
+    sheet.answers["{i}"] = match response {
       :right => Answer { version: 2, pick: :choice(1) }
       :wrong => Answer { version: 2, pick: :choice(2) }
       :unsure => Answer { version: 2, pick: :unsure }
@@ -39,7 +39,7 @@ fn sheet_of(marks: [Mark]) -> Sheet {
   sheet
 }
 
-fn count_by_hand(edit tally: Tally, first: Mark, second: Mark) {
+fn count_by_hand(edit tally: Tally, first: Response, second: Response) {
   match (first, second) {
     (:skipped | :outdated, _) | (_, :skipped | :outdated) => {}
     (:right, :right) => tally.stayed_right += 1
@@ -50,7 +50,7 @@ fn count_by_hand(edit tally: Tally, first: Mark, second: Mark) {
 }
 
 test "results match a count by hand" (
-  rounds: List<([Mark; 3], [Mark; 3], [Bool; 2])>,
+  rounds: List<([Response; 3], [Response; 3], [Bool; 2])>,
   struck: [Bool; 3],
 ) {
   (meeting, unstruck) = sample()

@@ -20,7 +20,7 @@ import ./meetings { Agenda, Listing }
 import ./reports { PartReport, QuestionReport }
 import ./results { MyResults }
 import ./roles { Role }
-import ./scoring { Student, counts, shows }
+import ./scoring { Student, counts, counts_as }
 import ./sheet { Pick, Sheet }
 import ./state { Absence, Sheets, State }
 

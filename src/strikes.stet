@@ -44,7 +44,7 @@ fn set_reason(
     strikes_only(was.saved_key(meeting_id), db.saved_key(meeting_id), id, reason)
   }
 
-  claim if succeeds { remembers_closing(was, db, meeting_id) }
+  claim if succeeds { keeps_struck_at_closing(was, db, meeting_id) }
 
   saved = access.meeting_to_run(db, head, meeting_id)
   saved.check_opened()
@@ -65,7 +65,9 @@ spec fn strikes_only(earlier: Key, later: Key, id: Str, reason: Reason?) -> Bool
     }
 }
 
-spec fn remembers_closing(was: State, db: State, meeting_id: Str) -> Bool {
+// A closed meeting still knows which questions were struck at closing, and one that's under way
+// notes nothing. Nothing is struck before opening.
+spec fn keeps_struck_at_closing(was: State, db: State, meeting_id: Str) -> Bool {
   (earlier, later) = (was.saved_key(meeting_id), db.saved_key(meeting_id))
   match was.meetings.row(meeting_id)?.stage {
     some(:closed) => every asked: Question {

@@ -80,7 +80,7 @@ test "of two heads who strike a question at once, one is stopped" {
 
 const one_corrected = "1 question was corrected after closing"
 
-// The notice at the top, and then each question's marks.
+// The notice at the top, and then each question's labels.
 fn labels_shown(tab: BrowserTab) -> List<Text> {
   tab.texts(css("main > .alert, .question :is(.strike, .correction)"))
     .map(text => text.replace(". These results follow the corrected key.", ""))

@@ -3,7 +3,7 @@ import icons { Icon }
 import locale
 import ../../src/reports { QuestionReport }
 import ./choices { describe }
-import ./corrections { QuestionMarks }
+import ./corrections { QuestionLabels }
 
 pub view Advice(title: Str, questions: [QuestionReport]) {
   // A talk that took a right answer away misled someone, which is worse than not reaching them.
@@ -19,7 +19,7 @@ pub view Advice(title: Str, questions: [QuestionReport]) {
         for it in @weak key it.question.id {
           <li>
             <strong>{it.question.wording.prompt}</strong>
-            <QuestionMarks
+            <QuestionLabels
               question={it.question}
               corrected_from={it.corrected_from}
               strike={it.strike}

@@ -108,20 +108,27 @@ view QuestionField(question: Question, slot: Slot, picks: Picks, is_locked: Bool
           slot={slot}
           pick={:choice(choice.id)}
           picked={@picked}
-          mark={letter(i)}
+          choice_letter={letter(i)}
           disabled={is_locked}
         >
           {choice.text}
         </Option>
       }
-      <Option slot={slot} pick={:unsure} picked={@picked} mark="?" disabled={is_locked}>
+      <Option slot={slot} pick={:unsure} picked={@picked} choice_letter="?" disabled={is_locked}>
         "I don't know"
       </Option>
     </div>
   </div>
 }
 
-view Option(slot: Slot, pick: Pick, picked: Pick?, mark: Str, disabled: Bool, children: view()) {
+view Option(
+  slot: Slot,
+  pick: Pick,
+  picked: Pick?,
+  choice_letter: Str,
+  disabled: Bool,
+  children: view(),
+) {
   <label class="option" class.unsure={pick is :unsure}>
     <input
       type="radio"
@@ -130,7 +137,7 @@ view Option(slot: Slot, pick: Pick, picked: Pick?, mark: Str, disabled: Bool, ch
       disabled={disabled}
       on.change={Server.answers.pick(slot, pick)}
     />
-    <span class="letter" aria-hidden="true">{mark}</span>
+    <span class="letter" aria-hidden="true">{choice_letter}</span>
     <span>children()</span>
   </label>
 }

@@ -14,14 +14,14 @@ pub view CorrectionNotice(count: Int) {
 }
 
 // Goes with a question, wherever a result shows it.
-pub view QuestionMarks(question: Question, corrected_from: Int?, strike: Strike?) {
-  <StrikeMark strike={strike}/>
-  <CorrectionMark question={question} corrected_from={corrected_from}/>
+pub view QuestionLabels(question: Question, corrected_from: Int?, strike: Strike?) {
+  <StrikeLabel strike={strike}/>
+  <CorrectionLabel question={question} corrected_from={corrected_from}/>
 }
 
 pub fn is_struck(strike: Strike?) -> Bool { strike is some(:struck(_) | :struck_after_closing(_)) }
 
-pub view StrikeMark(strike: Strike?) {
+pub view StrikeLabel(strike: Strike?) {
   shown = strike else return
   (label, detail): (Str, Str) = match shown {
     :struck(reason) => ("Struck", reason)
@@ -33,7 +33,7 @@ pub view StrikeMark(strike: Strike?) {
   <p class="strike"><span class="badge warning">{label}</span>" {detail}"</p>
 }
 
-view CorrectionMark(question: Question, corrected_from: Int?) {
+view CorrectionLabel(question: Question, corrected_from: Int?) {
   choice_id = corrected_from else return
   (letter, text) = describe(question.wording, :choice(choice_id))
 

@@ -74,7 +74,7 @@ pub view Shell(children: view()) in Layout {
   </div>
 }
 
-// Marks a link as the current page while the address begins with one of `sections`.
+// Makes a link the current page while the address begins with one of `sections`.
 fn current_if(sections: [Str]) -> Literal? {
   section = router.segments().first() else ""
   if sections.has(section) { "page" } else { none }

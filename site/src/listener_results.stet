@@ -3,7 +3,7 @@ import ../../src/meetings { Agenda, Talk }
 import ../../src/results { MyResults, Reviewed }
 import ../../src/sheet { Pick }
 import ./choices { ChoiceLabel, Why }
-import ./corrections { QuestionMarks, is_struck }
+import ./corrections { QuestionLabels, is_struck }
 import ./talks { TalkHeading }
 import ./tally_views { ChangeBadge, TallyCard }
 
@@ -72,7 +72,7 @@ view ReviewedQuestion(reviewed: Reviewed, talk: Talk) {
         <small class="muted">"Not counted: {why_not_counted(reviewed, talk)}"</small>
       }
     </div>
-    <QuestionMarks
+    <QuestionLabels
       question={reviewed.question}
       corrected_from={reviewed.corrected_from}
       strike={reviewed.strike}
@@ -85,7 +85,7 @@ view ReviewedQuestion(reviewed: Reviewed, talk: Talk) {
             solution={reviewed.solution}
             pick={:choice(choice.id)}
           />
-          <PickMarks reviewed={reviewed} pick={:choice(choice.id)}/>
+          <PickBadges reviewed={reviewed} pick={:choice(choice.id)}/>
         </li>
       }
       if reviewed.first == :unsure or reviewed.second == :unsure {
@@ -95,7 +95,7 @@ view ReviewedQuestion(reviewed: Reviewed, talk: Talk) {
             solution={reviewed.solution}
             pick={:unsure}
           />
-          <PickMarks reviewed={reviewed} pick={:unsure}/>
+          <PickBadges reviewed={reviewed} pick={:unsure}/>
         </li>
       }
     </ul>
@@ -103,7 +103,7 @@ view ReviewedQuestion(reviewed: Reviewed, talk: Talk) {
   </div>
 }
 
-view PickMarks(reviewed: Reviewed, pick: Pick) {
+view PickBadges(reviewed: Reviewed, pick: Pick) {
   match (reviewed.first == pick, reviewed.second == pick) {
     (true, true) => <span class="badge primary end">"You, both times"</span>
     (true, false) => <span class="badge end">"You, before"</span>

@@ -6,7 +6,7 @@ import ../../src/attendance { Attendee }
 import ../../src/meetings { Agenda, Talk }
 import ../../src/parts
 import ../../src/planning
-import ../../src/roster { Progress }
+import ../../src/roster { RosterRow }
 import ./attendance_dialog { AttendanceButton }
 import ./layout { Named }
 import ./stage_controls { Gaps, NextStageButton }
@@ -98,7 +98,7 @@ table guidance(stage: Stage) -> Str {
 view NextStep(
   agenda: Agenda,
   gaps: List<Text>,
-  students: List<Progress>,
+  students: List<RosterRow>,
   attendees: List<Attendee>,
 ) {
   live round = agenda.stage.open_round()
@@ -121,7 +121,7 @@ view NextStep(
   </div>
 }
 
-fn names_of_unfinished(students: [Progress], round: Round) -> List<Text> {
+fn names_of_unfinished(students: [RosterRow], round: Round) -> List<Text> {
   students
     .filter(it => if round is :first {
       it.first < it.asked_first

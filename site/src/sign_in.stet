@@ -7,7 +7,7 @@ import ./layout { Field }
 pub view Welcome() {
   <main class="welcome">
     <div class="stack">
-      <Icon name={icons.ear} class="welcome-mark"/>
+      <Icon name={icons.ear} class="welcome-icon"/>
       <h1>"Graded on Your Listeners"</h1>
       <p>"A talk is as good as what the room can answer afterward."</p>
       <ol>

@@ -2,7 +2,7 @@
 import calls
 import ../../src/questions { Written }
 import ../../src/strikes
-import ./corrections { StrikeMark }
+import ./corrections { StrikeLabel }
 import ./layout { Field, FormButtons }
 
 pub view StrikeControls(meeting_id: Text, written: Written) {
@@ -10,7 +10,7 @@ pub view StrikeControls(meeting_id: Text, written: Written) {
   live decision = calls.deciding_on(written.struck_for)
   var is_typing = false
 
-  <StrikeMark strike={written.struck_for.map(reason => :struck(reason))}/>
+  <StrikeLabel strike={written.struck_for.map(reason => :struck(reason))}/>
   if @is_typing {
     <form
       aria-label="Strike {@prompt}"

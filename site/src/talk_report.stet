@@ -3,7 +3,7 @@ import ../../src/meetings { Agenda, Talk }
 import ../../src/reports { PartReport, QuestionReport }
 import ./advice { Advice }
 import ./choices { ChoiceLabel, Choices, Why }
-import ./corrections { QuestionMarks, is_struck }
+import ./corrections { QuestionLabels, is_struck }
 import ./talks { TalkHeading }
 import ./tally_views { ChangeCounts, TallyCard }
 
@@ -54,7 +54,7 @@ view TalkReport(talk: Talk, report: PartReport) {
 view QuestionVotes(report: QuestionReport) {
   <div class="card question">
     <h3 class="prompt">{report.question.wording.prompt}</h3>
-    <QuestionMarks
+    <QuestionLabels
       question={report.question}
       corrected_from={report.corrected_from}
       strike={report.strike}
