@@ -66,7 +66,7 @@ pub State is saved_state.Stored {
   // saved. The rules themselves are in rules/, by subject.
   //
   // Most use `keeps_rule`, which has it proved that no change breaks them, from any rows at all.
-  // Three can only be proved from rows that are valid, as `invariants` keeps them, and `keeps_rule`
+  // Two can only be proved from rows that are valid, as `invariants` keeps them, and `keeps_rule`
   // can't suppose that. So they use `guard_rule`, and state their own proof. As with `keeps_rule`,
   // it leaves out a change that `skips_proof`, which only the tests that break a rule do.
   fn rules(before: State, after: State, edit tx: saved_state.Tx) {

@@ -2,9 +2,9 @@
 // they've been corrected.
 part of state
 
-// Neither of these can use `keeps_rule`, since their proofs need valid rows, where each key is
-// saved under its meeting and has a solution for every question.
 fn keep_key_rules(before: State, after: State, edit tx: saved_state.Tx) {
+  // This can't use `keeps_rule`, since its proof needs valid rows, where every question has a
+  // solution.
   right_at_closing_is_kept = after.keys.all_changes(before.keys, (id, was, now) => {
     keeps_closing_key(before.meetings.get(id), key_in(was), key_in(now))
   })
@@ -14,17 +14,13 @@ fn keep_key_rules(before: State, after: State, edit tx: saved_state.Tx) {
     proved require if before.is_valid() { right_at_closing_is_kept }
   }
 
-  struck_at_closing_is_kept = after.keys.all_changes(before.keys, (id, was, now) => {
-    keeps_closing_strikes(before.meetings.get(id), key_in(was), key_in(now))
-  })
-
-  tx.guard_rule(
+  struck_at_closing_is_kept = tx.keeps_rule(
     "strikes begin at opening, and those at closing are never forgotten",
-    struck_at_closing_is_kept,
+    after.keys.all_changes(before.keys, (id, was, now) => {
+      keeps_closing_strikes(before.meetings.get(id), key_in(was), key_in(now))
+    }),
   )
-  if not tx.skips_proof {
-    proved require if before.is_valid() { struck_at_closing_is_kept }
-  }
+  proved require struck_at_closing_is_kept
 }
 
 fn key_in(row: Private<Key>?) -> Key {
