@@ -19,7 +19,7 @@ pub fn other_talks_change_no_result(
   spec is_hidden = differs_on_other_talks(was, db, user.id, place)
   prove if is_hidden and before is :results(a) and after is :results(b) { identical(a, b) } by {
     if before is :results(x) and after is :results(y) {
-      same_results(was, db, user.id, place, id, x, y)
+      same_results_despite_answers(was, db, user.id, place, id, x, y)
     }
   }
 
@@ -44,7 +44,7 @@ pub fn other_talks_change_no_history(
   prove every i in 0..earlier.size {
     if is_hidden { identical(earlier[i], later[i]) }
   } by {
-    same_row(was, db, user.id, place, earlier[i], later[i])
+    same_history_row_despite_answers(was, db, user.id, place, earlier[i], later[i])
   }
 
   proof_only(not is_hidden or identical(before, after))
@@ -76,8 +76,11 @@ spec fn answers_alike(a: Student, b: Student, part: Part, question: Question) ->
 }
 
 // ## Lemmas
-// Each reply is fixed by counts of the saved answers, and these show that none of those moves.
+// Each reply is fixed by counts of the saved answers, and these show that none of those moves when
+// one student's rows differ. Those in withheld_key.stet do the same for a key, and have matching
+// names.
 
+// Whether only this student's answers and missed talks at this meeting differ.
 spec fn differs_only_at(was: State, db: State, place: (Text, Text)) -> Bool {
   identical(db, State {
     ..was,
@@ -93,9 +96,213 @@ spec fn differs_only_at(was: State, db: State, place: (Text, Text)) -> Bool {
     }
 }
 
+// This user's results at a meeting are the same.
+proof fn same_results_despite_answers(
+  was: State,
+  db: State,
+  user_id: Text,
+  place: (Text, Text),
+  id: Text,
+  a: MyResults,
+  b: MyResults,
+) {
+  require differs_only_at(was, db, place), differs_on_other_talks(was, db, user_id, place)
+  require a.is_of(was, id, user_id), b.is_of(db, id, user_id)
+  claim identical(a, b)
+
+  saved = db.meetings.row(id) else return
+  own = figures.given_by(saved, user_id)
+  prove every i, part in own { identical(a.presented[i], b.presented[i]) } by {
+    same_part_report_despite_answers(was, db, place, id, saved, part)
+  }
+}
+
+// This user's row for a meeting in their history is the same.
+proof fn same_history_row_despite_answers(
+  was: State,
+  db: State,
+  user_id: Text,
+  place: (Text, Text),
+  a: MeetingResult,
+  b: MeetingResult,
+) {
+  require differs_only_at(was, db, place), differs_on_other_talks(was, db, user_id, place)
+  require a.is_of(was, user_id), b.is_of(db, user_id), a.id == b.id
+  claim identical(a, b)
+
+  id = a.id
+  saved = db.meetings.row(id) else return
+  own = figures.given_by(saved, user_id)
+  prove every part in own {
+    every change: Change {
+      figures.of_talk(was, id, saved, part, change) == figures.of_talk(db, id, saved, part, change)
+    }
+  } by {
+    same_part_report_despite_answers(was, db, place, id, saved, part)
+  }
+
+  prove every change: Change {
+    own.sum(part => figures.of_talk(was, id, saved, part, change))
+      == own.sum(part => figures.of_talk(db, id, saved, part, change))
+  }
+}
+
+// A talk's counts and its report are the same, if that student answered each of its questions
+// alike.
+proof fn same_part_report_despite_answers(
+  was: State,
+  db: State,
+  place: (Text, Text),
+  id: Text,
+  saved: Meeting,
+  part: Part,
+) {
+  require differs_only_at(was, db, place), identical(db.meetings.row(id), some(saved))
+  require every question in figures.asked_on(saved, part) {
+    answers_alike(was.saved_student(id, place.1), db.saved_student(id, place.1), part, question)
+  }
+
+  claim every change: Change {
+    figures.of_talk(was, id, saved, part, change) == figures.of_talk(db, id, saved, part, change)
+  }
+
+  claim every a: PartReport {
+    every b: PartReport {
+      if a.is_of(was, id, part) and b.is_of(db, id, part) { identical(a, b) }
+    }
+  }
+
+  spec asked = figures.asked_on(saved, part)
+  spec key = db.saved_key(id)
+  prove identical(was.saved_key(id), key)
+  same_count_despite_answers(
+    was,
+    db,
+    place,
+    id,
+    it => asked.any(question => counts(it, part, question, key)),
+  )
+  prove every question in asked {
+    every change: Change {
+      was.saved_students(id).count(it => counts_as(it, part, question, key, change))
+        == db.saved_students(id).count(it => counts_as(it, part, question, key, change))
+    }
+  } by {
+    same_question_report_despite_answers(was, db, place, id, part, question)
+  }
+
+  prove every question in asked {
+    every a: QuestionReport {
+      every b: QuestionReport {
+        if a.is_of(part, question, was.saved_students(id), key)
+            and b.is_of(part, question, db.saved_students(id), key) {
+          identical(a, b)
+        }
+      }
+    }
+  } by {
+    same_question_report_despite_answers(was, db, place, id, part, question)
+  }
+}
+
+// A question's counts and its report are the same, if that student answered it alike in both.
+proof fn same_question_report_despite_answers(
+  was: State,
+  db: State,
+  place: (Text, Text),
+  id: Text,
+  part: Part,
+  question: Question,
+) {
+  require differs_only_at(was, db, place)
+  require answers_alike(
+    was.saved_student(id, place.1),
+    db.saved_student(id, place.1),
+    part,
+    question,
+  )
+
+  spec key = db.saved_key(id)
+  spec earlier = was.saved_students(id)
+  spec later = db.saved_students(id)
+  claim every change: Change {
+    earlier.count(it => counts_as(it, part, question, key, change))
+      == later.count(it => counts_as(it, part, question, key, change))
+  } by {
+    same_count_despite_answers(was, db, place, id, it => counts_as(it, part, question, key, change))
+  }
+
+  claim every a: QuestionReport {
+    every b: QuestionReport {
+      if a.is_of(part, question, earlier, key) and b.is_of(part, question, later, key) {
+        identical(a, b)
+      }
+    }
+  } by {
+    if a.is_of(part, question, earlier, key) and b.is_of(part, question, later, key) {
+      unfold a.is_of(part, question, earlier, key)
+      unfold b.is_of(part, question, later, key)
+      prove every change: Change { a.tally.count(change) == b.tally.count(change) } by {
+        same_count_despite_answers(
+          was,
+          db,
+          place,
+          id,
+          it => counts_as(it, part, question, key, change),
+        )
+      }
+
+      prove every x in a.votes {
+        x.before == later.count(
+          it => counts(it, part, question, key) and it.first.pick_for(question) == x.pick
+        )
+      } by {
+        same_count_despite_answers(
+          was,
+          db,
+          place,
+          id,
+          it => counts(it, part, question, key) and it.first.pick_for(question) == x.pick,
+        )
+      }
+
+      prove every x in a.votes {
+        x.after == later.count(
+          it => counts(it, part, question, key) and it.second.pick_for(question) == x.pick
+        )
+      } by {
+        same_count_despite_answers(
+          was,
+          db,
+          place,
+          id,
+          it => counts(it, part, question, key) and it.second.pick_for(question) == x.pick,
+        )
+      }
+
+      prove a.votes.map(it => it.pick) == b.votes.map(it => it.pick)
+      prove every x in a.votes {
+        every y in b.votes {
+          x.pick != y.pick or (x.before == y.before and x.after == y.after)
+        }
+      } by {
+        if x.pick == y.pick { prove identical(x.pick, y.pick) }
+      }
+
+      reports.same_counts(a, b)
+    }
+  }
+}
+
 // A count of a meeting's students doesn't move if the one who differs is counted in both or
 // neither.
-proof fn same_count(was: State, db: State, place: (Text, Text), id: Text, f: fn(Student) -> Bool) {
+proof fn same_count_despite_answers(
+  was: State,
+  db: State,
+  place: (Text, Text),
+  id: Text,
+  f: fn(Student) -> Bool,
+) {
   require differs_only_at(was, db, place)
   require f(was.saved_student(id, place.1)) == f(db.saved_student(id, place.1))
   require every student: Student { not student.first.answers.is_empty() or not f(student) }
@@ -104,7 +311,7 @@ proof fn same_count(was: State, db: State, place: (Text, Text), id: Text, f: fn(
   split_count(was, id, place.1, f)
   split_count(db, id, place.1, f)
   spec a = state.keys_at(was.first_answers, id).filter(key => key.1 != place.1)
-  same_other_keys(was.first_answers, db.first_answers, id, place.1)
+  same_other_sheets(was.first_answers, db.first_answers, id, place.1)
   sum_same(
     a,
     key => Int(f(was.saved_student(id, key.1))),
@@ -140,7 +347,9 @@ proof fn split_count(db: State, id: Text, one: Text, f: fn(Student) -> Bool) {
   }
 }
 
-proof fn same_other_keys(was: Sheets, now: Sheets, id: Text, left_out: Text) {
+// Two tables list the same sheets at a meeting, once the one student in whom they differ is left
+// out.
+proof fn same_other_sheets(was: Sheets, now: Sheets, id: Text, left_out: Text) {
   require every key: (Text, Text) {
     key.1 == left_out or (was.row(key) is none) == (now.row(key) is none)
   }
@@ -149,12 +358,13 @@ proof fn same_other_keys(was: Sheets, now: Sheets, id: Text, left_out: Text) {
   spec b = state.keys_at(now, id).filter(key => key.1 != left_out)
   claim identical(a, b)
 
-  lists_other_keys(was, id, left_out)
-  lists_other_keys(now, id, left_out)
+  lists_other_sheets(was, id, left_out)
+  lists_other_sheets(now, id, left_out)
   same_members_sorted(a, b, (x, y) => x < y)
 }
 
-proof fn lists_other_keys(sheets: Sheets, id: Text, left_out: Text) {
+// That list is in order, and has just the others' sheets.
+proof fn lists_other_sheets(sheets: Sheets, id: Text, left_out: Text) {
   spec keys = state.keys_at(sheets, id)
   spec rest = keys.filter(key => key.1 != left_out)
   claim rest.strictly_sorted((a, b) => a < b)
@@ -165,185 +375,4 @@ proof fn lists_other_keys(sheets: Sheets, id: Text, left_out: Text) {
   }
 
   prove keys.strictly_sorted((a, b) => a < b)
-}
-
-proof fn same_question_report(
-  was: State,
-  db: State,
-  place: (Text, Text),
-  id: Text,
-  part: Part,
-  question: Question,
-) {
-  require differs_only_at(was, db, place)
-  require answers_alike(
-    was.saved_student(id, place.1),
-    db.saved_student(id, place.1),
-    part,
-    question,
-  )
-
-  spec key = db.saved_key(id)
-  spec earlier = was.saved_students(id)
-  spec later = db.saved_students(id)
-  claim every change: Change {
-    earlier.count(it => counts_as(it, part, question, key, change))
-      == later.count(it => counts_as(it, part, question, key, change))
-  } by {
-    same_count(was, db, place, id, it => counts_as(it, part, question, key, change))
-  }
-
-  claim every a: QuestionReport {
-    every b: QuestionReport {
-      if a.is_of(part, question, earlier, key) and b.is_of(part, question, later, key) {
-        identical(a, b)
-      }
-    }
-  } by {
-    if a.is_of(part, question, earlier, key) and b.is_of(part, question, later, key) {
-      unfold a.is_of(part, question, earlier, key)
-      unfold b.is_of(part, question, later, key)
-      prove every change: Change { a.tally.count(change) == b.tally.count(change) } by {
-        same_count(was, db, place, id, it => counts_as(it, part, question, key, change))
-      }
-
-      prove every x in a.votes {
-        x.before == later.count(
-          it => counts(it, part, question, key) and it.first.pick_for(question) == x.pick
-        )
-      } by {
-        same_count(
-          was,
-          db,
-          place,
-          id,
-          it => counts(it, part, question, key) and it.first.pick_for(question) == x.pick,
-        )
-      }
-
-      prove every x in a.votes {
-        x.after == later.count(
-          it => counts(it, part, question, key) and it.second.pick_for(question) == x.pick
-        )
-      } by {
-        same_count(
-          was,
-          db,
-          place,
-          id,
-          it => counts(it, part, question, key) and it.second.pick_for(question) == x.pick,
-        )
-      }
-
-      prove a.votes.map(it => it.pick) == b.votes.map(it => it.pick)
-      prove every x in a.votes {
-        every y in b.votes {
-          x.pick != y.pick or (x.before == y.before and x.after == y.after)
-        }
-      } by {
-        if x.pick == y.pick { prove identical(x.pick, y.pick) }
-      }
-
-      reports.same_counts(a, b)
-    }
-  }
-}
-
-proof fn same_report(
-  was: State,
-  db: State,
-  place: (Text, Text),
-  id: Text,
-  saved: Meeting,
-  part: Part,
-) {
-  require differs_only_at(was, db, place), identical(db.meetings.row(id), some(saved))
-  require every question in figures.asked_on(saved, part) {
-    answers_alike(was.saved_student(id, place.1), db.saved_student(id, place.1), part, question)
-  }
-
-  claim every change: Change {
-    figures.of_talk(was, id, saved, part, change) == figures.of_talk(db, id, saved, part, change)
-  }
-
-  claim every a: PartReport {
-    every b: PartReport {
-      if a.is_of(was, id, part) and b.is_of(db, id, part) { identical(a, b) }
-    }
-  }
-
-  spec asked = figures.asked_on(saved, part)
-  spec key = db.saved_key(id)
-  prove identical(was.saved_key(id), key)
-  same_count(was, db, place, id, it => asked.any(question => counts(it, part, question, key)))
-  prove every question in asked {
-    every change: Change {
-      was.saved_students(id).count(it => counts_as(it, part, question, key, change))
-        == db.saved_students(id).count(it => counts_as(it, part, question, key, change))
-    }
-  } by {
-    same_question_report(was, db, place, id, part, question)
-  }
-
-  prove every question in asked {
-    every a: QuestionReport {
-      every b: QuestionReport {
-        if a.is_of(part, question, was.saved_students(id), key)
-            and b.is_of(part, question, db.saved_students(id), key) {
-          identical(a, b)
-        }
-      }
-    }
-  } by {
-    same_question_report(was, db, place, id, part, question)
-  }
-}
-
-proof fn same_results(
-  was: State,
-  db: State,
-  user_id: Text,
-  place: (Text, Text),
-  id: Text,
-  a: MyResults,
-  b: MyResults,
-) {
-  require differs_only_at(was, db, place), differs_on_other_talks(was, db, user_id, place)
-  require a.is_of(was, id, user_id), b.is_of(db, id, user_id)
-  claim identical(a, b)
-
-  saved = db.meetings.row(id) else return
-  own = figures.given_by(saved, user_id)
-  prove every i, part in own { identical(a.presented[i], b.presented[i]) } by {
-    same_report(was, db, place, id, saved, part)
-  }
-}
-
-proof fn same_row(
-  was: State,
-  db: State,
-  user_id: Text,
-  place: (Text, Text),
-  a: MeetingResult,
-  b: MeetingResult,
-) {
-  require differs_only_at(was, db, place), differs_on_other_talks(was, db, user_id, place)
-  require a.is_of(was, user_id), b.is_of(db, user_id), a.id == b.id
-  claim identical(a, b)
-
-  id = a.id
-  saved = db.meetings.row(id) else return
-  own = figures.given_by(saved, user_id)
-  prove every part in own {
-    every change: Change {
-      figures.of_talk(was, id, saved, part, change) == figures.of_talk(db, id, saved, part, change)
-    }
-  } by {
-    same_report(was, db, place, id, saved, part)
-  }
-
-  prove every change: Change {
-    own.sum(part => figures.of_talk(was, id, saved, part, change))
-      == own.sum(part => figures.of_talk(db, id, saved, part, change))
-  }
 }

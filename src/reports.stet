@@ -105,6 +105,7 @@ pub spec fn QuestionReport.is_of(
     }
 }
 
+// Two reports that agree on each change and each pick have identical tallies and votes.
 pub proof fn same_counts(a: QuestionReport, b: QuestionReport) {
   require every change: Change { a.tally.count(change) == b.tally.count(change) }
   require a.votes.map(it => it.pick) == b.votes.map(it => it.pick)

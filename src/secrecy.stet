@@ -203,8 +203,8 @@ fn replace_row(edit db: State, place: (Text, Text), other: Row) {
     id == place.0 or identical(db.saved_students(id), (old db).saved_students(id))
   } by {
     if id != place.0 {
-      same_keys(db.first_answers, (old db).first_answers, id)
-      same_keys(db.second_answers, (old db).second_answers, id)
+      same_sheets(db.first_answers, (old db).first_answers, id)
+      same_sheets(db.second_answers, (old db).second_answers, id)
     }
   }
 
@@ -215,7 +215,8 @@ fn replace_row(edit db: State, place: (Text, Text), other: Row) {
   }
 }
 
-proof fn same_keys(a: Sheets, b: Sheets, id: Text) {
+// Two tables list the same sheets at a meeting, if the same students have one there.
+proof fn same_sheets(a: Sheets, b: Sheets, id: Text) {
   require every key: (Text, Text) { key.0 != id or (a.row(key) is none) == (b.row(key) is none) }
   claim identical(state.keys_at(a, id), state.keys_at(b, id))
 

@@ -19,7 +19,7 @@ pub fn withheld_key_changes_no_result(
   spec is_hidden = differs_on_talks_not_given(was, db)
   prove if is_hidden and before is :results(a) and after is :results(b) { identical(a, b) } by {
     if before is :results(x) and after is :results(y) {
-      results_under_both(was, db, user.id, id, x, y)
+      same_results_despite_key(was, db, user.id, id, x, y)
     }
   }
 
@@ -43,7 +43,7 @@ pub fn withheld_key_changes_no_history(
   prove every i in 0..earlier.size {
     if is_hidden { identical(earlier[i], later[i]) }
   } by {
-    row_under_both(was, db, user.id, earlier[i], later[i])
+    same_history_row_despite_key(was, db, user.id, earlier[i], later[i])
   }
 
   proof_only(not is_hidden or identical(before, after))
@@ -73,8 +73,11 @@ spec fn agree_on(question: Question, a: Key, b: Key) -> Bool {
 }
 
 // ## Lemmas
+// These compare replies under two keys that differ only on talks that weren't given. Those in
+// private_results.stet do the same for someone else's answers, and have matching names.
 
-proof fn results_under_both(
+// This user's results at a meeting are the same.
+proof fn same_results_despite_key(
   was: State,
   db: State,
   user_id: Text,
@@ -87,15 +90,27 @@ proof fn results_under_both(
 
   saved = db.meetings.row(id) else return
   prove identical(was.saved_student(id, user_id), db.saved_student(id, user_id))
-  listener_under_both(db.saved_student(id, user_id), saved, was.saved_key(id), db.saved_key(id))
+  same_listener_figures_despite_key(
+    db.saved_student(id, user_id),
+    saved,
+    was.saved_key(id),
+    db.saved_key(id),
+  )
   prove every i, part in figures.given_by(saved, user_id) {
     identical(a.presented[i], b.presented[i])
   } by {
-    report_under_both(was, db, id, saved, part)
+    same_part_report_despite_key(was, db, id, saved, part)
   }
 }
 
-proof fn row_under_both(was: State, db: State, user_id: Text, a: MeetingResult, b: MeetingResult) {
+// This user's row for a meeting in their history is the same.
+proof fn same_history_row_despite_key(
+  was: State,
+  db: State,
+  user_id: Text,
+  a: MeetingResult,
+  b: MeetingResult,
+) {
   require differs_on_talks_not_given(was, db),
     a.is_of(was, user_id),
     b.is_of(db, user_id),
@@ -106,13 +121,18 @@ proof fn row_under_both(was: State, db: State, user_id: Text, a: MeetingResult, 
   saved = db.meetings.row(id) else return
   own = figures.given_by(saved, user_id)
   prove identical(was.saved_student(id, user_id), db.saved_student(id, user_id))
-  listener_under_both(db.saved_student(id, user_id), saved, was.saved_key(id), db.saved_key(id))
+  same_listener_figures_despite_key(
+    db.saved_student(id, user_id),
+    saved,
+    was.saved_key(id),
+    db.saved_key(id),
+  )
   prove every part in own {
     every change: Change {
       figures.of_talk(was, id, saved, part, change) == figures.of_talk(db, id, saved, part, change)
     }
   } by {
-    report_under_both(was, db, id, saved, part)
+    same_part_report_despite_key(was, db, id, saved, part)
   }
 
   prove every change: Change {
@@ -121,7 +141,8 @@ proof fn row_under_both(was: State, db: State, user_id: Text, a: MeetingResult, 
   }
 }
 
-proof fn listener_under_both(me: Student, saved: Meeting, a: Key, b: Key) {
+// A listener's gains and review are the same, and so is the number of corrected questions.
+proof fn same_listener_figures_despite_key(me: Student, saved: Meeting, a: Key, b: Key) {
   require agree_on_given(saved, a, b)
   claim every change: Change {
     figures.of_listener(me, saved, a, change) == figures.of_listener(me, saved, b, change)
@@ -161,7 +182,8 @@ proof fn listener_under_both(me: Student, saved: Meeting, a: Key, b: Key) {
   }
 }
 
-proof fn report_under_both(was: State, db: State, id: Text, saved: Meeting, part: Part) {
+// A talk's counts and its report are the same, if the keys agree on each of its questions.
+proof fn same_part_report_despite_key(was: State, db: State, id: Text, saved: Meeting, part: Part) {
   require identical(db, State { ..was, keys: db.keys }), identical(db.meetings.row(id), some(saved))
   require every question in figures.asked_on(saved, part) {
     agree_on(question, was.saved_key(id), db.saved_key(id))
@@ -196,11 +218,12 @@ proof fn report_under_both(was: State, db: State, id: Text, saved: Meeting, part
       }
     }
   } by {
-    question_under_both(students, part, question, earlier, later)
+    same_question_report_despite_key(students, part, question, earlier, later)
   }
 }
 
-proof fn question_under_both(
+// A question's report is the same, if the keys agree on it.
+proof fn same_question_report_despite_key(
   students: [Student],
   part: Part,
   question: Question,
