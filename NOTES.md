@@ -16,7 +16,7 @@ None.
 - It only moves on if it has a part, and each part has a presenter and a question. It isn't published or opened while a presenter is disabled or is a head. It doesn't close while a presenter is marked as missing their own talk, unless that wasn't given.
 - Each question belongs to one part, and has a solution that's one of its choices.
 - Opening makes the first answers and the questions final. The meeting then can't be deleted, and keeps the same parts, each with a presenter.
-- Closing makes the second answers, the presenters, the missed talks and "Not given" final. Only the key and the strikes can still change a result.
+- Closing makes the second answers, the parts, their presenters, the missed talks and "Not given" final. Only the key and the strikes can still change a result.
 
 ### Answers and results
 - A valid pick is saved, and leaves every other answer as it was. Nobody can answer for someone else, or change what they answered.
@@ -48,7 +48,7 @@ None.
 ### Planning and moving on
 - A part goes only to a student who is invited or active, and an invitation can't be withdrawn from someone who has one. One student may present several parts, and a former head may present.
 - A meeting's day and time are those of the lab's own clock, with no time zone. They're only a plan, since a head moves the meeting on by hand.
-- A head's "Still to do" names each part that keeps the meeting from being published, opened or closed. Students aren't told that a presenter is disabled, is a head or missed their talk, and answering goes on meanwhile.
+- A head's "Still to do" names each part that keeps the meeting from being published, opened or closed. Other students aren't told that a presenter is disabled, is a head or missed their talk, and answering goes on meanwhile.
 - The questions before opening and closing name who hasn't finished, and a head may go on without them. The one before closing also lists each part with its presenter, who missed it and whether it wasn't given, all in full on any screen, and says that these can't change afterward.
 - A head is stopped once, and told so, if another head has changed what they were deciding on since it was shown. New answers never stop them. What counts is:
   - for opening, a question that was added, removed or reworded;
@@ -71,7 +71,7 @@ None.
 ### Carrying a talk over
 - On the key's screen, a talk that's marked "Not given" has a button, "Carry over", even before its meeting has closed. The head picks from the meetings that haven't opened, listed by title and day, earliest first, with none picked to begin with. If there's none, they're told to plan one.
 - The copy is that meeting's last part, with the same title and pages, and the same presenter if they can still be given a part, or else none. Its questions are in order, and as they then are at the meeting that it's carried from, with no answers, marks or corrections. Editing the copy or the original leaves the other alone.
-- While a talk is due or has been given at another meeting, the key's screen links to that meeting in place of the button, and "Not given" can't be taken back. Removing it there, deleting that meeting or marking it "Not given" there frees the talk.
+- While a talk is due or has been given at another meeting, it can't be carried over again, the key's screen links to that meeting in place of the button, and "Not given" can't be taken back. Removing it there, deleting that meeting or marking it "Not given" there frees the talk.
 
 ### Results
 - A score, or gain, is how far the share of right answers rose, in whole percentage points. If no answers count, there's no score, and not a zero. Totals over time add up the answers, and don't average the scores.
